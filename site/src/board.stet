@@ -1,0 +1,56 @@
+// The slab of rock that everything happens in. Places on it are Vec2s in millimeters, with y
+// running down, and it's divided into cells of one square millimeter.
+import shading { Vec2, saturate, vec2 }
+import ./geometry { Point, units_per_mm }
+
+pub const width = 192
+pub const height = 144
+pub const cell_count = width * height
+pub const size = vec2(width, height)
+
+// The households camp in a round plaza in the middle.
+pub const center = vec2(width / 2, height / 2)
+pub const plaza_radius: F32 = 20
+
+// Cells are numbered in rows from the top.
+pub type Cell = Int where 0 <= it < cell_count
+
+// The cell that a place is in, or the nearest one if it's off the board.
+pub fn cell_at(place: Vec2) -> Cell {
+  place.y.to_int_clamped(0, height - 1) * width + place.x.to_int_clamped(0, width - 1)
+}
+
+pub fn middle_of(cell: Cell) -> Vec2 { vec2(F32(cell % width) + 0.5, F32(cell / width) + 0.5) }
+
+// The cell that's so many columns and rows away, unless that's off the board.
+pub fn neighbor(cell: Cell, right: i8, down: i8) -> Cell? {
+  (x, y) = (cell % width + right, cell / width + down)
+  if 0 <= x < width and 0 <= y < height { y * width + x } else { none }
+}
+
+pub const sides: [(i8, i8); 4] = [(1, 0), (0, 1), (-1, 0), (0, -1)]
+
+pub const sides_and_corners: [(i8, i8); 8] = [
+  (1, 0), (0, 1), (-1, 0), (0, -1), (1, 1), (-1, 1), (-1, -1), (1, -1),
+]
+
+// The nearest of the whole-numbered points that a survey is kept in.
+pub fn point_at(place: Vec2) -> Point {
+  Point {
+    x: (place.x * units_per_mm + 0.5).to_int_clamped(0, width * units_per_mm),
+    y: (place.y * units_per_mm + 0.5).to_int_clamped(0, height * units_per_mm),
+  }
+}
+
+pub fn place_of(point: Point) -> Vec2 { vec2(F32(point.x), F32(point.y)) / units_per_mm }
+
+pub fn distance_to_line(place: Vec2, from: Vec2, to: Vec2) -> F32 {
+  along = saturate((place - from).dot(to - from) / max((to - from).length_squared(), 1e-6))
+  (place - from.mix(to, along)).length()
+}
+
+expect middle_of(cell_at(vec2(3.9, 7.1))) == vec2(3.5, 7.5)
+expect cell_at(vec2(-5, 1000)) == cell_count - width
+expect neighbor(width - 1, 1, 0) is none and neighbor(0, 1, 1) == width + 1
+expect place_of(point_at(vec2(3.25, 7.5))) == vec2(3.25, 7.5)
+expect distance_to_line(vec2(3, 4), vec2(0, 0), vec2(0, 0)) == 5
