@@ -68,7 +68,7 @@ pub fn Plan.chambers(self) -> List<List<Cell>> {
 
 // Takes all the cells that can be reached from `start` out of `is_left`, and returns them with the
 // nearest first.
-fn flood(start: Cell, edit is_left: List<Bool>) -> List<Cell> {
+pub fn flood(start: Cell, edit is_left: List<Bool>) -> List<Cell> {
   var reached: List<Cell> = [start], done = 0
   is_left[start] = false
   while done < reached.size {

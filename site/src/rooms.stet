@@ -1,0 +1,110 @@
+// A room is a chamber that the ants can visit, since it has a door and a tunnel to it.
+import shading { Vec2 }
+import ./board { Cell }
+import ./estimate { SquareMillimeters }
+import ./plan { Plan }
+import ./tunnels { Network }
+
+// A smaller chamber is only a crack, and gets no tunnel.
+pub const least_area = 24
+
+// Rooms are named by letters. If there are more chambers than that, the largest get the tunnels.
+const letters = 26
+pub type Name = Int where 0 <= it < letters
+
+pub fn letter(name: Name) -> Text { "{Char(u8(name) + 'A')}" }
+
+const outside = u16.max_value()
+
+// `steps` covers the whole board, and says how far each of the room's cells is from its door.
+pub type Room {
+  pub readonly name: Name,
+  pub readonly tunnel: List<Vec2>,
+  pub readonly cells_from_door: List<Cell>,
+  steps: List<u16>,
+} where cells_from_door.size > 0
+
+// Finds the rooms in a plan, sorted by name. One that overlaps an earlier room inherits its name.
+pub fn find(plan: Plan, earlier: [Room] = []) -> List<Room> {
+  var chambers = plan.chambers().filter(cells => cells.size >= least_area)
+  chambers.sort_by(cells => -cells.size)
+  chambers.truncate(letters)
+
+  network = Network(plan)
+  var found = List<Room>()
+  for k, name in names_for(chambers, earlier) {
+    door = network.door_of(chambers[k])
+    found.push(Room(name, chambers[k], door, network.way_to(door)))
+  }
+
+  found.sorted_by(room => room.name)
+}
+
+fn names_for(chambers: [List<Cell>], earlier: [Room]) -> List<Name> {
+  var unused: List<Name> = List.filled_by(letters, name => name), inherited = List<Name?>()
+  for cells in chambers {
+    heir = earlier.first_where(room => unused.has(room.name) and cells.any(cell => room.has(cell)))
+    inherited.push(heir?.name)
+    unused.retain(name => name != heir?.name)
+  }
+
+  // A new chamber takes the first letter that's left.
+  var names = List<Name>()
+  for name in inherited { names.push(name else unused.remove(0)) }
+  names
+}
+
+fn Room.new(name: Name, cells: [Cell], door: Cell, tunnel: List<Vec2>) -> Room {
+  var is_left = List.filled(board.cell_count, false)
+  for cell in cells { is_left[cell] = true }
+  cells_from_door = plan.flood(door, edit is_left)
+
+  var steps = List.filled(board.cell_count, outside)
+  steps[door] = 0
+  for cell in cells_from_door[1..] { steps[cell] = steps[nearest(steps, cell, board.sides)] + 1 }
+  Room { name, tunnel, cells_from_door, steps }
+}
+
+// Of a cell and its neighbors in these directions, the one that's nearest to the door.
+fn nearest(steps: [u16], cell: Cell, directions: [(i8, i8)]) -> Cell {
+  var best = cell
+  for (right, down) in directions {
+    if board.neighbor(cell, right, down) is some(next) and steps[next] < steps[best] { best = next }
+  }
+
+  best
+}
+
+// The true area, which the viewer is shown and no ant ever asks for.
+pub fn Room.area(self) -> SquareMillimeters { @cells_from_door.size }
+
+pub fn Room.has(self, cell: Cell) -> Bool { @steps[cell] != outside }
+
+pub fn Room.door(self) -> Vec2 { board.middle_of(@cells_from_door[0]) }
+
+pub fn Room.has_same_floor(self, other: Room) -> Bool {
+  @area() == other.area() and @cells_from_door.all(cell => other.has(cell))
+}
+
+// The corners of the smallest rectangle around the room.
+pub fn Room.bounds(self) -> (Vec2, Vec2) {
+  var low = @door(), high = @door()
+  for cell in @cells_from_door {
+    place = board.middle_of(cell)
+    low = shading.vec2(min(low.x, place.x), min(low.y, place.y))
+    high = shading.vec2(max(high.x, place.x), max(high.y, place.y))
+  }
+
+  (low - 0.5, high + 0.5)
+}
+
+// The way from a place in the room to its door, around any partitions.
+pub fn Room.way_to_door(self, from: Vec2) -> List<Vec2> {
+  var way = List<Vec2>(), cell = board.cell_at(from)
+  while 0 < @steps[cell] < outside {
+    for _ in 0..2 { cell = nearest(@steps, cell, board.sides_and_corners) }
+    way.push(board.middle_of(cell))
+  }
+
+  way
+}

@@ -1,0 +1,48 @@
+import shading { vec2 }
+import ./plan { Stroke, one_box }
+
+test "a room's tunnel runs through rock, from the plaza to the near corner" {
+  plan = one_box()
+  [room] = find(plan) else panic("there should be one room")
+  expect room.area() == 600 and room.bounds() == (vec2(10, 10), vec2(40, 30))
+  expect (room.tunnel[0] - board.center).length() < board.plaza_radius
+  expect room.tunnel.last() == room.door() and (room.door() - vec2(40, 30)).length() < 12
+  expect room.tunnel[..room.tunnel.size - 1].all(place => plan.at(place) == :rock)
+}
+
+test "a room that's ringed by another still gets a tunnel" {
+  var plan = Plan()
+  plan.paint(:dig, at => (at - vec2(35, 35)).length() < 25)
+  plan.paint(:fill, at => 8 < (at - vec2(35, 35)).length() < 14)
+  found = find(plan)
+  expect found.size == 2 and found.all(room => room.has(board.cell_at(room.door())))
+}
+
+test "the way to the door goes around a partition" {
+  var plan = one_box()
+  plan.apply(Stroke { brush: :partition, from: vec2(20, 14), to: vec2(20, 40) })
+  room = find(plan)[0]
+  way = room.way_to_door(vec2(12, 28))
+  expect way.last() == room.door() and way.any(place => place.y < 14)
+  expect way.all(place => plan.at(place) == :floor)
+}
+
+test "rooms keep their names as others come and go" {
+  var plan = one_box()
+  before = find(plan)
+  plan.paint(:dig, at => 130 < at.x < 180 and 10 < at.y < 50)
+  plan.apply(Stroke { brush: :partition, from: vec2(20, 0), to: vec2(20, 40) })
+  after = find(plan, before)
+  expect after.map(room => (letter(room.name), room.area()))
+    == [("A", 380), ("B", 2000), ("C", 180)]
+  expect not after[0].has_same_floor(before[0]) and after[1].has_same_floor(find(plan)[0])
+}
+
+test "a crack isn't a room, and there are never more rooms than letters" {
+  var plan = Plan()
+  plan.paint(:dig, at => 10 < at.x < 14 and 10 < at.y < 15)
+  expect find(plan).is_empty()
+
+  plan.paint(:dig, at => shading.modulo(at.x, 12) < 6 and shading.modulo(at.y, 12) < 6)
+  expect find(plan, find(plan)).size == 26
+}
