@@ -43,9 +43,11 @@ pub fn find(plan: Plan, earlier: [Room] = []) -> List<Room> {
 fn names_for(chambers: [List<Cell>], earlier: [Room]) -> List<Name> {
   var unused: List<Name> = List.filled_by(letters, name => name), inherited = List<Name?>()
   for cells in chambers {
-    heir = earlier.first_where(room => unused.has(room.name) and cells.any(cell => room.has(cell)))
-    inherited.push(heir?.name)
-    unused.retain(name => name != heir?.name)
+    overlapped =
+      earlier.filter_map(room => if cells.any(cell => room.has(cell)) { room.name } else { none })
+    old_name = overlapped.first_where(name => unused.has(name))
+    inherited.push(old_name)
+    unused.retain(name => name != old_name)
   }
 
   // A new chamber takes the first letter that's left.

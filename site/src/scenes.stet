@@ -5,8 +5,8 @@ import ./shapes { Shape }
 
 pub table Scene | title: Str           | question: Str {
   gallery       | "Honest and crooked" | "Some of these rooms lie to the scouts. Which, and how?"
-  same_area     | "Same area"          | "Every room is 640 mm². Does its shape matter?"
-  carpets       | "Magic carpets"      | "Every room is 486 mm². What if half the floor is lifted?"
+  same_area     | "Same area"          | "Every room is 600 mm². Does its shape matter?"
+  carpets       | "Magic carpets"      | "Every room is 504 mm². What if half the floor is lifted?"
   partitions    | "Partitions"         | "Which walls keep a scout from seeing the whole room?"
   bare          | "Bare rock"          | "Can you make a small room seem large, and a large one small?"
 }
@@ -46,19 +46,19 @@ fn dig_gallery(edit plan: Plan) {
   Shape.disc.dig(edit plan, sites[5], 440)
   paint_near(edit plan, :lift, sites[5], at => at.x - at.y < 2)
   Shape.ring.dig(edit plan, sites[6], 720)
-  Shape.box.dig(edit plan, sites[7], 1350)
+  Shape.box.dig(edit plan, sites[7], 1380)
   paint_near(edit plan, :partition, sites[7], at => is_baffle(at, 9))
 }
 
 fn dig_same_area(edit plan: Plan) {
   shapes: List<Shape> = [:disc, :box, :triangle, :flower, :cross, :ring, :hourglass, :snake]
-  for k, shape in shapes { shape.dig(edit plan, sites[k], 640) }
+  for k, shape in shapes { shape.dig(edit plan, sites[k], 600) }
 }
 
 // Each room has an eighth more of its floor covered than the one before.
 fn dig_carpets(edit plan: Plan) {
   for k, site in sites {
-    Shape.box.dig(edit plan, site, 486)
+    Shape.box.dig(edit plan, site, 504)
     paint_near(edit plan, :lift, site, at => modulo(at.x, 8) < F32(k))
   }
 }

@@ -1,0 +1,55 @@
+// The look of the sandstone, of the dark floors that are dug in it, and of what stands on them.
+import shading { Rgb, Rgba, Vec2, abs, noise, saturate, sin, smoothstep, srgb, vec2 }
+import ./relief { Relief }
+
+const pale_stone = srgb(0xa68a6a)
+const red_stone = srgb(0x86624f)
+const dark_floor = srgb(0x12101c)
+const felt = srgb(0x34405c)
+const stitching = srgb(0xb8c4e0)
+const chalk = srgb(0xf0e6d0)
+
+// The light comes from the top left.
+const toward_light = vec2(-0.55, -0.8)
+
+// Walls are drawn a little outside the cells of the floor, so that no trail seems to enter the
+// rock.
+const wall_level: F32 = 0.33
+
+// How much of a pixel is on the high side of an edge in the relief. `pixel` is its width in mm.
+fn coverage(value: F32, level: F32, pixel: F32) -> F32 {
+  smoothstep(-0.4, 0.4, (value - level) / pixel)
+}
+
+pub fn floor_at(relief: Relief, place: Vec2, pixel: F32) -> Rgb {
+  here = relief.at(place)
+  lit = smoothstep(0.3, 0.9, relief.at(place + toward_light * 1.2).depth)
+  bare = dark_floor * (0.8 + noise(place * 0.9) * 0.4)
+  weave = sin(place.x * 5 + place.y * 5) * sin(place.x * 5 - place.y * 5)
+  bare.mix(felt * (0.9 + weave * 0.25), coverage(here.mat, 0.5, pixel)) * (0.45 + lit * 0.55)
+}
+
+// What lies over the trails: the stitched hems of the mats, the partitions, and the rock itself.
+// The color is premultiplied.
+pub fn walls_at(relief: Relief, place: Vec2, pixel: F32) -> Rgba {
+  here = relief.at(place)
+  dashes = smoothstep(-0.3, 0.3, sin(place.x * 4.4) * sin(place.y * 4.4 + 1) + 0.15)
+  hem = coverage(-abs(here.mat - 0.55), -0.05, pixel) * dashes * 0.7
+  shaded = relief.at(place + toward_light * 0.7).partition
+  var color = stitching.opaque() * hem
+  color = color.mix(shading.black.opaque(), shaded * 0.7)
+  color = color.mix((chalk * (0.6 + shaded * 0.35)).opaque(), coverage(here.partition, 0.52, pixel))
+  color.mix(rock_at(relief, place).opaque(), 1 - coverage(here.hollow, wall_level, pixel))
+}
+
+fn rock_at(relief: Relief, place: Vec2) -> Rgb {
+  bedding = place.y + place.x * 0.3 + noise(place * 0.025) * 34 + noise(place * 0.11) * 3
+  bands = noise(vec2(bedding * 0.09, 0)) * 0.7 + noise(vec2(bedding * 0.7, 9)) * 0.3
+  grain = noise(place * 3.1) * 0.1 + noise(place * 0.6) * 0.06
+
+  // The rock rounds off toward each hollow, so its far lip catches the light.
+  depth = relief.at(place).depth
+  slope = relief.at(place + toward_light * 0.5).depth - depth
+  light = (0.9 + grain + slope * 5) * (1 - saturate(depth) * 0.55)
+  red_stone.mix(pale_stone, smoothstep(0.25, 0.7, bands)) * light
+}
