@@ -1,0 +1,86 @@
+// An ant's body, and how it gets about. Ants move in beats, and the picture fills in between them.
+import math { pi }
+import shading { Vec2, direction }
+import ./board
+import ./dice { Dice }
+import ./rooms { Room }
+
+pub const beats_per_second = 10
+const run_mm: F32 = 3.6
+const fidget_mm: F32 = 0.1
+
+// In the latest beat she moved from `from` to `at`. `ahead` is the rest of her way with its end
+// first, and she sets off along it after `delay` beats. Until then she fidgets near `spot`.
+pub type Ant {
+  pub readonly from: Vec2,
+  pub readonly at: Vec2,
+  pub readonly camp: Vec2,
+  spot: Vec2,
+  ahead: List<Vec2> = [],
+  delay: F32 = 0,
+  heading: F32,
+  dice: Dice,
+}
+
+// An ant who lives in the heap around `camp`.
+pub fn Ant.new(camp: Vec2, seed: u32) -> Ant {
+  var dice = Dice(seed)
+  at = camp + direction(dice.between(-pi, pi)) * (dice.between(0, 1).pow(0.6) * 4.8)
+  Ant { from: at, at, camp: at, spot: at, heading: dice.between(-pi, pi), dice }
+}
+
+pub fn Ant.has_arrived(self) -> Bool { @ahead.is_empty() }
+
+// Sends her from the plaza through the room's tunnel, and then along `inside`.
+pub fn Ant.enter(edit self, room: Room, inside: [Vec2], delay: F32) {
+  @travel(room.tunnel + inside, delay)
+}
+
+// Sends her back to camp, whether she's in the room, in its tunnel or still in the plaza.
+pub fn Ant.go_to_camp(edit self, room: Room, delay: F32) {
+  var way = room.way_to_door(@at)
+  if (@at - board.center).length() > board.plaza_radius {
+    exit = way.last() else @at
+    nearest = room.tunnel.min_by(place => (place - exit).length())
+    way.extend(room.tunnel[..room.tunnel.find_where(place => place == nearest) else 0].reversed())
+  }
+
+  way.push(@camp)
+  @travel(way, delay)
+}
+
+// She keeps to her own side of the way, so that a column of ants fills the width of a tunnel.
+pub fn Ant.travel(edit self, way: [Vec2], delay: F32) {
+  lane = direction(@dice.between(-pi, pi)) * @dice.between(0, 0.9)
+  @ahead = way.reversed().map(place => place + lane)
+  if way.last() is some(end) { @ahead[0] = end }
+  (@spot, @delay) = (@at, delay)
+}
+
+pub fn Ant.stride_to(edit self, place: Vec2) { (@from, @at) = (@at, place) }
+
+pub fn Ant.step(edit self) {
+  @from = @at
+  if @has_arrived() or @delay >= 1 { @fidget() } else { @run(run_mm * (1 - @delay)) }
+  @delay = max(@delay - 1, 0)
+}
+
+fn Ant.run(edit self, distance: F32) {
+  var left = distance
+  while @ahead.last() is some(next) {
+    gap = (next - @at).length()
+    if gap > left {
+      @at = @at.mix(next, left / gap)
+      return
+    }
+
+    left -= gap
+    (@at, @spot) = (next, next)
+    @ahead.truncate(@ahead.size - 1)
+  }
+}
+
+fn Ant.fidget(edit self) {
+  @heading += @dice.between(-0.5, 0.5)
+  @at += direction(@heading) * fidget_mm + (@spot - @at) * 0.12
+}

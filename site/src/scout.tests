@@ -1,0 +1,54 @@
+import shading { vec2 }
+import ./plan { one_box }
+
+fn box() -> Room { rooms.find(one_box())[0] }
+
+fn walk_and_return(edit scout: Scout, room: Room, walk: Walk, seed: u32) {
+  scout.set_out(room, walk, 100, seed, 0)
+  while not scout.is_idle() { scout.step(room) }
+}
+
+test "a scout walks twice and comes back to camp, without a jump" {
+  room = box()
+  var scout = Scout(board.center, 1)
+  for walk in Walk.all {
+    scout.set_out(room, walk, 80, u32(Int(walk)), 2.5)
+    while not scout.is_idle() {
+      scout.step(room)
+      expect (scout.ant.at - scout.ant.from).length() < 3.7
+    }
+
+    expect scout.ant.at == scout.ant.camp
+  }
+
+  expect (scout.survey.trail.size, scout.survey.second_walk.size) == (80, 80)
+  expect scout.survey.crossings.size > 5
+}
+
+test "a scout who's called back at any time gets to camp" {
+  room = box()
+  var scout = Scout(board.center, 1)
+  scout.set_out(room, :first, 100, 7, 0)
+  for _ in 0..each(1, 12, 60) { scout.step(room) }
+  laid = scout.survey.trail.size
+  scout.call_back(room)
+  while not scout.is_idle() { scout.step(room) }
+  expect scout.ant.at == scout.ant.camp and scout.survey.trail.size == laid
+}
+
+test "lifting a patch takes the scent that's on it, once, and leaves the rest" {
+  var scout = Scout(board.center, 1)
+  walk_and_return(edit scout, box(), :first, 3)
+  lifted = scout.lift_scent(place => place.x > 25)
+  expect 0 < lifted.size < 100 and scout.lift_scent(place => place.x > 25).is_empty()
+  expect scout.survey.trail.all(mark => mark.is_scented == (mark.line.middle().x <= 25 * 64))
+}
+
+test "a new survey forgets the last one" {
+  room = box()
+  var scout = Scout(board.center, 1)
+  walk_and_return(edit scout, room, :first, 1)
+  walk_and_return(edit scout, room, :second, 2)
+  walk_and_return(edit scout, room, :first, 3)
+  expect scout.survey.trail.size == 100 and scout.survey.crossings.is_empty()
+}
