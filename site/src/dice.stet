@@ -10,3 +10,6 @@ pub fn Dice.between(edit self, low: F32, high: F32) -> F32 {
   @state = @state +% 1
   low + shading.random(@state) * (high - low)
 }
+
+// A seed for other dice.
+pub fn Dice.seed(edit self) -> u32 { u32(@between(0, 16_777_216).to_int_clamped(0, 16_777_215)) }

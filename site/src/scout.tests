@@ -1,4 +1,3 @@
-import shading { vec2 }
 import ./plan { one_box }
 
 fn box() -> Room { rooms.find(one_box())[0] }

@@ -1,0 +1,138 @@
+// A household, and the stages of its visit to a room.
+import shading { Vec2 }
+import ./ant { beats_per_second }
+import ./dice { Dice }
+import ./family { Family }
+import ./geometry { Segment }
+import ./plan { Plan }
+import ./report { Report }
+import ./rooms { Room }
+import ./scout { Scout, Strides, Walk }
+
+// The number is odd, so that no vote is tied.
+pub const scout_count = 321
+
+pub type Stage = first_walk | lifting | second_walk | deciding | leaving
+
+// `beats` is how long the stage has lasted. The visit has its own copy of the room, so that the
+// ants can still find their way out once the viewer has changed it.
+pub data Visit { room: Room, strides: Strides, stage: Stage = :first_walk, beats: Int = 0 }
+
+// A mark that has just been lifted, and is floating away.
+pub data Wisp { line: Segment, scout: Size, lifted_on: Int }
+
+pub const wisp_beats = 2 * beats_per_second
+
+// `beat` counts the household's steps.
+pub type Household {
+  pub readonly family: Family,
+  pub readonly scouts: List<Scout>,
+  pub readonly visit: Visit? = none,
+  pub readonly wisps: List<Wisp> = [],
+  pub readonly beat: Int = 0,
+  dice: Dice,
+}
+
+pub fn Household.new(family: Family, seed: u32) -> Household {
+  var dice = Dice(seed), scouts = List<Scout>()
+  for _ in 0..scout_count { scouts.push(Scout(family.camp(), dice.seed())) }
+  Household { family, scouts, dice }
+}
+
+pub fn Household.stage(self) -> Stage? {
+  if @visit is some(visit) { visit.stage } else { none }
+}
+
+// The room that it has to itself. It gives that up as soon as it begins to leave.
+pub fn Household.holds(self) -> rooms.Name? {
+  if @visit is some(visit) and visit.stage != :leaving { visit.room.name } else { none }
+}
+
+// The choices of the scouts who have finished both of their walks.
+pub fn Household.report(self) -> Report {
+  var report = Report(@family.need)
+  visit = @visit else return report
+  if visit.stage is :first_walk | :lifting { return report }
+  for scout in @scouts {
+    if scout.survey.second_walk.size == visit.strides { report.add(scout.survey) }
+  }
+
+  report
+}
+
+pub fn Household.begin_visit(edit self, room: Room, strides: Strides) {
+  require @visit is none
+
+  @visit = Visit { room, strides }
+  @send_scouts(:first)
+}
+
+// Lifts the scent from a patch of floor, whatever stage the visit is at.
+pub fn Household.lift_scent(edit self, is_lifted: fn(Vec2) -> Bool) {
+  for k in 0..@scouts.size {
+    for line in @scouts[k].lift_scent(is_lifted) {
+      @wisps.push(Wisp { line, scout: k, lifted_on: @beat })
+    }
+  }
+}
+
+// Calls everyone back to camp.
+pub fn Household.leave(edit self) {
+  if @holds() is none { return }
+  edit visit = @visit else return
+  for edit scout in @scouts { scout.call_back(visit.room) }
+  (visit.stage, visit.beats) = (:leaving, 0)
+}
+
+// Moves on by one beat.
+pub fn Household.step(edit self, plan: Plan) {
+  @beat += 1
+  beat = @beat
+  @wisps.retain(wisp => beat - wisp.lifted_on < wisp_beats)
+  edit visit = @visit else {
+    for edit scout in @scouts { scout.ant.step() }
+    return
+  }
+
+  visit.beats += 1
+  for edit scout in @scouts { scout.step(visit.room) }
+  stage = visit.stage
+  if visit.beats >= least_beats(stage) and @scouts.all(scout => scout.is_idle()) {
+    @finish(stage, plan)
+  }
+}
+
+// A stage lasts until every ant has got where she's going, and for long enough to be seen.
+table least_beats(stage: Stage) -> Int {
+  :first_walk or :second_walk => 0
+  :lifting                    => wisp_beats
+  :deciding or :leaving       => 2 * beats_per_second
+}
+
+fn Household.finish(edit self, stage: Stage, plan: Plan) {
+  match stage {
+    :first_walk => {
+      @begin(:lifting)
+      @lift_scent(place => plan.at(place) == :mat)
+    }
+    :lifting => {
+      @begin(:second_walk)
+      @send_scouts(:second)
+    }
+    :second_walk => @begin(:deciding)
+    :deciding => @leave()
+    :leaving => @visit = none
+  }
+}
+
+fn Household.begin(edit self, stage: Stage) {
+  if edit @visit is some(visit) { (visit.stage, visit.beats) = (stage, 0) }
+}
+
+// They leave in single file, which takes about four seconds.
+fn Household.send_scouts(edit self, walk: Walk) {
+  visit = @visit else return
+  for k in 0..@scouts.size {
+    @scouts[k].set_out(visit.room, walk, visit.strides, @dice.seed(), F32(k) / 8)
+  }
+}

@@ -1,0 +1,65 @@
+import ./plan { one_box }
+import ./survey
+
+// Sends a household on a visit to the plan's first room, and runs it until a stage begins.
+fn visit_until(family: Family, plan: Plan, stage: Stage) -> Household {
+  var household = Household(family, 1)
+  household.begin_visit(rooms.find(plan)[0], 100)
+  run_until(edit household, plan, stage)
+  household
+}
+
+fn run_until(edit household: Household, plan: Plan, stage: Stage?) {
+  for _ in 0..1000 {
+    if household.stage() == stage { return }
+    household.step(plan)
+  }
+
+  panic("the stage never came")
+}
+
+// The box of 600 mm², with half of it under mats.
+fn carpeted_box() -> Plan {
+  var plan = one_box()
+  plan.paint(:lift, at => shading.modulo(at.x, 10) < 5)
+  plan
+}
+
+test "every scout reports, and their median is near the true area" {
+  report = visit_until(:marigold, one_box(), :deciding).report()
+  expect report.estimates.size == 321 and 550 < (report.median() else 0) < 650
+  expect report.is_in_favor()
+}
+
+test "the mats are lifted between the walks, and the room seems twice as large" {
+  plan = carpeted_box()
+  var household = visit_until(:mint, plan, :lifting)
+  expect 14_000 < household.wisps.size < 18_000 and household.report().estimates.is_empty()
+  run_until(edit household, plan, :deciding)
+  expect 1080 < (household.report().median() else 0) < 1320 and household.wisps.is_empty()
+}
+
+// The room is covered in 320 other scouts' trails, and she has to pay them no heed.
+test "a scout in a crowd counts just what she would on her own" {
+  household = visit_until(:flax, one_box(), :deciding)
+  for scout in household.scouts {
+    var alone = survey.Survey()
+    for mark in scout.survey.trail { alone.lay(mark.line) }
+    for stride in scout.survey.second_walk { alone.retrace(stride) }
+    expect alone.crossings == scout.survey.crossings
+  }
+
+  // They do all walk differently.
+  expect Set.of(household.scouts.map(scout => scout.survey.trail[99].line)).size == 321
+}
+
+test "a household that's called away gives up the room, and all come back to camp" {
+  plan = one_box()
+  var household = visit_until(:flax, plan, each(Stage.first_walk, Stage.second_walk))
+  for _ in 0..50 { household.step(plan) }
+  expect household.holds() == 0
+  household.leave()
+  expect household.holds() is none
+  run_until(edit household, plan, none)
+  expect household.scouts.all(scout => (scout.ant.at - Family.flax.camp()).length() < 6)
+}
