@@ -29,6 +29,7 @@ pub fn find(plan: Plan, earlier: [Room] = []) -> List<Room> {
   var chambers = plan.chambers().filter(cells => cells.size >= least_area)
   chambers.sort_by(cells => -cells.size)
   chambers.truncate(letters)
+  chambers.sort_by(cells => reading_order(cells[0]))
 
   network = Network(plan)
   var found = List<Room>()
@@ -39,6 +40,9 @@ pub fn find(plan: Plan, earlier: [Room] = []) -> List<Room> {
 
   found.sorted_by(room => room.name)
 }
+
+// The top, middle and bottom of the board are each read from left to right.
+fn reading_order(cell: Cell) -> (Int, Int) { (cell / (board.cell_count / 3), cell % board.width) }
 
 fn names_for(chambers: [List<Cell>], earlier: [Room]) -> List<Name> {
   var unused: List<Name> = List.filled_by(letters, name => name), inherited = List<Name?>()

@@ -34,8 +34,10 @@ test "rooms keep their names as others come and go" {
   plan.apply(Stroke { brush: :partition, from: vec2(20, 0), to: vec2(20, 40) })
   after = find(plan, before)
   expect after.map(room => (letter(room.name), room.area()))
-    == [("A", 380), ("B", 2000), ("C", 180)]
-  expect not after[0].has_same_floor(before[0]) and after[1].has_same_floor(find(plan)[0])
+    == [("A", 180), ("B", 380), ("C", 2000)]
+  plan.paint(:fill, at => at.x < 20)
+  expect find(plan, after).map(room => letter(room.name)) == ["B", "C"]
+  expect not after[0].has_same_floor(before[0]) and after[2].has_same_floor(find(plan)[1])
 }
 
 test "a crack isn't a room, and there are never more rooms than letters" {
