@@ -1,4 +1,4 @@
-// The page: it draws the world on each frame.
+// The page: it moves the world on, and draws it on each frame.
 import browser
 import gpu
 import graphics
@@ -6,9 +6,9 @@ import shading { Vec2 }
 import ./board
 import ./drawing/picture { Picture }
 import ./framing
-import ./scenes { Scene }
 import ./world { World }
 
+var world = World.opening()
 var screen: HTMLCanvasElement? = none
 var has_gpu: Bool? = none
 
@@ -25,16 +25,32 @@ task find_gpu {
   }
 }
 
+// Waits for the next frame, and returns the seconds since the last. A hidden tab gets no frames, so
+// the gap is limited.
+fn next_frame(edit last_frame: F64?) -> F64 {
+  now = await Window.next_frame()
+  min((now - (replace(edit last_frame, now) else now)) / 1000.0, 0.25)
+}
+
 task play {
+  var last_frame: F64? = none
+  loop {
+    seconds = await next_frame(edit last_frame)
+    @world.advance(seconds)
+  }
+}
+
+// The world goes on without a GPU, and is drawn afresh when there's one again.
+task draw {
   run while @has_gpu == true and @screen is some(canvas)
 
-  world = World(Scene.gallery.plan())
-  var picture = Picture()
+  var picture = Picture(@world), last_frame: F64? = none
   loop {
-    _ = await Window.next_frame()
+    seconds = await next_frame(edit last_frame)
+    picture.update(@world, F32(seconds))
     graphics.resize_to_display(canvas)
     aspect = F32(canvas.width) / F32(max(canvas.height, 1))
-    picture.draw(canvas, world, framing.around(Vec2.zero(), board.size, aspect))
+    picture.draw(canvas, @world, framing.around(Vec2.zero(), board.size, aspect))
   }
 }
 

@@ -1,32 +1,47 @@
-import test_tabs { BrowserTab, TestColor, css, open_blank_tab, open_tab, wait }
+import test_tabs { open_tab }
+import ./looking {
+  color_at, colors_near, is_blue, is_chalk, is_dark, is_felt, is_glint, is_green, is_pink,
+  is_sandstone, look_after, open_with_gpu,
+}
 
 with test_tabs
 
-fn open_with_gpu() -> BrowserTab {
-  tab = open_blank_tab()
-  tab.add_gpu()
-  tab.resize(768, 576)
-  tab.visit("/")
-  wait(50ms)
-  tab
-}
-
-// The color that's drawn at a place on the board.
-fn color_at(tab: BrowserTab, x: F64, y: F64) -> TestColor {
-  tab.color_at(css("canvas"), x * 4.0, y * 4.0)
-}
-
-fn is_dark(color: TestColor) -> Bool { max(color.r, max(color.g, color.b)) < 45 }
-fn is_sandstone(color: TestColor) -> Bool { 190 > color.r > color.g > color.b > 50 }
-fn is_felt(color: TestColor) -> Bool { 130 > color.b > color.r + 20 }
-fn is_chalk(color: TestColor) -> Bool { color.r > color.b > 160 }
-
-test "the rock, the rooms, the mats and the partitions are drawn where they are" {
-  set_time_limit(2m)
+test "the first screen has rock, rooms, mats, partitions, trails, ants and glints" {
+  set_time_limit(3m)
   tab = open_with_gpu()
-  expect is_sandstone(color_at(tab, 70.0, 8.0)) and is_dark(color_at(tab, 33.0, 27.0))
-  expect is_felt(color_at(tab, 96.0, 30.0)) and is_dark(color_at(tab, 96.0, 20.0))
-  expect is_chalk(color_at(tab, 154.0, 120.0)) and is_dark(color_at(tab, 158.5, 120.0))
+  look_after(tab, 500ms)
+  expect is_sandstone(color_at(tab, 70.0, 8.0)) and is_dark(color_at(tab, 173.0, 74.0))
+  expect is_chalk(color_at(tab, 154.0, 120.0)) and is_dark(color_at(tab, 178.0, 120.0))
+  expect colors_near(tab, 96.0, 30.0).count(is_felt) > 8
+
+  // Each room has its own household's trails, and some are much brighter than the rest.
+  trails = colors_near(tab, 33.0, 27.0)
+  expect trails.count(is_pink) > 20 and trails.any(c => c.r > 170) and trails.any(c => c.r < 90)
+  expect colors_near(tab, 96.0, 133.0).count(is_green) > 20
+
+  // Flax's scouts are coming back to camp. Poppy's are on their second walk, and Foxglove's aren't.
+  expect colors_near(tab, 109.0, 72.0).count(is_blue) > 10
+  expect colors_near(tab, 140.0, 120.0).any(is_glint) and not trails.any(is_glint)
+}
+
+test "a mat's trails float away between the walks, and the rest stay" {
+  set_time_limit(3m)
+  tab = open_with_gpu()
+  look_after(tab, 500ms)
+  expect colors_near(tab, 28.0, 125.0).count(is_blue) > 3
+  expect colors_near(tab, 28.0, 104.0).all(is_sandstone)
+  look_after(tab, 2750ms)
+  expect not colors_near(tab, 28.0, 104.0).all(is_sandstone)
+  look_after(tab, 1750ms)
+  expect colors_near(tab, 28.0, 125.0).all(is_felt) and colors_near(tab, 38.0, 116.0).any(is_blue)
+}
+
+test "the world is drawn again after the GPU is lost" {
+  set_time_limit(3m)
+  tab = open_with_gpu()
+  tab.lose_gpu(missing_for: 1s)
+  look_after(tab, 3s)
+  expect is_sandstone(color_at(tab, 70.0, 8.0)) and colors_near(tab, 33.0, 27.0).count(is_pink) > 20
 }
 
 test "a browser with no GPU is told so" {

@@ -5,6 +5,7 @@ import ./household { Household }
 import ./plan { Plan }
 import ./report { Report }
 import ./rooms { Name, Room }
+import ./scenes { Scene }
 import ./scout { Strides }
 
 pub const usual_strides = 100
@@ -32,6 +33,29 @@ pub fn World.new(plan: Plan) -> World {
   World { plan, rooms: rooms.find(plan), households }
 }
 
+// How many seconds ahead each household is when the page opens, and the room that it's in. The
+// first screen then has every stage of a survey, and the first verdicts are of rooms that lie.
+table head_start(family: Family) -> (Int, Name) {
+  :clover   => (9, 6)
+  :iris     => (12, 3)
+  :marigold => (11, 2)
+  :flax     => (17, 5)
+  :poppy    => (27, 7)
+  :mint     => (32, 1)
+  :foxglove => (14, 0)
+}
+
+pub fn World.opening() -> World {
+  var world = World(Scene.gallery.plan())
+  for family in Family.all {
+    (seconds, name) = head_start(family)
+    world.begin_visit(family, name)
+    for _ in 0..seconds * beats_per_second { world.step(family) }
+  }
+
+  world
+}
+
 pub fn World.room(self, name: Name) -> read Room? { @rooms.first_where(room => room.name == name) }
 
 pub fn World.holder_of(self, name: Name) -> Family? {
@@ -54,9 +78,8 @@ pub fn World.advance(edit self, seconds: F64) {
 }
 
 fn World.step(edit self, family: Family) {
-  if @households[Int(family)].visit is none and @next_room() is some(k) {
-    @households[Int(family)].begin_visit(@rooms[k], @strides)
-    @last_visited[@rooms[k].name] = @turn
+  if @households[Int(family)].visit is none and @next_room() is some(name) {
+    @begin_visit(family, name)
   }
 
   edit household = @households[Int(family)]
@@ -66,8 +89,14 @@ fn World.step(edit self, family: Family) {
   }
 }
 
-// The position of the free room that has gone longest without a visit. Its size plays no part.
-fn World.next_room(self) -> Size? {
-  free = List.filled_by(@rooms.size, k => k).filter(k => @holder_of(@rooms[k].name) is none)
-  free.min_by(k => @last_visited.get(@rooms[k].name) else -1)
+fn World.begin_visit(edit self, family: Family, name: Name) {
+  room = copy @room(name) else panic("a household is only sent to a room that exists")
+  @households[Int(family)].begin_visit(room, @strides)
+  @last_visited[name] = @turn
+}
+
+// The free room that has gone longest without a visit. Its size plays no part.
+fn World.next_room(self) -> Name? {
+  free = @rooms.map(room => room.name).filter(name => @holder_of(name) is none)
+  free.min_by(name => @last_visited.get(name) else -1)
 }

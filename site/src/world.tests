@@ -1,5 +1,4 @@
 import ./plan { one_box }
-import ./scenes { Scene }
 
 fn believed(world: World, name: Name) -> Int {
   finding = world.findings.get(name) else panic("the room hasn't been measured")

@@ -1,30 +1,87 @@
 // Draws the world from the floor up, and keeps on the GPU whatever hasn't changed.
 import browser
-import graphics { Frame }
+import graphics { Frame, RenderPass }
 import shading { Camera2d }
+import ../household { Household, Stage }
 import ../world { World }
+import ./ants { Figures }
+import ./ink { Ink }
 import ./relief { Relief }
+import ./sparks { Sparks }
 import ./stone
+import ./style { Style }
+
+// All that's drawn of one household, as it was on this beat.
+type Layer { ink: Ink, figures: Figures, sparks: Sparks, beat: Int, ink_opacity: F32 }
+
+fn Layer.new(household: Household) -> Layer {
+  Layer {
+    ink: Ink(household),
+    figures: Figures(household),
+    sparks: Sparks(household),
+    beat: household.beat,
+    ink_opacity: ink_opacity(household.stage()),
+  }
+}
+
+fn Layer.update(edit self, household: Household, seconds: F32) {
+  if not @ink.is_up_to_date(household) { @ink = Ink(household) }
+  if @beat != household.beat {
+    (@figures, @sparks, @beat) = (Figures(household), Sparks(household), household.beat)
+  }
+
+  @ink_opacity = shading.mix(@ink_opacity, ink_opacity(household.stage()), min(seconds * 2, 1))
+}
+
+// Trails are dimmed while there's something to see on top of them.
+table ink_opacity(stage: Stage?) -> F32 {
+  :first_walk or :lifting or :deciding => 1
+  :second_walk                         => 0.65
+  :leaving or none                     => 0
+}
 
 // `carved` is the revision of the world that the relief shows.
-pub type Picture { relief: Relief, carved: Int? = none }
+pub type Picture { relief: Relief, layers: List<Layer>, carved: Int? = none }
 
-pub fn Picture.new() -> Picture { Picture { relief: Relief() } }
+pub fn Picture.new(world: World) -> Picture {
+  Picture { relief: Relief(), layers: world.households.map(household => Layer(household)) }
+}
 
-pub fn Picture.draw(edit self, canvas: HTMLCanvasElement, world: World, camera: Camera2d) {
+// Catches up with the world, which has moved on by this much time.
+pub fn Picture.update(edit self, world: World, seconds: F32) {
   if @carved != world.revision {
     @relief.carve(world.plan, world.rooms)
     @carved = world.revision
   }
 
+  for k, household in world.households { @layers[k].update(household, seconds) }
+}
+
+pub fn Picture.draw(self, canvas: HTMLCanvasElement, world: World, camera: Camera2d) {
   frame = Frame.new(canvas)
-  (relief, pixel_mm) = (@relief, camera.size.y / F32(frame.height))
+  pixel = camera.size.y / F32(frame.height)
+  styles = world.households.map(household => Style {
+    color: shading.srgb(household.family.color),
+    progress: world.progress_of(household.family),
+    pixel,
+  })
+
   frame.render_to_screen(shading.black, (edit pass) => {
     pass.camera = camera
-    pass.fill(pixel => stone.floor_at(relief, pixel.position_2d(), pixel_mm))
-    pass.fill_with_alpha(
-      :premultiplied,
-      pixel => stone.walls_at(relief, pixel.position_2d(), pixel_mm),
-    )
+    stone.draw_floor(edit pass, @relief, pixel)
+    @draw_households(edit pass, styles)
+    stone.draw_walls(edit pass, @relief, pixel)
+    for k, layer in @layers { layer.ink.draw_lifted(edit pass, styles[k]) }
   })
+}
+
+fn Picture.draw_households(self, edit pass: RenderPass, styles: [Style]) {
+  for k, layer in @layers {
+    if layer.ink_opacity > 0.01 { layer.ink.draw(edit pass, styles[k], layer.ink_opacity) }
+  }
+
+  for k, layer in @layers {
+    layer.figures.draw(edit pass, styles[k])
+    layer.sparks.draw(edit pass, styles[k])
+  }
 }

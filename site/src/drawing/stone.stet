@@ -1,9 +1,10 @@
 // The look of the sandstone, of the dark floors that are dug in it, and of what stands on them.
+import graphics { RenderPass }
 import shading { Rgb, Rgba, Vec2, abs, noise, saturate, sin, smoothstep, srgb, vec2 }
 import ./relief { Relief }
 
-const pale_stone = srgb(0xa68a6a)
-const red_stone = srgb(0x86624f)
+const pale_stone = srgb(0xab8b68)
+const red_stone = srgb(0x875c48)
 const dark_floor = srgb(0x12101c)
 const felt = srgb(0x34405c)
 const stitching = srgb(0xb8c4e0)
@@ -21,7 +22,15 @@ fn coverage(value: F32, level: F32, pixel: F32) -> F32 {
   smoothstep(-0.4, 0.4, (value - level) / pixel)
 }
 
-pub fn floor_at(relief: Relief, place: Vec2, pixel: F32) -> Rgb {
+pub fn draw_floor(edit pass: RenderPass, relief: Relief, pixel: F32) {
+  pass.fill(fragment => floor_at(relief, fragment.position_2d(), pixel))
+}
+
+pub fn draw_walls(edit pass: RenderPass, relief: Relief, pixel: F32) {
+  pass.fill_with_alpha(:premultiplied, fragment => walls_at(relief, fragment.position_2d(), pixel))
+}
+
+fn floor_at(relief: Relief, place: Vec2, pixel: F32) -> Rgb {
   here = relief.at(place)
   lit = smoothstep(0.3, 0.9, relief.at(place + toward_light * 1.2).depth)
   bare = dark_floor * (0.8 + noise(place * 0.9) * 0.4)
@@ -31,7 +40,7 @@ pub fn floor_at(relief: Relief, place: Vec2, pixel: F32) -> Rgb {
 
 // What lies over the trails: the stitched hems of the mats, the partitions, and the rock itself.
 // The color is premultiplied.
-pub fn walls_at(relief: Relief, place: Vec2, pixel: F32) -> Rgba {
+fn walls_at(relief: Relief, place: Vec2, pixel: F32) -> Rgba {
   here = relief.at(place)
   dashes = smoothstep(-0.3, 0.3, sin(place.x * 4.4) * sin(place.y * 4.4 + 1) + 0.15)
   hem = coverage(-abs(here.mat - 0.55), -0.05, pixel) * dashes * 0.7

@@ -1,0 +1,72 @@
+// The ants themselves.
+import gpu
+import graphics { RenderPass }
+import shading { Quad, Rgba, Vec2, abs, random, sin, smoothstep, vec2 }
+import ../ant { Ant }
+import ../board
+import ../household { Household }
+import ./style { Style, line_coverage }
+
+// `size` is half of her length, in millimeters. `tone` tells her from her neighbors in a heap.
+data Figure { from: Vec2, to: Vec2, size: F32, tone: F32 }
+
+pub type Figures { all: gpu.Buffer<Figure> }
+
+pub fn Figures.new(household: Household) -> Figures {
+  var all = List<Figure>()
+  for k, scout in household.scouts { all.push(figure_of(scout.ant, k, 0.62)) }
+  Figures { all: gpu.Buffer.of(all) }
+}
+
+fn figure_of(ant: Ant, number: Int, size: F32) -> Figure {
+  Figure { from: ant.from, to: ant.at, size, tone: random(number) }
+}
+
+pub fn Figures.draw(self, edit pass: RenderPass, style: Style) {
+  pass.draw_quads(
+    @all,
+    :premultiplied,
+    figure => figure.quad(style.progress),
+    (pixel, figure) => figure.color_at(pixel.uv, style),
+  )
+}
+
+// The quad leaves room for her feelers and her shadow.
+const margin: F32 = 1.5
+
+fn Figure.quad(self, progress: F32) -> Quad {
+  forward = (@to - @from).normalize_or_zero() * (@size * margin)
+  Quad { center: @from.mix(@to, progress), across: forward, down: forward.perpendicular() * 0.7 }
+}
+
+// She runs from -1 at her tail to 1 at her jaws.
+fn Figure.color_at(self, uv: Vec2, style: Style) -> Rgba {
+  at = (uv * 2 - 1) * vec2(margin, margin * 0.7)
+  pixel = style.pixel / @size
+  gait = sin(style.progress * 6.283 + @tone * 40) * min((@to - @from).length(), 0.25)
+  body = distance_to_body(at)
+  limbs = line_coverage(distance_to_limbs(at, gait), 0.035, pixel) * smoothstep(0.5, 0.1, pixel)
+
+  shell =
+    (style.color * (0.55 + @tone * 0.5)).mix(shading.white, @tone * smoothstep(0, -0.3, body) * 0.6)
+  shadow = shading.black.opaque() * (smoothstep(0.5, 0, body) * 0.75)
+  shadow.mix(shell.opaque(), max(line_coverage(body, 0, pixel), limbs))
+}
+
+fn distance_to_body(at: Vec2) -> F32 {
+  abdomen = ((at - vec2(-0.55, 0)) * vec2(0.75, 1)).length() - 0.34
+  thorax = ((at - vec2(0.15, 0)) * vec2(0.55, 1)).length() - 0.17
+  head = (at - vec2(0.72, 0)).length() - 0.26
+  min(abdomen, min(thorax, head))
+}
+
+// The legs on her two sides swing opposite ways.
+fn distance_to_limbs(at: Vec2, gait: F32) -> F32 {
+  (side, swing) = (vec2(at.x, abs(at.y)), gait * shading.sign(at.y))
+  hip = vec2(0.15, 0)
+  front = board.distance_to_line(side, hip, vec2(0.7 + swing, 0.68))
+  middle = board.distance_to_line(side, hip, vec2(0.05 - swing, 0.85))
+  back = board.distance_to_line(side, hip, vec2(-0.65 + swing, 0.8))
+  feeler = board.distance_to_line(side, vec2(0.85, 0.1), vec2(1.35, 0.42))
+  min(min(front, middle), min(back, feeler))
+}

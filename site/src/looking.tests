@@ -1,0 +1,52 @@
+// Helpers for tests that look at the picture.
+import test_tabs { BrowserTab, TestColor, css, open_blank_tab, wait }
+
+// Drawing in software is slow, so the tab has few frames, and draws only when it's looked at.
+pub fn open_with_gpu() -> BrowserTab {
+  tab = open_blank_tab()
+  tab.add_gpu()
+  tab.resize(768, 576)
+  tab.set_frame_rate(4)
+  tab.set_gpu_drawing(false)
+  tab.visit("/")
+  tab
+}
+
+// Lets this much time pass, and then draws a frame.
+pub fn look_after(tab: BrowserTab, time: Duration) {
+  tab.set_gpu_drawing(false)
+  wait(time - 250ms)
+  tab.set_gpu_drawing(true)
+  wait(250ms)
+}
+
+// Where a place on the board is on the canvas, while the whole board is in view.
+pub fn on_canvas(tab: BrowserTab, x: F64, y: F64) -> (F64, F64) {
+  box = tab.bounding_box(css("canvas"))
+  scale = min(box.width / 192.0, box.height / 144.0)
+  (box.width / 2.0 + (x - 96.0) * scale, box.height / 2.0 + (y - 72.0) * scale)
+}
+
+pub fn color_at(tab: BrowserTab, x: F64, y: F64) -> TestColor {
+  (left, top) = on_canvas(tab, x, y)
+  tab.color_at(css("canvas"), left, top)
+}
+
+// The colors of 25 places in a square of 4 mm.
+pub fn colors_near(tab: BrowserTab, x: F64, y: F64) -> List<TestColor> {
+  (left, top) = on_canvas(tab, x - 2.0, y - 2.0)
+  step = on_canvas(tab, x - 1.0, y).0 - left
+  List.filled_by(
+    25,
+    k => tab.color_at(css("canvas"), left + F64(k % 5) * step, top + F64(k / 5) * step),
+  )
+}
+
+pub fn is_dark(color: TestColor) -> Bool { max(color.r, max(color.g, color.b)) < 45 }
+pub fn is_sandstone(color: TestColor) -> Bool { 190 > color.r > color.g > color.b > 50 }
+pub fn is_felt(color: TestColor) -> Bool { 130 > color.b > color.g > color.r and color.b > 60 }
+pub fn is_chalk(color: TestColor) -> Bool { color.r > color.b > 160 }
+pub fn is_pink(color: TestColor) -> Bool { color.r > color.g + 20 and color.b > color.g }
+pub fn is_green(color: TestColor) -> Bool { color.g > color.r + 10 and color.g > color.b + 15 }
+pub fn is_blue(color: TestColor) -> Bool { color.b > 130 and color.b > color.r + 30 }
+pub fn is_glint(color: TestColor) -> Bool { color.r > 245 and color.g > 200 and color.b > 170 }
