@@ -15,7 +15,7 @@ pub type Ant {
   pub readonly from: Vec2,
   pub readonly at: Vec2,
   pub readonly camp: Vec2,
-  spot: Vec2,
+  pub readonly spot: Vec2,
   ahead: List<Vec2> = [],
   delay: F32 = 0,
   heading: F32,
@@ -30,11 +30,6 @@ pub fn Ant.new(camp: Vec2, seed: u32) -> Ant {
 }
 
 pub fn Ant.has_arrived(self) -> Bool { @ahead.is_empty() }
-
-// Sends her from the plaza through the room's tunnel, and then along `inside`.
-pub fn Ant.enter(edit self, room: Room, inside: [Vec2], delay: F32) {
-  @travel(room.tunnel + inside, delay)
-}
 
 // Sends her back to camp, whether she's in the room, in its tunnel or still in the plaza.
 pub fn Ant.go_to_camp(edit self, room: Room, delay: F32) {

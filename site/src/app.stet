@@ -6,9 +6,9 @@ import shading { Vec2 }
 import ./board
 import ./drawing/picture { Picture }
 import ./framing
-import ./world { World }
+import ./opening
 
-var world = World.opening()
+var world = opening.first_world()
 var screen: HTMLCanvasElement? = none
 var has_gpu: Bool? = none
 

@@ -1,7 +1,7 @@
 import test_tabs { open_tab }
 import ./looking {
-  color_at, colors_near, is_blue, is_chalk, is_dark, is_felt, is_glint, is_green, is_pink,
-  is_sandstone, look_after, open_with_gpu,
+  color_at, colors_near, is_blue, is_chalk, is_dark, is_felt, is_glint, is_green, is_pink, is_alarm,
+  is_larva, is_sandstone, look_after, open_with_gpu,
 }
 
 with test_tabs
@@ -34,6 +34,19 @@ test "a mat's trails float away between the walks, and the rest stay" {
   expect not colors_near(tab, 28.0, 104.0).all(is_sandstone)
   look_after(tab, 1750ms)
   expect colors_near(tab, 28.0, 125.0).all(is_felt) and colors_near(tab, 38.0, 116.0).any(is_blue)
+}
+
+test "a fooled household fills its room, and the rest of it is jammed in the tunnel" {
+  set_time_limit(3m)
+  tab = open_with_gpu()
+  look_after(tab, 500ms)
+  expect not colors_near(tab, 79.0, 43.0).any(is_alarm)
+  look_after(tab, 15s)
+  expect colors_near(tab, 79.0, 43.0).any(is_alarm)
+
+  // The berths glow, so that the felt under them is hidden.
+  room = colors_near(tab, 96.0, 30.0) + colors_near(tab, 86.0, 20.0) + colors_near(tab, 106.0, 20.0)
+  expect room.any(is_larva) and not room.any(is_felt)
 }
 
 test "the world is drawn again after the GPU is lost" {

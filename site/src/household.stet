@@ -1,9 +1,10 @@
 // A household, and the stages of its visit to a room.
 import shading { Vec2 }
-import ./ant { beats_per_second }
+import ./ant { Ant, beats_per_second }
 import ./dice { Dice }
 import ./family { Family }
 import ./geometry { Segment }
+import ./moving
 import ./plan { Plan }
 import ./report { Report }
 import ./rooms { Room }
@@ -12,7 +13,7 @@ import ./scout { Scout, Strides, Walk }
 // The number is odd, so that no vote is tied.
 pub const scout_count = 321
 
-pub type Stage = first_walk | lifting | second_walk | deciding | leaving
+pub type Stage = first_walk | lifting | second_walk | deciding | moving_in | at_home | leaving
 
 // `beats` is how long the stage has lasted. The visit has its own copy of the room, so that the
 // ants can still find their way out once the viewer has changed it.
@@ -28,6 +29,7 @@ pub const wisp_beats = 2 * beats_per_second
 pub type Household {
   pub readonly family: Family,
   pub readonly scouts: List<Scout>,
+  pub readonly members: List<Ant>,
   pub readonly visit: Visit? = none,
   pub readonly wisps: List<Wisp> = [],
   pub readonly beat: Int = 0,
@@ -36,9 +38,10 @@ pub type Household {
 }
 
 pub fn Household.new(family: Family, seed: u32) -> Household {
-  var dice = Dice(seed), scouts = List<Scout>()
+  var dice = Dice(seed), scouts = List<Scout>(), members = List<Ant>()
   for _ in 0..scout_count { scouts.push(Scout(family.camp(), dice.seed())) }
-  Household { family, scouts, dice }
+  for _ in 0..moving.member_count(family.need) { members.push(Ant(family.camp(), dice.seed())) }
+  Household { family, scouts, members, dice }
 }
 
 pub fn Household.stage(self) -> Stage? {
@@ -62,11 +65,24 @@ pub fn Household.report(self) -> Report {
   report
 }
 
+// How many of the members, counting from the last, have been led to a room with no berth for them.
+pub fn Household.left_outside(self) -> Size {
+  if @visit is some(visit) and visit.stage is :moving_in | :at_home {
+    moving.left_outside(@family.need, visit.room.area())
+  } else {
+    0
+  }
+}
+
 pub fn Household.begin_visit(edit self, room: Room, strides: Strides) {
   require @visit is none
 
   @visit = Visit { room, strides }
   @send_scouts(:first)
+}
+
+pub fn Household.reroute(edit self, room: Room) {
+  if edit @visit is some(visit) { visit.room = room }
 }
 
 // Lifts the scent from a patch of floor, whatever stage the visit is at.
@@ -84,6 +100,12 @@ pub fn Household.leave(edit self) {
   if @holds() is none { return }
   edit visit = @visit else return
   for edit scout in @scouts { scout.call_back(visit.room) }
+
+  // The last to have come in are nearest to the door, so they go first.
+  for k in 0..@members.size {
+    @members[k].go_to_camp(visit.room, F32(@members.size - k) / 10)
+  }
+
   (visit.stage, visit.beats) = (:leaving, 0)
 }
 
@@ -93,6 +115,7 @@ pub fn Household.step(edit self, plan: Plan) {
   if @stage() == :first_walk or not @wisps.is_empty() { @scent_changes += 1 }
   beat = @beat
   @wisps.retain(wisp => beat - wisp.lifted_on < wisp_beats)
+  for edit member in @members { member.step() }
   edit visit = @visit else {
     for edit scout in @scouts { scout.ant.step() }
     return
@@ -101,16 +124,19 @@ pub fn Household.step(edit self, plan: Plan) {
   visit.beats += 1
   for edit scout in @scouts { scout.step(visit.room) }
   stage = visit.stage
-  if visit.beats >= least_beats(stage) and @scouts.all(scout => scout.is_idle()) {
-    @finish(stage, plan)
-  }
+  if visit.beats >= least_beats(stage) and @has_everyone_arrived() { @finish(stage, plan) }
+}
+
+fn Household.has_everyone_arrived(self) -> Bool {
+  @scouts.all(scout => scout.is_idle()) and @members.all(member => member.has_arrived())
 }
 
 // A stage lasts until every ant has got where she's going, and for long enough to be seen.
 table least_beats(stage: Stage) -> Int {
-  :first_walk or :second_walk => 0
-  :lifting                    => wisp_beats
-  :deciding or :leaving       => 2 * beats_per_second
+  :first_walk or :second_walk or :moving_in => 0
+  :lifting                                  => wisp_beats
+  :deciding or :leaving                     => 2 * beats_per_second
+  :at_home                                  => 9 * beats_per_second
 }
 
 fn Household.finish(edit self, stage: Stage, plan: Plan) {
@@ -124,13 +150,21 @@ fn Household.finish(edit self, stage: Stage, plan: Plan) {
       @send_scouts(:second)
     }
     :second_walk => @begin(:deciding)
-    :deciding => @leave()
+    :deciding => if @report().is_in_favor() { @move_in() } else { @leave() }
+    :moving_in => @begin(:at_home)
+    :at_home => @leave()
     :leaving => @visit = none
   }
 }
 
 fn Household.begin(edit self, stage: Stage) {
   if edit @visit is some(visit) { (visit.stage, visit.beats) = (stage, 0) }
+}
+
+fn Household.move_in(edit self) {
+  @begin(:moving_in)
+  visit = @visit else return
+  moving.move_in(visit.room, @family.need, edit @scouts, edit @members)
 }
 
 // They leave in single file, which takes about four seconds.

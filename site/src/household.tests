@@ -1,4 +1,4 @@
-import ./plan { one_box }
+import ./plan { Stroke, one_box }
 import ./survey
 
 // Sends a household on a visit to the plan's first room, and runs it until a stage begins.
@@ -55,11 +55,47 @@ test "a scout in a crowd counts just what she would on her own" {
 
 test "a household that's called away gives up the room, and all come back to camp" {
   plan = one_box()
-  var household = visit_until(:flax, plan, each(Stage.first_walk, Stage.second_walk))
+  var household =
+    visit_until(:marigold, plan, each(Stage.first_walk, Stage.second_walk, Stage.moving_in))
   for _ in 0..50 { household.step(plan) }
   expect household.holds() == 0
   household.leave()
   expect household.holds() is none
   run_until(edit household, plan, none)
-  expect household.scouts.all(scout => (scout.ant.at - Family.flax.camp()).length() < 6)
+  expect household.scouts.all(scout => (scout.ant.at - Family.marigold.camp()).length() < 6)
+  expect household.members.all(member => (member.at - Family.marigold.camp()).length() < 6)
 }
+
+fn count_in_box(ants: [Ant]) -> Int { ants.count(ant => 10 < ant.at.x < 40 and 10 < ant.at.y < 30) }
+
+test "a household that fits moves in, with a berth for each member" {
+  household = visit_until(:marigold, one_box(), :at_home)
+  expect household.members.size == 120 and household.left_outside() == 0
+  expect household.members.all(member => 9 < member.at.x < 41 and 9 < member.at.y < 31)
+  expect household.members.all(a => household.members.count(b => (a.at - b.at).length() < 0.3) == 1)
+}
+
+test "a household that's fooled moves into a room that's too small, and some are left outside" {
+  household = visit_until(:mint, carpeted_box(), :at_home)
+  expect household.members.size == 230 and household.left_outside() == 80
+  expect count_in_box(household.members[..150]) > 140 and count_in_box(household.members[150..]) < 5
+}
+
+test "a household turns down a room that would have fitted, if it seems too small" {
+  var plan = one_box()
+  plan.apply(Stroke { brush: :partition, from: shading.vec2(31, 13), to: shading.vec2(31, 40) })
+  var household = visit_until(:marigold, plan, :deciding)
+  expect rooms.find(plan)[0].area() > Family.marigold.need
+  for _ in 0..20 { household.step(plan) }
+  expect household.stage() == :leaving and count_in_box(household.members) == 0
+}
+
+test "only the scouts who believe in the room lead the way" {
+  plan = one_box()
+  household = visit_until(:marigold, plan, :moving_in)
+  leaders = household.scouts.filter(scout => not scout.is_idle())
+  expect leaders.size == 120 and leaders.all(scout => scout.survey.estimate() >= 480)
+  expect household.scouts[..120].any(scout => scout.survey.estimate() < 480)
+}
+
+expect Family.all.all(family => family.need % moving.berth_area == 0)

@@ -44,9 +44,18 @@ pub fn colors_near(tab: BrowserTab, x: F64, y: F64) -> List<TestColor> {
 
 pub fn is_dark(color: TestColor) -> Bool { max(color.r, max(color.g, color.b)) < 45 }
 pub fn is_sandstone(color: TestColor) -> Bool { 190 > color.r > color.g > color.b > 50 }
-pub fn is_felt(color: TestColor) -> Bool { 130 > color.b > color.g > color.r and color.b > 60 }
+
+pub fn is_felt(color: TestColor) -> Bool {
+  130 > color.b > color.g + 12 and color.g > color.r and color.b > 60
+}
+
 pub fn is_chalk(color: TestColor) -> Bool { color.r > color.b > 160 }
 pub fn is_pink(color: TestColor) -> Bool { color.r > color.g + 20 and color.b > color.g }
 pub fn is_green(color: TestColor) -> Bool { color.g > color.r + 10 and color.g > color.b + 15 }
 pub fn is_blue(color: TestColor) -> Bool { color.b > 130 and color.b > color.r + 30 }
 pub fn is_glint(color: TestColor) -> Bool { color.r > 245 and color.g > 200 and color.b > 170 }
+pub fn is_larva(color: TestColor) -> Bool { color.r > 200 and color.g > 200 }
+
+pub fn is_alarm(color: TestColor) -> Bool {
+  color.r > 2 * color.g and color.r > 110 and color.b < color.g + 10
+}

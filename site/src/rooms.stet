@@ -41,6 +41,10 @@ pub fn find(plan: Plan, earlier: [Room] = []) -> List<Room> {
   found.sorted_by(room => room.name)
 }
 
+pub fn named(rooms: [Room], name: Name) -> read Room? {
+  rooms.first_where(room => room.name == name)
+}
+
 // The top, middle and bottom of the board are each read from left to right.
 fn reading_order(cell: Cell) -> (Int, Int) { (cell / (board.cell_count / 3), cell % board.width) }
 

@@ -29,7 +29,7 @@ pub fn Scout.is_idle(self) -> Bool { @errand is none and @ant.has_arrived() }
 pub fn Scout.set_out(edit self, room: Room, walk: Walk, strides: Strides, seed: u32, delay: F32) {
   if walk == :first { @survey = Survey() }
   @errand = Errand { walk, strides_left: strides, wanderer: Wanderer(room, seed) }
-  @ant.enter(room, [], delay)
+  @ant.travel(room.tunnel, delay)
 }
 
 pub fn Scout.call_back(edit self, room: Room) {

@@ -1,11 +1,12 @@
-// Everything that's on the board. It knows nothing of the page or the GPU.
+// Everything that's on the board, and what the viewer can do to it. It knows nothing of the page or
+// the GPU.
+import extra/undo { History }
 import ./ant { beats_per_second }
+import ./colony { Colony }
 import ./family { Family }
-import ./household { Household }
-import ./plan { Plan }
+import ./plan { Plan, Stroke }
 import ./report { Report }
 import ./rooms { Name, Room }
-import ./scenes { Scene }
 import ./scout { Strides }
 
 pub const usual_strides = 100
@@ -13,60 +14,34 @@ pub const usual_strides = 100
 // The latest report on a room.
 pub data Finding { family: Family, report: Report }
 
+// `plan` changes as the viewer draws, and `settled_plan` is the one that the rooms were found in.
 // `revision` goes up whenever the plan or the tunnels change, so that they can be drawn afresh.
 // The households step in turn, which spreads their work over the frames. `turn` counts those steps,
 // and `part_turn` is how much of the time until the next has gone by.
 pub type World {
   pub readonly plan: Plan,
   pub readonly rooms: List<Room>,
-  pub readonly households: List<Household>,
+  pub readonly colony: Colony,
   pub readonly findings: Map<Name, Finding> = Map(),
+  pub readonly history: History<Plan>,
   pub readonly revision: Int = 0,
   pub strides: Strides = usual_strides,
-  last_visited: Map<Name, Int> = Map(),
+  settled_plan: Plan,
   turn: Int = 0,
   part_turn: F64 = 0.0,
 }
 
 pub fn World.new(plan: Plan) -> World {
-  households = Family.all.map(family => Household(family, u32(Int(family))))
-  World { plan, rooms: rooms.find(plan), households }
-}
-
-// How many seconds ahead each household is when the page opens, and the room that it's in. The
-// first screen then has every stage of a survey, and the first verdicts are of rooms that lie.
-table head_start(family: Family) -> (Int, Name) {
-  :clover   => (9, 6)
-  :iris     => (12, 3)
-  :marigold => (11, 2)
-  :flax     => (17, 5)
-  :poppy    => (27, 7)
-  :mint     => (32, 1)
-  :foxglove => (14, 0)
-}
-
-pub fn World.opening() -> World {
-  var world = World(Scene.gallery.plan())
-  for family in Family.all {
-    (seconds, name) = head_start(family)
-    world.begin_visit(family, name)
-    for _ in 0..seconds * beats_per_second { world.step(family) }
+  World {
+    plan,
+    rooms: rooms.find(plan),
+    colony: Colony(),
+    history: History<Plan>.new(max_steps: 100),
+    settled_plan: plan,
   }
-
-  world
 }
 
-pub fn World.room(self, name: Name) -> read Room? { @rooms.first_where(room => room.name == name) }
-
-pub fn World.holder_of(self, name: Name) -> Family? {
-  Family.all.first_where(family => @households[Int(family)].holds() == name)
-}
-
-// How far a household is through its latest beat, from 0 to 1.
-pub fn World.progress_of(self, family: Family) -> F32 {
-  turns_since = (@turn - 1 - Int(family)).floor_mod(Family.all.size)
-  F32((F64(turns_since) + @part_turn) / F64(Family.all.size))
-}
+// ## Time
 
 pub fn World.advance(edit self, seconds: F64) {
   @part_turn += seconds * F64(beats_per_second * Family.all.size)
@@ -77,26 +52,82 @@ pub fn World.advance(edit self, seconds: F64) {
   }
 }
 
-fn World.step(edit self, family: Family) {
-  if @households[Int(family)].visit is none and @next_room() is some(name) {
-    @begin_visit(family, name)
-  }
-
-  edit household = @households[Int(family)]
-  household.step(@plan)
+// Moves one household on by a beat.
+pub fn World.step(edit self, family: Family) {
+  @colony.step(family, @plan, @rooms, @strides)
+  household = @colony.household(family)
   if household.visit is some(visit) and visit.stage == :deciding and visit.beats == 0 {
     @findings[visit.room.name] = Finding { family, report: household.report() }
   }
 }
 
-fn World.begin_visit(edit self, family: Family, name: Name) {
-  room = copy @room(name) else panic("a household is only sent to a room that exists")
-  @households[Int(family)].begin_visit(room, @strides)
-  @last_visited[name] = @turn
+// How far a household is through its latest beat, from 0 to 1.
+pub fn World.progress_of(self, family: Family) -> F32 {
+  turns_since = (@turn - 1 - Int(family)).floor_mod(Family.all.size)
+  F32((F64(turns_since) + @part_turn) / F64(Family.all.size))
 }
 
-// The free room that has gone longest without a visit. Its size plays no part.
-fn World.next_room(self) -> Name? {
-  free = @rooms.map(room => room.name).filter(name => @holder_of(name) is none)
-  free.min_by(name => @last_visited.get(name) else -1)
+// ## What the viewer can do
+
+pub fn World.send(edit self, family: Family, name: Name) {
+  if rooms.named(@rooms, name) is not none { @colony.send(family, name) }
+}
+
+// Lifting takes the scent away at once. Other brushes matter to the ants when the drawing ends.
+pub fn World.draw(edit self, stroke: Stroke) {
+  @plan.apply(stroke)
+  @revision += 1
+  if stroke.brush == :lift { @colony.lift_scent(place => stroke.covers(place)) }
+}
+
+pub fn World.end_drawing(edit self) {
+  if @plan == @settled_plan { return }
+  @history.record(@settled_plan)
+  @settle()
+}
+
+// Starts over with another plan, whose rooms owe nothing to the last one's.
+pub fn World.load(edit self, plan: Plan) {
+  for room in @rooms { @colony.clear(room.name) }
+  if plan != @settled_plan { @history.record(@settled_plan) }
+  (@plan, @rooms, @findings) = (plan, [], Map())
+  @settle()
+}
+
+pub fn World.undo(edit self) {
+  @end_drawing()
+  if @history.undo(edit @plan) { @settle() }
+}
+
+pub fn World.redo(edit self) {
+  @end_drawing()
+  if @history.redo(edit @plan) { @settle() }
+}
+
+// Finds the rooms again. Surveys go on in those that haven't changed, and begin again in the rest.
+fn World.settle(edit self) {
+  found = rooms.find(@plan, @rooms)
+  for room in @rooms {
+    if rooms.named(found, room.name) is none {
+      @colony.clear(room.name)
+      _ = @findings.swap_remove(room.name)
+    }
+  }
+
+  for room in found { @settle_room(room) }
+  (@rooms, @settled_plan) = (found, @plan)
+  @revision += 1
+}
+
+fn World.settle_room(edit self, room: Room) {
+  has_same_floor = rooms.named(@rooms, room.name) is some(before) and before.has_same_floor(room)
+  has_same_mats = room.cells_from_door.all(cell => @plan.cells[cell] == @settled_plan.cells[cell])
+  if has_same_floor { @colony.reroute(room) }
+  if has_same_floor and has_same_mats { return }
+
+  // Scouts who are still walking will find out about new mats for themselves.
+  _ = @findings.swap_remove(room.name)
+  is_being_walked = @colony.holder_of(room.name) is some(family)
+    and @colony.household(family).stage() is :first_walk | :lifting | :second_walk
+  if not (has_same_floor and is_being_walked) { @colony.send_anyone(room.name) }
 }

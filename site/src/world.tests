@@ -1,4 +1,8 @@
-import ./plan { one_box }
+import shading { vec2 }
+import ./opening
+import ./plan { Brush, one_box }
+import ./scenes { Scene }
+import ./household
 
 fn believed(world: World, name: Name) -> Int {
   finding = world.findings.get(name) else panic("the room hasn't been measured")
@@ -9,7 +13,7 @@ test "every room gets its turn, and no two households ever hold the same one" {
   var world = World(Scene.gallery.plan())
   for _ in 0..1400 {
     world.advance(0.1)
-    held = world.households.filter_map(household => household.holds())
+    held = world.colony.households.filter_map(household => household.holds())
     expect Set.of(held).size == held.size
   }
 
@@ -20,13 +24,13 @@ test "with one room, the other households wait in camp" {
   var world = World(one_box())
   world.advance(50.0)
   expect 550 < believed(world, 0) < 650
-  expect world.households.count(household => household.holds() is not none) == 1
+  expect world.colony.households.count(household => household.holds() is not none) == 1
 }
 
 test "with no rooms, nobody goes anywhere" {
   var world = World(Plan())
   world.advance(5.0)
-  expect world.households.all(household => household.visit is none)
+  expect world.colony.households.all(household => household.visit is none)
 }
 
 test "the more of a floor is lifted, the larger its room seems" {
@@ -42,4 +46,104 @@ test "a household's beat runs from 0 to 1, and then begins again" {
   expect world.progress_of(:clover) < 0.02 and world.progress_of(:iris) > 0.85
   world.advance(0.05)
   expect 0.5 < world.progress_of(:clover) < 0.52 and 0.35 < world.progress_of(:iris) < 0.38
+}
+
+test "a household goes on to the room that has stood empty for longest" {
+  var world = opening.first_world()
+  world.advance(34.0)
+  expect (world.colony.holder_of(4), world.colony.holder_of(7)) == (some(:poppy), some(:mint))
+}
+
+fn draw_line(edit world: World, brush: Brush, from: (u8, u8), to: (u8, u8)) {
+  world.draw(Stroke { brush, from: vec2(F32(from.0), F32(from.1)), to: vec2(F32(to.0), F32(to.1)) })
+  world.end_drawing()
+}
+
+fn stage_of(world: World, family: Family) -> household.Stage? {
+  world.colony.household(family).stage()
+}
+
+test "changing a room starts its survey over, and leaves the others alone" {
+  var world = opening.first_world()
+  draw_line(edit world, :partition, (20, 27), (45, 27))
+  expect (stage_of(world, :foxglove), stage_of(world, :mint)) == (:leaving, :second_walk)
+  world.advance(6.0)
+  expect world.colony.holder_of(0) == :foxglove and stage_of(world, :foxglove) == :first_walk
+}
+
+test "a new room has scouts within seconds, though every household was busy" {
+  var world = opening.first_world()
+  draw_line(edit world, :dig, (66, 134), (66, 134))
+  world.advance(7.0)
+  expect world.rooms.size == 9 and world.colony.holder_of(8) is not none
+}
+
+test "lifting a patch takes its scent at once, and the survey goes on" {
+  var world = opening.first_world()
+  draw_line(edit world, :lift, (20, 27), (45, 27))
+  foxglove = world.colony.household(:foxglove)
+  expect foxglove.stage() == :first_walk and 5000 < foxglove.wisps.size < 9000
+  expect world.colony.household(:mint).wisps.is_empty() and world.rooms[0].area() == 1300
+}
+
+test "what was found of a room is forgotten when it changes, and undo brings back its floor" {
+  var world = World(one_box())
+  world.advance(45.0)
+  draw_line(edit world, :dig, (150, 30), (150, 30))
+  expect world.findings.has(0)
+  draw_line(edit world, each(Brush.lift, Brush.fill), (25, 20), (25, 20))
+  expect not world.findings.has(0) and world.colony.invited_to(0) == :clover
+  world.undo()
+  world.undo()
+  expect world.plan == one_box() and not world.history.can_undo()
+  world.redo()
+  expect world.rooms.size == 2
+}
+
+test "a household that's sent to a room takes it from the one that was there" {
+  var world = opening.first_world()
+  world.send(:clover, 1)
+  world.advance(7.0)
+  expect world.colony.holder_of(1) == :clover and world.colony.household(:mint).holds() != 1
+}
+
+type Meddling =
+  | draw(Brush, (u8, u8), (u8, u8))
+  | send(Family, Name)
+  | load(Scene)
+  | undo
+  | redo
+  | wait(u8)
+
+fn meddle(edit world: World, meddling: Meddling) {
+  match meddling {
+    :draw(brush, from, to) => draw_line(edit world, brush, from, to)
+    :send(family, name) => world.send(family, name)
+    :load(scene) => world.load(scene.plan())
+    :undo => world.undo()
+    :redo => world.redo()
+    :wait(beats) => world.advance(F64(beats) / 10.0)
+  }
+}
+
+// Each household that holds a room has it to itself, and is measuring the floor that's drawn.
+fn is_in_order(world: World) -> Bool {
+  world.colony.households.all(household => {
+    name = household.holds() else return true
+    room = rooms.named(world.rooms, name) else return false
+    world.colony.holder_of(name) == household.family
+      and household.visit is some(visit)
+      and visit.room.has_same_floor(room)
+  })
+}
+
+test "whatever the viewer does, each room has at most one household" (steps: [Meddling; 5]) {
+  set_time_limit(3m)
+  var world = World(Scene.gallery.plan())
+  world.strides = 10
+  for step in steps {
+    world.advance(1.5)
+    meddle(edit world, step)
+    expect is_in_order(world)
+  }
 }

@@ -1,6 +1,7 @@
 // The ants themselves.
 import gpu
 import graphics { RenderPass }
+import math { tau }
 import shading { Quad, Rgba, Vec2, abs, random, sin, smoothstep, vec2 }
 import ../ant { Ant }
 import ../board
@@ -8,21 +9,64 @@ import ../household { Household }
 import ./style { Style, line_coverage }
 
 // `size` is half of her length, in millimeters. `tone` tells her from her neighbors in a heap.
-data Figure { from: Vec2, to: Vec2, size: F32, tone: F32 }
+data Figure { from: Vec2, to: Vec2, size: F32, tone: F32, has_larva: Bool }
 
-pub type Figures { all: gpu.Buffer<Figure> }
+// `settled` has the members who have found a berth, and `stranded` those who have found none.
+pub type Figures {
+  all: gpu.Buffer<Figure>,
+  settled: gpu.Buffer<Vec2>,
+  stranded: gpu.Buffer<Vec2>,
+  beat: F32,
+}
 
 pub fn Figures.new(household: Household) -> Figures {
-  var all = List<Figure>()
-  for k, scout in household.scouts { all.push(figure_of(scout.ant, k, 0.62)) }
-  Figures { all: gpu.Buffer.of(all) }
+  var all = List<Figure>(), settled = List<Vec2>(), stranded = List<Vec2>()
+  for k, member in household.members {
+    all.push(figure_of(member, k, has_larva: true))
+    if household.stage() is not :moving_in | :at_home or not member.has_arrived() { continue }
+    has_berth = k < household.members.size - household.left_outside()
+    if has_berth { settled.push(member.spot) } else { stranded.push(member.spot) }
+  }
+
+  for k, scout in household.scouts { all.push(figure_of(scout.ant, k)) }
+  Figures {
+    all: gpu.Buffer.of(all),
+    settled: gpu.Buffer.of(settled),
+    stranded: gpu.Buffer.of(stranded),
+    beat: F32(household.beat % alarm_beats),
+  }
 }
 
-fn figure_of(ant: Ant, number: Int, size: F32) -> Figure {
-  Figure { from: ant.from, to: ant.at, size, tone: random(number) }
+fn figure_of(ant: Ant, number: Int, has_larva: Bool = false) -> Figure {
+  size: F32 = if has_larva { 0.8 } else { 0.62 }
+  Figure { from: ant.from, to: ant.at, size, tone: random(number), has_larva }
 }
 
+const alarm_beats = 10
+
+// A red glow throbs around the members who are left outside.
+pub fn Figures.draw_alarm(self, edit pass: RenderPass, style: Style) {
+  strength = 0.05 + sin((@beat + style.progress) / alarm_beats * tau) * 0.025
+  pass.draw_quads(
+    @stranded,
+    :alpha,
+    spot => Quad.square(spot, 4),
+    (pixel, _) => {
+      distance = (pixel.uv * 2 - 1).length()
+      shading.rgb(1, 0.02, 0.01)
+        .with_alpha(strength * smoothstep(1, 0.5, distance) * smoothstep(0.2, 0.6, distance))
+    },
+  )
+}
+
+// Each berth glows, which shows how much of the floor the household takes up.
 pub fn Figures.draw(self, edit pass: RenderPass, style: Style) {
+  pass.draw_quads(
+    @settled,
+    :add,
+    spot => Quad.square(spot, 2),
+    (pixel, _) => style.color.with_alpha(smoothstep(1, 0.1, (pixel.uv * 2 - 1).length()) * 0.13),
+  )
   pass.draw_quads(
     @all,
     :premultiplied,
@@ -43,14 +87,19 @@ fn Figure.quad(self, progress: F32) -> Quad {
 fn Figure.color_at(self, uv: Vec2, style: Style) -> Rgba {
   at = (uv * 2 - 1) * vec2(margin, margin * 0.7)
   pixel = style.pixel / @size
-  gait = sin(style.progress * 6.283 + @tone * 40) * min((@to - @from).length(), 0.25)
+  gait = sin(style.progress * tau + @tone * 40) * min((@to - @from).length(), 0.25)
   body = distance_to_body(at)
   limbs = line_coverage(distance_to_limbs(at, gait), 0.035, pixel) * smoothstep(0.5, 0.1, pixel)
 
   shell =
     (style.color * (0.55 + @tone * 0.5)).mix(shading.white, @tone * smoothstep(0, -0.3, body) * 0.6)
   shadow = shading.black.opaque() * (smoothstep(0.5, 0, body) * 0.75)
-  shadow.mix(shell.opaque(), max(line_coverage(body, 0, pixel), limbs))
+  ant = shadow.mix(shell.opaque(), max(line_coverage(body, 0, pixel), limbs))
+  if not @has_larva { return ant }
+
+  // She carries it crosswise in her jaws.
+  larva = ((at - vec2(1.12, 0)) * vec2(1, 0.6)).length() - 0.27
+  ant.mix(shading.rgba(1, 0.92, 0.75, 1), line_coverage(larva, 0, pixel))
 }
 
 fn distance_to_body(at: Vec2) -> F32 {

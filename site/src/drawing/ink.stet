@@ -63,7 +63,7 @@ fn thread_along(line: Segment, rank: Size, is_growing: Bool) -> Thread {
 fn Thread.color(self, family_color: Rgb) -> Rgb {
   height = @height()
   brightness = 0.03 + height.pow(12) * 0.13 + height.pow(50) * 0.95
-  turn_hue(family_color, (random(@rank) - 0.5) * 1.2) * brightness + height.pow(130) * 0.22
+  turn_hue(family_color, (random(@rank) - 0.5) * 0.95) * brightness + height.pow(130) * 0.22
 }
 
 fn Thread.height(self) -> F32 { F32(@rank + 1) / scout_count }

@@ -37,6 +37,7 @@ fn Layer.update(edit self, household: Household, seconds: F32) {
 table ink_opacity(stage: Stage?) -> F32 {
   :first_walk or :lifting or :deciding => 1
   :second_walk                         => 0.65
+  :moving_in or :at_home               => 0.22
   :leaving or none                     => 0
 }
 
@@ -44,7 +45,7 @@ table ink_opacity(stage: Stage?) -> F32 {
 pub type Picture { relief: Relief, layers: List<Layer>, carved: Int? = none }
 
 pub fn Picture.new(world: World) -> Picture {
-  Picture { relief: Relief(), layers: world.households.map(household => Layer(household)) }
+  Picture { relief: Relief(), layers: world.colony.households.map(household => Layer(household)) }
 }
 
 // Catches up with the world, which has moved on by this much time.
@@ -54,13 +55,13 @@ pub fn Picture.update(edit self, world: World, seconds: F32) {
     @carved = world.revision
   }
 
-  for k, household in world.households { @layers[k].update(household, seconds) }
+  for k, household in world.colony.households { @layers[k].update(household, seconds) }
 }
 
 pub fn Picture.draw(self, canvas: HTMLCanvasElement, world: World, camera: Camera2d) {
   frame = Frame.new(canvas)
   pixel = camera.size.y / F32(frame.height)
-  styles = world.households.map(household => Style {
+  styles = world.colony.households.map(household => Style {
     color: shading.srgb(household.family.color),
     progress: world.progress_of(household.family),
     pixel,
@@ -71,7 +72,10 @@ pub fn Picture.draw(self, canvas: HTMLCanvasElement, world: World, camera: Camer
     stone.draw_floor(edit pass, @relief, pixel)
     @draw_households(edit pass, styles)
     stone.draw_walls(edit pass, @relief, pixel)
-    for k, layer in @layers { layer.ink.draw_lifted(edit pass, styles[k]) }
+    for k, layer in @layers {
+      layer.figures.draw_alarm(edit pass, styles[k])
+      layer.ink.draw_lifted(edit pass, styles[k])
+    }
   })
 }
 

@@ -1,0 +1,29 @@
+// The world as it is when the page opens.
+import ./ant { beats_per_second }
+import ./family { Family }
+import ./rooms { Name }
+import ./scenes { Scene }
+import ./world { World }
+
+// Each household's room, and how many seconds ahead it is. The first screen then has every part of
+// a survey, and the first verdicts are of rooms that lie.
+table head_start(family: Family) -> (Name, Int) {
+  :clover   => (6, 9)
+  :iris     => (3, 12)
+  :marigold => (2, 11)
+  :flax     => (5, 17)
+  :poppy    => (7, 27)
+  :mint     => (1, 32)
+  :foxglove => (0, 14)
+}
+
+pub fn first_world() -> World {
+  var world = World(Scene.gallery.plan())
+  for family in Family.all {
+    (name, seconds) = head_start(family)
+    world.send(family, name)
+    for _ in 0..seconds * beats_per_second { world.step(family) }
+  }
+
+  world
+}
