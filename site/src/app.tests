@@ -1,7 +1,7 @@
-import test_tabs { open_tab }
+import test_tabs { open_tab, wait }
 import ./looking {
-  color_at, colors_near, is_blue, is_chalk, is_dark, is_felt, is_glint, is_green, is_pink, is_alarm,
-  is_larva, is_sandstone, look_after, open_with_gpu,
+  color_at, colors_near, drag, is_blue, is_chalk, is_dark, is_felt, is_glint, is_green, is_pink,
+  is_alarm, is_larva, is_sandstone, look_after, open_with_gpu,
 }
 
 with test_tabs
@@ -47,6 +47,31 @@ test "a fooled household fills its room, and the rest of it is jammed in the tun
   // The berths glow, so that the felt under them is hidden.
   room = colors_near(tab, 96.0, 30.0) + colors_near(tab, 86.0, 20.0) + colors_near(tab, 106.0, 20.0)
   expect room.any(is_larva) and not room.any(is_felt)
+}
+
+test "each brush leaves its mark where it's dragged, and undo takes it back" {
+  set_time_limit(3m)
+  tab = open_with_gpu()
+  tab.type("Floor plan", "Bare rock")
+
+  // The last plan's ants have to get out of the way.
+  wait(3s)
+  drag(tab, (20.0, 30.0), (70.0, 30.0))
+  tab.click("Partition")
+  drag(tab, (30.0, 20.0), (30.0, 32.0))
+  tab.click("Lift floor")
+  drag(tab, (45.0, 20.0), (45.0, 40.0))
+  tab.press("e")
+  drag(tab, (70.0, 30.0), (70.0, 30.0))
+  tab.click("Pause")
+  look_after(tab, 3s)
+  expect is_dark(color_at(tab, 22.0, 30.0)) and is_sandstone(color_at(tab, 22.0, 40.0))
+  expect is_chalk(color_at(tab, 30.0, 29.0)) and is_felt(color_at(tab, 45.0, 30.0))
+  expect is_sandstone(color_at(tab, 70.0, 30.0)) and is_sandstone(color_at(tab, 159.0, 27.0))
+
+  tab.click("Undo")
+  look_after(tab, 250ms)
+  expect is_dark(color_at(tab, 70.0, 30.0)) and is_felt(color_at(tab, 45.0, 30.0))
 }
 
 test "the world is drawn again after the GPU is lost" {

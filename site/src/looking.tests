@@ -5,7 +5,7 @@ import test_tabs { BrowserTab, TestColor, css, open_blank_tab, wait }
 pub fn open_with_gpu() -> BrowserTab {
   tab = open_blank_tab()
   tab.add_gpu()
-  tab.resize(768, 576)
+  tab.resize(1140, 670)
   tab.set_frame_rate(4)
   tab.set_gpu_drawing(false)
   tab.visit("/")
@@ -27,6 +27,15 @@ pub fn on_canvas(tab: BrowserTab, x: F64, y: F64) -> (F64, F64) {
   (box.width / 2.0 + (x - 96.0) * scale, box.height / 2.0 + (y - 72.0) * scale)
 }
 
+// Drags the pointer across the board.
+pub fn drag(tab: BrowserTab, from: (F64, F64), to: (F64, F64)) {
+  (start, end) = (on_canvas(tab, from.0, from.1), on_canvas(tab, to.0, to.1))
+  tab.point_at(css("canvas"), start.0, start.1)
+  tab.pointer_down()
+  tab.point_at(css("canvas"), end.0, end.1)
+  tab.pointer_up()
+}
+
 pub fn color_at(tab: BrowserTab, x: F64, y: F64) -> TestColor {
   (left, top) = on_canvas(tab, x, y)
   tab.color_at(css("canvas"), left, top)
@@ -43,7 +52,7 @@ pub fn colors_near(tab: BrowserTab, x: F64, y: F64) -> List<TestColor> {
 }
 
 pub fn is_dark(color: TestColor) -> Bool { max(color.r, max(color.g, color.b)) < 45 }
-pub fn is_sandstone(color: TestColor) -> Bool { 190 > color.r > color.g > color.b > 50 }
+pub fn is_sandstone(color: TestColor) -> Bool { 190 > color.r > color.g > color.b > 45 }
 
 pub fn is_felt(color: TestColor) -> Bool {
   130 > color.b > color.g + 12 and color.g > color.r and color.b > 60

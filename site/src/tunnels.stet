@@ -44,7 +44,8 @@ pub fn Network.new(plan: Plan) -> Network {
 fn hardness_at(plan: Plan, place: Vec2) -> F32 {
   if plan.at(place) != :rock { return 300 }
   nearby = board.sides_and_corners.count(((right, down)) => {
-    plan.at(place + shading.vec2(F32(right), F32(down)) * 2) != :rock
+    away = shading.vec2(F32(right), F32(down))
+    plan.at(place + away * 2) != :rock or plan.at(place + away * 4) != :rock
   })
 
   0.6 + noise(place * 0.13).powi(2) * 3 + F32(nearby) * 3

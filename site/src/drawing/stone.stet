@@ -1,6 +1,7 @@
 // The look of the sandstone, of the dark floors that are dug in it, and of what stands on them.
 import graphics { RenderPass }
 import shading { Rgb, Rgba, Vec2, abs, noise, saturate, sin, smoothstep, srgb, vec2 }
+import ../board
 import ./relief { Relief }
 
 const pale_stone = srgb(0xab8b68)
@@ -60,5 +61,15 @@ fn rock_at(relief: Relief, place: Vec2) -> Rgb {
   depth = relief.at(place).depth
   slope = relief.at(place + toward_light * 0.5).depth - depth
   light = (0.9 + grain + slope * 5) * (1 - saturate(depth) * 0.55)
-  red_stone.mix(pale_stone, smoothstep(0.25, 0.7, bands)) * light
+  red_stone.mix(pale_stone, smoothstep(0.25, 0.7, bands)) * light * edge_shade(place)
+}
+
+// The slab falls away into shadow where it can't be dug.
+fn edge_shade(place: Vec2) -> F32 {
+  beyond =
+    ((place - board.center).map(abs) - board.size / 2 + 8).map(side => max(side, 0)).length() - 8
+  1
+    - smoothstep(-14, 0, beyond) * 0.2
+    - smoothstep(-0.5, 1.5, beyond) * 0.4
+    - smoothstep(0, 30, beyond) * 0.3
 }

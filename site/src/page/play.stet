@@ -1,0 +1,62 @@
+// The world that the page shows, the clock that drives it, and the viewer's changes to it.
+import shading { Vec2 }
+import ../opening
+import ../plan { Brush, Stroke }
+import ../scenes { Scene }
+
+pub table Speed | title: Str | rate: F64 {
+  paused        | "Pause"    | 0.0
+  normal        | "Play"     | 1.0
+  fast          | "Fast"     | 4.0
+}
+
+pub var world = opening.first_world()
+pub var scene = Scene.gallery
+pub var speed = Speed.normal
+pub var brush = Brush.dig
+
+// Where the brush last touched the board, while it's down.
+var brush_at: Vec2? = none
+
+// Waits for the next frame, and returns the seconds since the last. A hidden tab gets no frames, so
+// the gap is limited.
+pub fn next_frame(edit last_frame: F64?) -> F64 {
+  now = await Window.next_frame()
+  min((now - (replace(edit last_frame, now) else now)) / 1000.0, 0.25)
+}
+
+task keep_time {
+  var last_frame: F64? = none
+  loop {
+    seconds = await next_frame(edit last_frame)
+    @world.advance(seconds * @speed.rate)
+  }
+}
+
+pub fn set_speed(speed: Speed) { @speed = speed }
+
+pub fn pick_up(brush: Brush) { @brush = brush }
+
+pub fn load(scene: Scene) {
+  @scene = scene
+  @world.load(scene.plan())
+}
+
+pub fn undo() { @world.undo() }
+pub fn redo() { @world.redo() }
+
+pub fn press(place: Vec2) {
+  @brush_at = place
+  drag(place)
+}
+
+pub fn drag(place: Vec2) {
+  from = @brush_at else return
+  @world.draw(Stroke { brush: @brush, from, to: place })
+  @brush_at = place
+}
+
+pub fn release() {
+  @brush_at = none
+  @world.end_drawing()
+}

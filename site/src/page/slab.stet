@@ -1,0 +1,95 @@
+// The canvas, and what floats over it.
+import browser
+import gpu
+import graphics
+import shading { Camera2d, Vec2, vec2 }
+import ../board
+import ../drawing/picture { Picture }
+import ../framing
+import ./play
+
+var screen: HTMLCanvasElement? = none
+var has_gpu: Bool? = none
+var camera = Camera2d { top_left: Vec2.zero(), size: board.size }
+
+// Where the pointer is on the board, and which pointer is down. A second finger is ignored.
+var pointer_at: Vec2? = none
+var pressed_id: Int? = none
+
+// A browser may take its GPU away, as after a long sleep, and then have none for a while.
+task find_gpu {
+  loop {
+    @has_gpu = await gpu.start()
+    if @has_gpu == true {
+      await gpu.lost()
+      @has_gpu = none
+    }
+
+    await sleep(2s)
+  }
+}
+
+// The world goes on without a GPU, and is drawn afresh when there's one again.
+task draw {
+  run while @has_gpu == true and @screen is some(canvas)
+
+  var picture = Picture(play.world), last_frame: F64? = none
+  loop {
+    seconds = F32(await play.next_frame(edit last_frame))
+    graphics.resize_to_display(canvas)
+    aspect = F32(max(canvas.width, 1)) / F32(max(canvas.height, 1))
+    @camera = framing.around(Vec2.zero(), board.size, aspect)
+    picture.update(play.world, seconds)
+    picture.draw(canvas, play.world, @camera)
+  }
+}
+
+fn place_of(event: PointerEvent) -> Vec2 {
+  part = vec2(F32(event.x / max(event.width, 1.0)), F32(event.y / max(event.height, 1.0)))
+  @camera.top_left + part * @camera.size
+}
+
+fn press(event: PointerEvent) {
+  if event.button != 0 or @pressed_id is not none { return }
+  @pressed_id = event.id
+  play.press(place_of(event))
+}
+
+fn follow(event: PointerEvent) {
+  @pointer_at = place_of(event)
+  if @pressed_id == event.id { play.drag(place_of(event)) }
+}
+
+fn release(event: PointerEvent) {
+  if @pressed_id != event.id { return }
+  @pressed_id = none
+  play.release()
+}
+
+pub view Slab() {
+  <div class="slab">
+    <canvas
+      role="img"
+      aria-label="Dark rooms in a slab of sandstone, which scouts fill with colored trails."
+      on.mount={@screen = element}
+      on.pointerdown={press(event)}
+      on.pointermove={follow(event)}
+      on.pointerup={release(event)}
+      on.pointercancel={release(event)}
+      on.pointerleave={@pointer_at = none}
+    ></canvas>
+    if @pointer_at is some(place) { <BrushRing place={place} radius={play.brush.radius}/> }
+    if @has_gpu == false { <p class="no-gpu">"This page needs WebGPU."</p> }
+  </div>
+}
+
+view BrushRing(place: Vec2, radius: F32) {
+  at = framing.percent_across(@camera, place)
+
+  <div
+    class="brush-ring"
+    style.left="{at.x}%"
+    style.top="{at.y}%"
+    style.width="{radius * 200 / @camera.size.x}%"
+  ></div>
+}
