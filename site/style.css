@@ -36,15 +36,92 @@ main {
   pointer-events: none;
 }
 
+.tag {
+  position: absolute;
+  display: block;
+  width: max-content;
+  min-height: 0;
+  padding: 0.1rem 0.55rem;
+  translate: -50% calc(-100% - 0.45rem);
+  border-radius: 1rem;
+  color: #f3e9d8;
+  background: #1b1611e0;
+  font-size: 0.85rem;
+  line-height: 1.45;
+  white-space: pre;
+}
+.tag.below { translate: -50% 0.45rem; }
+.tag b { margin-inline-end: 0.15rem; color: var(--primary); }
+.tag[aria-pressed="true"] { box-shadow: 0 0 0 2px #fff3dc; }
+
+.error-too_large { color: #ff9c7a; }
+.error-too_small { color: #8fc8ff; }
+.error-fair { color: #b9e6a3; }
+
+/* These are the colors in family.stet. */
+.family-clover { --family: #8ee84a; }
+.family-iris { --family: #b07cff; }
+.family-marigold { --family: #ffc22e; }
+.family-flax { --family: #4fa4ff; }
+.family-poppy { --family: #ff6a3c; }
+.family-mint { --family: #2fe6c2; }
+.family-foxglove { --family: #ff5fb0; }
+
 /* The panel */
 
 .panel { display: flex; flex-direction: column; gap: 1rem; padding: 1rem 1.15rem; overflow-y: auto; }
 .panel h1 { font-size: 1.5rem; }
 
+.panel p, .panel h2, .panel h3, .panel dl { margin: 0; }
+.panel h3 { font: 600 0.95rem var(--font-sans); }
+.panel h3 small { color: var(--muted-foreground); font-weight: 400; }
+
+.room { display: grid; gap: 0.55rem; padding-top: 0.8rem; border-top: 1px solid var(--border); }
+.doing, .verdict { min-height: 2lh; }
+.areas { display: grid; grid-template-columns: 1fr 1fr; }
+.areas dt { color: var(--muted-foreground); font-size: 0.85rem; }
+.areas dd { margin: 0; font-size: 1.4rem; font-weight: 600; font-variant-numeric: tabular-nums; }
+
+.awaited {
+  display: grid;
+  place-content: center;
+  min-height: 11.4rem;
+  padding: 0 2rem;
+  border: 1px dashed var(--border);
+  border-radius: var(--radius);
+  color: var(--muted-foreground);
+  text-align: center;
+}
+
+.chart { width: 100%; font-size: 11px; }
+.chart .believers { fill: var(--family); }
+.chart .doubters { fill: #77706a; }
+.chart .axis { stroke: #77706a; }
+.chart .tick { fill: var(--muted-foreground); text-anchor: middle; }
+.chart .left { text-anchor: end; }
+.chart .truth { color: white; }
+.chart .need { color: var(--family); stroke-dasharray: 3 2; }
+.chart g line { stroke: currentColor; }
+.chart g text { fill: currentColor; }
+
+.households { display: grid; grid-template-columns: repeat(7, 1fr); gap: 0.25rem; }
+.households button {
+  display: block;
+  padding: 0.3rem 0;
+  border-radius: 0.4rem;
+  color: var(--family);
+  background: color-mix(in srgb, var(--family) 16%, transparent);
+  font-size: 0.85rem;
+  text-align: center;
+}
+.households button[aria-pressed="true"] { color: #14110d; background: var(--family); font-weight: 600; }
+
 /* On a narrow screen, the panel goes under the board. */
 
 @media (max-width: 760px) {
   main { display: block; height: auto; }
+  .tag { padding: 0 0.3rem; font-size: 0.65rem; translate: -50% -100%; }
+  .tag.below { translate: -50% 0; }
   .slab { aspect-ratio: 4 / 3; }
   .toolbar .tools { display: flex; width: 100%; }
   .toolbar .tools button { flex: 1; flex-direction: column; gap: 0.15rem; height: auto; padding: 0.35rem 0; font-size: 0.75rem; }

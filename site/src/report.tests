@@ -9,7 +9,7 @@ fn survey_with(crossings: Int) -> Survey {
   survey
 }
 
-fn report_of(counts: [Int], need: Size) -> Report {
+pub fn report_of(counts: [Int], need: Size) -> Report {
   var report = Report(need)
   for crossings in counts { report.add(survey_with(crossings)) }
   report

@@ -21,6 +21,7 @@ pub type Room {
   pub readonly name: Name,
   pub readonly tunnel: List<Vec2>,
   pub readonly cells_from_door: List<Cell>,
+  pub readonly bounds: (Vec2, Vec2),
   steps: List<u16>,
 } where cells_from_door.size > 0
 
@@ -72,7 +73,7 @@ fn Room.new(name: Name, cells: [Cell], door: Cell, tunnel: List<Vec2>) -> Room {
   var steps = List.filled(board.cell_count, outside)
   steps[door] = 0
   for cell in cells_from_door[1..] { steps[cell] = steps[nearest(steps, cell, board.sides)] + 1 }
-  Room { name, tunnel, cells_from_door, steps }
+  Room { name, tunnel, cells_from_door, bounds: bounds_of(cells), steps }
 }
 
 // Of a cell and its neighbors in these directions, the one that's nearest to the door.
@@ -96,10 +97,10 @@ pub fn Room.has_same_floor(self, other: Room) -> Bool {
   @area() == other.area() and @cells_from_door.all(cell => other.has(cell))
 }
 
-// The corners of the smallest rectangle around the room.
-pub fn Room.bounds(self) -> (Vec2, Vec2) {
-  var low = @door(), high = @door()
-  for cell in @cells_from_door {
+// The corners of the smallest rectangle around some cells.
+fn bounds_of(cells: [Cell]) -> (Vec2, Vec2) {
+  var low = board.size, high = Vec2.zero()
+  for cell in cells {
     place = board.middle_of(cell)
     low = shading.vec2(min(low.x, place.x), min(low.y, place.y))
     high = shading.vec2(max(high.x, place.x), max(high.y, place.y))

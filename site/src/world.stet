@@ -3,7 +3,9 @@
 import extra/undo { History }
 import ./ant { beats_per_second }
 import ./colony { Colony }
+import ./estimate { SquareMillimeters }
 import ./family { Family }
+import ./household { Household }
 import ./plan { Plan, Stroke }
 import ./report { Report }
 import ./rooms { Name, Room }
@@ -11,8 +13,14 @@ import ./scout { Strides }
 
 pub const usual_strides = 100
 
-// The latest report on a room.
-pub data Finding { family: Family, report: Report }
+// A household's report on a room. `seems` is the median of its estimates.
+pub data Finding { family: Family, report: Report, seems: SquareMillimeters }
+
+// There's none until a scout has finished both of her walks.
+pub fn Finding.of(household: Household) -> Finding? {
+  report = household.report()
+  Finding { family: household.family, seems: try report.median(), report }
+}
 
 // `plan` changes as the viewer draws, and `settled_plan` is the one that the rooms were found in.
 // `revision` goes up whenever the plan or the tunnels change, so that they can be drawn afresh.
@@ -57,7 +65,7 @@ pub fn World.step(edit self, family: Family) {
   @colony.step(family, @plan, @rooms, @strides)
   household = @colony.household(family)
   if household.visit is some(visit) and visit.stage == :deciding and visit.beats == 0 {
-    @findings[visit.room.name] = Finding { family, report: household.report() }
+    @findings[visit.room.name] = Finding.of(household) else panic("every scout has reported")
   }
 }
 

@@ -2,11 +2,10 @@ import shading { vec2 }
 import ./opening
 import ./plan { Brush, one_box }
 import ./scenes { Scene }
-import ./household
 
 fn believed(world: World, name: Name) -> Int {
   finding = world.findings.get(name) else panic("the room hasn't been measured")
-  finding.report.median() else panic("no scout has reported")
+  finding.seems
 }
 
 test "every room gets its turn, and no two households ever hold the same one" {

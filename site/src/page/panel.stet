@@ -1,8 +1,16 @@
 // The column beside the board.
+import ../rooms
 import ../scenes { Scene }
 import ./play
+import ./room_card { RoomCard }
 
 pub view Panel() {
+  live area = if play.selected is some(name) and rooms.named(play.world.rooms, name) is some(room) {
+    room.area()
+  } else {
+    0
+  }
+
   <aside class="panel">
     <hgroup>
       <h1>"Ants who measure rooms"</h1>
@@ -17,5 +25,10 @@ pub view Panel() {
       </select>
       <small>{play.scene.question}</small>
     </label>
+    if play.selected is some(name) {
+      <RoomCard name={name} area={@area}/>
+    } else {
+      <p class="awaited">"There are no rooms yet. Drag across the rock to dig one."</p>
+    }
   </aside>
 }

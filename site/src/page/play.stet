@@ -1,7 +1,10 @@
 // The world that the page shows, the clock that drives it, and the viewer's changes to it.
 import shading { Vec2 }
+import ../board
+import ../family { Family }
 import ../opening
 import ../plan { Brush, Stroke }
+import ../rooms { Name, Room }
 import ../scenes { Scene }
 
 pub table Speed | title: Str | rate: F64 {
@@ -14,6 +17,19 @@ pub var world = opening.first_world()
 pub var scene = Scene.gallery
 pub var speed = Speed.normal
 pub var brush = Brush.dig
+
+// The room that the panel shows: the one that was last chosen, or else the first.
+var chosen: Name = 1
+
+pub live selected = if rooms.named(@world.rooms, @chosen) is none {
+  first_name(@world.rooms)
+} else {
+  @chosen
+}
+
+fn first_name(all: [Room]) -> Name? {
+  if all.first() is some(room) { room.name } else { none }
+}
 
 // Where the brush last touched the board, while it's down.
 var brush_at: Vec2? = none
@@ -57,6 +73,17 @@ pub fn drag(place: Vec2) {
 }
 
 pub fn release() {
-  @brush_at = none
+  place = @brush_at.take() else return
   @world.end_drawing()
+  select_at(place)
 }
+
+pub fn select(name: Name) { @chosen = name }
+
+fn select_at(place: Vec2) {
+  if @world.rooms.first_where(room => room.has(board.cell_at(place))) is some(room) {
+    @chosen = room.name
+  }
+}
+
+pub fn send(family: Family, name: Name) { @world.send(family, name) }

@@ -6,6 +6,8 @@ import shading { Camera2d, Vec2, vec2 }
 import ../board
 import ../drawing/picture { Picture }
 import ../framing
+import ../readout { Tag }
+import ../rooms
 import ./play
 
 var screen: HTMLCanvasElement? = none
@@ -67,6 +69,8 @@ fn release(event: PointerEvent) {
 }
 
 pub view Slab() {
+  live tags = play.world.rooms.map(room => readout.tag_of(room, play.world))
+
   <div class="slab">
     <canvas
       role="img"
@@ -78,9 +82,32 @@ pub view Slab() {
       on.pointercancel={release(event)}
       on.pointerleave={@pointer_at = none}
     ></canvas>
+    for tag in @tags { <RoomTag tag={tag}/> }
     if @pointer_at is some(place) { <BrushRing place={place} radius={play.brush.radius}/> }
     if @has_gpu == false { <p class="no-gpu">"This page needs WebGPU."</p> }
   </div>
+}
+
+view RoomTag(tag: Tag) {
+  at = framing.percent_across(@camera, tag.at)
+
+  <button
+    class="plain tag"
+    class.below={tag.is_below}
+    style.left="{at.x}%"
+    style.top="{at.y}%"
+    aria-pressed={play.selected == tag.name}
+    on.click={play.select(tag.name)}
+  >
+    <b>{rooms.letter(tag.name)}</b>
+    " {tag.area.with_commas()}"
+    <span class="wide-only">" mm²"</span>
+    if tag.seems is some(seems) {
+      <span class="error-{readout.error_of(seems, tag.area).name}">
+        " seems {seems.with_commas()}"
+      </span>
+    }
+  </button>
 }
 
 view BrushRing(place: Vec2, radius: F32) {

@@ -1,0 +1,57 @@
+// What the page says. None of this needs a GPU.
+import test_tabs { BrowserTab, css, open_blank_tab, wait }
+
+with test_tabs
+
+fn open() -> BrowserTab {
+  tab = open_blank_tab()
+  tab.set_frame_rate(4)
+  tab.visit("/")
+  tab
+}
+
+test "the card follows a fooled household from its second walk until it has moved in" {
+  tab = open()
+  expect tab.texts(css(".doing")) == ["Mint's scouts are on their second walk, counting crossings."]
+  wait(2s)
+  expect tab.has_text(css(".verdict"), "So far, ")
+  wait(16s)
+  expect tab.texts(css(".doing")) == ["Mint has moved in."]
+  expect tab.texts(css(".areas dd")) == ["600 mm²", "1,107 mm²"]
+  expect tab.texts(css(".verdict")) == [
+    "In the last vote, 231 of 321 believed that Mint would fit. They were wrong, and 80 ants had no room.",
+  ]
+  expect tab.texts(css(".chart g text")) == ["true area 600", "Mint needs 920"]
+  expect tab.count(css(".believers")) > 5 and tab.count(css(".doubters")) > 3
+}
+
+test "each room's tag has its true area, and then what it seems to be" {
+  tab = open()
+  expect tab.texts(css(".tag")).size == 8 and tab.texts(css(".tag"))[7] == "H 1,188 mm²"
+  wait(15s)
+  expect tab.texts(css(".tag .error-too_large")) == ["seems 1,107"]
+  expect tab.texts(css(".tag .error-too_small")) == ["seems 410"]
+  tab.click("H 1,188 mm² seems 410")
+  expect tab.is_visible("Room H") and tab.has_text(css(".verdict"), "The rest were wrong")
+}
+
+test "a household can be sent to a room, and nothing moves while the world is paused" {
+  tab = open()
+  tab.click("Pause")
+  tab.click("Send Clover")
+  wait(10s)
+  expect tab.texts(css(".doing")) == ["Clover is gathering its scouts to come here."]
+  tab.press("f")
+  wait(2s)
+  expect tab.has_text(css(".doing"), "Clover's scouts are on their first walk")
+}
+
+test "bare rock asks for a room, and undo brings the old ones back" {
+  tab = open()
+  expect tab.is_disabled("Undo")
+  tab.type("Floor plan", "Bare rock")
+  expect tab.is_visible("There are no rooms yet. Drag across the rock to dig one.")
+  expect tab.count(css(".tag")) == 0
+  tab.click("Undo")
+  expect tab.count(css(".tag")) == 8
+}

@@ -1,0 +1,85 @@
+// What the page says about each room, in figures and in words.
+import shading { Vec2, vec2 }
+import ./board
+import ./estimate { SquareMillimeters }
+import ./family { Family }
+import ./household { Stage }
+import ./moving
+import ./rooms { Name, Room }
+import ./world { Finding, World }
+
+// How the scouts' estimate compares with the truth. They're allowed to be off by a fifth or so.
+pub type Error = too_small | fair | too_large
+
+pub fn error_of(seems: SquareMillimeters, area: SquareMillimeters) -> Error {
+  if seems * 5 < area * 4 { :too_small } else if seems * 4 > area * 5 { :too_large } else { :fair }
+}
+
+// The label beside a room. It goes on the side that's away from the plaza, to keep off the tunnel.
+pub data Tag {
+  key name: Name,
+  at: Vec2,
+  is_below: Bool,
+  area: SquareMillimeters,
+  seems: SquareMillimeters?,
+}
+
+pub fn tag_of(room: Room, world: World) -> Tag {
+  (low, high) = room.bounds
+  is_below = low.y > board.center.y
+  y = if is_below { min(high.y, board.size.y - 6) } else { max(low.y, 6) }
+  Tag {
+    name: room.name,
+    at: vec2((low.x + high.x) / 2, y),
+    is_below,
+    area: room.area(),
+    seems: if world.findings.get(room.name) is some(finding) { finding.seems } else { none },
+  }
+}
+
+// The figures to show for a room: those that are coming in now, or else those of its last survey.
+pub fn latest_finding(world: World, name: Name) -> Finding? {
+  if world.colony.holder_of(name) is some(family) {
+    if Finding.of(world.colony.household(family)) is some(finding) { return finding }
+  }
+
+  copy world.findings.get(name)
+}
+
+pub fn status(world: World, name: Name) -> Text {
+  if world.colony.holder_of(name) is some(family) {
+    return "{family.title}{doing(world.colony.household(family).stage())}"
+  }
+
+  family = world.colony.invited_to(name) else return "Nobody is here just now."
+  "{family.title} is gathering its scouts to come here."
+}
+
+table doing(stage: Stage?) -> Str {
+  :first_walk      => "'s scouts are on their first walk, each laying her own scent."
+  :lifting         => "'s scouts are in camp, and any mats are being lifted."
+  :second_walk     => "'s scouts are on their second walk, counting crossings."
+  :deciding        => "'s scouts are in camp, voting."
+  :moving_in       => "'s scouts are leading the household in."
+  :at_home         => " has moved in."
+  :leaving or none => " is leaving."
+}
+
+// What the scouts chose, and whether they were right.
+pub fn verdict(finding: Finding, area: SquareMillimeters) -> Text {
+  (report, title) = (finding.report, finding.family.title)
+  tally = "{report.believers} of {report.estimates.size}"
+  if report.estimates.size < household.scout_count {
+    return "So far, {tally} believe that {title} will fit."
+  }
+
+  outside = moving.left_outside(report.need, area)
+  ending = match (report.is_in_favor(), outside == 0) {
+    (true, true) => "They were right."
+    (true, false) => "They were wrong, and {outside.with_noun("ant", "ants")} had no room."
+    (false, true) => "The rest were wrong: it would have."
+    (false, false) => "The rest were right."
+  }
+
+  "In the last vote, {tally} believed that {title} would fit. {ending}"
+}
