@@ -22,7 +22,7 @@ main {
 .toolbar .tools [aria-pressed="true"] { color: var(--primary-foreground); background: var(--primary); }
 .hint { margin: 0; padding: 0.45rem 0.75rem; color: var(--muted-foreground); }
 
-.slab { position: relative; overflow: hidden; background: #96765a; }
+.slab { position: relative; overflow: clip; background: #96765a; }
 .slab canvas { position: absolute; inset: 0; width: 100%; height: 100%; touch-action: none; cursor: crosshair; }
 .no-gpu { position: absolute; inset: 0; display: grid; place-content: center; margin: 0; background: var(--muted); }
 
@@ -103,6 +103,19 @@ main {
 .chart .need { color: var(--family); stroke-dasharray: 3 2; }
 .chart g line { stroke: currentColor; }
 .chart g text { fill: currentColor; }
+
+.panel header { display: flex; align-items: center; justify-content: space-between; margin: 0; }
+
+/* The sum's parts have the colors of her two walks and her crossings on the board. */
+.scout { min-height: 5.6rem; padding: 0.25rem 0.3rem 0.4rem 0.7rem; border-radius: var(--radius); background: var(--muted); }
+.sum { display: flex; align-items: center; gap: 0.7rem; font-variant-numeric: tabular-nums; }
+.fraction { display: grid; flex: none; width: 11.6rem; text-align: center; white-space: nowrap; }
+.fraction > :first-child { margin-bottom: 0.15rem; padding-bottom: 0.2rem; border-bottom: 1px solid; }
+.sum .first { color: white; text-decoration: underline 2px; text-underline-offset: 0.2em; }
+.sum .second { color: #ffce3f; text-decoration: underline dashed 2px; text-underline-offset: 0.2em; }
+.sum .crossings { color: #ff7585; }
+.answer { font-size: 1.1rem; font-weight: 600; white-space: nowrap; }
+.answer small { display: block; font-weight: 400; }
 
 .households { display: grid; grid-template-columns: repeat(7, 1fr); gap: 0.25rem; }
 .households button {

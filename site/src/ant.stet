@@ -77,5 +77,5 @@ fn Ant.run(edit self, distance: F32) {
 
 fn Ant.fidget(edit self) {
   @heading += @dice.between(-0.5, 0.5)
-  @at += direction(@heading) * fidget_mm + (@spot - @at) * 0.12
+  @at += direction(@heading) * fidget_mm + (@spot - @at) * 0.2
 }

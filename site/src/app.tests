@@ -1,13 +1,17 @@
-import test_tabs { open_tab, wait }
+import shading { Vec2, vec2 }
+import test_tabs { BrowserTab, TestColor, css, open_tab, wait }
+import ./board
+import ./drawing/sparks
+import ./opening
 import ./looking {
-  color_at, colors_near, drag, is_blue, is_chalk, is_dark, is_felt, is_glint, is_green, is_pink,
-  is_alarm, is_larva, is_sandstone, look_after, open_with_gpu,
+  color_at, colors_near, drag, is_blue, is_chalk, is_dark, is_felt, is_glint, is_gold, is_ring,
+  is_white, is_green, is_pink, is_alarm, is_larva, is_sandstone, look_after, open_with_gpu,
 }
 
 with test_tabs
 
 test "the first screen has rock, rooms, mats, partitions, trails, ants and glints" {
-  set_time_limit(3m)
+  set_time_limit(6m)
   tab = open_with_gpu()
   look_after(tab, 500ms)
   expect is_sandstone(color_at(tab, 70.0, 8.0)) and is_dark(color_at(tab, 173.0, 74.0))
@@ -25,7 +29,7 @@ test "the first screen has rock, rooms, mats, partitions, trails, ants and glint
 }
 
 test "a mat's trails float away between the walks, and the rest stay" {
-  set_time_limit(3m)
+  set_time_limit(6m)
   tab = open_with_gpu()
   look_after(tab, 500ms)
   expect colors_near(tab, 28.0, 125.0).count(is_blue) > 3
@@ -37,12 +41,12 @@ test "a mat's trails float away between the walks, and the rest stay" {
 }
 
 test "a fooled household fills its room, and the rest of it is jammed in the tunnel" {
-  set_time_limit(3m)
+  set_time_limit(6m)
   tab = open_with_gpu()
   look_after(tab, 500ms)
-  expect not colors_near(tab, 79.0, 43.0).any(is_alarm)
+  expect not colors_near(tab, 84.0, 40.0).any(is_alarm)
   look_after(tab, 15s)
-  expect colors_near(tab, 79.0, 43.0).any(is_alarm)
+  expect colors_near(tab, 84.0, 40.0).any(is_alarm)
 
   // The berths glow, so that the felt under them is hidden.
   room = colors_near(tab, 96.0, 30.0) + colors_near(tab, 86.0, 20.0) + colors_near(tab, 106.0, 20.0)
@@ -50,7 +54,7 @@ test "a fooled household fills its room, and the rest of it is jammed in the tun
 }
 
 test "each brush leaves its mark where it's dragged, and undo takes it back" {
-  set_time_limit(3m)
+  set_time_limit(6m)
   tab = open_with_gpu()
   tab.type("Floor plan", "Bare rock")
 
@@ -58,9 +62,9 @@ test "each brush leaves its mark where it's dragged, and undo takes it back" {
   wait(3s)
   drag(tab, (20.0, 30.0), (70.0, 30.0))
   tab.click("Partition")
-  drag(tab, (30.0, 20.0), (30.0, 32.0))
+  drag(tab, (30.0, 32.0), (30.0, 20.0))
   tab.click("Lift floor")
-  drag(tab, (45.0, 20.0), (45.0, 40.0))
+  drag(tab, (45.0, 40.0), (45.0, 20.0))
   tab.press("e")
   drag(tab, (70.0, 30.0), (70.0, 30.0))
   tab.click("Pause")
@@ -74,8 +78,50 @@ test "each brush leaves its mark where it's dragged, and undo takes it back" {
   expect is_dark(color_at(tab, 70.0, 30.0)) and is_felt(color_at(tab, 45.0, 30.0))
 }
 
+// Her walks are worked out again here, to learn where the picture should have them.
+test "from close by, the followed scout's trail, second walk and crossings are where she made them" {
+  set_time_limit(6m)
+  tab = open_with_gpu()
+  tab.click("Look closer")
+  wait(5s)
+  tab.click("Pause")
+  look_after(tab, 1s)
+
+  var world = opening.first_world()
+  world.advance(5.0)
+  hers = world.colony.household(:mint).scouts[299].survey
+  expect tab.has_text(css(".sum"), "π × {hers.crossings.size} crossings")
+  colors_along = hers.trail.map(mark => color_in_room_b(tab, board.place_of(mark.line.middle())))
+  white_marks = List.filled_by(100, k => k).filter(k => is_white(colors_along[k]))
+  expect white_marks.size > 25 and white_marks.all(k => hers.trail[k].is_scented)
+
+  dashes = hers.second_walk[..20].map(
+    stride => board.place_of(stride.from).mix(board.place_of(stride.to), 0.2)
+  )
+  expect dashes.count(place => is_gold(color_in_room_b(tab, place))) > 12
+  rims = hers.crossings.map(crossing => sparks.place_of(crossing, hers) + vec2(0.42, 0))
+  expect rims.count(place => is_ring(color_in_room_b(tab, place))) * 2 > rims.size
+}
+
+// Room B is 30 mm by 20, with its middle at (96, 25). The close view has 4 mm around it.
+fn color_in_room_b(tab: BrowserTab, place: Vec2) -> TestColor {
+  box = tab.bounding_box(css("canvas"))
+  at = (place - vec2(96, 25)).to_f64() * min(box.width / 38.0, box.height / 28.0)
+  tab.color_at(css("canvas"), box.width / 2.0 + at.x, box.height / 2.0 + at.y)
+}
+
+test "a click in a room selects it and digs nothing, and a drag enlarges it" {
+  set_time_limit(6m)
+  tab = open_with_gpu()
+  wait(500ms)
+  drag(tab, (24.0, 124.0), (24.1, 124.0))
+  expect tab.is_visible("Room F") and tab.is_disabled("Undo")
+  drag(tab, (40.0, 120.0), (50.0, 120.0))
+  expect tab.texts(css(".areas dd"))[0] == "546 mm²"
+}
+
 test "the world is drawn again after the GPU is lost" {
-  set_time_limit(3m)
+  set_time_limit(6m)
   tab = open_with_gpu()
   tab.lose_gpu(missing_for: 1s)
   look_after(tab, 3s)

@@ -68,3 +68,7 @@ pub fn is_larva(color: TestColor) -> Bool { color.r > 200 and color.g > 200 }
 pub fn is_alarm(color: TestColor) -> Bool {
   color.r > 2 * color.g and color.r > 110 and color.b < color.g + 10
 }
+
+pub fn is_white(color: TestColor) -> Bool { min(color.r, min(color.g, color.b)) > 235 }
+pub fn is_gold(color: TestColor) -> Bool { color.r > 220 and color.g > 170 and color.b < 100 }
+pub fn is_ring(color: TestColor) -> Bool { color.r > 220 and color.g < 100 }

@@ -6,6 +6,7 @@ import ./family { Family }
 import ./household { Stage }
 import ./moving
 import ./rooms { Name, Room }
+import ./survey { stride_mm }
 import ./world { Finding, World }
 
 // How the scouts' estimate compares with the truth. They're allowed to be off by a fifth or so.
@@ -82,4 +83,35 @@ pub fn verdict(finding: Finding, area: SquareMillimeters) -> Text {
   }
 
   "In the last vote, {tally} believed that {title} would fit. {ending}"
+}
+
+// The scout whom the viewer is following.
+pub data Followed { family: Family, number: Size }
+
+// She's followed for as long as her household is surveying the room.
+pub fn followed_in(world: World, name: Name, number: Size) -> Followed? {
+  family = try world.colony.holder_of(name)
+  if world.colony.household(family).stage() is :moving_in | :at_home { return none }
+  Followed { family, number }
+}
+
+// Her walks so far in millimeters, and what she makes of them. She chooses when she has finished.
+pub data Tally {
+  first_walk: Int,
+  second_walk: Int,
+  crossings: Int,
+  estimate: SquareMillimeters,
+  approves: Bool?,
+}
+
+pub fn tally_of(world: World, followed: Followed) -> Tally {
+  hers = world.colony.household(followed.family).scouts[followed.number].survey
+  has_finished = 0 < hers.second_walk.size and hers.second_walk.size == hers.trail.size
+  Tally {
+    first_walk: hers.trail.size * stride_mm,
+    second_walk: hers.second_walk.size * stride_mm,
+    crossings: hers.crossings.size,
+    estimate: hers.estimate(),
+    approves: if has_finished { hers.approves(followed.family.need) } else { none },
+  }
 }

@@ -6,6 +6,7 @@ import shading { Quad, Rgba, Vec2, abs, random, sin, smoothstep, vec2 }
 import ../ant { Ant }
 import ../board
 import ../household { Household }
+import ./relief { Relief }
 import ./style { Style, line_coverage }
 
 // `size` is half of her length, in millimeters. `tone` tells her from her neighbors in a heap.
@@ -44,8 +45,8 @@ fn figure_of(ant: Ant, number: Int, has_larva: Bool = false) -> Figure {
 
 const alarm_beats = 10
 
-// A red glow throbs around the members who are left outside.
-pub fn Figures.draw_alarm(self, edit pass: RenderPass, style: Style) {
+// A red glow throbs in the rock around the members who are left outside.
+pub fn Figures.draw_alarm(self, edit pass: RenderPass, relief: Relief, style: Style) {
   strength = 0.05 + sin((@beat + style.progress) / alarm_beats * tau) * 0.025
   pass.draw_quads(
     @stranded,
@@ -53,8 +54,8 @@ pub fn Figures.draw_alarm(self, edit pass: RenderPass, style: Style) {
     spot => Quad.square(spot, 4),
     (pixel, _) => {
       distance = (pixel.uv * 2 - 1).length()
-      shading.rgb(1, 0.02, 0.01)
-        .with_alpha(strength * smoothstep(1, 0.5, distance) * smoothstep(0.2, 0.6, distance))
+      in_rock = smoothstep(0.4, 0.3, relief.at(pixel.position_2d()).hollow)
+      shading.rgb(1, 0.02, 0.01).with_alpha(strength * smoothstep(1, 0.5, distance) * in_rock)
     },
   )
 }
@@ -67,8 +68,18 @@ pub fn Figures.draw(self, edit pass: RenderPass, style: Style) {
     spot => Quad.square(spot, 2),
     (pixel, _) => style.color.with_alpha(smoothstep(1, 0.1, (pixel.uv * 2 - 1).length()) * 0.13),
   )
+  draw_figures(edit pass, @all, style)
+}
+
+// Draws one scout, a little larger than life.
+pub fn draw_alone(edit pass: RenderPass, ant: Ant, style: Style) {
+  figure = Figure { from: ant.from, to: ant.at, size: 1, tone: 1, has_larva: false }
+  draw_figures(edit pass, gpu.Buffer.of([figure]), style)
+}
+
+fn draw_figures(edit pass: RenderPass, figures: gpu.Buffer<Figure>, style: Style) {
   pass.draw_quads(
-    @all,
+    figures,
     :premultiplied,
     figure => figure.quad(style.progress),
     (pixel, figure) => figure.color_at(pixel.uv, style),

@@ -27,6 +27,16 @@ pub fn draw_floor(edit pass: RenderPass, relief: Relief, pixel: F32) {
   pass.fill(fragment => floor_at(relief, fragment.position_2d(), pixel))
 }
 
+// A mat's hem is drawn over the trails, so that it can be seen before it's lifted.
+pub fn draw_hems(edit pass: RenderPass, relief: Relief, pixel: F32) {
+  pass.fill_with_alpha(:alpha, fragment => {
+    mat = relief.at(fragment.position_2d()).mat
+    stitching.with_alpha(
+      coverage(-abs(mat - 0.5), -0.022, pixel) * 0.7 + coverage(mat, 0.5, pixel) * 0.025
+    )
+  })
+}
+
 pub fn draw_walls(edit pass: RenderPass, relief: Relief, pixel: F32) {
   pass.fill_with_alpha(:premultiplied, fragment => walls_at(relief, fragment.position_2d(), pixel))
 }
@@ -39,23 +49,23 @@ fn floor_at(relief: Relief, place: Vec2, pixel: F32) -> Rgb {
   bare.mix(felt * (0.9 + weave * 0.25), coverage(here.mat, 0.5, pixel)) * (0.45 + lit * 0.55)
 }
 
-// What lies over the trails: the stitched hems of the mats, the partitions, and the rock itself.
-// The color is premultiplied.
+// What stands over the ants: the partitions, and the rock itself. The color is premultiplied.
 fn walls_at(relief: Relief, place: Vec2, pixel: F32) -> Rgba {
   here = relief.at(place)
-  dashes = smoothstep(-0.3, 0.3, sin(place.x * 4.4) * sin(place.y * 4.4 + 1) + 0.15)
-  hem = coverage(-abs(here.mat - 0.55), -0.05, pixel) * dashes * 0.7
   shaded = relief.at(place + toward_light * 0.7).partition
-  var color = stitching.opaque() * hem
-  color = color.mix(shading.black.opaque(), shaded * 0.7)
+  var color = shading.black.opaque() * (shaded * 0.7)
   color = color.mix((chalk * (0.6 + shaded * 0.35)).opaque(), coverage(here.partition, 0.52, pixel))
-  color.mix(rock_at(relief, place).opaque(), 1 - coverage(here.hollow, wall_level, pixel))
+  color.mix(rock_at(relief, place, pixel).opaque(), 1 - coverage(here.hollow, wall_level, pixel))
 }
 
-fn rock_at(relief: Relief, place: Vec2) -> Rgb {
+fn rock_at(relief: Relief, place: Vec2, pixel: F32) -> Rgb {
   bedding = place.y + place.x * 0.3 + noise(place * 0.025) * 34 + noise(place * 0.11) * 3
   bands = noise(vec2(bedding * 0.09, 0)) * 0.7 + noise(vec2(bedding * 0.7, 9)) * 0.3
-  grain = noise(place * 3.1) * 0.1 + noise(place * 0.6) * 0.06
+
+  // Rotating the noise hides its grid. The finest grain shows only from close by.
+  sand = (noise(place.rotate(vec2(7, 5))) - 0.5) * smoothstep(0.15, 0.03, pixel) * 0.22
+  grain =
+    sand + noise(place.rotate(vec2(1.2, 2.6))) * 0.1 + noise(place.rotate(vec2(0.5, 0.3))) * 0.06
 
   // The rock rounds off toward each hollow, so its far lip catches the light.
   depth = relief.at(place).depth

@@ -55,3 +55,18 @@ test "bare rock asks for a room, and undo brings the old ones back" {
   tab.click("Undo")
   expect tab.count(css(".tag")) == 8
 }
+
+test "the followed scout's sum uses her own count, and she votes by its answer" {
+  tab = open()
+  expect tab.count(css(".answer small")) == 0
+  wait(5s)
+  for number in 300..310 {
+    expect tab.is_visible("Scout {number}")
+    expect tab.texts(css(".first")) == ["200 mm"] and tab.texts(css(".second")) == ["200 mm"]
+    crossings = tab.texts(css(".crossings"))[0].cut(' ').0.to_int() else panic("no count")
+    area = 25_464 / crossings
+    expect tab.has_text(css(".answer"), "≈ {area.with_commas()} mm²")
+    expect tab.is_visible(if area >= 920 { "She votes yes." } else { "She votes no." })
+    tab.click("Follow another")
+  }
+}

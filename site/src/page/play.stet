@@ -2,8 +2,10 @@
 import shading { Vec2 }
 import ../board
 import ../family { Family }
+import ../household
 import ../opening
 import ../plan { Brush, Stroke }
+import ../readout
 import ../rooms { Name, Room }
 import ../scenes { Scene }
 
@@ -31,6 +33,16 @@ fn first_name(all: [Room]) -> Name? {
   if all.first() is some(room) { room.name } else { none }
 }
 
+// Which of that room's scouts is followed, and whether the room fills the canvas.
+pub var scout_number: Size = 299
+pub var is_close = false
+
+pub live followed = if @selected is some(name) {
+  readout.followed_in(@world, name, @scout_number)
+} else {
+  none
+}
+
 // Where the brush last touched the board, while it's down.
 var brush_at: Vec2? = none
 
@@ -54,20 +66,23 @@ pub fn set_speed(speed: Speed) { @speed = speed }
 pub fn pick_up(brush: Brush) { @brush = brush }
 
 pub fn load(scene: Scene) {
-  @scene = scene
+  (@scene, @is_close) = (scene, false)
   @world.load(scene.plan())
 }
 
 pub fn undo() { @world.undo() }
 pub fn redo() { @world.redo() }
 
+// A click in a room with the shovel only selects it, and leaves its survey alone.
 pub fn press(place: Vec2) {
   @brush_at = place
-  drag(place)
+  if @brush == :dig and @world.plan.at(place).is_open() { return }
+  @world.draw(Stroke { brush: @brush, from: place, to: place })
 }
 
 pub fn drag(place: Vec2) {
   from = @brush_at else return
+  if (place - from).length() < 0.5 { return }
   @world.draw(Stroke { brush: @brush, from, to: place })
   @brush_at = place
 }
@@ -85,5 +100,9 @@ fn select_at(place: Vec2) {
     @chosen = room.name
   }
 }
+
+pub fn follow_another() { @scout_number = (@scout_number + 1) % household.scout_count }
+
+pub fn look_closer(is_close: Bool) { @is_close = is_close }
 
 pub fn send(family: Family, name: Name) { @world.send(family, name) }

@@ -1,16 +1,27 @@
 // All about the room that's selected.
+import icons { Icon }
 import ../family { Family }
 import ../readout
 import ../rooms { Name }
 import ./chart { Chart }
 import ./play
+import ./scout_card { ScoutCard }
 
 pub view RoomCard(name: Name, area: Size) {
   live status = readout.status(play.world, name)
   live finding = readout.latest_finding(play.world, name)
 
   <section class="room" aria-label="Selected room">
-    <h2>"Room {rooms.letter(name)}"</h2>
+    <header>
+      <h2>"Room {rooms.letter(name)}"</h2>
+      <button class="small" on.click={play.look_closer(not play.is_close)}>
+        if play.is_close {
+          <Icon name={icons.zoom_out}/>"Step back"
+        } else {
+          <Icon name={icons.zoom_in}/>"Look closer"
+        }
+      </button>
+    </header>
     <p class="doing">{@status}</p>
     <dl class="areas">
       <div><dt>"True area"</dt><dd>"{area.with_commas()} mm²"</dd></div>
@@ -33,6 +44,7 @@ pub view RoomCard(name: Name, area: Size) {
         "The estimates will pile up here as the scouts finish their second walk."
       </p>
     }
+    <ScoutCard/>
     <Households name={name}/>
   </section>
 }
@@ -40,7 +52,7 @@ pub view RoomCard(name: Name, area: Size) {
 view Households(name: Name) {
   live chosen = play.world.colony.holder_of(name) else play.world.colony.invited_to(name)
 
-  <h3>"Send a household here " <small>"(each needs this many mm²)"</small></h3>
+  <h3>"Send a household here " <small>"(by need, in mm²)"</small></h3>
   <div class="households">
     for family in Family.all {
       <button

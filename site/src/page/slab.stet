@@ -5,7 +5,7 @@ import graphics
 import shading { Camera2d, Vec2, vec2 }
 import ../board
 import ../drawing/picture { Picture }
-import ../framing
+import ../framing { Subject }
 import ../readout { Tag }
 import ../rooms
 import ./play
@@ -35,14 +35,27 @@ task find_gpu {
 task draw {
   run while @has_gpu == true and @screen is some(canvas)
 
-  var picture = Picture(play.world), last_frame: F64? = none
+  var picture = Picture(play.world), subject = framing.whole_board, last_frame: F64? = none
   loop {
     seconds = F32(await play.next_frame(edit last_frame))
     graphics.resize_to_display(canvas)
     aspect = F32(max(canvas.width, 1)) / F32(max(canvas.height, 1))
-    @camera = framing.around(Vec2.zero(), board.size, aspect)
-    picture.update(play.world, seconds)
-    picture.draw(canvas, play.world, @camera)
+
+    // The view holds still under a brush, which would otherwise be dragged along by it.
+    if @pressed_id is none { subject.glide(wanted_subject(), seconds) }
+    @camera = subject.camera(aspect)
+    picture.update(play.world, play.is_close and play.followed is not none, seconds)
+    picture.draw(canvas, play.world, @camera, play.followed)
+  }
+}
+
+fn wanted_subject() -> Subject {
+  if play.is_close
+      and play.selected is some(name)
+      and rooms.named(play.world.rooms, name) is some(room) {
+    Subject.of(room)
+  } else {
+    framing.whole_board
   }
 }
 

@@ -31,7 +31,7 @@ table speed_icon(speed: Speed) -> Drawing {
   :fast   => icons.fast_forward
 }
 
-pub type Action = pick_up(Brush) | toggle(Speed) | undo | redo
+pub type Action = pick_up(Brush) | toggle(Speed) | zoom | undo | redo
 
 pub const commands: List<Command<Action>> = [
   Command { id: :pick_up(:dig), label: "Dig", keys: "d" },
@@ -40,6 +40,7 @@ pub const commands: List<Command<Action>> = [
   Command { id: :pick_up(:fill), label: "Fill", keys: "e" },
   Command { id: :toggle(:paused), label: "Pause or go on", keys: "p" },
   Command { id: :toggle(:fast), label: "Go fast or slow down", keys: "f" },
+  Command { id: :zoom, label: "Look closer or step back", keys: "c" },
   Command { id: :undo, label: "Undo", keys: "mod+z" },
   Command { id: :redo, label: "Redo", keys: "mod+shift+z" },
 ]
@@ -48,6 +49,7 @@ pub fn perform(action: Action) {
   match action {
     :pick_up(brush) => play.pick_up(brush)
     :toggle(speed) => play.set_speed(if play.speed == speed { :normal } else { speed })
+    :zoom => play.look_closer(not play.is_close)
     :undo => play.undo()
     :redo => play.redo()
   }

@@ -1,0 +1,77 @@
+// The one scout whom the viewer is following: both of her walks, and a ring for each crossing.
+import gpu
+import graphics { RenderPass }
+import shading { Quad, Rgba, Vec2, abs, rgba }
+import ../board
+import ../geometry { Segment }
+import ../scout { Scout }
+import ./ants
+import ./sparks
+import ./strands { Strand }
+import ./style { Style, line_coverage }
+
+const scent = rgba(1, 1, 1, 1)
+const footsteps = rgba(1, 0.62, 0.05, 1)
+const casing = rgba(0, 0, 0, 0.75)
+
+data Ring { at: Vec2, radius: F32, color: Rgba }
+
+pub fn draw(edit pass: RenderPass, scout: Scout, style: Style) {
+  radius = max(0.075, style.pixel * 0.6)
+  walks = strands_of(scout, radius, style.progress)
+
+  // A dark casing sets her walks off from the tangle under them.
+  cased = walks.map(strand => Strand { ..strand, radius: radius * 2.2, color: casing }) + walks
+  buffer = gpu.Buffer.of(cased)
+  strands.draw(edit pass, cased.size, style.pixel, k => buffer.items()[k])
+
+  pass.draw_quads(
+    gpu.Buffer.of(rings_of(scout, style.progress)),
+    :premultiplied,
+    ring => Quad.square(ring.at, ring.radius + radius * 4),
+    (pixel, ring) => {
+      distance = abs((pixel.position_2d() - ring.at).length() - ring.radius)
+      edge = casing * line_coverage(distance, radius * 2, style.pixel)
+      edge.mix(ring.color, line_coverage(distance, radius, style.pixel))
+    },
+  )
+  ants.draw_alone(edit pass, scout.ant, style)
+}
+
+// Her trail is drawn only where it still has scent. Her second walk leaves none, and is dashed.
+fn strands_of(scout: Scout, radius: F32, progress: F32) -> List<Strand> {
+  var all = List<Strand>()
+  (trail, second_walk) = (scout.survey.trail, scout.survey.second_walk)
+  for k, mark in trail {
+    end: F32 = if scout.walking == :first and k == trail.size - 1 { progress } else { 1 }
+    if mark.is_scented { all.push(part_of(mark.line, 0, end, radius, scent)) }
+  }
+
+  for k, stride in second_walk {
+    end: F32 = if scout.walking == :second and k == second_walk.size - 1 { progress } else { 1 }
+    for start in [F32(0), 0.5] {
+      if start < end {
+        all.push(part_of(stride, start, min(start + 0.36, end), radius, footsteps))
+      }
+    }
+  }
+
+  all
+}
+
+fn part_of(line: Segment, start: F32, end: F32, radius: F32, color: Rgba) -> Strand {
+  (from, to) = (board.place_of(line.from), board.place_of(line.to))
+  Strand { from: from.mix(to, start), to: from.mix(to, end), radius, color }
+}
+
+// The last ring is around the scout herself.
+fn rings_of(scout: Scout, progress: F32) -> List<Ring> {
+  var rings = scout.survey.crossings.map(crossing => Ring {
+    at: sparks.place_of(crossing, scout.survey),
+    radius: 0.42,
+    color: rgba(1, 0.04, 0.1, 1),
+  })
+
+  rings.push(Ring { at: scout.ant.from.mix(scout.ant.at, progress), radius: 1.7, color: scent })
+  rings
+}
