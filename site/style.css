@@ -69,7 +69,7 @@ main {
 
 /* The panel */
 
-.panel { display: flex; flex-direction: column; gap: 1rem; padding: 1rem 1.15rem; overflow-y: auto; }
+.panel { display: flex; flex-direction: column; gap: 0.8rem; padding: 0.8rem 1.15rem; overflow-y: auto; }
 .panel h1 { font-size: 1.5rem; }
 
 .panel p, .panel h2, .panel h3, .panel dl { margin: 0; }
@@ -128,6 +128,12 @@ main {
   text-align: center;
 }
 .households button[aria-pressed="true"] { color: #14110d; background: var(--family); font-weight: 600; }
+
+.walk { grid-template-columns: 10rem 1fr; align-items: center; }
+
+dialog.about-notebook { width: 62rem; max-width: 94vw; }
+dialog.about-explanation { width: 38rem; max-width: 94vw; }
+.panel dialog p { margin-block: 0.3rem 0.8rem; }
 
 /* On a narrow screen, the panel goes under the board. */
 

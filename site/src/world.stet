@@ -6,6 +6,7 @@ import ./colony { Colony }
 import ./estimate { SquareMillimeters }
 import ./family { Family }
 import ./household { Household }
+import ./notebook { Notebook }
 import ./plan { Plan, Stroke }
 import ./report { Report }
 import ./rooms { Name, Room }
@@ -31,6 +32,7 @@ pub type World {
   pub readonly rooms: List<Room>,
   pub readonly colony: Colony,
   pub readonly findings: Map<Name, Finding> = Map(),
+  pub readonly notebook: Notebook = Notebook(),
   pub readonly history: History<Plan>,
   pub readonly revision: Int = 0,
   pub strides: Strides = usual_strides,
@@ -65,7 +67,9 @@ pub fn World.step(edit self, family: Family) {
   @colony.step(family, @plan, @rooms, @strides)
   household = @colony.household(family)
   if household.visit is some(visit) and visit.stage == :deciding and visit.beats == 0 {
-    @findings[visit.room.name] = Finding.of(household) else panic("every scout has reported")
+    finding = Finding.of(household) else panic("every scout has reported")
+    @notebook.write(visit, finding, @plan)
+    @findings[visit.room.name] = finding
   }
 }
 

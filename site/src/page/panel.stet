@@ -1,6 +1,8 @@
 // The column beside the board.
 import ../rooms
 import ../scenes { Scene }
+import ../survey { most_strides, stride_mm }
+import ./dialogs { Dialogs }
 import ./play
 import ./room_card { RoomCard }
 
@@ -30,5 +32,24 @@ pub view Panel() {
     } else {
       <p class="awaited">"There are no rooms yet. Drag across the rock to dig one."</p>
     }
+    <WalkLength/>
+    <Dialogs/>
   </aside>
+}
+
+view WalkLength() {
+  live millimeters: Int = play.world.strides * stride_mm
+
+  <label class="walk">
+    <span>"New walks: {@millimeters} mm"</span>
+    <input
+      type="range"
+      aria-label="Length of a walk"
+      min="40"
+      max={most_strides * stride_mm}
+      step="20"
+      value={@millimeters}
+      on.input={play.set_walk(value)}
+    />
+  </label>
 }

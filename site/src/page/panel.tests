@@ -70,3 +70,26 @@ test "the followed scout's sum uses her own count, and she votes by its answer" 
     tab.click("Follow another")
   }
 }
+
+test "the notebook has a line for each survey, with the newest first" {
+  tab = open()
+  tab.click("Notebook")
+  expect tab.is_visible("No survey has been finished yet.")
+  wait(15s)
+  expect tab.texts(css("tbody td")) == [
+    "2", "H", "1188", "410", "0", "200", "Poppy (760)", "Fooled out of it",
+    "1", "B", "600", "1107", "50", "200", "Mint (920)", "Fooled into it",
+  ]
+  tab.click("Close")
+  tab.click("How it works")
+  expect tab.is_visible("To make a room seem larger") and tab.count(css("td")) == 0
+}
+
+test "the next survey's walks are as long as the slider says" {
+  tab = open()
+  tab.type("Length of a walk", "60")
+  expect tab.is_visible("New walks: 60 mm") and tab.texts(css(".first")) == ["200 mm"]
+  tab.click("Send Clover")
+  wait(20s)
+  expect tab.texts(css(".first")) == ["60 mm"]
+}

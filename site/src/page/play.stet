@@ -8,6 +8,8 @@ import ../plan { Brush, Stroke }
 import ../readout
 import ../rooms { Name, Room }
 import ../scenes { Scene }
+import ../scout { Strides }
+import ../survey { stride_mm }
 
 pub table Speed | title: Str | rate: F64 {
   paused        | "Pause"    | 0.0
@@ -62,6 +64,11 @@ task keep_time {
 }
 
 pub fn set_speed(speed: Speed) { @speed = speed }
+
+// Surveys that have already begun keep the length that they began with.
+pub fn set_walk(millimeters: Int) {
+  if Strides.of(millimeters / stride_mm) is some(strides) { @world.strides = strides }
+}
 
 pub fn pick_up(brush: Brush) { @brush = brush }
 

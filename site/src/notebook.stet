@@ -1,0 +1,52 @@
+// A line for each survey that has been finished, so that a class can compare them.
+import fields
+import ./household { Visit }
+import ./plan { Plan }
+import ./rooms
+import ./survey { stride_mm }
+import ./world { Finding }
+
+// Older lines are torn out.
+const most_lines = 500
+
+// `mats` is the percentage of the floor that's under them, and `walk` is one walk's length.
+pub data Line {
+  number: Int,
+  room: Text,
+  area: Int,
+  mats: Int,
+  walk: Int,
+  seems: Int,
+  household: Text,
+  outcome: Text,
+}
+pub Line is fields.Fields
+
+// The newest line comes first.
+pub type Notebook { pub readonly lines: List<Line> = [], written: Int = 0 }
+
+pub fn Notebook.new() -> Notebook { Notebook {} }
+
+pub fn Notebook.write(edit self, visit: Visit, finding: Finding, plan: Plan) {
+  (area, need) = (visit.room.area(), finding.report.need)
+  mats = visit.room.cells_from_door.count(cell => plan.cells[cell] == :mat)
+  @written += 1
+  @lines.insert(0, Line {
+    number: @written,
+    room: rooms.letter(visit.room.name),
+    area,
+    mats: (mats * 100 + area / 2) / area,
+    walk: visit.strides * stride_mm,
+    seems: finding.seems,
+    household: "{finding.family.title} ({need.with_commas()})",
+    outcome: outcome(finding.report.is_in_favor(), area >= need),
+  })
+  @lines.truncate(most_lines)
+}
+
+table outcome(moved_in: Bool, fits: Bool) -> Str {
+  true | true => "Moved in"
+  true | false => "Fooled into it"
+  false | true => "Fooled out of it"
+  false | false => "Stayed away"
+}

@@ -1,0 +1,83 @@
+// The notebook and the explanation, and the buttons that open them.
+import icons { Icon }
+import extra/data_table { column }
+import widgets/dialog { Dialog }
+import widgets/shortcuts
+import ./play
+import ./toolbar
+
+type Topic = notebook | explanation
+
+pub view Dialogs() {
+  var open: Topic? = none
+
+  <div class="row">
+    <button class="small" on.click={@open = :notebook}>
+      <Icon name={icons.notebook_pen}/>"Notebook"
+    </button>
+    <button class="small" on.click={@open = :explanation}>
+      <Icon name={icons.info}/>"How it works"
+    </button>
+  </div>
+  if @open is some(topic) {
+    <Dialog class="about-{topic.name}" aria-label={title(topic)} on.close={@open = none}>
+      <header>
+        <h2>{title(topic)}</h2>
+        <button class="ghost icon" aria-label="Close" on.click={@open = none}>
+          <Icon name={icons.x}/>
+        </button>
+      </header>
+      match topic {
+        :notebook => <Surveys/>
+        :explanation => <Explanation/>
+      }
+    </Dialog>
+  }
+}
+
+table title(topic: Topic) -> Str {
+  :notebook    => "The surveys so far"
+  :explanation => "How an ant measures a room"
+}
+
+const columns: List<data_table.Column> = [
+  column("number", "No.", width: 80, numeric: true),
+  column("room", "Room", width: 90),
+  column("area", "True mm²", width: 115, numeric: true),
+  column("seems", "Median mm²", width: 135, numeric: true),
+  column("mats", "Mats %", width: 100, numeric: true),
+  column("walk", "Walk mm", width: 110, numeric: true),
+  column("household", "Household", width: 150),
+  column("outcome", "Outcome", width: 140),
+]
+
+view Surveys() {
+  live lines = play.world.notebook.lines
+  live table = data_table.table(@lines, line => "{line.number}", columns, is_paged: false)
+
+  <data_table.Table
+    table={@table}
+    label="Surveys"
+    empty="No survey has been finished yet."
+    style.max-height="65vh"
+  />
+}
+
+view Explanation() {
+  <p>
+    "A scout can't see the room that she's in. On her first visit she wanders about, leaving a scent that's hers alone. On her second she wanders again, and counts each time that she crosses it."
+  </p>
+  <p>
+    "Two random lines of lengths S and L, in an area A, cross about N = 2SL / πA times. That's Buffon's needle. So she takes the area to be 2SL / πN, and votes for the room if that's enough for her household. It moves in if most of its scouts do."
+  </p>
+  <h3>"To make a room seem larger"</h3>
+  <p>
+    "Lift some of its floor. The scent goes with it, but she still remembers how far she walked. With half of the floor gone she crosses her trail half as often, and the room seems twice the size. Eamonn Mallon and Nigel Franks fooled real rock ants this way."
+  </p>
+  <h3>"To make it seem smaller"</h3>
+  <p>
+    "Keep her near the door, with a maze or a narrow neck. She measures only the part that she reaches. Longer walks make her harder to fool this way. Do they help with the mats?"
+  </p>
+  <h3>"Keys"</h3>
+  <shortcuts.Sheet commands={toolbar.commands}/>
+}
