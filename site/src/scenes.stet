@@ -8,7 +8,7 @@ pub table Scene | title: Str           | question: Str {
   same_area     | "Same area"          | "Every room is 600 mm². Does its shape matter?"
   carpets       | "Magic carpets"      | "Every room is 504 mm². What if half the floor is lifted?"
   partitions    | "Partitions"         | "Which walls keep a scout from seeing the whole room?"
-  bare          | "Bare rock"          | "Can you make a small room seem large, and a large one small?"
+  bare          | "Bare rock"          | "Dig a room, and see who comes to measure it."
 }
 
 // The places for rooms, around the plaza in reading order.
@@ -55,11 +55,11 @@ fn dig_same_area(edit plan: Plan) {
   for k, shape in shapes { shape.dig(edit plan, sites[k], 600) }
 }
 
-// Each room has an eighth more of its floor covered than the one before.
+// Each room has more of its floor covered than the one before.
 fn dig_carpets(edit plan: Plan) {
   for k, site in sites {
     Shape.box.dig(edit plan, site, 504)
-    paint_near(edit plan, :lift, site, at => modulo(at.x, 8) < F32(k))
+    paint_near(edit plan, :lift, site, at => modulo(at.x - 2, 14) < F32(k) * 1.6)
   }
 }
 

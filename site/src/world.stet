@@ -92,8 +92,10 @@ pub fn World.draw(edit self, stroke: Stroke) {
   if stroke.brush == :lift { @colony.lift_scent(place => stroke.covers(place)) }
 }
 
+pub fn World.has_unsettled_drawing(self) -> Bool { @plan != @settled_plan }
+
 pub fn World.end_drawing(edit self) {
-  if @plan == @settled_plan { return }
+  if not @has_unsettled_drawing() { return }
   @history.record(@settled_plan)
   @settle()
 }

@@ -36,7 +36,7 @@ test "the more of a floor is lifted, the larger its room seems" {
   var world = World(Scene.carpets.plan())
   world.advance(140.0)
   estimates = List.filled_by(8, name => believed(world, name))
-  expect estimates == estimates.sorted() and estimates[0] < 520 and estimates[7] > 2500
+  expect estimates == estimates.sorted() and estimates[0] < 520 and estimates[7] > 2000
 }
 
 test "a household's beat runs from 0 to 1, and then begins again" {

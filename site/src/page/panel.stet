@@ -20,13 +20,7 @@ pub view Panel() {
         "A scout wanders through a dark room twice. The more often she crosses her own trail, the smaller she takes it to be."
       </p>
     </hgroup>
-    <label>
-      "Floor plan"
-      <select aria-label="Floor plan" value={play.scene} on.change={play.load(value)}>
-        for scene in Scene.all { <option value={scene.name}>{scene.title}</option> }
-      </select>
-      <small>{play.scene.question}</small>
-    </label>
+    <ScenePicker/>
     if play.selected is some(name) {
       <RoomCard name={name} area={@area}/>
     } else {
@@ -35,6 +29,21 @@ pub view Panel() {
     <WalkLength/>
     <Dialogs/>
   </aside>
+}
+
+view ScenePicker() {
+  <label>
+    "Floor plan"
+    <select
+      aria-label="Floor plan"
+      value={play.scene}
+      on.change={if value is some(scene) { play.load(scene) }}
+    >
+      if play.scene is none { <option value="">"Your own"</option> }
+      for scene in Scene.all { <option value={scene.name}>{scene.title}</option> }
+    </select>
+    <small>{play.scene?.question else "Can you make a small room seem large?"}</small>
+  </label>
 }
 
 view WalkLength() {

@@ -18,7 +18,10 @@ pub table Speed | title: Str | rate: F64 {
 }
 
 pub var world = opening.first_world()
-pub var scene = Scene.gallery
+
+// The ready-made plan that's on the board, until the viewer changes it.
+pub var scene: Scene? = :gallery
+
 pub var speed = Speed.normal
 pub var brush = Brush.dig
 
@@ -77,8 +80,15 @@ pub fn load(scene: Scene) {
   @world.load(scene.plan())
 }
 
-pub fn undo() { @world.undo() }
-pub fn redo() { @world.redo() }
+pub fn undo() {
+  if @world.history.can_undo() { @scene = none }
+  @world.undo()
+}
+
+pub fn redo() {
+  if @world.history.can_redo() { @scene = none }
+  @world.redo()
+}
 
 // A click in a room with the shovel only selects it, and leaves its survey alone.
 pub fn press(place: Vec2) {
@@ -96,6 +106,7 @@ pub fn drag(place: Vec2) {
 
 pub fn release() {
   place = @brush_at.take() else return
+  if @world.has_unsettled_drawing() { @scene = none }
   @world.end_drawing()
   select_at(place)
 }
