@@ -12,6 +12,29 @@ pub const size = vec2(width, height)
 pub const center = vec2(width / 2, height / 2)
 pub const plaza_radius: F32 = 20
 
+pub data Rectangle { low: Vec2, high: Vec2 }
+
+pub const whole = Rectangle { low: Vec2.zero(), high: size }
+
+// The smallest rectangle that has both this one and a place in it.
+pub fn Rectangle.reaching(self, place: Vec2) -> Rectangle {
+  Rectangle {
+    low: vec2(min(@low.x, place.x), min(@low.y, place.y)),
+    high: vec2(max(@high.x, place.x), max(@high.y, place.y)),
+  }
+}
+
+pub fn Rectangle.widened(self, margin: F32) -> Rectangle {
+  Rectangle { low: @low - margin, high: @high + margin }
+}
+
+pub fn Rectangle.overlaps(self, other: Rectangle) -> Bool {
+  @low.x <= other.high.x
+    and other.low.x <= @high.x
+    and @low.y <= other.high.y
+    and other.low.y <= @high.y
+}
+
 // Cells are numbered in rows from the top.
 pub type Cell = Int where 0 <= it < cell_count
 

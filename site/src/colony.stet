@@ -85,8 +85,6 @@ pub fn Colony.reroute(edit self, room: Room) {
   if @holder_of(room.name) is some(family) { @households[Int(family)].reroute(room) }
 }
 
-pub fn Colony.lift_scent(edit self, is_lifted: fn(Vec2) -> Bool) {
-  for edit household in @households {
-    if household.holds() is not none { household.lift_scent(is_lifted) }
-  }
+pub fn Colony.lift_scent(edit self, name: Name, is_lifted: fn(Vec2) -> Bool) {
+  if @holder_of(name) is some(family) { @households[Int(family)].lift_scent(is_lifted) }
 }

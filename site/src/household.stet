@@ -24,8 +24,8 @@ pub data Wisp { line: Segment, scout: Size, lifted_on: Int }
 
 pub const wisp_beats = 2 * beats_per_second
 
-// `beat` counts the household's steps. `scent_changes` goes up whenever its trails or wisps may
-// have changed, so that they can be drawn afresh.
+// `beat` counts the household's steps. `scent_changes` goes up whenever marks are lifted or
+// forgotten, so that the trails can be drawn afresh.
 pub type Household {
   pub readonly family: Family,
   pub readonly scouts: List<Scout>,
@@ -78,6 +78,7 @@ pub fn Household.begin_visit(edit self, room: Room, strides: Strides) {
   require @visit is none
 
   @visit = Visit { room, strides }
+  @scent_changes += 1
   @send_scouts(:first)
 }
 
@@ -87,10 +88,10 @@ pub fn Household.reroute(edit self, room: Room) {
 
 // Lifts the scent from a patch of floor, whatever stage the visit is at.
 pub fn Household.lift_scent(edit self, is_lifted: fn(Vec2) -> Bool) {
-  @scent_changes += 1
   for k in 0..@scouts.size {
     for line in @scouts[k].lift_scent(is_lifted) {
       @wisps.push(Wisp { line, scout: k, lifted_on: @beat })
+      @scent_changes += 1
     }
   }
 }
@@ -112,7 +113,6 @@ pub fn Household.leave(edit self) {
 // Moves on by one beat.
 pub fn Household.step(edit self, plan: Plan) {
   @beat += 1
-  if @stage() == :first_walk or not @wisps.is_empty() { @scent_changes += 1 }
   beat = @beat
   @wisps.retain(wisp => beat - wisp.lifted_on < wisp_beats)
   for edit member in @members { member.step() }

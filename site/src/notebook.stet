@@ -20,6 +20,7 @@ pub data Line {
   household: Text,
   outcome: Text,
 }
+
 pub Line is fields.Fields
 
 // The newest line comes first.
@@ -41,12 +42,13 @@ pub fn Notebook.write(edit self, visit: Visit, finding: Finding, plan: Plan) {
     household: "{finding.family.title} ({need.with_commas()})",
     outcome: outcome(finding.report.is_in_favor(), area >= need),
   })
+
   @lines.truncate(most_lines)
 }
 
 table outcome(moved_in: Bool, fits: Bool) -> Str {
-  true | true => "Moved in"
-  true | false => "Fooled into it"
-  false | true => "Fooled out of it"
+  true  | true  => "Moved in"
+  true  | false => "Fooled into it"
+  false | true  => "Fooled out of it"
   false | false => "Stayed away"
 }

@@ -1,6 +1,6 @@
 // The floor plan, which says what each cell of the board is, and the brushes that change it.
 import shading { Vec2 }
-import ./board { Cell }
+import ./board { Cell, Rectangle }
 
 // A mat is a loose patch of floor, which is lifted away between a scout's two walks.
 pub type Ground = rock | floor | mat | partition
@@ -32,6 +32,10 @@ pub fn Stroke.covers(self, place: Vec2) -> Bool {
   board.distance_to_line(place, @from, @to) <= @brush.radius
 }
 
+pub fn Stroke.bounds(self) -> Rectangle {
+  Rectangle { low: @from, high: @from }.reaching(@to).widened(@brush.radius)
+}
+
 pub type Plan { pub readonly cells: List<Ground> } where cells.size == board.cell_count
 
 // A plan of solid rock.
@@ -40,14 +44,25 @@ pub fn Plan.new() -> Plan { Plan { cells: List.filled(board.cell_count, :rock) }
 pub fn Plan.at(self, place: Vec2) -> Ground { @cells[board.cell_at(place)] }
 
 // Uses a brush on each cell whose middle is inside a shape.
-pub fn Plan.paint(edit self, brush: Brush, is_inside: fn(Vec2) -> Bool) {
-  for cell in 0..board.cell_count {
-    place = board.middle_of(cell)
-    if is_inside(place) and can_be_dug(place) { @cells[cell] = painted(brush, @cells[cell]) }
+pub fn Plan.paint(
+  edit self,
+  brush: Brush,
+  is_inside: fn(Vec2) -> Bool,
+  within: Rectangle = board.whole,
+) {
+  (first, last) = (board.cell_at(within.low), board.cell_at(within.high))
+  for row in first / board.width..=last / board.width {
+    for column in first % board.width..=last % board.width {
+      cell = row * board.width + column
+      place = board.middle_of(cell)
+      if is_inside(place) and can_be_dug(place) { @cells[cell] = painted(brush, @cells[cell]) }
+    }
   }
 }
 
-pub fn Plan.apply(edit self, stroke: Stroke) { @paint(stroke.brush, place => stroke.covers(place)) }
+pub fn Plan.apply(edit self, stroke: Stroke) {
+  @paint(stroke.brush, place => stroke.covers(place), within: stroke.bounds())
+}
 
 // A rim of rock is left around the board and around the plaza, for the tunnels.
 fn can_be_dug(place: Vec2) -> Bool {

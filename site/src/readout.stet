@@ -26,7 +26,7 @@ pub data Tag {
 }
 
 pub fn tag_of(room: Room, world: World) -> Tag {
-  (low, high) = room.bounds
+  (low, high) = (room.bounds.low, room.bounds.high)
   is_below = low.y > board.center.y
   y = if is_below { min(high.y, board.size.y - 6) } else { max(low.y, 6) }
   Tag {

@@ -1,6 +1,6 @@
 // A room is a chamber that the ants can visit, since it has a door and a tunnel to it.
 import shading { Vec2 }
-import ./board { Cell }
+import ./board { Cell, Rectangle }
 import ./estimate { SquareMillimeters }
 import ./plan { Plan }
 import ./tunnels { Network }
@@ -21,7 +21,7 @@ pub type Room {
   pub readonly name: Name,
   pub readonly tunnel: List<Vec2>,
   pub readonly cells_from_door: List<Cell>,
-  pub readonly bounds: (Vec2, Vec2),
+  pub readonly bounds: Rectangle,
   steps: List<u16>,
 } where cells_from_door.size > 0
 
@@ -97,16 +97,11 @@ pub fn Room.has_same_floor(self, other: Room) -> Bool {
   @area() == other.area() and @cells_from_door.all(cell => other.has(cell))
 }
 
-// The corners of the smallest rectangle around some cells.
-fn bounds_of(cells: [Cell]) -> (Vec2, Vec2) {
-  var low = board.size, high = Vec2.zero()
-  for cell in cells {
-    place = board.middle_of(cell)
-    low = shading.vec2(min(low.x, place.x), min(low.y, place.y))
-    high = shading.vec2(max(high.x, place.x), max(high.y, place.y))
-  }
-
-  (low - 0.5, high + 0.5)
+fn bounds_of(cells: [Cell]) -> Rectangle {
+  first = board.middle_of(cells[0])
+  var bounds = Rectangle { low: first, high: first }
+  for cell in cells { bounds = bounds.reaching(board.middle_of(cell)) }
+  bounds.widened(0.5)
 }
 
 // The way from a place in the room to its door, around any partitions.

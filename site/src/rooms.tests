@@ -4,7 +4,7 @@ import ./plan { Stroke, one_box }
 test "a room's tunnel runs through rock, from the plaza to the near corner" {
   plan = one_box()
   [room] = find(plan) else panic("there should be one room")
-  expect room.area() == 600 and room.bounds == (vec2(10, 10), vec2(40, 30))
+  expect room.area() == 600 and room.bounds == Rectangle { low: vec2(10, 10), high: vec2(40, 30) }
   expect (room.tunnel[0] - board.center).length() < board.plaza_radius
   expect room.tunnel.last() == room.door() and (room.door() - vec2(40, 30)).length() < 12
   expect room.tunnel[..room.tunnel.size - 1].all(place => plan.at(place) == :rock)

@@ -1,5 +1,6 @@
 // Ready-made floor plans, each of which is a lesson.
 import shading { Vec2, abs, modulo, vec2 }
+import ./board { Rectangle }
 import ./plan { Brush, Plan }
 import ./shapes { Shape }
 
@@ -76,10 +77,8 @@ fn dig_partitions(edit plan: Plan) {
 
 // Uses a brush near one site, wherever `is_inside` is true of the offset from it.
 fn paint_near(edit plan: Plan, brush: Brush, site: Vec2, is_inside: fn(Vec2) -> Bool) {
-  plan.paint(brush, place => {
-    offset = place - site
-    abs(offset.x) < 30 and abs(offset.y) < 20 and is_inside(offset)
-  })
+  near = Rectangle { low: site - vec2(30, 20), high: site + vec2(30, 20) }
+  plan.paint(brush, place => is_inside(place - site), within: near)
 }
 
 fn is_dark_square(at: Vec2, side: F32) -> Bool {

@@ -89,7 +89,12 @@ pub fn World.send(edit self, family: Family, name: Name) {
 pub fn World.draw(edit self, stroke: Stroke) {
   @plan.apply(stroke)
   @revision += 1
-  if stroke.brush == :lift { @colony.lift_scent(place => stroke.covers(place)) }
+  if stroke.brush != :lift { return }
+  for room in @rooms {
+    if room.bounds.overlaps(stroke.bounds()) {
+      @colony.lift_scent(room.name, place => stroke.covers(place))
+    }
+  }
 }
 
 pub fn World.has_unsettled_drawing(self) -> Bool { @plan != @settled_plan }

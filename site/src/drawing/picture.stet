@@ -27,7 +27,7 @@ fn Layer.new(household: Household) -> Layer {
 }
 
 fn Layer.update(edit self, household: Household, seconds: F32) {
-  if not @ink.is_up_to_date(household) { @ink = Ink(household) }
+  @ink.update(household, @beat != household.beat)
   if @beat != household.beat {
     (@figures, @sparks, @beat) = (Figures(household), Sparks(household), household.beat)
   }
@@ -90,7 +90,7 @@ pub fn Picture.draw(
     stone.draw_walls(edit pass, @relief, pixel)
     for k, layer in @layers {
       layer.figures.draw_alarm(edit pass, @relief, styles[k])
-      layer.ink.draw_lifted(edit pass, styles[k])
+      layer.ink.draw_lifted(edit pass, styles[k], layer.beat)
     }
   })
 }

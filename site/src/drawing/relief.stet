@@ -33,7 +33,8 @@ pub fn Relief.at(self, place: Vec2) -> Sample {
 data Passage { from: Vec2, to: Vec2 }
 
 pub fn Relief.carve(self, plan: Plan, rooms: [Room]) {
-  cells = gpu.Buffer.of(List.filled_by(board.cell_count, cell => channels_at(plan, cell)))
+  grounds = gpu.Buffer.of(plan.cells)
+  cells = gpu.Buffer.filled_by(board.cell_count, cell => channels_at(grounds.items(), cell))
 
   // The first passage has no length and is inside the plaza. It keeps the buffer from being empty.
   var all: List<Passage> = [Passage { from: board.center, to: board.center }]
@@ -54,13 +55,15 @@ pub fn Relief.carve(self, plan: Plan, rooms: [Room]) {
 }
 
 // A wall of rock that's one cell thick would be blurred out of sight, so it counts for more.
-fn channels_at(plan: Plan, cell: Cell) -> Vec4 {
+fn channels_at(grounds: [Ground], cell: Cell) -> Vec4 {
   place = board.middle_of(cell)
-  is_thin_wall = plan.cells[cell] == :rock
-    and [vec2(1, 0), vec2(0, 1)].any(
-      step => plan.at(place - step) != :rock and plan.at(place + step) != :rock
-    )
-  if is_thin_wall { vec4(-1.5, 0, 0, 0) } else { channels_of(plan.cells[cell]) }
+  is_thin =
+    is_between_hollows(grounds, place, vec2(1, 0)) or is_between_hollows(grounds, place, vec2(0, 1))
+  if grounds[cell] == :rock and is_thin { vec4(-1.5, 0, 0, 0) } else { channels_of(grounds[cell]) }
+}
+
+fn is_between_hollows(grounds: [Ground], place: Vec2, step: Vec2) -> Bool {
+  grounds[board.cell_at(place - step)] != :rock and grounds[board.cell_at(place + step)] != :rock
 }
 
 table channels_of(ground: Ground) -> Vec4 {

@@ -3,9 +3,9 @@ import browser
 import gpu
 import graphics
 import shading { Camera2d, Vec2, vec2 }
-import ../board
+import ../board { Rectangle }
 import ../drawing/picture { Picture }
-import ../framing { Subject }
+import ../framing
 import ../readout { Tag }
 import ../rooms
 import ./play
@@ -35,27 +35,27 @@ task find_gpu {
 task draw {
   run while @has_gpu == true and @screen is some(canvas)
 
-  var picture = Picture(play.world), subject = framing.whole_board, last_frame: F64? = none
+  var picture = Picture(play.world), subject = board.whole, last_frame: F64? = none
   loop {
     seconds = F32(await play.next_frame(edit last_frame))
     graphics.resize_to_display(canvas)
     aspect = F32(max(canvas.width, 1)) / F32(max(canvas.height, 1))
 
     // The view holds still under a brush, which would otherwise be dragged along by it.
-    if @pressed_id is none { subject.glide(wanted_subject(), seconds) }
-    @camera = subject.camera(aspect)
+    if @pressed_id is none { subject = framing.glide(subject, wanted_subject(), seconds) }
+    @camera = framing.camera_on(subject, aspect)
     picture.update(play.world, play.is_close and play.followed is not none, seconds)
     picture.draw(canvas, play.world, @camera, play.followed)
   }
 }
 
-fn wanted_subject() -> Subject {
+fn wanted_subject() -> Rectangle {
   if play.is_close
       and play.selected is some(name)
       and rooms.named(play.world.rooms, name) is some(room) {
-    Subject.of(room)
+    room.bounds.widened(4)
   } else {
-    framing.whole_board
+    board.whole
   }
 }
 
