@@ -1,5 +1,4 @@
 import ./plan { Stroke, one_box }
-import ./survey
 
 // Sends a household on a visit to the plan's first room, and runs it until a stage begins.
 fn visit_until(family: Family, plan: Plan, stage: Stage) -> Household {
@@ -39,14 +38,29 @@ test "the mats are lifted between the walks, and the room seems twice as large" 
   expect 1080 < (household.report().median() else 0) < 1320 and household.wisps.is_empty()
 }
 
+// Solves for where two lines meet, as a textbook would. A positive slack lets a mere touch count,
+// and a negative one doesn't.
+fn lines_meet(a: Segment, b: Segment, slack: F64) -> Bool {
+  (ax, ay) = (F64(a.to.x - a.from.x), F64(a.to.y - a.from.y))
+  (bx, by) = (F64(b.to.x - b.from.x), F64(b.to.y - b.from.y))
+  (gap_x, gap_y) = (F64(b.from.x - a.from.x), F64(b.from.y - a.from.y))
+  along_a = (gap_x * by - gap_y * bx) / (ax * by - ay * bx)
+  along_b = (gap_x * ay - gap_y * ax) / (ax * by - ay * bx)
+  -slack <= along_a <= 1.0 + slack and -slack <= along_b <= 1.0 + slack
+}
+
+fn count_by_textbook(scout: Scout, slack: F64) -> Int {
+  scout.survey.second_walk.sum(stride => {
+    scout.survey.trail.count(mark => mark.is_scented and lines_meet(stride, mark.line, slack))
+  })
+}
+
 // The room is covered in 320 other scouts' trails, and she has to pay them no heed.
-test "a scout in a crowd counts just what she would on her own" {
-  household = visit_until(:flax, one_box(), :deciding)
+test "a scout in a crowd counts the crossings of her own scented trail, and no others" {
+  household = visit_until(:flax, each(one_box(), carpeted_box()), :deciding)
   for scout in household.scouts {
-    var alone = survey.Survey()
-    for mark in scout.survey.trail { alone.lay(mark.line) }
-    for stride in scout.survey.second_walk { alone.retrace(stride) }
-    expect alone.crossings == scout.survey.crossings
+    counted = scout.survey.crossings.size
+    expect count_by_textbook(scout, -1e-9) <= counted <= count_by_textbook(scout, 1e-9)
   }
 
   // They do all walk differently.

@@ -8,31 +8,36 @@ import ./rooms { Room }
 import ./survey { stride_mm }
 
 // `curl` is how much she turns at each stride. It changes slowly, which makes her loop.
-pub type Wanderer { at: Vec2, heading: F32, curl: F32 = 0, dice: Dice }
+pub type Wanderer { at: Vec2, came_from: Vec2, heading: F32, curl: F32 = 0, dice: Dice }
 
-// She starts at the door.
+// She starts somewhere in the doorway. If both of her walks began at the very same point, that
+// might count as a crossing.
 pub fn Wanderer.new(room: Room, seed: u32) -> Wanderer {
   var dice = Dice(seed)
-  Wanderer { at: room.door(), heading: dice.between(-pi, pi), dice }
+  at = room.door() + shading.vec2(dice.between(-0.4, 0.4), dice.between(-0.4, 0.4))
+  Wanderer { at, came_from: at, heading: dice.between(-pi, pi), dice }
 }
 
 pub fn Wanderer.stride(edit self, room: Room) -> Segment {
   @curl = @curl * 0.75 + @dice.between(-0.3, 0.3)
   @heading += @curl
-  from = @at
+  ahead = @find_way(room)
+  (@came_from, @at) = (@at, ahead)
+  Segment { from: board.point_at(@came_from), to: board.point_at(@at) }
+}
+
+// Where her next stride ends. In a crack too tight to turn in, she backs out the way that she came.
+fn Wanderer.find_way(edit self, room: Room) -> Vec2 {
   for _ in 0..64 {
-    ahead = from + direction(@heading) * stride_mm
-    if is_clear(room, from, ahead) {
-      @at = ahead
-      break
-    }
+    ahead = @at + direction(@heading) * stride_mm
+    if is_clear(room, @at, ahead) { return ahead }
 
     // If she slid along the wall instead, her walks would crowd together there, and every room
     // would seem too small.
     @heading = @dice.between(-pi, pi)
   }
 
-  Segment { from: board.point_at(from), to: board.point_at(@at) }
+  @came_from
 }
 
 // She feels her way half a cell at a time, so she can't step over a partition.

@@ -51,7 +51,7 @@ test "every stride is the same length, and none goes through a wall or a partiti
   var plan = one_box()
   plan.apply(Stroke { brush: :partition, from: vec2(20, 14), to: vec2(30, 40) })
   room = room_of(plan)
-  var wanderer = Wanderer(room, seed), last = board.point_at(room.door())
+  var wanderer = Wanderer(room, seed), last = board.point_at(wanderer.at)
   for _ in 0..150 {
     stride = wanderer.stride(room)
     (from, to) = (board.place_of(stride.from), board.place_of(stride.to))
@@ -65,4 +65,13 @@ test "every stride is the same length, and none goes through a wall or a partiti
 const partition_line = Segment {
   from: board.point_at(vec2(20, 14)),
   to: board.point_at(vec2(30, 40)),
+}
+
+test "she keeps striding in a crack that's one cell wide" {
+  room = dug(at => 10 < at.x < 50 and 10 < at.y < 11)
+  var wanderer = Wanderer(room, u32(each(0..20)))
+  for _ in 0..150 {
+    stride = wanderer.stride(room)
+    expect ((board.place_of(stride.to) - board.place_of(stride.from)).length() - 2).abs() < 0.03
+  }
 }

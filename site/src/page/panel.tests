@@ -17,9 +17,9 @@ test "the card follows a fooled household from its second walk until it has move
   expect tab.has_text(css(".verdict"), "So far, ")
   wait(16s)
   expect tab.texts(css(".doing")) == ["Mint has moved in."]
-  expect tab.texts(css(".areas dd")) == ["600 mm²", "1,107 mm²"]
+  expect tab.texts(css(".areas dd")) == ["600 mm²", "1,157 mm²"]
   expect tab.texts(css(".verdict")) == [
-    "In the last vote, 231 of 321 believed that Mint would fit. They were wrong, and 80 ants had no room.",
+    "In the last vote, 247 of 321 believed that Mint would fit. They were wrong, and 80 ants had no room.",
   ]
   expect tab.texts(css(".chart g text")) == ["true area 600", "Mint needs 920"]
   expect tab.count(css(".believers")) > 5 and tab.count(css(".doubters")) > 3
@@ -29,7 +29,7 @@ test "each room's tag has its true area, and then what it seems to be" {
   tab = open()
   expect tab.texts(css(".tag")).size == 8 and tab.texts(css(".tag"))[7] == "H 1,188 mm²"
   wait(15s)
-  expect tab.texts(css(".tag .error-too_large")) == ["seems 1,107"]
+  expect tab.texts(css(".tag .error-too_large")) == ["seems 1,157"]
   expect tab.texts(css(".tag .error-too_small")) == ["seems 410"]
   tab.click("H 1,188 mm² seems 410")
   expect tab.is_visible("Room H") and tab.has_text(css(".verdict"), "The rest were wrong")
@@ -78,7 +78,7 @@ test "the notebook has a line for each survey, with the newest first" {
   wait(15s)
   expect tab.texts(css("tbody td")) == [
     "2", "H", "1188", "410", "0", "200", "Poppy (760)", "Fooled out of it",
-    "1", "B", "600", "1107", "50", "200", "Mint (920)", "Fooled into it",
+    "1", "B", "600", "1157", "50", "200", "Mint (920)", "Fooled into it",
   ]
   tab.click("Close")
   tab.click("How it works")
