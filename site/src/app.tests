@@ -4,8 +4,9 @@ import ./board
 import ./drawing/sparks
 import ./opening
 import ./looking {
-  color_at, colors_near, drag, is_blue, is_chalk, is_dark, is_felt, is_glint, is_gold, is_ring,
-  is_white, is_green, is_pink, is_alarm, is_larva, is_sandstone, look_after, open_with_gpu,
+  color_at, colors_near, drag, is_blue, is_chalk, is_dark, is_felt, is_glint, is_gold, is_hem,
+  is_orange, is_ring, is_white, is_green, is_pink, is_alarm, is_larva, is_sandstone, look_after,
+  open_with_gpu,
 }
 
 with test_tabs
@@ -17,6 +18,17 @@ test "the first screen has rock, rooms, mats, partitions, trails, ants and glint
   expect is_sandstone(color_at(tab, 70.0, 8.0)) and is_dark(color_at(tab, 173.0, 74.0))
   expect is_chalk(color_at(tab, 154.0, 120.0)) and is_dark(color_at(tab, 178.0, 120.0))
   expect colors_near(tab, 96.0, 30.0).count(is_felt) > 8
+
+  // Nobody is using the tunnel to room E, so its floor is bare.
+  tunnel = opening.first_world().rooms[4].tunnel
+  expect tunnel[3..].all(place => is_dark(color_at(tab, place.x, place.y)))
+
+  // Room B's tag is just above the middle of its top wall.
+  (tag, wall) =
+    (tab.bounding_box(css(".tag", text: "B 600 mm²")), looking.on_canvas(tab, 96.0, 15.0))
+  canvas = tab.bounding_box(css("canvas"))
+  expect (tag.x + tag.width / 2.0 - canvas.x - wall.0).abs() < 2.0
+  expect 0.0 < canvas.y + wall.1 - tag.y - tag.height < 12.0
 
   // Each room has its own household's trails, and some are much brighter than the rest.
   trails = colors_near(tab, 33.0, 27.0)
@@ -53,6 +65,16 @@ test "a fooled household fills its room, and the rest of it is jammed in the tun
   expect room.any(is_larva) and not room.any(is_felt)
 }
 
+test "an empty room fills with trails as its scouts walk, and they fade when the household goes" {
+  set_time_limit(6m)
+  tab = open_with_gpu()
+  look_after(tab, 36s)
+  expect colors_near(tab, 144.0, 74.0).count(is_orange) > 20
+
+  // Iris has turned down the snake, and nobody has come to it since.
+  expect is_dark(color_at(tab, 46.0, 72.0))
+}
+
 test "each brush leaves its mark where it's dragged, and undo takes it back" {
   set_time_limit(6m)
   tab = open_with_gpu()
@@ -71,6 +93,7 @@ test "each brush leaves its mark where it's dragged, and undo takes it back" {
   look_after(tab, 3s)
   expect is_dark(color_at(tab, 22.0, 30.0)) and is_sandstone(color_at(tab, 22.0, 40.0))
   expect is_chalk(color_at(tab, 30.0, 29.0)) and is_felt(color_at(tab, 45.0, 30.0))
+  expect [39.75, 40.0, 40.25].any(x => is_hem(color_at(tab, x, 30.0)))
   expect is_sandstone(color_at(tab, 70.0, 30.0)) and is_sandstone(color_at(tab, 159.0, 27.0))
 
   tab.click("Undo")

@@ -22,6 +22,9 @@ test "the card follows a fooled household from its second walk until it has move
     "In the last vote, 247 of 321 believed that Mint would fit. They were wrong, and 80 ants had no room.",
   ]
   expect tab.texts(css(".chart g text")) == ["true area 600", "Mint needs 920"]
+
+  // The scale is 320 wide, and 600 is three of its seven doublings up from 75.
+  expect tab.attribute(css(".truth line"), "x1") is some(x) and x.starts_with("137.1")
   expect tab.count(css(".believers")) > 5 and tab.count(css(".doubters")) > 3
 }
 
