@@ -20,9 +20,10 @@ main {
 .toolbar { display: flex; flex-wrap: wrap; align-items: center; gap: 0.5rem 0.75rem; padding: 0.5rem 0.75rem; }
 .toolbar .end { margin-inline-start: auto; }
 .toolbar .tools [aria-pressed="true"] { color: var(--primary-foreground); background: var(--primary); }
-.hint { margin: 0; padding: 0.45rem 0.75rem; color: var(--muted-foreground); }
+.bench > footer { display: flex; flex-wrap: wrap; align-items: center; gap: 0 0.75rem; padding: 0.2rem 0.75rem; }
+.hint { flex: 1 1 18rem; margin: 0; color: var(--muted-foreground); }
 
-.slab { position: relative; overflow: clip; background: #96765a; }
+.slab { position: relative; container-type: size; overflow: clip; background: #96765a; }
 .slab canvas { position: absolute; inset: 0; width: 100%; height: 100%; touch-action: none; cursor: crosshair; }
 .no-gpu { position: absolute; inset: 0; display: grid; place-content: center; margin: 0; background: var(--muted); }
 
@@ -46,13 +47,13 @@ main {
   border-radius: 1rem;
   color: #f3e9d8;
   background: #1b1611e0;
-  font-size: 0.85rem;
+  font-size: clamp(0.65rem, 1.8cqmin, 1.1rem);
   line-height: 1.45;
   white-space: pre;
 }
 .tag.below { translate: -50% 0.45rem; }
 .tag b { margin-inline-end: 0.15rem; color: var(--primary); }
-.tag[aria-pressed="true"] { box-shadow: 0 0 0 2px #fff3dc; }
+.tag[aria-pressed="true"] { z-index: 1; box-shadow: 0 0 0 2px #fff3dc; }
 
 .error-too_large { color: #ff9c7a; }
 .error-too_small { color: #8fc8ff; }
@@ -131,15 +132,17 @@ main {
 
 .walk { grid-template-columns: 10rem 1fr; align-items: center; }
 
-dialog.about-notebook { width: 62rem; max-width: 94vw; }
+dialog.about-notebook { width: 65rem; max-width: 94vw; }
 dialog.about-explanation { width: 38rem; max-width: 94vw; }
-.panel dialog p { margin-block: 0.3rem 0.8rem; }
+dialog header { display: flex; align-items: center; justify-content: space-between; }
+dialog h2, dialog h3 { margin: 0; }
+dialog p { margin-block: 0.3rem 0.8rem; }
 
 /* On a narrow screen, the panel goes under the board. */
 
 @media (max-width: 760px) {
   main { display: block; height: auto; }
-  .tag { padding: 0 0.3rem; font-size: 0.65rem; translate: -50% -100%; }
+  .tag { padding: 0 0.3rem; translate: -50% -100%; }
   .tag.below { translate: -50% 0; }
   .slab { aspect-ratio: 4 / 3; }
   .toolbar .tools { display: flex; width: 100%; }

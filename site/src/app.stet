@@ -1,6 +1,7 @@
 // The page. Its parts are in page/, and the shaders that draw the board are in drawing/.
 import widgets/shortcuts
 import widgets/tooltips
+import ./page/dialogs { Dialogs }
 import ./page/panel { Panel }
 import ./page/play
 import ./page/slab { Slab }
@@ -18,7 +19,7 @@ view Page() {
     <div class="bench">
       <Toolbar/>
       <Slab/>
-      <p class="hint">{toolbar.hint(play.brush)}</p>
+      <footer><p class="hint">{toolbar.hint(play.brush)}</p><Dialogs/></footer>
     </div>
     <Panel/>
     <tooltips.Tooltips/>

@@ -5,11 +5,16 @@ import ../world { Finding }
 const width = 320.0
 const floor = 112.0
 const tallest = 78.0
+const label_width = 110.0
 
 pub view Chart(finding: Finding, area: Size) {
   bars = histogram.bars_of(finding.report)
   scale = tallest / F64(max(bars.map(bar => bar.believers + bar.doubters).max() else 0, 40))
   bar_width = width / F64(bar_count)
+
+  // A label that has to reach across the other marker goes above it.
+  is_need_on_top =
+    finding.report.need <= area and position_of(finding.report.need) * width <= label_width
 
   <svg
     class="chart family-{finding.family.name}"
@@ -35,14 +40,14 @@ pub view Chart(finding: Finding, area: Size) {
       class="truth"
       label="true area"
       area={area}
-      top={10.0}
+      top={if is_need_on_top { 25.0 } else { 10.0 }}
       is_left={area < finding.report.need}
     />
     <Marker
       class="need"
       label="{finding.family.title} needs"
       area={finding.report.need}
-      top={25.0}
+      top={if is_need_on_top { 10.0 } else { 25.0 }}
       is_left={area >= finding.report.need}
     />
   </svg>
@@ -51,7 +56,7 @@ pub view Chart(finding: Finding, area: Size) {
 // The label goes on the side that's away from the other marker, if there's room for it there.
 view Marker(label: Str, area: Size, top: F64, is_left: Bool, ...g) {
   x = position_of(area) * width
-  goes_left = x > width - 110.0 or (is_left and x > 110.0)
+  goes_left = x > width - label_width or (is_left and x > label_width)
 
   <g ...>
     <line x1={x} y1={top - 9.0} x2={x} y2={floor}/>

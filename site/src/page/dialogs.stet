@@ -12,10 +12,10 @@ pub view Dialogs() {
   var open: Topic? = none
 
   <div class="row">
-    <button class="small" on.click={@open = :notebook}>
+    <button class="ghost small" on.click={@open = :notebook}>
       <Icon name={icons.notebook_pen}/>"Notebook"
     </button>
-    <button class="small" on.click={@open = :explanation}>
+    <button class="ghost small" on.click={@open = :explanation}>
       <Icon name={icons.info}/>"How it works"
     </button>
   </div>
@@ -42,12 +42,12 @@ table title(topic: Topic) -> Str {
 
 const columns: List<data_table.Column> = [
   column("number", "No.", width: 80, numeric: true),
-  column("room", "Room", width: 90),
+  column("room", "Room", width: 115),
   column("area", "True mm²", width: 115, numeric: true),
   column("seems", "Median mm²", width: 135, numeric: true),
   column("mats", "Mats %", width: 100, numeric: true),
   column("walk", "Walk mm", width: 110, numeric: true),
-  column("household", "Household", width: 150),
+  column("household", "Household", width: 180),
   column("outcome", "Outcome", width: 140),
 ]
 

@@ -2,7 +2,6 @@
 import ../rooms
 import ../scenes { Scene }
 import ../survey { most_strides, stride_mm }
-import ./dialogs { Dialogs }
 import ./play
 import ./room_card { RoomCard }
 
@@ -27,7 +26,6 @@ pub view Panel() {
       <p class="awaited">"There are no rooms yet. Drag across the rock to dig one."</p>
     }
     <WalkLength/>
-    <Dialogs/>
   </aside>
 }
 
