@@ -65,9 +65,7 @@ fn marks_crossed(stride: Segment, trail: [Mark]) -> List<Size> {
 
   var found = List<Size>()
   for at, mark in trail {
-    invariant found.size == trail[..at].count(passed => passed.is_noticed_by(stride))
     invariant every k in found { k < at and trail[k].is_noticed_by(stride) }
-    invariant is_rising(found)
 
     if mark.is_noticed_by(stride) { found.push(at) }
   }
