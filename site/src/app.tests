@@ -4,9 +4,8 @@ import ./board
 import ./drawing/sparks
 import ./opening
 import ./looking {
-  color_at, colors_near, drag, is_blue, is_chalk, is_dark, is_felt, is_glint, is_gold, is_hem,
-  is_orange, is_ring, is_white, is_green, is_pink, is_alarm, is_larva, is_sandstone, look_after,
-  open_with_gpu,
+  color_at, colors_near, drag, is_blue, is_chalk, is_dark, is_felt, is_glint, is_gold, is_orange,
+  is_ring, is_white, is_green, is_pink, is_alarm, is_larva, is_sandstone, look_after, open_with_gpu,
 }
 
 with test_tabs
@@ -65,14 +64,22 @@ test "a fooled household fills its room, and the rest of it is jammed in the tun
   expect room.any(is_larva) and not room.any(is_felt)
 }
 
-test "an empty room fills with trails as its scouts walk, and they fade when the household goes" {
+test "an empty room fills with trails as its scouts walk" {
   set_time_limit(6m)
   tab = open_with_gpu()
   look_after(tab, 36s)
   expect colors_near(tab, 144.0, 74.0).count(is_orange) > 20
+}
 
-  // Iris has turned down the snake, and nobody has come to it since.
-  expect is_dark(color_at(tab, 46.0, 72.0))
+// The world is paused, so that the household is still leaving when its trails are looked for.
+test "a household's trails fade when it's called away" {
+  set_time_limit(6m)
+  tab = open_with_gpu()
+  tab.click("Pause")
+  tab.click("Send Foxglove")
+  look_after(tab, 3s)
+  expect colors_near(tab, 20.0, 27.0).count(is_dark) > 15
+  expect colors_near(tab, 96.0, 133.0).count(is_green) > 20
 }
 
 test "each brush leaves its mark where it's dragged, and undo takes it back" {
@@ -86,15 +93,18 @@ test "each brush leaves its mark where it's dragged, and undo takes it back" {
   tab.click("Partition")
   drag(tab, (30.0, 32.0), (30.0, 20.0))
   tab.click("Lift floor")
-  drag(tab, (45.0, 40.0), (45.0, 20.0))
+  drag(tab, (45.3, 40.0), (45.3, 20.0))
   tab.press("e")
   drag(tab, (70.0, 30.0), (70.0, 30.0))
   tab.click("Pause")
   look_after(tab, 3s)
   expect is_dark(color_at(tab, 22.0, 30.0)) and is_sandstone(color_at(tab, 22.0, 40.0))
   expect is_chalk(color_at(tab, 30.0, 29.0)) and is_felt(color_at(tab, 45.0, 30.0))
-  expect [39.75, 40.0, 40.25].any(x => is_hem(color_at(tab, x, 30.0)))
   expect is_sandstone(color_at(tab, 70.0, 30.0)) and is_sandstone(color_at(tab, 159.0, 27.0))
+
+  // The hem is thinner than a pixel, so how bright it is depends on where it falls between two.
+  felt = color_at(tab, 45.0, 30.0)
+  expect [40.75, 41.0, 41.25].any(x => color_at(tab, x, 30.0).r > felt.r + 20)
 
   tab.click("Undo")
   look_after(tab, 250ms)

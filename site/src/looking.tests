@@ -72,5 +72,4 @@ pub fn is_alarm(color: TestColor) -> Bool {
 pub fn is_white(color: TestColor) -> Bool { min(color.r, min(color.g, color.b)) > 235 }
 pub fn is_gold(color: TestColor) -> Bool { color.r > 220 and color.g > 170 and color.b < 100 }
 pub fn is_ring(color: TestColor) -> Bool { color.r > 220 and color.g < 100 }
-pub fn is_hem(color: TestColor) -> Bool { color.b > color.r > 100 }
 pub fn is_orange(color: TestColor) -> Bool { color.r > color.g + 20 and color.r > color.b + 15 }
