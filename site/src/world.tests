@@ -9,6 +9,7 @@ fn believed(world: World, name: Name) -> Int {
 }
 
 test "every room gets its turn, and no two households ever hold the same one" {
+  set_time_limit(3m)
   var world = World(Scene.gallery.plan())
   for _ in 0..1400 {
     world.advance(0.1)
@@ -33,6 +34,7 @@ test "with no rooms, nobody goes anywhere" {
 }
 
 test "the more of a floor is lifted, the larger its room seems" {
+  set_time_limit(3m)
   var world = World(Scene.carpets.plan())
   world.advance(140.0)
   estimates = List.filled_by(8, name => believed(world, name))

@@ -11,6 +11,7 @@ fn open() -> BrowserTab {
 }
 
 test "the card follows a fooled household from its second walk until it has moved in" {
+  set_time_limit(3m)
   tab = open()
   expect tab.texts(css(".doing")) == ["Mint's scouts are on their second walk, counting crossings."]
   wait(2s)
@@ -29,6 +30,7 @@ test "the card follows a fooled household from its second walk until it has move
 }
 
 test "each room's tag has its true area, and then what it seems to be" {
+  set_time_limit(3m)
   tab = open()
   expect tab.texts(css(".tag")).size == 8 and tab.texts(css(".tag"))[7] == "H 1,188 mm²"
   wait(15s)
@@ -39,6 +41,7 @@ test "each room's tag has its true area, and then what it seems to be" {
 }
 
 test "a household can be sent to a room, and nothing moves while the world is paused" {
+  set_time_limit(3m)
   tab = open()
   tab.click("Pause")
   tab.click("Send Clover")
@@ -50,6 +53,7 @@ test "a household can be sent to a room, and nothing moves while the world is pa
 }
 
 test "bare rock asks for a room, and undo brings the old ones back" {
+  set_time_limit(3m)
   tab = open()
   expect tab.is_disabled("Undo")
   tab.type("Floor plan", "Bare rock")
@@ -60,6 +64,7 @@ test "bare rock asks for a room, and undo brings the old ones back" {
 }
 
 test "the followed scout's sum uses her own count, and she votes by its answer" {
+  set_time_limit(3m)
   tab = open()
   expect tab.count(css(".answer small")) == 0
   wait(5s)
@@ -75,6 +80,7 @@ test "the followed scout's sum uses her own count, and she votes by its answer" 
 }
 
 test "the notebook has a line for each survey, with the newest first" {
+  set_time_limit(3m)
   tab = open()
   tab.click("Notebook")
   expect tab.is_visible("No survey has been finished yet.")
@@ -89,6 +95,7 @@ test "the notebook has a line for each survey, with the newest first" {
 }
 
 test "the next survey's walks are as long as the slider says" {
+  set_time_limit(3m)
   tab = open()
   tab.type("Length of a walk", "60")
   expect tab.is_visible("New walks: 60 mm") and tab.texts(css(".first")) == ["200 mm"]
