@@ -1,0 +1,78 @@
+// What the notebook says of surveys whose mats were changed. Each begins with Poppy in room A of
+// Magic carpets, which is 504 mm² and has no mats.
+import shading { vec2 }
+import ./household { Stage }
+import ./plan { Stroke }
+import ./scenes { Scene }
+import ./world { World }
+
+// It covers half of the room, and the shovel then clears most of that.
+const the_lift = Stroke { brush: :lift, from: vec2(17, 27.2), to: vec2(49, 27.2) }
+const the_dig = Stroke { brush: :dig, from: vec2(26, 27.2), to: vec2(40, 27.2) }
+
+fn poppy_at(stage: Stage) -> World {
+  var world = World(Scene.carpets.plan())
+  world.send(:poppy, 0)
+  run_until(edit world, stage)
+  world
+}
+
+fn stage_of_poppy(world: World) -> Stage? { world.colony.household(:poppy).stage() }
+
+fn run_until(edit world: World, stage: Stage) {
+  for _ in 0..1000 {
+    if stage_of_poppy(world) == stage { return }
+    world.advance(0.1)
+  }
+
+  panic("the stage never came")
+}
+
+fn drag(edit world: World, stroke: Stroke) {
+  world.draw(stroke)
+  world.end_drawing()
+}
+
+fn lines_for_a(world: World) -> List<Line> { world.notebook.lines.filter(line => line.room == "A") }
+
+// Lets Poppy's survey finish, and returns its line.
+fn only_line(edit world: World) -> Line {
+  run_until(edit world, :deciding)
+  [line] = lines_for_a(world) else panic("room A should have one line")
+  expect line.household == "Poppy (760)"
+  line
+}
+
+fn expect_fooled_by_half(line: Line) {
+  expect line.mats == 50 and 880 <= line.seems <= 1150 and line.outcome == "Fooled into it"
+}
+
+test "a lift during the first walk doubles the room, and the survey goes on" {
+  var world = poppy_at(:first_walk)
+  world.advance(8.0)
+  drag(edit world, the_lift)
+  expect stage_of_poppy(world) == :first_walk
+  expect_fooled_by_half(only_line(edit world))
+}
+
+test "undoing a lift between the walks starts the survey over" {
+  var world = poppy_at(:lifting)
+  drag(edit world, the_lift)
+  others = world.colony.households.filter(household => household.family != :poppy)
+  world.undo()
+  expect stage_of_poppy(world) == :leaving
+  expect others.all(was => world.colony.household(was.family).visit == was.visit)
+  run_until(edit world, :first_walk)
+  line = only_line(edit world)
+  expect line.mats == 0 and 429 <= line.seems <= 579 and line.outcome == "Stayed away"
+}
+
+test "digging a mat out between the walks starts the survey over" {
+  var world = poppy_at(:lifting)
+  drag(edit world, the_lift)
+  drag(edit world, the_dig)
+  expect stage_of_poppy(world) == :leaving
+  run_until(edit world, :first_walk)
+  line = only_line(edit world)
+  expect line.mats == 9 and 480 <= line.seems <= 650 and line.outcome == "Stayed away"
+}
