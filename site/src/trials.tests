@@ -1,0 +1,102 @@
+// Whatever the viewer does to a room, and whenever she does it, each survey is the trial that the
+// notebook says it was. These tests watch from outside, and go by the plan alone.
+import shading { Vec2, vec2 }
+import ./family { Family }
+import ./household { Household, Stage }
+import ./plan { Brush, Plan, Stroke }
+import ./readout
+import ./rooms { Room }
+import ./world { World }
+
+// The room is near the plaza and the walks are short, to keep the surveys quick.
+fn one_room() -> World {
+  var plan = Plan()
+  plan.paint(:dig, at => 80 < at.x < 112 and 22 < at.y < 46)
+  plan.paint(:lift, at => 88 < at.x < 96)
+  var world = World(plan)
+  world.strides = 10
+  world
+}
+
+// These are far enough from the walls that the shovel doesn't move them.
+type Spot = Int where 0 <= it < 12
+
+fn place_of(spot: Spot) -> Vec2 { vec2(86.2 + F32(spot % 4) * 6.4, 28.3 + F32(spot / 4) * 5.6) }
+
+// A stroke leaves the pointer down, until it's released.
+type Change = lift(Spot, Spot) | stroke(Brush, Spot, Spot) | release | undo | redo
+
+fn make(edit world: World, change: Change) {
+  match change {
+    :lift(from, to) => make(edit world, :stroke(:lift, from, to))
+    :stroke(brush, from, to) => world.draw(Stroke { brush, from: place_of(from), to: place_of(to) })
+    :release => world.end_drawing()
+    :undo => world.undo()
+    :redo => world.redo()
+  }
+}
+
+// The change is made so many beats after some household has reached this stage.
+type Stop = first_walk | lifting | second_walk | deciding
+type Beats = Int where 0 <= it < 60
+data Step { stop: Stop, beats: Beats, change: Change }
+
+fn is_surveying(household: Household) -> Bool {
+  household.stage() is :first_walk | :lifting | :second_walk
+}
+
+fn has_more_mats(plan: Plan, than: Plan, room: Room) -> Bool {
+  room.cells_from_door.any(cell => plan.cells[cell] == :mat and than.cells[cell] != :mat)
+}
+
+type Watch { world: World }
+
+fn Watch.run_until(edit self, stop: Stop) {
+  for _ in 0..1000 {
+    if @world.colony.households.any(household => household.stage()?.name == stop.name) { return }
+    @beat()
+  }
+
+  panic("the stage never came")
+}
+
+fn Watch.beat(edit self) {
+  for family in Family.all { @world.step(family) }
+}
+
+fn Watch.change(edit self, change: Change) {
+  // These end the drawing first, which is a change of its own.
+  if change is :undo | :redo { @change(:release) }
+
+  before = copy @world
+  make(edit @world, change)
+  expect @world.notebook == before.notebook
+  for was in before.colony.households.filter(is_surveying) {
+    visit = was.visit else continue
+    (name, now) = (visit.room.name, @world.colony.household(was.family))
+    has_same_walls =
+      rooms.named(@world.rooms, name) is some(room) and room.has_same_floor(visit.room)
+    if not has_same_walls {
+      expect now.stage() == :leaving
+    } else if has_more_mats(before.plan, @world.plan, visit.room) {
+      expect now.stage() == :leaving and @world.colony.invited_to(name) == was.family
+      expect readout.latest_finding(@world, name) is none
+    } else {
+      expect now.stage() == was.stage()
+      expect now.scouts.map(scout => scout.survey.crossings)
+        == was.scouts.map(scout => scout.survey.crossings)
+    }
+  }
+}
+
+test "each survey is the trial that its line reports" (steps: [Step; 6]) {
+  set_time_limit(3m)
+  var watch = Watch { world: one_room() }
+  for step in steps {
+    watch.run_until(step.stop)
+    for _ in 0..step.beats { watch.beat() }
+    watch.change(step.change)
+  }
+
+  watch.run_until(:deciding)
+}
