@@ -43,6 +43,8 @@ pub fn Plan.new() -> Plan { Plan { cells: List.filled(board.cell_count, :rock) }
 
 pub fn Plan.at(self, place: Vec2) -> Ground { @cells[board.cell_at(place)] }
 
+pub fn Plan.has_mat(self, cell: Cell) -> Bool { @cells[cell] == :mat }
+
 // Uses a brush on each cell whose middle is inside a shape.
 pub fn Plan.paint(
   edit self,

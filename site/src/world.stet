@@ -85,15 +85,15 @@ pub fn World.send(edit self, family: Family, name: Name) {
   if rooms.named(@rooms, name) is not none { @colony.send(family, name) }
 }
 
-// Lifting takes the scent away at once. Other brushes matter to the ants when the drawing ends.
+// The ants heed the mats at once, since a survey may finish while the brush is still down. Walls
+// matter to them when the drawing ends.
 pub fn World.draw(edit self, stroke: Stroke) {
+  before = copy @plan
   @plan.apply(stroke)
   @revision += 1
-  if stroke.brush != :lift { return }
-  for room in @rooms {
-    if room.bounds.overlaps(stroke.bounds()) {
-      @colony.lift_scent(room.name, place => stroke.covers(place))
-    }
+  for room in @rooms.filter(room => room.bounds.overlaps(stroke.bounds())) {
+    if stroke.brush == :lift { @colony.lift_scent(room.name, place => stroke.covers(place)) }
+    @heed_mats(room, before)
   }
 }
 
@@ -102,7 +102,7 @@ pub fn World.has_unsettled_drawing(self) -> Bool { @plan != @settled_plan }
 pub fn World.end_drawing(edit self) {
   if not @has_unsettled_drawing() { return }
   @history.record(@settled_plan)
-  @settle()
+  @settle(@plan)
 }
 
 // Starts over with another plan, whose rooms owe nothing to the last one's.
@@ -110,21 +110,22 @@ pub fn World.load(edit self, plan: Plan) {
   for room in @rooms { @colony.clear(room.name) }
   if plan != @settled_plan { @history.record(@settled_plan) }
   (@plan, @rooms, @findings) = (plan, [], Map())
-  @settle()
+  @settle(@plan)
 }
 
 pub fn World.undo(edit self) {
   @end_drawing()
-  if @history.undo(edit @plan) { @settle() }
+  if @history.undo(edit @plan) { @settle(@settled_plan) }
 }
 
 pub fn World.redo(edit self) {
   @end_drawing()
-  if @history.redo(edit @plan) { @settle() }
+  if @history.redo(edit @plan) { @settle(@settled_plan) }
 }
 
 // Finds the rooms again. Surveys go on in those that haven't changed, and begin again in the rest.
-fn World.settle(edit self) {
+// `heeded` is the plan whose mats the ants know of.
+fn World.settle(edit self, take heeded: Plan) {
   found = rooms.find(@plan, @rooms)
   for room in @rooms {
     if rooms.named(found, room.name) is none {
@@ -133,20 +134,30 @@ fn World.settle(edit self) {
     }
   }
 
-  for room in found { @settle_room(room) }
+  for room in found { @settle_room(room, heeded) }
   (@rooms, @settled_plan) = (found, @plan)
   @revision += 1
 }
 
-fn World.settle_room(edit self, room: Room) {
-  has_same_floor = rooms.named(@rooms, room.name) is some(before) and before.has_same_floor(room)
-  has_same_mats = room.cells_from_door.all(cell => @plan.cells[cell] == @settled_plan.cells[cell])
-  if has_same_floor { @colony.reroute(room) }
-  if has_same_floor and has_same_mats { return }
+fn World.settle_room(edit self, room: Room, heeded: Plan) {
+  if rooms.named(@rooms, room.name) is some(before) and before.has_same_floor(room) {
+    @colony.reroute(room)
+    @heed_mats(room, heeded)
+  } else {
+    _ = @findings.swap_remove(room.name)
+    @colony.send_anyone(room.name)
+  }
+}
 
-  // Scouts who are still walking will find out about new mats for themselves.
+// Scouts who are still walking can go on over new mats. But the scent that a mat has taken can't be
+// put back, so if one is gone they have to start over.
+fn World.heed_mats(edit self, room: Room, before: Plan) {
+  has_gained = room.cells_from_door.any(cell => @plan.has_mat(cell) and not before.has_mat(cell))
+  has_lost = room.cells_from_door.any(cell => before.has_mat(cell) and not @plan.has_mat(cell))
+  if not has_gained and not has_lost { return }
+
   _ = @findings.swap_remove(room.name)
   is_being_walked = @colony.holder_of(room.name) is some(family)
     and @colony.household(family).stage() is :first_walk | :lifting | :second_walk
-  if not (has_same_floor and is_being_walked) { @colony.send_anyone(room.name) }
+  if has_lost or not is_being_walked { @colony.send_anyone(room.name) }
 }
