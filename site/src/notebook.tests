@@ -76,3 +76,16 @@ test "digging a mat out between the walks starts the survey over" {
   line = only_line(edit world)
   expect line.mats == 9 and 480 <= line.seems <= 650 and line.outcome == "Stayed away"
 }
+
+test "a mat that Redo brings back takes its scent at once" {
+  var world = poppy_at(:first_walk)
+  world.advance(8.0)
+  drag(edit world, the_lift)
+  world.undo()
+  run_until(edit world, :lifting)
+  expect world.colony.household(:poppy).wisps.is_empty()
+  world.redo()
+  expect stage_of_poppy(world) == :lifting
+  expect 14_000 < world.colony.household(:poppy).wisps.size < 18_000
+  expect_fooled_by_half(only_line(edit world))
+}
