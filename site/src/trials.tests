@@ -6,7 +6,9 @@ import ./household { Household, Stage }
 import ./plan { Brush, Plan, Stroke }
 import ./readout
 import ./rooms { Room }
+import ./survey { Mark }
 import ./world { World }
+import ./board
 
 // The room is near the plaza and the walks are short, to keep the surveys quick.
 fn one_room() -> World {
@@ -49,6 +51,14 @@ fn has_more_mats(plan: Plan, than: Plan, room: Room) -> Bool {
   room.cells_from_door.any(cell => plan.cells[cell] == :mat and than.cells[cell] != :mat)
 }
 
+fn is_on_mat(mark: Mark, plan: Plan) -> Bool { plan.at(board.place_of(mark.line.middle())) == :mat }
+
+fn is_scent_gone_from_just_the_mats(household: Household, plan: Plan) -> Bool {
+  household.scouts.all(scout => {
+    scout.survey.trail.all(mark => mark.is_scented != is_on_mat(mark, plan))
+  })
+}
+
 type Watch { world: World }
 
 fn Watch.run_until(edit self, stop: Stop) {
@@ -61,7 +71,24 @@ fn Watch.run_until(edit self, stop: Stop) {
 }
 
 fn Watch.beat(edit self) {
-  for family in Family.all { @world.step(family) }
+  for family in Family.all {
+    written = @world.notebook.lines.size
+    @world.step(family)
+    household = @world.colony.household(family)
+    if household.stage() is :lifting | :second_walk {
+      expect is_scent_gone_from_just_the_mats(household, @world.plan)
+    }
+
+    if @world.notebook.lines.size > written { @check_line(household) }
+  }
+}
+
+fn Watch.check_line(self, household: Household) {
+  visit = household.visit else panic("only a visit writes a line")
+  line = @world.notebook.lines[0]
+  mats = visit.room.cells_from_door.count(cell => @world.plan.cells[cell] == :mat)
+  expect (F64(line.mats) - F64(mats * 100) / F64(line.area)).abs() <= 0.5
+  expect is_scent_gone_from_just_the_mats(household, @world.plan)
 }
 
 fn Watch.change(edit self, change: Change) {
