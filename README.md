@@ -34,6 +34,7 @@ Those are claims about geometry.stet, survey.stet, estimate.stet, report.stet an
 - Strides are 2 mm long, and don't go through walls or partitions.
 - In plain rooms of 200 to 1,100 mm², the median estimate is within 15% of the truth. With half of the floor lifted it's about double, and in a long passage it's too small.
 - A household moves when its vote passes, led by scouts who voted yes, whether or not it fits.
+- A mat takes its scent as soon as it's laid, or brought back by Undo or Redo. From the end of the first walk, the scent is gone from the room's mats and from nowhere else.
 - Taking a mat out of a room, by any brush or by Undo or Redo, starts its survey over at once. The dropped survey writes no line and leaves no "seems". Changing the mats after the vote has the room surveyed afresh.
 - No two households hold the same room, whatever you draw.
 - The picture has the rock, rooms, tunnels, mats, partitions, trails, glints, ants and the followed scout's walks where they should be, and the page's figures are the world's. That's been seen only on Chromium's software GPU.
@@ -42,7 +43,7 @@ Those are claims about geometry.stet, survey.stet, estimate.stet, report.stet an
 
 - A household has 321 scouts, and goes by their majority. It stays for a few seconds, and then tries the room that has been empty for longest.
 - A scout who never crosses her trail counts half a crossing, so that her estimate is finite.
-- A mark is one stride long, and loses its scent if its middle is lifted.
+- A mark is one stride long, and loses its scent if its middle is on a mat that's lifted.
 - A room's true area leaves out its partitions. A partition with no gap makes two rooms.
 - Changing a room's walls starts its survey over. Chambers under 24 mm² get no tunnel, and nor do any beyond the 26 largest.
 - Nothing is saved when the page is closed.

@@ -1,5 +1,5 @@
 // All of the households, and which of them goes to which room. No two ever hold the same one.
-import shading { Vec2 }
+import ./board { Cell }
 import ./family { Family }
 import ./household { Household, Stage }
 import ./plan { Plan }
@@ -85,6 +85,6 @@ pub fn Colony.reroute(edit self, room: Room) {
   if @holder_of(room.name) is some(family) { @households[Int(family)].reroute(room) }
 }
 
-pub fn Colony.lift_scent(edit self, name: Name, is_lifted: fn(Vec2) -> Bool) {
-  if @holder_of(name) is some(family) { @households[Int(family)].lift_scent(is_lifted) }
+pub fn Colony.lift_mats(edit self, name: Name, plan: Plan, is_chosen: fn(Cell) -> Bool) {
+  if @holder_of(name) is some(family) { @households[Int(family)].lift_mats(plan, is_chosen) }
 }

@@ -1,6 +1,6 @@
 // A household, and the stages of its visit to a room.
-import shading { Vec2 }
 import ./ant { Ant, beats_per_second }
+import ./board { Cell }
 import ./dice { Dice }
 import ./family { Family }
 import ./geometry { Segment }
@@ -86,10 +86,17 @@ pub fn Household.reroute(edit self, room: Room) {
   if edit @visit is some(visit) { visit.room = room }
 }
 
-// Lifts the scent from a patch of floor, whatever stage the visit is at.
-pub fn Household.lift_scent(edit self, is_lifted: fn(Vec2) -> Bool) {
+// Lifts the scent from some of the room's mats, whatever stage the visit is at. Nothing else takes
+// scent away.
+pub fn Household.lift_mats(edit self, plan: Plan, is_chosen: fn(Cell) -> Bool) {
+  visit = @visit else return
   for k in 0..@scouts.size {
-    for line in @scouts[k].lift_scent(is_lifted) {
+    lifted = @scouts[k].lift_scent(place => {
+      cell = board.cell_at(place)
+      plan.has_mat(cell) and visit.room.has(cell) and is_chosen(cell)
+    })
+
+    for line in lifted {
       @wisps.push(Wisp { line, scout: k, lifted_on: @beat })
       @scent_changes += 1
     }
@@ -143,7 +150,7 @@ fn Household.finish(edit self, stage: Stage, plan: Plan) {
   match stage {
     :first_walk => {
       @begin(:lifting)
-      @lift_scent(place => plan.at(place) == :mat)
+      @lift_mats(plan, _ => true)
     }
     :lifting => {
       @begin(:second_walk)

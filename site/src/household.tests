@@ -1,3 +1,4 @@
+import shading
 import ./plan { Stroke, one_box }
 
 // Sends a household on a visit to the plan's first room, and runs it until a stage begins.

@@ -2,6 +2,7 @@
 // the GPU.
 import extra/undo { History }
 import ./ant { beats_per_second }
+import ./board
 import ./colony { Colony }
 import ./estimate { SquareMillimeters }
 import ./family { Family }
@@ -92,7 +93,11 @@ pub fn World.draw(edit self, stroke: Stroke) {
   @plan.apply(stroke)
   @revision += 1
   for room in @rooms.filter(room => room.bounds.overlaps(stroke.bounds())) {
-    if stroke.brush == :lift { @colony.lift_scent(room.name, place => stroke.covers(place)) }
+    // Going over an old mat lifts it early.
+    if stroke.brush == :lift {
+      @colony.lift_mats(room.name, before, cell => stroke.covers(board.middle_of(cell)))
+    }
+
     @heed_mats(room, before)
   }
 }
@@ -155,6 +160,10 @@ fn World.heed_mats(edit self, room: Room, before: Plan) {
   has_gained = room.cells_from_door.any(cell => @plan.has_mat(cell) and not before.has_mat(cell))
   has_lost = room.cells_from_door.any(cell => before.has_mat(cell) and not @plan.has_mat(cell))
   if not has_gained and not has_lost { return }
+
+  if has_gained {
+    @colony.lift_mats(room.name, @plan, cell => not before.has_mat(cell))
+  }
 
   _ = @findings.swap_remove(room.name)
   is_being_walked = @colony.holder_of(room.name) is some(family)
