@@ -1,5 +1,5 @@
 import shading { Vec2, vec2 }
-import test_tabs { BrowserTab, TestColor, css, open_tab, wait }
+import test_tabs { BrowserTab, TestColor, becomes_true, css, open_tab, wait }
 import ./board
 import ./drawing/sparks
 import ./opening
@@ -151,6 +151,37 @@ test "a click in a room selects it and digs nothing, and a drag enlarges it" {
   expect tab.is_visible("Room F") and tab.is_disabled("Undo")
   drag(tab, (40.0, 120.0), (50.0, 120.0))
   expect tab.texts(css(".areas dd"))[0] == "546 mm²"
+}
+
+fn wait_until_doing(tab: BrowserTab, words: Str) {
+  expect becomes_true(60s, () => tab.has_text(css(".doing"), words))
+}
+
+test "a late lift is marked in the notebook, and on the card until the next survey's figures come" {
+  set_time_limit(6m)
+  tab = open_with_gpu()
+  tab.type("Floor plan", "Magic carpets")
+  tab.click("A 504 mm²")
+  tab.click("Send Poppy")
+  tab.click("Lift floor")
+  wait_until_doing(tab, "Poppy's scouts are on their second walk")
+  wait(12s)
+  expect not tab.has_text(css(".room"), "lifted late")
+  drag(tab, (17.0, 27.2), (49.0, 27.2))
+  wait_until_doing(tab, "voting")
+  expect tab.has_text(css(".room"), "The floor was lifted late")
+
+  tab.click("Notebook")
+  expect tab.has_text(css("tbody tr", showing: "Poppy"), "Lifted late")
+  expect tab.has_text(css("tbody tr", showing: "Poppy"), "Stayed away")
+  expect tab.count(css("td", text: "Lifted late")) == 1
+  tab.click("Close")
+
+  tab.click("Send Poppy")
+  wait_until_doing(tab, "second walk")
+  expect tab.has_text(css(".room"), "The floor was lifted late")
+  expect becomes_true(60s, () => tab.has_text(css(".verdict"), "So far"))
+  expect not tab.has_text(css(".room"), "lifted late")
 }
 
 test "the world is drawn again after the GPU is lost" {
