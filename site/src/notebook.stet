@@ -19,6 +19,7 @@ pub data Line {
   seems: Int,
   household: Text,
   outcome: Text,
+  note: Text = "",
 }
 
 pub Line is fields.Fields

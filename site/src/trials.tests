@@ -59,7 +59,8 @@ fn is_scent_gone_from_just_the_mats(household: Household, plan: Plan) -> Bool {
   })
 }
 
-type Watch { world: World }
+// `late` has each household whose room has gained a mat since its second walk began.
+type Watch { world: World, late: Set<Family> = Set() }
 
 fn Watch.run_until(edit self, stop: Stop) {
   for _ in 0..1000 {
@@ -75,6 +76,7 @@ fn Watch.beat(edit self) {
     written = @world.notebook.lines.size
     @world.step(family)
     household = @world.colony.household(family)
+    if household.stage() == :first_walk { _ = @late.swap_remove(family) }
     if household.stage() is :lifting | :second_walk {
       expect is_scent_gone_from_just_the_mats(household, @world.plan)
     }
@@ -88,6 +90,7 @@ fn Watch.check_line(self, household: Household) {
   line = @world.notebook.lines[0]
   mats = visit.room.cells_from_door.count(cell => @world.plan.cells[cell] == :mat)
   expect (F64(line.mats) - F64(mats * 100) / F64(line.area)).abs() <= 0.5
+  expect line.note == (if @late.has(household.family) { "Lifted late" } else { "" })
   expect is_scent_gone_from_just_the_mats(household, @world.plan)
 }
 
@@ -109,6 +112,10 @@ fn Watch.change(edit self, change: Change) {
       expect now.stage() == :leaving and @world.colony.invited_to(name) == was.family
       expect readout.latest_finding(@world, name) is none
     } else {
+      if was.stage() == :second_walk and has_more_mats(@world.plan, before.plan, visit.room) {
+        _ = @late.add(was.family)
+      }
+
       expect now.stage() == was.stage()
       expect now.scouts.map(scout => scout.survey.crossings)
         == was.scouts.map(scout => scout.survey.crossings)
