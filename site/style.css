@@ -79,6 +79,7 @@ main {
 
 .room { display: grid; gap: 0.55rem; padding-top: 0.8rem; border-top: 1px solid var(--border); }
 .doing, .verdict { min-height: 2lh; }
+.late { color: var(--primary); }
 .areas { display: grid; grid-template-columns: 1fr 1fr; }
 .areas dt { color: var(--muted-foreground); font-size: 0.85rem; }
 .areas dd { margin: 0; font-size: 1.4rem; font-weight: 600; font-variant-numeric: tabular-nums; }
@@ -132,7 +133,7 @@ main {
 
 .walk { grid-template-columns: 10rem 1fr; align-items: center; }
 
-dialog.about-notebook { width: 65rem; max-width: 94vw; }
+dialog.about-notebook { width: 72rem; max-width: 94vw; }
 dialog.about-explanation { width: 38rem; max-width: 94vw; }
 dialog header { display: flex; align-items: center; justify-content: space-between; }
 dialog h2, dialog h3 { margin: 0; }

@@ -88,3 +88,7 @@ pub fn Colony.reroute(edit self, room: Room) {
 pub fn Colony.lift_mats(edit self, name: Name, plan: Plan, is_chosen: fn(Cell) -> Bool) {
   if @holder_of(name) is some(family) { @households[Int(family)].lift_mats(plan, is_chosen) }
 }
+
+pub fn Colony.lift_new_mats(edit self, name: Name, plan: Plan, before: Plan) {
+  if @holder_of(name) is some(family) { @households[Int(family)].lift_new_mats(plan, before) }
+}

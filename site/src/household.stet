@@ -16,8 +16,15 @@ pub const scout_count = 321
 pub type Stage = first_walk | lifting | second_walk | deciding | moving_in | at_home | leaving
 
 // `beats` is how long the stage has lasted. The visit has its own copy of the room, so that the
-// ants can still find their way out once the viewer has changed it.
-pub data Visit { room: Room, strides: Strides, stage: Stage = :first_walk, beats: Int = 0 }
+// ants can still find their way out once the viewer has changed it. The floor is lifted late if a
+// mat is laid once the second walk has begun.
+pub data Visit {
+  room: Room,
+  strides: Strides,
+  stage: Stage = :first_walk,
+  beats: Int = 0,
+  is_lifted_late: Bool = false,
+}
 
 // A mark that has just been lifted, and is floating away.
 pub data Wisp { line: Segment, scout: Size, lifted_on: Int }
@@ -101,6 +108,12 @@ pub fn Household.lift_mats(edit self, plan: Plan, is_chosen: fn(Cell) -> Bool) {
       @scent_changes += 1
     }
   }
+}
+
+// Call this when the room has mats that it didn't have before.
+pub fn Household.lift_new_mats(edit self, plan: Plan, before: Plan) {
+  @lift_mats(plan, cell => not before.has_mat(cell))
+  if edit @visit is some(visit) and visit.stage == :second_walk { visit.is_lifted_late = true }
 }
 
 // Calls everyone back to camp.

@@ -19,7 +19,7 @@ pub data Line {
   seems: Int,
   household: Text,
   outcome: Text,
-  note: Text = "",
+  note: Text,
 }
 
 pub Line is fields.Fields
@@ -42,6 +42,7 @@ pub fn Notebook.write(edit self, visit: Visit, finding: Finding, plan: Plan) {
     seems: finding.seems,
     household: "{finding.family.title} ({need.with_commas()})",
     outcome: outcome(finding.report.is_in_favor(), area >= need),
+    note: if finding.is_lifted_late { "Lifted late" } else { "" },
   })
 
   @lines.truncate(most_lines)

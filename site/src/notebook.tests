@@ -3,6 +3,7 @@
 import shading { vec2 }
 import ./household { Stage }
 import ./plan { Stroke }
+import ./readout
 import ./scenes { Scene }
 import ./world { World }
 
@@ -45,6 +46,7 @@ fn only_line(edit world: World) -> Line {
 
 fn expect_fooled_by_half(line: Line) {
   expect line.mats == 50 and 880 <= line.seems <= 1150 and line.outcome == "Fooled into it"
+  expect line.note == ""
 }
 
 test "a lift during the first walk doubles the room, and the survey goes on" {
@@ -88,4 +90,58 @@ test "a mat that Redo brings back takes its scent at once" {
   expect stage_of_poppy(world) == :lifting
   expect 14_000 < world.colony.household(:poppy).wisps.size < 18_000
   expect_fooled_by_half(only_line(edit world))
+}
+
+fn counts(world: World) -> List<Int> {
+  world.colony.household(:poppy).scouts.map(scout => scout.survey.crossings.size)
+}
+
+fn does_card_say_late(world: World) -> Bool? { readout.latest_finding(world, 0)?.is_lifted_late }
+
+test "a lift during the second walk is marked late, and the next survey isn't" {
+  var world = poppy_at(:second_walk)
+  world.advance(12.0)
+  counted = counts(world)
+  drag(edit world, the_lift)
+  expect stage_of_poppy(world) == :second_walk and counts(world) == counted
+  late = only_line(edit world)
+  expect (late.mats, late.outcome, late.note) == (50, "Stayed away", "Lifted late")
+  expect late.seems < 760
+
+  // The result stays on the card after the household has gone.
+  run_until(edit world, :leaving)
+  expect does_card_say_late(world) == true
+  world.send(:poppy, 0)
+  run_until(edit world, :deciding)
+  expect_fooled_by_half(lines_for_a(world)[0])
+  expect does_card_say_late(world) == false
+}
+
+test "going over the same mat again during the second walk changes nothing" {
+  var world = poppy_at(:first_walk)
+  world.advance(8.0)
+  drag(edit world, the_lift)
+  run_until(edit world, :second_walk)
+  world.advance(6.0)
+  drag(edit world, the_lift)
+  expect world.colony.household(:poppy).wisps.is_empty()
+  expect_fooled_by_half(only_line(edit world))
+}
+
+test "a household acts on its vote, though a late lift's brush was held down until then" {
+  var world = poppy_at(:second_walk)
+  world.draw(the_lift)
+  expect only_line(edit world).note == "Lifted late"
+  world.end_drawing()
+  world.advance(2.5)
+  expect stage_of_poppy(world) == :moving_in and does_card_say_late(world) == true
+}
+
+test "a lift after the vote leaves its line alone, and has the room surveyed afresh" {
+  var world = poppy_at(:deciding)
+  line = only_line(edit world)
+  drag(edit world, the_lift)
+  expect lines_for_a(world) == [line] and does_card_say_late(world) is none
+  run_until(edit world, :deciding)
+  expect_fooled_by_half(lines_for_a(world)[0])
 }

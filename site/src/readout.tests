@@ -4,7 +4,7 @@ import ./report { report_of }
 // Every scout of Clover's counts this many crossings, and so believes in 254 mm² over that.
 fn unanimous(crossings: Int) -> Finding {
   report = report_of(List.filled(321, crossings), 240)
-  Finding { family: :clover, seems: report.estimates[0], report }
+  Finding { family: :clover, seems: report.estimates[0], report, is_lifted_late: false }
 }
 
 test "the verdict says whether the scouts were right" {

@@ -16,12 +16,12 @@ import ./scout { Strides }
 pub const usual_strides = 100
 
 // A household's report on a room. `seems` is the median of its estimates.
-pub data Finding { family: Family, report: Report, seems: SquareMillimeters }
+pub data Finding { family: Family, report: Report, seems: SquareMillimeters, is_lifted_late: Bool }
 
 // There's none until a scout has finished both of her walks.
 pub fn Finding.of(household: Household) -> Finding? {
-  report = household.report()
-  Finding { family: household.family, seems: try report.median(), report }
+  (report, is_lifted_late) = (household.report(), try household.visit?.is_lifted_late)
+  Finding { family: household.family, seems: try report.median(), report, is_lifted_late }
 }
 
 // `plan` changes as the viewer draws, and `settled_plan` is the one that the rooms were found in.
@@ -161,10 +161,7 @@ fn World.heed_mats(edit self, room: Room, before: Plan) {
   has_lost = room.cells_from_door.any(cell => before.has_mat(cell) and not @plan.has_mat(cell))
   if not has_gained and not has_lost { return }
 
-  if has_gained {
-    @colony.lift_mats(room.name, @plan, cell => not before.has_mat(cell))
-  }
-
+  if has_gained { @colony.lift_new_mats(room.name, @plan, before) }
   _ = @findings.swap_remove(room.name)
   is_being_walked = @colony.holder_of(room.name) is some(family)
     and @colony.household(family).stage() is :first_walk | :lifting | :second_walk

@@ -49,6 +49,7 @@ const columns: List<data_table.Column> = [
   column("walk", "Walk mm", width: 110, numeric: true),
   column("household", "Household", width: 180),
   column("outcome", "Outcome", width: 140),
+  column("note", "Note", width: 110),
 ]
 
 view Surveys() {

@@ -86,8 +86,8 @@ test "the notebook has a line for each survey, with the newest first" {
   expect tab.is_visible("No survey has been finished yet.")
   wait(15s)
   expect tab.texts(css("tbody td")) == [
-    "2", "H", "1188", "410", "0", "200", "Poppy (760)", "Fooled out of it",
-    "1", "B", "600", "1157", "50", "200", "Mint (920)", "Fooled into it",
+    "2", "H", "1188", "410", "0", "200", "Poppy (760)", "Fooled out of it", "",
+    "1", "B", "600", "1157", "50", "200", "Mint (920)", "Fooled into it", "",
   ]
   tab.click("Close")
   tab.click("How it works")

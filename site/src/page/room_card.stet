@@ -37,6 +37,9 @@ pub view RoomCard(name: Name, area: Size) {
       </div>
     </dl>
     if @finding is some(finding) {
+      if finding.is_lifted_late {
+        <p class="late">"The floor was lifted late, during the second walk."</p>
+      }
       <Chart finding={finding} area={area}/>
       <p class="verdict">{readout.verdict(finding, area)}</p>
     } else {
