@@ -148,3 +148,29 @@ test "whatever the viewer does, each room has at most one household" (steps: [Me
     expect is_in_order(world)
   }
 }
+
+fn visits(world: World) -> List<(Name?, household.Stage?)> {
+  world.colony.households.map(household => (household.holds(), household.stage()))
+}
+
+// Magic carpets, with two more rooms, and with every household beginning a survey.
+fn busy_world() -> World {
+  var plan = Scene.carpets.plan()
+  plan.paint(:dig, at => 126 < at.y < 138 and (58 < at.x < 70 or 122 < at.x < 134))
+  var world = World(plan)
+  world.strides = 10
+  world.advance(1.0)
+  world
+}
+
+test "a mat in an empty room calls nobody from a survey, and the next who's free goes there" {
+  var world = busy_world()
+  before = visits(world)
+  expect before.all(((_, stage)) => stage == :first_walk) and world.colony.holder_of(9) is none
+  draw_line(edit world, :lift, (150, 120), (170, 120))
+  expect visits(world) == before
+
+  // Rooms H and I have stood empty for just as long.
+  while every name in 7..10 { world.colony.holder_of(name) is none } { world.advance(0.01) }
+  expect world.colony.holder_of(9) is not none
+}
