@@ -174,3 +174,41 @@ test "a mat in an empty room calls nobody from a survey, and the next who's free
   while every name in 7..10 { world.colony.holder_of(name) is none } { world.advance(0.01) }
   expect world.colony.holder_of(9) is not none
 }
+
+type BusyRoom = Int where 0 <= it < 10
+type MatChange = lay(BusyRoom) | clear(BusyRoom) | undo | redo
+
+// No wall moves, since the shovel is narrower than the least of the rooms.
+fn change_mats(edit world: World, change: MatChange) {
+  match change {
+    :lay(name) | :clear(name) => {
+      middle = (world.rooms[name].bounds.low + world.rooms[name].bounds.high) / 2
+      brush: Brush = if change is :lay(_) { :lift } else { :dig }
+      world.draw(Stroke { brush, from: middle, to: middle })
+      world.end_drawing()
+    }
+    :undo => world.undo()
+    :redo => world.redo()
+  }
+}
+
+test "a change to one room's mats leaves the others' surveys alone" (steps: [(u8, MatChange); 3]) {
+  set_time_limit(3m)
+  var world = busy_world()
+  for (beats, change) in steps {
+    world.advance(F64(beats) / 20.0)
+    before = copy world
+    change_mats(edit world, change)
+    for was in before.colony.households {
+      visit = was.visit else continue
+      if visit.stage is :at_home | :leaving { continue }
+      if visit.room.cells_from_door.any(cell => world.plan.cells[cell] != before.plan.cells[cell]) {
+        continue
+      }
+
+      now = world.colony.household(was.family)
+      expect now.stage() == visit.stage and now.scent_changes == was.scent_changes
+      expect world.findings.get(visit.room.name) == before.findings.get(visit.room.name)
+    }
+  }
+}
