@@ -37,6 +37,7 @@ Those are claims about geometry.stet, survey.stet, estimate.stet, report.stet an
 - A mat takes its scent as soon as it's laid, or brought back by Undo or Redo. From the end of the first walk, the scent is gone from the room's mats and from nowhere else.
 - If a new mat is laid once the second walk has begun, the survey goes on, and what's been counted stays counted. Its line says "Lifted late", and so does the room's card while it shows that result.
 - Taking a mat out of a room, by any brush or by Undo or Redo, starts its survey over at once. The dropped survey writes no line and leaves no "seems". Changing the mats after the vote has the room surveyed afresh.
+- Changing a room's mats never disturbs another room's survey. If the room is empty and every household is busy, the first to be free goes there.
 - No two households hold the same room, whatever you draw.
 - The picture has the rock, rooms, tunnels, mats, partitions, trails, glints, ants and the followed scout's walks where they should be, and the page's figures are the world's. That's been seen only on Chromium's software GPU.
 

@@ -58,11 +58,23 @@ pub fn Colony.send(edit self, family: Family, name: Name) {
 // Has the room surveyed afresh: by the household that was there, so that the two surveys can be
 // compared, or else by the one that has least to lose.
 pub fn Colony.send_anyone(edit self, name: Name) {
-  uninvited = Family.all.filter(family => not @invitations.has(family))
-  volunteer = uninvited.min_by(family => cost_of_leaving(@household(family).stage()))
-  if (@holder_of(name) else @invited_to(name) else volunteer) is some(family) {
-    @send(family, name)
+  if @surveyor_for(name, Family.all) is some(family) { @send(family, name) }
+}
+
+// The same, except that nobody is called from a survey of another room, or from acting on one. If
+// they're all busy, the room counts as having stood empty for longest.
+pub fn Colony.send_anyone_free(edit self, name: Name) {
+  free = Family.all.filter(family => @household(family).stage() is none | :leaving | :at_home)
+  match @surveyor_for(name, free) {
+    some(family) => @send(family, name)
+    none => @last_held[name] = -1
   }
+}
+
+fn Colony.surveyor_for(self, name: Name, candidates: [Family]) -> Family? {
+  uninvited = candidates.filter(family => not @invitations.has(family))
+  volunteer = uninvited.min_by(family => cost_of_leaving(@household(family).stage()))
+  @holder_of(name) else @invited_to(name) else volunteer
 }
 
 table cost_of_leaving(stage: Stage?) -> Int {

@@ -165,5 +165,5 @@ fn World.heed_mats(edit self, room: Room, before: Plan) {
   _ = @findings.swap_remove(room.name)
   is_being_walked = @colony.holder_of(room.name) is some(family)
     and @colony.household(family).stage() is :first_walk | :lifting | :second_walk
-  if has_lost or not is_being_walked { @colony.send_anyone(room.name) }
+  if has_lost or not is_being_walked { @colony.send_anyone_free(room.name) }
 }

@@ -201,7 +201,7 @@ test "a change to one room's mats leaves the others' surveys alone" (steps: [(u8
     change_mats(edit world, change)
     for was in before.colony.households {
       visit = was.visit else continue
-      if visit.stage is :at_home | :leaving { continue }
+      if visit.stage is :at_home | :leaving or change == :lay(visit.room.name) { continue }
       if visit.room.cells_from_door.any(cell => world.plan.cells[cell] != before.plan.cells[cell]) {
         continue
       }
