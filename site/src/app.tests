@@ -6,6 +6,7 @@ import ./opening
 import ./looking {
   color_at, colors_near, drag, is_blue, is_chalk, is_dark, is_felt, is_glint, is_gold, is_orange,
   is_ring, is_white, is_green, is_pink, is_alarm, is_larva, is_sandstone, look_after, open_with_gpu,
+  wait_until_doing,
 }
 
 with test_tabs
@@ -151,10 +152,6 @@ test "a click in a room selects it and digs nothing, and a drag enlarges it" {
   expect tab.is_visible("Room F") and tab.is_disabled("Undo")
   drag(tab, (40.0, 120.0), (50.0, 120.0))
   expect tab.texts(css(".areas dd"))[0] == "546 mm²"
-}
-
-fn wait_until_doing(tab: BrowserTab, words: Str) {
-  expect becomes_true(60s, () => tab.has_text(css(".doing"), words))
 }
 
 test "a late lift is marked in the notebook, and on the card until the next survey's figures come" {

@@ -1,5 +1,7 @@
 // Helpers for tests that look at the picture.
-import test_tabs { BrowserTab, TestColor, css, open_blank_tab, wait }
+import shading
+import test_tabs { BrowserTab, TestColor, becomes_true, css, open_blank_tab, wait }
+import ./family { Family }
 
 // Drawing in software is slow, so the tab has few frames, and draws only when it's looked at.
 pub fn open_with_gpu() -> BrowserTab {
@@ -10,6 +12,20 @@ pub fn open_with_gpu() -> BrowserTab {
   tab.set_gpu_drawing(false)
   tab.visit("/")
   tab
+}
+
+// It waits until the last plan's ants are out of the way.
+pub fn open_on_bare_rock(width: Int = 1280, height: Int = 720) -> BrowserTab {
+  tab = open_with_gpu()
+  tab.resize(width, height)
+  tab.type("Floor plan", "Bare rock")
+  wait(6s)
+  tab
+}
+
+// Waits until the selected room's card says this of its household.
+pub fn wait_until_doing(tab: BrowserTab, words: Str) {
+  expect becomes_true(60s, () => tab.has_text(css(".doing"), words))
 }
 
 // Lets this much time pass, and then draws a frame.
@@ -36,6 +52,8 @@ pub fn drag(tab: BrowserTab, from: (F64, F64), to: (F64, F64)) {
   tab.pointer_up()
 }
 
+pub fn click_at(tab: BrowserTab, x: F64, y: F64) { drag(tab, (x, y), (x, y)) }
+
 pub fn color_at(tab: BrowserTab, x: F64, y: F64) -> TestColor {
   (left, top) = on_canvas(tab, x, y)
   tab.color_at(css("canvas"), left, top)
@@ -49,6 +67,17 @@ pub fn colors_near(tab: BrowserTab, x: F64, y: F64) -> List<TestColor> {
     25,
     k => tab.color_at(css("canvas"), left + F64(k % 5) * step, top + F64(k / 5) * step),
   )
+}
+
+// The color is far from any gray, and on the same side of the grays as the household's.
+pub fn is_color_of(family: Family, color: TestColor) -> Bool {
+  own = hue(Int(family.color >> 16), Int((family.color >> 8) & 255), Int(family.color & 255))
+  seen = hue(color.r, color.g, color.b)
+  seen.length() > 30 and seen.dot(own) > 0.85 * seen.length() * own.length()
+}
+
+fn hue(r: Int, g: Int, b: Int) -> shading.Vec2 {
+  shading.vec2(F32(r) - F32(g + b) / 2, F32(g - b) * 0.866)
 }
 
 pub fn is_dark(color: TestColor) -> Bool { max(color.r, max(color.g, color.b)) < 45 }
