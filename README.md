@@ -48,6 +48,7 @@ Those are claims about geometry.stet, survey.stet, estimate.stet, report.stet an
 - A mark is one stride long, and loses its scent if its middle is on a mat that's lifted.
 - A room's true area leaves out its partitions. A partition with no gap makes two rooms.
 - Changing a room's walls starts its survey over. Chambers under 24 mm² get no tunnel, and nor do any beyond the 26 largest.
+- A room under 400 mm² has too many crossings to show, so only a sample of them glint, more boldly. The followed scout's walks are fainter there too, until you look closer. Every crossing is still counted.
 - Nothing is saved when the page is closed.
 
 ## The code

@@ -83,8 +83,11 @@ pub fn Picture.draw(
     @draw_households(edit pass, styles, pixel)
     veil = shading.black.with_alpha(@veil * 0.78)
     pass.fill_with_alpha(:alpha, _ => veil)
-    if followed is some(Followed { family, number }) {
-      spotlight.draw(edit pass, world.colony.household(family).scouts[number], styles[Int(family)])
+    if followed is some(Followed { family, number })
+        and world.colony.household(family).visit is some(visit) {
+      scout = world.colony.household(family).scouts[number]
+      opacity = shading.mix(spotlight.opacity_in(visit.room), 1, @veil)
+      spotlight.draw(edit pass, scout, styles[Int(family)], opacity)
     }
 
     stone.draw_walls(edit pass, @relief, pixel)

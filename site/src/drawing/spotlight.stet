@@ -1,38 +1,46 @@
 // The one scout whom the viewer is following: both of her walks, and a ring for each crossing.
 import gpu
 import graphics { RenderPass }
-import shading { Quad, Rgba, Vec2, abs, rgba }
+import shading { Quad, Rgba, Vec2, abs, rgba, saturate }
 import ../board
 import ../geometry { Segment }
+import ../rooms { Room }
 import ../scout { Scout }
 import ./ants
 import ./sparks
 import ./strands { Strand }
-import ./style { Style, line_coverage }
+import ./style { Style, ample_area, line_coverage }
 
 const scent = rgba(1, 1, 1, 1)
 const footsteps = rgba(1, 0.62, 0.05, 1)
 const casing = rgba(0, 0, 0, 0.75)
 
-data Ring { at: Vec2, radius: F32, color: Rgba }
+data Ring { at: Vec2, radius: F32, color: Rgba, opacity: F32 }
 
-pub fn draw(edit pass: RenderPass, scout: Scout, style: Style) {
+// How strongly to draw her walks while the whole board is in view. They would hide a small room.
+pub fn opacity_in(room: Room) -> F32 { saturate(F32(room.area()) / ample_area).powi(2) }
+
+// `opacity` is that of her walks and crossings. She herself always shows.
+pub fn draw(edit pass: RenderPass, scout: Scout, style: Style, opacity: F32) {
   radius = max(0.075, style.pixel * 0.6)
   walks = strands_of(scout, radius, style.progress)
 
   // A dark casing sets her walks off from the tangle under them.
   cased = walks.map(strand => Strand { ..strand, radius: radius * 2.2, color: casing }) + walks
   buffer = gpu.Buffer.of(cased)
-  strands.draw(edit pass, cased.size, style.pixel, k => buffer.items()[k])
+  strands.draw(edit pass, cased.size, style.pixel, k => {
+    strand = buffer.items()[k]
+    Strand { ..strand, color: strand.color.rgb().with_alpha(strand.color.a * opacity) }
+  })
 
   pass.draw_quads(
-    gpu.Buffer.of(rings_of(scout, style.progress)),
+    gpu.Buffer.of(rings_of(scout, style.progress, opacity)),
     :premultiplied,
     ring => Quad.square(ring.at, ring.radius + radius * 4),
     (pixel, ring) => {
       distance = abs((pixel.position_2d() - ring.at).length() - ring.radius)
       edge = casing * line_coverage(distance, radius * 2, style.pixel)
-      edge.mix(ring.color, line_coverage(distance, radius, style.pixel))
+      edge.mix(ring.color, line_coverage(distance, radius, style.pixel)) * ring.opacity
     },
   )
   ants.draw_alone(edit pass, scout.ant, style)
@@ -65,13 +73,20 @@ fn part_of(line: Segment, start: F32, end: F32, radius: F32, color: Rgba) -> Str
 }
 
 // The last ring is around the scout herself.
-fn rings_of(scout: Scout, progress: F32) -> List<Ring> {
+fn rings_of(scout: Scout, progress: F32, opacity: F32) -> List<Ring> {
   var rings = scout.survey.crossings.map(crossing => Ring {
     at: sparks.place_of(crossing, scout.survey),
     radius: 0.42,
     color: rgba(1, 0.04, 0.1, 1),
+    opacity,
   })
 
-  rings.push(Ring { at: scout.ant.from.mix(scout.ant.at, progress), radius: 1.7, color: scent })
+  rings.push(Ring {
+    at: scout.ant.from.mix(scout.ant.at, progress),
+    radius: 1.7,
+    color: scent,
+    opacity: 1,
+  })
+
   rings
 }
