@@ -54,6 +54,13 @@ pub fn drag(tab: BrowserTab, from: (F64, F64), to: (F64, F64)) {
 
 pub fn click_at(tab: BrowserTab, x: F64, y: F64) { drag(tab, (x, y), (x, y)) }
 
+// Clicks twelve times along each row, 15 mm apart.
+pub fn dig_rows(tab: BrowserTab, rows: [F64]) {
+  for y in rows {
+    for k in 0..12 { click_at(tab, 10.0 + F64(k) * 15.0, y) }
+  }
+}
+
 pub fn color_at(tab: BrowserTab, x: F64, y: F64) -> TestColor {
   (left, top) = on_canvas(tab, x, y)
   tab.color_at(css("canvas"), left, top)
