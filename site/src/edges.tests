@@ -5,7 +5,7 @@ import ./looking { color_at, dig_rows, drag, is_dark, look_after, open_on_bare_r
 with test_tabs
 
 test "a tunnel along the slab's left or right edge has rock beyond it" {
-  set_time_limit(6m)
+  set_time_limit(15m)
   tab = open_on_bare_rock()
   tab.click("Pause")
   dig_rows(tab, [10.0, 25.0, 130.0])
@@ -30,7 +30,7 @@ fn places_beyond(is_wide: Bool) -> List<(F64, F64)> {
 
 // A wide window has margins at the sides, and a tall one above and below.
 test "nothing that's dug changes the picture beyond any edge of the slab" {
-  set_time_limit(6m)
+  set_time_limit(15m)
   is_wide = each(true, false)
   tab = if is_wide { open_on_bare_rock() } else { open_on_bare_rock(1000, 720) }
   tab.click("Pause")

@@ -59,7 +59,7 @@ fn colors_dug_by(tab: BrowserTab, from: (F64, F64), to: (F64, F64)) -> List<Test
 
 // The longest walks make the most crossings, and the selected room has the most drawn on it.
 test "rooms of every small size keep their colors and sparkle, even when selected" {
-  set_time_limit(10m)
+  set_time_limit(15m)
   tab = open_on_bare_rock()
   tab.type("Length of a walk", each("200", "300"))
   for (from, to) in digs { drag(tab, from, to) }

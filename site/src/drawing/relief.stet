@@ -10,6 +10,10 @@ import ../rooms { Room }
 const texels_per_mm = 2
 const tunnel_radius: F32 = 1.3
 
+// The texture's outermost texels stand for everything beyond it, so they have to be plain rock. It
+// reaches this many millimeters past the board, which clears the slope of a tunnel at the edge.
+const margin = 4
+
 pub type Relief { texture: Texture }
 
 // Each of these runs from 0 to 1, and is a half at an edge. `hollow` is chambers, tunnels and the
@@ -19,14 +23,14 @@ pub data Sample { hollow: F32, partition: F32, mat: F32, depth: F32 }
 pub fn Relief.new() -> Relief {
   Relief {
     texture: graphics.create_writable_texture(
-      board.width * texels_per_mm,
-      board.height * texels_per_mm,
+      (board.width + 2 * margin) * texels_per_mm,
+      (board.height + 2 * margin) * texels_per_mm,
     ),
   }
 }
 
 pub fn Relief.at(self, place: Vec2) -> Sample {
-  texel = @texture.sample(place / board.size)
+  texel = @texture.sample((place + margin) / (board.size + 2 * margin))
   Sample { hollow: texel.r, partition: texel.g, mat: texel.b, depth: texel.a }
 }
 
@@ -46,7 +50,7 @@ pub fn Relief.carve(self, plan: Plan, rooms: [Room]) {
 
   passages = gpu.Buffer.of(all)
   @texture.fill((x, y) => {
-    place = (vec2(F32(x), F32(y)) + 0.5) / texels_per_mm
+    place = (vec2(F32(x), F32(y)) + 0.5) / texels_per_mm - margin
     (sharp, soft) = (blurred(cells, place, 2.5), blurred(cells, place, 3.5))
     beyond = distance_outside(passages, place)
     hollow = max(sharp.x, smoothstep(1.1, -1.1, beyond))
