@@ -43,12 +43,12 @@ pub fn on_canvas(tab: BrowserTab, x: F64, y: F64) -> (F64, F64) {
   (box.width / 2.0 + (x - 96.0) * scale, box.height / 2.0 + (y - 72.0) * scale)
 }
 
-// Drags the pointer across the board.
+// Drags the pointer across the board, and over any tags.
 pub fn drag(tab: BrowserTab, from: (F64, F64), to: (F64, F64)) {
   (start, end) = (on_canvas(tab, from.0, from.1), on_canvas(tab, to.0, to.1))
-  tab.point_at(css("canvas"), start.0, start.1)
+  tab.point_at(css(".slab"), start.0, start.1)
   tab.pointer_down()
-  tab.point_at(css("canvas"), end.0, end.1)
+  tab.point_at(css(".slab"), end.0, end.1)
   tab.pointer_up()
 }
 
