@@ -4,8 +4,9 @@ import test_tabs { BrowserTab, TestColor, becomes_true, css, open_blank_tab, wai
 import ./family { Family }
 
 // Drawing in software is slow, so the tab has few frames, and draws only when it's looked at.
-pub fn open_with_gpu() -> BrowserTab {
+pub fn open_with_gpu(has_touch_screen: Bool = false) -> BrowserTab {
   tab = open_blank_tab()
+  if has_touch_screen { tab.add_touch_screen() }
   tab.add_gpu()
   tab.resize(1140, 670)
   tab.set_frame_rate(4)

@@ -1,11 +1,14 @@
 // The rooms' tags, and what the pointer does on them.
+import shading { vec2 }
 import test_tabs { BrowserTab, css, wait }
 import ../looking { click_at, drag, on_canvas, open_with_gpu }
+import ../plan { Brush, Stroke }
+import ../scenes { Scene }
 
 with test_tabs
 
-fn open_carpets() -> BrowserTab {
-  tab = open_with_gpu()
+fn open_carpets(has_touch_screen: Bool = false) -> BrowserTab {
+  tab = open_with_gpu(has_touch_screen: has_touch_screen)
   tab.click("Pause")
   tab.type("Floor plan", "Magic carpets")
   wait(500ms)
@@ -26,4 +29,44 @@ test "a partition can begin on a room's tag" {
   drag(tab, (33.0, 15.0), (33.0, 39.0))
   expect tab.texts(css(".tag")).filter(text => not text.contains("504"))
     == ["A 234 mm²", "I 234 mm²"]
+}
+
+// Puts a finger or the pointer down at the first of these places, and lifts it at the last.
+fn touch(tab: BrowserTab, is_finger: Bool, way: [(F64, F64)]) {
+  for k, (x, y) in way.map(((x, y)) => on_canvas(tab, x, y)) {
+    if not is_finger {
+      tab.point_at(css(".slab"), x, y)
+      if k == 0 { tab.pointer_down() }
+    } else if k == 0 {
+      tab.finger_down(css(".slab"), x, y)
+    } else {
+      tab.finger_move(css(".slab"), x, y)
+    }
+  }
+
+  if is_finger { tab.finger_up() } else { tab.pointer_up() }
+}
+
+// Each is tried above room B and below room G, which are selected by turns.
+test "with any tool, a click on a tag only selects, and a drag from it draws from its very start" {
+  set_time_limit(10m)
+  is_finger = each(false, true)
+  tab = open_carpets(has_touch_screen: is_finger)
+  for k, brush in Brush.all {
+    tab.click(["Dig", "Partition", "Lift floor", "Fill"][k])
+    for (letter, start, end) in [("B", 13.0, 22.0), ("G", 134.0, 125.0)] {
+      expect is_on_tag(tab, "{letter} 504 mm²", 92.2, start)
+
+      // A hand isn't quite steady.
+      touch(tab, is_finger, [(92.2, start), (92.9, start)])
+      expect tab.is_visible("Room {letter}") and tab.value("Floor plan") == "carpets"
+
+      touch(tab, is_finger, [(92.2, start), (92.2, (start + end) / 2.0), (92.2, end)])
+      var plan = Scene.carpets.plan()
+      plan.apply(Stroke { brush, from: vec2(92.2, F32(start)), to: vec2(92.2, F32(end)) })
+      area = plan.chambers().map(cells => cells.size).first_where(size => size != 504) else 504
+      expect tab.is_visible("{letter} {area} mm²") and tab.value("Floor plan") == ""
+      tab.type("Floor plan", "Magic carpets")
+    }
+  }
 }
