@@ -50,6 +50,8 @@ main {
   font-size: clamp(0.65rem, 1.8cqmin, 1.1rem);
   line-height: 1.45;
   white-space: pre;
+  touch-action: none;
+  user-select: none;
 }
 .tag.below { translate: -50% 0.45rem; }
 .tag b { margin-inline-end: 0.15rem; color: var(--primary); }

@@ -36,7 +36,7 @@ test "each room's tag has its true area, and then what it seems to be" {
   wait(15s)
   expect tab.texts(css(".tag .error-too_large")) == ["seems 1,157"]
   expect tab.texts(css(".tag .error-too_small")) == ["seems 410"]
-  tab.click("H 1,188 mm² seems 410")
+  tab.press_in("H 1,188 mm² seems 410", "enter")
   expect tab.is_visible("Room H") and tab.has_text(css(".verdict"), "The rest were wrong")
 }
 

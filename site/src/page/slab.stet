@@ -7,7 +7,7 @@ import ../board { Rectangle }
 import ../drawing/picture { Picture }
 import ../framing
 import ../readout { Tag }
-import ../rooms
+import ../rooms { Name }
 import ./play
 
 var screen: HTMLCanvasElement? = none
@@ -17,6 +17,11 @@ var camera = Camera2d { top_left: Vec2.zero(), size: board.size }
 // Where the pointer is on the board, and which pointer is down. A second finger is ignored.
 var pointer_at: Vec2? = none
 var pressed_id: Int? = none
+
+// A press on a tag is a click, until the pointer has moved this many pixels from where it began.
+const click_slack: F32 = 6
+data TagPress { name: Name, in_window: Vec2 }
+var tag_press: TagPress? = none
 
 // A browser may take its GPU away, as after a long sleep, and then have none for a while.
 task find_gpu {
@@ -59,45 +64,66 @@ fn wanted_subject() -> Rectangle {
   }
 }
 
-fn place_of(event: PointerEvent) -> Vec2 {
-  part = vec2(F32(event.x / max(event.width, 1.0)), F32(event.y / max(event.height, 1.0)))
-  @camera.top_left + part * @camera.size
+fn millimeters_per_pixel(event: PointerEvent) -> Vec2 {
+  @camera.size / vec2(F32(max(event.width, 1.0)), F32(max(event.height, 1.0)))
 }
 
-fn press(event: PointerEvent) {
+fn place_of(event: PointerEvent) -> Vec2 {
+  @camera.top_left + vec2(F32(event.x), F32(event.y)) * millimeters_per_pixel(event)
+}
+
+fn in_window(event: PointerEvent) -> Vec2 { vec2(F32(event.client_x), F32(event.client_y)) }
+
+// A tag hears of a press before the slab does, which then ignores it.
+fn press(event: PointerEvent, on_tag: Name? = none) {
   if event.button != 0 or @pressed_id is not none { return }
   @pressed_id = event.id
-  play.press(place_of(event))
+  match on_tag {
+    some(name) => @tag_press = TagPress { name, in_window: in_window(event) }
+    none => play.press(place_of(event))
+  }
 }
 
 fn follow(event: PointerEvent) {
   @pointer_at = place_of(event)
-  if @pressed_id == event.id { play.drag(place_of(event)) }
+  if @pressed_id != event.id { return }
+  if @tag_press is some(pressed) {
+    moved = in_window(event) - pressed.in_window
+    if moved.length() < click_slack { return }
+    @tag_press = none
+    play.press(place_of(event) - moved * millimeters_per_pixel(event))
+  }
+
+  play.drag(place_of(event))
 }
 
 fn release(event: PointerEvent) {
   if @pressed_id != event.id { return }
   @pressed_id = none
-  play.release()
+  if @tag_press.take() is some(pressed) { play.select(pressed.name) } else { play.release() }
 }
 
 pub view Slab() {
   live tags = play.world.rooms.map(room => readout.tag_of(room, play.world))
 
-  <div class="slab">
+  <div
+    class="slab"
+    on.pointerdown={press(event)}
+    on.pointermove={follow(event)}
+    on.pointerup={release(event)}
+    on.pointercancel={release(event)}
+    on.pointerleave={@pointer_at = none}
+  >
     <canvas
       role="img"
       aria-label="Dark rooms in a slab of sandstone, which scouts fill with colored trails."
       on.mount={@screen = element}
-      on.pointerdown={press(event)}
-      on.pointermove={follow(event)}
-      on.pointerup={release(event)}
-      on.pointercancel={release(event)}
-      on.pointerleave={@pointer_at = none}
     ></canvas>
     for tag in @tags { <RoomTag tag={tag}/> }
     if @pointer_at is some(place) { <BrushRing place={place} radius={play.brush.radius}/> }
-    if @has_gpu == false { <p class="no-gpu">"This page needs WebGPU."</p> }
+    if @has_gpu == false {
+      <p class="no-gpu" on.pointerdown={event.stop_propagation()}>"This page needs WebGPU."</p>
+    }
   </div>
 }
 
@@ -110,6 +136,7 @@ view RoomTag(tag: Tag) {
     style.left="{at.x}%"
     style.top="{at.y}%"
     aria-pressed={play.selected == tag.name}
+    on.pointerdown={press(event, on_tag: tag.name)}
     on.click={play.select(tag.name)}
   >
     <b>{rooms.letter(tag.name)}</b>

@@ -1,5 +1,5 @@
 // The rooms' tags, and what the pointer does on them.
-import shading { vec2 }
+import shading { Vec2, vec2 }
 import test_tabs { BrowserTab, css, wait }
 import ../looking { click_at, drag, on_canvas, open_with_gpu }
 import ../plan { Brush, Stroke }
@@ -9,6 +9,7 @@ with test_tabs
 
 fn open_carpets(has_touch_screen: Bool = false) -> BrowserTab {
   tab = open_with_gpu(has_touch_screen: has_touch_screen)
+  tab.resize(1280, 720)
   tab.click("Pause")
   tab.type("Floor plan", "Magic carpets")
   wait(500ms)
@@ -47,6 +48,16 @@ fn touch(tab: BrowserTab, is_finger: Bool, way: [(F64, F64)]) {
   if is_finger { tab.finger_up() } else { tab.pointer_up() }
 }
 
+// The place on the board of the nearest whole pixel, which is all that a test's pointer can reach.
+fn snapped(tab: BrowserTab, x: F64, y: F64) -> (F64, F64) {
+  (canvas, (left, top)) = (tab.bounding_box(css("canvas")), on_canvas(tab, x, y))
+  scale = on_canvas(tab, x + 1.0, y).0 - left
+  (in_x, in_y) = (canvas.x + left, canvas.y + top)
+  (x + (in_x.round() - in_x) / scale, y + (in_y.round() - in_y) / scale)
+}
+
+fn to_place(pair: (F64, F64)) -> Vec2 { vec2(F32(pair.0), F32(pair.1)) }
+
 // Each is tried above room B and below room G, which are selected by turns.
 test "with any tool, a click on a tag only selects, and a drag from it draws from its very start" {
   set_time_limit(10m)
@@ -61,9 +72,10 @@ test "with any tool, a click on a tag only selects, and a drag from it draws fro
       touch(tab, is_finger, [(92.2, start), (92.9, start)])
       expect tab.is_visible("Room {letter}") and tab.value("Floor plan") == "carpets"
 
-      touch(tab, is_finger, [(92.2, start), (92.2, (start + end) / 2.0), (92.2, end)])
+      way = [start, (start + end) / 2.0, end].map(y => snapped(tab, 92.2, y))
+      touch(tab, is_finger, way)
       var plan = Scene.carpets.plan()
-      plan.apply(Stroke { brush, from: vec2(92.2, F32(start)), to: vec2(92.2, F32(end)) })
+      plan.apply(Stroke { brush, from: to_place(way[0]), to: to_place(way[2]) })
       area = plan.chambers().map(cells => cells.size).first_where(size => size != 504) else 504
       expect tab.is_visible("{letter} {area} mm²") and tab.value("Floor plan") == ""
       tab.type("Floor plan", "Magic carpets")
