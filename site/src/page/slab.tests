@@ -1,7 +1,7 @@
 // The rooms' tags, and what the pointer does on them.
 import shading { Vec2, vec2 }
 import test_tabs { BrowserTab, css, wait }
-import ../looking { click_at, drag, on_canvas, open_with_gpu }
+import ../looking { click_at, drag, on_canvas, open_on_bare_rock, open_with_gpu }
 import ../plan { Brush, Stroke }
 import ../scenes { Scene }
 
@@ -81,4 +81,24 @@ test "with any tool, a click on a tag only selects, and a drag from it draws fro
       tab.type("Floor plan", "Magic carpets")
     }
   }
+}
+
+fn expect_tags_apart(tab: BrowserTab) {
+  (boxes, slab) = (tab.bounding_boxes(css(".tag")), tab.bounding_box(css(".slab")))
+  for k, box in boxes {
+    expect not boxes[..k].any(other => other.overlaps(box))
+    expect 0.0 <= box.x - slab.x <= slab.width - box.width
+    expect 0.0 <= box.y - slab.y <= slab.height - box.height
+  }
+}
+
+test "the tags of two small rooms side by side can both be read whole" {
+  set_time_limit(6m)
+  tab = open_on_bare_rock()
+  click_at(tab, 40.0, 40.0)
+  click_at(tab, 58.0, 40.0)
+  wait(40s)
+  expect tab.texts(css(".tag")).map(text => text.cut_text(" seems ").0) == ["A 90 mm²", "B 88 mm²"]
+  expect tab.texts(css(".tag")).all(text => text.contains(" seems "))
+  expect_tags_apart(tab)
 }
