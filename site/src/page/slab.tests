@@ -1,7 +1,7 @@
 // The rooms' tags, and what the pointer does on them.
 import shading { Vec2, vec2 }
 import test_tabs { BrowserTab, css, wait }
-import ../looking { click_at, drag, on_canvas, open_on_bare_rock, open_with_gpu }
+import ../looking { click_at, dig_rows, drag, on_canvas, open_on_bare_rock, open_with_gpu }
 import ../plan { Brush, Stroke }
 import ../scenes { Scene }
 
@@ -101,4 +101,49 @@ test "the tags of two small rooms side by side can both be read whole" {
   expect tab.texts(css(".tag")).map(text => text.cut_text(" seems ").0) == ["A 90 mm²", "B 88 mm²"]
   expect tab.texts(css(".tag")).all(text => text.contains(" seems "))
   expect_tags_apart(tab)
+}
+
+fn expect_selected_tag_whole(tab: BrowserTab) {
+  letter = tab.texts(css(".room h2"))[0].cut(' ').1 else panic("no room is selected")
+  area = tab.texts(css(".areas dd"))[0].cut(' ').0
+  expect tab.texts(css(`.tag[aria-pressed="true"]`))[0].starts_with("{letter} {area}")
+}
+
+// There's a row, a column, and a room in each of two corners.
+const crowd: List<(F64, F64)> = [
+  (5.0, 5.0), (40.0, 40.0), (53.0, 40.0), (66.0, 40.0), (79.0, 40.0), (160.0, 62.0), (160.0, 75.0),
+  (160.0, 88.0), (188.0, 140.0),
+]
+
+test "in any window, no tag covers another, and the selected one is whole" {
+  set_time_limit(15m)
+  (width, height) = each((1280, 720), (390, 800), (1920, 1080))
+  tab = open_on_bare_rock(width, height)
+  tab.type("Length of a walk", "40")
+  for (x, y) in crowd { click_at(tab, x, y) }
+  wait(30s)
+  tab.click("Pause")
+  expect tab.count(css(".tag")) == crowd.size
+  for (x, y) in crowd {
+    click_at(tab, x, y)
+    wait(500ms)
+    expect_tags_apart(tab)
+    expect_selected_tag_whole(tab)
+  }
+}
+
+test "with as many rooms as there can be, the tags still keep apart" {
+  set_time_limit(15m)
+  tab = open_on_bare_rock()
+  tab.click("Pause")
+  dig_rows(tab, [10.0, 25.0, 130.0])
+  for x in [175.0, 10.0, 25.0, 40.0] {
+    for y in [10.0, 25.0] {
+      click_at(tab, x, y)
+      wait(500ms)
+      expect tab.count(css(".tag")) == 26
+      expect_tags_apart(tab)
+      expect_selected_tag_whole(tab)
+    }
+  }
 }
