@@ -24,8 +24,9 @@ Here seven households send 2,247 scouts into rooms in a slab of sandstone. They 
 - **For equal walks, more crossings never give a larger estimate,** or turn her no into a yes. The formula gives 2SL / πN rounded down, with 355/113 for π.
 - **Her choice uses her estimate.** She votes yes just when it's at least what her household needs, and a vote passes just when there are more yeses than noes. Neither is given the room.
 - **Lifting a mark** takes its scent, and changes no other mark and nothing that she has counted. The brush that lays mats never opens or closes a cell of floor, so it can't change a true area.
+- **Whole tags are given places that don't overlap,** and the selected room's always gets one. Measuring them and showing them there is only tested.
 
-Those are claims about geometry.stet, survey.stet, estimate.stet, report.stet and plan.stet. The code that feeds them and acts on their answers is only tested.
+Those are claims about geometry.stet, survey.stet, estimate.stet, report.stet, plan.stet and tags.stet. The code that feeds them and acts on their answers is only tested.
 
 ### Only tested
 
@@ -49,10 +50,12 @@ Those are claims about geometry.stet, survey.stet, estimate.stet, report.stet an
 - A room's true area leaves out its partitions. A partition with no gap makes two rooms.
 - Changing a room's walls starts its survey over. Chambers under 24 mm² get no tunnel, and nor do any beyond the 26 largest.
 - A room under 400 mm² has too many crossings to show, so only a sample of them glint, more boldly. The followed scout's walks are fainter there too, until you look closer. Every crossing is still counted.
+- Tags take their places in the order of their letters, above or below their rooms, and slide sideways to keep clear of each other. One that's near another room has a stem to its own. A tag that finds no place shrinks to its letter, in the middle of its room. The selected room's tag is always whole, and may cover a letter if it must.
+- So the limit is two rows of tags to a row of rooms. At 1280 by 720 they all fit if the rooms are 15 mm apart or more, with clear rock above and below. Letters can overlap where the middles of their rooms are nearer than a tag's height.
 - Nothing is saved when the page is closed.
 
 ## The code
 
-It's all in site/src. The rules come first: geometry.stet, survey.stet, estimate.stet and report.stet, in whole numbers. plan.stet, rooms.stet and tunnels.stet make the board. wander.stet, scout.stet, household.stet and colony.stet move the ants, and world.stet ties those together. The shaders are in drawing/, and the controls in page/.
+It's all in site/src. The rules come first: geometry.stet, survey.stet, estimate.stet and report.stet, in whole numbers. plan.stet, rooms.stet and tunnels.stet make the board. wander.stet, scout.stet, household.stet and colony.stet move the ants, and world.stet ties those together. tags.stet places the rooms' tags. The shaders are in drawing/, and the controls in page/.
 
 The page uses Stet's look, icons, dialog, tooltips, shortcuts, data_table and undo. It leaves out zoomable and gestures, since a drag on the board has to draw and not pan, and toasts, since a verdict comes every few seconds and they would cover the rooms.

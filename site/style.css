@@ -23,12 +23,13 @@ main {
 .bench > footer { display: flex; flex-wrap: wrap; align-items: center; gap: 0 0.75rem; padding: 0.2rem 0.75rem; }
 .hint { flex: 1 1 18rem; margin: 0; color: var(--muted-foreground); }
 
-.slab { position: relative; container-type: size; overflow: clip; background: #96765a; }
+.slab { position: relative; isolation: isolate; container-type: size; overflow: clip; background: #96765a; }
 .slab canvas { position: absolute; inset: 0; width: 100%; height: 100%; touch-action: none; cursor: crosshair; }
-.no-gpu { position: absolute; inset: 0; display: grid; place-content: center; margin: 0; background: var(--muted); }
+.no-gpu { position: absolute; z-index: 4; inset: 0; display: grid; place-content: center; margin: 0; background: var(--muted); }
 
 .brush-ring {
   position: absolute;
+  z-index: 4;
   aspect-ratio: 1;
   translate: -50% -50%;
   border: 1.5px solid #fffc;
@@ -39,11 +40,13 @@ main {
 
 .tag {
   position: absolute;
+  z-index: 2;
   display: block;
   width: max-content;
   min-height: 0;
-  padding: 0.1rem 0.55rem;
-  translate: -50% calc(-100% - 0.45rem);
+  padding: 0;
+  border: 0;
+  translate: -50% -50%;
   border-radius: 1rem;
   color: #f3e9d8;
   background: #1b1611e0;
@@ -53,9 +56,13 @@ main {
   touch-action: none;
   user-select: none;
 }
-.tag.below { translate: -50% 0.45rem; }
-.tag b { margin-inline-end: 0.15rem; color: var(--primary); }
-.tag[aria-pressed="true"] { z-index: 1; box-shadow: 0 0 0 2px #fff3dc; }
+.tag b { color: var(--primary); }
+.tag .words { display: block; width: max-content; padding: 0.1rem 0.55rem; }
+.tag .words b { margin-inline-end: 0.15rem; }
+.tag.letter { z-index: 1; width: 1lh; text-align: center; }
+.tag.letter .words { position: absolute; visibility: hidden; }
+.tag[aria-pressed="true"] { z-index: 3; box-shadow: 0 0 0 2px #fff3dc; }
+.stem { position: absolute; width: 2px; translate: -50%; background: var(--primary); box-shadow: 0 0 0 1px #1b1611; pointer-events: none; }
 
 .error-too_large { color: #ff9c7a; }
 .error-too_small { color: #8fc8ff; }
@@ -145,8 +152,7 @@ dialog p { margin-block: 0.3rem 0.8rem; }
 
 @media (max-width: 760px) {
   main { display: block; height: auto; }
-  .tag { padding: 0 0.3rem; translate: -50% -100%; }
-  .tag.below { translate: -50% 0; }
+  .tag .words { padding: 0 0.3rem; }
   .slab { aspect-ratio: 4 / 3; }
   .toolbar .tools { display: flex; width: 100%; }
   .toolbar .tools button { flex: 1; flex-direction: column; gap: 0.15rem; height: auto; padding: 0.35rem 0; font-size: 0.75rem; }

@@ -24,6 +24,8 @@ pub fn Rectangle.reaching(self, place: Vec2) -> Rectangle {
   }
 }
 
+pub fn Rectangle.middle(self) -> Vec2 { (@low + @high) / 2 }
+
 pub fn Rectangle.widened(self, margin: F32) -> Rectangle {
   Rectangle { low: @low - margin, high: @high + margin }
 }

@@ -1,11 +1,9 @@
 // What the page says about each room, in figures and in words.
-import shading { Vec2, clamp, vec2 }
-import ./board
 import ./estimate { SquareMillimeters }
 import ./family { Family }
 import ./household { Stage }
 import ./moving
-import ./rooms { Name, Room }
+import ./rooms { Name }
 import ./survey { stride_mm }
 import ./world { Finding, World }
 
@@ -14,29 +12,6 @@ pub type Error = too_small | fair | too_large
 
 pub fn error_of(seems: SquareMillimeters, area: SquareMillimeters) -> Error {
   if seems * 5 < area * 4 { :too_small } else if seems * 4 > area * 5 { :too_large } else { :fair }
-}
-
-// The label beside a room. It goes on the side that's away from the plaza, to keep off the tunnel,
-// and stays far enough in from the board's edges to be read.
-pub data Tag {
-  key name: Name,
-  at: Vec2,
-  is_below: Bool,
-  area: SquareMillimeters,
-  seems: SquareMillimeters?,
-}
-
-pub fn tag_of(room: Room, world: World) -> Tag {
-  (low, high) = (room.bounds.low, room.bounds.high)
-  is_below = low.y > board.center.y
-  y = if is_below { min(high.y, board.size.y - 7.5) } else { max(low.y, 7.5) }
-  Tag {
-    name: room.name,
-    at: vec2(clamp((low.x + high.x) / 2, 20, board.size.x - 20), y),
-    is_below,
-    area: room.area(),
-    seems: if world.findings.get(room.name) is some(finding) { finding.seems } else { none },
-  }
 }
 
 // The figures to show for a room: those that are coming in now, or else those of its last survey.

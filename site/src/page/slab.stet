@@ -2,17 +2,23 @@
 import browser
 import gpu
 import graphics
-import shading { Camera2d, Vec2, vec2 }
+import page
+import shading { Camera2d, Vec2, clamp, vec2 }
 import ../board { Rectangle }
 import ../drawing/picture { Picture }
 import ../framing
-import ../readout { Tag }
+import ../readout
 import ../rooms { Name }
+import ../tags { Tag }
 import ./play
 
 var screen: HTMLCanvasElement? = none
 var has_gpu: Bool? = none
 var camera = Camera2d { top_left: Vec2.zero(), size: board.size }
+
+// How much of the board each whole tag would cover. That depends on its words, the font and the
+// view.
+var tag_sizes = Map<Name, Vec2>()
 
 // Where the pointer is on the board, and which pointer is down. A second finger is ignored.
 var pointer_at: Vec2? = none
@@ -49,9 +55,20 @@ task draw {
     // The view holds still under a brush, which would otherwise be dragged along by it.
     if @pressed_id is none { subject = framing.glide(subject, wanted_subject(), seconds) }
     @camera = framing.camera_on(subject, aspect)
+    @tag_sizes = measure_tags(@camera.size.y / F32(max(canvas.client_height, 1)))
     picture.update(play.world, play.is_close and play.followed is not none, seconds)
     picture.draw(canvas, play.world, @camera, play.followed)
   }
+}
+
+fn measure_tags(pixel: F32) -> Map<Name, Vec2> {
+  var sizes = Map<Name, Vec2>()
+  for room in play.world.rooms {
+    rect = page.rect("#words-{room.name}") else continue
+    sizes[room.name] = vec2(F32(rect.width), F32(rect.height)) * pixel
+  }
+
+  sizes
 }
 
 fn wanted_subject() -> Rectangle {
@@ -104,7 +121,9 @@ fn release(event: PointerEvent) {
 }
 
 pub view Slab() {
-  live tags = play.world.rooms.map(room => readout.tag_of(room, play.world))
+  // A new tag has no size until it has been shown once.
+  live all_tags =
+    tags.lay_out(play.world.rooms, play.selected, name => @tag_sizes.get(name) else Vec2.zero())
 
   <div
     class="slab"
@@ -119,7 +138,12 @@ pub view Slab() {
       aria-label="Dark rooms in a slab of sandstone, which scouts fill with colored trails."
       on.mount={@screen = element}
     ></canvas>
-    for tag in @tags { <RoomTag tag={tag}/> }
+    for tag in @all_tags {
+      if tag.foot is some(foot) { <Stem foot={foot} box={tag.box}/> }
+      if rooms.named(play.world.rooms, tag.name) is some(room) {
+        <RoomTag tag={tag} area={room.area()}/>
+      }
+    }
     if @pointer_at is some(place) { <BrushRing place={place} radius={play.brush.radius}/> }
     if @has_gpu == false {
       <p class="no-gpu" on.pointerdown={event.stop_propagation()}>"This page needs WebGPU."</p>
@@ -127,27 +151,45 @@ pub view Slab() {
   </div>
 }
 
-view RoomTag(tag: Tag) {
-  at = framing.percent_across(@camera, tag.at)
+// A tag that's only a letter still has its words, out of sight, so that they can be measured.
+view RoomTag(tag: Tag, area: Size) {
+  live seems = play.world.findings.get(tag.name)?.seems
+  at = framing.percent_across(@camera, tag.box.middle())
 
   <button
     class="plain tag"
-    class.below={tag.is_below}
+    class.letter={not tag.is_whole}
     style.left="{at.x}%"
     style.top="{at.y}%"
     aria-pressed={play.selected == tag.name}
     on.pointerdown={press(event, on_tag: tag.name)}
     on.click={play.select(tag.name)}
   >
-    <b>{rooms.letter(tag.name)}</b>
-    " {tag.area.with_commas()}"
-    <span class="wide-only">" mm²"</span>
-    if tag.seems is some(seems) {
-      <span class="error-{readout.error_of(seems, tag.area).name}">
-        " seems {seems.with_commas()}"
-      </span>
-    }
+    if not tag.is_whole { <b>{rooms.letter(tag.name)}</b> }
+    <span class="words" id="words-{tag.name}">
+      <b>{rooms.letter(tag.name)}</b>
+      " {area.with_commas()}"
+      <span class="wide-only">" mm²"</span>
+      if @seems is some(seems) {
+        <span class="error-{readout.error_of(seems, area).name}">
+          " seems {seems.with_commas()}"
+        </span>
+      }
+    </span>
   </button>
+}
+
+// A line from a place in a room, straight up or down to the edge of its tag.
+view Stem(foot: Vec2, box: Rectangle) {
+  from = framing.percent_across(@camera, foot)
+  to = framing.percent_across(@camera, vec2(foot.x, clamp(foot.y, box.low.y, box.high.y)))
+
+  <div
+    class="stem"
+    style.left="{from.x}%"
+    style.top="{min(from.y, to.y)}%"
+    style.height="{(from.y - to.y).abs()}%"
+  ></div>
 }
 
 view BrushRing(place: Vec2, radius: F32) {

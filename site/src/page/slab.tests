@@ -109,10 +109,11 @@ fn expect_selected_tag_whole(tab: BrowserTab) {
   expect tab.texts(css(`.tag[aria-pressed="true"]`))[0].starts_with("{letter} {area}")
 }
 
-// There's a row, a column, and a room in each of two corners.
+// There's a row, a column, and a room in each of two corners. The column's middle comes last, or on
+// a phone its tag would take the next click.
 const crowd: List<(F64, F64)> = [
-  (5.0, 5.0), (40.0, 40.0), (53.0, 40.0), (66.0, 40.0), (79.0, 40.0), (160.0, 62.0), (160.0, 75.0),
-  (160.0, 88.0), (188.0, 140.0),
+  (5.0, 5.0), (40.0, 40.0), (53.0, 40.0), (66.0, 40.0), (79.0, 40.0), (160.0, 62.0), (160.0, 88.0),
+  (160.0, 75.0), (188.0, 140.0),
 ]
 
 test "in any window, no tag covers another, and the selected one is whole" {
