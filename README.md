@@ -39,6 +39,7 @@ Those are claims about geometry.stet, survey.stet, estimate.stet, report.stet, p
 - If a new mat is laid once the second walk has begun, the survey goes on, and what's been counted stays counted. Its line says "Lifted late", and so does the room's card while it shows that result.
 - Taking a mat out of a room, by any brush or by Undo or Redo, starts its survey over at once. The dropped survey writes no line and leaves no "seems". Changing the mats after the vote has the room surveyed afresh.
 - Changing a room's mats never disturbs another room's survey. If the room is empty and every household is busy, the first to be free goes there.
+- Small rooms keep their households' colors and still sparkle, and nothing that's dug spills into the margin around the slab.
 - No two households hold the same room, whatever you draw.
 - The picture has the rock, rooms, tunnels, mats, partitions, trails, glints, ants and the followed scout's walks where they should be, and the page's figures are the world's. That's been seen only on Chromium's software GPU.
 
@@ -48,10 +49,10 @@ Those are claims about geometry.stet, survey.stet, estimate.stet, report.stet, p
 - A scout who never crosses her trail counts half a crossing, so that her estimate is finite.
 - A mark is one stride long, and loses its scent if its middle is on a mat that's lifted.
 - A room's true area leaves out its partitions. A partition with no gap makes two rooms.
-- Changing a room's walls starts its survey over. Chambers under 24 mm² get no tunnel, and nor do any beyond the 26 largest.
+- Changing a room's walls starts its survey over. If the room is new or empty, that calls the household with least to lose, even from another survey. Chambers under 24 mm² get no tunnel, and nor do any beyond the 26 largest.
 - A room under 400 mm² has too many crossings to show, so only a sample of them glint, more boldly. The followed scout's walks are fainter there too, until you look closer. Every crossing is still counted.
 - Tags take their places in the order of their letters, above or below their rooms, and slide sideways to keep clear of each other. One that's near another room has a stem to its own. A tag that finds no place shrinks to its letter, in the middle of its room. The selected room's tag is always whole, and may cover a letter if it must.
-- So the limit is two rows of tags to a row of rooms. At 1280 by 720 they all fit if the rooms are 15 mm apart or more, with clear rock above and below. Letters can overlap where the middles of their rooms are nearer than a tag's height.
+- So the limit is two rows of tags to a row of rooms. At 1280 by 720, a lone row of one-click rooms has all its tags whole if their middles are 15 mm apart, and not if they're 12. Letters can overlap where the middles of their rooms are nearer than a tag's height.
 - Nothing is saved when the page is closed.
 
 ## The code
