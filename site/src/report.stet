@@ -42,5 +42,17 @@ pub fn Report.is_in_favor(self) -> Bool {
 // The middle estimate, or the lower of two. An average would be dragged up by the few scouts who
 // hardly crossed their trails.
 pub fn Report.median(self) -> SquareMillimeters? {
+  claim (result is none) == @estimates.is_empty()
+
+  // It's some scout's estimate. Fewer than half are below it, and no more than half are above.
+  claim if result is some(middle) {
+    @estimates.has(middle)
+      and 2 * @estimates.count(estimate => estimate < middle) < @estimates.size
+      and 2 * @estimates.count(estimate => estimate > middle) <= @estimates.size
+  }
+
+  // The page shows the median, so it must never tell another story than the vote.
+  claim @is_in_favor() == (result is some(middle) and middle >= @need)
+
   if @estimates.is_empty() { none } else { @estimates.sorted()[(@estimates.size - 1) / 2] }
 }

@@ -96,6 +96,11 @@ pub fn Survey.lift(edit self, mark: Size) {
 // She goes by how far she walked, and not by how much of her trail is left. That's how lifting the
 // floor fools her.
 pub fn Survey.estimate(self) -> SquareMillimeters {
+  // It's 2SL / πN rounded down, where a stride is 2 mm and π is 355/113. With no crossings, N is ½.
+  spec lengths = 2 * (2 * @trail.size) * (2 * @second_walk.size)
+  claim if @crossings.size > 0 { result == lengths * 113 / (355 * @crossings.size) }
+  claim if @crossings.size == 0 { result == 2 * lengths * 113 / 355 }
+
   estimate.area(u16(@trail.size * stride_mm), u16(@second_walk.size * stride_mm), @crossings.size)
 }
 
