@@ -24,6 +24,14 @@ pub type Survey {
       and counted.mark < @trail.size
       and crosses(@second_walk[counted.stride], @trail[counted.mark].line)
   }
+  // She has missed none where the trail still has its scent.
+  claim every step, stride in @second_walk {
+    every k, mark in @trail {
+      if mark.is_scented and crosses(stride, mark.line) {
+        @crossings.has(Crossing { stride: step, mark: k })
+      }
+    }
+  }
   // She has counted none of them twice.
   claim every later in 0..@crossings.size {
     every earlier in 0..later { @crossings[earlier] != @crossings[later] }
@@ -37,7 +45,7 @@ pub fn Survey.new() -> Survey {
 
 // Takes a stride of the first walk, which leaves her scent on the floor.
 pub fn Survey.lay(edit self, stride: Segment) {
-  require @trail.size < most_strides
+  require @trail.size < most_strides and @second_walk.is_empty()
   claim @trail == old @trail + [Mark { line: stride, is_scented: true }]
   claim @second_walk == old @second_walk and @crossings == old @crossings
 
@@ -51,6 +59,14 @@ pub fn Survey.retrace(edit self, stride: Segment) {
     == old @crossings.size + @trail.count(mark => mark.is_scented and crosses(stride, mark.line))
   claim @second_walk == old @second_walk + [stride] and @trail == old @trail
 
+  // What she had counted stays as it was, and the rest are this stride's, over scented marks.
+  claim @crossings[..old @crossings.size] == old @crossings
+  claim every added in @crossings[old @crossings.size..] {
+    added.stride == old @second_walk.size
+      and @trail[added.mark].is_scented
+      and crosses(stride, @trail[added.mark].line)
+  }
+
   step = @second_walk.size
   found = marks_crossed(stride, @trail)
   @crossings.append(found.map(mark => Crossing { stride: step, mark }))
@@ -61,6 +77,10 @@ pub fn Survey.retrace(edit self, stride: Segment) {
 fn marks_crossed(stride: Segment, trail: [Mark]) -> List<Size> {
   claim result.size == trail.count(mark => mark.is_noticed_by(stride))
   claim every k in result { k < trail.size and trail[k].is_noticed_by(stride) }
+  claim every k, mark in trail {
+    if mark.is_noticed_by(stride) { result.has(k) }
+  }
+
   claim is_rising(result)
 
   var found = List<Size>()
