@@ -12,6 +12,12 @@ pub fn Segment.middle(self) -> Point {
   Point { x: (@from.x + @to.x) / 2, y: (@from.y + @to.y) / 2 }
 }
 
+pub fn Segment.reversed(self) -> Segment { Segment { from: @to, to: @from } }
+
+pub fn Segment.length_squared(self) -> Int {
+  (@to.x - @from.x) * (@to.x - @from.x) + (@to.y - @from.y) * (@to.y - @from.y)
+}
+
 // This is positive on one side of the segment's line, negative on the other, and zero on the line.
 fn Segment.side(self, point: Point) -> Int {
   (@to.x - @from.x) * (point.y - @from.y) - (@to.y - @from.y) * (point.x - @from.x)

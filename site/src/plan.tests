@@ -1,4 +1,5 @@
 import shading { vec2 }
+import ./dice { Dice }
 
 // Rock with one chamber, which reaches from (10, 10) to (40, 30).
 pub fn one_box() -> Plan {
@@ -39,4 +40,18 @@ test "the plaza and the edge of the board can't be dug" {
   plan.paint(:dig, _ => true)
   expect plan.at(board.center) == :rock and plan.at(vec2(0, 50)) == :rock
   expect areas(plan).size == 1
+}
+
+// A scribble with all of the brushes. It keeps to one corner of the board, so that its strokes run
+// into each other and leave slivers, nooks and pinches.
+pub fn scribbled(seed: u32) -> Plan {
+  var plan = Plan(), dice = Dice(seed)
+  for k in 0..14 {
+    brush: Brush = if k < 4 { :dig } else { Brush.all[Int(dice.seed()) % Brush.all.size] }
+    from = vec2(dice.between(0, 50), dice.between(0, 50))
+    to = from + vec2(dice.between(-20, 20), dice.between(-20, 20))
+    plan.apply(Stroke { brush, from, to })
+  }
+
+  plan
 }

@@ -23,7 +23,7 @@ pub type Room {
   pub readonly cells_from_door: List<Cell>,
   pub readonly bounds: Rectangle,
   steps: List<u16>,
-} where cells_from_door.size > 0
+} where cells_from_door.size > 0 and steps.size == board.cell_count
 
 // Finds the rooms in a plan, sorted by name. One that overlaps an earlier room inherits its name.
 pub fn find(plan: Plan, earlier: [Room] = []) -> List<Room> {

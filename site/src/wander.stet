@@ -1,46 +1,68 @@
 // How a scout wanders through a dark room: in loose curls, turning away when she meets a wall.
 import math { pi }
-import shading { Vec2, direction }
+import shading { direction, vec2 }
 import ./board
 import ./dice { Dice }
-import ./geometry { Segment }
+import ./footing { can_take, is_sound }
+import ./geometry { Point, Segment }
 import ./rooms { Room }
 import ./survey { stride_mm }
 
-// `curl` is how much she turns at each stride. It changes slowly, which makes her loop.
-pub type Wanderer { at: Vec2, came_from: Vec2, heading: F32, curl: F32 = 0, dice: Dice }
+// She stands at the start of `way_back`, which is a stride that she knows she can take. `curl` is
+// how much she turns at each stride. It changes slowly, which makes her loop.
+pub type Wanderer { way_back: Segment, heading: F32, curl: F32 = 0, dice: Dice }
 
-// She starts somewhere in the doorway. If both of her walks began at the very same point, that
-// might count as a crossing.
+// She starts somewhere in the doorway from which she can stride. If both of her walks began at the
+// very same point, that might count as a crossing.
 pub fn Wanderer.new(room: Room, seed: u32) -> Wanderer {
+  claim result.is_at_home_in(room)
+
   var dice = Dice(seed)
-  at = room.door() + shading.vec2(dice.between(-0.4, 0.4), dice.between(-0.4, 0.4))
-  Wanderer { at, came_from: at, heading: dice.between(-pi, pi), dice }
+  for _ in 0..4096 {
+    at = board.point_at(room.door() + vec2(dice.between(-0.4, 0.4), dice.between(-0.4, 0.4)))
+    heading = dice.between(-pi, pi)
+    way_back = stride_toward(at, heading)
+    if can_take(way_back, room) { return Wanderer { way_back, heading, dice } }
+  }
+
+  panic("even in the tightest doorway, about one try in 60 works")
+}
+
+pub fn Wanderer.at(self) -> Point { @way_back.from }
+
+// She can't be stuck in this room, since she can always go to and fro.
+pub spec fn Wanderer.is_at_home_in(self, room: Room) -> Bool {
+  is_sound(@way_back, room) and is_sound(@way_back.reversed(), room)
 }
 
 pub fn Wanderer.stride(edit self, room: Room) -> Segment {
+  claim result.from == old @at() and result.to == @at()
+  claim if (old self).is_at_home_in(room) { is_sound(result, room) and @is_at_home_in(room) }
+
   @curl = @curl * 0.75 + @dice.between(-0.3, 0.3)
   @heading += @curl
-  ahead = @find_way(room)
-  (@came_from, @at) = (@at, ahead)
-  Segment { from: board.point_at(@came_from), to: board.point_at(@at) }
+  stride = @find_way(room)
+  @way_back = stride.reversed()
+  stride
 }
 
-// Where her next stride ends. In a crack too tight to turn in, she backs out the way that she came.
-fn Wanderer.find_way(edit self, room: Room) -> Vec2 {
+// Her next stride. In a crack too tight to turn in, she backs out the way that she came.
+fn Wanderer.find_way(edit self, room: Room) -> Segment {
+  claim @way_back == old @way_back and result.from == @at()
+  claim result == @way_back or is_sound(result, room) and is_sound(result.reversed(), room)
+
   for _ in 0..64 {
-    ahead = @at + direction(@heading) * stride_mm
-    if is_clear(room, @at, ahead) { return ahead }
+    ahead = stride_toward(@at(), @heading)
+    if can_take(ahead, room) { return ahead }
 
     // If she slid along the wall instead, her walks would crowd together there, and every room
     // would seem too small.
     @heading = @dice.between(-pi, pi)
   }
 
-  @came_from
+  @way_back
 }
 
-// She feels her way half a cell at a time, so she can't step over a partition.
-fn is_clear(room: Room, from: Vec2, to: Vec2) -> Bool {
-  [0.25, 0.5, 0.75, 1].all(part => room.has(board.cell_at(from.mix(to, F32(part)))))
+fn stride_toward(from: Point, heading: F32) -> Segment {
+  Segment { from, to: board.point_at(board.place_of(from) + direction(heading) * stride_mm) }
 }

@@ -1,5 +1,5 @@
-import shading { vec2 }
-import ./plan { Plan, Stroke, one_box }
+import shading { Vec2, vec2 }
+import ./plan { Plan, Stroke, one_box, scribbled }
 import ./survey { Survey }
 
 fn room_of(plan: Plan) -> Room { rooms.find(plan)[0] }
@@ -10,10 +10,10 @@ fn dug(is_inside: fn(Vec2) -> Bool) -> Room {
   room_of(plan)
 }
 
-// The middle one of 101 scouts' estimates, as a percentage of the true area.
+// The middle one of 1,001 scouts' estimates, as a percentage of the true area.
 fn percent_believed(room: Room, is_lifted: fn(Vec2) -> Bool) -> Int {
   var estimates = List<Int>()
-  for seed in 0..101 {
+  for seed in 0..1001 {
     var survey = Survey()
     var first = Wanderer(room, u32(2 * seed)), second = Wanderer(room, u32(2 * seed + 1))
     for k in 0..100 {
@@ -25,7 +25,7 @@ fn percent_believed(room: Room, is_lifted: fn(Vec2) -> Bool) -> Int {
     estimates.push(survey.estimate())
   }
 
-  estimates.sorted()[50] * 100 / room.area()
+  estimates.sorted()[500] * 100 / room.area()
 }
 
 test "scouts measure plain rooms to within 15%" {
@@ -51,7 +51,7 @@ test "every stride is the same length, and none goes through a wall or a partiti
   var plan = one_box()
   plan.apply(Stroke { brush: :partition, from: vec2(20, 14), to: vec2(30, 40) })
   room = room_of(plan)
-  var wanderer = Wanderer(room, seed), last = board.point_at(wanderer.at)
+  var wanderer = Wanderer(room, seed), last = wanderer.at()
   for _ in 0..150 {
     stride = wanderer.stride(room)
     (from, to) = (board.place_of(stride.from), board.place_of(stride.to))
@@ -74,4 +74,49 @@ test "she keeps striding in a crack that's one cell wide" {
     stride = wanderer.stride(room)
     expect ((board.place_of(stride.to) - board.place_of(stride.from)).length() - 2).abs() < 0.03
   }
+}
+
+// Looks at the plan itself, at 257 places along the stride.
+fn stays_on_open_floor(stride: Segment, plan: Plan) -> Bool {
+  every part in 0..=256 {
+    x = (stride.from.x * (256 - part) + stride.to.x * part) / (256 * 64)
+    y = (stride.from.y * (256 - part) + stride.to.y * part) / (256 * 64)
+    plan.cells[y * board.width + x].is_open()
+  }
+}
+
+fn expect_sound_walk(plan: Plan, room: Room, seed: u32, strides: Int) {
+  var wanderer = Wanderer(room, seed), last = wanderer.at()
+  for _ in 0..strides {
+    stride = wanderer.stride(room)
+    expect ((board.place_of(stride.to) - board.place_of(stride.from)).length() - 2).abs() < 0.03
+    expect stays_on_open_floor(stride, plan)
+    expect stride.from == last
+    last = stride.to
+  }
+}
+
+test "strides are whole and keep to the floor, in rooms drawn with the brushes" (seed: u32) {
+  set_time_limit(3m)
+  plan = scribbled(seed)
+  for room in rooms.find(plan) {
+    for scout in 0..20 { expect_sound_walk(plan, room, seed +% u32(scout), 20) }
+  }
+}
+
+// The nook is a passage one cell wide, which bends at every cell and leads away from the plaza.
+test "every scout strides out of a doorway that's in the tightest of nooks" {
+  (right, down) = (each(-1, 1), each(-1, 1))
+  is_level_first = each(false, true)
+  cells = List.filled_by(30, k => {
+    (far, near) = (F32((k + 1) / 2), F32(k / 2))
+    (x, y) = if is_level_first { (far, near) } else { (near, far) }
+    board.cell_at(board.center + vec2((x + 20.5) * F32(right), (y + 20.5) * F32(down)))
+  })
+
+  var plan = Plan()
+  plan.paint(:dig, at => cells.has(board.cell_at(at)))
+  room = room_of(plan)
+  expect room.cells_from_door[0] == cells[0]
+  for seed in 0..642 { expect_sound_walk(plan, room, u32(seed), 5) }
 }
