@@ -8,7 +8,8 @@ import ./moving
 import ./plan { Plan }
 import ./report { Report }
 import ./rooms { Room }
-import ./scout { Scout, Strides, Walk }
+import ./scout { Scout, Strides }
+import ./wander { Walk }
 
 // The number is odd, so that no vote is tied.
 pub const scout_count = 321

@@ -5,13 +5,12 @@ import ./board
 import ./geometry { Segment }
 import ./rooms { Room }
 import ./survey { Survey }
-import ./wander { Wanderer }
+import ./wander { Walk, Wanderer }
 
-pub type Walk = first | second
 pub type Strides = Int where 1 <= it <= survey.most_strides
 
 // The walk that she has been sent on, and hasn't yet finished.
-data Errand { walk: Walk, strides_left: Strides, wanderer: Wanderer }
+data Errand { strides_left: Strides, wanderer: Wanderer }
 
 // `walking` is the walk that she took a stride of in the latest beat, if she did.
 pub type Scout {
@@ -28,7 +27,7 @@ pub fn Scout.is_idle(self) -> Bool { @errand is none and @ant.has_arrived() }
 // A first walk begins a new survey.
 pub fn Scout.set_out(edit self, room: Room, walk: Walk, strides: Strides, seed: u32, delay: F32) {
   if walk == :first { @survey = Survey() }
-  @errand = Errand { walk, strides_left: strides, wanderer: Wanderer(room, seed) }
+  @errand = Errand { strides_left: strides, wanderer: Wanderer(room, walk, seed) }
   @ant.travel(room.tunnel, delay)
 }
 
@@ -43,13 +42,13 @@ pub fn Scout.step(edit self, room: Room) {
   edit errand = @errand else return @ant.step()
 
   stride = errand.wanderer.stride(room)
-  match errand.walk {
+  match errand.wanderer.walk {
     :first => @survey.lay(stride)
     :second => @survey.retrace(stride)
   }
 
   @ant.stride_to(board.place_of(stride.to))
-  @walking = errand.walk
+  @walking = errand.wanderer.walk
   if errand.strides_left > 1 { errand.strides_left -= 1 } else { @call_back(room) }
 }
 

@@ -1,4 +1,4 @@
-import ./plan { one_box }
+import ./plan { Plan, one_box }
 
 fn box() -> Room { rooms.find(one_box())[0] }
 
@@ -50,4 +50,20 @@ test "a new survey forgets the last one" {
   walk_and_return(edit scout, room, :second, 2)
   walk_and_return(edit scout, room, :first, 3)
   expect scout.survey.trail.size == 100 and scout.survey.crossings.is_empty()
+}
+
+// In so small a room, about one scout in ten would have a joint of each walk at the same place.
+test "her two walks never have a joint at the same place" {
+  var plan = Plan()
+  plan.paint(:dig, at => 60 < at.x < 65 and 40 < at.y < 45)
+  room = rooms.find(plan)[0]
+  for seed in 0..200 {
+    var scout = Scout(board.center, 1)
+    for walk in Walk.all {
+      walk_and_return(edit scout, room, walk, u32(2 * seed + Int(walk)))
+    }
+
+    joints = Set.of(scout.survey.trail.map(mark => mark.line.to))
+    expect not scout.survey.second_walk.any(stride => joints.has(stride.to))
+  }
 }

@@ -1,28 +1,46 @@
 // How a scout wanders through a dark room: in loose curls, turning away when she meets a wall.
 import math { pi }
-import shading { direction, vec2 }
+import shading { Vec2, direction, vec2 }
 import ./board
 import ./dice { Dice }
 import ./footing { can_take, is_sound }
-import ./geometry { Point, Segment }
+import ./geometry { Point, Segment, units_per_mm }
 import ./rooms { Room }
 import ./survey { stride_mm }
 
+// If both walks turned sharply at the very same point, one crossing there could count three times.
+// So the ends of the first walk's strides all have an even x, and those of the second an odd one.
+pub table Walk | parity: Int {
+  first        | 0
+  second       | 1
+}
+
+pub spec fn Walk.can_have(self, stride: Segment) -> Bool {
+  stride.from.x % 2 == @parity and stride.to.x % 2 == @parity
+}
+
 // She stands at the start of `way_back`, which is a stride that she knows she can take. `curl` is
 // how much she turns at each stride. It changes slowly, which makes her loop.
-pub type Wanderer { way_back: Segment, heading: F32, curl: F32 = 0, dice: Dice }
+pub type Wanderer {
+  pub readonly walk: Walk,
+  way_back: Segment,
+  heading: F32,
+  curl: F32 = 0,
+  dice: Dice,
+}
+  claim @walk.can_have(@way_back)
 
-// She starts somewhere in the doorway from which she can stride. If both of her walks began at the
-// very same point, that might count as a crossing.
-pub fn Wanderer.new(room: Room, seed: u32) -> Wanderer {
-  claim result.is_at_home_in(room)
+// She starts somewhere in the doorway from which she can stride. If both of her walks began side by
+// side, that might count as a crossing.
+pub fn Wanderer.new(room: Room, walk: Walk, seed: u32) -> Wanderer {
+  claim result.is_at_home_in(room) and result.walk == walk
 
   var dice = Dice(seed)
   for _ in 0..4096 {
-    at = board.point_at(room.door() + vec2(dice.between(-0.4, 0.4), dice.between(-0.4, 0.4)))
+    at = walk.foothold(room.door() + vec2(dice.between(-0.4, 0.4), dice.between(-0.4, 0.4)))
     heading = dice.between(-pi, pi)
-    way_back = stride_toward(at, heading)
-    if can_take(way_back, room) { return Wanderer { way_back, heading, dice } }
+    way_back = walk.stride_toward(at, heading)
+    if can_take(way_back, room) { return Wanderer { walk, way_back, heading, dice } }
   }
 
   panic("even in the tightest doorway, about one try in 60 works")
@@ -37,6 +55,7 @@ pub spec fn Wanderer.is_at_home_in(self, room: Room) -> Bool {
 
 pub fn Wanderer.stride(edit self, room: Room) -> Segment {
   claim result.from == old @at() and result.to == @at()
+  claim @walk == old @walk and @walk.can_have(result)
   claim if (old self).is_at_home_in(room) { is_sound(result, room) and @is_at_home_in(room) }
 
   @curl = @curl * 0.75 + @dice.between(-0.3, 0.3)
@@ -48,11 +67,12 @@ pub fn Wanderer.stride(edit self, room: Room) -> Segment {
 
 // Her next stride. In a crack too tight to turn in, she backs out the way that she came.
 fn Wanderer.find_way(edit self, room: Room) -> Segment {
-  claim @way_back == old @way_back and result.from == @at()
+  claim @walk == old @walk and @way_back == old @way_back
+  claim result.from == @at() and @walk.can_have(result)
   claim result == @way_back or is_sound(result, room) and is_sound(result.reversed(), room)
 
   for _ in 0..64 {
-    ahead = stride_toward(@at(), @heading)
+    ahead = @walk.stride_toward(@at(), @heading)
     if can_take(ahead, room) { return ahead }
 
     // If she slid along the wall instead, her walks would crowd together there, and every room
@@ -63,6 +83,12 @@ fn Wanderer.find_way(edit self, room: Room) -> Segment {
   @way_back
 }
 
-fn stride_toward(from: Point, heading: F32) -> Segment {
-  Segment { from, to: board.point_at(board.place_of(from) + direction(heading) * stride_mm) }
+fn Walk.stride_toward(self, from: Point, heading: F32) -> Segment {
+  Segment { from, to: @foothold(board.place_of(from) + direction(heading) * stride_mm) }
+}
+
+// The nearest point where a stride of this walk can end.
+fn Walk.foothold(self, place: Vec2) -> Point {
+  left = (place.x * units_per_mm).to_int_clamped(0, board.width * units_per_mm)
+  Point { x: if left % 2 == @parity { left } else { left + 1 }, y: board.point_at(place).y }
 }

@@ -15,7 +15,8 @@ fn percent_believed(room: Room, is_lifted: fn(Vec2) -> Bool) -> Int {
   var estimates = List<Int>()
   for seed in 0..1001 {
     var survey = Survey()
-    var first = Wanderer(room, u32(2 * seed)), second = Wanderer(room, u32(2 * seed + 1))
+    var first = Wanderer(room, :first, u32(2 * seed))
+    var second = Wanderer(room, :second, u32(2 * seed + 1))
     for k in 0..100 {
       survey.lay(first.stride(room))
       if is_lifted(board.place_of(survey.trail[k].line.middle())) { survey.lift(k) }
@@ -51,7 +52,7 @@ test "every stride is the same length, and none goes through a wall or a partiti
   var plan = one_box()
   plan.apply(Stroke { brush: :partition, from: vec2(20, 14), to: vec2(30, 40) })
   room = room_of(plan)
-  var wanderer = Wanderer(room, seed), last = wanderer.at()
+  var wanderer = Wanderer(room, each(Walk.first, Walk.second), seed), last = wanderer.at()
   for _ in 0..150 {
     stride = wanderer.stride(room)
     (from, to) = (board.place_of(stride.from), board.place_of(stride.to))
@@ -69,7 +70,7 @@ const partition_line = Segment {
 
 test "she keeps striding in a crack that's one cell wide" {
   room = dug(at => 10 < at.x < 50 and 10 < at.y < 11)
-  var wanderer = Wanderer(room, u32(each(0..20)))
+  var wanderer = Wanderer(room, each(Walk.first, Walk.second), u32(each(0..20)))
   for _ in 0..150 {
     stride = wanderer.stride(room)
     expect ((board.place_of(stride.to) - board.place_of(stride.from)).length() - 2).abs() < 0.03
@@ -86,7 +87,7 @@ fn stays_on_open_floor(stride: Segment, plan: Plan) -> Bool {
 }
 
 fn expect_sound_walk(plan: Plan, room: Room, seed: u32, strides: Int) {
-  var wanderer = Wanderer(room, seed), last = wanderer.at()
+  var wanderer = Wanderer(room, Walk.all[seed % 2], seed), last = wanderer.at()
   for _ in 0..strides {
     stride = wanderer.stride(room)
     expect ((board.place_of(stride.to) - board.place_of(stride.from)).length() - 2).abs() < 0.03

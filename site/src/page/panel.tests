@@ -20,7 +20,7 @@ test "the card follows a fooled household from its second walk until it has move
   expect tab.texts(css(".doing")) == ["Mint has moved in."]
   expect tab.texts(css(".areas dd")) == ["600 mm²", "1,157 mm²"]
   expect tab.texts(css(".verdict")) == [
-    "In the last vote, 246 of 321 believed that Mint would fit. They were wrong, and 80 ants had no room.",
+    "In the last vote, 242 of 321 believed that Mint would fit. They were wrong, and 80 ants had no room.",
   ]
   expect tab.texts(css(".chart g text")) == ["true area 600", "Mint needs 920"]
 
