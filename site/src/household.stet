@@ -44,8 +44,54 @@ pub type Household {
   pub readonly scent_changes: Int = 0,
   dice: Dice,
 }
+  claim @scouts.size == scout_count
+  // Every stride of a visit is 2 mm long, and is on the room's floor.
+  claim if @visit is some(visit) {
+    every scout in @scouts { scout.keeps_to(visit.room) }
+  }
+  claim if @visit is some(visit) {
+    every scout in @scouts { visit.is_on_schedule(scout) }
+  }
+  // No member is sent anywhere before the vote is over.
+  claim if @visit is not some(Visit { stage: :moving_in | :at_home | :leaving, .. }) {
+    every member in @members { member.has_arrived() }
+  }
+  // It's never in a room, or on its way there, unless most of its scouts believe that it will fit.
+  claim if @visit is some(visit) and visit.stage is :moving_in | :at_home {
+    would_pass(@scouts, @family.need)
+  }
+
+// All of her walks are as long as the visit's, and she has finished both before the vote.
+spec fn Visit.is_on_schedule(self, scout: Scout) -> Bool {
+  (first, second) = (scout.survey.trail.size, scout.survey.second_walk.size)
+  match @stage {
+    :first_walk => first + scout.to_go(:first) == @strides and second + scout.to_go(:second) == 0
+    :lifting => first == @strides and second == 0 and scout.is_idle()
+    :second_walk =>
+      first == @strides and scout.to_go(:first) == 0 and second + scout.to_go(:second) == @strides
+    :deciding => first == @strides and second == @strides and scout.is_idle()
+    :moving_in | :at_home =>
+      first == @strides and second == @strides and scout.to_go(:first) + scout.to_go(:second) == 0
+    :leaving => true
+  }
+}
+
+// More than half of the scouts estimate that the room is at least this large. It isn't given the
+// room.
+spec fn would_pass(scouts: [Scout], need: Size) -> Bool {
+  2 * estimates_of(scouts).count(estimate => estimate >= need) > scouts.size
+}
+
+spec fn estimates_of(scouts: [Scout]) -> [Size] { scouts.map(scout => scout.survey.estimate()) }
+
+spec fn Household.has_same_walks(self, was: Household) -> Bool {
+  @scouts.size == was.scouts.size
+    and every k, scout in @scouts { scout.has_same_walks(was.scouts[k]) }
+}
 
 pub fn Household.new(family: Family, seed: u32) -> Household {
+  claim result.family == family and result.visit is none
+
   var dice = Dice(seed), scouts = List<Scout>(), members = List<Ant>()
   for _ in 0..scout_count { scouts.push(Scout(family.camp(), dice.seed())) }
   for _ in 0..moving.member_count(family.need) { members.push(Ant(family.camp(), dice.seed())) }
@@ -63,6 +109,12 @@ pub fn Household.holds(self) -> rooms.Name? {
 
 // The choices of the scouts who have finished both of their walks.
 pub fn Household.report(self) -> Report {
+  claim result.need == @family.need
+  claim if @stage() is :deciding | :moving_in | :at_home {
+    result.estimates == estimates_of(@scouts)
+      and result.is_in_favor() == would_pass(@scouts, @family.need)
+  }
+
   var report = Report(@family.need)
   visit = @visit else return report
   if visit.stage is :first_walk | :lifting { return report }
@@ -84,19 +136,33 @@ pub fn Household.left_outside(self) -> Size {
 
 pub fn Household.begin_visit(edit self, room: Room, strides: Strides) {
   require @visit is none
+  claim @family == old @family and @holds() == room.name and @stage() == :first_walk
+  claim every scout in @scouts {
+    scout.survey.trail.is_empty() and scout.survey.second_walk.is_empty()
+  }
 
-  @visit = Visit { room, strides }
+  visit = Visit { room, strides }
+  send_scouts(edit @scouts, edit @dice, visit, :first)
+  @visit = visit
   @scent_changes += 1
-  @send_scouts(:first)
 }
 
 pub fn Household.reroute(edit self, room: Room) {
+  require if @visit is some(visit) {
+    visit.room.name == room.name and visit.room.has_same_floor(room)
+  }
+
+  claim @family == old @family and @holds() == old @holds() and @stage() == old @stage()
+  claim identical(@scouts, old @scouts)
+
   if edit @visit is some(visit) { visit.room = room }
 }
 
 // Lifts the scent from some of the room's mats, whatever stage the visit is at. Nothing else takes
 // scent away.
 pub fn Household.lift_mats(edit self, plan: Plan, is_chosen: fn(Cell) -> Bool) {
+  claim @family == old @family and identical(@visit, old @visit) and @has_same_walks(old self)
+
   visit = @visit else return
   for k in 0..@scouts.size {
     lifted = @scouts[k].lift_scent(place => {
@@ -113,12 +179,17 @@ pub fn Household.lift_mats(edit self, plan: Plan, is_chosen: fn(Cell) -> Bool) {
 
 // Call this when the room has mats that it didn't have before.
 pub fn Household.lift_new_mats(edit self, plan: Plan, before: Plan) {
+  claim @family == old @family and @holds() == old @holds() and @stage() == old @stage()
+  claim @has_same_walks(old self)
+
   @lift_mats(plan, cell => not before.has_mat(cell))
   if edit @visit is some(visit) and visit.stage == :second_walk { visit.is_lifted_late = true }
 }
 
 // Calls everyone back to camp.
 pub fn Household.leave(edit self) {
+  claim @family == old @family and @holds() is none and @has_same_walks(old self)
+
   if @holds() is none { return }
   edit visit = @visit else return
   for edit scout in @scouts { scout.call_back(visit.room) }
@@ -128,11 +199,25 @@ pub fn Household.leave(edit self) {
     @members[k].go_to_camp(visit.room, F32(@members.size - k) / 10)
   }
 
-  (visit.stage, visit.beats) = (:leaving, 0)
+  visit.begin(:leaving)
 }
 
 // Moves on by one beat.
 pub fn Household.step(edit self, plan: Plan) {
+  claim @family == old @family and (@holds() is none or @holds() == old @holds())
+  claim every k, scout in @scouts { scout.has_walked_on_from(old @scouts[k]) }
+
+  // After two seconds of voting it moves in if the vote passes, and leaves if it doesn't.
+  claim if old @visit is some(visit) and visit.stage == :deciding {
+    if visit.beats + 1 < 20 {
+      @stage() == :deciding
+    } else if would_pass(old @scouts, @family.need) {
+      @stage() == :moving_in
+    } else {
+      @stage() == :leaving
+    }
+  }
+
   @beat += 1
   beat = @beat
   @wisps.retain(wisp => beat - wisp.lifted_on < wisp_beats)
@@ -144,8 +229,7 @@ pub fn Household.step(edit self, plan: Plan) {
 
   visit.beats += 1
   for edit scout in @scouts { scout.step(visit.room) }
-  stage = visit.stage
-  if visit.beats >= least_beats(stage) and @has_everyone_arrived() { @finish(stage, plan) }
+  if visit.beats >= least_beats(visit.stage) and @has_everyone_arrived() { @finish(plan) }
 }
 
 fn Household.has_everyone_arrived(self) -> Bool {
@@ -160,38 +244,41 @@ table least_beats(stage: Stage) -> Int {
   :at_home                                  => 9 * beats_per_second
 }
 
-fn Household.finish(edit self, stage: Stage, plan: Plan) {
-  match stage {
+fn Household.finish(edit self, plan: Plan) {
+  proved require @has_everyone_arrived()
+  claim @family == old @family and (@holds() is none or @holds() == old @holds())
+  claim @has_same_walks(old self)
+  claim if old @stage() == :deciding {
+    @stage() == if would_pass(old @scouts, @family.need) { Stage.moving_in } else { Stage.leaving }
+  }
+
+  is_moving_in = @stage() == :deciding and @report().is_in_favor()
+  edit visit = @visit else return
+  match visit.stage {
     :first_walk => {
-      @begin(:lifting)
+      visit.begin(:lifting)
       @lift_mats(plan, _ => true)
     }
     :lifting => {
-      @begin(:second_walk)
-      @send_scouts(:second)
+      visit.begin(:second_walk)
+      send_scouts(edit @scouts, edit @dice, visit, :second)
     }
-    :second_walk => @begin(:deciding)
-    :deciding => if @report().is_in_favor() { @move_in() } else { @leave() }
-    :moving_in => @begin(:at_home)
-    :at_home => @leave()
+    :second_walk => visit.begin(:deciding)
+    :deciding if is_moving_in => {
+      visit.begin(:moving_in)
+      moving.move_in(visit.room, @family.need, edit @scouts, edit @members)
+    }
+    :moving_in => visit.begin(:at_home)
+    :deciding | :at_home => @leave()
     :leaving => @visit = none
   }
 }
 
-fn Household.begin(edit self, stage: Stage) {
-  if edit @visit is some(visit) { (visit.stage, visit.beats) = (stage, 0) }
-}
-
-fn Household.move_in(edit self) {
-  @begin(:moving_in)
-  visit = @visit else return
-  moving.move_in(visit.room, @family.need, edit @scouts, edit @members)
-}
+fn Visit.begin(edit self, stage: Stage) { (@stage, @beats) = (stage, 0) }
 
 // They leave in single file, which takes about four seconds.
-fn Household.send_scouts(edit self, walk: Walk) {
-  visit = @visit else return
-  for k in 0..@scouts.size {
-    @scouts[k].set_out(visit.room, walk, visit.strides, @dice.seed(), F32(k) / 8)
+fn send_scouts(edit scouts: [Scout], edit dice: Dice, visit: Visit, walk: Walk) {
+  for k in 0..scouts.size {
+    scouts[k].set_out(visit.room, walk, visit.strides, dice.seed(), F32(k) / 8)
   }
 }

@@ -94,7 +94,7 @@ pub fn Room.has(self, cell: Cell) -> Bool { @steps[cell] != outside }
 pub fn Room.door(self) -> Vec2 { board.middle_of(@cells_from_door[0]) }
 
 pub fn Room.has_same_floor(self, other: Room) -> Bool {
-  @area() == other.area() and @cells_from_door.all(cell => other.has(cell))
+  every cell in 0..board.cell_count { @has(cell) == other.has(cell) }
 }
 
 fn bounds_of(cells: [Cell]) -> Rectangle {

@@ -80,6 +80,15 @@ pub spec fn Scout.has_walked_on_from(self, was: Scout) -> Bool {
     })
 }
 
+// Only the scent of her trail may differ.
+pub spec fn Scout.has_same_walks(self, was: Scout) -> Bool {
+  @survey.trail.size == was.survey.trail.size
+    and (every k, mark in @survey.trail { mark.line == was.survey.trail[k].line })
+    and @survey.second_walk == was.survey.second_walk
+    and @survey.crossings == was.survey.crossings
+    and identical(@ant.at, was.ant.at)
+}
+
 // The stride goes from where she stood to where the viewer now sees her.
 spec fn Scout.has_taken(self, stride: Segment, was: Scout) -> Bool {
   was.errand is some(errand)
