@@ -13,6 +13,19 @@ pub type Colony {
   last_held: Map<Name, Int> = Map(),
   steps: Int = 0,
 }
+  claim @households.size == Family.all.size
+  claim every k, household in @households { Int(household.family) == k }
+  // No two households hold the same room.
+  claim every k, one in @households {
+    every j, other in @households {
+      k == j or one.holds() is none or one.holds() != other.holds()
+    }
+  }
+  // A room that's kept for one isn't held by any, or kept for another.
+  claim every family, name in @invitations {
+    (every household in @households { household.holds() != name })
+      and every other, kept in @invitations { other == family or kept != name }
+  }
 
 pub fn Colony.new() -> Colony {
   Colony { households: Family.all.map(family => Household(family, u32(Int(family)))) }
@@ -21,6 +34,10 @@ pub fn Colony.new() -> Colony {
 pub fn Colony.household(self, family: Family) -> read Household { @households[Int(family)] }
 
 pub fn Colony.holder_of(self, name: Name) -> Family? {
+  claim every household in @households {
+    (household.holds() == name) == (result == household.family)
+  }
+
   Family.all.first_where(family => @household(family).holds() == name)
 }
 

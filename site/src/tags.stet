@@ -8,9 +8,11 @@ import ./rooms { Name, Room }
 pub data Tag { key name: Name, box: Rectangle, is_whole: Bool, foot: Vec2? = none }
 
 // `size` is that of the whole tag. `spine` has the room's floor down its middle, from the top.
-data Label { name: Name, size: Vec2, bounds: Rectangle, spine: List<Vec2> }
+data Label { name: Name, size: Vec2, bounds: Rectangle, spine: List<Vec2> } where spine.size > 0
 
 fn Label.new(room: Room, size: Vec2) -> Label {
+  claim result.name == room.name
+
   x = (room.bounds.low.x + room.bounds.high.x) / 2
   column = List.filled_by(board.height, row => vec2(x, F32(row) + 0.5))
   spine = column.filter(place => room.has(board.cell_at(place)))
@@ -63,8 +65,14 @@ fn Places.add(edit self, name: Name, spots: [Rectangle]) {
   }
 }
 
+spec fn spares_letters(name: Name, box: Rectangle, all: [Label]) -> Bool {
+  every other in all { other.name == name or not other.heart().overlaps(box) }
+}
+
 // A tag's spots that keep off the other rooms' letters. Those that cover no room come first.
 fn fair_spots(label: Label, all: [Label]) -> List<Rectangle> {
+  claim every spot in result { spares_letters(label.name, spot, all) }
+
   others = all.filter(other => other.name != label.name)
   hearts = others.map(other => other.heart())
   fair = label.spots().filter(spot => not hearts.any(heart => heart.overlaps(spot)))
@@ -77,6 +85,7 @@ fn fair_spots(label: Label, all: [Label]) -> List<Rectangle> {
 // that leaves the selected one out, it chooses first, and may cover a letter if it has to.
 fn place(labels: [Label], selected: Name?) -> Places {
   claim every label in labels { label.name != selected or result.boxes.has(label.name) }
+  claim every name, box in result.boxes { name == selected or spares_letters(name, box, labels) }
 
   var places = Places {}
   for label in labels { places.add(label.name, fair_spots(label, labels)) }
@@ -101,6 +110,29 @@ fn foot_of(label: Label, box: Rectangle, all: [Label]) -> Vec2? {
 
 // `size_of` gives the size of a room's whole tag.
 pub fn lay_out(all: [Room], selected: Name?, size_of: fn(Name) -> Vec2) -> List<Tag> {
+  claim result.size == all.size
+  claim every k, tag in result { tag.name == all[k].name }
+
+  // No whole tag covers any part of another room's, and the selected room's is whole.
+  claim every tag in result {
+    every other in result {
+      if tag.is_whole and other.is_whole and tag.name != other.name {
+        not tag.box.overlaps(other.box)
+      }
+    }
+  }
+
+  claim every tag in result { tag.name != selected or tag.is_whole }
+
+  // Only the selected room's may cover a letter.
+  claim every tag in result {
+    every other in result {
+      if tag.is_whole and not other.is_whole and tag.name != selected {
+        not other.box.overlaps(tag.box)
+      }
+    }
+  }
+
   labels = all.map(room => Label(room, size_of(room.name)))
   places = place(labels, selected)
   labels.map(label => match places.boxes.get(label.name) {
