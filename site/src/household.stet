@@ -162,6 +162,16 @@ pub fn Household.reroute(edit self, room: Room) {
 // scent away.
 pub fn Household.lift_mats(edit self, plan: Plan, is_chosen: fn(Cell) -> Bool) {
   claim @family == old @family and identical(@visit, old @visit) and @has_same_walks(old self)
+  claim if @visit is some(visit) {
+    every k, scout in @scouts {
+      every j, was in old @scouts[k].survey.trail {
+        cell = board.cell_at(board.place_of(was.line.middle()))
+        scout.survey.trail[j].is_scented
+          == (was.is_scented
+            and not (plan.has_mat(cell) and visit.room.has(cell) and is_chosen(cell)))
+      }
+    }
+  }
 
   visit = @visit else return
   for k in 0..@scouts.size {

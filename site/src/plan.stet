@@ -45,6 +45,10 @@ pub fn Plan.at(self, place: Vec2) -> Ground { @cells[board.cell_at(place)] }
 
 pub fn Plan.has_mat(self, cell: Cell) -> Bool { @cells[cell] == :mat }
 
+spec fn Plan.is_open_like(self, other: Plan) -> Bool {
+  every cell, ground in @cells { ground.is_open() == other.cells[cell].is_open() }
+}
+
 // Uses a brush on each cell whose middle is inside a shape.
 pub fn Plan.paint(
   edit self,
@@ -52,6 +56,8 @@ pub fn Plan.paint(
   is_inside: fn(Vec2) -> Bool,
   within: Rectangle = board.whole,
 ) {
+  claim if brush == :lift { @is_open_like(old self) }
+
   (first, last) = (board.cell_at(within.low), board.cell_at(within.high))
   for row in first / board.width..=last / board.width {
     for column in first % board.width..=last % board.width {
@@ -63,6 +69,8 @@ pub fn Plan.paint(
 }
 
 pub fn Plan.apply(edit self, stroke: Stroke) {
+  claim if stroke.brush == :lift { @is_open_like(old self) }
+
   @paint(stroke.brush, place => stroke.covers(place), within: stroke.bounds())
 }
 

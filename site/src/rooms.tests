@@ -1,5 +1,5 @@
 import shading { vec2 }
-import ./plan { Stroke, one_box }
+import ./plan { Stroke, one_box, scribbled }
 
 test "a room's tunnel runs through rock, from the plaza to the near corner" {
   plan = one_box()
@@ -47,4 +47,24 @@ test "a crack isn't a room, and there are never more rooms than letters" {
 
   plan.paint(:dig, at => shading.modulo(at.x, 12) < 6 and shading.modulo(at.y, 12) < 6)
   expect find(plan, find(plan)).size == 26
+}
+
+// The proofs go by a room's name and by the cells that it says it has. This ties those to the plan.
+test "each room is one whole chamber of the plan, with a name of its own" (first: u32, then: u32) {
+  set_time_limit(3m)
+  plan = scribbled(then)
+  found = find(plan, find(scribbled(first)))
+  expect Set.of(found.map(room => room.name)).size == found.size
+
+  var is_taken = List.filled(board.cell_count, false)
+  for room in found {
+    cells = List.filled_by(board.cell_count, cell => cell).filter(cell => room.has(cell))
+    expect cells == room.cells_from_door.sorted() and room.area() == cells.size >= 24
+    for cell in cells {
+      expect plan.cells[cell].is_open() and not replace(edit is_taken[cell], true)
+      for next in [cell - 1, cell + 1, cell - board.width, cell + board.width] {
+        expect room.has(next) == plan.cells[next].is_open()
+      }
+    }
+  }
 }

@@ -20,6 +20,10 @@ pub data Finding { family: Family, report: Report, seems: SquareMillimeters, is_
 
 // There's none until a scout has finished both of her walks.
 pub fn Finding.of(household: Household) -> Finding? {
+  claim if result is some(finding) {
+    finding.report == household.report() and finding.report.median() == finding.seems
+  }
+
   (report, is_lifted_late) = (household.report(), try household.visit?.is_lifted_late)
   Finding { family: household.family, seems: try report.median(), report, is_lifted_late }
 }
