@@ -92,6 +92,18 @@ fn Watch.check_line(self, household: Household) {
   expect (F64(line.mats) - F64(mats * 100) / F64(line.area)).abs() <= 0.5
   expect line.note == (if @late.has(household.family) { "Lifted late" } else { "" })
   expect is_scent_gone_from_just_the_mats(household, @world.plan)
+
+  // Both walks are 20 mm long, so 2SL / π is 254.6.
+  counts = household.scouts.map(scout => scout.survey.crossings.size)
+  estimates = counts.map(count => if count == 0 { 509 } else { 254 / count }).sorted()
+  need = household.family.need
+  expect (line.walk, line.seems, line.area) == (20, estimates[160], visit.room.area())
+  expect line.outcome == match (estimates[160] >= need, line.area >= need) {
+    (true, true) => "Moved in"
+    (true, false) => "Fooled into it"
+    (false, true) => "Fooled out of it"
+    (false, false) => "Stayed away"
+  }
 }
 
 fn Watch.change(edit self, change: Change) {

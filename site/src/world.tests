@@ -135,6 +135,7 @@ fn is_in_order(world: World) -> Bool {
     world.colony.holder_of(name) == household.family
       and household.visit is some(visit)
       and visit.room.has_same_floor(room)
+      and visit.room.cells_from_door.all(cell => world.plan.cells[cell].is_open())
   })
 }
 
