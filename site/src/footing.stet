@@ -9,7 +9,8 @@ import ./survey { stride_mm }
 pub spec fn is_sound(stride: Segment, room: Room) -> Bool {
   opaque
 
-  126 * 126 < stride.length_squared() < 130 * 130 and keeps_to_floor(stride, room)
+  (across, down) = (stride.to.x - stride.from.x, stride.to.y - stride.from.y)
+  126 * 126 < across * across + down * down < 130 * 130 and keeps_to_floor(stride, room)
 }
 
 spec fn keeps_to_floor(stride: Segment, room: Room) -> Bool {
@@ -38,15 +39,7 @@ spec fn Place.is_reached_by(self, stride: Segment) -> Bool {
 pub fn can_take(stride: Segment, room: Room) -> Bool {
   claim if result { is_sound(stride, room) and is_sound(stride.reversed(), room) }
 
-  prove every place: Place {
-    if is_clear(stride, room) and place.is_reached_by(stride) {
-      is_floor(room, place.column, place.row)
-    }
-  } by {
-    misses_no_cell(stride, room, place)
-  }
-
-  proof is_clear_both_ways(stride, room)
+  proof clear_strides_keep_to_floor(stride, room)
   has_stride_length(stride) and is_clear(stride, room)
 }
 
@@ -83,6 +76,29 @@ fn passes_by(stride: Segment, column: Int, row: Int) -> Bool {
   (across * y - down * x).abs() > (across.abs() + down.abs()) * half
 }
 
+// ## Why the check is enough
+
+proof fn clear_strides_keep_to_floor(stride: Segment, room: Room) {
+  claim if is_clear(stride, room) {
+    keeps_to_floor(stride, room) and keeps_to_floor(stride.reversed(), room)
+  }
+
+  if is_clear(stride, room) {
+    prove every place: Place {
+      if place.is_reached_by(stride) { is_floor(room, place.column, place.row) }
+    } by {
+      misses_no_cell(stride, room, place)
+    }
+  }
+
+  // Going back, she reaches the same places with the weights swapped.
+  prove every place: Place {
+    swapped = Place { ..place, from_weight: place.to_weight, to_weight: place.from_weight }
+    place.is_reached_by(stride.reversed()) == swapped.is_reached_by(stride)
+  }
+}
+
+// A cell that the stride reaches is among those that are looked at, and isn't passed by.
 proof fn misses_no_cell(stride: Segment, room: Room, place: Place) {
   require is_clear(stride, room) and place.is_reached_by(stride)
   claim is_floor(room, place.column, place.row)
@@ -98,6 +114,7 @@ proof fn is_within_span(from: Coordinate, to: Coordinate, a: Int, b: Int, cell: 
   claim cell * 64 <= max(from, to) and min(from, to) <= (cell + 1) * 64
 }
 
+// The place is on the stride's line, and within half a cell of the cell's middle each way.
 proof fn is_not_passed_by(stride: Segment, place: Place) {
   require place.is_reached_by(stride)
   require -1 <= place.column <= 256 and -1 <= place.row <= 256
@@ -107,8 +124,6 @@ proof fn is_not_passed_by(stride: Segment, place: Place) {
   (across, down) = (stride.to.x - stride.from.x, stride.to.y - stride.from.y)
   (x, y) = (place.column * 64 + 32 - stride.from.x, place.row * 64 + 32 - stride.from.y)
   (off_x, off_y) = ((a + b) * x - b * across, (a + b) * y - b * down)
-  prove off_x.abs() <= 32 * (a + b) and off_y.abs() <= 32 * (a + b)
-  prove (a + b) * (across * y - down * x) == across * off_y - down * off_x
   is_bounded(across * y - down * x, a + b, across, down, off_x, off_y)
 }
 
@@ -116,17 +131,4 @@ proof fn is_bounded(side: Int, weight: Int, across: Int, down: Int, x: Int, y: I
   require weight > 0 and x.abs() <= 32 * weight and y.abs() <= 32 * weight
   require weight * side == across * y - down * x
   claim side.abs() <= (across.abs() + down.abs()) * 32
-}
-
-proof fn is_clear_both_ways(stride: Segment, room: Room) {
-  claim if keeps_to_floor(stride, room) { keeps_to_floor(stride.reversed(), room) }
-
-  prove every place: Place {
-    place.is_reached_by(stride.reversed())
-      == Place {
-        ..place,
-        from_weight: place.to_weight,
-        to_weight: place.from_weight,
-      }.is_reached_by(stride)
-  }
 }
