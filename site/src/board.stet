@@ -31,10 +31,19 @@ pub fn Rectangle.widened(self, margin: F32) -> Rectangle {
 }
 
 pub fn Rectangle.overlaps(self, other: Rectangle) -> Bool {
+  // The tags' claims go by this, so it must notice any place that the two share.
+  claim every place: Vec2 {
+    if @has(place) and other.has(place) { result }
+  }
+
   @low.x <= other.high.x
     and other.low.x <= @high.x
     and @low.y <= other.high.y
     and other.low.y <= @high.y
+}
+
+spec fn Rectangle.has(self, place: Vec2) -> Bool {
+  @low.x <= place.x <= @high.x and @low.y <= place.y <= @high.y
 }
 
 // Cells are numbered in rows from the top.

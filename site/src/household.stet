@@ -216,6 +216,7 @@ pub fn Household.leave(edit self) {
 pub fn Household.step(edit self, plan: Plan) {
   claim @family == old @family and (@holds() is none or @holds() == old @holds())
   claim every k, scout in @scouts { scout.has_walked_on_from(old @scouts[k]) }
+  claim @stage() == old @stage() or may_follow(old @stage(), @stage())
 
   // After two seconds of voting it moves in if the vote passes, and leaves if it doesn't.
   claim if old @visit is some(visit) and visit.stage == :deciding {
@@ -242,6 +243,17 @@ pub fn Household.step(edit self, plan: Plan) {
   if visit.beats >= least_beats(visit.stage) and @has_everyone_arrived() { @finish(plan) }
 }
 
+// Unless it's called away, a household skips no stage, so it can't leave without voting.
+spec fn may_follow(stage: Stage?, next: Stage?) -> Bool {
+  (stage, next) is (:first_walk, :lifting)
+    | (:lifting, :second_walk)
+    | (:second_walk, :deciding)
+    | (:deciding, :moving_in | :leaving)
+    | (:moving_in, :at_home)
+    | (:at_home, :leaving)
+    | (:leaving, none)
+}
+
 fn Household.has_everyone_arrived(self) -> Bool {
   @scouts.all(scout => scout.is_idle()) and @members.all(member => member.has_arrived())
 }
@@ -258,6 +270,7 @@ fn Household.finish(edit self, plan: Plan) {
   proved require @has_everyone_arrived()
   claim @family == old @family and (@holds() is none or @holds() == old @holds())
   claim @has_same_walks(old self)
+  claim @stage() == old @stage() or may_follow(old @stage(), @stage())
   claim if old @stage() == :deciding {
     @stage() == if would_pass(old @scouts, @family.need) { Stage.moving_in } else { Stage.leaving }
   }
