@@ -19,34 +19,43 @@ Here seven households send 2,247 scouts into rooms in a slab of sandstone. They 
 
 ### Proved
 
-- **A scout counts only crossings of her own trail.** Whatever her survey has counted is a place where its second walk crosses its first. Each stride adds just as many as the scented marks that it crosses.
-- **Each crossing counts once.** No stride and mark are counted together twice. A stride that passes exactly through the joint between two marks crosses one of them, and so does a pair of strides that pauses exactly on a mark.
-- **For equal walks, more crossings never give a larger estimate,** or turn her no into a yes. The formula gives 2SL / πN rounded down, with 355/113 for π.
-- **Her choice uses her estimate.** She votes yes just when it's at least what her household needs, and a vote passes just when there are more yeses than noes. Neither is given the room.
-- **Lifting a mark** takes its scent, and changes no other mark and nothing that she has counted. The brush that lays mats never opens or closes a cell of floor, so it can't change a true area.
-- **Whole tags are given places that don't overlap,** and the selected room's always gets one. Measuring them and showing them there is only tested.
+Each is followed by where its proof stops, if that's short of what you see. None says that a call ends, or doesn't panic.
 
-Those are claims about geometry.stet, survey.stet, estimate.stet, report.stet, plan.stet and tags.stet. The code that feeds them and acts on their answers is only tested.
+- **A scout counts only crossings of her own trail.** Her survey is given only her own strides, each from where she stood to where she's now seen, so each walk is one unbroken line. A stride of the second walk adds just the scented marks that it crosses, and what she had counted stays as it was.
+- **Each crossing counts once.** None on a scented mark is missed, and no stride and mark are counted together twice. It's once even if she passes exactly through the joint between two marks, pauses exactly on a mark, or runs along her trail and leaves it by the other side. Her two walks never have a joint at the same place. However they touch, the count is a textbook's for a second walk that's moved by a hair.
+- **Her estimate is 2SL / πN** of her own two walks and her own count, rounded down, with 355/113 for π. For equal walks, more crossings never give a larger estimate, or turn her no into a yes.
+- **Her choice uses her estimate.** She votes yes just when it's at least what her household needs. The median is the middle estimate, and reaches that need just when there are more yeses than noes.
+- **A household moves just when its vote passes,** whatever the true area. All 321 scouts finish two walks of the same length first, and no member sets out before the vote. Unless it's called away, it votes for two seconds, and then moves in or leaves by their estimates alone. That the walks come to an end, and that the ants then get to their berths, is only tested.
+- **No two households hold the same room,** whatever you do. That goes by a room's letter. That each room has its own letter and its own floor is only tested.
+- **Strides are 2 mm long,** to within 1/32 mm, **and touch nothing but the room's floor,** not even a corner. Each is checked exactly before it's taken, and a scout who finds none can always go back the way that she came. That a room's floor is the one that you drew is only tested, and a wall counts from when you let go of the brush. Runs to and from camp aren't strides, and may cut corners.
+- **Lifting mats** takes the scent from just the marks on them, and changes no walk and nothing that's been counted. Which mats are lifted, and when, is only tested. A stroke of the brush that lays mats never opens or closes a cell of floor.
+- **The tags' layout has one tag for each room.** No whole tag overlaps another, the selected room's is whole, and no other covers a letter. Measuring them and showing them there is only tested.
+
+No claim says what the page or the picture shows.
+
+### Checked as it runs
+
+- A scout looks for a place in the doorway that she can stride from, and panics if 4,096 tries fail. In the tightest doorway, about one try in 60 works.
+- When a room's tunnel moves, its household checks that the floor is the one that it has been walking on.
 
 ### Only tested
 
-- Each survey is given its own scout's strides. In a crowded room, every count agrees with a textbook formula.
-- Crossings are still counted once where both walks have a joint at the same place, or run along each other.
-- Strides are 2 mm long, and don't go through walls or partitions.
+- In a crowded room, every count agrees with a textbook formula. The notebook's figures and outcomes agree with the scouts' counts.
+- Each room is one whole chamber of the plan, and its true area is its number of cells. A household's room is the one that's drawn, whatever you draw, undo or load.
 - In plain rooms of 200 to 1,100 mm², the median estimate is within 15% of the truth. With half of the floor lifted it's about double, and in a long passage it's too small.
-- A household moves when its vote passes, led by scouts who voted yes, whether or not it fits.
+- A household is led in by scouts who voted yes, and those who don't fit are left in the tunnel.
 - A mat takes its scent as soon as it's laid, or brought back by Undo or Redo. From the end of the first walk, the scent is gone from the room's mats and from nowhere else.
 - If a new mat is laid once the second walk has begun, the survey goes on, and what's been counted stays counted. Its line says "Lifted late", and so does the room's card while it shows that result.
 - Taking a mat out of a room, by any brush or by Undo or Redo, starts its survey over at once. The dropped survey writes no line and leaves no "seems". Changing the mats after the vote has the room surveyed afresh.
 - Changing a room's mats never disturbs another room's survey. If the room is empty and every household is busy, the first to be free goes there.
 - Small rooms keep their households' colors and still sparkle, and nothing that's dug spills into the margin around the slab.
-- No two households hold the same room, whatever you draw.
 - The picture has the rock, rooms, tunnels, mats, partitions, trails, glints, ants and the followed scout's walks where they should be, and the page's figures are the world's. That's been seen only on Chromium's software GPU.
 
 ### Choices where the brief was silent
 
 - A household has 321 scouts, and goes by their majority. It stays for a few seconds, and then tries the room that has been empty for longest.
 - A scout who never crosses her trail counts half a crossing, so that her estimate is finite.
+- A walk that only touches her trail, and turns back, counts as two crossings or as none. That's what it would be if it were moved by a hair.
 - A mark is one stride long, and loses its scent if its middle is on a mat that's lifted.
 - A room's true area leaves out its partitions. A partition with no gap makes two rooms.
 - Changing a room's walls starts its survey over. If the room is new or empty, that calls the household with least to lose, even from another survey. Chambers under 24 mm² get no tunnel, and nor do any beyond the 26 largest.
@@ -57,6 +66,6 @@ Those are claims about geometry.stet, survey.stet, estimate.stet, report.stet, p
 
 ## The code
 
-It's all in site/src. The rules come first: geometry.stet, survey.stet, estimate.stet and report.stet, in whole numbers. plan.stet, rooms.stet and tunnels.stet make the board. wander.stet, scout.stet, household.stet and colony.stet move the ants, and world.stet ties those together. tags.stet places the rooms' tags. The shaders are in drawing/, and the controls in page/.
+It's all in site/src. The rules come first: geometry.stet, survey.stet, estimate.stet and report.stet, in whole numbers. plan.stet, rooms.stet and tunnels.stet make the board. wander.stet, scout.stet, household.stet and colony.stet move the ants, footing.stet checks their strides, and world.stet ties those together. tags.stet places the rooms' tags. The shaders are in drawing/, and the controls in page/.
 
 The page uses Stet's look, icons, dialog, tooltips, shortcuts, data_table and undo. It leaves out zoomable and gestures, since a drag on the board has to draw and not pan, and toasts, since a verdict comes every few seconds and they would cover the rooms.
