@@ -97,6 +97,10 @@ pub fn Room.has_same_floor(self, other: Room) -> Bool {
   every cell in 0..board.cell_count { @has(cell) == other.has(cell) }
 }
 
+pub fn Room.has_same_door(self, other: Room) -> Bool {
+  @cells_from_door[0] == other.cells_from_door[0]
+}
+
 fn bounds_of(cells: [Cell]) -> Rectangle {
   first = board.middle_of(cells[0])
   var bounds = Rectangle { low: first, high: first }
