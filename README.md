@@ -36,7 +36,7 @@ No claim says what the page or the picture shows.
 ### Checked as it runs
 
 - A scout looks for a place in the doorway that she can stride from, and panics if 4,096 tries fail. In the tightest doorway, about one try in 60 works.
-- When a room's tunnel moves, its household checks that the floor is the one that it has been walking on.
+- When a room's tunnel moves, its household checks that the floor and the door are the ones that it has been using.
 
 ### Only tested
 
@@ -48,6 +48,7 @@ No claim says what the page or the picture shows.
 - If a new mat is laid once the second walk has begun, the survey goes on, and what's been counted stays counted. Its line says "Lifted late", and so does the room's card while it shows that result.
 - Taking a mat out of a room, by any brush or by Undo or Redo, starts its survey over at once. The dropped survey writes no line and leaves no "seems". Changing the mats after the vote has the room surveyed afresh.
 - Changing a room's mats never disturbs another room's survey. If the room is empty and every household is busy, the first to be free goes there.
+- Both of a scout's walks begin at the room's door. If digging elsewhere moves that, the survey starts over and the room loses its "seems". A tunnel that finds another way to the same door disturbs nothing.
 - Small rooms keep their households' colors and still sparkle, and nothing that's dug spills into the margin around the slab.
 - The picture has the rock, rooms, tunnels, mats, partitions, trails, glints, ants and the followed scout's walks where they should be, and the page's figures are the world's. That's been seen only on Chromium's software GPU.
 

@@ -109,7 +109,7 @@ pub fn Colony.clear(edit self, name: Name) {
   @invitations.retain((_, invited) => invited != name)
 }
 
-// Tells a room's household that its tunnel may have moved.
+// Tells a room's household that its tunnel may take another way to the same door.
 pub fn Colony.reroute(edit self, room: Room) {
   if @holder_of(room.name) is some(family) { @households[Int(family)].reroute(room) }
 }

@@ -148,14 +148,17 @@ fn World.settle(edit self, take heeded: Plan) {
   @revision += 1
 }
 
+// What a room seems to be depends on where its scouts come in, so a new door needs a new survey.
 fn World.settle_room(edit self, room: Room, heeded: Plan) {
-  if rooms.named(@rooms, room.name) is some(before) and before.has_same_floor(room) {
+  before = rooms.named(@rooms, room.name)
+  has_same_floor = before is some(was) and was.has_same_floor(room)
+  if has_same_floor and before is some(was) and was.has_same_door(room) {
     @colony.reroute(room)
-    @heed_mats(room, heeded)
-  } else {
-    _ = @findings.swap_remove(room.name)
-    @colony.send_anyone(room.name)
+    return @heed_mats(room, heeded)
   }
+
+  _ = @findings.swap_remove(room.name)
+  if has_same_floor { @colony.send_anyone_free(room.name) } else { @colony.send_anyone(room.name) }
 }
 
 // Scouts who are still walking can go on over new mats. But the scent that a mat has taken can't be
