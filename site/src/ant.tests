@@ -1,6 +1,7 @@
 // Where ants put their feet when they aren't striding: on the way to a room, to a berth or to camp.
 import ./household { Household, Stage }
-import ./plan { Plan }
+import ./family { Family }
+import ./plan { Plan, scribbled }
 import ./scenes { Scene }
 
 // A tunnel is drawn 1.3 mm to each side of its middle.
@@ -26,6 +27,28 @@ test "a household that's called away from a winding room doesn't run home throug
   household.begin_visit(room, 100)
   while household.stage() != Stage.moving_in { household.step(plan) }
   for _ in 0..50 { household.step(plan) }
+  household.leave()
+  while household.visit is not none { step(edit household, plan, room) }
+}
+
+// The scribble is carpeted, so that the household moves in whether it fits or not. It's called away
+// so many beats into one of these stages, or else it leaves by itself.
+type Stop = first_walk | moving_in | at_home
+type Beats = Int where 0 <= it < 100
+
+test "in any room, no ant is ever in a wall, whenever she's called away" (
+  seed: u32,
+  stop: Stop,
+  beats: Beats,
+) {
+  set_time_limit(3m)
+  var plan = scribbled(seed)
+  plan.paint(:lift, _ => true)
+  room = rooms.find(plan).first() else return
+  var household = Household(Family.all[seed % 7], seed)
+  household.begin_visit(room, 15)
+  while household.stage()?.name != stop.name { step(edit household, plan, room) }
+  for _ in 0..beats { step(edit household, plan, room) }
   household.leave()
   while household.visit is not none { step(edit household, plan, room) }
 }
