@@ -27,7 +27,7 @@ Each is followed by where its proof stops, if that's short of what you see. None
 - **Her choice uses her estimate.** She votes yes just when it's at least what her household needs. The median is the middle estimate, and reaches that need just when there are more yeses than noes.
 - **A household moves just when its vote passes,** whatever the true area. All 321 scouts finish two walks of the same length first, and no member sets out before the vote. Unless it's called away, it votes for two seconds, and then moves in or leaves by their estimates alone. That the walks come to an end, and that the ants then get to their berths, is only tested.
 - **No two households hold the same room,** whatever you do. That goes by a room's letter. That each room has its own letter and its own floor is only tested.
-- **Strides are 2 mm long,** to within 1/32 mm, **and touch nothing but the room's floor,** not even a corner. Each is checked exactly before it's taken, and a scout who finds none can always go back the way that she came. That a room's floor is the one that you drew is only tested, and a wall counts from when you let go of the brush. Runs to and from camp aren't strides, and may cut corners.
+- **Strides are 2 mm long,** to within 1/32 mm, **and touch nothing but the room's floor,** not even a corner. Each is checked exactly before it's taken, and a scout who finds none can always go back the way that she came. That a room's floor is the one that you drew is only tested, and a wall counts from when you let go of the brush. Runs to and from camp aren't strides, and are only tested.
 - **Lifting mats** takes the scent from just the marks on them, and changes no walk and nothing that's been counted. Which mats are lifted, and when, is only tested. A stroke of the brush that lays mats never opens or closes a cell of floor.
 - **The tags' layout has one tag for each room.** No whole tag overlaps another, the selected room's is whole, and no other covers a letter. Measuring them and showing them there is only tested.
 
@@ -44,6 +44,7 @@ No claim says what the page or the picture shows.
 - Each room is one whole chamber of the plan, and its true area is its number of cells. A household's room is the one that's drawn, whatever you draw, undo or load.
 - In plain rooms of 200 to 1,100 mm², the median estimate is within 15% of the truth. With half of the floor lifted it's about double, and in a long passage it's too small.
 - A household is led in by scouts who voted yes, and those who don't fit are left in the tunnel.
+- After every beat, each ant is on her room's floor, in its tunnel or in the plaza, even if she's called away. The picture moves her straight from one beat to the next, which may shave a corner. If you move a wall or a tunnel, the ants who are there finish their run by the old one.
 - A mat takes its scent as soon as it's laid, or brought back by Undo or Redo. From the end of the first walk, the scent is gone from the room's mats and from nowhere else.
 - If a new mat is laid once the second walk has begun, the survey goes on, and what's been counted stays counted. Its line says "Lifted late", and so does the room's card while it shows that result.
 - Taking a mat out of a room, by any brush or by Undo or Redo, starts its survey over at once. The dropped survey writes no line and leaves no "seems". Changing the mats after the vote has the room surveyed afresh.

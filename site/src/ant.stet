@@ -41,15 +41,18 @@ pub fn Ant.go_to_camp(edit self, room: Room, delay: F32) {
   }
 
   way.push(@camp)
-  @travel(way, delay)
+  @travel(way, room, delay)
 }
 
-// She keeps to her own side of the way, so that a column of ants fills the width of a tunnel.
-pub fn Ant.travel(edit self, way: [Vec2], delay: F32) {
+// She keeps to her own side of the way, so that a column of ants fills the width of a tunnel. In
+// the room that's less than half a cell, which keeps her out of its walls.
+pub fn Ant.travel(edit self, way: [Vec2], room: Room, delay: F32) {
+  // If she's on the move, there may be no room to fidget where she is.
+  @delay = if @has_arrived() { delay } else { 0 }
   lane = direction(@dice.between(-pi, pi)) * @dice.between(0, 0.9)
-  @ahead = way.reversed().map(place => place + lane)
+  @ahead = way.reversed()
+    .map(place => place + if room.has(board.cell_at(place)) { lane / 2 } else { lane })
   if way.last() is some(end) { @ahead[0] = end }
-  (@spot, @delay) = (@at, delay)
 }
 
 pub fn Ant.stride_to(edit self, place: Vec2) { (@from, @at) = (@at, place) }

@@ -150,7 +150,9 @@ pub fn Household.begin_visit(edit self, room: Room, strides: Strides) {
 // Only the tunnel may differ, or the scouts' two walks wouldn't be of the same room.
 pub fn Household.reroute(edit self, room: Room) {
   require if @visit is some(visit) {
-    visit.room.name == room.name and visit.room.has_same_floor(room) and visit.room.has_same_door(room)
+    visit.room.name == room.name
+      and visit.room.has_same_floor(room)
+      and visit.room.has_same_door(room)
   }
 
   claim @family == old @family and @holds() == old @holds() and @stage() == old @stage()

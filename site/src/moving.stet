@@ -30,12 +30,13 @@ pub fn move_in(room: Room, need: SquareMillimeters, edit scouts: [Scout], edit m
   for k in 0..members.size {
     way = if k < inside { way_to(room, berths[k]) } else { way_to_queue(room, k - inside, outside) }
     delay = F32(k) / F32(members.size) * file_beats
-    members[k].travel(way, delay + 0.5)
+    members[k].travel(way, room, delay + 0.5)
 
-    // Her leader shows her there, and goes back to camp.
+    // Her leader shows her all but the last step of the way, and goes back to camp.
     if believers.get(k) is some(leader) {
       edit ant = scouts[leader].ant
-      ant.travel(way + way.reversed() + [ant.camp], delay)
+      shown = way[..way.size - 1]
+      ant.travel(shown + shown.reversed() + [ant.camp], room, delay)
     }
   }
 }

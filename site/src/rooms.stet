@@ -76,11 +76,18 @@ fn Room.new(name: Name, cells: [Cell], door: Cell, tunnel: List<Vec2>) -> Room {
   Room { name, tunnel, cells_from_door, bounds: bounds_of(cells), steps }
 }
 
-// Of a cell and its neighbors in these directions, the one that's nearest to the door.
+// Of a cell and its neighbors in these directions, the one that's nearest to the door. A step
+// on the slant needs floor to both sides, or it would cut a corner.
 fn nearest(steps: [u16], cell: Cell, directions: [(i8, i8)]) -> Cell {
   var best = cell
   for (right, down) in directions {
-    if board.neighbor(cell, right, down) is some(next) and steps[next] < steps[best] { best = next }
+    next = board.neighbor(cell, right, down) else continue
+    is_slanted = right != 0 and down != 0
+    if is_slanted and (steps[cell + right] == outside or steps[next - right] == outside) {
+      continue
+    }
+
+    if steps[next] < steps[best] { best = next }
   }
 
   best
@@ -112,7 +119,7 @@ fn bounds_of(cells: [Cell]) -> Rectangle {
 pub fn Room.way_to_door(self, from: Vec2) -> List<Vec2> {
   var way = List<Vec2>(), cell = board.cell_at(from)
   while 0 < @steps[cell] < outside {
-    for _ in 0..2 { cell = nearest(@steps, cell, board.sides_and_corners) }
+    cell = nearest(@steps, cell, board.sides_and_corners)
     way.push(board.middle_of(cell))
   }
 

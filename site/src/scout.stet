@@ -112,7 +112,7 @@ pub fn Scout.set_out(edit self, room: Room, walk: Walk, strides: Strides, seed: 
 
   if walk == :first { @survey = Survey() }
   @errand = Errand { strides_left: strides, wanderer: Wanderer(room, walk, seed) }
-  @ant.travel(room.tunnel, delay)
+  @ant.travel(room.tunnel, room, delay)
 }
 
 pub fn Scout.call_back(edit self, room: Room) {
