@@ -52,18 +52,40 @@ test "a new survey forgets the last one" {
   expect scout.survey.trail.size == 100 and scout.survey.crossings.is_empty()
 }
 
-// In so small a room, about one scout in ten would have a joint of each walk at the same place.
-test "her two walks never have a joint at the same place" {
+// In so small a room, many scouts' walks would touch if they could.
+fn cramped_surveys() -> List<Survey> {
   var plan = Plan()
   plan.paint(:dig, at => 60 < at.x < 65 and 40 < at.y < 45)
   room = rooms.find(plan)[0]
-  for seed in 0..200 {
+  List.filled_by(200, seed => {
     var scout = Scout(board.center, 1)
     for walk in Walk.all {
       walk_and_return(edit scout, room, walk, u32(2 * seed + Int(walk)))
     }
 
-    joints = Set.of(scout.survey.trail.map(mark => mark.line.to))
-    expect not scout.survey.second_walk.any(stride => joints.has(stride.to))
+    copy scout.survey
+  })
+}
+
+test "her two walks never have a joint at the same place" {
+  for hers in cramped_surveys() {
+    joints = Set.of(hers.trail.map(mark => mark.line.to))
+    expect not hers.second_walk.any(stride => joints.has(stride.to))
+  }
+}
+
+// It's 1 or -1 by the side of the line that the point is on, and 0 if it's on the line.
+fn side_of(line: Segment, point: geometry.Point) -> Int {
+  (across, down) = (line.to.x - line.from.x, line.to.y - line.from.y)
+  (across * (point.y - line.from.y) - down * (point.x - line.from.x)).clamp(-1, 1)
+}
+
+test "a scout who only touches her trail, and turns back, counts nothing" {
+  for hers in cramped_surveys() {
+    for counted in hers.crossings.filter(counted => counted.stride < 99) {
+      mark = hers.trail[counted.mark].line
+      (stride, next) = (hers.second_walk[counted.stride], hers.second_walk[counted.stride + 1])
+      expect side_of(mark, stride.to) != 0 or side_of(mark, next.to) != side_of(mark, stride.from)
+    }
   }
 }
