@@ -59,6 +59,16 @@ spec fn are_together(line: Segment, a: Point, b: Point) -> Bool {
   max(line.side(a), line.side(b)) < 0 or min(line.side(a), line.side(b)) > 0
 }
 
+// Neither has an end on the other's line.
+pub spec fn are_clear_of_ends(a: Segment, b: Segment) -> Bool {
+  a.side(b.from) != 0 and a.side(b.to) != 0 and b.side(a.from) != 0 and b.side(a.to) != 0
+}
+
+// Each goes from one side of the other to the opposite side.
+pub spec fn go_through(a: Segment, b: Segment) -> Bool {
+  are_astride(a, b.from, b.to) and are_astride(b, a.from, a.to)
+}
+
 // Where her trail goes from one side of a stride to the other by way of a joint, she crosses
 // exactly one of the joint's two marks, even if the joint is right under her feet.
 pub proof fn joint_counts_once(stride: Segment, before: Segment, after: Segment) {

@@ -61,7 +61,7 @@ test "a scout in a crowd counts the crossings of her own scented trail, and no o
   household = visit_until(:flax, each(one_box(), carpeted_box()), :deciding)
   for scout in household.scouts {
     counted = scout.survey.crossings.size
-    expect count_by_textbook(scout, -1e-9) <= counted <= count_by_textbook(scout, 1e-9)
+    expect count_by_textbook(scout, -1e-9) == counted == count_by_textbook(scout, 1e-9)
   }
 
   // They do all walk differently.

@@ -40,14 +40,14 @@ spec fn Errand.goes_on_from(self, survey: Survey) -> Bool {
   }
 }
 
-// No joint of one walk is at a joint of the other, where a crossing might count more than once.
-pub proof fn walks_share_no_joint(scout: Scout) {
+// Her walks never merely touch, where a crossing might count more than once, or one be counted that
+// wasn't made. Wherever they meet, a stride goes right over a mark, and that's just what she
+// counts.
+pub proof fn walks_never_touch(scout: Scout) {
   claim every mark in scout.survey.trail {
     every stride in scout.survey.second_walk {
-      stride.from != mark.line.from
-        and stride.from != mark.line.to
-        and stride.to != mark.line.from
-        and stride.to != mark.line.to
+      geometry.are_clear_of_ends(stride, mark.line)
+        and geometry.crosses(stride, mark.line) == geometry.go_through(stride, mark.line)
     }
   }
 }
