@@ -22,7 +22,7 @@ Here seven households send 2,247 scouts into rooms in a slab of sandstone. They 
 Each is followed by where its proof stops, if that's short of what you see. None says that a call ends, or doesn't panic.
 
 - **A scout counts only crossings of her own trail.** Her survey is given only her own strides, each from where she stood to where she's now seen, so each walk is one unbroken line. A stride of the second walk adds just the scented marks that it crosses, and what she had counted stays as it was.
-- **Each crossing counts once.** None on a scented mark is missed, and no stride and mark are counted together twice. It's once even if she passes exactly through the joint between two marks, pauses exactly on a mark, or runs along her trail and leaves it by the other side. Her two walks never have a joint at the same place. However they touch, the count is a textbook's for a second walk that's moved by a hair.
+- **Each crossing counts once.** None on a scented mark is missed, and no stride and mark are counted together twice. Her two walks never merely touch, or run along each other, since no joint of one is ever in line with a stride of the other. So a crossing is always one stride going right over one mark.
 - **Her estimate is 2SL / πN** of her own two walks and her own count, rounded down, with 355/113 for π. For equal walks, more crossings never give a larger estimate, or turn her no into a yes.
 - **Her choice uses her estimate.** She votes yes just when it's at least what her household needs. The median is the middle estimate, and reaches that need just when there are more yeses than noes.
 - **A household moves just when its vote passes,** whatever the true area. All 321 scouts finish two walks of the same length first, and no member sets out before the vote. Unless it's called away, it votes for two seconds, and then moves in or leaves by their estimates alone. That the walks come to an end, and that the ants then get to their berths, is only tested.
@@ -57,7 +57,7 @@ No claim says what the page or the picture shows.
 
 - A household has 321 scouts, and goes by their majority. It stays for a few seconds, and then tries the room that has been empty for longest.
 - A scout who never crosses her trail counts half a crossing, so that her estimate is finite.
-- A walk that only touches her trail, and turns back, counts as two crossings or as none. That's what it would be if it were moved by a hair.
+- A scout who turns right around may lay one mark exactly on another. To cross both is two crossings, since both are part of the length that she walked.
 - A mark is one stride long, and loses its scent if its middle is on a mat that's lifted.
 - A room's true area leaves out its partitions. A partition with no gap makes two rooms.
 - Changing a room's walls starts its survey over. If the room is new or empty, that calls the household with least to lose, even from another survey. Chambers under 24 mm² get no tunnel, and nor do any beyond the 26 largest.

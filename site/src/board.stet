@@ -68,14 +68,6 @@ pub const sides_and_corners: [(i8, i8); 8] = [
   (1, 0), (0, 1), (-1, 0), (0, -1), (1, 1), (-1, 1), (-1, -1), (1, -1),
 ]
 
-// The nearest of the whole-numbered points that a survey is kept in.
-pub fn point_at(place: Vec2) -> Point {
-  Point {
-    x: (place.x * units_per_mm + 0.5).to_int_clamped(0, width * units_per_mm),
-    y: (place.y * units_per_mm + 0.5).to_int_clamped(0, height * units_per_mm),
-  }
-}
-
 pub fn place_of(point: Point) -> Vec2 { vec2(F32(point.x), F32(point.y)) / units_per_mm }
 
 pub fn distance_to_line(place: Vec2, from: Vec2, to: Vec2) -> F32 {
@@ -86,5 +78,5 @@ pub fn distance_to_line(place: Vec2, from: Vec2, to: Vec2) -> F32 {
 expect middle_of(cell_at(vec2(3.9, 7.1))) == vec2(3.5, 7.5)
 expect cell_at(vec2(-5, 1000)) == cell_count - width
 expect neighbor(width - 1, 1, 0) is none and neighbor(0, 1, 1) == width + 1
-expect place_of(point_at(vec2(3.25, 7.5))) == vec2(3.25, 7.5)
+expect place_of(Point { x: 208, y: 480 }) == vec2(3.25, 7.5)
 expect distance_to_line(vec2(3, 4), vec2(0, 0), vec2(0, 0)) == 5

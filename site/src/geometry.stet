@@ -36,7 +36,8 @@ fn Segment.is_beside(self, point: Point, nudge: Int) -> Bool {
 //
 // A stride may end exactly on a mark, or pass exactly through the joint between two. Counting every
 // touch would count those crossings twice, and ignoring touches would miss them. So the whole
-// second walk is nudged by a hair, after which nothing merely touches.
+// second walk is nudged by a hair, after which nothing merely touches. That can still turn a touch
+// into two crossings, so a scout's own walks keep from touching at all. See Walk.
 pub fn crosses(stride: Segment, mark: Segment) -> Bool {
   claim if are_astride(stride, mark.from, mark.to) and are_astride(mark, stride.from, stride.to) {
     result

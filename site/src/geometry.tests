@@ -24,7 +24,7 @@ test "a crossing counts once when both walks have a joint at the very same place
   expect count_crossings(strides, marks) == 1
 }
 
-// It's why a scout's two walks never share a joint. See Walk.
+// It's why a scout's two walks never touch. See Walk.
 test "where both walks turn sharply at the very same place, the nudge can make three crossings" {
   strides = [line(82, 151, 200, 200), line(200, 200, 151, 82)]
   marks = [line(328, 200, 200, 200), line(200, 200, 109, 109)]

@@ -4,19 +4,23 @@ import shading { Vec2, direction, vec2 }
 import ./board
 import ./dice { Dice }
 import ./footing { can_take, is_sound }
-import ./geometry { Point, Segment, units_per_mm }
+import ./geometry { Coordinate, Point, Segment, units_per_mm }
 import ./rooms { Room }
 import ./survey { stride_mm }
 
-// If both walks turned sharply at the very same point, one crossing there could count three times.
-// So the ends of the first walk's strides all have an even x, and those of the second an odd one.
+// Where two walks merely touch, there's no good way to count. So the ends of the first walk's
+// strides all have an even x, those of the second have an odd one, and every stride changes y by an
+// odd number. The sum that says which side of one walk's stride a joint of the other is on is then
+// odd, and so it's never zero.
 pub table Walk | parity: Int {
   first        | 0
   second       | 1
 }
 
 pub spec fn Walk.can_have(self, stride: Segment) -> Bool {
-  stride.from.x % 2 == @parity and stride.to.x % 2 == @parity
+  stride.from.x % 2 == @parity
+    and stride.to.x % 2 == @parity
+    and stride.from.y % 2 != stride.to.y % 2
 }
 
 // She stands at the start of `way_back`, which is a stride that she knows she can take. `curl` is
@@ -37,7 +41,8 @@ pub fn Wanderer.new(room: Room, walk: Walk, seed: u32) -> Wanderer {
 
   var dice = Dice(seed)
   for _ in 0..4096 {
-    at = walk.foothold(room.door() + vec2(dice.between(-0.4, 0.4), dice.between(-0.4, 0.4)))
+    place = room.door() + vec2(dice.between(-0.4, 0.4), dice.between(-0.4, 0.4))
+    at = Point { x: nearest(place.x, walk.parity), y: nearest(place.y, 0) }
     heading = dice.between(-pi, pi)
     way_back = walk.stride_toward(at, heading)
     if can_take(way_back, room) { return Wanderer { walk, way_back, heading, dice } }
@@ -84,11 +89,12 @@ fn Wanderer.find_way(edit self, room: Room) -> Segment {
 }
 
 fn Walk.stride_toward(self, from: Point, heading: F32) -> Segment {
-  Segment { from, to: @foothold(board.place_of(from) + direction(heading) * stride_mm) }
+  place = board.place_of(from) + direction(heading) * stride_mm
+  Segment { from, to: Point { x: nearest(place.x, @parity), y: nearest(place.y, 1 - from.y % 2) } }
 }
 
-// The nearest point where a stride of this walk can end.
-fn Walk.foothold(self, place: Vec2) -> Point {
-  left = (place.x * units_per_mm).to_int_clamped(0, board.width * units_per_mm)
-  Point { x: if left % 2 == @parity { left } else { left + 1 }, y: board.point_at(place).y }
+// The nearest coordinate that's even for a parity of 0, or odd for 1.
+fn nearest(millimeters: F32, parity: Int) -> Coordinate {
+  below = (millimeters * units_per_mm).to_int_clamped(0, board.width * units_per_mm)
+  if below % 2 == parity { below } else { below + 1 }
 }

@@ -63,10 +63,7 @@ test "every stride is the same length, and none goes through a wall or a partiti
   }
 }
 
-const partition_line = Segment {
-  from: board.point_at(vec2(20, 14)),
-  to: board.point_at(vec2(30, 40)),
-}
+const partition_line = geometry.line(20 * 64, 14 * 64, 30 * 64, 40 * 64)
 
 test "she keeps striding in a crack that's one cell wide" {
   room = dug(at => 10 < at.x < 50 and 10 < at.y < 11)

@@ -35,8 +35,8 @@ test "each room's tag has its true area, and then what it seems to be" {
   expect tab.texts(css(".tag")).size == 8 and tab.texts(css(".tag"))[7] == "H 1,188 mm²"
   wait(15s)
   expect tab.texts(css(".tag .error-too_large")) == ["seems 1,157"]
-  expect tab.texts(css(".tag .error-too_small")) == ["seems 410"]
-  tab.press_in("H 1,188 mm² seems 410", "enter")
+  expect tab.texts(css(".tag .error-too_small")) == ["seems 404"]
+  tab.press_in("H 1,188 mm² seems 404", "enter")
   expect tab.is_visible("Room H") and tab.has_text(css(".verdict"), "The rest were wrong")
 }
 
@@ -86,7 +86,7 @@ test "the notebook has a line for each survey, with the newest first" {
   expect tab.is_visible("No survey has been finished yet.")
   wait(15s)
   expect tab.texts(css("tbody td")) == [
-    "2", "H", "1188", "410", "0", "200", "Poppy (760)", "Fooled out of it", "",
+    "2", "H", "1188", "404", "0", "200", "Poppy (760)", "Fooled out of it", "",
     "1", "B", "600", "1157", "50", "200", "Mint (920)", "Fooled into it", "",
   ]
   tab.click("Close")
