@@ -48,6 +48,16 @@ fn touch(tab: BrowserTab, is_finger: Bool, way: [(F64, F64)]) {
   if is_finger { tab.finger_up() } else { tab.pointer_up() }
 }
 
+// A millimeter is two pixels here, and the shovel would reach the partitions on either side.
+test "on a phone, a tap in the maze selects it and digs nothing, though the finger slips a pixel" {
+  set_time_limit(6m)
+  tab = open_with_gpu(has_touch_screen: true)
+  tab.resize(390, 800)
+  wait(500ms)
+  touch(tab, true, [(157.0, 120.0), (157.5, 120.5)])
+  expect tab.is_visible("Room H") and tab.texts(css(".areas dd"))[0] == "1,188 mm²"
+}
+
 // The place on the board of the nearest whole pixel, which is all that a test's pointer can reach.
 fn snapped(tab: BrowserTab, x: F64, y: F64) -> (F64, F64) {
   (canvas, (left, top)) = (tab.bounding_box(css("canvas")), on_canvas(tab, x, y))
