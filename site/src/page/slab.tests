@@ -58,6 +58,27 @@ test "on a phone, a tap in the maze selects it and digs nothing, though the fing
   expect tab.is_visible("Room H") and tab.texts(css(".areas dd"))[0] == "1,188 mm²"
 }
 
+// A second click in the same place has nothing left to change, so it mustn't add a step to undo.
+// Room B has both mats and bare floor there.
+test "with any tool, a click that slips four pixels does just what a steady one does" {
+  set_time_limit(10m)
+  (is_finger, width, height) = each((true, 390, 800), (false, 1280, 720))
+  tab = open_with_gpu(has_touch_screen: is_finger)
+  tab.resize(width, height)
+  tab.click("Pause")
+  wait(500ms)
+  slip = 4.0 / (on_canvas(tab, 1.0, 0.0).0 - on_canvas(tab, 0.0, 0.0).0)
+  (x, y) = snapped(tab, 99.0, 25.0)
+  for tool in ["Dig", "Partition", "Lift floor", "Fill"] {
+    tab.click(tool)
+    touch(tab, is_finger, [(x, y)])
+    expect tab.is_disabled("Undo") == (tool == "Dig")
+    touch(tab, is_finger, [(x, y), (x + slip, y), (x, y - slip)])
+    if tool != "Dig" { tab.click("Undo") }
+    expect tab.is_disabled("Undo")
+  }
+}
+
 // The place on the board of the nearest whole pixel, which is all that a test's pointer can reach.
 fn snapped(tab: BrowserTab, x: F64, y: F64) -> (F64, F64) {
   (canvas, (left, top)) = (tab.bounding_box(css("canvas")), on_canvas(tab, x, y))
