@@ -24,10 +24,10 @@ var tag_sizes = Map<Name, Vec2>()
 var pointer_at: Vec2? = none
 var pressed_id: Int? = none
 
-// A press on a tag is a click, until the pointer has moved this many pixels from where it began.
+// A press is a click, until the pointer has moved this many pixels from where it began.
 const click_slack: F32 = 6
-data TagPress { name: Name, in_window: Vec2 }
-var tag_press: TagPress? = none
+data Click { in_window: Vec2, on_tag: Name? }
+var click: Click? = none
 
 // A browser may take its GPU away, as after a long sleep, and then have none for a while.
 task find_gpu {
@@ -95,20 +95,21 @@ fn in_window(event: PointerEvent) -> Vec2 { vec2(F32(event.client_x), F32(event.
 fn press(event: PointerEvent, on_tag: Name? = none) {
   if event.button != 0 or @pressed_id is not none { return }
   @pressed_id = event.id
-  match on_tag {
-    some(name) => @tag_press = TagPress { name, in_window: in_window(event) }
-    none => play.press(place_of(event))
-  }
+  @click = Click { in_window: in_window(event), on_tag }
+  if on_tag is none { play.press(place_of(event)) }
 }
 
 fn follow(event: PointerEvent) {
   @pointer_at = place_of(event)
   if @pressed_id != event.id { return }
-  if @tag_press is some(pressed) {
-    moved = in_window(event) - pressed.in_window
+  if @click is some(click) {
+    moved = in_window(event) - click.in_window
     if moved.length() < click_slack { return }
-    @tag_press = none
-    play.press(place_of(event) - moved * millimeters_per_pixel(event))
+    if click.on_tag is not none {
+      play.press(place_of(event) - moved * millimeters_per_pixel(event))
+    }
+
+    @click = none
   }
 
   play.drag(place_of(event))
@@ -117,7 +118,7 @@ fn follow(event: PointerEvent) {
 fn release(event: PointerEvent) {
   if @pressed_id != event.id { return }
   @pressed_id = none
-  if @tag_press.take() is some(pressed) { play.select(pressed.name) } else { play.release() }
+  if @click.take()?.on_tag is some(name) { play.select(name) } else { play.release() }
 }
 
 pub view Slab() {
