@@ -103,3 +103,11 @@ test "the next survey's walks are as long as the slider says" {
   wait(20s)
   expect tab.texts(css(".first")) == ["60 mm"]
 }
+
+test "P pauses just after a floor plan has been picked, and doesn't pick Partitions" {
+  set_time_limit(3m)
+  tab = open()
+  tab.type("Floor plan", "Magic carpets")
+  tab.press_in("Floor plan", "p")
+  expect tab.value("Floor plan") == "carpets" and tab.attribute("Pause", "aria-pressed") == "true"
+}
