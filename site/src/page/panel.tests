@@ -111,3 +111,28 @@ test "P pauses just after a floor plan has been picked, and doesn't pick Partiti
   tab.press_in("Floor plan", "p")
   expect tab.value("Floor plan") == "carpets" and tab.attribute("Pause", "aria-pressed") == "true"
 }
+
+fn is_pressed(tab: BrowserTab, label: Str) -> Bool {
+  tab.attribute(label, "aria-pressed") == "true"
+}
+
+test "each letter does what the help says, whichever kind of control has the focus" {
+  set_time_limit(3m)
+  tab = open()
+  for control in ["Notebook", "A 1,300 mm²", "Length of a walk", "Floor plan"] {
+    for (key, button) in [
+      ("w", "Partition"), ("l", "Lift floor"), ("e", "Fill"), ("d", "Dig"), ("f", "Fast"),
+      ("p", "Pause"),
+    ] {
+      tab.press_in(control, key)
+      expect is_pressed(tab, button)
+    }
+
+    for words in ["Step back", "Look closer"] {
+      tab.press_in(control, "c")
+      expect tab.is_visible(words)
+    }
+  }
+
+  expect tab.value("Floor plan") == "gallery"
+}
