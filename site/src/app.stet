@@ -13,7 +13,9 @@ view Page() {
   <main
     class="dark"
     on.keydown={
-      if @listener.press(event, toolbar.commands) is some(action) { toolbar.perform(action) }
+      // Nothing here is typed into. The list of floor plans would keep each letter for itself.
+      key = KeyEvent { ..event, in_text_field: false }
+      if @listener.press(key, toolbar.commands) is some(action) { toolbar.perform(action) }
     }
   >
     <div class="bench">
