@@ -213,3 +213,12 @@ test "a change to one room's mats leaves the others' surveys alone" (steps: [(u8
     }
   }
 }
+
+test "a stroke that was under way when a lesson was picked can be brought back" {
+  var world = World(Plan())
+  world.draw(Stroke { brush: :dig, from: vec2(20, 20), to: vec2(60, 20) })
+  drawn = copy world.plan
+  world.load(Scene.carpets.plan())
+  world.undo()
+  expect world.rooms.size == 1 and world.plan == drawn
+}
