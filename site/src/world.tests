@@ -55,8 +55,12 @@ test "a household goes on to the room that has stood empty for longest" {
   expect (world.colony.holder_of(4), world.colony.holder_of(7)) == (some(:poppy), some(:mint))
 }
 
+fn stroke_of(brush: Brush, from: (u8, u8), to: (u8, u8)) -> Stroke {
+  Stroke { brush, from: vec2(F32(from.0), F32(from.1)), to: vec2(F32(to.0), F32(to.1)) }
+}
+
 fn draw_line(edit world: World, brush: Brush, from: (u8, u8), to: (u8, u8)) {
-  world.draw(Stroke { brush, from: vec2(F32(from.0), F32(from.1)), to: vec2(F32(to.0), F32(to.1)) })
+  world.draw(stroke_of(brush, from, to))
   world.end_drawing()
 }
 
@@ -221,4 +225,26 @@ test "a stroke that was under way when a lesson was picked can be brought back" 
   world.load(Scene.carpets.plan())
   world.undo()
   expect world.rooms.size == 1 and world.plan == drawn
+}
+
+type Edit = stroke(Brush, (u8, u8), (u8, u8)) | release | load(Scene) | undo | redo
+
+test "whatever takes a plan off the board, one step brings it back" (edits: [Edit; 4]) {
+  set_time_limit(3m)
+  var world = World(one_box())
+  for step in edits {
+    before = copy world.plan
+    match step {
+      :stroke(brush, from, to) => world.draw(stroke_of(brush, from, to))
+      :release => world.end_drawing()
+      :load(scene) => world.load(scene.plan())
+      :undo => world.undo()
+      :redo => world.redo()
+    }
+
+    if step is :stroke(_, _, _) or world.plan == before { continue }
+    var back = copy world
+    if step == :undo { back.redo() } else { back.undo() }
+    expect back.plan == before
+  }
 }
