@@ -116,6 +116,7 @@ pub fn World.end_drawing(edit self) {
 
 // Starts over with another plan, whose rooms owe nothing to the last one's.
 pub fn World.load(edit self, plan: Plan) {
+  @end_drawing()
   for room in @rooms { @colony.clear(room.name) }
   if plan != @settled_plan { @history.record(@settled_plan) }
   (@plan, @rooms, @findings) = (plan, [], Map())
