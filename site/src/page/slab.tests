@@ -179,3 +179,19 @@ test "with as many rooms as there can be, the tags still keep apart" {
     }
   }
 }
+
+// It digs a ninth room, and doesn't let go.
+fn press_in_rock(tab: BrowserTab) {
+  (x, y) = on_canvas(tab, 66.0, 134.0)
+  tab.point_at(css(".slab"), x, y)
+  tab.pointer_down()
+}
+
+test "a plan that's been dug in is your own, though Redo was pressed with the brush down" {
+  set_time_limit(6m)
+  tab = open_carpets()
+  press_in_rock(tab)
+  tab.press("ctrl+shift+z")
+  tab.pointer_up()
+  expect tab.count(css(".tag")) == 9 and tab.value("Floor plan") == ""
+}
