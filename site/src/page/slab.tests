@@ -195,3 +195,24 @@ test "a plan that's been dug in is your own, though Redo was pressed with the br
   tab.pointer_up()
   expect tab.count(css(".tag")) == 9 and tab.value("Floor plan") == ""
 }
+
+test "the lesson that was picked is named just while its plan is on the board" {
+  set_time_limit(10m)
+  tab = open_carpets()
+  (undo, redo) = ("ctrl+z", "ctrl+shift+z")
+  for keys in [[undo, redo], [redo, undo], [undo, undo], [redo, redo]] {
+    for is_held in [true, false] {
+      press_in_rock(tab)
+      if not is_held { tab.pointer_up() }
+      for key in keys {
+        tab.press(key)
+        is_lesson = tab.texts(css(".tag")).map(text => text.contains("504")) == [true; 8]
+        expect tab.value("Floor plan") == (if is_lesson { "carpets" } else { "" })
+      }
+
+      if is_held { tab.pointer_up() }
+      tab.type("Floor plan", "Bare rock")
+      tab.type("Floor plan", "Magic carpets")
+    }
+  }
+}
