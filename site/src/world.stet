@@ -106,10 +106,8 @@ pub fn World.draw(edit self, stroke: Stroke) {
   }
 }
 
-pub fn World.has_unsettled_drawing(self) -> Bool { @plan != @settled_plan }
-
 pub fn World.end_drawing(edit self) {
-  if not @has_unsettled_drawing() { return }
+  if @plan == @settled_plan { return }
   @history.record(@settled_plan)
   @settle(@plan)
 }

@@ -19,8 +19,10 @@ pub table Speed | title: Str | rate: F64 {
 
 pub var world = opening.first_world()
 
-// The ready-made plan that's on the board, until the viewer changes it.
-pub var scene: Scene? = :gallery
+// The ready-made plan that was picked last, for as long as it's the one on the board.
+var picked = Scene.gallery
+live picked_plan = @picked.plan()
+pub live scene: Scene? = if @world.plan == @picked_plan { @picked } else { none }
 
 pub var speed = Speed.normal
 pub var brush = Brush.dig
@@ -76,19 +78,13 @@ pub fn set_walk(millimeters: Int) {
 pub fn pick_up(brush: Brush) { @brush = brush }
 
 pub fn load(scene: Scene) {
-  (@scene, @is_close) = (scene, false)
-  @world.load(scene.plan())
+  (@picked, @is_close) = (scene, false)
+  @world.load(@picked_plan)
 }
 
-pub fn undo() {
-  if @world.history.can_undo() { @scene = none }
-  @world.undo()
-}
+pub fn undo() { @world.undo() }
 
-pub fn redo() {
-  if @world.history.can_redo() { @scene = none }
-  @world.redo()
-}
+pub fn redo() { @world.redo() }
 
 // A click in a room with the shovel only selects it, and leaves its survey alone.
 pub fn press(place: Vec2) {
@@ -106,7 +102,6 @@ pub fn drag(place: Vec2) {
 
 pub fn release() {
   place = @brush_at.take() else return
-  if @world.has_unsettled_drawing() { @scene = none }
   @world.end_drawing()
   select_at(place)
 }
