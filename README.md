@@ -13,6 +13,7 @@ Here seven households send 2,247 scouts into rooms in a slab of sandstone. They 
 - **Lift the floor.** Its scent floats away, so the room seems larger, and a household may move in and be left jammed in the tunnel. The mat that you leave is lifted again between the walks of every later survey.
 - **Add partitions.** A maze keeps scouts near the door, so a roomy house is turned down.
 - **Click a room,** or its tag, for a histogram of its scouts' estimates, and **look closer** to watch one scout count her crossings and do her sum. A press is a click until it has moved six pixels, and a drag that begins on a tag draws, like any other.
+- **Draw with the keyboard.** Tab to the board, move the brush with the arrow keys, and put it down or lift it with Space.
 - Send a household to a room, change how long the walks are, or start from a ready-made lesson. The **notebook** lists the last 500 surveys.
 
 ## The rules

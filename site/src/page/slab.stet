@@ -10,6 +10,7 @@ import ../framing
 import ../readout
 import ../rooms { Name }
 import ../tags { Tag }
+import ./brush_keys
 import ./play
 
 var screen: HTMLCanvasElement? = none
@@ -53,7 +54,8 @@ task draw {
     aspect = F32(max(canvas.width, 1)) / F32(max(canvas.height, 1))
 
     // The view holds still under a brush, which would otherwise be dragged along by it.
-    if @pressed_id is none { subject = framing.glide(subject, wanted_subject(), seconds) }
+    is_held = @pressed_id is not none or brush_keys.grip == :down
+    if not is_held { subject = framing.glide(subject, wanted_subject(), seconds) }
     @camera = framing.camera_on(subject, aspect)
     @tag_sizes = measure_tags(@camera.size.y / F32(max(canvas.client_height, 1)))
     picture.update(play.world, play.is_close and play.followed is not none, seconds)
@@ -94,6 +96,7 @@ fn in_window(event: PointerEvent) -> Vec2 { vec2(F32(event.client_x), F32(event.
 // A tag hears of a press before the slab does, which then ignores it.
 fn press(event: PointerEvent, on_tag: Name? = none) {
   if event.button != 0 or @pressed_id is not none { return }
+  brush_keys.let_go()
   @pressed_id = event.id
   @click = Click { in_window: in_window(event), on_tag }
   if on_tag is none { play.press(place_of(event)) }
@@ -135,9 +138,13 @@ pub view Slab() {
     on.pointerleave={@pointer_at = none}
   >
     <canvas
-      role="img"
+      role="application"
+      tabindex="0"
       aria-label="Dark rooms in a slab of sandstone, which scouts fill with colored trails."
       on.mount={@screen = element}
+      on.keydown={if @pressed_id is none { brush_keys.press(event, @camera) }}
+      on.keyup={if event.key == "Tab" { brush_keys.take_brush() }}
+      on.blur={brush_keys.let_go()}
     ></canvas>
     for tag in @all_tags {
       if tag.foot is some(foot) { <Stem foot={foot} box={tag.box}/> }
@@ -145,7 +152,15 @@ pub view Slab() {
         <RoomTag tag={tag} area={room.area()}/>
       }
     }
-    if @pointer_at is some(place) { <BrushRing place={place} radius={play.brush.radius}/> }
+    if brush_keys.grip != :let_go {
+      <BrushRing place={brush_keys.place_in(@camera)} radius={play.brush.radius}/>
+      <p class="key-hint" role="status">
+        "The arrow keys move the brush, and go faster with Shift. "
+        if brush_keys.grip == :down { "Space lifts it." } else { "Space puts it down." }
+      </p>
+    } else if @pointer_at is some(place) {
+      <BrushRing place={place} radius={play.brush.radius}/>
+    }
     if @has_gpu == false {
       <p class="no-gpu" on.pointerdown={event.stop_propagation()}>"This page needs WebGPU."</p>
     }
