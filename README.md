@@ -65,7 +65,7 @@ No claim says what the page or the picture shows.
 - A room under 400 mm² has too many crossings to show, so only a sample of them glint, more boldly. The followed scout's walks are fainter there too, until you look closer. Every crossing is still counted.
 - Tags take their places in the order of their letters, above or below their rooms, and slide sideways to keep clear of each other. One that's near another room has a stem to its own. A tag that finds no place shrinks to its letter, in the middle of its room. The selected room's tag is always whole, and may cover a letter if it must.
 - So the limit is two rows of tags to a row of rooms. At 1280 by 720, a lone row of one-click rooms has all its tags whole if their middles are 15 mm apart, and not if they're 12. Letters can overlap where the middles of their rooms are nearer than a tag's height.
-- Nothing is saved when the page is closed.
+- Nothing is saved when the page is closed. Once you've drawn anything, the browser asks before it goes. Undo goes back 100 steps.
 
 ## The code
 

@@ -1,4 +1,5 @@
 // The world that the page shows, the clock that drives it, and the viewer's changes to it.
+import router
 import shading { Vec2 }
 import ../board
 import ../family { Family }
@@ -68,6 +69,15 @@ task keep_time {
   }
 }
 
+// It stays true, since Undo can bring back a drawing that's no longer on the board.
+var has_drawn = false
+
+task guard_drawing {
+  run while @has_drawn
+
+  await router.ask_before_leaving("Leave, and lose what you've drawn?")
+}
+
 pub fn set_speed(speed: Speed) { @speed = speed }
 
 // Surveys that have already begun keep the length that they began with.
@@ -90,14 +100,19 @@ pub fn redo() { @world.redo() }
 pub fn press(place: Vec2) {
   @brush_at = place
   if @brush == :dig and @world.plan.at(place).is_open() { return }
-  @world.draw(Stroke { brush: @brush, from: place, to: place })
+  draw(place, place)
 }
 
 pub fn drag(place: Vec2) {
   from = @brush_at else return
   if (place - from).length() < 0.5 { return }
-  @world.draw(Stroke { brush: @brush, from, to: place })
+  draw(from, place)
   @brush_at = place
+}
+
+fn draw(from: Vec2, to: Vec2) {
+  @world.draw(Stroke { brush: @brush, from, to })
+  @has_drawn = true
 }
 
 pub fn release() {
