@@ -26,7 +26,6 @@ main {
 .slab { position: relative; isolation: isolate; container-type: size; overflow: clip; background: #96765a; }
 .slab canvas { position: absolute; inset: 0; width: 100%; height: 100%; touch-action: none; cursor: crosshair; }
 .slab canvas:focus-visible { outline-offset: -3px; }
-.key-hint { position: absolute; z-index: 4; inset: auto 0 0; margin: 0; padding: 0.2rem; text-align: center; background: #1b1611e0; pointer-events: none; }
 .no-gpu { position: absolute; z-index: 4; inset: 0; display: grid; place-content: center; margin: 0; background: var(--muted); }
 
 .brush-ring {

@@ -1,6 +1,7 @@
 // The page. Its parts are in page/, and the shaders that draw the board are in drawing/.
 import widgets/shortcuts
 import widgets/tooltips
+import ./page/brush_keys
 import ./page/dialogs { Dialogs }
 import ./page/panel { Panel }
 import ./page/play
@@ -21,7 +22,7 @@ view Page() {
     <div class="bench">
       <Toolbar/>
       <Slab/>
-      <footer><p class="hint">{toolbar.hint(play.brush)}</p><Dialogs/></footer>
+      <footer><p class="hint">{brush_keys.hint(brush_keys.grip) else toolbar.hint(play.brush)}</p><Dialogs/></footer>
     </div>
     <Panel/>
     <tooltips.Tooltips/>

@@ -18,6 +18,12 @@ pub fn place_in(camera: Camera2d) -> Vec2 {
   )
 }
 
+pub table hint(held: Grip) -> Str? {
+  :let_go => none
+  :up     => "Arrows move the brush, faster with Shift. Space puts it down."
+  :down   => "Arrows drag the brush, faster with Shift. Space lifts it."
+}
+
 table direction_of(key: Str) -> Vec2? {
   "ArrowLeft"  => vec2(-1, 0)
   "ArrowRight" => vec2(1, 0)

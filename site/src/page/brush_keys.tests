@@ -61,7 +61,10 @@ test "the brush draws only while it's down, and is lifted when the focus or the 
   tab = open_with_keys()
   press_all(tab, ["shift+left", "shift+left"])
   expect tab.is_visible(css(".brush-ring")) and tab.value("Floor plan") == "bare"
-  press_all(tab, ["space", "tab"])
+  expect tab.has_text(css(".hint"), "Space puts it down")
+  tab.press("space")
+  expect tab.has_text(css(".hint"), "Space lifts it")
+  tab.press("tab")
   expect areas_shown(tab) == [88] and not tab.is_visible(css(".brush-ring"))
 
   tab.focus(css("canvas"))

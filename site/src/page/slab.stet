@@ -154,10 +154,6 @@ pub view Slab() {
     }
     if brush_keys.grip != :let_go {
       <BrushRing place={brush_keys.place_in(@camera)} radius={play.brush.radius}/>
-      <p class="key-hint" role="status">
-        "The arrow keys move the brush, and go faster with Shift. "
-        if brush_keys.grip == :down { "Space lifts it." } else { "Space puts it down." }
-      </p>
     } else if @pointer_at is some(place) {
       <BrushRing place={place} radius={play.brush.radius}/>
     }
