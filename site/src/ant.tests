@@ -36,12 +36,7 @@ test "a household that's called away from a winding room doesn't run home throug
 type Stop = first_walk | moving_in | at_home
 type Beats = Int where 0 <= it < 100
 
-test "in any room, no ant is ever in a wall, whenever she's called away" (
-  seed: u32,
-  stop: Stop,
-  beats: Beats,
-) {
-  set_time_limit(3m)
+fn expect_visit_in_the_open(seed: u32, stop: Stop, beats: Beats) {
   var plan = scribbled(seed)
   plan.paint(:lift, _ => true)
   room = rooms.find(plan).first() else return
@@ -51,4 +46,17 @@ test "in any room, no ant is ever in a wall, whenever she's called away" (
   for _ in 0..beats { step(edit household, plan, room) }
   household.leave()
   while household.visit is not none { step(edit household, plan, room) }
+}
+
+test "in any room, no ant is ever in a wall, whenever she's called away" (
+  seed: u32,
+  stop: Stop,
+  beats: Beats,
+) {
+  set_time_limit(3m)
+  expect_visit_in_the_open(seed, stop, beats)
+}
+
+test "a member who was jammed in the tunnel doesn't cut its bend on her way home" {
+  expect_visit_in_the_open(13, :moving_in, 94)
 }
