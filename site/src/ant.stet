@@ -37,7 +37,8 @@ pub fn Ant.go_to_camp(edit self, room: Room, delay: F32) {
   if (@at - board.center).length() > board.plaza_radius {
     exit = way.last() else @at
     nearest = room.tunnel.min_by(place => (place - exit).length())
-    way.extend(room.tunnel[..room.tunnel.find_where(place => place == nearest) else 0].reversed())
+    bend = room.tunnel.find_where(place => place == nearest) else panic("every room has a tunnel")
+    way.extend(room.tunnel[..bend + 1].reversed())
   }
 
   way.push(@camp)
