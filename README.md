@@ -7,6 +7,17 @@ Here seven households send 2,247 scouts into rooms in a slab of sandstone. They 
     stet run     # serves it at http://127.0.0.1:8080, for a browser that has WebGPU
     stet test    # runs the tests. Those that look at the picture take a few minutes
 
+## Questions for the owner
+
+The brief is silent on each of these.
+
+- **Should drawings be saved?** A reload loses the plan and the notebook. If they were kept in the browser, the next student at that computer would find them in place of the opening lesson.
+- **Should the notebook say "Moved in" of a household that was then called away?** A line is written as the vote begins, and gives its result, whatever happens next. It could wait for the move.
+- **Should digging a new room drop another room's survey?** It does if every household is surveying, so that scouts come at once. The new room could wait its turn.
+- **Should a room keep its door?** Digging across its tunnel may move the door, which starts its survey over. To keep it, tunnels would sometimes have to pass under rooms.
+- **Should the histogram's scale follow the room?** It runs from 75 to 9,600 mm², so that rooms can be compared. Anything beyond that, even the true area, is drawn at its end.
+- **Should letters that overlap be moved off their rooms?** They stay in the middle of each, so on a phone those of thin rooms can hide each other. A click in the room, or Tab, still selects it.
+
 ## What you can do
 
 - **Dig** rooms of any shape, and **fill** them in. Each gets a tunnel, and scouts soon come.
@@ -22,15 +33,15 @@ Here seven households send 2,247 scouts into rooms in a slab of sandstone. They 
 
 Each is followed by where its proof stops, if that's short of what you see. None says that a call ends, or doesn't panic.
 
-- **A scout counts only crossings of her own trail.** Her survey is given only her own strides, each from where she stood to where she's now seen, so each walk is one unbroken line. A stride of the second walk adds just the scented marks that it crosses, and what she had counted stays as it was.
+- **A scout counts only crossings of her own trail.** Her survey is given only her own strides, each from where she stood to where she's now seen, so each walk is one unbroken line. A stride of the second walk adds just the scented marks that it crosses, and what she had counted stays as it was. Where a walk begins, and that it roams and doesn't just go to and fro, is only tested.
 - **Each crossing counts once.** None on a scented mark is missed, and no stride and mark are counted together twice. Her two walks never merely touch, or run along each other, since no joint of one is ever in line with a stride of the other. So a crossing is always one stride going right over one mark.
 - **Her estimate is 2SL / πN** of her own two walks and her own count, rounded down, with 355/113 for π. For equal walks, more crossings never give a larger estimate, or turn her no into a yes.
 - **Her choice uses her estimate.** She votes yes just when it's at least what her household needs. The median is the middle estimate, and reaches that need just when there are more yeses than noes.
 - **A household moves just when its vote passes,** whatever the true area. All 321 scouts finish two walks of the same length first, and no member sets out before the vote. Unless it's called away, it votes for two seconds, and then moves in or leaves by their estimates alone. That the walks come to an end, and that the ants then get to their berths, is only tested.
 - **No two households hold the same room,** whatever you do. That goes by a room's letter. That each room has its own letter and its own floor is only tested.
 - **Strides are 2 mm long,** to within 1/32 mm, **and touch nothing but the room's floor,** not even a corner. Each is checked exactly before it's taken, and a scout who finds none can always go back the way that she came. That a room's floor is the one that you drew is only tested, and a wall counts from when you let go of the brush. Runs to and from camp aren't strides, and are only tested.
-- **Lifting mats** takes the scent from just the marks on them, and changes no walk and nothing that's been counted. Which mats are lifted, and when, is only tested. A stroke of the brush that lays mats never opens or closes a cell of floor.
-- **The tags' layout has one tag for each room.** No whole tag overlaps another, the selected room's is whole, and no other covers a letter. Measuring them and showing them there is only tested.
+- **Lifting mats** takes the scent from just the marks on them, and changes no walk and nothing that's been counted. Which mats are lifted, and when, is only tested, and so is that nothing else takes scent away. A stroke of the brush that lays mats never opens or closes a cell of floor.
+- **The tags' layout has one tag for each room.** No two whole tags overlap, the selected room's is whole, and no other whole tag covers a letter. That the rest are whole where there's space is only tested, as are measuring them and showing them there.
 
 No claim says what the page or the picture shows.
 
@@ -51,6 +62,7 @@ No claim says what the page or the picture shows.
 - Taking a mat out of a room, by any brush or by Undo or Redo, starts its survey over at once. The dropped survey writes no line and leaves no "seems". Changing the mats after the vote has the room surveyed afresh.
 - Changing a room's mats never disturbs another room's survey. If the room is empty and every household is busy, the first to be free goes there.
 - Both of a scout's walks begin at the room's door. If digging elsewhere moves that, the survey starts over and the room loses its "seems". A tunnel that finds another way to the same door disturbs nothing.
+- One step of Undo or Redo brings back any plan that was taken off the board, even in the middle of a stroke.
 - Small rooms keep their households' colors and still sparkle, and nothing that's dug spills into the margin around the slab.
 - The picture has the rock, rooms, tunnels, mats, partitions, trails, glints, ants and the followed scout's walks where they should be, and the page's figures are the world's. That's been seen only on Chromium's software GPU.
 
