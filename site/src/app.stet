@@ -22,7 +22,10 @@ view Page() {
     <div class="bench">
       <Toolbar/>
       <Slab/>
-      <footer><p class="hint">{brush_keys.hint(brush_keys.grip) else toolbar.hint(play.brush)}</p><Dialogs/></footer>
+      <footer>
+        <p class="hint">{brush_keys.hint(brush_keys.grip) else toolbar.hint(play.brush)}</p>
+        <Dialogs/>
+      </footer>
     </div>
     <Panel/>
     <tooltips.Tooltips/>

@@ -80,6 +80,8 @@ view Explanation() {
     "Keep her near the door, with a maze or a narrow neck. She measures only the part that she reaches. Longer walks make her harder to fool this way. Do they help with the mats?"
   </p>
   <h3>"Keys"</h3>
-  <p>"To draw, Tab to the board. The arrow keys move the brush, and Space puts it down or lifts it."</p>
+  <p>
+    "To draw, Tab to the board. The arrow keys move the brush, and Space puts it down or lifts it."
+  </p>
   <shortcuts.Sheet commands={toolbar.commands}/>
 }
