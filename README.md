@@ -11,12 +11,8 @@ Here seven households send 2,247 scouts into rooms in a slab of sandstone. They 
 
 The brief is silent on each of these.
 
-- **Should drawings be saved?** A reload loses the plan and the notebook. If they were kept in the browser, the next student at that computer would find them in place of the opening lesson.
 - **Should the notebook say "Moved in" of a household that was then called away?** A line is written as the vote begins, and gives its result, whatever happens next. It could wait for the move.
-- **Should digging a new room drop another room's survey?** It does if every household is surveying, so that scouts come at once. The new room could wait its turn.
-- **Should a room keep its door?** Digging across its tunnel may move the door, which starts its survey over. To keep it, tunnels would sometimes have to pass under rooms.
 - **Should the histogram's scale follow the room?** It runs from 75 to 9,600 mm², so that rooms can be compared. Anything beyond that, even the true area, is drawn at its end.
-- **Should letters that overlap be moved off their rooms?** They stay in the middle of each, so on a phone those of thin rooms can hide each other. A click in the room, or Tab, still selects it.
 
 ## What you can do
 
@@ -73,11 +69,12 @@ No claim says what the page or the picture shows.
 - A scout who turns right around may lay one mark exactly on another. To cross both is two crossings, since both are part of the length that she walked.
 - A mark is one stride long, and loses its scent if its middle is on a mat that's lifted.
 - A room's true area leaves out its partitions. A partition with no gap makes two rooms.
-- Changing a room's walls starts its survey over. If the room is new or empty, that calls the household with least to lose, even from another survey. Chambers under 24 mm² get no tunnel, and nor do any beyond the 26 largest.
+- Changing a room's walls starts its survey over. A new room, or an empty one with new walls, calls the household with least to lose, even from another survey. Only changes to mats promise to leave other surveys alone.
+- A room's door may move when you dig elsewhere, which starts its survey over. Chambers under 24 mm² get no tunnel, and nor do any beyond the 26 largest.
 - A room under 400 mm² has too many crossings to show, so only a sample of them glint, more boldly. The followed scout's walks are fainter there too, until you look closer. Every crossing is still counted.
 - Tags take their places in the order of their letters, above or below their rooms, and slide sideways to keep clear of each other. One that's near another room has a stem to its own. A tag that finds no place shrinks to its letter, in the middle of its room. The selected room's tag is always whole, and may cover a letter if it must.
-- So the limit is two rows of tags to a row of rooms. At 1280 by 720, a lone row of one-click rooms has all its tags whole if their middles are 15 mm apart, and not if they're 12. Letters can overlap where the middles of their rooms are nearer than a tag's height.
-- Nothing is saved when the page is closed. Once you've drawn anything, the browser asks before it goes. Undo goes back 100 steps.
+- So the limit is two rows of tags to a row of rooms. At 1280 by 720, a lone row of one-click rooms has all its tags whole if their middles are 15 mm apart, and not if they're 12. Letters stay in the middles of their rooms, even where those are so near that they overlap. A click in the room, or Tab, still selects it.
+- Nothing is saved for now, so a reload loses the plan and the notebook. Once you've drawn anything, the browser asks before leaving. Undo goes back 100 steps.
 
 ## The code
 
