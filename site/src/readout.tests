@@ -1,19 +1,30 @@
 import ./histogram { Bar }
 import ./report { report_of }
 
-// Every scout of Clover's counts this many crossings, and so believes in 254 mm² over that.
-fn unanimous(crossings: Int) -> Finding {
-  report = report_of(List.filled(321, crossings), 240)
-  Finding { family: :clover, seems: report.estimates[0], report, is_lifted_late: false }
+// Clover needs 240 mm². Her believers count one crossing, for 254 mm², and her doubters count two.
+fn vote(believers: Size, doubters: Size) -> Finding {
+  report = report_of(List.filled(believers, 1) + List.filled(doubters, 2), 240)
+  seems = report.median() else panic("nobody has voted")
+  Finding { family: :clover, seems, report, is_lifted_late: false }
 }
 
-test "the verdict says whether the scouts were right" {
-  for_it = "In the last vote, 321 of 321 believed that Clover would fit."
-  expect verdict(unanimous(1), 240) == "{for_it} They were right."
-  expect verdict(unanimous(1), 239) == "{for_it} They were wrong, and 1 ant had no room."
-  against = "In the last vote, 0 of 321 believed that Clover would fit."
-  expect verdict(unanimous(2), 240) == "{against} The rest were wrong: it would have."
-  expect verdict(unanimous(2), 239) == "{against} The rest were right."
+test "the verdict of every vote says who believed, and whether they were right" {
+  believers = each(0..=321)
+  finding = vote(believers, 321 - believers)
+  (if_it_fits, if_it_does_not) = match believers {
+    0 => ("They were wrong: it would have.", "They were right.")
+    1..=160 => ("The rest were wrong: it would have.", "The rest were right.")
+    else => ("They were right.", "They were wrong, and 1 ant had no room.")
+  }
+
+  tally = if believers == 0 { "none of the 321" } else { "{believers} of 321" }
+  opening = "In the last vote, {tally} believed that Clover would fit."
+  expect verdict(finding, 240) == "{opening} {if_it_fits}"
+  expect verdict(finding, 239) == "{opening} {if_it_does_not}"
+}
+
+test "there's no verdict until the last scout has come in" {
+  expect verdict(vote(0, 320), 240) == "So far, 0 of 320 believe that Clover will fit."
 }
 
 test "an estimate is fair from four fifths of the truth to five fourths" {
