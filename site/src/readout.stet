@@ -50,15 +50,21 @@ pub fn verdict(finding: Finding, area: SquareMillimeters) -> Text {
     return "So far, {tally} believe that {title} will fit."
   }
 
+  (believers, doubters) = if report.believers == 0 {
+    ("none of the {report.estimates.size}", "They")
+  } else {
+    (tally, "The rest")
+  }
+
   outside = moving.left_outside(report.need, area)
   ending = match (report.is_in_favor(), outside == 0) {
     (true, true) => "They were right."
     (true, false) => "They were wrong, and {outside.with_noun("ant", "ants")} had no room."
-    (false, true) => "The rest were wrong: it would have."
-    (false, false) => "The rest were right."
+    (false, true) => "{doubters} were wrong: it would have."
+    (false, false) => "{doubters} were right."
   }
 
-  "In the last vote, {tally} believed that {title} would fit. {ending}"
+  "In the last vote, {believers} believed that {title} would fit. {ending}"
 }
 
 // The scout whom the viewer is following.
