@@ -24,6 +24,16 @@ pub fn open_on_bare_rock(width: Int = 1280, height: Int = 720) -> BrowserTab {
   tab
 }
 
+// Room A of Magic carpets is 504 mm², and has no mats.
+pub fn open_on_carpets(family_in_a: Family) -> BrowserTab {
+  tab = open_with_gpu()
+  tab.resize(1280, 720)
+  tab.type("Floor plan", "Magic carpets")
+  tab.click("A 504 mm²")
+  tab.click("Send {family_in_a.title}")
+  tab
+}
+
 // Waits until the selected room's card says this of its household.
 pub fn wait_until_doing(tab: BrowserTab, words: Str) {
   expect becomes_true(60s, () => tab.has_text(css(".doing"), words))
