@@ -98,11 +98,13 @@ fn Watch.check_line(self, household: Household) {
   estimates = counts.map(count => if count == 0 { 509 } else { 254 / count }).sorted()
   need = household.family.need
   expect (line.walk, line.seems, line.area) == (20, estimates[160], visit.room.area())
+
+  // The household may yet be called away, so the outcome tells only of its choice.
   expect line.outcome == match (estimates[160] >= need, line.area >= need) {
-    (true, true) => "Moved in"
+    (true, true) => "Rightly chose it"
     (true, false) => "Fooled into it"
     (false, true) => "Fooled out of it"
-    (false, false) => "Stayed away"
+    (false, false) => "Rightly refused it"
   }
 }
 
