@@ -11,7 +11,6 @@ Here seven households send 2,247 scouts into rooms in a slab of sandstone. They 
 
 The brief is silent on each of these.
 
-- **Should the notebook say "Moved in" of a household that was then called away?** A line is written as the vote begins, and gives its result, whatever happens next. It could wait for the move.
 - **Should the histogram's scale follow the room?** It runs from 75 to 9,600 mm², so that rooms can be compared. Anything beyond that, even the true area, is drawn at its end.
 
 ## What you can do
@@ -65,6 +64,7 @@ No claim says what the page or the picture shows.
 ### Choices where the brief was silent
 
 - A household has 321 scouts, and goes by their majority. It stays for a few seconds, and then tries the room that has been empty for longest.
+- A notebook line is written as the vote begins, and stays even if the household is then called away. So its outcome speaks of the choice: "Rightly chose it", "Rightly refused it", "Fooled into it" or "Fooled out of it".
 - A scout who never crosses her trail counts half a crossing, so that her estimate is finite.
 - A scout who turns right around may lay one mark exactly on another. To cross both is two crossings, since both are part of the length that she walked.
 - A mark is one stride long, and loses its scent if its middle is on a mat that's lifted.

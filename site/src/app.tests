@@ -170,7 +170,7 @@ test "a late lift is marked in the notebook, and on the card until the next surv
 
   tab.click("Notebook")
   expect tab.has_text(css("tbody tr", showing: "Poppy"), "Lifted late")
-  expect tab.has_text(css("tbody tr", showing: "Poppy"), "Stayed away")
+  expect tab.has_text(css("tbody tr", showing: "Poppy"), "Rightly refused it")
   expect tab.count(css("td", text: "Lifted late")) == 1
   tab.click("Close")
 

@@ -48,9 +48,10 @@ pub fn Notebook.write(edit self, visit: Visit, finding: Finding, plan: Plan) {
   @lines.truncate(most_lines)
 }
 
-table outcome(moved_in: Bool, fits: Bool) -> Str {
-  true  | true  => "Moved in"
+// A line is written as the vote begins, and the household may be called away before it can move.
+table outcome(is_chosen: Bool, fits: Bool) -> Str {
+  true  | true  => "Rightly chose it"
   true  | false => "Fooled into it"
   false | true  => "Fooled out of it"
-  false | false => "Stayed away"
+  false | false => "Rightly refused it"
 }

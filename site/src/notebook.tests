@@ -66,7 +66,7 @@ test "undoing a lift between the walks starts the survey over" {
   expect others.all(was => world.colony.household(was.family).visit == was.visit)
   run_until(edit world, :first_walk)
   line = only_line(edit world)
-  expect line.mats == 0 and 429 <= line.seems <= 579 and line.outcome == "Stayed away"
+  expect line.mats == 0 and 429 <= line.seems <= 579 and line.outcome == "Rightly refused it"
 }
 
 test "digging a mat out between the walks starts the survey over" {
@@ -76,7 +76,7 @@ test "digging a mat out between the walks starts the survey over" {
   expect stage_of_poppy(world) == :leaving
   run_until(edit world, :first_walk)
   line = only_line(edit world)
-  expect line.mats == 9 and 480 <= line.seems <= 650 and line.outcome == "Stayed away"
+  expect line.mats == 9 and 480 <= line.seems <= 650 and line.outcome == "Rightly refused it"
 }
 
 test "a mat that Redo brings back takes its scent at once" {
@@ -105,7 +105,7 @@ test "a lift during the second walk is marked late, and the next survey isn't" {
   drag(edit world, the_lift)
   expect stage_of_poppy(world) == :second_walk and counts(world) == counted
   late = only_line(edit world)
-  expect (late.mats, late.outcome, late.note) == (50, "Stayed away", "Lifted late")
+  expect (late.mats, late.outcome, late.note) == (50, "Rightly refused it", "Lifted late")
   expect late.seems < 760
 
   // The result stays on the card after the household has gone.
