@@ -1,11 +1,11 @@
 import ./geometry { line }
 
-// Both of her walks are 20 mm long, so her estimate is 254 mm² over her crossings.
-fn survey_with(crossings: Int) -> Survey {
+// With ten strides both of her walks are 20 mm long, so her estimate is 254 mm² over her crossings.
+pub fn survey_with(crossings: Int, strides: Int = 10) -> Survey {
   var survey = Survey()
-  for k in 1..=10 { survey.lay(line(10 * k, 0, 10 * k, 10)) }
+  for k in 1..=strides { survey.lay(line(10 * k, 0, 10 * k, 10)) }
   survey.retrace(line(5, 5, 10 * crossings + 5, 5))
-  for _ in 1..10 { survey.retrace(line(0, 20, 5, 20)) }
+  for _ in 1..strides { survey.retrace(line(0, 20, 5, 20)) }
   survey
 }
 
