@@ -7,12 +7,6 @@ Here seven households send 2,247 scouts into rooms in a slab of sandstone. They 
     stet run     # serves it at http://127.0.0.1:8080, for a browser that has WebGPU
     stet test    # runs the tests. Those that look at the picture take a few minutes
 
-## Questions for the owner
-
-The brief is silent on each of these.
-
-- **Should the histogram's scale follow the room?** It runs from 75 to 9,600 mm², so that rooms can be compared. Anything beyond that, even the true area, is drawn at its end.
-
 ## What you can do
 
 - **Dig** rooms of any shape, and **fill** them in. Each gets a tunnel, and scouts soon come.
@@ -36,6 +30,7 @@ Each is followed by where its proof stops, if that's short of what you see. None
 - **No two households hold the same room,** whatever you do. That goes by a room's letter. That each room has its own letter and its own floor is only tested.
 - **Strides are 2 mm long,** to within 1/32 mm, **and touch nothing but the room's floor,** not even a corner. Each is checked exactly before it's taken, and a scout who finds none can always go back the way that she came. That a room's floor is the one that you drew is only tested, and a wall counts from when you let go of the brush. Runs to and from camp aren't strides, and are only tested.
 - **Lifting mats** takes the scent from just the marks on them, and changes no walk and nothing that's been counted. Which mats are lifted, and when, is only tested, and so is that nothing else takes scent away. A stroke of the brush that lays mats never opens or closes a cell of floor.
+- **The histogram's scale** runs from 75 to 9,600 mm², so that ordinary rooms can be compared. An end moves out by the fewest whole doublings that put both the true area and the median at least one doubling inside it. The bars hold as many scouts as have come in, and the bar beyond each end has just as many as are beyond it. Which bar along the scale an estimate is in, its color, and the figures that are given for the ends are only tested.
 - **The tags' layout has one tag for each room.** No two whole tags overlap, the selected room's is whole, and no other whole tag covers a letter. That the rest are whole where there's space is only tested, as are measuring them and showing them there.
 
 No claim says what the page or the picture shows.
@@ -48,6 +43,7 @@ No claim says what the page or the picture shows.
 ### Only tested
 
 - In a crowded room, every count agrees with a textbook formula. The notebook's figures and outcomes agree with the scouts' counts.
+- Each estimate is in one bar of the histogram, which is at its true place or else set apart and labeled, as "over 38,400" or "under 75". There's no such bar while it would be empty. The true area and the need are marked at their true places, and the labels and figures keep clear of each other on every scale.
 - Each room is one whole chamber of the plan, and its true area is its number of cells. A household's room is the one that's drawn, whatever you draw, undo or load.
 - In plain rooms of 200 to 1,100 mm², the median estimate is within 15% of the truth. With half of the floor lifted it's about double, and in a long passage it's too small.
 - A household is led in by scouts who voted yes, and those who don't fit are left in the tunnel.
@@ -67,6 +63,7 @@ No claim says what the page or the picture shows.
 - A notebook line is written as the vote begins, and stays even if the household is then called away. So its outcome speaks of the choice: "Rightly chose it", "Rightly refused it", "Fooled into it" or "Fooled out of it".
 - A scout who never crosses her trail counts half a crossing, so that her estimate is finite.
 - A scout who turns right around may lay one mark exactly on another. To cross both is two crossings, since both are part of the length that she walked.
+- The histogram has six bars to each doubling, and says under its axis where its scale begins and ends. An estimate that's exactly at an end is on the scale. The scale follows the median while the estimates are coming in.
 - A mark is one stride long, and loses its scent if its middle is on a mat that's lifted.
 - A room's true area leaves out its partitions. A partition with no gap makes two rooms.
 - Changing a room's walls starts its survey over. A new room, or an empty one with new walls, calls the household with least to lose, even from another survey. Only changes to mats promise to leave other surveys alone.

@@ -105,11 +105,13 @@ main {
   text-align: center;
 }
 
-.chart { width: 100%; font-size: 11px; }
+.chart { width: 100%; overflow: visible; font-size: 13.5px; }
 .chart .believers { fill: var(--family); }
 .chart .doubters { fill: #77706a; }
 .chart .axis { stroke: #77706a; }
-.chart .tick { fill: var(--muted-foreground); text-anchor: middle; }
+.chart .tick, .chart .range { fill: var(--muted-foreground); text-anchor: middle; }
+.chart .beyond { text-anchor: middle; }
+.chart .box { fill: none; stroke: #77706a; stroke-dasharray: 2 3; }
 .chart .left { text-anchor: end; }
 .chart .truth { color: white; }
 .chart .need { color: var(--family); stroke-dasharray: 3 2; }

@@ -65,6 +65,12 @@ pub fn drag(tab: BrowserTab, from: (F64, F64), to: (F64, F64)) {
 
 pub fn click_at(tab: BrowserTab, x: F64, y: F64) { drag(tab, (x, y), (x, y)) }
 
+// Covers the whole floor of Magic carpets' room A.
+pub fn lift_all_of_a(tab: BrowserTab) {
+  tab.click("Lift floor")
+  for y in [20.0, 27.0, 34.0] { drag(tab, (17.0, y), (49.0, y)) }
+}
+
 // Clicks twelve times along each row, 15 mm apart.
 pub fn dig_rows(tab: BrowserTab, rows: [F64]) {
   for y in rows {

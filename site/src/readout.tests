@@ -1,4 +1,3 @@
-import ./histogram { Bar }
 import ./report { report_of }
 
 // Clover needs 240 mm². Her believers count one crossing, for 254 mm², and her doubters count two.
@@ -30,11 +29,4 @@ test "there's no verdict until the last scout has come in" {
 test "an estimate is fair from four fifths of the truth to five fourths" {
   expect [79, 80, 125, 126].map(seems => error_of(seems, 100))
     == [:too_small, :fair, :fair, :too_large]
-}
-
-test "the histogram has each scout in the bar for her estimate" {
-  // Their estimates are 254, 254, 127 and 25, and there are six bars to each doubling from 75.
-  bars = histogram.bars_of(report_of([1, 1, 2, 10], 254))
-  expect bars[10] == Bar { believers: 2 } and bars[4] == Bar { doubters: 1 }
-  expect bars[0] == Bar { doubters: 1 } and bars.sum(bar => bar.believers + bar.doubters) == 4
 }
