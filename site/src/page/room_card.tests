@@ -1,6 +1,8 @@
 // What the selected room's card and its line in the notebook say, at 1280 by 720.
-import test_tabs { BrowserTab, css }
-import ../looking { click_at, open_on_bare_rock, open_on_carpets, wait_until_doing }
+import test_tabs { BrowserTab, css, wait }
+import ../looking {
+  click_at, drag, lift_all_of_a, open_on_bare_rock, open_on_carpets, wait_until_doing,
+}
 
 with test_tabs
 
@@ -11,6 +13,16 @@ test "a vote with no believer doesn't speak of the rest" {
   wait_until_doing(tab, "voting")
   expect tab.texts(css(".verdict"))
     == ["In the last vote, none of the 321 believed that Clover would fit. They were right."]
+  tab.click("Notebook")
+  expect line_of(tab, "Clover")[7] == "Rightly refused it"
+}
+
+test "a household that turns down too small a room has rightly refused it" {
+  set_time_limit(6m)
+  tab = open_on_carpets(:poppy)
+  wait_until_doing(tab, "Poppy's scouts are in camp, voting")
+  tab.click("Notebook")
+  expect line_of(tab, "Poppy")[7] == "Rightly refused it"
 }
 
 test "the line of a household that's called away during its vote doesn't say that it moved in" {
@@ -32,4 +44,46 @@ fn line_of(tab: BrowserTab, household: Str) -> List<Text> {
   cells = tab.texts(css("tbody td"))
   at = cells.find_where(cell => cell.starts_with(household)) else panic("it has no line")
   cells[at - 6..at + 3]
+}
+
+// The panel hasn't been scrolled, and the window has the whole card and its seven buttons.
+fn expect_card_in_view(tab: BrowserTab) {
+  boxes = tab.bounding_boxes(css("h1, .room, .households button"))
+  expect boxes.size == 9
+  for box in boxes {
+    expect 0.0 <= box.y and box.y + box.height <= 720.0 and box.x + box.width <= 1280.0
+  }
+}
+
+test "the households' buttons are in view under a long verdict" {
+  set_time_limit(6m)
+  tab = open_on_carpets(:poppy)
+  wait_until_doing(tab, "Poppy's scouts are on their first walk")
+  lift_all_of_a(tab)
+  wait_until_doing(tab, "voting")
+  expect tab.texts(css(".verdict"))[0].ends_with("They were wrong, and 64 ants had no room.")
+  expect_card_in_view(tab)
+}
+
+test "the households' buttons are in view under the line about a late lift" {
+  set_time_limit(6m)
+  tab = open_on_carpets(:poppy)
+  tab.click("Lift floor")
+  wait_until_doing(tab, "Poppy's scouts are on their second walk")
+  wait(12s)
+  drag(tab, (17.0, 27.2), (49.0, 27.2))
+  wait_until_doing(tab, "voting")
+  expect tab.has_text(css(".room"), "The floor was lifted late")
+  expect_card_in_view(tab)
+}
+
+test "the households' buttons are in view under both a late lift and a long verdict" {
+  set_time_limit(6m)
+  tab = open_on_carpets(:poppy)
+  wait_until_doing(tab, "Poppy's scouts are on their second walk")
+  lift_all_of_a(tab)
+  wait_until_doing(tab, "voting")
+  expect tab.has_text(css(".room"), "The floor was lifted late")
+  expect tab.has_text(css(".verdict"), "64 ants had no room")
+  expect_card_in_view(tab)
 }
