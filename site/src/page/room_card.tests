@@ -1,8 +1,9 @@
 // What the selected room's card and its line in the notebook say, at 1280 by 720.
-import test_tabs { BrowserTab, css, wait }
+import test_tabs { BrowserTab, becomes_true, css, wait }
 import ../looking {
   click_at, drag, lift_all_of_a, open_on_bare_rock, open_on_carpets, wait_until_doing,
 }
+import ../scenes { Scene }
 
 with test_tabs
 
@@ -86,4 +87,35 @@ test "the households' buttons are in view under both a late lift and a long verd
   expect tab.has_text(css(".room"), "The floor was lifted late")
   expect tab.has_text(css(".verdict"), "64 ants had no room")
   expect_card_in_view(tab)
+}
+
+// The longest name, walks and verdict go with a late lift. A line of 20 pixels is kept to spare,
+// since another computer's font may wrap sooner.
+test "at its wordiest, the card is in view at every stage of a visit and under every lesson" {
+  set_time_limit(6m)
+  tab = open_on_bare_rock()
+  tab.type("Length of a walk", "300")
+  click_at(tab, 40.0, 40.0)
+  tab.click("Send Foxglove")
+  tab.click("Lift floor")
+  var tallest = 0.0
+  for stage in ["first walk", "being lifted", "second walk", "voting", "leading", "has moved in"] {
+    expect becomes_true(60s, () => {
+      expect_card_in_view(tab)
+      expect not tab.overflows_horizontally(css(".panel"))
+      tallest = max(tallest, tab.bounding_box(css(".room")).height)
+      tab.has_text(css(".doing"), stage)
+    })
+
+    if stage == "second walk" {
+      for y in [37.0, 43.0] { drag(tab, (34.0, y), (46.0, y)) }
+    }
+  }
+
+  expect tab.has_text(css(".room"), "lifted late") and tab.has_text(css(".room"), "114,591")
+  expect tab.has_text(css(".verdict"), "258 ants had no room")
+  for scene in Scene.all {
+    tab.type("Floor plan", scene.title)
+    expect tab.bounding_box(css(".room, .panel > .awaited")).y + tallest + 20.0 <= 720.0
+  }
 }
