@@ -44,6 +44,7 @@ No claim says what the page or the picture shows.
 
 - In a crowded room, every count agrees with a textbook formula. The notebook's figures and outcomes agree with the scouts' counts.
 - Each estimate is in one bar of the histogram, which is at its true place or else set apart and labeled, as "over 38,400" or "under 75". There's no such bar while it would be empty. The true area and the need are marked at their true places, and the labels and figures keep clear of each other on every scale.
+- At 1280 by 720 the room's whole card is in view without scrolling, whatever it says. With the tests' font it has a line to spare.
 - Each room is one whole chamber of the plan, and its true area is its number of cells. A household's room is the one that's drawn, whatever you draw, undo or load.
 - In plain rooms of 200 to 1,100 mm², the median estimate is within 15% of the truth. With half of the floor lifted it's about double, and in a long passage it's too small.
 - A household is led in by scouts who voted yes, and those who don't fit are left in the tunnel.

@@ -80,14 +80,19 @@ main {
 
 /* The panel */
 
-.panel { display: flex; flex-direction: column; gap: 0.8rem; padding: 0.8rem 1.15rem; overflow-y: auto; }
+.panel { display: flex; flex-direction: column; gap: 0.6rem; padding: 0.6rem 1.15rem; overflow-y: auto; }
 .panel h1 { font-size: 1.5rem; }
 
 .panel p, .panel h2, .panel h3, .panel dl { margin: 0; }
 .panel h3 { font: 600 0.95rem var(--font-sans); }
 .panel h3 small { color: var(--muted-foreground); font-weight: 400; }
 
-.room { display: grid; gap: 0.55rem; padding-top: 0.8rem; border-top: 1px solid var(--border); }
+.scene { grid-template-columns: auto 1fr; align-items: center; column-gap: 0.7rem; }
+.scene select { grid-column: 2; }
+.scene small { grid-column: 1 / -1; }
+
+/* At 1280 by 720 the wordiest card has to end inside the window, so there's little height to spare. */
+.room { display: grid; gap: 0.35rem; padding-top: 0.6rem; border-top: 1px solid var(--border); }
 .doing, .verdict { min-height: 2lh; }
 .late { color: var(--primary); }
 .areas { display: grid; grid-template-columns: 1fr 1fr; }
@@ -97,7 +102,7 @@ main {
 .awaited {
   display: grid;
   place-content: center;
-  min-height: 11.4rem;
+  min-height: 11.1rem;
   padding: 0 2rem;
   border: 1px dashed var(--border);
   border-radius: var(--radius);

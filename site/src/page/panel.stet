@@ -30,7 +30,7 @@ pub view Panel() {
 }
 
 view ScenePicker() {
-  <label>
+  <label class="scene">
     "Floor plan"
     <select
       aria-label="Floor plan"
