@@ -1,0 +1,132 @@
+// How a closer look at a room shows the followed scout's walks and crossings, at 1280 by 720.
+import shading { Vec2, direction, vec2 }
+import test_tabs { BrowserTab, TestColor, css }
+import ./board
+import ./drawing/sparks
+import ./geometry { Segment }
+import ./looking { click_at, is_gold, is_ring, is_white, look_after, open_on_bare_rock }
+import ./opening
+import ./plan { Stroke }
+import ./scenes { Scene }
+import ./world { World }
+
+with test_tabs
+
+// Where the picture should have her things, in pixels from the canvas's top left. Nothing is looked
+// for within `reach` of the scout, since she and her own ring are drawn over it.
+data Sight {
+  marks: List<Line>,
+  strides: List<Line>,
+  crossings: List<Vec2>,
+  scout: Vec2,
+  reach: F32,
+}
+
+data Line { from: Vec2, to: Vec2 }
+
+// Digs a room with one click, and looks closer eight seconds into the second walk. Her walks are
+// worked out again here, to learn where they should be.
+fn look_into(tab: BrowserTab, click: Vec2) -> Sight {
+  var world = opening.first_world(), time = 8s
+  world.load(Scene.bare.plan())
+  world.advance(6.0)
+  dug = place_clicked(tab, click)
+  world.draw(Stroke { brush: :dig, from: dug, to: dug })
+  world.end_drawing()
+  while world.colony.household(:clover).stage() != :second_walk {
+    world.advance(0.25)
+    time += 250ms
+  }
+
+  world.advance(8.0)
+  click_at(tab, F64(click.x), F64(click.y))
+  tab.click("Look closer")
+  look_after(tab, time)
+
+  box = tab.bounding_box(css("canvas"))
+  (canvas, view) = (vec2(F32(box.width), F32(box.height)), world.rooms[0].bounds.widened(4))
+  scale = min(canvas.x / (view.high.x - view.low.x), canvas.y / (view.high.y - view.low.y))
+  origin = canvas / 2 - view.middle() * scale
+  scout = world.colony.household(:clover).scouts[299]
+  hers = scout.survey
+  expect tab.texts(css(".areas dd"))[0] == "{world.rooms[0].area()} mm²"
+  expect tab.texts(css(".crossings")) == ["{hers.crossings.size} crossings"]
+  Sight {
+    marks: hers.trail.map(mark => line_at(mark.line, origin, scale)),
+    strides: hers.second_walk.map(stride => line_at(stride, origin, scale)),
+    crossings: hers.crossings.map(crossing => origin + sparks.place_of(crossing, hers) * scale),
+    scout: origin + scout.ant.from.mix(scout.ant.at, world.progress_of(:clover)) * scale,
+    reach: 2 * scale,
+  }
+}
+
+// The picture's height is rounded to whole pixels, so a click lands a hair nearer to its middle.
+fn place_clicked(tab: BrowserTab, click: Vec2) -> Vec2 {
+  height = tab.bounding_box(css("canvas")).height
+  vec2(shading.mix(board.center.x, click.x, F32(height / height.round())), click.y)
+}
+
+fn line_at(line: Segment, origin: Vec2, scale: F32) -> Line {
+  Line {
+    from: origin + board.place_of(line.from) * scale,
+    to: origin + board.place_of(line.to) * scale,
+  }
+}
+
+fn Line.distance_to(self, place: Vec2) -> F32 { board.distance_to_line(place, @from, @to) }
+
+// The middles of the pixels that these places are in, apart from any that are near the scout.
+fn Sight.pixels_at(self, places: [Vec2]) -> List<Vec2> {
+  pixels = places.map(place => place.map(shading.floor) + 0.5)
+  pixels.filter(pixel => (pixel - @scout).length() > @reach)
+}
+
+fn color_of(tab: BrowserTab, pixel: Vec2) -> TestColor {
+  tab.color_at(css("canvas"), F64(pixel.x), F64(pixel.y))
+}
+
+fn around(middle: Vec2, radius: F32) -> List<Vec2> {
+  List.filled_by(8, k => middle + direction(F32(k) * 0.785) * radius)
+}
+
+fn expect_small_rings(tab: BrowserTab, sight: Sight) {
+  clear = sight.crossings.filter(place => (place - sight.scout).length() > sight.reach + 6)
+  expect clear.size > 20
+  for crossing in clear {
+    rim = sight.pixels_at(around(crossing, 3) + around(crossing, 4) + around(crossing, 5))
+    expect rim.any(pixel => is_ring(color_of(tab, pixel)))
+  }
+
+  beyond = clear.flat_map(place => around(place, 7) + around(place, 10) + around(place, 14))
+  for pixel in sight.pixels_at(beyond) {
+    if sight.crossings.all(crossing => (pixel - crossing).length() > 6) {
+      expect not is_ring(color_of(tab, pixel))
+    }
+  }
+}
+
+// Most of the walk shows, and none of its color is over a pixel and a half from it.
+fn expect_thin_walk(
+  tab: BrowserTab,
+  sight: Sight,
+  walk: [Line],
+  is_its_color: fn(TestColor) -> Bool,
+) {
+  places = walk.flat_map(line => [line.from.mix(line.to, 0.2), line.from.mix(line.to, 0.7)])
+  along = sight.pixels_at(places)
+  expect along.count(pixel => is_its_color(color_of(tab, pixel))) * 2 > along.size
+  for pixel in sight.pixels_at(places.flat_map(place => around(place, 2.5))) {
+    if walk.all(line => line.distance_to(pixel) > 1.5) {
+      expect not is_its_color(color_of(tab, pixel))
+    }
+  }
+}
+
+test "in a room of one click, each crossing has a small ring, and both walks show between them" {
+  set_time_limit(10m)
+  tab = open_on_bare_rock()
+  sight = look_into(tab, vec2(40, 40))
+  expect_small_rings(tab, sight)
+  expect_thin_walk(tab, sight, sight.marks, is_white)
+  expect_thin_walk(tab, sight, sight.strides, is_gold)
+}
