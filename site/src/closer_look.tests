@@ -81,6 +81,11 @@ fn Sight.pixels_at(self, places: [Vec2]) -> List<Vec2> {
   pixels.filter(pixel => (pixel - @scout).length() > @reach)
 }
 
+// No ring of 12 pixels across reaches this far.
+fn Sight.is_between_rings(self, pixel: Vec2) -> Bool {
+  @crossings.all(crossing => (pixel - crossing).length() > 6)
+}
+
 fn color_of(tab: BrowserTab, pixel: Vec2) -> TestColor {
   tab.color_at(css("canvas"), F64(pixel.x), F64(pixel.y))
 }
@@ -99,33 +104,37 @@ fn expect_small_rings(tab: BrowserTab, sight: Sight) {
 
   beyond = clear.flat_map(place => around(place, 7) + around(place, 10) + around(place, 14))
   for pixel in sight.pixels_at(beyond) {
-    if sight.crossings.all(crossing => (pixel - crossing).length() > 6) {
-      expect not is_ring(color_of(tab, pixel))
-    }
+    if sight.is_between_rings(pixel) { expect not is_ring(color_of(tab, pixel)) }
   }
 }
 
-// Most of the walk shows, and none of its color is over a pixel and a half from it.
+// The walk shows between the rings, and none of its color is over a pixel and a half from it. The
+// places that are looked at are all on the second walk's dashes.
 fn expect_thin_walk(
   tab: BrowserTab,
   sight: Sight,
   walk: [Line],
   is_its_color: fn(TestColor) -> Bool,
 ) {
-  places = walk.flat_map(line => [line.from.mix(line.to, 0.2), line.from.mix(line.to, 0.7)])
-  along = sight.pixels_at(places)
-  expect along.count(pixel => is_its_color(color_of(tab, pixel))) * 2 > along.size
-  for pixel in sight.pixels_at(places.flat_map(place => around(place, 2.5))) {
-    if walk.all(line => line.distance_to(pixel) > 1.5) {
-      expect not is_its_color(color_of(tab, pixel))
+  parts: List<F32> = [0.1, 0.2, 0.3, 0.6, 0.7, 0.8]
+  along = sight.pixels_at(walk.flat_map(line => parts.map(part => line.from.mix(line.to, part))))
+  between = along.filter(pixel => sight.is_between_rings(pixel))
+  expect between.size > 20
+  expect between.count(pixel => is_its_color(color_of(tab, pixel))) * 4 > between.size * 3
+  for k in 0..along.size by 5 {
+    for pixel in sight.pixels_at(around(along[k], 2.5)) {
+      if walk.all(line => line.distance_to(pixel) > 1.5) {
+        expect not is_its_color(color_of(tab, pixel))
+      }
     }
   }
 }
 
-test "in a room of one click, each crossing has a small ring, and both walks show between them" {
-  set_time_limit(10m)
+// The rooms are of 90 and 97 mm², and of 63 and 36 where the slab's edge cuts them short.
+test "in any room of one click, each crossing has a small ring, and both walks show between them" {
+  set_time_limit(15m)
   tab = open_on_bare_rock()
-  sight = look_into(tab, vec2(40, 40))
+  sight = look_into(tab, each(vec2(40, 40), vec2(150.5, 110.5), vec2(5, 5), vec2(1, 72)))
   expect_small_rings(tab, sight)
   expect_thin_walk(tab, sight, sight.marks, is_white)
   expect_thin_walk(tab, sight, sight.strides, is_gold)
