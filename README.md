@@ -56,6 +56,7 @@ No claim says what the page or the picture shows.
 - Both of a scout's walks begin at the room's door. If digging elsewhere moves that, the survey starts over and the room loses its "seems". A tunnel that finds another way to the same door disturbs nothing.
 - One step of Undo or Redo brings back any plan that was taken off the board, even in the middle of a stroke.
 - Small rooms keep their households' colors and still sparkle, and nothing that's dug spills into the margin around the slab.
+- At 1280 by 720, a closer look at a one-click room has a ring for each of the followed scout's crossings, at most 12 pixels across, and her walks are at most 3 pixels wide. Her own body hides what's under it.
 - The picture has the rock, rooms, tunnels, mats, partitions, trails, glints, ants and the followed scout's walks where they should be, and the page's figures are the world's. That's been seen only on Chromium's software GPU.
 
 ### Choices where the brief was silent
@@ -69,13 +70,13 @@ No claim says what the page or the picture shows.
 - A room's true area leaves out its partitions. A partition with no gap makes two rooms.
 - Changing a room's walls starts its survey over. A new room, or an empty one with new walls, calls the household with least to lose, even from another survey. Only changes to mats promise to leave other surveys alone.
 - A room's door may move when you dig elsewhere, which starts its survey over. Chambers under 24 mm² get no tunnel, and nor do any beyond the 26 largest.
-- A room under 400 mm² has too many crossings to show, so only a sample of them glint, more boldly. The followed scout's walks are fainter there too, until you look closer. Every crossing is still counted.
+- A room under 400 mm² has too many crossings to show, so only a sample of them glint, more boldly. The followed scout's walks are fainter there too, until you look closer, and then they and her rings are finer the smaller the room is. Every crossing is still counted.
 - Tags take their places in the order of their letters, above or below their rooms, and slide sideways to keep clear of each other. One that's near another room has a stem to its own. A tag that finds no place shrinks to its letter, in the middle of its room. The selected room's tag is always whole, and may cover a letter if it must.
 - So the limit is two rows of tags to a row of rooms. At 1280 by 720, a lone row of one-click rooms has all its tags whole if their middles are 15 mm apart, and not if they're 12. Letters stay in the middles of their rooms, even where those are so near that they overlap. A click in the room, or Tab, still selects it.
 - Nothing is saved for now, so a reload loses the plan and the notebook. Once you've drawn anything, the browser asks before leaving. Undo goes back 100 steps.
 
 ## The code
 
-It's all in site/src. The rules come first: geometry.stet, survey.stet, estimate.stet and report.stet, in whole numbers. plan.stet, rooms.stet and tunnels.stet make the board. wander.stet, scout.stet, household.stet and colony.stet move the ants, footing.stet checks their strides, and world.stet ties those together. tags.stet places the rooms' tags. The shaders are in drawing/, and the controls in page/.
+It's all in site/src. The rules come first: geometry.stet, survey.stet, estimate.stet and report.stet, in whole numbers. plan.stet, rooms.stet and tunnels.stet make the board. wander.stet, scout.stet, household.stet and colony.stet move the ants, footing.stet checks their strides, and world.stet ties those together. tags.stet places the rooms' tags, and histogram.stet sorts the estimates into bars. The shaders are in drawing/, and the controls in page/.
 
 The page uses Stet's look, icons, dialog, tooltips, shortcuts, data_table and undo. It leaves out zoomable and gestures, since a drag on the board has to draw and not pan, and toasts, since a verdict comes every few seconds and they would cover the rooms.

@@ -87,7 +87,7 @@ pub fn Picture.draw(
         and world.colony.household(family).visit is some(visit) {
       scout = world.colony.household(family).scouts[number]
       opacity = shading.mix(spotlight.opacity_in(visit.room), 1, @veil)
-      spotlight.draw(edit pass, scout, styles[Int(family)], opacity)
+      spotlight.draw(edit pass, scout, visit.room, styles[Int(family)], opacity)
     }
 
     stone.draw_walls(edit pass, @relief, pixel)

@@ -1,7 +1,7 @@
 // The one scout whom the viewer is following: both of her walks, and a ring for each crossing.
 import gpu
 import graphics { RenderPass }
-import shading { Quad, Rgba, Vec2, abs, rgba, saturate }
+import shading { Quad, Rgba, Vec2, abs, mix, rgba, saturate }
 import ../board
 import ../geometry { Segment }
 import ../rooms { Room }
@@ -20,13 +20,36 @@ data Ring { at: Vec2, radius: F32, color: Rgba, opacity: F32 }
 // How strongly to draw her walks while the whole board is in view. They would hide a small room.
 pub fn opacity_in(room: Room) -> F32 { saturate(F32(room.area()) / ample_area).powi(2) }
 
+// The radii of a walk's line, of its casing and of a crossing's ring, in millimeters.
+data Pen { line: F32, casing: F32, ring: F32 }
+
+// One click digs no more than this many square millimeters.
+const tiny_area = 100
+
+// The smaller a room is, the more crossings it has, and the more a closer look magnifies them. So
+// the pen narrows as the room shrinks, until it's no more than a few points of the view. A point is
+// one pixel in a window of 1280 by 720.
+fn pen_for(area: Size, view_height: F32, pixel: F32) -> Pen {
+  point = view_height / 640
+  ampleness = saturate(F32(area - tiny_area) / F32(ample_area - tiny_area))
+  Pen {
+    line: max(narrowed(0.075, 0.9 * point, ampleness), pixel * 0.6),
+    casing: max(narrowed(0.165, 1.4 * point, ampleness), pixel * 1.32),
+    ring: narrowed(0.42, 3.6 * point, ampleness),
+  }
+}
+
+// It's never more than `full`, so nothing changes while the whole board is in view.
+fn narrowed(full: F32, fine: F32, ampleness: F32) -> F32 { mix(min(fine, full), full, ampleness) }
+
 // `opacity` is that of her walks and crossings. She herself always shows.
-pub fn draw(edit pass: RenderPass, scout: Scout, style: Style, opacity: F32) {
-  radius = max(0.075, style.pixel * 0.6)
+pub fn draw(edit pass: RenderPass, scout: Scout, room: Room, style: Style, opacity: F32) {
+  pen = pen_for(room.area(), pass.camera.size.y, style.pixel)
+  radius = pen.line
   walks = strands_of(scout, radius, style.progress)
 
   // A dark casing sets her walks off from the tangle under them.
-  cased = walks.map(strand => Strand { ..strand, radius: radius * 2.2, color: casing }) + walks
+  cased = walks.map(strand => Strand { ..strand, radius: pen.casing, color: casing }) + walks
   buffer = gpu.Buffer.of(cased)
   strands.draw(edit pass, cased.size, style.pixel, k => {
     strand = buffer.items()[k]
@@ -34,7 +57,7 @@ pub fn draw(edit pass: RenderPass, scout: Scout, style: Style, opacity: F32) {
   })
 
   pass.draw_quads(
-    gpu.Buffer.of(rings_of(scout, style.progress, opacity)),
+    gpu.Buffer.of(rings_of(scout, pen.ring, style.progress, opacity)),
     :premultiplied,
     ring => Quad.square(ring.at, ring.radius + radius * 4),
     (pixel, ring) => {
@@ -73,10 +96,10 @@ fn part_of(line: Segment, start: F32, end: F32, radius: F32, color: Rgba) -> Str
 }
 
 // The last ring is around the scout herself.
-fn rings_of(scout: Scout, progress: F32, opacity: F32) -> List<Ring> {
+fn rings_of(scout: Scout, radius: F32, progress: F32, opacity: F32) -> List<Ring> {
   var rings = scout.survey.crossings.map(crossing => Ring {
     at: sparks.place_of(crossing, scout.survey),
-    radius: 0.42,
+    radius,
     color: rgba(1, 0.04, 0.1, 1),
     opacity,
   })
