@@ -142,6 +142,21 @@ fn span_of(marker: Marker) -> (F64, F64) {
   if marker.is_left { (marker.x - reach, marker.x) } else { (marker.x, marker.x + reach) }
 }
 
+fn expect_clear_markers(area: Area, family: Family, scale: Scale) {
+  (truth, need) = markers_for(area, family, scale)
+  expect truth.is_upper != need.is_upper
+  (upper, lower) = if truth.is_upper { (truth, need) } else { (need, truth) }
+  expect not (span_of(lower).0 < upper.x < span_of(lower).1)
+  for marker in [truth, need] {
+    expect 0.0 < marker.x < width
+    expect -margin <= span_of(marker).0 and span_of(marker).1 <= width + margin
+  }
+}
+
+test "the two longest labels keep clear, where each is near its own end" {
+  expect_clear_markers(20_758, :foxglove, Scale(20_758, 50_929))
+}
+
 // Each median that's tried gives one of the ends that a scale can have.
 test "on every scale, the labels and the figures keep clear of each other" (
   area: Area,
@@ -149,15 +164,7 @@ test "on every scale, the labels and the figures keep clear of each other" (
 ) {
   for median in List.filled_by(17, k => min(2.pow(k + 1), 114_591)) {
     scale = Scale(area, median)
-    (truth, need) = markers_for(area, family, scale)
-    expect truth.is_upper != need.is_upper
-    (upper, lower) = if truth.is_upper { (truth, need) } else { (need, truth) }
-    expect not (span_of(lower).0 < upper.x < span_of(lower).1)
-    for marker in [truth, need] {
-      expect 0.0 < marker.x < width
-      expect -margin <= span_of(marker).0 and span_of(marker).1 <= width + margin
-    }
-
+    expect_clear_markers(area, family, scale)
     var taken = 0.0
     for tick in ticks_on(scale) {
       (x, reach) = (x_of(tick, scale), width_of(figure(tick)) / 2.0)
