@@ -4,9 +4,10 @@ import ../histogram { Bar, Scale }
 import ../world { Finding }
 
 // The axis is `width` long. The margins are always kept for the bars that are beyond its ends, so
-// that it stays put when one appears.
+// that it stays put when one appears. They also leave the markers' labels so much room that if both
+// have to turn inward, the lower one falls short of the other marker.
 const width = 320.0
-const margin = 40.0
+const margin = 42.0
 const floor = 124.0
 const tallest = 88.0
 const first_row = floor + 14.0
