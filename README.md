@@ -14,7 +14,10 @@ Here seven households send 2,247 scouts into rooms in a slab of sandstone. They 
 - **Add partitions.** A maze keeps scouts near the door, so a roomy house is turned down.
 - **Click a room,** or its tag, for a histogram of its scouts' estimates, and **look closer** to watch one scout count her crossings and do her sum. A press is a click until it has moved six pixels, and a drag that begins on a tag draws, like any other.
 - **Draw with the keyboard.** Tab to the board, move the brush with the arrow keys, and put it down or lift it with Space.
-- Send a household to a room, change how long the walks are, or start from a ready-made lesson. The **notebook** lists the last 500 surveys.
+- Send a household to a room, change how long the walks are, or start from a ready-made lesson. The **notebook** lists the last 500 surveys, each with the plan that the list showed then. **Clear** empties it after asking, and **Download** gives it as ant-surveys.csv.
+- **Save a lesson,** which is a floor plan, its rooms' letters, a walk's length, a name of 1 to 30 characters and a question of up to 100. It then follows the ready-made ones in the Floor plan list. Replacing or deleting one asks first. Picking one starts its surveys afresh and sets the walk's length, and drawing on it makes the board "Your own".
+- **Copy a link** that holds the whole lesson on the board, and needs no server. Opening it is like picking its lesson, and one Undo brings back what was there.
+- **Reload,** and have back the board, its steps of Undo and Redo, the walk's length and the notebook. The browser asks before leaving only if something couldn't be stored.
 
 ## The rules
 
@@ -45,6 +48,12 @@ No claim says what the page or the picture shows.
 - In a crowded room, every count agrees with a textbook formula. The notebook's figures and outcomes agree with the scouts' counts.
 - Each estimate is in one bar of the histogram, which is at its true place or else set apart and labeled, as "over 38,400" or "under 75". There's no such bar while it would be empty. The true area and the need are marked at their true places, and the labels and figures keep clear of each other on every scale.
 - At 1280 by 720 the room's whole card is in view without scrolling, whatever it says. With the tests' font it has a line to spare.
+- A lesson opens exactly as it was saved or sent, down to every cell, letter and door, or else is refused whole, with a message. Whatever a link or the browser's storage holds, the page still opens, and the other rules still hold.
+- Undo and Redo bring back each plan's letters, name and question, and never change the walk's length. A plan whose lesson has since been replaced or deleted is "Your own".
+- Saving or deleting a lesson disturbs no room or survey, and opening a link changes no saved lesson.
+- Open tabs never change each other's boards. A reload gives the board that was changed last and the notebook that was changed last, and lessons saved in any tab are all kept.
+- A link to a plan as plain as the ready-made ones takes at most 2,000 characters.
+- In the notebook's file, a name that begins with =, +, - or @ has an apostrophe before it.
 - Each room is one whole chamber of the plan, and its true area is its number of cells. A household's room is the one that's drawn, whatever you draw, undo or load.
 - In plain rooms of 200 to 1,100 mm², the median estimate is within 15% of the truth. With half of the floor lifted it's about double, and in a long passage it's too small.
 - A household is led in by scouts who voted yes, and those who don't fit are left in the tunnel.
@@ -73,7 +82,8 @@ No claim says what the page or the picture shows.
 - A room under 400 mm² has too many crossings to show, so only a sample of them glint, more boldly. The followed scout's walks are fainter there too, until you look closer, and then they and her rings are finer the smaller the room is. Every crossing is still counted.
 - Tags take their places in the order of their letters, above or below their rooms, and slide sideways to keep clear of each other. One that's near another room has a stem to its own. A tag that finds no place shrinks to its letter, in the middle of its room. The selected room's tag is always whole, and may cover a letter if it must.
 - So the limit is two rows of tags to a row of rooms. At 1280 by 720, a lone row of one-click rooms has all its tags whole if their middles are 15 mm apart, and not if they're 12. Letters stay in the middles of their rooms, even where those are so near that they overlap. A click in the room, or Tab, still selects it.
-- Nothing is saved for now, so a reload loses the plan and the notebook. Once you've drawn anything, the browser asks before leaving. Undo goes back 100 steps.
+- The verdict's "64 ants had no room" is true of the room, so it stays even if the household is called away.
+- Undo goes back 100 steps.
 
 ## The code
 
