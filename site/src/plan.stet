@@ -41,6 +41,16 @@ pub type Plan { pub readonly cells: List<Ground> } where cells.size == board.cel
 // A plan of solid rock.
 pub fn Plan.new() -> Plan { Plan { cells: List.filled(board.cell_count, :rock) } }
 
+// There's none if no brush could have left some cell as it is.
+pub fn Plan.of(take cells: List<Ground>) -> Plan? {
+  if cells.size != board.cell_count { return none }
+  for cell, ground in cells {
+    if ground != :rock and not can_be_dug(board.middle_of(cell)) { return none }
+  }
+
+  Plan { cells }
+}
+
 pub fn Plan.at(self, place: Vec2) -> Ground { @cells[board.cell_at(place)] }
 
 pub fn Plan.has_mat(self, cell: Cell) -> Bool { @cells[cell] == :mat }

@@ -27,19 +27,32 @@ pub type Room {
 
 // Finds the rooms in a plan, sorted by name. One that overlaps an earlier room inherits its name.
 pub fn find(plan: Plan, earlier: [Room] = []) -> List<Room> {
+  lettered(plan, letters_after(plan, earlier))
+}
+
+// The same, given their names in reading order.
+pub fn lettered(plan: Plan, names: [Name]) -> List<Room> {
+  network = Network(plan)
+  var found = List<Room>()
+  for k, cells in floors_in(plan) {
+    door = network.door_of(cells)
+    found.push(Room(names[k], cells, door, network.way_to(door)))
+  }
+
+  found.sorted_by(room => room.name)
+}
+
+pub fn can_be_lettered(plan: Plan, names: [Name]) -> Bool {
+  names.size == floors_in(plan).size and Set.of(names).size == names.size
+}
+
+// The chambers that are rooms, in reading order.
+fn floors_in(plan: Plan) -> List<List<Cell>> {
   var chambers = plan.chambers().filter(cells => cells.size >= least_area)
   chambers.sort_by(cells => -cells.size)
   chambers.truncate(letters)
   chambers.sort_by(cells => reading_order(cells[0]))
-
-  network = Network(plan)
-  var found = List<Room>()
-  for k, name in names_for(chambers, earlier) {
-    door = network.door_of(chambers[k])
-    found.push(Room(name, chambers[k], door, network.way_to(door)))
-  }
-
-  found.sorted_by(room => room.name)
+  chambers
 }
 
 pub fn named(rooms: [Room], name: Name) -> read Room? {
@@ -49,9 +62,10 @@ pub fn named(rooms: [Room], name: Name) -> read Room? {
 // The top, middle and bottom of the board are each read from left to right.
 fn reading_order(cell: Cell) -> (Int, Int) { (cell / (board.cell_count / 3), cell % board.width) }
 
-fn names_for(chambers: [List<Cell>], earlier: [Room]) -> List<Name> {
+// The names of a plan's rooms, in reading order, when it's drawn over these earlier ones.
+pub fn letters_after(plan: Plan, earlier: [Room]) -> List<Name> {
   var unused: List<Name> = List.filled_by(letters, name => name), inherited = List<Name?>()
-  for cells in chambers {
+  for cells in floors_in(plan) {
     overlapped =
       earlier.filter_map(room => if cells.any(cell => room.has(cell)) { room.name } else { none })
     old_name = overlapped.first_where(name => unused.has(name))
