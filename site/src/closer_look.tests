@@ -7,7 +7,7 @@ import ./geometry { Segment }
 import ./looking { click_at, is_gold, is_ring, is_white, look_after, open_on_bare_rock }
 import ./opening
 import ./plan { Stroke }
-import ./scenes { Scene }
+import ./sheet { Sheet }
 import ./world { World }
 
 with test_tabs
@@ -28,7 +28,7 @@ data Line { from: Vec2, to: Vec2 }
 // worked out again here, to learn where they should be.
 fn look_into(tab: BrowserTab, click: Vec2) -> Sight {
   var world = opening.first_world(), time = 8s
-  world.load(Scene.bare.plan())
+  world.load(Sheet.ready_made(:bare))
   world.advance(6.0)
   dug = place_clicked(tab, click)
   world.draw(Stroke { brush: :dig, from: dug, to: dug })

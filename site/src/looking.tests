@@ -34,6 +34,50 @@ pub fn open_on_carpets(family_in_a: Family) -> BrowserTab {
   tab
 }
 
+// Nothing moves in it, so that it's quick.
+pub fn open_paused(address: Str = "/", browser: Str = "tab") -> BrowserTab {
+  tab = open_blank_tab(browser: browser)
+  tab.add_gpu()
+  tab.resize(1280, 720)
+  tab.set_frame_rate(4)
+  tab.set_gpu_drawing(false)
+  tab.visit(address)
+  pause(tab)
+  tab
+}
+
+// The view of the board is fitted to the window at the first frame.
+pub fn pause(tab: BrowserTab) {
+  tab.click("Pause")
+  wait(500ms)
+}
+
+// Their letters aren't in reading order. B has 40% mats, A has a partition, and walks are 120 mm.
+pub const three_rooms: List<Text> = ["A 408", "B 537", "C 97"]
+
+pub fn draw_three_rooms(tab: BrowserTab) {
+  tab.type("Floor plan", "Bare rock")
+  tab.type("Length of a walk", "120")
+  drag(tab, (140.5, 120.5), (170.5, 120.5))
+  drag(tab, (20.5, 20.5), (60.5, 20.5))
+  click_at(tab, 160.5, 30.5)
+  tab.click("Lift floor")
+  drag(tab, (10.5, 20.5), (35.5, 20.5))
+  tab.click("Partition")
+  drag(tab, (155.5, 110.5), (155.5, 120.5))
+  tab.click("Dig")
+}
+
+// Each room's letter and true area, from its tag.
+pub fn areas_in(tab: BrowserTab) -> List<Text> {
+  tab.texts(css(".tag")).map(text => text.cut_text(" mm²").0)
+}
+
+// What the Floor plan list shows while it's shut.
+pub fn listed(tab: BrowserTab) -> Text { tab.texts(css(".scene option:checked")).join("|") }
+
+pub fn question_in(tab: BrowserTab) -> Text { tab.texts(css(".scene small")).join("|") }
+
 // Waits until the selected room's card says this of its household.
 pub fn wait_until_doing(tab: BrowserTab, words: Str) {
   expect becomes_true(60s, () => tab.has_text(css(".doing"), words))

@@ -18,7 +18,7 @@ table head_start(family: Family) -> (Name, Int) {
 }
 
 pub fn first_world() -> World {
-  var world = World(Scene.gallery.plan())
+  var world = World(Scene.gallery.plan(), source: :ready_made(:gallery))
   for family in Family.all {
     (name, seconds) = head_start(family)
     world.send(family, name)

@@ -12,6 +12,7 @@ import ./plan { Plan, Stroke }
 import ./report { Report }
 import ./rooms { Name, Room }
 import ./scout { Strides }
+import ./sheet { Sheet, Source }
 
 pub const usual_strides = 100
 
@@ -29,6 +30,7 @@ pub fn Finding.of(household: Household) -> Finding? {
 }
 
 // `plan` changes as the viewer draws, and `settled_plan` is the one that the rooms were found in.
+// `sheet` has that same plan, with its letters and its source.
 // `revision` goes up whenever the plan or the tunnels change, so that they can be drawn afresh.
 // The households step in turn, which spreads their work over the frames. `turn` counts those steps,
 // and `part_turn` is how much of the time until the next has gone by.
@@ -38,7 +40,8 @@ pub type World {
   pub readonly colony: Colony,
   pub readonly findings: Map<Name, Finding> = Map(),
   pub readonly notebook: Notebook = Notebook(),
-  pub readonly history: History<Plan>,
+  pub readonly sheet: Sheet,
+  pub readonly history: History<Sheet>,
   pub readonly revision: Int = 0,
   pub strides: Strides = usual_strides,
   settled_plan: Plan,
@@ -46,14 +49,20 @@ pub type World {
   part_turn: F64 = 0.0,
 }
 
-pub fn World.new(plan: Plan) -> World {
+pub fn World.new(plan: Plan, source: Source = :own) -> World {
   World {
     plan,
     rooms: rooms.find(plan),
     colony: Colony(),
-    history: History<Plan>.new(max_steps: 100),
+    sheet: Sheet.of(plan, source),
+    history: History<Sheet>.new(max_steps: 100),
     settled_plan: plan,
   }
+}
+
+// A plan is the viewer's own from the moment that her brush changes it.
+pub fn World.source(self) -> Source {
+  if @plan == @settled_plan { @sheet.source } else { :own }
 }
 
 // ## Time
@@ -108,33 +117,42 @@ pub fn World.draw(edit self, stroke: Stroke) {
 
 pub fn World.end_drawing(edit self) {
   if @plan == @settled_plan { return }
-  @history.record(@settled_plan)
+  @history.record(@sheet)
+  @sheet = Sheet.of(@plan, :own, earlier: @rooms)
   @settle(@plan)
 }
 
-// Starts over with another plan, whose rooms owe nothing to the last one's.
-pub fn World.load(edit self, plan: Plan) {
+// Starts over with another plan, whose rooms owe nothing to the last one's. Returns false, and does
+// nothing, if its layout doesn't open.
+pub fn World.load(edit self, sheet: Sheet) -> ignorable Bool {
+  plan = sheet.layout.open() else return false
   @end_drawing()
   for room in @rooms { @colony.clear(room.name) }
-  if plan != @settled_plan { @history.record(@settled_plan) }
-  (@plan, @rooms, @findings) = (plan, [], Map())
+  if sheet != @sheet { @history.record(@sheet) }
+  (@sheet, @plan, @rooms, @findings) = (sheet, plan, [], Map())
   @settle(@plan)
+  true
 }
 
 pub fn World.undo(edit self) {
   @end_drawing()
-  if @history.undo(edit @plan) { @settle(@settled_plan) }
+  if @history.undo(edit @sheet) { @bring_back_sheet() }
 }
 
 pub fn World.redo(edit self) {
   @end_drawing()
-  if @history.redo(edit @plan) { @settle(@settled_plan) }
+  if @history.redo(edit @sheet) { @bring_back_sheet() }
+}
+
+fn World.bring_back_sheet(edit self) {
+  @plan = @sheet.layout.open() else panic("only a sheet that opens becomes a step")
+  @settle(@settled_plan)
 }
 
 // Finds the rooms again. Surveys go on in those that haven't changed, and begin again in the rest.
 // `heeded` is the plan whose mats the ants know of.
 fn World.settle(edit self, take heeded: Plan) {
-  found = rooms.find(@plan, @rooms)
+  found = rooms.lettered(@plan, @sheet.layout.letters)
   for room in @rooms {
     if rooms.named(found, room.name) is none {
       @colony.clear(room.name)

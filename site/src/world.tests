@@ -124,7 +124,7 @@ fn meddle(edit world: World, meddling: Meddling) {
   match meddling {
     :draw(brush, from, to) => draw_line(edit world, brush, from, to)
     :send(family, name) => world.send(family, name)
-    :load(scene) => world.load(scene.plan())
+    :load(scene) => world.load(Sheet.ready_made(scene))
     :undo => world.undo()
     :redo => world.redo()
     :wait(beats) => world.advance(F64(beats) / 10.0)
@@ -222,29 +222,45 @@ test "a stroke that was under way when a lesson was picked can be brought back" 
   var world = World(Plan())
   world.draw(Stroke { brush: :dig, from: vec2(20, 20), to: vec2(60, 20) })
   drawn = copy world.plan
-  world.load(Scene.carpets.plan())
+  world.load(Sheet.ready_made(:carpets))
   world.undo()
   expect world.rooms.size == 1 and world.plan == drawn
 }
 
 type Edit = stroke(Brush, (u8, u8), (u8, u8)) | release | load(Scene) | undo | redo
 
+// All that a step of Undo has to bring back.
+fn shown(world: World) -> (Plan, List<Room>, Source) { (world.plan, world.rooms, world.source()) }
+
 test "whatever takes a plan off the board, one step brings it back" (edits: [Edit; 4]) {
   set_time_limit(3m)
   var world = World(one_box())
   for step in edits {
-    before = copy world.plan
+    var before = copy world
+    before.end_drawing()
     match step {
       :stroke(brush, from, to) => world.draw(stroke_of(brush, from, to))
       :release => world.end_drawing()
-      :load(scene) => world.load(scene.plan())
+      :load(scene) => world.load(Sheet.ready_made(scene))
       :undo => world.undo()
       :redo => world.redo()
     }
 
-    if step is :stroke(_, _, _) or world.plan == before { continue }
+    if step is :stroke(_, _, _) or shown(world) == shown(before) { continue }
     var back = copy world
     if step == :undo { back.redo() } else { back.undo() }
-    expect back.plan == before
+    expect shown(back) == shown(before)
   }
+}
+
+test "Undo gives back the letters of rooms that were joined, and leaves another's survey alone" {
+  var world = World(Plan())
+  for x in [150, 60, 20] { draw_line(edit world, :dig, (u8(x), 20), (u8(x), 20)) }
+  apart = copy world.rooms
+  draw_line(edit world, :dig, (20, 20), (60, 20))
+  world.advance(3.0)
+  survey = copy world.colony.household(:clover).visit
+  expect world.rooms.size == 2 and world.colony.holder_of(0) == :clover
+  world.undo()
+  expect world.rooms == apart and world.colony.household(:clover).visit == survey
 }

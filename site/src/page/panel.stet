@@ -30,17 +30,19 @@ pub view Panel() {
 }
 
 view ScenePicker() {
+  live picked: Scene? = if play.source is :ready_made(scene) { scene } else { none }
+
   <label class="scene">
     "Floor plan"
     <select
       aria-label="Floor plan"
-      value={play.scene}
+      value={@picked}
       on.change={if value is some(scene) { play.load(scene) }}
     >
-      if play.scene is none { <option value="">"Your own"</option> }
+      if @picked is none { <option value="">{play.source.title()}</option> }
       for scene in Scene.all { <option value={scene.name}>{scene.title}</option> }
     </select>
-    <small>{play.scene?.question else "Can you make a small room seem large?"}</small>
+    <small>{play.source.question()}</small>
   </label>
 }
 

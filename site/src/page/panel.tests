@@ -60,7 +60,7 @@ test "bare rock asks for a room, and undo brings the old ones back" {
   expect tab.is_visible("There are no rooms yet. Drag across the rock to dig one.")
   expect tab.count(css(".tag")) == 0
   tab.click("Undo")
-  expect tab.count(css(".tag")) == 8 and tab.value("Floor plan") == ""
+  expect tab.count(css(".tag")) == 8 and tab.value("Floor plan") == "gallery"
 }
 
 test "the followed scout's sum uses her own count, and she votes by its answer" {

@@ -10,6 +10,7 @@ import ../readout
 import ../rooms { Name, Room }
 import ../scenes { Scene }
 import ../scout { Strides }
+import ../sheet { Sheet }
 import ../survey { stride_mm }
 
 pub table Speed | title: Str | rate: F64 {
@@ -20,10 +21,7 @@ pub table Speed | title: Str | rate: F64 {
 
 pub var world = opening.first_world()
 
-// The ready-made plan that was picked last, for as long as it's the one on the board.
-var picked = Scene.gallery
-live picked_plan = @picked.plan()
-pub live scene: Scene? = if @world.plan == @picked_plan { @picked } else { none }
+pub live source = @world.source()
 
 pub var speed = Speed.normal
 pub var brush = Brush.dig
@@ -88,8 +86,8 @@ pub fn set_walk(millimeters: Int) {
 pub fn pick_up(brush: Brush) { @brush = brush }
 
 pub fn load(scene: Scene) {
-  (@picked, @is_close) = (scene, false)
-  @world.load(@picked_plan)
+  @is_close = false
+  @world.load(Sheet.ready_made(scene))
 }
 
 pub fn undo() { @world.undo() }

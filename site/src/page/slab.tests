@@ -206,8 +206,13 @@ test "the lesson that was picked is named just while its plan is on the board" {
       if not is_held { tab.pointer_up() }
       for key in keys {
         tab.press(key)
-        is_lesson = tab.texts(css(".tag")).map(text => text.contains("504")) == [true; 8]
-        expect tab.value("Floor plan") == (if is_lesson { "carpets" } else { "" })
+        tags = tab.texts(css(".tag"))
+        expect tab.value("Floor plan") == match (tags.size, tags.all(tag => tag.contains("504"))) {
+          (0, _) => "bare"
+          (8, true) => "carpets"
+          (8, false) => "gallery"
+          else => ""
+        }
       }
 
       if is_held { tab.pointer_up() }
