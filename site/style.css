@@ -150,9 +150,10 @@ main {
 
 .walk { grid-template-columns: 10rem 1fr; align-items: center; }
 
-dialog.about-notebook { width: 72rem; max-width: 94vw; }
+dialog.about-notebook { width: 80rem; max-width: 94vw; }
 dialog.about-explanation { width: 38rem; max-width: 94vw; }
 dialog header { display: flex; align-items: center; justify-content: space-between; }
+dialog.about-notebook footer { display: flex; justify-content: end; gap: 0.5rem; }
 dialog h2, dialog h3 { margin: 0; }
 dialog p { margin-block: 0.3rem 0.8rem; }
 

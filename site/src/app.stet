@@ -1,4 +1,5 @@
 // The page. Its parts are in page/, and the shaders that draw the board are in drawing/.
+import widgets/dialog
 import widgets/shortcuts
 import widgets/tooltips
 import ./page/brush_keys
@@ -7,6 +8,8 @@ import ./page/panel { Panel }
 import ./page/play
 import ./page/slab { Slab }
 import ./page/toolbar { Toolbar }
+
+claim before play.clear_notebook() { dialog.confirm returned true }
 
 var listener = shortcuts.Listener()
 
@@ -28,6 +31,7 @@ view Page() {
       </footer>
     </div>
     <Panel/>
+    <dialog.ConfirmDialog/>
     <tooltips.Tooltips/>
   </main>
 }

@@ -15,6 +15,14 @@ pub fn open_with_gpu(has_touch_screen: Bool = false) -> BrowserTab {
   tab
 }
 
+// It can't be drawn on with the pointer, but it's much quicker.
+pub fn open_without_gpu(address: Str = "/", browser: Str = "tab") -> BrowserTab {
+  tab = open_blank_tab(browser: browser)
+  tab.set_frame_rate(4)
+  tab.visit(address)
+  tab
+}
+
 // It waits until the last plan's ants are out of the way.
 pub fn open_on_bare_rock(width: Int = 1280, height: Int = 720) -> BrowserTab {
   tab = open_with_gpu()

@@ -9,15 +9,18 @@ import ./world { Finding }
 // Older lines are torn out.
 const most_lines = 500
 
-// `mats` is the percentage of the floor that's under them, and `walk` is one walk's length.
+// `plan` is what the list of floor plans showed. `mats` is the percentage of the floor that's under
+// them, and `walk` is one walk's length.
 pub data Line {
   number: Int,
+  plan: Text,
   room: Text,
   area: Int,
   mats: Int,
   walk: Int,
   seems: Int,
   household: Text,
+  need: Int,
   outcome: Text,
   note: Text,
 }
@@ -29,18 +32,20 @@ pub type Notebook { pub readonly lines: List<Line> = [], written: Int = 0 }
 
 pub fn Notebook.new() -> Notebook { Notebook {} }
 
-pub fn Notebook.write(edit self, visit: Visit, finding: Finding, plan: Plan) {
+pub fn Notebook.write(edit self, visit: Visit, finding: Finding, plan: Plan, title: Str) {
   (area, need) = (visit.room.area(), finding.report.need)
   mats = visit.room.cells_from_door.count(cell => plan.cells[cell] == :mat)
   @written += 1
   @lines.insert(0, Line {
     number: @written,
+    plan: title,
     room: rooms.letter(visit.room.name),
     area,
     mats: (mats * 100 + area / 2) / area,
     walk: visit.strides * stride_mm,
     seems: finding.seems,
-    household: "{finding.family.title} ({need.with_commas()})",
+    household: finding.family.title,
+    need,
     outcome: outcome(finding.report.is_in_favor(), area >= need),
     note: if finding.is_lifted_late { "Lifted late" } else { "" },
   })

@@ -40,7 +40,7 @@ fn lines_for_a(world: World) -> List<Line> { world.notebook.lines.filter(line =>
 fn only_line(edit world: World) -> Line {
   run_until(edit world, :deciding)
   [line] = lines_for_a(world) else panic("room A should have one line")
-  expect line.household == "Poppy (760)"
+  expect (line.household, line.need) == ("Poppy", 760)
   line
 }
 

@@ -82,7 +82,7 @@ pub fn World.step(edit self, family: Family) {
   household = @colony.household(family)
   if household.visit is some(visit) and visit.stage == :deciding and visit.beats == 0 {
     finding = Finding.of(household) else panic("every scout has reported")
-    @notebook.write(visit, finding, @plan)
+    @notebook.write(visit, finding, @plan, @source().title())
     @findings[visit.room.name] = finding
   }
 }
@@ -98,6 +98,8 @@ pub fn World.progress_of(self, family: Family) -> F32 {
 pub fn World.send(edit self, family: Family, name: Name) {
   if rooms.named(@rooms, name) is not none { @colony.send(family, name) }
 }
+
+pub fn World.clear_notebook(edit self) { @notebook = Notebook() }
 
 // The ants heed the mats at once, since a survey may finish while the brush is still down. Walls
 // matter to them when the drawing ends.

@@ -1,8 +1,10 @@
 // The notebook and the explanation, and the buttons that open them.
+import browser
 import icons { Icon }
 import extra/data_table { column }
 import widgets/dialog { Dialog }
 import widgets/shortcuts
+import ../spreadsheet
 import ./play
 import ./toolbar
 
@@ -42,12 +44,13 @@ table title(topic: Topic) -> Str {
 
 const columns: List<data_table.Column> = [
   column("number", "No.", width: 80, numeric: true),
-  column("room", "Room", width: 115),
+  column("plan", "Plan", width: 190),
+  column("room", "Room", width: 90),
   column("area", "True mm²", width: 115, numeric: true),
   column("seems", "Median mm²", width: 135, numeric: true),
   column("mats", "Mats %", width: 100, numeric: true),
   column("walk", "Walk mm", width: 110, numeric: true),
-  column("household", "Household", width: 180),
+  column("household", "Household", width: 150),
   column("outcome", "Outcome", width: 140),
   column("note", "Note", width: 110),
 ]
@@ -61,7 +64,37 @@ view Surveys() {
     label="Surveys"
     empty="No survey has been finished yet."
     style.max-height="65vh"
-  />
+  >
+    view cell(line, field) {
+      match field {
+        "household" => "{line.household} ({line.need.with_commas()})"
+        else => "{@table.cell_text(line, field)}"
+      }
+    }
+  </data_table.Table>
+  <footer>
+    <button on.click={ask_to_clear()}><Icon name={icons.trash_2}/>"Clear"</button>
+    <button on.click={download()}><Icon name={icons.download}/>"Download"</button>
+  </footer>
+}
+
+action ask_to_clear() {
+  skip if running
+
+  detail = "All of its lines will go, and the numbers will start over."
+  if await dialog.confirm(
+    "Clear the notebook?",
+    detail: detail,
+    accept: "Clear it",
+    is_destructive: true,
+  ) {
+    play.clear_notebook()
+  }
+}
+
+fn download() {
+  text = spreadsheet.text_of(play.world.notebook)
+  Files.download(File([text], "ant-surveys.csv", type: "text/csv"))
 }
 
 view Explanation() {

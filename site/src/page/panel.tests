@@ -1,18 +1,12 @@
 // What the page says. None of this needs a GPU.
-import test_tabs { BrowserTab, css, open_blank_tab, wait }
+import test_tabs { BrowserTab, css, wait }
+import ../looking { open_without_gpu }
 
 with test_tabs
 
-fn open() -> BrowserTab {
-  tab = open_blank_tab()
-  tab.set_frame_rate(4)
-  tab.visit("/")
-  tab
-}
-
 test "the card follows a fooled household from its second walk until it has moved in" {
   set_time_limit(3m)
-  tab = open()
+  tab = open_without_gpu()
   expect tab.texts(css(".doing")) == ["Mint's scouts are on their second walk, counting crossings."]
   wait(2s)
   expect tab.has_text(css(".verdict"), "So far, ")
@@ -31,7 +25,7 @@ test "the card follows a fooled household from its second walk until it has move
 
 test "each room's tag has its true area, and then what it seems to be" {
   set_time_limit(3m)
-  tab = open()
+  tab = open_without_gpu()
   expect tab.texts(css(".tag")).size == 8 and tab.texts(css(".tag"))[7] == "H 1,188 mm²"
   wait(15s)
   expect tab.texts(css(".tag .error-too_large")) == ["seems 1,157"]
@@ -42,7 +36,7 @@ test "each room's tag has its true area, and then what it seems to be" {
 
 test "a household can be sent to a room, and nothing moves while the world is paused" {
   set_time_limit(3m)
-  tab = open()
+  tab = open_without_gpu()
   tab.click("Pause")
   tab.click("Send Clover")
   wait(10s)
@@ -54,7 +48,7 @@ test "a household can be sent to a room, and nothing moves while the world is pa
 
 test "bare rock asks for a room, and undo brings the old ones back" {
   set_time_limit(3m)
-  tab = open()
+  tab = open_without_gpu()
   expect tab.is_disabled("Undo")
   tab.type("Floor plan", "Bare rock")
   expect tab.is_visible("There are no rooms yet. Drag across the rock to dig one.")
@@ -65,7 +59,7 @@ test "bare rock asks for a room, and undo brings the old ones back" {
 
 test "the followed scout's sum uses her own count, and she votes by its answer" {
   set_time_limit(3m)
-  tab = open()
+  tab = open_without_gpu()
   expect tab.count(css(".answer small")) == 0
   wait(5s)
   for number in 300..310 {
@@ -81,13 +75,14 @@ test "the followed scout's sum uses her own count, and she votes by its answer" 
 
 test "the notebook has a line for each survey, with the newest first" {
   set_time_limit(3m)
-  tab = open()
+  tab = open_without_gpu()
   tab.click("Notebook")
   expect tab.is_visible("No survey has been finished yet.")
   wait(15s)
   expect tab.texts(css("tbody td")) == [
-    "2", "H", "1188", "404", "0", "200", "Poppy (760)", "Fooled out of it", "",
-    "1", "B", "600", "1157", "50", "200", "Mint (920)", "Fooled into it", "",
+    "2", "Honest and crooked", "H", "1188", "404", "0", "200", "Poppy (760)", "Fooled out of it",
+    "", "1", "Honest and crooked", "B", "600", "1157", "50", "200", "Mint (920)", "Fooled into it",
+    "",
   ]
   tab.click("Close")
   tab.click("How it works")
@@ -96,7 +91,7 @@ test "the notebook has a line for each survey, with the newest first" {
 
 test "the next survey's walks are as long as the slider says" {
   set_time_limit(3m)
-  tab = open()
+  tab = open_without_gpu()
   tab.type("Length of a walk", "60")
   expect tab.is_visible("New walks: 60 mm") and tab.texts(css(".first")) == ["200 mm"]
   tab.click("Send Clover")
@@ -106,7 +101,7 @@ test "the next survey's walks are as long as the slider says" {
 
 test "P pauses just after a floor plan has been picked, and doesn't pick Partitions" {
   set_time_limit(3m)
-  tab = open()
+  tab = open_without_gpu()
   tab.type("Floor plan", "Magic carpets")
   tab.press_in("Floor plan", "p")
   expect tab.value("Floor plan") == "carpets" and tab.attribute("Pause", "aria-pressed") == "true"
@@ -118,7 +113,7 @@ fn is_pressed(tab: BrowserTab, label: Str) -> Bool {
 
 test "each letter does what the help says, whichever kind of control has the focus" {
   set_time_limit(3m)
-  tab = open()
+  tab = open_without_gpu()
   for control in ["Notebook", "A 1,300 mm²", "Length of a walk", "Floor plan"] {
     for (key, button) in [
       ("w", "Partition"), ("l", "Lift floor"), ("e", "Fill"), ("d", "Dig"), ("f", "Fast"),

@@ -132,3 +132,5 @@ pub fn follow_another() { @scout_number = (@scout_number + 1) % household.scout_
 pub fn look_closer(is_close: Bool) { @is_close = is_close }
 
 pub fn send(family: Family, name: Name) { @world.send(family, name) }
+
+pub fn clear_notebook() { @world.clear_notebook() }
