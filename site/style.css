@@ -157,6 +157,9 @@ dialog.about-notebook footer { display: flex; justify-content: end; gap: 0.5rem;
 dialog h2, dialog h3 { margin: 0; }
 dialog p { margin-block: 0.3rem 0.8rem; }
 
+/* Notices keep to a corner of the board, and off the card. */
+.toasts { --toasts-inset: auto auto 0.4rem 0.75rem; }
+
 /* On a narrow screen, the panel goes under the board. */
 
 @media (max-width: 760px) {

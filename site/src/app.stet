@@ -1,6 +1,7 @@
 // The page. Its parts are in page/, and the shaders that draw the board are in drawing/.
 import widgets/dialog
 import widgets/shortcuts
+import widgets/toasts
 import widgets/tooltips
 import ./page/brush_keys
 import ./page/dialogs { Dialogs }
@@ -32,6 +33,7 @@ view Page() {
     </div>
     <Panel/>
     <dialog.ConfirmDialog/>
+    <toasts.ToastList/>
     <tooltips.Tooltips/>
   </main>
 }

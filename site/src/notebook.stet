@@ -1,6 +1,8 @@
 // A line for each survey that has been finished, so that a class can compare them.
+import bytes { Bytes }
 import fields
 import ./household { Visit }
+import ./packing
 import ./plan { Plan }
 import ./rooms
 import ./survey { stride_mm }
@@ -25,12 +27,24 @@ pub data Line {
   note: Text,
 }
 
-pub Line is fields.Fields
+pub Line is fields.Fields, Bytes
 
 // The newest line comes first.
-pub type Notebook { pub readonly lines: List<Line> = [], written: Int = 0 }
+pub type Notebook { pub readonly lines: List<Line> = [], pub readonly written: Int = 0 }
 
 pub fn Notebook.new() -> Notebook { Notebook {} }
+
+// Reads its packed lines. There's none unless they're numbered as it would have numbered them.
+pub fn Notebook.read(text: Str) -> Notebook? {
+  lines = try packing.unpack<List<Line>>(text)
+  written = Int(try u32.of(lines.first()?.number else 0))
+  is_in_order = every k, line in lines { line.number == written - k }
+  if is_in_order and lines.size == min(written, most_lines) {
+    Notebook { lines, written }
+  } else {
+    none
+  }
+}
 
 pub fn Notebook.write(edit self, visit: Visit, finding: Finding, plan: Plan, title: Str) {
   (area, need) = (visit.room.area(), finding.report.need)

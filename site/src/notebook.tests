@@ -145,3 +145,24 @@ test "a lift after the vote leaves its line alone, and has the room surveyed afr
   run_until(edit world, :deciding)
   expect_fooled_by_half(lines_for_a(world)[0])
 }
+
+fn read_back(numbers: [Int]) -> Notebook? {
+  var world = poppy_at(:deciding)
+  line = only_line(edit world)
+  Notebook.read(packing.pack(numbers.map(number => Line { ..line, number })))
+}
+
+test "stored lines are read only if they're numbered as the notebook would have" {
+  expect read_back([])?.written == 0 and read_back([2, 1])?.written == 2
+  expect read_back(List.filled_by(500, k => 700 - k))?.written == 700
+  wrong: List<List<Int>> = [
+    [1, 1],
+    [1, 2],
+    [0],
+    [-1],
+    [3, 2],
+    List.filled_by(501, k => 700 - k),
+    List.filled_by(500, k => Int.max_value() - k),
+  ]
+  expect wrong.all(numbers => read_back(numbers) is none)
+}

@@ -1,8 +1,10 @@
 // The world as it is when the page opens.
 import ./ant { beats_per_second }
 import ./family { Family }
+import ./notebook { Notebook }
 import ./rooms { Name }
 import ./scenes { Scene }
+import ./sheet { Sheet, Steps, WalkLength }
 import ./world { World }
 
 // Each household's room, and how many seconds ahead it is. The first screen then has every part of
@@ -25,5 +27,17 @@ pub fn first_world() -> World {
     for _ in 0..seconds * beats_per_second { world.step(family) }
   }
 
+  world
+}
+
+// What earlier visits have left.
+pub data Leftovers { steps: Steps?, walk: WalkLength?, notebook: Notebook? }
+
+pub fn world_from(leftovers: Leftovers) -> World {
+  if leftovers is Leftovers { steps: none, walk: none, notebook: none } { return first_world() }
+
+  steps = leftovers.steps else Steps { sheets: [Sheet.ready_made(:gallery)], at: 0 }
+  var world = World.resumed(steps, leftovers.notebook else Notebook())
+  if leftovers.walk is some(walk) { world.set_walk(walk) }
   world
 }

@@ -12,7 +12,8 @@ import ./plan { Plan, Stroke }
 import ./report { Report }
 import ./rooms { Name, Room }
 import ./scout { Strides }
-import ./sheet { Sheet, Source }
+import ./sheet { Sheet, Source, Steps, WalkLength, most_steps }
+import ./survey { stride_mm }
 
 pub const usual_strides = 100
 
@@ -30,8 +31,8 @@ pub fn Finding.of(household: Household) -> Finding? {
 }
 
 // `plan` changes as the viewer draws, and `settled_plan` is the one that the rooms were found in.
-// `sheet` has that same plan, with its letters and its source.
-// `revision` goes up whenever the plan or the tunnels change, so that they can be drawn afresh.
+// `sheet` has that same plan, with its letters and its source, and `edits` counts the changes to
+// it. `revision` goes up whenever the plan or the tunnels change, so that they can be drawn afresh.
 // The households step in turn, which spreads their work over the frames. `turn` counts those steps,
 // and `part_turn` is how much of the time until the next has gone by.
 pub type World {
@@ -42,6 +43,7 @@ pub type World {
   pub readonly notebook: Notebook = Notebook(),
   pub readonly sheet: Sheet,
   pub readonly history: History<Sheet>,
+  pub readonly edits: Int = 0,
   pub readonly revision: Int = 0,
   pub strides: Strides = usual_strides,
   settled_plan: Plan,
@@ -55,9 +57,32 @@ pub fn World.new(plan: Plan, source: Source = :own) -> World {
     rooms: rooms.find(plan),
     colony: Colony(),
     sheet: Sheet.of(plan, source),
-    history: History<Sheet>.new(max_steps: 100),
+    history: History<Sheet>.new(max_steps: most_steps),
     settled_plan: plan,
   }
+}
+
+// A world that goes on from an earlier visit's steps and notebook, with every household in camp.
+pub fn World.resumed(steps: Steps, notebook: Notebook) -> World {
+  var history = History<Sheet>.new(max_steps: most_steps), sheet = steps.sheets[0]
+  for next in steps.sheets[1..] { history.record(replace(edit sheet, next)) }
+  for _ in steps.at + 1..steps.sheets.size { history.undo(edit sheet) }
+
+  plan = plan_of(sheet)
+  found = rooms.lettered(plan, sheet.layout.letters)
+  World { plan, rooms: found, colony: Colony(), notebook, sheet, history, settled_plan: plan }
+}
+
+pub fn World.steps(self) -> Steps {
+  var history = @history, sheet = @sheet, at = 0
+  while history.undo(edit sheet) { at += 1 }
+  var sheets: List<Sheet> = [sheet]
+  while history.redo(edit sheet) { sheets.push(sheet) }
+  Steps { sheets, at }
+}
+
+fn plan_of(step: Sheet) -> Plan {
+  step.layout.open() else panic("only a sheet that opens becomes a step")
 }
 
 // A plan is the viewer's own from the moment that her brush changes it.
@@ -98,6 +123,9 @@ pub fn World.progress_of(self, family: Family) -> F32 {
 pub fn World.send(edit self, family: Family, name: Name) {
   if rooms.named(@rooms, name) is not none { @colony.send(family, name) }
 }
+
+// Surveys that have already begun keep the length that they began with.
+pub fn World.set_walk(edit self, walk: WalkLength) { @strides = walk / stride_mm }
 
 pub fn World.clear_notebook(edit self) { @notebook = Notebook() }
 
@@ -147,7 +175,7 @@ pub fn World.redo(edit self) {
 }
 
 fn World.bring_back_sheet(edit self) {
-  @plan = @sheet.layout.open() else panic("only a sheet that opens becomes a step")
+  @plan = plan_of(@sheet)
   @settle(@settled_plan)
 }
 
@@ -164,6 +192,7 @@ fn World.settle(edit self, take heeded: Plan) {
 
   for room in found { @settle_room(room, heeded) }
   (@rooms, @settled_plan) = (found, @plan)
+  @edits += 1
   @revision += 1
 }
 

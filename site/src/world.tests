@@ -1,5 +1,7 @@
 import shading { vec2 }
+import ./layout
 import ./opening
+import ./packing
 import ./plan { Brush, one_box }
 import ./scenes { Scene }
 
@@ -263,4 +265,24 @@ test "Undo gives back the letters of rooms that were joined, and leaves another'
   expect world.rooms.size == 2 and world.colony.holder_of(0) == :clover
   world.undo()
   expect world.rooms == apart and world.colony.household(:clover).visit == survey
+}
+
+test "a resumed world has every step that Undo and Redo had, when there are more than they keep" {
+  set_time_limit(3m)
+  var world = World(Plan())
+  for k in 0..110 {
+    draw_line(edit world, :dig, (u8(10 + k), 20), (u8(10 + k), 20))
+  }
+
+  for _ in 0..each(0, 3, 100) { world.undo() }
+  steps = Steps.read(packing.pack(world.steps())) else panic("they should read back")
+  resumed = World.resumed(steps, world.notebook)
+  expect steps.sheets.size == 101 and resumed.steps() == steps and shown(resumed) == shown(world)
+}
+
+test "steps are refused whole if any one of them doesn't open" {
+  good = Sheet.of(one_box(), :own)
+  bad = Sheet { ..good, layout: layout.Layout { ..good.layout, letters: [] } }
+  expect Steps.read(packing.pack(Steps { sheets: [good, good], at: 1 })) is not none
+  expect Steps.read(packing.pack(Steps { sheets: [bad, good], at: 1 })) is none
 }

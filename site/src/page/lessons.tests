@@ -4,13 +4,15 @@ import ../looking { draw_three_rooms, areas_in, listed, open_paused, question_in
 
 with test_tabs
 
-test "Undo and Redo bring back each plan's letters, name and question" {
+test "Undo and Redo bring back each plan's letters, name and question, even after a reload" {
   set_time_limit(6m)
   tab = open_paused()
   draw_three_rooms(tab)
   expect areas_in(tab) == three_rooms
   tab.type("Floor plan", "Magic carpets")
   tab.type("Length of a walk", "300")
+  tab.reload()
+  expect tab.browser_messages() == [] and listed(tab) == "Magic carpets"
   tab.click("Undo")
   expect areas_in(tab) == three_rooms and listed(tab) == "Your own"
   tab.click("Undo")

@@ -47,17 +47,15 @@ view ScenePicker() {
 }
 
 view WalkLength() {
-  live millimeters: Int = play.world.strides * stride_mm
-
   <label class="walk">
-    <span>"New walks: {@millimeters} mm"</span>
+    <span>"New walks: {play.walk} mm"</span>
     <input
       type="range"
       aria-label="Length of a walk"
       min="40"
       max={most_strides * stride_mm}
       step="20"
-      value={@millimeters}
+      value={play.walk}
       on.input={play.set_walk(value)}
     />
   </label>

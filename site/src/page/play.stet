@@ -1,5 +1,4 @@
 // The world that the page shows, the clock that drives it, and the viewer's changes to it.
-import router
 import shading { Vec2 }
 import ../board
 import ../family { Family }
@@ -9,9 +8,10 @@ import ../plan { Brush, Stroke }
 import ../readout
 import ../rooms { Name, Room }
 import ../scenes { Scene }
-import ../scout { Strides }
-import ../sheet { Sheet }
+import ../sheet { Sheet, WalkLength }
 import ../survey { stride_mm }
+import ../world { World }
+import ./keeping
 
 pub table Speed | title: Str | rate: F64 {
   paused        | "Pause"    | 0.0
@@ -19,9 +19,10 @@ pub table Speed | title: Str | rate: F64 {
   fast          | "Fast"     | 4.0
 }
 
-pub var world = opening.first_world()
+pub var world = opening.world_from(keeping.leftovers)
 
 pub live source = @world.source()
+pub live walk: WalkLength = @world.strides * stride_mm
 
 pub var speed = Speed.normal
 pub var brush = Brush.dig
@@ -63,36 +64,38 @@ task keep_time {
   var last_frame: F64? = none
   loop {
     seconds = await next_frame(edit last_frame)
+    written = @world.notebook.written
     @world.advance(seconds * @speed.rate)
+    if @world.notebook.written != written { keeping.keep_notebook(@world.notebook) }
   }
 }
 
-// It stays true, since Undo can bring back a drawing that's no longer on the board.
-var has_drawn = false
-
-task guard_drawing {
-  run while @has_drawn
-
-  await router.ask_before_leaving("Leave, and lose what you've drawn?")
+// A change that leaves the board as it was isn't stored, or it could replace another tab's.
+fn change_board(change: fn(edit World)) {
+  edits = @world.edits
+  change(edit @world)
+  if @world.edits == edits { return }
+  keeping.keep_board(@world.steps())
+  keeping.keep_walk(@walk)
 }
 
 pub fn set_speed(speed: Speed) { @speed = speed }
 
-// Surveys that have already begun keep the length that they began with.
-pub fn set_walk(millimeters: Int) {
-  if Strides.of(millimeters / stride_mm) is some(strides) { @world.strides = strides }
+pub fn set_walk(walk: WalkLength) {
+  @world.set_walk(walk)
+  keeping.keep_walk(walk)
 }
 
 pub fn pick_up(brush: Brush) { @brush = brush }
 
 pub fn load(scene: Scene) {
   @is_close = false
-  @world.load(Sheet.ready_made(scene))
+  change_board(it => it.load(Sheet.ready_made(scene)))
 }
 
-pub fn undo() { @world.undo() }
+pub fn undo() { change_board(it => it.undo()) }
 
-pub fn redo() { @world.redo() }
+pub fn redo() { change_board(it => it.redo()) }
 
 // A click in a room with the shovel only selects it, and leaves its survey alone.
 pub fn press(place: Vec2) {
@@ -108,14 +111,11 @@ pub fn drag(place: Vec2) {
   @brush_at = place
 }
 
-fn draw(from: Vec2, to: Vec2) {
-  @world.draw(Stroke { brush: @brush, from, to })
-  @has_drawn = true
-}
+fn draw(from: Vec2, to: Vec2) { @world.draw(Stroke { brush: @brush, from, to }) }
 
 pub fn release() {
   place = @brush_at.take() else return
-  @world.end_drawing()
+  change_board(it => it.end_drawing())
   select_at(place)
 }
 
@@ -133,4 +133,7 @@ pub fn look_closer(is_close: Bool) { @is_close = is_close }
 
 pub fn send(family: Family, name: Name) { @world.send(family, name) }
 
-pub fn clear_notebook() { @world.clear_notebook() }
+pub fn clear_notebook() {
+  @world.clear_notebook()
+  keeping.keep_notebook(@world.notebook)
+}

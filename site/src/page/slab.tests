@@ -222,16 +222,13 @@ test "the lesson that was picked is named just while its plan is on the board" {
   }
 }
 
-test "the browser asks before a reload throws away a drawing, even one that only Undo still has" {
+test "a reload keeps a drawing, even one that only Undo still has, so the browser doesn't ask" {
   set_time_limit(6m)
   tab = open_carpets()
-  click_at(tab, 33.0, 27.0)
-  tab.reload()
-  expect tab.browser_messages() == []
-
-  wait(500ms)
   click_at(tab, 66.0, 134.0)
-  if each(false, true) { tab.type("Floor plan", "Bare rock") }
+  is_off_the_board = each(false, true)
+  if is_off_the_board { tab.type("Floor plan", "Bare rock") }
   tab.reload()
-  expect tab.browser_messages() == ["Leave site?"]
+  if is_off_the_board { tab.click("Undo") }
+  expect tab.browser_messages() == [] and tab.count(css(".tag")) == 9
 }

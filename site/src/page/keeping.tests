@@ -1,0 +1,132 @@
+// What a reload brings back, and what happens when the browser's storage is full or damaged.
+import test_tabs { BrowserTab, css, open_blank_tab, wait }
+import ../looking { areas_in, listed, open_without_gpu }
+
+with test_tabs
+
+fn notebook_cells(tab: BrowserTab) -> List<Text> {
+  tab.click("Notebook")
+  cells = tab.texts(css("tbody td"))
+  tab.click("Close")
+  cells
+}
+
+// Digs a room with the keyboard, whose brush begins at (66, 72).
+fn dig_with_keys(tab: BrowserTab) {
+  for key in ["shift+left", "space", "space"] { tab.press_in(css("canvas"), key) }
+}
+
+test "a reload keeps the notebook and its numbers, and surveys start afresh" {
+  set_time_limit(4m)
+  tab = open_without_gpu()
+  tab.type("Length of a walk", "40")
+  wait(10s)
+  line = notebook_cells(tab)
+  expect line[..3] == ["1", "Honest and crooked", "B"] and tab.has_text(css(".slab"), "seems")
+  tab.reload()
+  wait(1s)
+  expect not tab.has_text(css(".slab"), "seems") and tab.has_text(css(".doing"), "first walk")
+  expect tab.is_visible("New walks: 40 mm") and tab.is_disabled("Undo")
+  expect notebook_cells(tab) == line
+  looking.wait_until_doing(tab, "voting")
+  cells = notebook_cells(tab)
+  expect cells[cells.size - 20] == "2" and cells[cells.size - 10..] == line
+
+  tab.click("Notebook")
+  tab.click("Clear")
+  tab.click("Clear it")
+  tab.reload()
+  expect notebook_cells(tab).is_empty() and tab.browser_messages() == []
+}
+
+test "a reload keeps the steps of Undo and Redo, but not a stroke that's under way" {
+  set_time_limit(3m)
+  tab = open_without_gpu()
+  tab.type("Floor plan", "Bare rock")
+  dig_with_keys(tab)
+  room = areas_in(tab)
+  tab.type("Floor plan", "Same area")
+  tab.click("Undo")
+  for key in ["shift+up", "shift+up", "space", "left"] { tab.press_in(css("canvas"), key) }
+  tab.reload()
+  expect areas_in(tab) == room and room.size == 1 and listed(tab) == "Your own"
+  tab.click("Redo")
+  expect listed(tab) == "Same area" and tab.is_disabled("Redo")
+  for title in ["Your own", "Bare rock", "Honest and crooked"] {
+    tab.click("Undo")
+    expect listed(tab) == title
+  }
+
+  expect tab.is_disabled("Undo") and tab.browser_messages() == []
+}
+
+test "tabs leave each other's boards alone, and a reload gives the board and notebook changed last" {
+  set_time_limit(4m)
+  (first, second) = (open_without_gpu(), open_without_gpu())
+  second.type("Floor plan", "Magic carpets")
+  second.click("Pause")
+
+  // None of this changes the first tab's board.
+  wait(10s)
+  first.type("Length of a walk", "60")
+  for key in ["shift+left", "shift+left", "shift+left", "space", "space", "ctrl+z"] {
+    first.press_in(css("canvas"), key)
+  }
+
+  expect listed(first) == "Honest and crooked" and second.is_visible("New walks: 200 mm")
+  line = notebook_cells(first)
+  expect line.size == 10 and notebook_cells(second).is_empty()
+  first.reload()
+  expect listed(first) == "Magic carpets" and notebook_cells(first) == line
+}
+
+const failure = "couldn't be stored"
+
+test "while a change can't be stored, the page says so, and the browser asks before leaving" {
+  set_time_limit(3m)
+  tab = open_without_gpu()
+  tab.type("Floor plan", "Bare rock")
+  tab.set_storage_full(true)
+  expect not tab.has_text(css("body"), failure)
+  dig_with_keys(tab)
+  tab.click("Try again")
+  expect tab.has_text(css("body"), failure) and areas_in(tab).size == 1
+
+  is_freed = each(false, true)
+  if is_freed {
+    tab.set_storage_full(false)
+    tab.type("Length of a walk", "60")
+    wait(1s)
+    expect not tab.has_text(css("body"), failure)
+  }
+
+  tab.reload()
+  expect tab.browser_messages() == (if is_freed { [] } else { ["Leave site?"] })
+  expect listed(tab) == (if is_freed { "Your own" } else { "Bare rock" })
+}
+
+test "a change that's stored late doesn't replace another tab's later one" {
+  set_time_limit(3m)
+  (first, second) = (open_without_gpu(), open_without_gpu())
+  first.set_storage_full(true)
+  first.type("Floor plan", "Bare rock")
+  first.set_storage_full(false)
+  second.type("Floor plan", "Same area")
+  first.click("Try again")
+  first.reload()
+  expect listed(first) == "Same area"
+}
+
+test "a stored part that's damaged is left out with a message, and the others are kept" {
+  set_time_limit(3m)
+  tab = open_without_gpu()
+  tab.type("Floor plan", "Same area")
+  tab.type("Length of a walk", "60")
+  board = tab.stored(:local, "board") else panic("it should be stored")
+  tab.store(:local, "board", board.first_bytes(board.size - 1))
+  tab.store(:local, "notebook", "[\{}]")
+  tab.reload()
+  expect tab.is_visible("The stored board is damaged, and was left out.")
+  expect tab.is_visible("The stored notebook is damaged, and was left out.")
+  expect listed(tab) == "Honest and crooked" and tab.is_visible("New walks: 60 mm")
+}
