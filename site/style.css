@@ -20,6 +20,8 @@ main {
 .toolbar { display: flex; flex-wrap: wrap; align-items: center; gap: 0.5rem 0.75rem; padding: 0.5rem 0.75rem; }
 .toolbar .end { margin-inline-start: auto; }
 .toolbar .tools [aria-pressed="true"] { color: var(--primary-foreground); background: var(--primary); }
+.lessons { display: flex; }
+@media (max-width: 1270px) { .lessons span { display: none; } }
 .bench > footer { display: flex; flex-wrap: wrap; align-items: center; gap: 0 0.75rem; padding: 0.2rem 0.75rem; }
 .hint { flex: 1 1 18rem; margin: 0; color: var(--muted-foreground); }
 
@@ -152,6 +154,8 @@ main {
 
 dialog.about-notebook { width: 80rem; max-width: 94vw; }
 dialog.about-explanation { width: 38rem; max-width: 94vw; }
+dialog.save { width: 30rem; max-width: 94vw; }
+dialog.confirm { overflow-wrap: anywhere; }
 dialog header { display: flex; align-items: center; justify-content: space-between; }
 dialog.about-notebook footer { display: flex; justify-content: end; gap: 0.5rem; }
 dialog h2, dialog h3 { margin: 0; }

@@ -5,12 +5,19 @@ import widgets/toasts
 import widgets/tooltips
 import ./page/brush_keys
 import ./page/dialogs { Dialogs }
+import ./page/keeping
 import ./page/panel { Panel }
 import ./page/play
 import ./page/slab { Slab }
 import ./page/toolbar { Toolbar }
 
+// Nothing that's kept is lost without asking.
 claim before play.clear_notebook() { dialog.confirm returned true }
+claim before keeping.remove_lesson(_) { dialog.confirm returned true }
+
+claim before keeping.keep_lesson(_) {
+  keeping.saved_as returned none or dialog.confirm returned true
+}
 
 var listener = shortcuts.Listener()
 

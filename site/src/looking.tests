@@ -76,6 +76,11 @@ pub fn draw_three_rooms(tab: BrowserTab) {
   tab.click("Dig")
 }
 
+// Digs a room with the keyboard, whose brush begins at (66, 72).
+pub fn dig_with_keys(tab: BrowserTab) {
+  for key in ["shift+left", "space", "space"] { tab.press_in(css("canvas"), key) }
+}
+
 // Each room's letter and true area, from its tag.
 pub fn areas_in(tab: BrowserTab) -> List<Text> {
   tab.texts(css(".tag")).map(text => text.cut_text(" mm²").0)
@@ -85,6 +90,20 @@ pub fn areas_in(tab: BrowserTab) -> List<Text> {
 pub fn listed(tab: BrowserTab) -> Text { tab.texts(css(".scene option:checked")).join("|") }
 
 pub fn question_in(tab: BrowserTab) -> Text { tab.texts(css(".scene small")).join("|") }
+
+// It leaves open any question or complaint.
+pub fn save_as(tab: BrowserTab, name: Str, question: Str = "") {
+  tab.click("Save lesson")
+  tab.type("Name", name)
+  if not question.is_empty() { tab.type("Question (optional)", question) }
+  tab.click("Save")
+}
+
+// What the Floor plan list has after the ready-made lessons.
+pub fn saved_names(tab: BrowserTab) -> List<Text> {
+  titles = tab.texts(css(".scene option"))
+  titles[(titles.find("Bare rock") else panic("it's always listed")) + 1..]
+}
 
 // Waits until the selected room's card says this of its household.
 pub fn wait_until_doing(tab: BrowserTab, words: Str) {

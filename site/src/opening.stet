@@ -1,10 +1,11 @@
 // The world as it is when the page opens.
 import ./ant { beats_per_second }
 import ./family { Family }
+import ./lesson { Lesson, WalkLength }
 import ./notebook { Notebook }
 import ./rooms { Name }
 import ./scenes { Scene }
-import ./sheet { Sheet, Steps, WalkLength }
+import ./sheet { Sheet, Steps }
 import ./world { World }
 
 // Each household's room, and how many seconds ahead it is. The first screen then has every part of
@@ -31,13 +32,16 @@ pub fn first_world() -> World {
 }
 
 // What earlier visits have left.
-pub data Leftovers { steps: Steps?, walk: WalkLength?, notebook: Notebook? }
+pub data Leftovers { steps: Steps?, walk: WalkLength?, notebook: Notebook?, lessons: List<Lesson> }
 
 pub fn world_from(leftovers: Leftovers) -> World {
-  if leftovers is Leftovers { steps: none, walk: none, notebook: none } { return first_world() }
+  if leftovers is Leftovers { steps: none, walk: none, notebook: none, lessons: [] } {
+    return first_world()
+  }
 
   steps = leftovers.steps else Steps { sheets: [Sheet.ready_made(:gallery)], at: 0 }
   var world = World.resumed(steps, leftovers.notebook else Notebook())
   if leftovers.walk is some(walk) { world.set_walk(walk) }
+  world.saved_lessons = leftovers.lessons
   world
 }

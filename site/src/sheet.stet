@@ -1,11 +1,11 @@
 // What's on the board between one change and the next, and so what a step of Undo brings back.
 import bytes { Bytes }
 import ./layout { Layout }
+import ./lesson { Heading }
 import ./packing
 import ./plan { Plan }
 import ./rooms { Room }
 import ./scenes { Scene }
-import ./survey { most_strides, stride_mm }
 
 pub data Sheet { layout: Layout, source: Source }
 
@@ -29,17 +29,15 @@ pub fn Steps.read(text: Str) -> Steps? {
   if steps.sheets.all(sheet => sheet.layout.open() is not none) { steps } else { none }
 }
 
-// A length in millimeters that the slider can be set to.
-pub type WalkLength = Int where 40 <= it <= most_strides * stride_mm and it % 20 == 0
-
 // Where a plan came from.
-pub type Source = own | ready_made(Scene)
+pub type Source = own | ready_made(Scene) | saved(Heading)
 
 // What the list of floor plans shows.
 pub fn Source.title(self) -> Text {
   match self {
-    :own => "Your own"
+    :own => lesson.own_title
     :ready_made(scene) => scene.title
+    :saved(heading) => heading.name
   }
 }
 
@@ -47,5 +45,6 @@ pub fn Source.question(self) -> Text {
   match self {
     :own => "Can you make a small room seem large?"
     :ready_made(scene) => scene.question
+    :saved(heading) => heading.question
   }
 }

@@ -7,12 +7,13 @@ import ./colony { Colony }
 import ./estimate { SquareMillimeters }
 import ./family { Family }
 import ./household { Household }
+import ./lesson { Heading, Lesson, WalkLength }
 import ./notebook { Notebook }
 import ./plan { Plan, Stroke }
 import ./report { Report }
 import ./rooms { Name, Room }
 import ./scout { Strides }
-import ./sheet { Sheet, Source, Steps, WalkLength, most_steps }
+import ./sheet { Sheet, Source, Steps, most_steps }
 import ./survey { stride_mm }
 
 pub const usual_strides = 100
@@ -46,6 +47,7 @@ pub type World {
   pub readonly edits: Int = 0,
   pub readonly revision: Int = 0,
   pub strides: Strides = usual_strides,
+  pub saved_lessons: List<Lesson> = [],
   settled_plan: Plan,
   turn: Int = 0,
   part_turn: F64 = 0.0,
@@ -82,12 +84,15 @@ pub fn World.steps(self) -> Steps {
 }
 
 fn plan_of(step: Sheet) -> Plan {
-  step.layout.open() else panic("only a sheet that opens becomes a step")
+  step.layout.open() else panic("a sheet from outside is tried before it gets here")
 }
 
-// A plan is the viewer's own from the moment that her brush changes it.
+// A plan is the viewer's own from the moment that her brush changes it, or that its lesson is
+// replaced or deleted.
 pub fn World.source(self) -> Source {
-  if @plan == @settled_plan { @sheet.source } else { :own }
+  is_gone = @sheet.source is :saved(heading)
+    and not @saved_lessons.any(saved => saved.heading == heading and saved.layout == @sheet.layout)
+  if is_gone or @plan != @settled_plan { :own } else { @sheet.source }
 }
 
 // ## Time
@@ -152,16 +157,21 @@ pub fn World.end_drawing(edit self) {
   @settle(@plan)
 }
 
-// Starts over with another plan, whose rooms owe nothing to the last one's. Returns false, and does
-// nothing, if its layout doesn't open.
-pub fn World.load(edit self, sheet: Sheet) -> ignorable Bool {
-  plan = sheet.layout.open() else return false
+// Starts over with another plan, whose rooms owe nothing to the last one's.
+pub fn World.load(edit self, sheet: Sheet) {
+  plan = plan_of(sheet)
   @end_drawing()
   for room in @rooms { @colony.clear(room.name) }
   if sheet != @sheet { @history.record(@sheet) }
   (@sheet, @plan, @rooms, @findings) = (sheet, plan, [], Map())
   @settle(@plan)
-  true
+}
+
+// Calls the plan on the board by the name that it has just been saved under. That's no step of
+// Undo.
+pub fn World.name_as(edit self, heading: Heading) {
+  @sheet.source = :saved(heading)
+  @edits += 1
 }
 
 pub fn World.undo(edit self) {

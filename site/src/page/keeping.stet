@@ -1,11 +1,13 @@
 // What the browser keeps from one visit to the next. A tab reads its board and its notebook only as
 // it opens, and writes each only when it changes, so tabs leave each other's alone.
 import router
+import extra/text_order
 import widgets/toasts
+import ../lesson { Lesson, WalkLength }
 import ../notebook { Notebook }
 import ../opening { Leftovers }
 import ../packing
-import ../sheet { Steps, WalkLength }
+import ../sheet { Steps }
 
 table Part | title: Str {
   board    | "board"
@@ -21,6 +23,7 @@ pub var leftovers = Leftovers {
   steps: stored(:board).map(text => Steps.read(text)) else none,
   walk: stored(:walk).map(text => packing.unpack<WalkLength>(text)) else none,
   notebook: stored(:notebook).map(text => Notebook.read(text)) else none,
+  lessons: saved_lessons(),
 }
 
 var damaged = Part.all.filter(part => stored(part) is not none and not has(@leftovers, part))
@@ -37,6 +40,10 @@ task tell_of_damage {
   for part in @damaged {
     toasts.show("The stored {part.title} is damaged, and was left out.", kind: :error, duration: 0s)
   }
+
+  if lesson_keys().any(key => lesson_under(key) is none) {
+    toasts.show("A saved lesson is damaged, and was left out.", kind: :error, duration: 0s)
+  }
 }
 
 // ## Writing
@@ -45,7 +52,7 @@ task tell_of_damage {
 data Waiting { text: Text, over: Text? }
 
 var waiting = Map<Part, Waiting>()
-var has_failed = false
+var has_refused_lesson = false
 
 pub fn keep_board(steps: Steps) { keep(:board, packing.pack(steps)) }
 
@@ -63,14 +70,13 @@ fn store_waiting() {
   for part, it in copy @waiting {
     if stored(part) != it.over or Storage.set(:local, part.name, it.text) {
       _ = @waiting.swap_remove(part)
+      @has_refused_lesson = false
     }
   }
-
-  @has_failed = not @waiting.is_empty()
 }
 
 task tell_of_failure {
-  run while @has_failed
+  run while not @waiting.is_empty()
 
   words = "Your latest changes couldn't be stored in this browser, so a reload would lose them."
   while await toasts.show_with_button(words, "Try again", kind: :error, duration: 0s) {
@@ -79,7 +85,42 @@ task tell_of_failure {
 }
 
 task guard_changes {
-  run while @has_failed
+  run while @has_refused_lesson or not @waiting.is_empty()
 
   await router.ask_before_leaving("Leave, and lose what couldn't be stored?")
 }
+
+// ## Lessons
+// Each has a key of its own, so that no tab's save can lose another's.
+
+pub const lesson_prefix = "lesson/"
+
+fn key_for(name: Str) -> Text { lesson_prefix + lesson.key_of(name) }
+
+fn lesson_keys() -> List<Text> {
+  Storage.keys(:local).filter(key => key.starts_with(lesson_prefix))
+}
+
+// There's none unless it could have been saved there. Its layout is tried when it's picked.
+fn lesson_under(key: Str) -> Lesson? {
+  found = try packing.unpack<Lesson>(try Storage.get(:local, key))
+  name = found.heading.name
+  if key == key_for(name) and lesson.reservation_of(name) is none { found } else { none }
+}
+
+pub fn saved_as(name: Str) -> Lesson? { lesson_under(key_for(name)) }
+
+// They're in alphabetical order.
+pub fn saved_lessons() -> List<Lesson> {
+  var found = lesson_keys().filter_map(key => lesson_under(key))
+  text_order.sort_by(edit found, it => it.heading.name)
+  found
+}
+
+// Returns false, and leaves any earlier lesson of that name, if it can't be stored.
+pub fn keep_lesson(saved: Lesson) -> Bool {
+  @has_refused_lesson = not Storage.set(:local, key_for(saved.heading.name), packing.pack(saved))
+  not @has_refused_lesson
+}
+
+pub fn remove_lesson(name: Str) -> Bool { Storage.set(:local, key_for(name), none) }

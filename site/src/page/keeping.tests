@@ -1,6 +1,6 @@
 // What a reload brings back, and what happens when the browser's storage is full or damaged.
 import test_tabs { BrowserTab, css, open_blank_tab, wait }
-import ../looking { areas_in, listed, open_without_gpu }
+import ../looking { areas_in, dig_with_keys, listed, open_without_gpu }
 
 with test_tabs
 
@@ -9,11 +9,6 @@ fn notebook_cells(tab: BrowserTab) -> List<Text> {
   cells = tab.texts(css("tbody td"))
   tab.click("Close")
   cells
-}
-
-// Digs a room with the keyboard, whose brush begins at (66, 72).
-fn dig_with_keys(tab: BrowserTab) {
-  for key in ["shift+left", "space", "space"] { tab.press_in(css("canvas"), key) }
 }
 
 test "a reload keeps the notebook and its numbers, and surveys start afresh" {

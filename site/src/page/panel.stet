@@ -1,7 +1,10 @@
 // The column beside the board.
+import widgets/toasts
 import ../rooms
 import ../scenes { Scene }
+import ../sheet { Sheet, Source }
 import ../survey { most_strides, stride_mm }
+import ./keeping
 import ./play
 import ./room_card { RoomCard }
 
@@ -29,18 +32,35 @@ pub view Panel() {
   </aside>
 }
 
+const saved_prefix = "saved/"
+
+// What an option of the list has for its value.
+fn value_of(source: Source) -> Text {
+  match source {
+    :own => ""
+    :ready_made(scene) => scene.name
+    :saved(heading) => saved_prefix + heading.name
+  }
+}
+
+fn pick(value: Str) {
+  if Scene.from_name(value) is some(scene) { return play.load(Sheet.ready_made(scene)) }
+  name = value.strip_prefix(saved_prefix) else return
+  if keeping.saved_as(name) is some(saved) and play.pick(saved, :saved(saved.heading)) { return }
+  toasts.show("That lesson is damaged, and can't be opened.", kind: :error, duration: 0s)
+}
+
 view ScenePicker() {
-  live picked: Scene? = if play.source is :ready_made(scene) { scene } else { none }
+  live saved = play.world.saved_lessons
 
   <label class="scene">
     "Floor plan"
-    <select
-      aria-label="Floor plan"
-      value={@picked}
-      on.change={if value is some(scene) { play.load(scene) }}
-    >
-      if @picked is none { <option value="">{play.source.title()}</option> }
+    <select aria-label="Floor plan" value={value_of(play.source)} on.change={pick(value)}>
+      if play.source is :own { <option value="">{play.source.title()}</option> }
       for scene in Scene.all { <option value={scene.name}>{scene.title}</option> }
+      for it in @saved key it.heading.name {
+        <option value={value_of(:saved(it.heading))}>{it.heading.name}</option>
+      }
     </select>
     <small>{play.source.question()}</small>
   </label>

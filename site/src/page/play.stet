@@ -1,14 +1,15 @@
 // The world that the page shows, the clock that drives it, and the viewer's changes to it.
 import shading { Vec2 }
+import storage
 import ../board
 import ../family { Family }
 import ../household
+import ../lesson { Heading, Lesson, WalkLength }
 import ../opening
 import ../plan { Brush, Stroke }
 import ../readout
 import ../rooms { Name, Room }
-import ../scenes { Scene }
-import ../sheet { Sheet, WalkLength }
+import ../sheet { Sheet, Source }
 import ../survey { stride_mm }
 import ../world { World }
 import ./keeping
@@ -88,10 +89,36 @@ pub fn set_walk(walk: WalkLength) {
 
 pub fn pick_up(brush: Brush) { @brush = brush }
 
-pub fn load(scene: Scene) {
+pub fn load(sheet: Sheet) {
   @is_close = false
-  change_board(it => it.load(Sheet.ready_made(scene)))
+  change_board(it => it.load(sheet))
 }
+
+// Returns false, and does nothing, if its layout doesn't open.
+pub fn pick(picked: Lesson, source: Source) -> Bool {
+  if picked.layout.open() is none { return false }
+  @world.set_walk(picked.heading.walk)
+  load(Sheet { layout: picked.layout, source })
+  true
+}
+
+// Both of these return false if the browser refuses.
+pub fn save_lesson(heading: Heading) -> Bool {
+  if not keeping.keep_lesson(Lesson { heading, layout: @world.sheet.layout }) { return false }
+  read_lessons()
+  change_board(it => it.name_as(heading))
+  true
+}
+
+pub fn delete_lesson(name: Str) -> Bool {
+  is_gone = keeping.remove_lesson(name)
+  read_lessons()
+  is_gone
+}
+
+fn read_lessons() { @world.saved_lessons = keeping.saved_lessons() }
+
+live other_tabs = storage.watch(keeping.lesson_prefix, on.outside_change: read_lessons())
 
 pub fn undo() { change_board(it => it.undo()) }
 

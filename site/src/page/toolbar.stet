@@ -2,6 +2,7 @@
 import icons { Drawing, Icon }
 import widgets/shortcuts { Command, Keys }
 import ../plan { Brush }
+import ./lessons { LessonButtons }
 import ./play { Speed }
 
 table title(brush: Brush) -> Str {
@@ -71,6 +72,7 @@ pub view Toolbar() {
       <IconButton icon={icons.undo_2} label="Undo" disabled={not @can_undo} on.click={play.undo()}/>
       <IconButton icon={icons.redo_2} label="Redo" disabled={not @can_redo} on.click={play.redo()}/>
     </div>
+    <LessonButtons/>
     <div class="segmented end" role="group" aria-label="Speed">
       for speed in Speed.all {
         <IconButton
