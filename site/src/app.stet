@@ -6,10 +6,13 @@ import widgets/tooltips
 import ./page/brush_keys
 import ./page/dialogs { Dialogs }
 import ./page/keeping
+import ./page/links { BrowserCopier, Copier }
 import ./page/panel { Panel }
 import ./page/play
 import ./page/slab { Slab }
 import ./page/toolbar { Toolbar }
+
+with Copier = BrowserCopier {}
 
 // Nothing that's kept is lost without asking.
 claim before play.clear_notebook() { dialog.confirm returned true }

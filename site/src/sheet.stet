@@ -30,7 +30,7 @@ pub fn Steps.read(text: Str) -> Steps? {
 }
 
 // Where a plan came from.
-pub type Source = own | ready_made(Scene) | saved(Heading)
+pub type Source = own | ready_made(Scene) | saved(Heading) | linked(Heading)
 
 // What the list of floor plans shows.
 pub fn Source.title(self) -> Text {
@@ -38,6 +38,7 @@ pub fn Source.title(self) -> Text {
     :own => lesson.own_title
     :ready_made(scene) => scene.title
     :saved(heading) => heading.name
+    :linked(heading) => "{heading.name} (from a link)"
   }
 }
 
@@ -45,6 +46,6 @@ pub fn Source.question(self) -> Text {
   match self {
     :own => "Can you make a small room seem large?"
     :ready_made(scene) => scene.question
-    :saved(heading) => heading.question
+    :saved(heading) | :linked(heading) => heading.question
   }
 }

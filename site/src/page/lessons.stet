@@ -1,9 +1,10 @@
-// The buttons that save and delete a lesson.
+// The buttons that save, delete and hand on a lesson.
 import icons { Drawing, Icon }
 import widgets/dialog { Dialog }
 import widgets/toasts
 import ../lesson { Heading }
 import ./keeping
+import ./links { LinkDialog }
 import ./play
 
 pub view LessonButtons() {
@@ -17,7 +18,9 @@ pub view LessonButtons() {
       disabled={play.source is not :saved(_)}
       on.click={ask_to_delete()}
     />
+    <Button icon={icons.link} label="Copy link" on.click={links.copy_link()}/>
   </div>
+  <LinkDialog/>
   if @is_saving { <SaveDialog on.close={@is_saving = false}/> }
 }
 

@@ -38,6 +38,7 @@ const saved_prefix = "saved/"
 fn value_of(source: Source) -> Text {
   match source {
     :own => ""
+    :linked(_) => "link"
     :ready_made(scene) => scene.name
     :saved(heading) => saved_prefix + heading.name
   }
@@ -47,7 +48,7 @@ fn pick(value: Str) {
   if Scene.from_name(value) is some(scene) { return play.load(Sheet.ready_made(scene)) }
   name = value.strip_prefix(saved_prefix) else return
   if keeping.saved_as(name) is some(saved) and play.pick(saved, :saved(saved.heading)) { return }
-  toasts.show("That lesson is damaged, and can't be opened.", kind: :error, duration: 0s)
+  toasts.show("That lesson is damaged, and can't be opened.", kind: :error, duration: 10s)
 }
 
 view ScenePicker() {
@@ -56,7 +57,7 @@ view ScenePicker() {
   <label class="scene">
     "Floor plan"
     <select aria-label="Floor plan" value={value_of(play.source)} on.change={pick(value)}>
-      if play.source is :own { <option value="">{play.source.title()}</option> }
+      if play.source is :own | :linked(_) { <option value={value_of(play.source)}>{play.source.title()}</option> }
       for scene in Scene.all { <option value={scene.name}>{scene.title}</option> }
       for it in @saved key it.heading.name {
         <option value={value_of(:saved(it.heading))}>{it.heading.name}</option>
