@@ -82,19 +82,27 @@ main {
 
 /* The panel */
 
-.panel { display: flex; flex-direction: column; gap: 0.6rem; padding: 0.6rem 1.15rem; overflow-y: auto; }
+.panel { display: flex; flex-direction: column; gap: 0.45rem; padding: 0.5rem 1.15rem; overflow-y: auto; }
 .panel h1 { font-size: 1.5rem; }
 
-.panel p, .panel h2, .panel h3, .panel dl { margin: 0; }
+.panel p, .panel h1, .panel h2, .panel h3, .panel dl { margin: 0; }
 .panel h3 { font: 600 0.95rem var(--font-sans); }
 .panel h3 small { color: var(--muted-foreground); font-weight: 400; }
 
-.scene { grid-template-columns: auto 1fr; align-items: center; column-gap: 0.7rem; }
-.scene select { grid-column: 2; }
-.scene small { grid-column: 1 / -1; }
+.opening { display: flex; flex: none; flex-direction: column; }
+.scene { flex: none; grid-template-columns: auto minmax(0, 1fr); align-items: center; gap: 0.25rem 0.7rem; margin-top: 0.4rem; }
+.scene select { grid-column: 2; text-overflow: ellipsis; }
+.scene small { grid-column: 1 / -1; max-height: 5lh; overflow: hidden auto; overflow-wrap: anywhere; line-height: 1.25; white-space: pre-wrap; }
+
+/* In a low window, a question of over two lines takes the introduction's place, and not the card's. */
+@media (min-width: 761px) and (max-height: 780px) {
+  .opening { max-height: 10.3rem; }
+  .intro { container-type: size; height: 3lh; min-height: 0; }
+  @container (height < 2.9lh) { .intro p { display: none; } }
+}
 
 /* At 1280 by 720 the wordiest card has to end inside the window, so there's little height to spare. */
-.room { display: grid; gap: 0.35rem; padding-top: 0.6rem; border-top: 1px solid var(--border); }
+.room { display: grid; gap: 0.35rem; padding-top: 0.45rem; border-top: 1px solid var(--border); }
 .doing, .verdict { min-height: 2lh; }
 .late { color: var(--primary); }
 .areas { display: grid; grid-template-columns: 1fr 1fr; }
@@ -152,7 +160,7 @@ main {
 
 .walk { grid-template-columns: 10rem 1fr; align-items: center; }
 
-dialog.about-notebook { width: 80rem; max-width: 94vw; }
+dialog.about-notebook { width: 84rem; max-width: 98vw; }
 dialog.about-explanation { width: 38rem; max-width: 94vw; }
 dialog.save { width: 30rem; max-width: 94vw; }
 dialog.confirm { overflow-wrap: anywhere; }

@@ -43,16 +43,16 @@ table title(topic: Topic) -> Str {
 }
 
 const columns: List<data_table.Column> = [
-  column("number", "No.", width: 80, numeric: true),
-  column("plan", "Plan", width: 190),
-  column("room", "Room", width: 90),
-  column("area", "True mm²", width: 115, numeric: true),
-  column("seems", "Median mm²", width: 135, numeric: true),
-  column("mats", "Mats %", width: 100, numeric: true),
-  column("walk", "Walk mm", width: 110, numeric: true),
-  column("household", "Household", width: 150),
+  column("number", "No.", width: 70, numeric: true),
+  column("plan", "Plan", width: 235),
+  column("room", "Room", width: 80),
+  column("area", "True mm²", width: 105, numeric: true),
+  column("seems", "Median mm²", width: 120, numeric: true),
+  column("mats", "Mats %", width: 90, numeric: true),
+  column("walk", "Walk mm", width: 100, numeric: true),
+  column("household", "Household", width: 175),
   column("outcome", "Outcome", width: 140),
-  column("note", "Note", width: 110),
+  column("note", "Note", width: 95),
 ]
 
 view Surveys() {
@@ -67,6 +67,7 @@ view Surveys() {
   >
     view cell(line, field) {
       match field {
+        "plan" => <span title={line.plan}>{line.plan}</span>
         "household" => "{line.household} ({line.need.with_commas()})"
         else => "{@table.cell_text(line, field)}"
       }

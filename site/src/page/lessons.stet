@@ -67,8 +67,8 @@ view SaveDialog(on.close) {
       <label>"Question (optional)" <input autocomplete="off" value={edit @question}/></label>
       if not @problem.is_empty() { <p class="danger" role="alert">{@problem}</p> }
       <footer>
-        <button class="primary">"Save"</button>
         <button type="button" on.click={on.close()}>"Cancel"</button>
+        <button class="primary">"Save"</button>
       </footer>
     </form>
   </Dialog>

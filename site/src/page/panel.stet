@@ -16,13 +16,15 @@ pub view Panel() {
   }
 
   <aside class="panel">
-    <hgroup>
+    <div class="opening">
       <h1>"Ants who measure rooms"</h1>
-      <p>
-        "A scout wanders through a dark room twice. The more often she crosses her own trail, the smaller she takes it to be."
-      </p>
-    </hgroup>
-    <ScenePicker/>
+      <div class="intro">
+        <p class="muted">
+          "A scout wanders through a dark room twice. The more often she crosses her own trail, the smaller she takes it to be."
+        </p>
+      </div>
+      <ScenePicker/>
+    </div>
     if play.selected is some(name) {
       <RoomCard name={name} area={@area}/>
     } else {
@@ -57,7 +59,9 @@ view ScenePicker() {
   <label class="scene">
     "Floor plan"
     <select aria-label="Floor plan" value={value_of(play.source)} on.change={pick(value)}>
-      if play.source is :own | :linked(_) { <option value={value_of(play.source)}>{play.source.title()}</option> }
+      if play.source is :own | :linked(_) {
+        <option value={value_of(play.source)}>{play.source.title()}</option>
+      }
       for scene in Scene.all { <option value={scene.name}>{scene.title}</option> }
       for it in @saved key it.heading.name {
         <option value={value_of(:saved(it.heading))}>{it.heading.name}</option>

@@ -1,7 +1,8 @@
 // What the selected room's card and its line in the notebook say, at 1280 by 720.
 import test_tabs { BrowserTab, becomes_true, css, wait }
 import ../looking {
-  click_at, drag, lift_all_of_a, open_on_bare_rock, open_on_carpets, wait_until_doing,
+  click_at, drag, draw_three_rooms, listed, open_paused, question_in, lift_all_of_a,
+  open_on_bare_rock, open_on_carpets, save_as, wait_until_doing,
 }
 import ../scenes { Scene }
 
@@ -89,6 +90,8 @@ test "the households' buttons are in view under both a late lift and a long verd
   expect_card_in_view(tab)
 }
 
+const ordinary_question = "Which of these rooms would fool Flax, and would it still be fooled if its walks were twice as long?"
+
 // The longest name, walks and verdict go with a late lift. A line of 20 pixels is kept to spare,
 // since another computer's font may wrap sooner.
 test "at its wordiest, the card is in view at every stage of a visit and under every lesson" {
@@ -118,4 +121,66 @@ test "at its wordiest, the card is in view at every stage of a visit and under e
     tab.type("Floor plan", scene.title)
     expect tab.bounding_box(css(".room, .panel > .awaited")).y + tallest + 20.0 <= 720.0
   }
+
+  // The last has a word to each of seven lines, so it has to be scrolled.
+  for k, question in [ordinary_question, "W".repeat(100), "WWWWWWWWWWWWW ".repeat(7)] {
+    save_as(tab, "Lesson {k}", question: question)
+    expect tab.bounding_box(css(".panel > .awaited")).y + tallest + 20.0 <= 720.0
+    expect tab.is_visible(css(".intro p")) == (question == ordinary_question)
+    expect not tab.overflows_horizontally(css(".panel"))
+  }
+}
+
+test "under the longest name and question, a late lift and a long verdict, the card is in view" {
+  set_time_limit(6m)
+  tab = open_paused()
+  draw_three_rooms(tab)
+  save_as(tab, "W".repeat(30), question: "W".repeat(100))
+  expect listed(tab) == "W".repeat(30) and question_in(tab) == "W".repeat(100)
+  tab.click(css(".tag", showing: "C 97"))
+  tab.click("Send Foxglove")
+  tab.click("Play")
+  wait_until_doing(tab, "Foxglove's scouts are on their second walk")
+  tab.click("Pause")
+  tab.click("Lift floor")
+  for y in [27.5, 33.5] { drag(tab, (154.0, y), (167.0, y)) }
+
+  // The lift has made it "Your own".
+  save_as(tab, "W".repeat(30), question: "W".repeat(100))
+  tab.click("Replace")
+  tab.click("Play")
+  wait_until_doing(tab, "voting")
+  expect tab.has_text(css(".room"), "lifted late") and tab.has_text(css(".verdict"), "had no room")
+  expect question_in(tab) == "W".repeat(100)
+  expect_card_in_view(tab)
+  expect not tab.overflows_horizontally(css(".panel, .scene small"))
+}
+
+test "Flax's line outlasts a reload, and is in the download with its lesson's name" {
+  set_time_limit(6m)
+  tab = open_paused()
+  draw_three_rooms(tab)
+  save_as(tab, "Felt, and walls")
+  tab.click(css(".tag", showing: "B 537"))
+  tab.click("Send Flax")
+  tab.click("Play")
+  wait_until_doing(tab, "Flax's scouts are in camp, voting")
+  median = tab.texts(css(".areas dd"))[1].cut(' ').0.replace(",", "")
+  tab.reload()
+  tab.click("Notebook")
+  expect line_of(tab, "Flax")[..4] == ["Felt, and walls", "B", "537", median]
+  tab.click("Close")
+
+  save_as(tab, "=1+1")
+  tab.click("Send Foxglove")
+  wait_until_doing(tab, "Foxglove's scouts are in camp, voting")
+  tab.click("Notebook")
+  expect line_of(tab, "Foxglove (1,120)")[0] == "=1+1"
+  expect not tab.overflows_horizontally(css("dialog, th, td"))
+  expect tab.bounding_boxes(css("th")).all(box => box.x + box.width < 1260.0)
+  tab.click("Download")
+  lines = tab.downloads()[0].text().lines().map(line => "{line}")[1..]
+  expect every k, line in lines { line.starts_with("{k + 1},") }
+  expect lines.any(line => line.contains(",\"Felt, and walls\",B,537,{median},40,120,Flax,600,"))
+  expect lines.any(line => line.contains(",'=1+1,B,537,") and line.contains(",Foxglove,1120,"))
 }
