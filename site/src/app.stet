@@ -22,6 +22,12 @@ claim before keeping.keep_lesson(_) {
   keeping.saved_as returned none or dialog.confirm returned true
 }
 
+claim never uses Storage.set except [
+  keeping.keep_lesson,
+  keeping.remove_lesson,
+  keeping.store_waiting,
+]
+
 var listener = shortcuts.Listener()
 
 view Page() {

@@ -1,7 +1,7 @@
 // A floor plan and its rooms' letters, in a form that's small enough for a link. The doors aren't
 // in it, since the plan alone decides them.
 import ./board
-import ./plan { Ground, Plan }
+import ./plan { Ground, Plan, have_rims }
 import ./rooms { Name }
 
 // `letters` are in the rooms' reading order. A layout may have come from anywhere, so it's good
@@ -9,6 +9,8 @@ import ./rooms { Name }
 pub data Layout { runs: List<u8>, letters: List<Name> }
 
 pub fn Layout.of(plan: Plan, letters: [Name]) -> Layout {
+  claim result.letters == letters
+
   Layout { runs: runs_of(changes_in(plan.cells)), letters }
 }
 
@@ -17,6 +19,14 @@ pub fn Layout.of(plan: Plan, letters: [Name]) -> Layout {
 pub fn Layout.open(self) -> Plan? {
   plan = try Plan.of(cells_from(try changes_from(@runs)))
   if rooms.can_be_lettered(plan, @letters) { plan } else { none }
+}
+
+// A plan opens with every cell as it was. It's refused only for its rims or its letters.
+pub proof fn opens_as_it_was(plan: Plan, letters: List<Name>) {
+  claim if Layout.of(plan, letters).open() is some(opened) { opened == plan }
+  claim if have_rims(plan.cells) and rooms.can_be_lettered(plan, letters) {
+    Layout.of(plan, letters).open() is not none
+  }
 }
 
 // ## Changes
@@ -29,13 +39,29 @@ fn above(cells: [Ground], cell: Size) -> Ground {
   if cell < board.width { :rock } else { cells[cell - board.width] }
 }
 
+spec fn are_changes_in(changes: [Change], cells: [Ground]) -> Bool {
+  changes.size == cells.size
+    and every cell, change in changes { Int(cells[cell]) == (Int(above(cells, cell)) + change) % 4 }
+}
+
 fn changes_in(cells: [Ground]) -> List<Change> {
+  claim are_changes_in(result, cells)
+
   List.filled_by(cells.size, cell => (Int(cells[cell]) + 4 - Int(above(cells, cell))) % 4)
 }
 
 fn cells_from(changes: [Change]) -> List<Ground> {
+  claim every was: List<Ground> {
+    if are_changes_in(changes, was) { result == was }
+  }
+
   var cells = List<Ground>()
   for cell, change in changes {
+    invariant cells.size == cell
+    invariant every was: List<Ground> {
+      if are_changes_in(changes, was) { cells == was[..cell] }
+    }
+
     cells.push(Ground.all[(Int(above(cells, cell)) + change) % 4])
   }
 
@@ -59,7 +85,13 @@ fn change_of(run: u8) -> Change {
 
 fn length_of(run: u8) -> Size { Int(run) - first_byte(change_of(run)) + 1 }
 
+spec fn spelled_out(runs: [u8]) -> [Change] {
+  runs.flat_map(run => List.filled(length_of(run), change_of(run)))
+}
+
 fn runs_of(changes: [Change]) -> List<u8> {
+  claim spelled_out(result) == changes
+
   var runs = List<u8>()
   for change in changes {
     if runs.last() is some(run)
@@ -77,6 +109,9 @@ fn runs_of(changes: [Change]) -> List<u8> {
 
 // There are none if the runs go on past the board's last cell.
 fn changes_from(runs: [u8]) -> List<Change>? {
+  claim (result is none) == (spelled_out(runs).size > board.cell_count)
+  claim if result is some(changes) { changes == spelled_out(runs) }
+
   var changes = List<Change>()
   for run in runs {
     changes.grow_by(length_of(run), change_of(run))

@@ -23,3 +23,18 @@ pub fn fragment_for(sent: Lesson) -> Text { prefix + packing.pack(sent) }
 pub fn lesson_in(fragment: [u8]) -> Lesson? {
   packing.unpack<Lesson>(try fragment.strip_prefix(prefix))
 }
+
+pub proof fn comes_through(sent: Lesson) { claim lesson_in(fragment_for(sent)) == sent }
+
+// Of two links that differ in just one character, at most one is taken.
+pub proof fn shows_any_change(fragment: [u8], at: Size, other: u8) {
+  require at < fragment.size and other != fragment[at]
+  claim lesson_in(fragment) is none or lesson_in(fragment.with_item_at(at, other)) is none
+
+  if at >= prefix.size {
+    packed = fragment[prefix.size..]
+    packing.seal_shows_change(packed, at - prefix.size, other)
+    prove fragment.with_item_at(at, other)[prefix.size..]
+      == packed.with_item_at(at - prefix.size, other)
+  }
+}

@@ -43,12 +43,19 @@ pub fn Plan.new() -> Plan { Plan { cells: List.filled(board.cell_count, :rock) }
 
 // There's none if no brush could have left some cell as it is.
 pub fn Plan.of(take cells: List<Ground>) -> Plan? {
+  claim if result is some(plan) { plan.cells == cells }
+  claim (result is not none) == (cells.size == board.cell_count and have_rims(cells))
+
   if cells.size != board.cell_count { return none }
   for cell, ground in cells {
     if ground != :rock and not can_be_dug(board.middle_of(cell)) { return none }
   }
 
   Plan { cells }
+}
+
+pub spec fn have_rims(cells: [Ground]) -> Bool {
+  every cell in 0..board.cell_count { cells[cell] == :rock or can_be_dug(board.middle_of(cell)) }
 }
 
 pub fn Plan.at(self, place: Vec2) -> Ground { @cells[board.cell_at(place)] }

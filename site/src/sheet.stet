@@ -23,8 +23,16 @@ pub data Steps { sheets: List<Sheet>, at: Size } where at < sheets.size <= most_
 
 pub Steps is Bytes
 
+pub proof fn steps_read_back(steps: Steps) {
+  claim if Steps.read(packing.pack(steps)) is some(found) { found == steps }
+}
+
 // There are none unless every one of them opens.
 pub fn Steps.read(text: Str) -> Steps? {
+  claim if result is some(steps) {
+    every sheet in steps.sheets { sheet.layout.open() is not none }
+  }
+
   steps = try packing.unpack<Steps>(text)
   if steps.sheets.all(sheet => sheet.layout.open() is not none) { steps } else { none }
 }

@@ -170,16 +170,23 @@ pub fn World.load(edit self, sheet: Sheet) {
 // Calls the plan on the board by the name that it has just been saved under. That's no step of
 // Undo.
 pub fn World.name_as(edit self, heading: Heading) {
+  claim identical(self, World { ..old self, sheet: @sheet, edits: @edits })
+  claim @sheet == Sheet { layout: old @sheet.layout, source: :saved(heading) }
+
   @sheet.source = :saved(heading)
   @edits += 1
 }
 
 pub fn World.undo(edit self) {
+  claim @strides == old @strides
+
   @end_drawing()
   if @history.undo(edit @sheet) { @bring_back_sheet() }
 }
 
 pub fn World.redo(edit self) {
+  claim @strides == old @strides
+
   @end_drawing()
   if @history.redo(edit @sheet) { @bring_back_sheet() }
 }

@@ -66,7 +66,7 @@ fn keep(part: Part, text: Str) {
 }
 
 // If another tab has stored a part meanwhile, its change is the later one, and stands.
-fn store_waiting() {
+pub fn store_waiting() {
   for part, it in copy @waiting {
     if stored(part) != it.over or Storage.set(:local, part.name, it.text) {
       _ = @waiting.swap_remove(part)
