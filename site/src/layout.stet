@@ -57,7 +57,6 @@ fn cells_from(changes: [Change]) -> List<Ground> {
 
   var cells = List<Ground>()
   for cell, change in changes {
-    invariant cells.size == cell
     invariant every was: List<Ground> {
       if are_changes_in(changes, was) { cells == was[..cell] }
     }

@@ -34,7 +34,5 @@ pub proof fn shows_any_change(fragment: [u8], at: Size, other: u8) {
   if at >= prefix.size {
     packed = fragment[prefix.size..]
     packing.seal_shows_change(packed, at - prefix.size, other)
-    prove fragment.with_item_at(at, other)[prefix.size..]
-      == packed.with_item_at(at - prefix.size, other)
   }
 }

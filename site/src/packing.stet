@@ -37,12 +37,6 @@ pub proof fn seal_shows_change(text: [u8], at: Int, other: u8) {
   require 0 <= at < text.size and other != text[at]
   claim unsealed(text) is none or unsealed(text.with_item_at(at, other)) is none
 
-  (changed, end) = (text.with_item_at(at, other), text.size - checksum_size)
-  if end < 0 { return }
-  if at < end {
-    crc.crc32_shows_change(0, text[..end], at, other)
-    prove changed[..end] == text[..end].with_item_at(at, other) and changed[end..] == text[end..]
-  } else {
-    prove changed[..end] == text[..end] and changed[end..][at - end] != text[end..][at - end]
-  }
+  end = text.size - checksum_size
+  if at < end { crc.crc32_shows_change(0, text[..end], at, other) }
 }
