@@ -1,7 +1,7 @@
 import bytes
 import shading { vec2 }
 import ./layout { layout_of, speckled }
-import ./plan { Plan, Stroke }
+import ./plan { Brush, Plan, Stroke }
 import ./rooms
 import ./scenes { Scene }
 import ./sheet { Sheet }
@@ -68,4 +68,60 @@ test "a plan that no hand would draw comes through a link, and its scouts finish
   world.advance(60.0)
   expect world.notebook.lines.size >= 7
   expect world.notebook.lines.all(line => line.plan == "Untitled (from a link)")
+}
+
+fn drawn(strokes: [Stroke]) -> World {
+  var world = World(Plan())
+  for stroke in strokes {
+    world.draw(stroke)
+    world.end_drawing()
+  }
+
+  world
+}
+
+fn opened(fragment: Str) -> World {
+  sent = lesson_in(fragment) else panic("it's whole")
+  var world = World(Scene.gallery.plan())
+  world.load(Sheet { layout: sent.layout, source: :linked(sent.heading) })
+  world
+}
+
+type Spot = Int where 0 <= it < 80
+
+test "whatever is drawn, its link opens with the same cells, letters, doors and tunnels" (
+  moves: [(Brush, Spot, Spot, Spot, Spot); 6],
+) {
+  set_time_limit(3m)
+  world = drawn(moves.map(((brush, x, y, to_x, to_y)) => {
+    Stroke { brush, from: vec2(F32(x), F32(y)), to: vec2(F32(to_x), F32(to_y)) }
+  }))
+
+  other = opened(fragment_for(lesson_of(world.source(), world.sheet.layout, 200)))
+  expect other.plan == world.plan and other.rooms == world.rooms
+}
+
+fn three_rooms() -> World {
+  drawn([
+    Stroke { brush: :dig, from: vec2(140.5, 120.5), to: vec2(170.5, 120.5) },
+    Stroke { brush: :dig, from: vec2(20.5, 20.5), to: vec2(60.5, 20.5) },
+    Stroke { brush: :dig, from: vec2(160.5, 30.5), to: vec2(160.5, 30.5) },
+    Stroke { brush: :lift, from: vec2(10.5, 20.5), to: vec2(35.5, 20.5) },
+    Stroke { brush: :partition, from: vec2(155.5, 110.5), to: vec2(155.5, 120.5) },
+  ])
+}
+
+const handed_out =
+  "lesson=gl2IPraD3zA2gpCuRFRyYXAYeERXaHk_gv7LCfdDAQIAWN3Pz8_Pz8_Pz8_Pz8_Pwd_f3JHg39MY0I_gFNA"
+    + "Y0I3gFtAY0M_Pz89M4BbwGPCN4BTwGPCP4P_zGPBd1C7___xd0ATQt9AG0LXQCNDPz8_PdPAI8LXwBvC38ATwufTPz"
+    + "8_Pz8_Pz8_Pz8_Pz8_Pz8_Pz8_Pz8_Pz8_Pz8_Pz8_Pz8_Pz8_Pz8_Pz8_Pz8_Pz8_Pz8_Pz8_Pz8_Pz8_Pz8_Pz8_"
+    + "Pz8-m3_Lfm9Ai0JnQJNCX0CbQz8-J4ADgveCq8Cbwl_Ak8JnwIvCb___yz8_Pz8_Pz8_Pz8_Pz8_Pogd18df02b"
+
+// A worksheet outlasts a release, so neither the format nor the way of choosing doors may drift.
+test "a link that was handed out in January 2027 still opens with the same rooms and doors" {
+  world = opened(handed_out)
+  expect world.source() == :linked(Heading { name: "Trap", question: "Why?", walk: 120 })
+  expect world.plan == three_rooms().plan
+  expect world.rooms.map(room => (rooms.letter(room.name), room.area(), room.door()))
+    == [("A", 408, vec2(138.5, 115.5)), ("B", 537, vec2(62.5, 25.5)), ("C", 97, vec2(155.5, 28.5))]
 }

@@ -1,5 +1,6 @@
 // Handing a lesson on by a link, at 1280 by 720.
 import test_tabs { BrowserTab, css, wait }
+import ../layout { Layout }
 import ../looking {
   areas_in, click_at, draw_three_rooms, listed, open_paused, open_without_gpu, pause, question_in,
   save_as, saved_names, three_rooms,
@@ -106,4 +107,12 @@ test "a link that the browser won't copy is shown" with Copier = LockedCopier {}
   fragment = tab.value("Link").cut('#').1 else panic("it has no lesson")
   other = open_without_gpu("/#{fragment}", browser: "student")
   expect listed(other) == "Magic carpets (from a link)" and question_in(other) == question_in(tab)
+}
+
+test "a link with a good checksum is still refused if its plan isn't whole" {
+  set_time_limit(3m)
+  holed = link.lesson_of(:own, Layout { runs: [1, 2, 3], letters: [] }, 40)
+  tab = open_without_gpu("/#{link.fragment_for(holed)}")
+  expect tab.is_visible(complaint) and listed(tab) == "Honest and crooked"
+  expect tab.is_disabled("Undo") and tab.is_visible("New walks: 200 mm")
 }
