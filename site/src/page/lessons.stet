@@ -26,7 +26,7 @@ pub view LessonButtons() {
 
 // In a narrow window it's only its icon.
 view Button(icon: Drawing, label: Str, ...button) {
-  <button class="ghost small" aria-label={label} title={label} ...>
+  <button class="ghost small" aria-label={label} data-tip={label} ...>
     <Icon name={icon}/><span>{label}</span>
   </button>
 }
