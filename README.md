@@ -35,6 +35,11 @@ Each is followed by where its proof stops, if that's short of what you see. None
 - **Lifting mats** takes the scent from just the marks on them, and changes no walk and nothing that's been counted. Which mats are lifted, and when, is only tested, and so is that nothing else takes scent away. A stroke of the brush that lays mats never opens or closes a cell of floor.
 - **The histogram's scale** runs from 75 to 9,600 mm², so that ordinary rooms can be compared. An end moves out by the fewest whole doublings that put both the true area and the median at least one doubling inside it. The bars hold as many scouts as have come in, and the bar beyond each end has just as many as are beyond it. Which bar along the scale an estimate is in, its color, and the figures that are given for the ends are only tested.
 - **The tags' layout has one tag for each room.** No two whole tags overlap, the selected room's is whole, and no other whole tag covers a letter. That the rest are whole where there's space is only tested, as are measuring them and showing them there.
+- **A link gives back just the lesson that was put in it,** and one with any one character of its lesson changed is refused. A plan that's packed, for a link or for storage, opens with every cell as it was, or not at all. That it does open, if it keeps off the rims and has a letter for each room, is proved for IEEE floats, which a browser doesn't promise. That the rooms then get those letters and the same doors, that it's the board's lesson that goes in, and that a link that's cut short is refused, are only tested.
+- **Stored steps of Undo and Redo** read back as they were packed or not at all, and are taken only if every one of them opens. That they're the board's steps is only tested.
+- **Undo and Redo never change the walk's length,** and giving the board a saved lesson's name changes no room or survey.
+- **No lesson is deleted, and the notebook isn't cleared, until you've said yes.** Nor is a lesson saved, unless the page has looked for one to replace and found none. That it looks under the right name is only tested.
+- **No cell that's made from a notebook line for its file begins with =, +, - or @.** That the cells are otherwise the line's is only tested.
 
 No claim says what the page or the picture shows.
 
@@ -47,13 +52,13 @@ No claim says what the page or the picture shows.
 
 - In a crowded room, every count agrees with a textbook formula. The notebook's figures and outcomes agree with the scouts' counts.
 - Each estimate is in one bar of the histogram, which is at its true place or else set apart and labeled, as "over 38,400" or "under 75". There's no such bar while it would be empty. The true area and the need are marked at their true places, and the labels and figures keep clear of each other on every scale.
-- At 1280 by 720 the room's whole card is in view without scrolling, whatever it says. With the tests' font it has a line to spare.
+- At 1280 by 720 the room's whole card is in view without scrolling, whatever it says, and under any name and question. With the tests' font it has a line to spare.
 - A lesson opens exactly as it was saved or sent, down to every cell, letter and door, or else is refused whole, with a message. Whatever a link or the browser's storage holds, the page still opens, and the other rules still hold.
-- Undo and Redo bring back each plan's letters, name and question, and never change the walk's length. A plan whose lesson has since been replaced or deleted is "Your own".
+- Undo and Redo bring back each plan's letters, name and question. A plan whose lesson has since been replaced or deleted is "Your own".
 - Saving or deleting a lesson disturbs no room or survey, and opening a link changes no saved lesson.
 - Open tabs never change each other's boards. A reload gives the board that was changed last and the notebook that was changed last, and lessons saved in any tab are all kept.
-- A link to a plan as plain as the ready-made ones takes at most 2,000 characters.
-- In the notebook's file, a name that begins with =, +, - or @ has an apostrophe before it.
+- A link to a plan as plain as the ready-made ones takes at most 2,000 characters, whatever its name and question, if the site's own address has at most 149.
+- In the notebook's file, a name that begins with =, +, - or @ has an apostrophe before it, and its numbers have no commas.
 - Each room is one whole chamber of the plan, and its true area is its number of cells. A household's room is the one that's drawn, whatever you draw, undo or load.
 - In plain rooms of 200 to 1,100 mm², the median estimate is within 15% of the truth. With half of the floor lifted it's about double, and in a long passage it's too small.
 - A household is led in by scouts who voted yes, and those who don't fit are left in the tunnel.
@@ -83,10 +88,18 @@ No claim says what the page or the picture shows.
 - Tags take their places in the order of their letters, above or below their rooms, and slide sideways to keep clear of each other. One that's near another room has a stem to its own. A tag that finds no place shrinks to its letter, in the middle of its room. The selected room's tag is always whole, and may cover a letter if it must.
 - So the limit is two rows of tags to a row of rooms. At 1280 by 720, a lone row of one-click rooms has all its tags whole if their middles are 15 mm apart, and not if they're 12. Letters stay in the middles of their rooms, even where those are so near that they overlap. A click in the room, or Tab, still selects it.
 - The verdict's "64 ants had no room" is true of the room, so it stays even if the household is called away.
-- Undo goes back 100 steps.
+- Undo goes back 100 steps. Saving a lesson isn't one of them.
+- A name's and a question's characters are Unicode code points, so 🐜 is one and a flag is two. Names are in alphabetical order whatever their capitals and accents, with "Room 2" before "Room 10".
+- A lesson with no question shows none. In a window up to 780 pixels high, a question of over two lines takes the introduction's place. One of over five lines scrolls.
+- Delete lesson deletes the saved lesson that's on the board. The list follows other tabs at once, so a plan is "Your own" in every tab once its lesson is replaced or deleted in any. A lesson that's saved again exactly as it was counts as the same one.
+- The lesson in a link is taken out of the address once it's opened. Anything else after a # counts as a damaged link.
+- The walk's length is stored apart from the board, so moving the slider in one tab doesn't make that tab's board the one that was changed last.
+- A change that couldn't be stored is tried again at each later change, unless another tab has stored its own since. A lesson that couldn't be stored isn't, and its dialog stays open.
+- A stored board, with its steps, or a stored notebook that's damaged is left out, with a message, and the next change replaces it. A damaged lesson stays in storage, and is spoken of at each visit until another is saved under its name.
+- The notebook's file is UTF-8 with no byte-order mark, so that it begins with its headings. Excel shows accents in it properly only if it's imported as UTF-8.
 
 ## The code
 
-It's all in site/src. The rules come first: geometry.stet, survey.stet, estimate.stet and report.stet, in whole numbers. plan.stet, rooms.stet and tunnels.stet make the board. wander.stet, scout.stet, household.stet and colony.stet move the ants, footing.stet checks their strides, and world.stet ties those together. tags.stet places the rooms' tags, and histogram.stet sorts the estimates into bars. The shaders are in drawing/, and the controls in page/.
+It's all in site/src. The rules come first: geometry.stet, survey.stet, estimate.stet and report.stet, in whole numbers. plan.stet, rooms.stet and tunnels.stet make the board. wander.stet, scout.stet, household.stet and colony.stet move the ants, footing.stet checks their strides, and world.stet ties those together. tags.stet places the rooms' tags, and histogram.stet sorts the estimates into bars. layout.stet packs a plan, lesson.stet and sheet.stet say what a lesson and a step of Undo are, and packing.stet and link.stet turn those into text. Their types are saved ones, which saved/ records. The shaders are in drawing/, and the controls in page/.
 
-The page uses Stet's look, icons, dialog, tooltips, shortcuts, data_table and undo. It leaves out zoomable and gestures, since a drag on the board has to draw and not pan, and toasts, since a verdict comes every few seconds and they would cover the rooms.
+The page uses Stet's look, icons, dialog, tooltips, shortcuts, toasts, data_table, text_order and undo. It leaves out zoomable and gestures, since a drag on the board has to draw and not pan, and storage's slot and records, since a slot is the same in every tab and a record is listed before it's known to be stored. Verdicts aren't toasts, since one comes every few seconds and they would cover the rooms.
