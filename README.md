@@ -38,7 +38,7 @@ Each is followed by where its proof stops, if that's short of what you see. None
 - **A link gives back just the lesson that was put in it,** and one with any one character of its lesson changed is refused. A plan that's packed, for a link or for storage, opens with every cell as it was, or not at all. That it does open, if it keeps off the rims and has a letter for each room, is proved for IEEE floats, which a browser doesn't promise. That the rooms then get those letters and the same doors, that it's the board's lesson that goes in, and that a link that's cut short is refused, are only tested.
 - **Stored steps of Undo and Redo** read back as they were packed or not at all, and are taken only if every one of them opens. That they're the board's steps is only tested.
 - **Undo and Redo never change the walk's length,** and giving the board a saved lesson's name changes no room or survey.
-- **No lesson is deleted, and the notebook isn't cleared, until you've said yes.** Nor is a lesson saved, unless the page has looked for one to replace and found none. That it looks under the right name is only tested.
+- **No lesson is deleted, and the notebook isn't cleared, until you've said yes.** Saving needs a yes too, unless the page has looked for a lesson to replace and found none. That it looks under the right name is only tested.
 - **No cell that's made from a notebook line for its file begins with =, +, - or @.** That the cells are otherwise the line's is only tested.
 
 No claim says what the page or the picture shows.
