@@ -7,6 +7,15 @@ Here seven households send 2,247 scouts into rooms in a slab of sandstone. They 
     stet run     # serves it at http://127.0.0.1:8080, for a browser that has WebGPU
     stet test    # runs the tests. Those that look at the picture take a few minutes
 
+## An open question
+
+**What should the slider do when it comes too late for a survey?** A scout's two walks are always of the same length, what she has drawn stays, and a line's "Walk mm" is what was really walked. Those rules outrank the slider, in two cases:
+
+- **The walks are cut to less than some scout has already walked.** The whole household stops at the furthest that any has gone, so its line may say 146.
+- **The scouts have set out on their second walk.** Their trails are laid, so that survey keeps its length, and the next one has the new length.
+
+The other ways are to start such a survey over, or to let its two walks differ and give the notebook a column for each.
+
 ## What you can do
 
 - **Dig** rooms of any shape, and **fill** them in. Each gets a tunnel, and scouts soon come.
@@ -14,7 +23,8 @@ Here seven households send 2,247 scouts into rooms in a slab of sandstone. They 
 - **Add partitions.** A maze keeps scouts near the door, so a roomy house is turned down.
 - **Click a room,** or its tag, for a histogram of its scouts' estimates, and **look closer** to watch one scout count her crossings and do her sum. A press is a click until it has moved six pixels, and a drag that begins on a tag draws, like any other.
 - **Draw with the keyboard.** Tab to the board, move the brush with the arrow keys, and put it down or lift it with Space.
-- Send a household to a room, change how long the walks are, or start from a ready-made lesson. The **notebook** lists the last 500 surveys, each with the plan that the list showed then. **Clear** empties it after asking, and **Download** gives it as ant-surveys.csv.
+- **Change how long the walks are,** even while the scouts are out or the world is paused. In every room they carry on from where they are, and stop at the new length, unless it's too late (see above). A survey that has come to its vote is over.
+- Send a household to a room, or start from a ready-made lesson. The **notebook** lists the last 500 surveys, each with the plan that the list showed then. **Clear** empties it after asking, and **Download** gives it as ant-surveys.csv.
 - **Save a lesson,** which is a floor plan, its rooms' letters, a walk's length, a name of 1 to 30 characters and a question of up to 100. It then follows the ready-made ones in the Floor plan list. Replacing or deleting one asks first. Picking one starts its surveys afresh and sets the walk's length, and drawing on it makes the board "Your own".
 - **Copy a link** that holds the whole lesson on the board, and needs no server. Opening it is like picking its lesson, and one Undo brings back what was there.
 - **Reload,** and have back the board, its steps of Undo and Redo, the walk's length and the notebook. The browser asks before leaving only if something couldn't be stored.
@@ -56,7 +66,8 @@ No claim says what the page or the picture shows.
 - A lesson opens exactly as it was saved or sent, down to every cell, letter and door, or else is refused whole, with a message. Whatever a link or the browser's storage holds, the page still opens, and the other rules still hold.
 - Undo and Redo bring back each plan's letters, name and question. A plan whose lesson has since been replaced or deleted is "Your own".
 - Saving or deleting a lesson disturbs no room or survey, and opening a link changes no saved lesson.
-- Open tabs never change each other's boards. A reload gives the board that was changed last and the notebook that was changed last, and lessons saved in any tab are all kept.
+- Moving the slider changes no room, mat, saved lesson or step of Undo, and no line that's already in the notebook. A line's "Walk mm" is what its scouts really walked.
+- Open tabs never change each other's boards or surveys. A reload gives the board that was changed last and the notebook that was changed last, and lessons saved in any tab are all kept.
 - A link to a plan as plain as the ready-made ones takes at most 2,000 characters, whatever its name and question, if the site's own address has at most 149.
 - In the notebook's file, a name that begins with =, +, - or @ has an apostrophe before it, and its numbers have no commas.
 - Each room is one whole chamber of the plan, and its true area is its number of cells. A household's room is the one that's drawn, whatever you draw, undo or load.
@@ -77,6 +88,8 @@ No claim says what the page or the picture shows.
 
 - A household has 321 scouts, and goes by their majority. It stays for a few seconds, and then tries the room that has been empty for longest.
 - A notebook line is written as the vote begins, and stays even if the household is then called away. So its outcome speaks of the choice: "Rightly chose it", "Rightly refused it", "Fooled into it" or "Fooled out of it".
+- If the walks are made longer once a scout has finished her first, she runs back to the end of her trail and carries on. So do all of them if they're in camp between the walks, and then the mats are lifted again.
+- A household heeds the slider at its next beat, so settings that it only passes through during a pause leave no trace.
 - A scout who never crosses her trail counts half a crossing, so that her estimate is finite.
 - A scout who turns right around may lay one mark exactly on another. To cross both is two crossings, since both are part of the length that she walked.
 - The histogram has six bars to each doubling, and says under its axis where its scale begins and ends. An estimate that's exactly at an end is on the scale. The scale follows the median while the estimates are coming in.
