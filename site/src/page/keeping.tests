@@ -21,7 +21,7 @@ test "a reload keeps the notebook and its numbers, and surveys start afresh" {
   tab.reload()
   wait(1s)
   expect not tab.has_text(css(".slab"), "seems") and tab.has_text(css(".doing"), "first walk")
-  expect tab.is_visible("New walks: 40 mm") and tab.is_disabled("Undo")
+  expect tab.is_visible("Walks: 40 mm") and tab.is_disabled("Undo")
   expect notebook_cells(tab) == line
   looking.wait_until_doing(tab, "voting")
   cells = notebook_cells(tab)
@@ -68,7 +68,7 @@ test "tabs leave each other's boards alone, and a reload gives the board and not
     first.press_in(css("canvas"), key)
   }
 
-  expect listed(first) == "Honest and crooked" and second.is_visible("New walks: 200 mm")
+  expect listed(first) == "Honest and crooked" and second.is_visible("Walks: 200 mm")
   line = notebook_cells(first)
   expect line.size == 10 and notebook_cells(second).is_empty()
   first.reload()
@@ -123,5 +123,5 @@ test "a stored part that's damaged is left out with a message, and the others ar
   tab.reload()
   expect tab.is_visible("The stored board is damaged, and was left out.")
   expect tab.is_visible("The stored notebook is damaged, and was left out.")
-  expect listed(tab) == "Honest and crooked" and tab.is_visible("New walks: 60 mm")
+  expect listed(tab) == "Honest and crooked" and tab.is_visible("Walks: 60 mm")
 }

@@ -27,7 +27,7 @@ test "Undo and Redo bring back each plan's letters, name and question, even afte
   tab.click("Redo")
   expect areas_in(tab) == ["A", "B", "C", "D", "E", "F", "G", "H"].map(letter => "{letter} 504")
   expect listed(tab) == "Magic carpets" and question_in(tab).starts_with("Every room is 504 mm².")
-  expect tab.is_visible("New walks: 300 mm")
+  expect tab.is_visible("Walks: 300 mm")
 }
 
 fn pressed(tab: BrowserTab) -> List<Text> {
@@ -50,9 +50,9 @@ test "a saved lesson opens as it was, and is replaced or deleted only after aski
   tab.type("Length of a walk", "300")
   tab.reload()
   pause(tab)
-  expect listed(tab) == "Magic carpets" and tab.is_visible("New walks: 300 mm")
+  expect listed(tab) == "Magic carpets" and tab.is_visible("Walks: 300 mm")
   tab.type("Floor plan", "Felt, and walls")
-  expect areas_in(tab) == three_rooms and tab.is_visible("New walks: 120 mm")
+  expect areas_in(tab) == three_rooms and tab.is_visible("Walks: 120 mm")
   expect question_in(tab) == "Which would fool Flax?"
 
   click_at(tab, 30.5, 120.5)
@@ -150,7 +150,7 @@ test "a saved lesson that's damaged is refused whole, with a message" {
   tab.store(:local, "lesson/holed", holed)
   tab.type("Floor plan", "Holed")
   expect tab.is_visible("That lesson is damaged, and can't be opened.") and tab.is_disabled("Undo")
-  expect listed(tab) == "Honest and crooked" and tab.is_visible("New walks: 200 mm")
+  expect listed(tab) == "Honest and crooked" and tab.is_visible("Walks: 200 mm")
 
   tab.store(:local, "lesson/misfiled", holed)
   tab.store(:local, "lesson/holed", holed.first_bytes(holed.size - 1))

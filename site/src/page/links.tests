@@ -35,7 +35,7 @@ test "a link opens like a lesson, in a new tab or an open one, and changes no sa
   }
 
   expect listed(tab) == "Trap (from a link)" and areas_in(tab) == three_rooms
-  expect tab.is_visible("New walks: 120 mm") and tab.is_disabled("Delete lesson")
+  expect tab.is_visible("Walks: 120 mm") and tab.is_disabled("Delete lesson")
   tab.click("Undo")
   expect listed(tab) == "Trap" and areas_in(tab) == ["A 97"]
 
@@ -68,7 +68,7 @@ test "a drawing goes as Untitled, and a damaged link changes nothing" {
   for damaged in [address.first_bytes(address.size - 5), "{start}~{end}", "{start}%{end}", "/#l"] {
     tab.visit(damaged)
     expect tab.count(css(".toast", showing: complaint)) == 1 and areas_in(tab) == three_rooms
-    expect tab.is_visible("New walks: 120 mm") and tab.stored(:local, "board") == board
+    expect tab.is_visible("Walks: 120 mm") and tab.stored(:local, "board") == board
     tab.click("OK")
   }
 
@@ -89,7 +89,7 @@ test "any name comes through a link and a reload as it was typed" {
   tab.reload()
   expect (listed(tab), question_in(tab)) == (name, question)
   expect (listed(other), question_in(other)) == ("{name} (from a link)", question)
-  expect other.is_visible("New walks: 60 mm") and saved_names(other).is_empty()
+  expect other.is_visible("Walks: 60 mm") and saved_names(other).is_empty()
 }
 
 data LockedCopier {}
@@ -114,5 +114,5 @@ test "a link with a good checksum is still refused if its plan isn't whole" {
   holed = link.lesson_of(:own, Layout { runs: [1, 2, 3], letters: [] }, 40)
   tab = open_without_gpu("/#{link.fragment_for(holed)}")
   expect tab.is_visible(complaint) and listed(tab) == "Honest and crooked"
-  expect tab.is_disabled("Undo") and tab.is_visible("New walks: 200 mm")
+  expect tab.is_disabled("Undo") and tab.is_visible("Walks: 200 mm")
 }

@@ -73,7 +73,7 @@ view ScenePicker() {
 
 view WalkLength() {
   <label class="walk">
-    <span>"New walks: {play.walk} mm"</span>
+    <span>"Walks: {play.walk} mm"</span>
     <input
       type="range"
       aria-label="Length of a walk"

@@ -93,7 +93,7 @@ test "the next survey's walks are as long as the slider says" {
   set_time_limit(3m)
   tab = open_without_gpu()
   tab.type("Length of a walk", "60")
-  expect tab.is_visible("New walks: 60 mm") and tab.texts(css(".first")) == ["200 mm"]
+  expect tab.is_visible("Walks: 60 mm") and tab.texts(css(".first")) == ["200 mm"]
   tab.click("Send Clover")
   wait(20s)
   expect tab.texts(css(".first")) == ["60 mm"]
