@@ -33,16 +33,67 @@ pub fn Ant.has_arrived(self) -> Bool { @ahead.is_empty() }
 
 // Sends her back to camp, whether she's in the room, in its tunnel or still in the plaza.
 pub fn Ant.go_to_camp(edit self, room: Room, delay: F32) {
-  var way = room.way_to_door(@at)
-  if (@at - board.center).length() > board.plaza_radius {
-    exit = way.last() else @at
-    nearest = room.tunnel.min_by(place => (place - exit).length())
-    bend = room.tunnel.find_where(place => place == nearest) else panic("every room has a tunnel")
-    way.extend(room.tunnel[..bend + 1].reversed())
+  camp = @camp
+  @turn(room, delay, start => way_out(room, start) + [camp])
+}
+
+// Sends her to a place in the room, from wherever she is.
+pub fn Ant.go_to(edit self, place: Vec2, room: Room, delay: F32) {
+  @turn(room, delay, start => way_in(room, start, place) + [place])
+}
+
+// She turns where she is, unless her tunnel has been moved. Then she first finishes her run by the
+// old one.
+fn Ant.turn(edit self, room: Room, delay: F32, way_from: fn(Vec2) -> List<Vec2>) {
+  unfinished: List<Vec2> = if is_on_the_way(@at, room) { [] } else { copy @ahead }
+  @travel(way_from(unfinished.first() else @at), room, delay)
+  @ahead.extend(unfinished)
+}
+
+// A tunnel is drawn this far to each side of its middle.
+const tunnel_radius: F32 = 1.3
+
+fn is_on_the_way(place: Vec2, room: Room) -> Bool {
+  is_in_plaza(place) or room.has(board.cell_at(place)) or any k in 1..room.tunnel.size {
+    board.distance_to_line(place, room.tunnel[k - 1], room.tunnel[k]) <= tunnel_radius
+  }
+}
+
+fn is_in_plaza(place: Vec2) -> Bool { (place - board.center).length() <= board.plaza_radius }
+
+fn nearest_bend(room: Room, place: Vec2) -> Size {
+  nearest = room.tunnel.min_by(bend => (bend - place).length())
+  room.tunnel.find_where(bend => bend == nearest) else panic("every room has a tunnel")
+}
+
+// The way to the plaza.
+fn way_out(room: Room, start: Vec2) -> List<Vec2> {
+  way = room.way_to_door(start)
+  if is_in_plaza(start) { return way }
+  way + room.tunnel[..nearest_bend(room, way.last() else start) + 1].reversed()
+}
+
+// The way to the cell of the room that `end` is in.
+fn way_in(room: Room, start: Vec2, end: Vec2) -> List<Vec2> {
+  from_door = cells_to_door(room, end).reversed()
+  if not room.has(board.cell_at(start)) {
+    bend = if is_in_plaza(start) { 0 } else { nearest_bend(room, start) }
+    return room.tunnel[bend..] + from_door[1..]
   }
 
-  way.push(@camp)
-  @travel(way, room, delay)
+  // She heads for the door only until she meets the way from it.
+  var way = List<Vec2>()
+  for place in cells_to_door(room, start) {
+    if from_door.find(place) is some(meeting) { return way + from_door[meeting..] }
+    way.push(place)
+  }
+
+  panic("the two ways meet at the door")
+}
+
+// The middles of the cells on the way, beginning with the one that this place is in.
+fn cells_to_door(room: Room, place: Vec2) -> List<Vec2> {
+  [board.middle_of(board.cell_at(place))] + room.way_to_door(place)
 }
 
 // She keeps to her own side of the way, so that a column of ants fills the width of a tunnel. In

@@ -60,3 +60,68 @@ test "in any room, no ant is ever in a wall, whenever she's called away" (
 test "a member who was jammed in the tunnel doesn't cut its bend on her way home" {
   expect_visit_in_the_open(13, :moving_in, 94)
 }
+
+// Runs her for so many beats, or until she arrives. She has to keep to one of these rooms' ways.
+fn run(edit ant: Ant, ways: [Room], beats: Int = 1000) {
+  for _ in 0..beats {
+    if ant.has_arrived() { return }
+    ant.step()
+    expect ways.any(room => is_in_the_open(ant.at, room))
+  }
+}
+
+fn furthest_in(room: Room) -> Vec2 { board.middle_of(room.cells_from_door[room.area() - 1]) }
+
+test "in any room, an ant who's running home can turn around, and is never in a wall" (
+  seed: u32,
+  cell: u16,
+  beats: Beats,
+) {
+  set_time_limit(3m)
+  room = rooms.find(scribbled(seed)).first() else return
+  place = board.middle_of(room.cells_from_door[cell % room.area()]) + shading.vec2(0.45, -0.45)
+  var ant = Ant(Family.all[seed % 7].camp(), seed)
+  ant.go_to(place, room, 0)
+  run(edit ant, [room])
+  ant.go_to_camp(room, 0)
+  run(edit ant, [room], beats: beats / 3)
+  ant.go_to(place, room, 0)
+  run(edit ant, [room])
+  expect ant.at == place
+}
+
+test "an ant who turns around is back about as soon as she left, and doesn't go by way of the door" {
+  room = rooms.find(Scene.gallery.plan())[3]
+  var ant = Ant(board.center, 1)
+  ant.go_to(furthest_in(room), room, 0)
+  run(edit ant, [room])
+  ant.go_to_camp(room, 0)
+  beats = each(0..15)
+  run(edit ant, [room], beats: beats)
+  ant.go_to(furthest_in(room), room, 0)
+
+  // She keeps to another lane, and the nearest bend may be just behind her.
+  run(edit ant, [room], beats: beats + 2)
+  expect ant.at == furthest_in(room)
+}
+
+test "an ant who's turned around in a tunnel that has been moved doesn't run through the rock" {
+  var plan = Scene.gallery.plan()
+  room = rooms.find(plan)[5]
+  plan.paint(:dig, at => (at - room.tunnel[room.tunnel.size / 2]).length() < 2)
+  moved = rooms.find(plan)[5]
+  expect moved.has_same_door(room) and room.tunnel.any(bend => not is_in_the_open(bend, moved))
+
+  var ant = Ant(board.center, 1)
+  ant.go_to(furthest_in(room), room, 0)
+  is_going_in = each(true, false)
+  if not is_going_in {
+    run(edit ant, [room])
+    ant.go_to_camp(room, 0)
+  }
+
+  run(edit ant, [room], beats: each(0..35))
+  if is_going_in { ant.go_to_camp(moved, 0) } else { ant.go_to(furthest_in(room), moved, 0) }
+  run(edit ant, [room, moved])
+  expect ant.at == (if is_going_in { ant.camp } else { furthest_in(room) })
+}
