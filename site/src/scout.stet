@@ -10,8 +10,9 @@ import ./wander { Walk, Wanderer }
 
 pub type Strides = Int where 1 <= it <= survey.most_strides
 
-// The walk that she has been sent on, and hasn't yet finished.
-data Errand { strides_left: Strides, wanderer: Wanderer }
+// The walk that she was last sent on. She keeps it when she has finished, since it may yet be made
+// longer.
+data Errand { strides_left: Size, wanderer: Wanderer }
 
 // `walking` is the walk that she took a stride of in the latest beat, if she did.
 pub type Scout {
@@ -65,6 +66,11 @@ pub spec fn Scout.to_go(self, walk: Walk) -> Int {
   if @errand is some(errand) and errand.wanderer.walk == walk { errand.strides_left } else { 0 }
 }
 
+// She's on her first walk, or could go on with it.
+pub spec fn Scout.can_lay_more(self) -> Bool {
+  @errand is some(errand) and errand.wanderer.walk == :first
+}
+
 // Her walks are what they were, except that one may have gained a stride of her own.
 pub spec fn Scout.has_walked_on_from(self, was: Scout) -> Bool {
   (marks, strides) = (was.survey.trail.size, was.survey.second_walk.size)
@@ -98,7 +104,9 @@ spec fn Scout.has_taken(self, stride: Segment, was: Scout) -> Bool {
 
 pub fn Scout.new(camp: Vec2, seed: u32) -> Scout { Scout { ant: Ant(camp, seed) } }
 
-pub fn Scout.is_idle(self) -> Bool { @errand is none and @ant.has_arrived() }
+pub fn Scout.is_idle(self) -> Bool { not @has_strides_left() and @ant.has_arrived() }
+
+fn Scout.has_strides_left(self) -> Bool { @errand is some(errand) and errand.strides_left > 0 }
 
 // A first walk begins a new survey.
 pub fn Scout.set_out(edit self, room: Room, walk: Walk, strides: Strides, seed: u32, delay: F32) {
@@ -109,10 +117,29 @@ pub fn Scout.set_out(edit self, room: Room, walk: Walk, strides: Strides, seed: 
   }
 
   claim if walk == :first or (old self).keeps_to(room) { @keeps_to(room) }
+  claim @can_lay_more() == (walk == :first)
 
   if walk == :first { @survey = Survey() }
   @errand = Errand { strides_left: strides, wanderer: Wanderer(room, walk, seed) }
   @ant.travel(room.tunnel, room, delay)
+}
+
+// Has her first walk end after this many strides in all. If she had already finished it, she runs
+// back to the end of her trail.
+pub fn Scout.end_trail_at(edit self, room: Room, strides: Strides, delay: F32) {
+  proved require @can_lay_more() and @survey.trail.size <= strides
+  claim @survey == old @survey and identical(@ant.at, old @ant.at) and @can_lay_more()
+  claim @survey.trail.size + @to_go(:first) == strides
+  claim if (old self).keeps_to(room) { @keeps_to(room) }
+
+  had_finished = not @has_strides_left()
+  edit errand = @errand else panic("she keeps her errand until she's called back")
+  errand.strides_left = strides - @survey.trail.size
+  match (had_finished, errand.strides_left == 0) {
+    (true, false) => @ant.go_to(board.place_of(errand.wanderer.at()), room, delay)
+    (false, true) => @ant.go_to_camp(room, 0)
+    else => {}
+  }
 }
 
 pub fn Scout.call_back(edit self, room: Room) {
@@ -128,12 +155,16 @@ pub fn Scout.step(edit self, room: Room) {
   claim @survey.trail.size + @to_go(:first) == old @survey.trail.size + old @to_go(:first)
   claim @survey.second_walk.size + @to_go(:second)
     == old @survey.second_walk.size + old @to_go(:second)
-  claim if old @errand is none { @errand is none and @survey == old @survey }
+  claim if not old @has_strides_left() {
+    identical(@errand, old @errand) and @survey == old @survey
+  }
+
+  claim @can_lay_more() == old @can_lay_more()
   claim if old @is_idle() { @is_idle() }
 
   @walking = none
-  if not @ant.has_arrived() { return @ant.step() }
-  edit errand = @errand else return @ant.step()
+  if not @ant.has_arrived() or not @has_strides_left() { return @ant.step() }
+  edit errand = @errand else panic("she has strides left")
 
   stride = errand.wanderer.stride(room)
   match errand.wanderer.walk {
@@ -143,7 +174,8 @@ pub fn Scout.step(edit self, room: Room) {
 
   @ant.stride_to(board.place_of(stride.to))
   @walking = errand.wanderer.walk
-  if errand.strides_left > 1 { errand.strides_left -= 1 } else { @call_back(room) }
+  errand.strides_left -= 1
+  if errand.strides_left == 0 { @ant.go_to_camp(room, 0) }
 }
 
 // Takes the scent from each mark whose middle is on a patch of floor, and returns those marks.

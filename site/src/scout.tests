@@ -35,6 +35,30 @@ test "a scout who's called back at any time gets to camp" {
   expect scout.ant.at == scout.ant.camp and scout.survey.trail.size == laid
 }
 
+test "a walk whose length is changed is the one that she'd have taken at that length all along" {
+  (room, strides) = (box(), each(20, 21, 40))
+  var steady = Scout(board.center, 1), scout = Scout(board.center, 1)
+  steady.set_out(room, :first, strides, 7, 0)
+  while not steady.is_idle() { steady.step(room) }
+
+  // By the last of these she has been home for a while.
+  scout.set_out(room, :first, each(20, 100), 7, 0)
+  for _ in 0..each(0..90) {
+    if scout.survey.trail.size < 20 or not scout.has_strides_left() { scout.step(room) }
+  }
+
+  scout.end_trail_at(room, strides, 1.5)
+  while not scout.is_idle() {
+    scout.step(room)
+    expect (scout.ant.at - scout.ant.from).length() < 3.7
+    if scout.walking is not none and scout.survey.trail[1..].last() is some(mark) {
+      expect scout.ant.from == board.place_of(mark.line.from)
+    }
+  }
+
+  expect scout.survey == steady.survey and scout.ant.spot == scout.ant.camp
+}
+
 test "lifting a patch takes the scent that's on it, once, and leaves the rest" {
   var scout = Scout(board.center, 1)
   walk_and_return(edit scout, box(), :first, 3)
