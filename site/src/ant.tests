@@ -61,6 +61,27 @@ test "a member who was jammed in the tunnel doesn't cut its bend on her way home
   expect_visit_in_the_open(13, :moving_in, 94)
 }
 
+test "in any room, no scout is ever in a wall while the length of her walk goes up and down" (
+  seed: u32,
+  beats: [Beats; 3],
+) {
+  set_time_limit(3m)
+  plan = scribbled(seed)
+  room = rooms.find(plan).first() else return
+  var household = Household(Family.all[seed % 7], seed)
+  household.begin_visit(room, 5)
+  for k, strides in [15, 5, 20] {
+    for _ in 0..beats[k] {
+      if household.stage() == Stage.first_walk { step(edit household, plan, room) }
+    }
+
+    household.heed_length(strides)
+  }
+
+  while household.stage() == Stage.first_walk { step(edit household, plan, room) }
+  expect household.scouts.all(scout => scout.survey.trail.size == 20)
+}
+
 // Runs her for so many beats, or until she arrives. She has to keep to one of these rooms' ways.
 fn run(edit ant: Ant, ways: [Room], beats: Int = 1000) {
   for _ in 0..beats {

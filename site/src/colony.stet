@@ -45,13 +45,15 @@ pub fn Colony.invited_to(self, name: Name) -> Family? {
   Family.all.first_where(family => @invitations.get(family) == name)
 }
 
-// Moves one household on by a beat. If it's in camp, it sets out for a room.
+// Moves one household on by a beat, with walks of this length. If it's in camp, it sets out for a
+// room.
 pub fn Colony.step(edit self, family: Family, plan: Plan, all: [Room], strides: Strides) {
   if @household(family).visit is none and @next_room(family, all) is some(name) {
     _ = @invitations.swap_remove(family)
     if rooms.named(all, name) is some(room) { @households[Int(family)].begin_visit(room, strides) }
   }
 
+  @households[Int(family)].heed_length(strides)
   @households[Int(family)].step(plan)
   @steps += 1
   if @household(family).holds() is some(name) { @last_held[name] = @steps }

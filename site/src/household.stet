@@ -61,12 +61,13 @@ pub type Household {
     would_pass(@scouts, @family.need)
   }
 
-// All of her walks are as long as the visit's, and she has finished both before the vote.
+// All of her walks are as long as the visit's, and she has finished both before the vote. Until she
+// sets out on the second, the first can be made longer.
 spec fn Visit.is_on_schedule(self, scout: Scout) -> Bool {
   (first, second) = (scout.survey.trail.size, scout.survey.second_walk.size)
   match @stage {
-    :first_walk => first + scout.to_go(:first) == @strides and second + scout.to_go(:second) == 0
-    :lifting => first == @strides and second == 0 and scout.is_idle()
+    :first_walk => first + scout.to_go(:first) == @strides and second == 0 and scout.can_lay_more()
+    :lifting => first == @strides and second == 0 and scout.is_idle() and scout.can_lay_more()
     :second_walk =>
       first == @strides and scout.to_go(:first) == 0 and second + scout.to_go(:second) == @strides
     :deciding => first == @strides and second == @strides and scout.is_idle()
@@ -145,6 +146,36 @@ pub fn Household.begin_visit(edit self, room: Room, strides: Strides) {
   send_scouts(edit @scouts, edit @dice, visit, :first)
   @visit = visit
   @scent_changes += 1
+}
+
+// Brings the survey as near to this length as it can come. A scout's two walks have to be equally
+// long, and so have all the scouts'. So it can't end short of the longest trail, or change at all
+// once they've set out on the second walk.
+pub fn Household.heed_length(edit self, wanted: Strides) {
+  claim @family == old @family and @holds() == old @holds()
+
+  // Nobody jumps or starts over, and nothing that's been drawn, lifted or counted is lost.
+  claim every k, scout in @scouts {
+    scout.survey == old @scouts[k].survey and identical(scout.ant.at, old @scouts[k].ant.at)
+  }
+
+  claim if old @stage() is not :first_walk | :lifting { identical(self, old self) }
+  claim if old @visit is some(was) and was.stage is :first_walk | :lifting {
+    @visit is some(now)
+      and now.strides >= wanted
+      and (now.strides == wanted or any scout in @scouts { scout.survey.trail.size == now.strides })
+      and now.stage == if now.strides == was.strides { was.stage } else { Stage.first_walk }
+  }
+
+  edit visit = @visit else return
+  if visit.stage is not :first_walk | :lifting { return }
+  var strides = wanted
+  for scout in @scouts { strides = max(strides, scout.survey.trail.size) }
+  if strides == visit.strides { return }
+
+  visit.strides = strides
+  if visit.stage == :lifting { visit.begin(:first_walk) }
+  for k in 0..@scouts.size { @scouts[k].end_trail_at(visit.room, strides, delay_in_file(k)) }
 }
 
 // Only the tunnel may differ, or the scouts' two walks wouldn't be of the same room.
@@ -302,9 +333,11 @@ fn Household.finish(edit self, plan: Plan) {
 
 fn Visit.begin(edit self, stage: Stage) { (@stage, @beats) = (stage, 0) }
 
-// They leave in single file, which takes about four seconds.
 fn send_scouts(edit scouts: [Scout], edit dice: Dice, visit: Visit, walk: Walk) {
   for k in 0..scouts.size {
-    scouts[k].set_out(visit.room, walk, visit.strides, dice.seed(), F32(k) / 8)
+    scouts[k].set_out(visit.room, walk, visit.strides, dice.seed(), delay_in_file(k))
   }
 }
+
+// The scouts leave camp in single file, which takes about four seconds.
+fn delay_in_file(number: Size) -> F32 { F32(number) / 8 }

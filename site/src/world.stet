@@ -129,8 +129,12 @@ pub fn World.send(edit self, family: Family, name: Name) {
   if rooms.named(@rooms, name) is not none { @colony.send(family, name) }
 }
 
-// Surveys that have already begun keep the length that they began with.
-pub fn World.set_walk(edit self, walk: WalkLength) { @strides = walk / stride_mm }
+// Each household heeds it at its next beat, so of several settings in a pause only the last counts.
+pub fn World.set_walk(edit self, walk: WalkLength) {
+  claim identical(self, World { ..old self, strides: @strides }) and @strides * 2 == walk
+
+  @strides = walk / stride_mm
+}
 
 pub fn World.clear_notebook(edit self) { @notebook = Notebook() }
 

@@ -36,9 +36,11 @@ pub fn Ink.new(household: Household) -> Ink {
   ink
 }
 
-// Going over every mark takes milliseconds, so it's only done when some have been taken away.
+// Going over every mark takes milliseconds, so it's only done when some have been taken away, or
+// the rows have to be of another length.
 pub fn Ink.update(edit self, household: Household, is_new_beat: Bool) {
-  if @scent_changes != household.scent_changes {
+  is_resized = household.visit is some(visit) and visit.strides != @strides
+  if is_resized or @scent_changes != household.scent_changes {
     self = Ink(household)
   } else if is_new_beat and household.stage() == :first_walk {
     @add_new_marks(household)

@@ -89,10 +89,11 @@ test "the notebook has a line for each survey, with the newest first" {
   expect tab.is_visible("To make a room seem larger") and tab.count(css("td")) == 0
 }
 
-test "the next survey's walks are as long as the slider says" {
+test "a survey on its second walk keeps its length, and the next is as long as the slider says" {
   set_time_limit(3m)
   tab = open_without_gpu()
   tab.type("Length of a walk", "60")
+  wait(1s)
   expect tab.is_visible("Walks: 60 mm") and tab.texts(css(".first")) == ["200 mm"]
   tab.click("Send Clover")
   wait(20s)
