@@ -105,6 +105,14 @@ pub fn saved_names(tab: BrowserTab) -> List<Text> {
   titles[(titles.find("Bare rock") else panic("it's always listed")) + 1..]
 }
 
+// The address that Copy link gives, without its site.
+pub fn copied_link(tab: BrowserTab) -> Text {
+  tab.click("Copy link")
+  whole = tab.copied() else panic("nothing was copied")
+  expect whole.starts_with("http") and whole.size <= 2000 and tab.is_visible("The link is copied.")
+  "/#" + (whole.cut_text("/#").1 else panic("it has no lesson"))
+}
+
 // Waits until the selected room's card says this of its household.
 pub fn wait_until_doing(tab: BrowserTab, words: Str) {
   expect becomes_true(60s, () => tab.has_text(css(".doing"), words))

@@ -2,19 +2,11 @@
 import test_tabs { BrowserTab, css, wait }
 import ../layout { Layout }
 import ../looking {
-  areas_in, click_at, draw_three_rooms, listed, open_paused, open_without_gpu, pause, question_in,
+  areas_in, click_at, copied_link, draw_three_rooms, listed, open_paused, open_without_gpu, pause, question_in,
   save_as, saved_names, three_rooms,
 }
 
 with test_tabs
-
-// The address that Copy link gives, without its site.
-fn copied_link(tab: BrowserTab) -> Text {
-  tab.click("Copy link")
-  whole = tab.copied() else panic("nothing was copied")
-  expect whole.starts_with("http") and whole.size <= 2000 and tab.is_visible("The link is copied.")
-  "/#" + (whole.cut_text("/#").1 else panic("it has no lesson"))
-}
 
 test "a link opens like a lesson, in a new tab or an open one, and changes no saved lesson" {
   set_time_limit(10m)
