@@ -175,7 +175,9 @@ pub fn Household.heed_length(edit self, wanted: Strides) {
 
   visit.strides = strides
   if visit.stage == :lifting { visit.begin(:first_walk) }
-  for k in 0..@scouts.size { @scouts[k].end_trail_at(visit.room, strides, delay_in_file(k)) }
+  for k in 0..@scouts.size {
+    @scouts[k].end_trail_at(visit.room, strides, delay_in_file(k))
+  }
 }
 
 // Only the tunnel may differ, or the scouts' two walks wouldn't be of the same room.

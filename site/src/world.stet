@@ -108,6 +108,13 @@ pub fn World.advance(edit self, seconds: F64) {
 
 // Moves one household on by a beat.
 pub fn World.step(edit self, family: Family) {
+  // A new line gives the length that each of the scouts really walked, both times.
+  claim if @notebook != old @notebook {
+    every scout in @colony.household(family).scouts {
+      @notebook.lines[0].walk == 2 * scout.survey.trail.size == 2 * scout.survey.second_walk.size
+    }
+  }
+
   @colony.step(family, @plan, @rooms, @strides)
   household = @colony.household(family)
   if household.visit is some(visit) and visit.stage == :deciding and visit.beats == 0 {

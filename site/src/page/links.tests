@@ -2,8 +2,8 @@
 import test_tabs { BrowserTab, css, wait }
 import ../layout { Layout }
 import ../looking {
-  areas_in, click_at, copied_link, draw_three_rooms, listed, open_paused, open_without_gpu, pause, question_in,
-  save_as, saved_names, three_rooms,
+  areas_in, click_at, copied_link, draw_three_rooms, listed, open_paused, open_without_gpu, pause,
+  question_in, save_as, saved_names, three_rooms,
 }
 
 with test_tabs
