@@ -113,6 +113,10 @@ view Explanation() {
   <p>
     "Keep her near the door, with a maze or a narrow neck. She measures only the part that she reaches. Longer walks make her harder to fool this way. Do they help with the mats?"
   </p>
+  <h3>"The length of a walk"</h3>
+  <p>
+    "The slider reaches scouts who are already out, but they all walk equally far, both times. So they can't stop short of the one who has gone furthest, and once they've set out on their second walk, the new length waits for the next survey."
+  </p>
   <h3>"Keys"</h3>
   <p>
     "To draw, Tab to the board. The arrow keys move the brush, and Space puts it down or lifts it."

@@ -98,6 +98,8 @@ test "a survey on its second walk keeps its length, and the next is as long as t
   tab.click("Send Clover")
   wait(20s)
   expect tab.texts(css(".first")) == ["60 mm"]
+  tab.click("How it works")
+  expect tab.has_text(css("dialog"), "the new length waits for the next survey")
 }
 
 test "P pauses just after a floor plan has been picked, and doesn't pick Partitions" {
