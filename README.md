@@ -40,6 +40,8 @@ Each is followed by where its proof stops, if that's short of what you see. None
 - **Her estimate is 2SL / πN** of her own two walks and her own count, rounded down, with 355/113 for π. For equal walks, more crossings never give a larger estimate, or turn her no into a yes.
 - **Her choice uses her estimate.** She votes yes just when it's at least what her household needs. The median is the middle estimate, and reaches that need just when there are more yeses than noes.
 - **A household moves just when its vote passes,** whatever the true area. All 321 scouts finish two walks of the same length first, and no member sets out before the vote. Unless it's called away, it votes for two seconds, and then moves in or leaves by their estimates alone. That the walks come to an end, and that the ants then get to their berths, is only tested.
+- **A survey that's given a new length loses nothing.** No scout jumps, and every stride, scent and count stays as it was. Before the second walk it takes just that length, or its longest trail's if that's more, and from then on it doesn't change at all. Moving the slider sets the length and nothing else in the world. That each household is then given it, and that a scout who had finished runs back to the end of her trail, are only tested.
+- **A new line's "Walk mm" is what each of its scouts really walked,** both times. That the page and the download show it is only tested.
 - **No two households hold the same room,** whatever you do. That goes by a room's letter. That each room has its own letter and its own floor is only tested.
 - **Strides are 2 mm long,** to within 1/32 mm, **and touch nothing but the room's floor,** not even a corner. Each is checked exactly before it's taken, and a scout who finds none can always go back the way that she came. That a room's floor is the one that you drew is only tested, and a wall counts from when you let go of the brush. Runs to and from camp aren't strides, and are only tested.
 - **Lifting mats** takes the scent from just the marks on them, and changes no walk and nothing that's been counted. Which mats are lifted, and when, is only tested, and so is that nothing else takes scent away. A stroke of the brush that lays mats never opens or closes a cell of floor.
@@ -66,7 +68,7 @@ No claim says what the page or the picture shows.
 - A lesson opens exactly as it was saved or sent, down to every cell, letter and door, or else is refused whole, with a message. Whatever a link or the browser's storage holds, the page still opens, and the other rules still hold.
 - Undo and Redo bring back each plan's letters, name and question. A plan whose lesson has since been replaced or deleted is "Your own".
 - Saving or deleting a lesson disturbs no room or survey, and opening a link changes no saved lesson.
-- Moving the slider changes no room, mat, saved lesson or step of Undo, and no line that's already in the notebook. A line's "Walk mm" is what its scouts really walked.
+- Moving the slider changes no room, mat, saved lesson or step of Undo, and no line that's already in the notebook. A survey whose length was changed ends with the same strides, counts and line as one that had that length all along, and all of its marks are drawn.
 - Open tabs never change each other's boards or surveys. A reload gives the board that was changed last and the notebook that was changed last, and lessons saved in any tab are all kept.
 - A link to a plan as plain as the ready-made ones takes at most 2,000 characters, whatever its name and question, if the site's own address has at most 149.
 - In the notebook's file, a name that begins with =, +, - or @ has an apostrophe before it, and its numbers have no commas.
