@@ -54,6 +54,7 @@ pub fn Colony.step(edit self, family: Family, plan: Plan, all: [Room], strides: 
   }
 
   @households[Int(family)].heed_length(strides)
+  prove every _, kept in @invitations { @households[Int(family)].holds() != kept }
   @households[Int(family)].step(plan)
   @steps += 1
   if @household(family).holds() is some(name) { @last_held[name] = @steps }
