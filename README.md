@@ -33,27 +33,26 @@ The other ways are to start such a survey over, or to let its two walks differ a
 
 ### Proved
 
-Each is followed by where its proof stops, if that's short of what you see. None says that a call ends, or doesn't panic.
+A scout walks in *strides*, and each stride of her first walk leaves a scented *mark*. Each rule says where its proof stops. No proof says what the page or the picture shows, or that the program never hangs or crashes.
 
-- **A scout counts only crossings of her own trail.** Her survey is given only her own strides, each from where she stood to where she's now seen, so each walk is one unbroken line. A stride of the second walk adds just the scented marks that it crosses, and what she had counted stays as it was. Where a walk begins, and that it roams and doesn't just go to and fro, is only tested.
-- **Each crossing counts once.** None on a scented mark is missed, and no stride and mark are counted together twice. Her two walks never merely touch, or run along each other, since no joint of one is ever in line with a stride of the other. So a crossing is always one stride going right over one mark.
-- **Her estimate is 2SL / πN** of her own two walks and her own count, rounded down, with 355/113 for π. For equal walks, more crossings never give a larger estimate, or turn her no into a yes.
+- **A scout counts only crossings of her own trail.** Each of her walks is one unbroken line of her own strides. A stride of the second walk adds just the scented marks that it crosses, and what she has counted stays counted. Where a walk begins, and that it roams and doesn't just go to and fro, are only tested.
+- **Each crossing counts once.** She misses no scented mark that she crosses, and never counts the same stride over the same mark twice. Her two walks never merely touch or run along each other, so every crossing is a clear one.
+- **Her estimate is 2SL / πN,** from her own two walks and her own count. It's rounded down, π is 355/113, and no crossings count as half of one. For equal walks, more crossings never give a larger estimate, or turn her no into a yes.
 - **Her choice uses her estimate.** She votes yes just when it's at least what her household needs. The median is the middle estimate, and reaches that need just when there are more yeses than noes.
-- **A household moves just when its vote passes,** whatever the true area. All 321 scouts finish two walks of the same length first, and no member sets out before the vote. Unless it's called away, it votes for two seconds, and then moves in or leaves by their estimates alone. That the walks come to an end, and that the ants then get to their berths, is only tested.
-- **A survey that's given a new length loses nothing.** No scout jumps, and every stride, scent and count stays as it was. Before the second walk it takes just that length, or its longest trail's if that's more, and from then on it doesn't change at all. Moving the slider sets the length and nothing else in the world. That each household is then given it, and that a scout who had finished runs back to the end of her trail, are only tested.
-- **A new line's "Walk mm" is what each of its scouts really walked,** both times. That the page and the download show it is only tested.
-- **No two households hold the same room,** whatever you do. That goes by a room's letter. That each room has its own letter and its own floor is only tested.
-- **Strides are 2 mm long,** to within 1/32 mm, **and touch nothing but the room's floor,** not even a corner. Each is checked exactly before it's taken, and a scout who finds none can always go back the way that she came. That a room's floor is the one that you drew is only tested, and a wall counts from when you let go of the brush. Runs to and from camp aren't strides, and are only tested.
-- **Lifting mats** takes the scent from just the marks on them, and changes no walk and nothing that's been counted. Which mats are lifted, and when, is only tested, and so is that nothing else takes scent away. A stroke of the brush that lays mats never opens or closes a cell of floor.
-- **The histogram's scale** runs from 75 to 9,600 mm², so that ordinary rooms can be compared. An end moves out by the fewest whole doublings that put both the true area and the median at least one doubling inside it. The bars hold as many scouts as have come in, and the bar beyond each end has just as many as are beyond it. Which bar along the scale an estimate is in, its color, and the figures that are given for the ends are only tested.
-- **The tags' layout has one tag for each room.** No two whole tags overlap, the selected room's is whole, and no other whole tag covers a letter. That the rest are whole where there's space is only tested, as are measuring them and showing them there.
-- **A link gives back just the lesson that was put in it,** and one with any one character of its lesson changed is refused. A plan that's packed, for a link or for storage, opens with every cell as it was, or not at all. That it does open, if it keeps off the rims and has a letter for each room, is proved for IEEE floats, which a browser doesn't promise. That the rooms then get those letters and the same doors, that it's the board's lesson that goes in, and that a link that's cut short is refused, are only tested.
-- **Stored steps of Undo and Redo** read back as they were packed or not at all, and are taken only if every one of them opens. That they're the board's steps is only tested.
+- **A household moves just when its vote passes,** whatever the true area. All 321 scouts first finish two walks of the same length, and nobody moves in before the vote. Unless it's called away, it votes for two seconds, and then moves in or leaves. That the walks come to an end, and that the ants then get to their places in the room, are only tested.
+- **Changing a survey's length loses no stride, scent or count.** Until the second walk, the survey takes the new length, or that of its longest trail if that's more. After that it doesn't change at all. Moving the slider changes no room, mat, step of Undo or notebook line. That the new length reaches every survey, and that a scout who had finished runs back to the end of her trail, are only tested.
+- **A new line's "Walk mm" is what each of its scouts really walked,** both times, at 2 mm to a stride. The line's other figures are only tested.
+- **No two households hold the same room,** though one may still be leaving as the next comes in. The proof knows a room by its letter. That each room has its own letter and its own floor is only tested.
+- **Strides are 2 mm long,** to within 1/32 mm, **and touch nothing but the room's floor,** not even a corner. That this floor is the one that you drew is only tested, and a wall counts from when you let go of the brush. Runs to and from camp aren't strides, and are only tested.
+- **Lifting mats takes the scent from just the marks whose middles are on them,** and changes no walk and nothing that's been counted. Laying a mat never adds floor or takes it away. Which mats are lifted and when, and that nothing else takes scent away, are only tested.
+- **The histogram's scale runs from 75 to 9,600 mm²,** so that ordinary rooms can be compared. An end moves out by the fewest whole doublings that put both the true area and the median at least one doubling inside it. The bars add up to the number of estimates, and the bar beyond each end has just as many as are beyond it. That the others are in the right bars, and the bars' colors, are only tested.
+- **Each room has one tag,** which is shown whole or shrunk to its letter. No two whole tags overlap. The selected room's is always whole, and no other whole tag covers a letter. Measuring the tags, and that they're whole wherever there's space, are only tested.
+- **A link gives back just the lesson that was put in it,** and is refused if any one character of that lesson is changed. That it's the board's lesson that goes in, and that a link that's cut short is refused, are only tested.
+- **A plan in a link or in storage opens with every cell as it was, or not at all.** It does open if it leaves the rock around the slab's edge and the plaza, and has a letter for each room. That last part is proved for standard (IEEE) floating-point numbers, which a browser doesn't promise. That its rooms get the same letters and doors is only tested.
+- **Stored steps of Undo and Redo come back unchanged, or not at all.** If one of them doesn't open, none is used. That it's the board's steps that are stored, and that they do come back, are only tested.
 - **Undo and Redo never change the walk's length,** and giving the board a saved lesson's name changes no room or survey.
-- **No lesson is deleted, and the notebook isn't cleared, until you've said yes.** Saving needs a yes too, unless the page has looked for a lesson to replace and found none. That it looks under the right name is only tested.
-- **No cell that's made from a notebook line for its file begins with =, +, - or @.** That the cells are otherwise the line's is only tested.
-
-No claim says what the page or the picture shows.
+- **Delete lesson and Clear do nothing until you've said yes,** and nor does saving when the page finds a lesson to replace. That the right lesson is found or deleted is only tested. The notebook can still lose lines without asking: it keeps only 500, and a reload gives the notebook of whichever tab changed its own last.
+- **No cell that's made from a notebook line for the download begins with =, +, - or @,** so a spreadsheet won't run it. That the cells otherwise match the line is only tested.
 
 ### Checked as it runs
 
@@ -73,7 +72,7 @@ No claim says what the page or the picture shows.
 - A link to a plan as plain as the ready-made ones takes at most 2,000 characters, whatever its name and question, if the site's own address has at most 149.
 - In the notebook's file, a name that begins with =, +, - or @ has an apostrophe before it, and its numbers have no commas.
 - Each room is one whole chamber of the plan, and its true area is its number of cells. A household's room is the one that's drawn, whatever you draw, undo or load.
-- In plain rooms of 200 to 1,100 mm², the median estimate is within 15% of the truth. With half of the floor lifted it's about double, and in a long passage it's too small.
+- With walks of 200 mm, the median estimate of a plain room of 200 to 1,100 mm² is within 15% of the truth. With half of the floor lifted it's about double, and in a long passage it's too small. Shorter walks can misjudge even a plain room.
 - A household is led in by scouts who voted yes, and those who don't fit are left in the tunnel.
 - After every beat, each ant is on her room's floor, in its tunnel or in the plaza, even if she's called away. The picture moves her straight from one beat to the next, which may shave a corner. If you move a wall or a tunnel, the ants who are there finish their run by the old one.
 - A mat takes its scent as soon as it's laid, or brought back by Undo or Redo. From the end of the first walk, the scent is gone from the room's mats and from nowhere else.
