@@ -54,6 +54,16 @@ pub fn open_paused(address: Str = "/", browser: Str = "tab") -> BrowserTab {
   tab
 }
 
+// After the reload, Clover sets out for A.
+pub fn open_on_one_room() -> BrowserTab {
+  tab = open_paused()
+  tab.type("Floor plan", "Bare rock")
+  drag(tab, (20.5, 20.5), (60.5, 20.5))
+  tab.reload()
+  expect tab.is_visible("A 537 mm²")
+  tab
+}
+
 // The view of the board is fitted to the window at the first frame.
 pub fn pause(tab: BrowserTab) {
   tab.click("Pause")

@@ -1,8 +1,8 @@
 // Moving the slider while the scouts are out.
 import test_tabs { BrowserTab, TestColor, css, wait }
 import ../looking {
-  colors_near, copied_link, drag, is_dark, listed, look_after, open_paused, open_without_gpu,
-  save_as, wait_until_doing,
+  colors_near, copied_link, drag, is_dark, listed, look_after, open_on_one_room, open_paused,
+  open_without_gpu, save_as, wait_until_doing,
 }
 
 with test_tabs
@@ -13,16 +13,6 @@ fn slide(tab: BrowserTab, walk: Int) { tab.type("Length of a walk", "{walk}") }
 fn set_out_on_carpets(tab: BrowserTab) {
   tab.type("Floor plan", "Magic carpets")
   tab.reload()
-}
-
-// After the reload, Clover sets out for A.
-fn open_on_one_room() -> BrowserTab {
-  tab = open_paused()
-  tab.type("Floor plan", "Bare rock")
-  drag(tab, (20.5, 20.5), (60.5, 20.5))
-  tab.reload()
-  expect tab.is_visible("A 537 mm²")
-  tab
 }
 
 data Row { plan: Text, room: Text, seems: Int, mats: Text, walk: Text, note: Text }
