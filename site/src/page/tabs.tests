@@ -1,6 +1,10 @@
 // A browser has one notebook, which all of its tabs show.
 import test_tabs { BrowserTab, becomes_true, css, wait }
-import ../looking { open_on_one_room, open_paused, open_without_gpu, pause, wait_until_doing }
+import ../dice { Dice }
+import ../family { Family }
+import ../looking {
+  dig_with_keys, open_on_one_room, open_paused, open_without_gpu, pause, wait_until_doing,
+}
 
 with test_tabs
 
@@ -41,6 +45,18 @@ fn two_paused_on_one_room() -> (BrowserTab, BrowserTab) {
   first = open_on_one_room()
   pause(first)
   (first, open_paused())
+}
+
+// Its surveys are quick.
+fn two_paused_on_small_room() -> (BrowserTab, BrowserTab) {
+  first = open_without_gpu()
+  first.type("Floor plan", "Bare rock")
+  first.type("Length of a walk", "40")
+  dig_with_keys(first)
+  reload_paused(first)
+  second = open_without_gpu()
+  pause(second)
+  (first, second)
 }
 
 test "each tab shows the other's lines, and Clear in one empties both for good" {
@@ -110,4 +126,80 @@ test "a line that couldn't be stored is reported, and then joins the other tab's
     tab.reload()
     expect walks_in(tab) == ["1: 60", "2: 200"] and tab.browser_messages() == []
   }
+}
+
+test "Clear takes another tab's unstored line too, though the storage is still full" {
+  set_time_limit(15m)
+  (first, second) = two_paused_on_small_room()
+  first.set_storage_full(true)
+  write_line(first)
+  expect first.has_text(css("body"), failure)
+  clear(second)
+  second.close()
+  expect becomes_true(5s, () => not first.has_text(css("body"), failure))
+  expect rows_in(first).is_empty()
+
+  first.set_storage_full(false)
+  write_line(first)
+  first.reload()
+  expect walks_in(first) == ["1: 40"] and first.browser_messages() == []
+}
+
+// ## Whatever the tabs do
+
+type Deed = write | clear | reload | fill_storage | free_storage
+
+const deeds: List<Deed> = [:write, :write, :write, :clear, :reload, :fill_storage, :free_storage]
+
+// Each survey is the next household's, which tells the lines apart. `expected` has those who have
+// voted since the last Clear.
+type Class {
+  tabs: List<BrowserTab>,
+  votes: Int = 0,
+  expected: List<Text> = [],
+  is_full: Bool = false,
+}
+
+fn Class.do(edit self, k: Int, deed: Deed) {
+  tab = copy @tabs[k]
+  match deed {
+    :write => {
+      family = Family.all[@votes % Family.all.size]
+      tab.click("Send {family.title}")
+      tab.click("Play")
+      wait_until_doing(tab, "{family.title}'s scouts are in camp, voting")
+      tab.click("Pause")
+      @expected.push(family.title)
+      @votes += 1
+    }
+    :clear => {
+      clear(tab)
+      @expected.clear()
+    }
+    :reload => if not tab.has_text(css("body"), failure) { reload_paused(tab) }
+    :fill_storage | :free_storage => {
+      @is_full = deed == :fill_storage
+      tab.set_storage_full(@is_full)
+      for it in @tabs {
+        if it.is_visible("Try again") { it.click("Try again") }
+      }
+    }
+  }
+
+  expect tab.browser_messages() == []
+  if @is_full { return }
+  rows = rows_in(tab)
+  expect rows.map(cells => copy cells[7]).sorted() == @expected.sorted()
+  expect every at, cells in rows { cells[0] == "{at + 1}" }
+  expect rows_in(@tabs[1 - k]) == rows
+}
+
+// A survey takes seconds here, so there are only three draws.
+test "whatever two tabs do, both have each line since the last Clear, once" {
+  set_time_limit(15m)
+  (first, second) = two_paused_on_small_room()
+  var class = Class { tabs: [first, second] }, dice = Dice(each(1, 2, 6))
+  for _ in 0..12 { class.do(dice.seed() % 2, deeds[dice.seed() % 7]) }
+  class.do(0, :free_storage)
+  class.do(0, :reload)
 }
