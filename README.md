@@ -24,7 +24,7 @@ The other ways are to start such a survey over, or to let its two walks differ a
 - **Click a room,** or its tag, for a histogram of its scouts' estimates, and **look closer** to watch one scout count her crossings and do her sum. A press is a click until it has moved six pixels, and a drag that begins on a tag draws, like any other.
 - **Draw with the keyboard.** Tab to the board, move the brush with the arrow keys, and put it down or lift it with Space.
 - **Change how long the walks are,** even while the scouts are out or the world is paused. In every room they carry on from where they are, and stop at the new length, unless it's too late (see above). A survey that has come to its vote is over.
-- Send a household to a room, or start from a ready-made lesson. The **notebook** lists the last 500 surveys, each with the plan that the list showed then. **Clear** empties it after asking, and **Download** gives it as ant-surveys.csv.
+- Send a household to a room, or start from a ready-made lesson. The **notebook** lists the last 500 surveys, each with the plan that the list showed then. A browser has one notebook, which all of its tabs show without a reload, though each has its own board and surveys. **Clear** empties it in every tab, after asking, and **Download** gives it as ant-surveys.csv.
 - **Save a lesson,** which is a floor plan, its rooms' letters, a walk's length, a name of 1 to 30 characters and a question of up to 100. It then follows the ready-made ones in the Floor plan list. Replacing or deleting one asks first. Picking one starts its surveys afresh and sets the walk's length, and drawing on it makes the board "Your own".
 - **Copy a link** that holds the whole lesson on the board, and needs no server. Opening it is like picking its lesson, and one Undo brings back what was there.
 - **Reload,** and have back the board, its steps of Undo and Redo, the walk's length and the notebook. The browser asks before leaving only if something couldn't be stored.
@@ -40,7 +40,7 @@ A scout walks in *strides*, and each stride of her first walk leaves a scented *
 - **Her estimate is 2SL / πN,** from her own two walks and her own count. It's rounded down, π is 355/113, and no crossings count as half of one. For equal walks, more crossings never give a larger estimate, or turn her no into a yes.
 - **Her choice uses her estimate.** She votes yes just when it's at least what her household needs. The median is the middle estimate, and reaches that need just when there are more yeses than noes.
 - **A household moves just when its vote passes,** whatever the true area. All 321 scouts first finish two walks of the same length, and nobody moves in before the vote. Unless it's called away, it votes for two seconds, and then moves in or leaves. That the walks come to an end, and that the ants then get to their places in the room, are only tested.
-- **Changing a survey's length loses no stride, scent or count.** Until the second walk, the survey takes the new length, or that of its longest trail if that's more. After that it doesn't change at all. Moving the slider changes no room, mat, step of Undo or notebook line. That the new length reaches every survey, and that a scout who had finished runs back to the end of her trail, are only tested.
+- **Changing a survey's length loses no stride, scent or count.** Until the second walk, the survey takes the new length, or that of its longest trail if that's more. After that it doesn't change at all. Moving the slider changes no room, mat or step of Undo. That the new length reaches every survey, and that a scout who had finished runs back to the end of her trail, are only tested.
 - **A new line's "Walk mm" is what each of its scouts really walked,** both times, at 2 mm to a stride. The line's other figures are only tested.
 - **No two households hold the same room,** though one may still be leaving as the next comes in. The proof knows a room by its letter. That each room has its own letter and its own floor is only tested.
 - **Strides are 2 mm long,** to within 1/32 mm, **and touch nothing but the room's floor,** not even a corner. That this floor is the one that you drew is only tested, and a wall counts from when you let go of the brush. Runs to and from camp aren't strides, and are only tested.
@@ -51,7 +51,8 @@ A scout walks in *strides*, and each stride of her first walk leaves a scented *
 - **A plan in a link or in storage opens with every cell as it was, or not at all.** It does open if it leaves the rock around the slab's edge and the plaza, and has a letter for each room. That last part is proved for standard (IEEE) floating-point numbers, which a browser doesn't promise. That its rooms get the same letters and doors is only tested.
 - **Stored steps of Undo and Redo come back unchanged, or not at all.** If one of them doesn't open, none is used. That it's the board's steps that are stored, and that they do come back, are only tested.
 - **Undo and Redo never change the walk's length,** and giving the board a saved lesson's name changes no room or survey.
-- **Delete lesson and Clear do nothing until you've said yes,** and nor does saving when the page finds a lesson to replace. That the right lesson is found or deleted is only tested. The notebook can still lose lines without asking: it keeps only 500, and a reload gives the notebook of whichever tab changed its own last.
+- **Delete lesson and Clear do nothing until you've said yes,** and nor does saving when the page finds a lesson to replace. That the right lesson is found or deleted is only tested. The notebook keeps only 500 lines, and loses older ones without asking.
+- **A tab holds no notebook line that's dated before the last Clear that it has heard of,** whatever is in the storage, and its own Clear leaves it none. That the other tabs hear of it, and that later lines are all kept, are only tested.
 - **No cell that's made from a notebook line for the download begins with =, +, - or @,** so a spreadsheet won't run it. That the cells otherwise match the line is only tested.
 
 ### Checked as it runs
@@ -68,7 +69,8 @@ A scout walks in *strides*, and each stride of her first walk leaves a scented *
 - Undo and Redo bring back each plan's letters, name and question. A plan whose lesson has since been replaced or deleted is "Your own".
 - Saving or deleting a lesson disturbs no room or survey, and opening a link changes no saved lesson.
 - Moving the slider changes no room, mat, saved lesson or step of Undo, and no line that's already in the notebook. A survey whose length was changed ends with the same strides, counts and line as one that had that length all along, and all of its marks are drawn.
-- Open tabs never change each other's boards or surveys. A reload gives the board that was changed last and the notebook that was changed last, and lessons saved in any tab are all kept.
+- Open tabs never change each other's boards or surveys. A reload gives the board that was changed last, and lessons saved in any tab are all kept.
+- A notebook line is lost only by Clear, by 500 newer lines, or after a warning that it couldn't be stored. No line appears twice, and none comes back after Clear, even if the storage is full. A line from any tab takes the next number, even when two tabs finish together. An earlier release's notebook still opens.
 - A link to a plan as plain as the ready-made ones takes at most 2,000 characters, whatever its name and question, if the site's own address has at most 149.
 - In the notebook's file, a name that begins with =, +, - or @ has an apostrophe before it, and its numbers have no commas.
 - Each room is one whole chamber of the plan, and its true area is its number of cells. A household's room is the one that's drawn, whatever you draw, undo or load.
@@ -108,12 +110,13 @@ A scout walks in *strides*, and each stride of her first walk leaves a scented *
 - Delete lesson deletes the saved lesson that's on the board. The list follows other tabs at once, so a plan is "Your own" in every tab once its lesson is replaced or deleted in any. A lesson that's saved again exactly as it was counts as the same one.
 - The lesson in a link is taken out of the address once it's opened. Anything else after a # counts as a damaged link.
 - The walk's length is stored apart from the board, so moving the slider in one tab doesn't make that tab's board the one that was changed last.
-- A change that couldn't be stored is tried again at each later change, unless another tab has stored its own since. A lesson that couldn't be stored isn't, and its dialog stays open.
-- A stored board, with its steps, or a stored notebook that's damaged is left out, with a message, and the next change replaces it. A damaged lesson stays in storage, and is spoken of at each visit until another is saved under its name.
+- A notebook line that couldn't be stored is shown last in its own tab, and is tried again at each later change there and whenever another tab changes the notebook. It takes the next number when it's stored, so its number may change. So may that of one of two lines that are written together, in the moment before their tabs hear of each other.
+- A board or a walk's length that couldn't be stored is tried again at each later change, unless another tab has stored its own since. A lesson that couldn't be stored isn't, and its dialog stays open.
+- A stored board, with its steps, or a stored notebook line that's damaged is left out, with a message, and the next change replaces it. The other lines keep their numbers. A damaged lesson stays in storage, and is spoken of at each visit until another is saved under its name.
 - The notebook's file is UTF-8 with no byte-order mark, so that it begins with its headings. Excel shows accents in it properly only if it's imported as UTF-8.
 
 ## The code
 
-It's all in site/src. The rules come first: geometry.stet, survey.stet, estimate.stet and report.stet, in whole numbers. plan.stet, rooms.stet and tunnels.stet make the board. wander.stet, scout.stet, household.stet and colony.stet move the ants, footing.stet checks their strides, and world.stet ties those together. tags.stet places the rooms' tags, and histogram.stet sorts the estimates into bars. layout.stet packs a plan, lesson.stet and sheet.stet say what a lesson and a step of Undo are, and packing.stet and link.stet turn those into text. Their types are saved ones, which saved/ records. The shaders are in drawing/, and the controls in page/.
+It's all in site/src. The rules come first: geometry.stet, survey.stet, estimate.stet and report.stet, in whole numbers. plan.stet, rooms.stet and tunnels.stet make the board. wander.stet, scout.stet, household.stet and colony.stet move the ants, footing.stet checks their strides, and world.stet ties those together. tags.stet places the rooms' tags, and histogram.stet sorts the estimates into bars. layout.stet packs a plan, lesson.stet and sheet.stet say what a lesson and a step of Undo are, and packing.stet and link.stet turn those into text. notebook.stet says what a line of the notebook is, and ledger.stet how tabs share those. Their types are saved ones, which saved/ records. The shaders are in drawing/, and the controls in page/.
 
-The page uses Stet's look, icons, dialog, tooltips, shortcuts, toasts, data_table, text_order and undo. It leaves out zoomable and gestures, since a drag on the board has to draw and not pan, and storage's slot and records, since a slot is the same in every tab and a record is listed before it's known to be stored. Verdicts aren't toasts, since one comes every few seconds and they would cover the rooms.
+The page uses Stet's look, icons, dialog, tooltips, shortcuts, toasts, data_table, text_order and undo. It leaves out zoomable and gestures, since a drag on the board has to draw and not pan, and storage's slot and records, since a slot is the same in every tab and may lose one of two saves that come together, and a record is listed before it's known to be stored. Verdicts aren't toasts, since one comes every few seconds and they would cover the rooms.

@@ -15,7 +15,7 @@ import ./page/toolbar { Toolbar }
 with Copier = BrowserCopier {}
 
 // Nothing that's kept is lost without asking.
-claim before play.clear_notebook() { dialog.confirm returned true }
+claim before keeping.clear_notebook() { dialog.confirm returned true }
 claim before keeping.remove_lesson(_) { dialog.confirm returned true }
 
 claim before keeping.keep_lesson(_) {
@@ -25,6 +25,7 @@ claim before keeping.keep_lesson(_) {
 claim never uses Storage.set except [
   keeping.keep_lesson,
   keeping.remove_lesson,
+  keeping.store_notebook,
   keeping.store_waiting,
 ]
 

@@ -29,7 +29,7 @@ test "digging across a room's tunnel between the walks doesn't make the room see
   world.end_drawing()
   expect world.rooms[6].area() == 1066 and (world.rooms[6].door() - door).length() > 20
   run_until(edit world, :deciding)
-  [line] = world.notebook.lines else panic("there should be one line")
+  [line] = world.new_lines else panic("there should be one line")
   expect line.room == "G" and line.seems < 1066
 }
 

@@ -46,9 +46,9 @@ fn expect_walks_of(walk: Int, edit world: World) {
   var steady = begun_with(walk)
   run_to(edit steady, :deciding)
   run_to(edit world, :deciding)
-  expect world.notebook.lines.map(line => (line.walk, line.note)) == [(walk, "")]
+  expect world.new_lines.map(line => (line.walk, line.note)) == [(walk, "")]
   expect surveys(world).all(hers => 2 * hers.trail.size == walk == 2 * hers.second_walk.size)
-  expect surveys(world) == surveys(steady) and world.notebook == steady.notebook
+  expect surveys(world) == surveys(steady) and world.new_lines == steady.new_lines
 }
 
 test "the scouts stop at a longer or a shorter length, even one that the first has just reached" {
@@ -86,8 +86,8 @@ test "a survey keeps its length if it's too late to change both walks, and the n
   run_to(edit world, stage)
   world.set_walk(walk)
   expect_walks_of(60, edit world)
-  run_until(edit world, it => it.notebook.written == 2)
-  expect world.notebook.lines.map(line => line.walk) == [walk, 60]
+  run_until(edit world, it => it.new_lines.size == 2)
+  expect world.new_lines.map(line => line.walk) == [walk, 60]
 }
 
 test "settings that the slider only passes through between two beats leave no trace" {
@@ -111,10 +111,10 @@ test "however the slider is moved, the line gives the length that every scout wa
   var world = begun_with(60), expected = 60
   for (beats, notch) in moves {
     for _ in 0..beats {
-      if world.notebook.written == 0 { world.step(:clover) }
+      if world.new_lines.size == 0 { world.step(:clover) }
     }
 
-    if world.notebook.written > 0 { break }
+    if world.new_lines.size > 0 { break }
     if clover(world).stage() != :second_walk { expected = max(notch * 20, furthest(world)) }
     world.set_walk(notch * 20)
   }

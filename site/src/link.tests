@@ -66,8 +66,8 @@ test "a plan that no hand would draw comes through a link, and its scouts finish
   world.set_walk(40)
   expect world.plan == plan and world.rooms == rooms.find(plan) and world.rooms.size > 20
   world.advance(60.0)
-  expect world.notebook.lines.size >= 7
-  expect world.notebook.lines.all(line => line.plan == "Untitled (from a link)")
+  expect world.new_lines.size >= 7
+  expect world.new_lines.all(line => line.plan == "Untitled (from a link)")
 }
 
 fn drawn(strokes: [Stroke]) -> World {

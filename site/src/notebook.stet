@@ -2,14 +2,10 @@
 import bytes { Bytes }
 import fields
 import ./household { Visit }
-import ./packing
 import ./plan { Plan }
 import ./rooms
 import ./survey { stride_mm }
 import ./world { Finding }
-
-// Older lines are torn out.
-const most_lines = 500
 
 // `plan` is what the list of floor plans showed. `mats` is the percentage of the floor that's under
 // them, and `walk` is one walk's length.
@@ -29,29 +25,12 @@ pub data Line {
 
 pub Line is fields.Fields, Bytes
 
-// The newest line comes first.
-pub type Notebook { pub readonly lines: List<Line> = [], pub readonly written: Int = 0 }
-
-pub fn Notebook.new() -> Notebook { Notebook {} }
-
-// Reads its packed lines. There's none unless they're numbered as it would have numbered them.
-pub fn Notebook.read(text: Str) -> Notebook? {
-  lines = try packing.unpack<List<Line>>(text)
-  written = Int(try u32.of(lines.first()?.number else 0))
-  is_in_order = every k, line in lines { line.number == written - k }
-  if is_in_order and lines.size == min(written, most_lines) {
-    Notebook { lines, written }
-  } else {
-    none
-  }
-}
-
-pub fn Notebook.write(edit self, visit: Visit, finding: Finding, plan: Plan, title: Str) {
+// It has no number until it's in the ledger.
+pub fn Line.of(visit: Visit, finding: Finding, plan: Plan, title: Str) -> Line {
   (area, need) = (visit.room.area(), finding.report.need)
   mats = visit.room.cells_from_door.count(cell => plan.cells[cell] == :mat)
-  @written += 1
-  @lines.insert(0, Line {
-    number: @written,
+  Line {
+    number: 0,
     plan: title,
     room: rooms.letter(visit.room.name),
     area,
@@ -62,9 +41,7 @@ pub fn Notebook.write(edit self, visit: Visit, finding: Finding, plan: Plan, tit
     need,
     outcome: outcome(finding.report.is_in_favor(), area >= need),
     note: if finding.is_lifted_late { "Lifted late" } else { "" },
-  })
-
-  @lines.truncate(most_lines)
+  }
 }
 
 // A line is written as the vote begins, and the household may be called away before it can move.

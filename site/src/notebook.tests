@@ -34,7 +34,7 @@ fn drag(edit world: World, stroke: Stroke) {
   world.end_drawing()
 }
 
-fn lines_for_a(world: World) -> List<Line> { world.notebook.lines.filter(line => line.room == "A") }
+fn lines_for_a(world: World) -> List<Line> { world.new_lines.filter(line => line.room == "A") }
 
 // Lets Poppy's survey finish, and returns its line.
 fn only_line(edit world: World) -> Line {
@@ -144,25 +144,4 @@ test "a lift after the vote leaves its line alone, and has the room surveyed afr
   expect lines_for_a(world) == [line] and does_card_say_late(world) is none
   run_until(edit world, :deciding)
   expect_fooled_by_half(lines_for_a(world)[0])
-}
-
-fn read_back(numbers: [Int]) -> Notebook? {
-  var world = poppy_at(:deciding)
-  line = only_line(edit world)
-  Notebook.read(packing.pack(numbers.map(number => Line { ..line, number })))
-}
-
-test "stored lines are read only if they're numbered as the notebook would have" {
-  expect read_back([])?.written == 0 and read_back([2, 1])?.written == 2
-  expect read_back(List.filled_by(500, k => 700 - k))?.written == 700
-  wrong: List<List<Int>> = [
-    [1, 1],
-    [1, 2],
-    [0],
-    [-1],
-    [3, 2],
-    List.filled_by(501, k => 700 - k),
-    List.filled_by(500, k => Int.max_value() - k),
-  ]
-  expect wrong.all(numbers => read_back(numbers) is none)
 }

@@ -2,7 +2,6 @@
 import ./ant { beats_per_second }
 import ./family { Family }
 import ./lesson { Lesson, WalkLength }
-import ./notebook { Notebook }
 import ./rooms { Name }
 import ./scenes { Scene }
 import ./sheet { Sheet, Steps }
@@ -32,15 +31,15 @@ pub fn first_world() -> World {
 }
 
 // What earlier visits have left.
-pub data Leftovers { steps: Steps?, walk: WalkLength?, notebook: Notebook?, lessons: List<Lesson> }
+pub data Leftovers { steps: Steps?, walk: WalkLength?, has_notebook: Bool, lessons: List<Lesson> }
 
 pub fn world_from(leftovers: Leftovers) -> World {
-  if leftovers is Leftovers { steps: none, walk: none, notebook: none, lessons: [] } {
+  if leftovers is Leftovers { steps: none, walk: none, has_notebook: false, lessons: [] } {
     return first_world()
   }
 
   steps = leftovers.steps else Steps { sheets: [Sheet.ready_made(:gallery)], at: 0 }
-  var world = World.resumed(steps, leftovers.notebook else Notebook())
+  var world = World.resumed(steps)
   if leftovers.walk is some(walk) { world.set_walk(walk) }
   world.saved_lessons = leftovers.lessons
   world

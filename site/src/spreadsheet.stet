@@ -1,18 +1,18 @@
 // The notebook as a CSV file.
 import csv
-import ./notebook { Line, Notebook }
+import ./notebook { Line }
 
 const headings: List<Text> = [
   "No.", "Plan", "Room", "True mm2", "Median mm2", "Mats %", "Walk mm", "Household", "Need mm2",
   "Outcome", "Note",
 ]
 
-// The oldest line comes first.
-pub fn text_of(notebook: Notebook) -> Text {
+// The notebook has its newest line first, and the file has its oldest.
+pub fn text_of(lines: [Line]) -> Text {
   // The writer that's meant for spreadsheets would let "-5" by, and would change "a,-b".
   var writer = csv.Writer.for_programs(',')
   writer.write_row(headings)
-  for line in reverse notebook.lines { writer.write_row(cells_of(line)) }
+  for line in reverse lines { writer.write_row(cells_of(line)) }
   writer.take_text()
 }
 

@@ -73,7 +73,7 @@ fn Watch.run_until(edit self, stop: Stop) {
 
 fn Watch.beat(edit self) {
   for family in Family.all {
-    written = @world.notebook.lines.size
+    written = @world.new_lines.size
     @world.step(family)
     household = @world.colony.household(family)
     if household.stage() == :first_walk { _ = @late.swap_remove(family) }
@@ -81,13 +81,13 @@ fn Watch.beat(edit self) {
       expect is_scent_gone_from_just_the_mats(household, @world.plan)
     }
 
-    if @world.notebook.lines.size > written { @check_line(household) }
+    if @world.new_lines.size > written { @check_line(household) }
   }
 }
 
 fn Watch.check_line(self, household: Household) {
   visit = household.visit else panic("only a visit writes a line")
-  line = @world.notebook.lines[0]
+  line = @world.new_lines[0]
   mats = visit.room.cells_from_door.count(cell => @world.plan.cells[cell] == :mat)
   expect (F64(line.mats) - F64(mats * 100) / F64(line.area)).abs() <= 0.5
   expect line.note == (if @late.has(household.family) { "Lifted late" } else { "" })
@@ -114,7 +114,7 @@ fn Watch.change(edit self, change: Change) {
 
   before = copy @world
   make(edit @world, change)
-  expect @world.notebook == before.notebook
+  expect @world.new_lines == before.new_lines
   for was in before.colony.households.filter(is_surveying) {
     visit = was.visit else continue
     (name, now) = (visit.room.name, @world.colony.household(was.family))

@@ -8,7 +8,7 @@ import ./estimate { SquareMillimeters }
 import ./family { Family }
 import ./household { Household }
 import ./lesson { Heading, Lesson, WalkLength }
-import ./notebook { Notebook }
+import ./notebook { Line }
 import ./plan { Plan, Stroke }
 import ./report { Report }
 import ./rooms { Name, Room }
@@ -34,6 +34,7 @@ pub fn Finding.of(household: Household) -> Finding? {
 // `plan` changes as the viewer draws, and `settled_plan` is the one that the rooms were found in.
 // `sheet` has that same plan, with its letters and its source, and `edits` counts the changes to
 // it. `revision` goes up whenever the plan or the tunnels change, so that they can be drawn afresh.
+// `new_lines` have yet to be taken for the notebook, and the newest comes first.
 // The households step in turn, which spreads their work over the frames. `turn` counts those steps,
 // and `part_turn` is how much of the time until the next has gone by.
 pub type World {
@@ -41,7 +42,7 @@ pub type World {
   pub readonly rooms: List<Room>,
   pub readonly colony: Colony,
   pub readonly findings: Map<Name, Finding> = Map(),
-  pub readonly notebook: Notebook = Notebook(),
+  pub readonly new_lines: List<Line> = [],
   pub readonly sheet: Sheet,
   pub readonly history: History<Sheet>,
   pub readonly edits: Int = 0,
@@ -64,15 +65,15 @@ pub fn World.new(plan: Plan, source: Source = :own) -> World {
   }
 }
 
-// A world that goes on from an earlier visit's steps and notebook, with every household in camp.
-pub fn World.resumed(steps: Steps, notebook: Notebook) -> World {
+// A world that goes on from an earlier visit's steps, with every household in camp.
+pub fn World.resumed(steps: Steps) -> World {
   var history = History<Sheet>.new(max_steps: most_steps), sheet = steps.sheets[0]
   for next in steps.sheets[1..] { history.record(replace(edit sheet, next)) }
   for _ in steps.at + 1..steps.sheets.size { history.undo(edit sheet) }
 
   plan = plan_of(sheet)
   found = rooms.lettered(plan, sheet.layout.letters)
-  World { plan, rooms: found, colony: Colony(), notebook, sheet, history, settled_plan: plan }
+  World { plan, rooms: found, colony: Colony(), sheet, history, settled_plan: plan }
 }
 
 pub fn World.steps(self) -> Steps {
@@ -109,9 +110,9 @@ pub fn World.advance(edit self, seconds: F64) {
 // Moves one household on by a beat.
 pub fn World.step(edit self, family: Family) {
   // A new line gives the length that each of the scouts really walked, both times.
-  claim if @notebook != old @notebook {
+  claim if @new_lines != old @new_lines {
     every scout in @colony.household(family).scouts {
-      @notebook.lines[0].walk == 2 * scout.survey.trail.size == 2 * scout.survey.second_walk.size
+      @new_lines[0].walk == 2 * scout.survey.trail.size == 2 * scout.survey.second_walk.size
     }
   }
 
@@ -119,10 +120,13 @@ pub fn World.step(edit self, family: Family) {
   household = @colony.household(family)
   if household.visit is some(visit) and visit.stage == :deciding and visit.beats == 0 {
     finding = Finding.of(household) else panic("every scout has reported")
-    @notebook.write(visit, finding, @plan, @source().title())
+    @new_lines.insert(0, Line.of(visit, finding, @plan, @source().title()))
     @findings[visit.room.name] = finding
   }
 }
+
+// The oldest comes first.
+pub fn World.take_lines(edit self) -> List<Line> { replace(edit @new_lines, []).reversed() }
 
 // How far a household is through its latest beat, from 0 to 1.
 pub fn World.progress_of(self, family: Family) -> F32 {
@@ -142,8 +146,6 @@ pub fn World.set_walk(edit self, walk: WalkLength) {
 
   @strides = walk / stride_mm
 }
-
-pub fn World.clear_notebook(edit self) { @notebook = Notebook() }
 
 // The ants heed the mats at once, since a survey may finish while the brush is still down. Walls
 // matter to them when the drawing ends.

@@ -276,7 +276,7 @@ test "a resumed world has every step that Undo and Redo had, when there are more
 
   for _ in 0..each(0, 3, 100) { world.undo() }
   steps = Steps.read(packing.pack(world.steps())) else panic("they should read back")
-  resumed = World.resumed(steps, world.notebook)
+  resumed = World.resumed(steps)
   expect steps.sheets.size == 101 and resumed.steps() == steps and shown(resumed) == shown(world)
 }
 

@@ -5,7 +5,7 @@ import extra/data_table { column }
 import widgets/dialog { Dialog }
 import widgets/shortcuts
 import ../spreadsheet
-import ./play
+import ./keeping
 import ./toolbar
 
 type Topic = notebook | explanation
@@ -56,8 +56,7 @@ const columns: List<data_table.Column> = [
 ]
 
 view Surveys() {
-  live lines = play.world.notebook.lines
-  live table = data_table.table(@lines, line => "{line.number}", columns, is_paged: false)
+  live table = data_table.table(keeping.notebook, line => "{line.number}", columns, is_paged: false)
 
   <data_table.Table
     table={@table}
@@ -89,12 +88,12 @@ action ask_to_clear() {
     accept: "Clear it",
     is_destructive: true,
   ) {
-    play.clear_notebook()
+    keeping.clear_notebook()
   }
 }
 
 fn download() {
-  text = spreadsheet.text_of(play.world.notebook)
+  text = spreadsheet.text_of(keeping.notebook)
   Files.download(File([text], "ant-surveys.csv", type: "text/csv"))
 }
 

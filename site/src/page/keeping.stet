@@ -1,10 +1,14 @@
-// What the browser keeps from one visit to the next. A tab reads its board and its notebook only as
-// it opens, and writes each only when it changes, so tabs leave each other's alone.
+// What the browser keeps from one visit to the next. A tab reads its board only as it opens, and
+// writes it only when it changes, so tabs leave each other's alone. They all share the notebook.
+import browser
+import page
 import router
+import storage
 import extra/text_order
 import widgets/toasts
+import ../ledger { Ledger }
 import ../lesson { Lesson, WalkLength }
-import ../notebook { Notebook }
+import ../notebook { Line }
 import ../opening { Leftovers }
 import ../packing
 import ../sheet { Steps }
@@ -12,7 +16,6 @@ import ../sheet { Steps }
 table Part | title: Str {
   board    | "board"
   walk     | "length of a walk"
-  notebook | "notebook"
 }
 
 fn stored(part: Part) -> Text? { Storage.get(:local, part.name) }
@@ -22,7 +25,7 @@ fn stored(part: Part) -> Text? { Storage.get(:local, part.name) }
 pub var leftovers = Leftovers {
   steps: stored(:board).map(text => Steps.read(text)) else none,
   walk: stored(:walk).map(text => packing.unpack<WalkLength>(text)) else none,
-  notebook: stored(:notebook).map(text => Notebook.read(text)) else none,
+  has_notebook: not notebook_texts().is_empty(),
   lessons: saved_lessons(),
 }
 
@@ -32,18 +35,20 @@ fn has(found: Leftovers, part: Part) -> Bool {
   match part {
     :board => found.steps is not none
     :walk => found.walk is not none
-    :notebook => found.notebook is not none
   }
 }
 
 task tell_of_damage {
-  for part in @damaged {
-    toasts.show("The stored {part.title} is damaged, and was left out.", kind: :error, duration: 0s)
-  }
+  for part in @damaged { tell_left_out(part.title) }
+  if @book.is_damaged { tell_left_out("notebook") }
 
   if lesson_keys().any(key => lesson_under(key) is none) {
     toasts.show("A saved lesson is damaged, and was left out.", kind: :error, duration: 0s)
   }
+}
+
+fn tell_left_out(title: Str) {
+  toasts.show("The stored {title} is damaged, and was left out.", kind: :error, duration: 0s)
 }
 
 // ## Writing
@@ -54,11 +59,11 @@ data Waiting { text: Text, over: Text? }
 var waiting = Map<Part, Waiting>()
 var has_refused_lesson = false
 
+live has_unstored = not @waiting.is_empty() or @book.has_unstored()
+
 pub fn keep_board(steps: Steps) { keep(:board, packing.pack(steps)) }
 
 pub fn keep_walk(walk: WalkLength) { keep(:walk, packing.pack(walk)) }
-
-pub fn keep_notebook(notebook: Notebook) { keep(:notebook, packing.pack(notebook.lines)) }
 
 fn keep(part: Part, text: Str) {
   @waiting[part] = Waiting { text, over: stored(part) }
@@ -73,10 +78,15 @@ pub fn store_waiting() {
       @has_refused_lesson = false
     }
   }
+
+  if @book.has_unstored() {
+    store_notebook()
+    if not @book.has_unstored() { @has_refused_lesson = false }
+  }
 }
 
 task tell_of_failure {
-  run while not @waiting.is_empty()
+  run while @has_unstored
 
   words = "Your latest changes couldn't be stored in this browser, so a reload would lose them."
   while await toasts.show_with_button(words, "Try again", kind: :error, duration: 0s) {
@@ -85,9 +95,57 @@ task tell_of_failure {
 }
 
 task guard_changes {
-  run while @has_refused_lesson or not @waiting.is_empty()
+  run while @has_refused_lesson or @has_unstored
 
   await router.ask_before_leaving("Leave, and lose what couldn't be stored?")
+}
+
+// ## The notebook
+
+var book = Ledger(page.uuid(), notebook_texts())
+
+// The newest line comes first.
+pub live notebook = @book.lines()
+
+fn notebook_texts() -> Map<Text, Text> {
+  var texts = Map<Text, Text>()
+  for key in Storage.keys(:local).filter(key => key.starts_with(ledger.prefix)) {
+    texts[key] = Storage.get(:local, key) else continue
+  }
+
+  texts
+}
+
+pub fn store_notebook() {
+  @book.store(notebook_texts(), (key, text) => Storage.set(:local, key, text))
+}
+
+live other_tabs = storage.watch(ledger.prefix, on.outside_change: store_notebook())
+
+pub fn keep_lines(lines: [Line]) {
+  @book.add(lines, Clock.now().ms())
+  store_waiting()
+}
+
+// If the storage is full, it can't tell the other tabs of a Clear, and those are just the ones that
+// may have unstored lines. So they're told directly as well.
+var clears: BroadcastChannel? = none
+
+task hear_of_clears {
+  channel = BroadcastChannel(ledger.prefix)
+  @clears = channel
+  loop {
+    message = await channel.next_message()
+    @book.heed_clear(message.data?.as_text() else continue)
+    store_notebook()
+  }
+}
+
+pub fn clear_notebook() {
+  notice = @book.clear(notebook_texts(), Clock.now().ms())
+  store_notebook()
+  store_waiting()
+  if @clears is some(channel) { channel.post_message(notice) }
 }
 
 // ## Lessons

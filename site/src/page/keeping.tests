@@ -55,7 +55,7 @@ test "a reload keeps the steps of Undo and Redo, but not a stroke that's under w
   expect tab.is_disabled("Undo") and tab.browser_messages() == []
 }
 
-test "tabs leave each other's boards alone, and a reload gives the board and notebook changed last" {
+test "tabs leave each other's boards alone, and a reload gives the board that was changed last" {
   set_time_limit(4m)
   (first, second) = (open_without_gpu(), open_without_gpu())
   second.type("Floor plan", "Magic carpets")
@@ -70,7 +70,7 @@ test "tabs leave each other's boards alone, and a reload gives the board and not
 
   expect listed(first) == "Honest and crooked" and second.is_visible("Walks: 200 mm")
   line = notebook_cells(first)
-  expect line.size == 10 and notebook_cells(second).is_empty()
+  expect line.size == 10 and notebook_cells(second) == line
   first.reload()
   expect listed(first) == "Magic carpets" and notebook_cells(first) == line
 }

@@ -65,9 +65,8 @@ task keep_time {
   var last_frame: F64? = none
   loop {
     seconds = await next_frame(edit last_frame)
-    written = @world.notebook.written
     @world.advance(seconds * @speed.rate)
-    if @world.notebook.written != written { keeping.keep_notebook(@world.notebook) }
+    if not @world.new_lines.is_empty() { keeping.keep_lines(@world.take_lines()) }
   }
 }
 
@@ -159,8 +158,3 @@ pub fn follow_another() { @scout_number = (@scout_number + 1) % household.scout_
 pub fn look_closer(is_close: Bool) { @is_close = is_close }
 
 pub fn send(family: Family, name: Name) { @world.send(family, name) }
-
-pub fn clear_notebook() {
-  @world.clear_notebook()
-  keeping.keep_notebook(@world.notebook)
-}
