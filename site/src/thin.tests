@@ -1,0 +1,86 @@
+// The picture shows every partition and mat, however thin, and every gap between them.
+import shading { Vec2, vec2 }
+import test_tabs { BrowserTab, TestColor, css, wait }
+import ./board { Rectangle }
+import ./looking {
+  areas_in, drag, is_chalk, is_dark, is_felt, look_after, open_on_one_room, open_paused, pause,
+  wait_until_doing,
+}
+
+with test_tabs
+
+// The colors at these places, while the canvas is fitted to this part of the board.
+fn colors_at(tab: BrowserTab, subject: Rectangle, places: [Vec2]) -> List<TestColor> {
+  box = tab.bounding_box(css("canvas"))
+  (canvas, extent) = (vec2(F32(box.width), F32(box.height)), subject.high - subject.low)
+  scale = min(canvas.x / extent.x, canvas.y / extent.y)
+  places.map(place => {
+    pixel = canvas / 2 + (place - subject.middle()) * scale
+    tab.color_at(css("canvas"), F64(pixel.x), F64(pixel.y))
+  })
+}
+
+// Returns the part of the board that's then in view, given the corners of room A.
+fn look_closer(tab: BrowserTab, low: Vec2, high: Vec2) -> Rectangle {
+  tab.click(css(".tag", showing: "A "))
+  tab.click("Look closer")
+  look_after(tab, 3s)
+  Rectangle { low, high }.widened(4)
+}
+
+test "a partition that's shaved to 1 mm is seen all along" {
+  set_time_limit(6m)
+  tab = open_paused()
+  tab.type("Floor plan", "Bare rock")
+  tab.reload()
+  pause(tab)
+  corners = [(20.5, 20.5), (60.5, 20.5), (60.5, 29.5), (20.5, 29.5)]
+  for k in 1..4 { drag(tab, corners[k - 1], corners[k]) }
+  tab.click("Partition")
+  drag(tab, (40.0, 10.0), (40.0, 40.0))
+  tab.click("Dig")
+  drag(tab, (34.5, 20.5), (34.5, 29.5))
+  expect areas_in(tab) == ["A 476", "B 488"]
+
+  wall = List.filled_by(33, k => vec2(40.5, 17 + F32(k) / 2))
+  look_after(tab, 500ms)
+  expect colors_at(tab, board.whole, wall).all(is_chalk)
+  expect colors_at(tab, look_closer(tab, vec2(15, 15), vec2(40, 35)), wall).all(is_chalk)
+}
+
+test "a gap of 1 mm in a partition looks open" {
+  set_time_limit(6m)
+  tab = open_on_one_room()
+  pause(tab)
+  tab.click("Partition")
+  drag(tab, (40.0, 10.0), (40.0, 18.6))
+  drag(tab, (40.0, 22.4), (40.0, 30.0))
+  expect areas_in(tab) == ["A 517"]
+  view = look_closer(tab, vec2(15, 15), vec2(66, 26))
+  expect colors_at(tab, view, [vec2(39.5, 20.5), vec2(40, 20.5), vec2(40.5, 20.5)]).all(is_dark)
+  expect colors_at(tab, view, [vec2(40, 19.5), vec2(40, 21.5)]).all(is_chalk)
+}
+
+test "mats that are 1 mm wide are seen, with bare floor between them" {
+  set_time_limit(6m)
+  tab = open_on_one_room()
+  wait(500ms)
+  pause(tab)
+  tab.click("Lift floor")
+  for y in [11.3, 29.7] { drag(tab, (20.5, y), (60.5, y)) }
+  places = [vec2(40.5, 15.5), vec2(40.5, 25.5), vec2(40.5, 20.5)]
+  look_after(tab, 500ms)
+  whole = colors_at(tab, board.whole, places)
+  expect is_felt(whole[0]) and is_felt(whole[1]) and is_dark(whole[2])
+
+  // A closer look dims the floor, so that the followed scout stands out.
+  close = colors_at(tab, look_closer(tab, vec2(15, 15), vec2(66, 26)), places)
+  expect close[..2].all(color => color.b > 2 * close[2].b and color.b > color.r + 8)
+
+  tab.set_gpu_drawing(false)
+  tab.click("Play")
+  wait_until_doing(tab, "voting")
+  tab.click("Notebook")
+  cells = tab.texts(css("tbody td"))
+  expect cells[3] == "537" and cells[5] == "16"
+}
