@@ -1,11 +1,15 @@
 // The picture shows every partition and mat, however thin, and every gap between them.
 import shading { Vec2, vec2 }
-import test_tabs { BrowserTab, TestColor, css, wait }
+import test_tabs { BrowserTab, TestColor, css, open_blank_tab, wait }
 import ./board { Rectangle }
+import ./dice { Dice }
 import ./looking {
   areas_in, drag, is_chalk, is_dark, is_felt, look_after, open_on_one_room, open_paused, pause,
   wait_until_doing,
 }
+import ./packing
+import ./plan { Ground, Plan }
+import ./sheet { Sheet, Steps }
 
 with test_tabs
 
@@ -83,4 +87,74 @@ test "mats that are 1 mm wide are seen, with bare floor between them" {
   tab.click("Notebook")
   cells = tab.texts(css("tbody td"))
   expect cells[3] == "537" and cells[5] == "16"
+}
+
+// ## Any plan at all
+
+// Room A is a box, with speckles all over it but for a rim. They're sparse at its left, and have
+// every shape at its right.
+const speckled = Rectangle { low: vec2(20, 20), high: vec2(56, 44) }
+
+fn speckle(seed: u32, under: Ground, speckles: [Ground]) -> Plan {
+  var cells = List.filled(board.cell_count, Ground.rock), dice = Dice(seed)
+  for place in places_in(speckled.widened(2)) { cells[board.cell_at(place)] = :floor }
+  for place in places_in(speckled) {
+    is_speckle = dice.between(20, 80) < place.x
+    cells[board.cell_at(place)] = if is_speckle {
+      speckles[dice.seed() % speckles.size]
+    } else {
+      under
+    }
+  }
+
+  Plan.of(cells) else panic("it's clear of the rims")
+}
+
+fn places_in(box: Rectangle) -> List<Vec2> {
+  List.filled_by(board.cell_count, cell => board.middle_of(cell)).filter(place => {
+    box.low.x < place.x < box.high.x and box.low.y < place.y < box.high.y
+  })
+}
+
+// The floor and the mats may be in the shadow of a wall. The rock is drawn a little back from them,
+// and tunnels go through it, so it's left out.
+fn looks_like(ground: Ground, color: TestColor) -> Bool {
+  match ground {
+    :floor => is_dark(color)
+    :mat => color.b > 34 and color.b > color.r + 8
+    :partition => is_chalk(color)
+    :rock => true
+  }
+}
+
+fn expect_each_cell_seen(tab: BrowserTab, subject: Rectangle, plan: Plan) {
+  places = places_in(speckled)
+  colors = colors_at(tab, subject, places)
+  wrong = List
+    .filled_by(places.size, k => (places[k], plan.at(places[k]), colors[k]))
+    .filter(((_, ground, color)) => not looks_like(ground, color))
+  expect wrong == []
+}
+
+test "in any plan, each cell of floor, mat or partition looks like what it is" {
+  set_time_limit(15m)
+  plan = match each(0..5) {
+    0 => speckle(1, :floor, [:partition])
+    1 => speckle(2, :partition, [:floor])
+    2 => speckle(3, :floor, [:mat, :mat, :partition])
+    3 => speckle(4, :mat, [:floor])
+    else => speckle(5, :rock, [:floor, :mat, :partition])
+  }
+
+  tab = open_blank_tab()
+  tab.add_gpu()
+  tab.resize(1280, 720)
+  tab.set_frame_rate(4)
+  tab.store(:local, "board", packing.pack(Steps { sheets: [Sheet.of(plan, :own)], at: 0 }))
+  tab.visit("/")
+  tab.click("Pause")
+  look_after(tab, 500ms)
+  expect_each_cell_seen(tab, board.whole, plan)
+  room = speckled.widened(2)
+  expect_each_cell_seen(tab, look_closer(tab, room.low, room.high), plan)
 }
