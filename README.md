@@ -85,6 +85,7 @@ A scout walks in *strides*, and each stride of her first walk leaves a scented *
 - One step of Undo or Redo brings back any plan that was taken off the board, even in the middle of a stroke.
 - Small rooms keep their households' colors and still sparkle, and nothing that's dug spills into the margin around the slab.
 - At 1280 by 720, a closer look at a one-click room has a ring for each of the followed scout's crossings, at most 12 pixels across, and her walks are at most 3 pixels wide. Her own body hides what's under it.
+- Every partition and mat is seen, however thin, on the whole board and in a closer look. So is a wall of rock, and a gap of 1 mm looks open. Cells of a wall that meet only at a corner are drawn joined.
 - The picture has the rock, rooms, tunnels, mats, partitions, trails, glints, ants and the followed scout's walks where they should be, and the page's figures are the world's. That's been seen only on Chromium's software GPU.
 
 ### Choices where the brief was silent

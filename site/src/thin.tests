@@ -91,15 +91,15 @@ test "mats that are 1 mm wide are seen, with bare floor between them" {
 
 // ## Any plan at all
 
-// Room A is a box, with speckles all over it but for a rim. They're sparse at its left, and have
+// Room A is a box, with speckles all over it but for a rim. They're sparse at its left, and take
 // every shape at its right.
-const speckled = Rectangle { low: vec2(20, 20), high: vec2(56, 44) }
+const speckled = Rectangle { low: vec2(20, 20), high: vec2(44, 34) }
 
 fn speckle(seed: u32, under: Ground, speckles: [Ground]) -> Plan {
   var cells = List.filled(board.cell_count, Ground.rock), dice = Dice(seed)
   for place in places_in(speckled.widened(2)) { cells[board.cell_at(place)] = :floor }
   for place in places_in(speckled) {
-    is_speckle = dice.between(20, 80) < place.x
+    is_speckle = dice.between(20, 60) < place.x
     cells[board.cell_at(place)] = if is_speckle {
       speckles[dice.seed() % speckles.size]
     } else {
@@ -116,34 +116,57 @@ fn places_in(box: Rectangle) -> List<Vec2> {
   })
 }
 
-// The floor and the mats may be in the shadow of a wall. The rock is drawn a little back from them,
-// and tunnels go through it, so it's left out.
+// Any of them but a partition may be in the shadow of a wall.
 fn looks_like(ground: Ground, color: TestColor) -> Bool {
   match ground {
     :floor => is_dark(color)
     :mat => color.b > 34 and color.b > color.r + 8
     :partition => is_chalk(color)
-    :rock => true
+    :rock => color.r > color.b + 20
   }
 }
 
+// Corners are rounded off, so a cell that's in a square of four like it is seen by that square's
+// middle. Any other has to be seen at its own.
+fn place_to_look(plan: Plan, middle: Vec2) -> Vec2 {
+  halves = [vec2(0.5, 0.5), vec2(-0.5, 0.5), vec2(-0.5, -0.5), vec2(0.5, -0.5)]
+  corners = halves.map(half => middle + half)
+  corners.first_where(corner => halves.all(half => plan.at(corner + half) == plan.at(middle)))
+    else middle
+}
+
+fn is_joint(plan: Plan, corner: Vec2) -> Bool {
+  [vec2(0.5, 0.5), vec2(0.5, -0.5)].any(half => {
+    (one, across) = (plan.at(corner + half), half.perpendicular())
+    not one.is_open()
+      and plan.at(corner - half) == one
+      and plan.at(corner + across) == :floor
+      and plan.at(corner - across) == :floor
+  })
+}
+
 fn expect_each_cell_seen(tab: BrowserTab, subject: Rectangle, plan: Plan) {
-  places = places_in(speckled)
+  places = places_in(speckled).map(middle => place_to_look(plan, middle))
   colors = colors_at(tab, subject, places)
   wrong = List
     .filled_by(places.size, k => (places[k], plan.at(places[k]), colors[k]))
     .filter(((_, ground, color)) => not looks_like(ground, color))
   expect wrong == []
+
+  // No scout can get between two cells of wall that meet at a corner.
+  joints = places_in(speckled).map(middle => middle + 0.5).filter(corner => is_joint(plan, corner))
+  expect colors_at(tab, subject, joints).filter(is_dark) == []
 }
 
-test "in any plan, each cell of floor, mat or partition looks like what it is" {
+test "in any plan, each cell looks like what it is" {
   set_time_limit(15m)
-  plan = match each(0..5) {
+  plan = match each(0..6) {
     0 => speckle(1, :floor, [:partition])
     1 => speckle(2, :partition, [:floor])
     2 => speckle(3, :floor, [:mat, :mat, :partition])
     3 => speckle(4, :mat, [:floor])
-    else => speckle(5, :rock, [:floor, :mat, :partition])
+    4 => speckle(5, :rock, [:floor, :mat, :partition])
+    else => speckle(6, :floor, [:rock])
   }
 
   tab = open_blank_tab()

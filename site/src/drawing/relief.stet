@@ -1,5 +1,5 @@
 // The floor plan as a texture for shaders to read. It's blurred, so that the edges between square
-// cells come out as smooth curves.
+// cells come out as smooth curves, and then touched up wherever that would hide a cell.
 import gpu
 import graphics { Texture }
 import shading { Rgba, Vec2, Vec4, rgba, saturate, smoothstep, vec2, vec4 }
@@ -9,6 +9,10 @@ import ../rooms { Room }
 
 const texels_per_mm = 2
 const tunnel_radius: F32 = 1.3
+
+// How far the blur reaches, for edges and for slopes.
+const sharp_radius: F32 = 2.5
+const soft_radius: F32 = 3.5
 
 // The texture's outermost texels stand for everything beyond it, so they have to be plain rock. It
 // reaches this many millimeters past the board, which clears the slope of a tunnel at the edge.
@@ -39,6 +43,9 @@ data Passage { from: Vec2, to: Vec2 }
 pub fn Relief.carve(self, plan: Plan, rooms: [Room]) {
   grounds = gpu.Buffer.of(plan.cells)
   cells = gpu.Buffer.filled_by(board.cell_count, cell => channels_at(grounds.items(), cell))
+  touches = gpu.Buffer.filled_by(board.cell_count, cell => {
+    touch_up(grounds.items(), cell, blurred(cells, board.middle_of(cell), sharp_radius))
+  })
 
   // The first passage has no length and is inside the plaza. It keeps the buffer from being empty.
   var all: List<Passage> = [Passage { from: board.center, to: board.center }]
@@ -51,7 +58,9 @@ pub fn Relief.carve(self, plan: Plan, rooms: [Room]) {
   passages = gpu.Buffer.of(all)
   @texture.fill((x, y) => {
     place = (vec2(F32(x), F32(y)) + 0.5) / texels_per_mm - margin
-    (sharp, soft) = (blurred(cells, place, 2.5), blurred(cells, place, 3.5))
+    touched = blurred(cells, place, sharp_radius) + touches.items()[board.cell_at(place)]
+    sharp = sealed(grounds.items(), place, touched)
+    soft = blurred(cells, place, soft_radius)
     beyond = distance_outside(passages, place)
     hollow = max(sharp.x, smoothstep(1.1, -1.1, beyond))
     rgba(hollow, sharp.y, sharp.z, max(soft.x, smoothstep(2.8, -2.8, beyond)))
@@ -75,6 +84,53 @@ table channels_of(ground: Ground) -> Vec4 {
   :floor     => vec4(1, 0, 0, 0)
   :partition => vec4(1, 1, 0, 0)
   :mat       => vec4(1, 0, 1, 0)
+}
+
+// This much is clearly hollow, since the rock's edge is drawn at a third.
+const least_hollow: F32 = 0.45
+
+// What to add all over a cell, given the blur at its middle, so that it's clearly on its own side
+// of each edge. A cell that's in a square of four is only rounded off, and keeps its curve.
+fn touch_up(grounds: [Ground], cell: Cell, blur: Vec4) -> Vec4 {
+  (ground, hollow) = (grounds[cell], max(least_hollow - blur.x, 0))
+  lacking = match (ground == :rock, is_in_square(grounds, cell)) {
+    (true, true) => Vec4.zero()
+    (true, false) => vec4(min(-blur.x, 0), 0, 0, 0)
+    // Thin rock beside it counts for more, and could cover it.
+    (false, true) => vec4(hollow, 0, 0, 0)
+    (false, false) => vec4(hollow, lack(ground == :partition, blur.y), lack(ground == :mat, blur.z), 0)
+  }
+
+  // With just what's lacking, it would be drawn narrower than it is.
+  lacking * 2
+}
+
+fn lack(is_inside: Bool, value: F32) -> F32 {
+  if is_inside { max(0.65 - value, 0) } else { min(0.35 - value, 0) }
+}
+
+fn is_in_square(grounds: [Ground], cell: Cell) -> Bool {
+  (place, ground) = (board.middle_of(cell), grounds[cell])
+  [vec2(1, 1), vec2(-1, 1), vec2(-1, -1), vec2(1, -1)].any(corner => {
+    [corner, vec2(corner.x, 0), vec2(0, corner.y)].all(step => {
+      grounds[board.cell_at(place + step)] == ground
+    })
+  })
+}
+
+// No scout can get between two cells of wall that meet only at a corner, so they're joined there.
+fn sealed(grounds: [Ground], place: Vec2, texel: Vec4) -> Vec4 {
+  corner = (place - board.middle_of(board.cell_at(place))).map(shading.sign)
+  own = grounds[board.cell_at(place)]
+  opposite = grounds[board.cell_at(place + corner)]
+  beside = grounds[board.cell_at(place + vec2(corner.x, 0))]
+  above_or_below = grounds[board.cell_at(place + vec2(0, corner.y))]
+  match (own, opposite, beside, above_or_below) {
+    (:partition, :partition, :floor | :mat, :floor | :mat) => texel + vec4(0, 0.5, 0, 0)
+    (:rock, :rock, :floor | :mat, :floor | :mat) => Vec4 { ..texel, x: 0 }
+    (:floor | :mat, :floor | :mat, :rock, :rock) => Vec4 { ..texel, x: min(texel.x, least_hollow) }
+    else => texel
+  }
 }
 
 // The average of the cells around a place, weighted by a bell that ends at this radius.
