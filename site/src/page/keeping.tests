@@ -125,3 +125,38 @@ test "a stored part that's damaged is left out with a message, and the others ar
   expect tab.is_visible("The stored notebook is damaged, and was left out.")
   expect listed(tab) == "Honest and crooked" and tab.is_visible("Walks: 60 mm")
 }
+
+// ## A brush that's down
+
+fn open_on_bare_rock_with(keys: [Str]) -> BrowserTab {
+  tab = open_without_gpu()
+  tab.type("Floor plan", "Bare rock")
+  for key in keys { tab.press_in(css("canvas"), key) }
+  tab
+}
+
+test "the browser asks before a reload loses what the keyboard's brush has drawn" {
+  set_time_limit(3m)
+  tab = open_on_bare_rock_with([
+    "shift+left", "space", "shift+left", "shift+left", "shift+down", "shift+down", "shift+right",
+  ])
+
+  is_lifted = each(false, true)
+  if is_lifted { tab.press("space") }
+  tab.reload()
+  expect tab.browser_messages() == (if is_lifted { [] } else { ["Leave site?"] })
+  if is_lifted {
+    expect areas_in(tab) == ["A 660"]
+    tab.click("Undo")
+  }
+
+  expect listed(tab) == "Bare rock" and areas_in(tab).is_empty()
+}
+
+test "it doesn't ask if the brush has changed nothing" {
+  set_time_limit(3m)
+  tab = open_on_bare_rock_with(["e", "shift+left", "space", "shift+left"])
+  expect tab.has_text(css(".hint"), "Space lifts it")
+  tab.reload()
+  expect tab.browser_messages() == []
+}
