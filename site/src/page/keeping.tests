@@ -1,6 +1,11 @@
 // What a reload brings back, and what happens when the browser's storage is full or damaged.
+import shading { vec2 }
 import test_tabs { BrowserTab, css, open_blank_tab, wait }
-import ../looking { areas_in, dig_with_keys, listed, open_without_gpu }
+import ../looking {
+  areas_in, dig_with_keys, listed, on_canvas, open_paused, open_without_gpu, pause,
+}
+import ../plan { Brush, Stroke }
+import ../scenes { Scene }
 
 with test_tabs
 
@@ -159,4 +164,44 @@ test "it doesn't ask if the brush has changed nothing" {
   expect tab.has_text(css(".hint"), "Space lifts it")
   tab.reload()
   expect tab.browser_messages() == []
+}
+
+// Each stroke goes over room D of Same area, or through the rock above that. Whether it
+// changes anything is worked out from the plan.
+test "whatever a brush is doing, a reload asks just if it would lose something" {
+  set_time_limit(6m)
+  tab = open_paused()
+  tab.type("Floor plan", "Same area")
+  is_by_keys = each(true, false)
+  var asked = 0
+  for (key, brush) in [
+    ("d", Brush.dig),
+    ("w", Brush.partition),
+    ("l", Brush.lift),
+    ("e", Brush.fill),
+  ] {
+    for y in [72.0, 52.0] {
+      var plan = Scene.same_area.plan()
+      plan.apply(Stroke { brush, from: vec2(46, F32(y)), to: vec2(36, F32(y)) })
+      if plan != Scene.same_area.plan() { asked += 1 }
+
+      tab.press_in(css("canvas"), key)
+      if is_by_keys {
+        ups: List<Text> = if y == 52.0 { ["shift+up", "shift+up"] } else { [] }
+        for step in ups + ["shift+left", "shift+left", "space", "shift+left"] { tab.press(step) }
+      } else {
+        (from, to) = (on_canvas(tab, 46.0, y), on_canvas(tab, 36.0, y))
+        tab.point_at(css(".slab"), from.0, from.1)
+        tab.pointer_down()
+        tab.point_at(css(".slab"), to.0, to.1)
+      }
+
+      tab.reload()
+      if not is_by_keys { tab.pointer_up() }
+      expect tab.browser_messages().size == asked and listed(tab) == "Same area"
+      pause(tab)
+    }
+  }
+
+  expect 0 < asked < 8
 }
