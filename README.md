@@ -27,7 +27,7 @@ The other ways are to start such a survey over, or to let its two walks differ a
 - Send a household to a room, or start from a ready-made lesson. The **notebook** lists the last 500 surveys, each with the plan that the list showed then. A browser has one notebook, which all of its tabs show without a reload, though each has its own board and surveys. **Clear** empties it in every tab, after asking, and **Download** gives it as ant-surveys.csv.
 - **Save a lesson,** which is a floor plan, its rooms' letters, a walk's length, a name of 1 to 30 characters and a question of up to 100. It then follows the ready-made ones in the Floor plan list. Replacing or deleting one asks first. Picking one starts its surveys afresh and sets the walk's length, and drawing on it makes the board "Your own".
 - **Copy a link** that holds the whole lesson on the board, and needs no server. Opening it is like picking its lesson, and one Undo brings back what was there.
-- **Reload,** and have back the board, its steps of Undo and Redo, the walk's length and the notebook. The browser asks before leaving only if something couldn't be stored.
+- **Reload,** and have back the board, its steps of Undo and Redo, the walk's length and the notebook. The browser asks before leaving only if something couldn't be stored, or a brush is down and has changed the board. If you leave anyway, the board is as of the last finished change.
 
 ## The rules
 

@@ -93,8 +93,11 @@ fn plan_of(step: Sheet) -> Plan {
 pub fn World.source(self) -> Source {
   is_gone = @sheet.source is :saved(heading)
     and not @saved_lessons.any(saved => saved.heading == heading and saved.layout == @sheet.layout)
-  if is_gone or @plan != @settled_plan { :own } else { @sheet.source }
+  if is_gone or @is_drawing() { :own } else { @sheet.source }
 }
+
+// A brush is down, and has changed the plan.
+pub fn World.is_drawing(self) -> Bool { @plan != @settled_plan }
 
 // ## Time
 
@@ -164,7 +167,7 @@ pub fn World.draw(edit self, stroke: Stroke) {
 }
 
 pub fn World.end_drawing(edit self) {
-  if @plan == @settled_plan { return }
+  if not @is_drawing() { return }
   @history.record(@sheet)
   @sheet = Sheet.of(@plan, :own, earlier: @rooms)
   @settle(@plan)

@@ -57,7 +57,7 @@ test "a reload keeps the steps of Undo and Redo, but not a stroke that's under w
     expect listed(tab) == title
   }
 
-  expect tab.is_disabled("Undo") and tab.browser_messages() == []
+  expect tab.is_disabled("Undo") and tab.browser_messages() == ["Leave site?"]
 }
 
 test "tabs leave each other's boards alone, and a reload gives the board that was changed last" {

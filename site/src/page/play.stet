@@ -1,4 +1,5 @@
 // The world that the page shows, the clock that drives it, and the viewer's changes to it.
+import router
 import shading { Vec2 }
 import storage
 import ../board
@@ -138,6 +139,15 @@ pub fn drag(place: Vec2) {
 }
 
 fn draw(from: Vec2, to: Vec2) { @world.draw(Stroke { brush: @brush, from, to }) }
+
+// A drawing is stored when the brush is lifted.
+live is_drawing = @world.is_drawing()
+
+task guard_drawing {
+  run while @is_drawing
+
+  await router.ask_before_leaving("Leave, and lose what you're drawing?")
+}
 
 pub fn release() {
   place = @brush_at.take() else return
