@@ -2,7 +2,7 @@
 import test_tabs { BrowserTab, becomes_true, css, wait }
 import ../looking {
   click_at, drag, draw_three_rooms, listed, open_paused, question_in, lift_all_of_a,
-  open_on_bare_rock, open_on_carpets, save_as, wait_until_doing,
+  open_on_bare_rock, open_on_carpets, open_on_one_room, save_as, wait_until_doing,
 }
 import ../scenes { Scene }
 
@@ -39,6 +39,34 @@ test "the line of a household that's called away during its vote doesn't say tha
   expect room == "A" and outcome == "Rightly chose it"
   expect median.to_int() is some(seems) and 429 <= seems <= 579
   expect not tab.has_text(css("dialog"), "Moved in")
+}
+
+test "the card speaks of a vote only once it begins, and never of one that's called off" {
+  set_time_limit(6m)
+  tab = open_on_one_room()
+  expect becomes_true(60s, () => tab.has_text(css(".room"), "of 321"))
+  tab.click("Pause")
+  expect tab.texts(css(".doing"))
+    == ["Clover's scouts are on their second walk, counting crossings."]
+  expect tab.texts(css(".verdict")) == ["So far, 315 of 321 believe that Clover will fit."]
+  tab.click("Notebook")
+  expect tab.is_visible("No survey has been finished yet.")
+  tab.click("Close")
+
+  if each(true, false) {
+    tab.click("Play")
+    wait_until_doing(tab, "voting")
+    expect tab.texts(css(".verdict"))
+      == ["In the last vote, 315 of 321 believed that Clover would fit. They were right."]
+    tab.click("Notebook")
+    expect line_of(tab, "Clover")[3] == "519"
+  } else {
+    tab.click("Send Iris")
+    tab.click("Play")
+    expect not becomes_true(10s, () => tab.has_text(css(".room"), "last vote"))
+    tab.click("Notebook")
+    expect tab.is_visible("No survey has been finished yet.")
+  }
 }
 
 // The cells of the household's only line in the notebook.
