@@ -83,6 +83,23 @@ fn Watch.beat(edit self) {
 
     if @world.new_lines.size > written { @check_line(household) }
   }
+
+  @check_card()
+}
+
+// Any vote that the card reports is the room's latest line, and it reports one that's being held.
+fn Watch.check_card(self) {
+  for room in @world.rooms {
+    finding = readout.latest_finding(@world, room.name) else continue
+    if readout.verdict(finding, room.area()).starts_with("In the last vote") {
+      line = @world.new_lines.first_where(line => line.room == rooms.letter(room.name))
+      expect line is some(it) and (it.household, it.seems) == (finding.family.title, finding.seems)
+    } else {
+      expect @world.colony.households.any(household => {
+        household.holds() == room.name and household.stage() == :second_walk
+      })
+    }
+  }
 }
 
 fn Watch.check_line(self, household: Household) {
@@ -115,6 +132,7 @@ fn Watch.change(edit self, change: Change) {
   before = copy @world
   make(edit @world, change)
   expect @world.new_lines == before.new_lines
+  @check_card()
   for was in before.colony.households.filter(is_surveying) {
     visit = was.visit else continue
     (name, now) = (visit.room.name, @world.colony.household(was.family))
