@@ -63,6 +63,7 @@ A scout walks in *strides*, and each stride of her first walk leaves a scented *
 ### Only tested
 
 - In a crowded room, every count agrees with a textbook formula. The notebook's figures and outcomes agree with the scouts' counts.
+- Every vote that the card reports was held, and wrote a line. Until the vote begins, the card says how many believe so far.
 - Each estimate is in one bar of the histogram, which is at its true place or else set apart and labeled, as "over 38,400" or "under 75". There's no such bar while it would be empty. The true area and the need are marked at their true places, and the labels and figures keep clear of each other on every scale.
 - At 1280 by 720 the room's whole card is in view without scrolling, whatever it says, and under any name and question. With the tests' font it has a line to spare.
 - A lesson opens exactly as it was saved or sent, down to every cell, letter and door, or else is refused whole, with a message. Whatever a link or the browser's storage holds, the page still opens, and the other rules still hold.

@@ -46,9 +46,7 @@ table doing(stage: Stage?) -> Str {
 pub fn verdict(finding: Finding, area: SquareMillimeters) -> Text {
   (report, title) = (finding.report, finding.family.title)
   tally = "{report.believers} of {report.estimates.size}"
-  if report.estimates.size < household.scout_count {
-    return "So far, {tally} believe that {title} will fit."
-  }
+  if not finding.has_voted { return "So far, {tally} believe that {title} will fit." }
 
   (believers, doubters) = if report.believers == 0 {
     ("none of the {report.estimates.size}", "They")

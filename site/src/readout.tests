@@ -4,7 +4,7 @@ import ./report { report_of }
 fn vote(believers: Size, doubters: Size) -> Finding {
   report = report_of(List.filled(believers, 1) + List.filled(doubters, 2), 240)
   seems = report.median() else panic("nobody has voted")
-  Finding { family: :clover, seems, report, is_lifted_late: false }
+  Finding { family: :clover, seems, report, is_lifted_late: false, has_voted: true }
 }
 
 test "the verdict of every vote says who believed, and whether they were right" {
@@ -22,8 +22,10 @@ test "the verdict of every vote says who believed, and whether they were right" 
   expect verdict(finding, 239) == "{opening} {if_it_does_not}"
 }
 
-test "there's no verdict until the last scout has come in" {
-  expect verdict(vote(0, 320), 240) == "So far, 0 of 320 believe that Clover will fit."
+test "there's no verdict until the vote, even once the last estimate is in" {
+  count = each(320, 321)
+  finding = Finding { ..vote(0, count), has_voted: false }
+  expect verdict(finding, 240) == "So far, 0 of {count} believe that Clover will fit."
 }
 
 test "an estimate is fair from four fifths of the truth to five fourths" {

@@ -18,8 +18,9 @@ import ./survey { stride_mm }
 
 pub const usual_strides = 100
 
-// A household's report on a room. `seems` is the median of its estimates.
-pub data Finding { family: Family, report: Report, seems: SquareMillimeters, is_lifted_late: Bool }
+// A household's report on a room. `seems` is the median of its estimates. They're all in a while
+// before it has voted, since its scouts have to run back to camp.
+pub data Finding { family: Family, report: Report, seems: SquareMillimeters, is_lifted_late: Bool, has_voted: Bool }
 
 // There's none until a scout has finished both of her walks.
 pub fn Finding.of(household: Household) -> Finding? {
@@ -28,7 +29,8 @@ pub fn Finding.of(household: Household) -> Finding? {
   }
 
   (report, is_lifted_late) = (household.report(), try household.visit?.is_lifted_late)
-  Finding { family: household.family, seems: try report.median(), report, is_lifted_late }
+  has_voted = household.stage() is :deciding | :moving_in | :at_home
+  Finding { family: household.family, seems: try report.median(), report, is_lifted_late, has_voted }
 }
 
 // `plan` changes as the viewer draws, and `settled_plan` is the one that the rooms were found in.
