@@ -1,8 +1,10 @@
 // Where ants put their feet when they aren't striding: on the way to a room, to a berth or to camp.
+import shading { vec2 }
 import ./household { Household, Stage }
 import ./family { Family }
-import ./plan { Plan, scribbled }
+import ./plan { Brush, Plan, Stroke, scribbled }
 import ./scenes { Scene }
+import ./world { World }
 
 // A tunnel is drawn 1.3 mm to each side of its middle.
 fn is_in_the_open(place: Vec2, room: Room) -> Bool {
@@ -100,7 +102,7 @@ test "in any room, an ant who's running home can turn around, and is never in a 
 ) {
   set_time_limit(3m)
   room = rooms.find(scribbled(seed)).first() else return
-  place = board.middle_of(room.cells_from_door[cell % room.area()]) + shading.vec2(0.45, -0.45)
+  place = board.middle_of(room.cells_from_door[cell % room.area()]) + vec2(0.45, -0.45)
   var ant = Ant(Family.all[seed % 7].camp(), seed)
   ant.go_to(place, room, 0)
   run(edit ant, [room])
@@ -145,4 +147,45 @@ test "an ant who's turned around in a tunnel that has been moved doesn't run thr
   if is_going_in { ant.go_to_camp(moved, 0) } else { ant.go_to(furthest_in(room), moved, 0) }
   run(edit ant, [room, moved])
   expect ant.at == (if is_going_in { ant.camp } else { furthest_in(room) })
+}
+
+// ## Tunnels that move under a household
+
+fn draw(edit world: World, brush: Brush, from: Vec2, to: Vec2) {
+  world.draw(Stroke { brush, from, to })
+  world.end_drawing()
+}
+
+// Moves one household on by a beat. Each of its ants has to keep to one of these rooms' ways.
+fn beat(edit world: World, family: Family, ways: [Room]) {
+  world.step(family)
+  household = world.colony.household(family)
+  places = household.members.map(ant => ant.at) + household.scouts.map(scout => scout.ant.at)
+  expect places.count(place => not ways.any(room => is_in_the_open(place, room))) == 0
+}
+
+type Ending = left_alone | sent_elsewhere | undone
+
+test "ants who are jammed in a tunnel that's moved go home by that tunnel" {
+  set_time_limit(3m)
+  var world = World(Plan())
+  draw(edit world, :dig, vec2(30.5, 20.5), vec2(30.5, 20.5))
+  for y in [F32(18.5), 23.5] { draw(edit world, :lift, vec2(20.5, y), vec2(40.5, y)) }
+  world.send(:foxglove, 0)
+  while world.colony.household(:foxglove).stage() != Stage.at_home { world.step(:foxglove) }
+  expect world.colony.household(:foxglove).left_outside() == 256
+
+  was = copy world.rooms[0]
+  draw(edit world, :dig, vec2(70.5, 35.5), vec2(70.5, 35.5))
+  ways: List<Room> = [was, world.rooms[0]]
+  expect ways[1].has_same_door(was) and was.tunnel.any(bend => not is_in_the_open(bend, ways[1]))
+
+  ending = each(Ending.all)
+  if ending == :sent_elsewhere { world.send(:foxglove, 1) }
+  while world.colony.household(:foxglove).visit is some(visit) {
+    if ending == :undone and visit.stage == :leaving and visit.beats == 10 { world.undo() }
+    beat(edit world, :foxglove, ways)
+    jammed = world.colony.household(:foxglove).members.last_items(256)
+    expect jammed.all(ant => is_in_the_open(ant.at, was))
+  }
 }
