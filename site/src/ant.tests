@@ -189,3 +189,42 @@ test "ants who are jammed in a tunnel that's moved go home by that tunnel" {
     expect jammed.all(ant => is_in_the_open(ant.at, was))
   }
 }
+
+type Percent = Int where 0 <= it < 100
+type Meddling = dig_across(Percent) | undo | send_again
+
+// The room is small and carpeted, so that the household is left jammed. Each meddling comes so many
+// beats after the last, beginning at this stage.
+test "however and whenever its tunnel is moved, no ant goes where no way has been" (
+  seed: u32,
+  stop: Stop,
+  meddlings: [(Beats, Meddling); 3],
+) {
+  set_time_limit(3m)
+  (family, site) = (Family.all[seed % 7], vec2(F32(10 + seed % 170), 12))
+  var plan = Plan()
+  plan.paint(:dig, at => (at - site).length() < 5)
+  plan.paint(:lift, _ => true)
+  var world = World(plan)
+  world.strides = 15
+  while world.colony.household(family).stage()?.name != stop.name { world.step(family) }
+
+  var ways = copy world.rooms
+  for (beats, meddling) in meddlings {
+    for _ in 0..beats / 2 { beat(edit world, family, ways) }
+    match meddling {
+      :dig_across(along) => {
+        tunnel = copy world.rooms[0].tunnel
+        place = tunnel[along * tunnel.size / 100]
+        draw(edit world, :dig, place, place)
+      }
+      :undo => world.undo()
+      :send_again => world.send(family, 0)
+    }
+
+    ways += world.rooms
+  }
+
+  world.send(family, 0)
+  while world.colony.household(family).visit is not none { beat(edit world, family, ways) }
+}
