@@ -77,7 +77,7 @@ A scout walks in *strides*, and each stride of her first walk leaves a scented *
 - Each room is one whole chamber of the plan, and its true area is its number of cells. A household's room is the one that's drawn, whatever you draw, undo or load.
 - With walks of 200 mm, the median estimate of a plain room of 200 to 1,100 mm² is within 15% of the truth. With half of the floor lifted it's about double, and in a long passage it's too small. Shorter walks can misjudge even a plain room.
 - A household is led in by scouts who voted yes, and those who don't fit are left in the tunnel.
-- After every beat, each ant is on her room's floor, in its tunnel or in the plaza, even if she's called away. The picture moves her straight from one beat to the next, which may shave a corner. If you move a wall or a tunnel, the ants who are there finish their run by the old one.
+- After every beat, each ant is on her room's floor, in its tunnel or in the plaza, even if she's called away. The picture moves her straight from one beat to the next, which may shave a corner. If you move a wall or a tunnel, the ants who are there finish their run by the old one, and those who are jammed go home by the tunnel that they were jammed in.
 - A mat takes its scent as soon as it's laid, or brought back by Undo or Redo. From the end of the first walk, the scent is gone from the room's mats and from nowhere else.
 - If a new mat is laid once the second walk has begun, the survey goes on, and what's been counted stays counted. Its line says "Lifted late", and so does the room's card while it shows that result.
 - Taking a mat out of a room, by any brush or by Undo or Redo, starts its survey over at once. The dropped survey writes no line and leaves no "seems". Changing the mats after the vote has the room surveyed afresh.

@@ -18,13 +18,15 @@ pub type Stage = first_walk | lifting | second_walk | deciding | moving_in | at_
 
 // `beats` is how long the stage has lasted. The visit has its own copy of the room, so that the
 // ants can still find their way out once the viewer has changed it. The floor is lifted late if a
-// mat is laid once the second walk has begun.
+// mat is laid once the second walk has begun. `as_entered` is the room with the tunnel that the
+// household moved in by, where any who didn't fit are jammed.
 pub data Visit {
   room: Room,
   strides: Strides,
   stage: Stage = :first_walk,
   beats: Int = 0,
   is_lifted_late: Bool = false,
+  as_entered: Room? = none,
 }
 
 // A mark that has just been lifted, and is floating away.
@@ -237,12 +239,14 @@ pub fn Household.leave(edit self) {
   claim @family == old @family and @holds() is none and @has_same_walks(old self)
 
   if @holds() is none { return }
+  inside = @members.size - @left_outside()
   edit visit = @visit else return
   for edit scout in @scouts { scout.call_back(visit.room) }
 
   // The last to have come in are nearest to the door, so they go first.
   for k in 0..@members.size {
-    @members[k].go_to_camp(visit.room, F32(@members.size - k) / 10)
+    room = if k >= inside and visit.as_entered is some(entered) { entered } else { visit.room }
+    @members[k].go_to_camp(room, F32(@members.size - k) / 10)
   }
 
   visit.begin(:leaving)
@@ -325,6 +329,7 @@ fn Household.finish(edit self, plan: Plan) {
     :second_walk => visit.begin(:deciding)
     :deciding if is_moving_in => {
       visit.begin(:moving_in)
+      visit.as_entered = visit.room
       moving.move_in(visit.room, @family.need, edit @scouts, edit @members)
     }
     :moving_in => visit.begin(:at_home)
