@@ -7,15 +7,6 @@ Here seven households send 2,247 scouts into rooms in a slab of sandstone. They 
     stet run     # serves it at http://127.0.0.1:8080, for a browser that has WebGPU
     stet test    # runs the tests. Those that look at the picture take a few minutes
 
-## An open question
-
-**What should the slider do when it comes too late for a survey?** A scout's two walks are always of the same length, what she has drawn stays, and a line's "Walk mm" is what was really walked. Those rules outrank the slider, in two cases:
-
-- **The walks are cut to less than some scout has already walked.** The whole household stops at the furthest that any has gone, so its line may say 146.
-- **The scouts have set out on their second walk.** Their trails are laid, so that survey keeps its length, and the next one has the new length.
-
-The other ways are to start such a survey over, or to let its two walks differ and give the notebook a column for each.
-
 ## What you can do
 
 - **Dig** rooms of any shape, and **fill** them in. Each gets a tunnel, and scouts soon come.
@@ -23,13 +14,28 @@ The other ways are to start such a survey over, or to let its two walks differ a
 - **Add partitions.** A maze keeps scouts near the door, so a roomy house is turned down.
 - **Click a room,** or its tag, for a histogram of its scouts' estimates, and **look closer** to watch one scout count her crossings and do her sum. A press is a click until it has moved six pixels, and a drag that begins on a tag draws, like any other.
 - **Draw with the keyboard.** Tab to the board, move the brush with the arrow keys, and put it down or lift it with Space.
-- **Change how long the walks are,** even while the scouts are out or the world is paused. In every room they carry on from where they are, and stop at the new length, unless it's too late (see above). A survey that has come to its vote is over.
+- **Change how long the walks are,** even while the scouts are out or the world is paused. In every room they carry on from where they are, and stop at the new length, unless it's too late (see below). A survey that has come to its vote is over.
 - Send a household to a room, or start from a ready-made lesson. The **notebook** lists the last 500 surveys, each with the plan that the list showed then. A browser has one notebook, which all of its tabs show without a reload, though each has its own board and surveys. **Clear** empties it in every tab, after asking, and **Download** gives it as ant-surveys.csv.
 - **Save a lesson,** which is a floor plan, its rooms' letters, a walk's length, a name of 1 to 30 characters and a question of up to 100. It then follows the ready-made ones in the Floor plan list. Replacing or deleting one asks first. Picking one starts its surveys afresh and sets the walk's length, and drawing on it makes the board "Your own".
 - **Copy a link** that holds the whole lesson on the board, and needs no server. Opening it is like picking its lesson, and one Undo brings back what was there.
 - **Reload,** and have back the board, its steps of Undo and Redo, the walk's length and the notebook. The browser asks before leaving only if something couldn't be stored, or a brush is down and has changed the board. If you leave anyway, the board is as of the last finished change.
 
 ## The rules
+
+### When the slider comes too late
+
+A scout's two walks are always of the same length, what she has drawn stays, and a line's "Walk mm" is what was really walked. So:
+
+- **A household stops at its longest trail,** if the walks are cut to less than some scout has already walked. Its line may then say 146.
+- **It keeps its length once the second walk has begun,** and the next survey has the new length.
+
+### Limits
+
+- Lifting half of the floor doubles the estimate only if the mats are spread evenly. The half by the door counts for more.
+- An unsaved drawing isn't kept once another tab changes its board.
+- A room inside another is reached under the partition, with no door shown.
+- The download's guard against formulas holds where commas part the cells.
+- Names that differ only in doubled spaces are different lessons.
 
 ### Proved
 
@@ -53,7 +59,7 @@ A scout walks in *strides*, and each stride of her first walk leaves a scented *
 - **Undo and Redo never change the walk's length,** and giving the board a saved lesson's name changes no room or survey.
 - **Delete lesson and Clear do nothing until you've said yes,** and nor does saving when the page finds a lesson to replace. That the right lesson is found or deleted is only tested. The notebook keeps only 500 lines, and loses older ones without asking.
 - **A tab holds no notebook line that's dated before the last Clear that it has heard of,** whatever is in the storage, and its own Clear leaves it none. That the other tabs hear of it, and that later lines are all kept, are only tested.
-- **No cell that's made from a notebook line for the download begins with =, +, - or @,** so a spreadsheet won't run it. That the cells otherwise match the line is only tested.
+- **No cell that's made from a notebook line for the download begins with =, +, - or @,** so a spreadsheet that parts the cells at commas won't run it. That the cells otherwise match the line is only tested.
 
 ### Checked as it runs
 
@@ -75,7 +81,7 @@ A scout walks in *strides*, and each stride of her first walk leaves a scented *
 - A link to a plan as plain as the ready-made ones takes at most 2,000 characters, whatever its name and question, if the site's own address has at most 149.
 - In the notebook's file, a name that begins with =, +, - or @ has an apostrophe before it, and its numbers have no commas.
 - Each room is one whole chamber of the plan, and its true area is its number of cells. A household's room is the one that's drawn, whatever you draw, undo or load.
-- With walks of 200 mm, the median estimate of a plain room of 200 to 1,100 mm² is within 15% of the truth. With half of the floor lifted it's about double, and in a long passage it's too small. Shorter walks can misjudge even a plain room.
+- With walks of 200 mm, the median estimate of a plain room of 200 to 1,100 mm² is within 15% of the truth. With half of the floor lifted evenly it's about double, and in a long passage it's too small. Shorter walks can misjudge even a plain room.
 - A household is led in by scouts who voted yes, and those who don't fit are left in the tunnel.
 - After every beat, each ant is on her room's floor, in its tunnel or in the plaza, even if she's called away. The picture moves her straight from one beat to the next, which may shave a corner. If you move a wall or a tunnel, the ants who are there finish their run by the old one, and those who are jammed go home by the tunnel that they were jammed in.
 - A mat takes its scent as soon as it's laid, or brought back by Undo or Redo. From the end of the first walk, the scent is gone from the room's mats and from nowhere else.
