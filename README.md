@@ -47,7 +47,7 @@ A scout walks in *strides*, and each stride of her first walk leaves a scented *
 - **Her choice uses her estimate.** She votes yes just when it's at least what her household needs. The median is the middle estimate, and reaches that need just when there are more yeses than noes.
 - **A household moves just when its vote passes,** whatever the true area. All 321 scouts first finish two walks of the same length, and nobody moves in before the vote. Unless it's called away, it votes for two seconds, and then moves in or leaves. That the walks come to an end, and that the ants then get to their places in the room, are only tested.
 - **Changing a survey's length loses no stride, scent or count.** Until the second walk, the survey takes the new length, or that of its longest trail if that's more. After that it doesn't change at all. Moving the slider changes no room, mat or step of Undo. That the new length reaches every survey, and that a scout who had finished runs back to the end of her trail, are only tested.
-- **A new line's "Walk mm" is what each of its scouts really walked,** both times, at 2 mm to a stride. The line's other figures are only tested.
+- **One line is written as each vote begins, and its "Walk mm" is what each of its scouts really walked,** both times, at 2 mm to a stride. The line's other figures, and that it reaches the notebook, are only tested.
 - **No two households hold the same room,** though one may still be leaving as the next comes in. The proof knows a room by its letter. That each room has its own letter and its own floor is only tested.
 - **Strides are 2 mm long,** to within 1/32 mm, **and touch nothing but the room's floor,** not even a corner. That this floor is the one that you drew is only tested, and a wall counts from when you let go of the brush. Runs to and from camp aren't strides, and are only tested.
 - **Lifting mats takes the scent from just the marks whose middles are on them,** and changes no walk and nothing that's been counted. Laying a mat never adds floor or takes it away. Which mats are lifted and when, and that nothing else takes scent away, are only tested.

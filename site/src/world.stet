@@ -20,7 +20,13 @@ pub const usual_strides = 100
 
 // A household's report on a room. `seems` is the median of its estimates. They're all in a while
 // before it has voted, since its scouts have to run back to camp.
-pub data Finding { family: Family, report: Report, seems: SquareMillimeters, is_lifted_late: Bool, has_voted: Bool }
+pub data Finding {
+  family: Family,
+  report: Report,
+  seems: SquareMillimeters,
+  is_lifted_late: Bool,
+  has_voted: Bool,
+}
 
 // There's none until a scout has finished both of her walks.
 pub fn Finding.of(household: Household) -> Finding? {
@@ -30,7 +36,13 @@ pub fn Finding.of(household: Household) -> Finding? {
 
   (report, is_lifted_late) = (household.report(), try household.visit?.is_lifted_late)
   has_voted = household.stage() is :deciding | :moving_in | :at_home
-  Finding { family: household.family, seems: try report.median(), report, is_lifted_late, has_voted }
+  Finding {
+    family: household.family,
+    seems: try report.median(),
+    report,
+    is_lifted_late,
+    has_voted,
+  }
 }
 
 // `plan` changes as the viewer draws, and `settled_plan` is the one that the rooms were found in.
@@ -114,6 +126,14 @@ pub fn World.advance(edit self, seconds: F64) {
 
 // Moves one household on by a beat.
 pub fn World.step(edit self, family: Family) {
+  // One line is written as each vote begins, and none at any other time.
+  claim if old @colony.household(family).stage() != :deciding
+      and @colony.household(family).stage() == :deciding {
+    @new_lines.size == old @new_lines.size + 1
+  } else {
+    @new_lines == old @new_lines
+  }
+
   // A new line gives the length that each of the scouts really walked, both times.
   claim if @new_lines != old @new_lines {
     every scout in @colony.household(family).scouts {
@@ -121,9 +141,10 @@ pub fn World.step(edit self, family: Family) {
     }
   }
 
+  was_voting = @colony.household(family).stage() == :deciding
   @colony.step(family, @plan, @rooms, @strides)
   household = @colony.household(family)
-  if household.visit is some(visit) and visit.stage == :deciding and visit.beats == 0 {
+  if household.visit is some(visit) and visit.stage == :deciding and not was_voting {
     finding = Finding.of(household) else panic("every scout has reported")
     @new_lines.insert(0, Line.of(visit, finding, @plan, @source().title()))
     @findings[visit.room.name] = finding

@@ -98,7 +98,8 @@ fn touch_up(grounds: [Ground], cell: Cell, blur: Vec4) -> Vec4 {
     (true, false) => vec4(min(-blur.x, 0), 0, 0, 0)
     // Thin rock beside it counts for more, and could cover it.
     (false, true) => vec4(hollow, 0, 0, 0)
-    (false, false) => vec4(hollow, lack(ground == :partition, blur.y), lack(ground == :mat, blur.z), 0)
+    (false, false) =>
+      vec4(hollow, lack(ground == :partition, blur.y), lack(ground == :mat, blur.z), 0)
   }
 
   // With just what's lacking, it would be drawn narrower than it is.
