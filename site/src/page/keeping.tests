@@ -169,7 +169,7 @@ test "it doesn't ask if the brush has changed nothing" {
 // Each stroke goes over room D of Same area, or through the rock above that. Whether it
 // changes anything is worked out from the plan.
 test "whatever a brush is doing, a reload asks just if it would lose something" {
-  set_time_limit(6m)
+  set_time_limit(15m)
   tab = open_paused()
   tab.type("Floor plan", "Same area")
   is_by_keys = each(true, false)

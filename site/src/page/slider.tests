@@ -153,6 +153,7 @@ test "the slider in one tab doesn't touch the surveys in another" {
   second = open_without_gpu()
   wait(3s)
   slide(first, 300)
-  expect first_rows(second, 1)[0].walk == "200" and second.is_visible("Walks: 200 mm")
-  expect first_rows(first, 1)[0].walk == "300"
+  wait(52s)
+  for tab in [first, second] { expect rows(tab).map(row => copy row.walk) == ["200", "300"] }
+  expect second.is_visible("Walks: 200 mm")
 }

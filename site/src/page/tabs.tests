@@ -100,16 +100,6 @@ test "two tabs whose surveys finish together each add their own lines" {
   }
 }
 
-test "tabs share their lines, and not the length of their walks" {
-  set_time_limit(15m)
-  (first, second) = (open_on_one_room(), open_without_gpu())
-  wait(3s)
-  first.type("Length of a walk", "300")
-  wait(52s)
-  expect walks_in(first) == ["1: 200", "2: 300"] and rows_in(second) == rows_in(first)
-  expect second.is_visible("Walks: 200 mm")
-}
-
 test "a line that couldn't be stored is reported, and then joins the other tab's" {
   set_time_limit(15m)
   (first, second) = two_paused_on_one_room()
