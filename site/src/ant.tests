@@ -1,8 +1,9 @@
 // Where ants put their feet when they aren't striding: on the way to a room, to a berth or to camp.
 import shading { vec2 }
+import ./helpers/worlds { finish_stroke, run_alone_to }
 import ./household { Household, Stage }
 import ./family { Family }
-import ./plan { Brush, Plan, Stroke, scribbled }
+import ./plan { Plan, Stroke, scribbled }
 import ./scenes { Scene }
 import ./world { World }
 
@@ -151,11 +152,6 @@ test "an ant who's turned around in a tunnel that has been moved doesn't run thr
 
 // ## Tunnels that move under a household
 
-fn draw(edit world: World, brush: Brush, from: Vec2, to: Vec2) {
-  world.draw(Stroke { brush, from, to })
-  world.end_drawing()
-}
-
 // Moves one household on by a beat. Each of its ants has to keep to one of these rooms' ways.
 fn beat(edit world: World, family: Family, ways: [Room]) {
   world.step(family)
@@ -169,14 +165,17 @@ type Ending = left_alone | sent_elsewhere | undone
 test "ants who are jammed in a tunnel that's moved go home by that tunnel" {
   set_time_limit(3m)
   var world = World(Plan())
-  draw(edit world, :dig, vec2(30.5, 20.5), vec2(30.5, 20.5))
-  for y in [F32(18.5), 23.5] { draw(edit world, :lift, vec2(20.5, y), vec2(40.5, y)) }
+  finish_stroke(edit world, Stroke { brush: :dig, from: vec2(30.5, 20.5), to: vec2(30.5, 20.5) })
+  for y in [F32(18.5), 23.5] {
+    finish_stroke(edit world, Stroke { brush: :lift, from: vec2(20.5, y), to: vec2(40.5, y) })
+  }
+
   world.send(:foxglove, 0)
-  while world.colony.household(:foxglove).stage() != Stage.at_home { world.step(:foxglove) }
+  run_alone_to(edit world, :foxglove, :at_home)
   expect world.colony.household(:foxglove).left_outside() == 256
 
   was = copy world.rooms[0]
-  draw(edit world, :dig, vec2(70.5, 35.5), vec2(70.5, 35.5))
+  finish_stroke(edit world, Stroke { brush: :dig, from: vec2(70.5, 35.5), to: vec2(70.5, 35.5) })
   ways: List<Room> = [was, world.rooms[0]]
   expect ways[1].has_same_door(was) and was.tunnel.any(bend => not is_in_the_open(bend, ways[1]))
 
@@ -216,7 +215,7 @@ test "however and whenever its tunnel is moved, no ant goes where no way has bee
       :dig_across(along) => {
         tunnel = copy world.rooms[0].tunnel
         place = tunnel[along * tunnel.size / 100]
-        draw(edit world, :dig, place, place)
+        finish_stroke(edit world, Stroke { brush: :dig, from: place, to: place })
       }
       :undo => world.undo()
       :send_again => world.send(family, 0)

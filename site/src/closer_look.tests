@@ -4,6 +4,7 @@ import test_tabs { BrowserTab, TestColor, css }
 import ./board
 import ./drawing/sparks
 import ./geometry { Segment }
+import ./helpers/worlds { finish_stroke }
 import ./looking { click_at, is_gold, is_ring, is_white, look_after, open_on_bare_rock }
 import ./opening
 import ./plan { Stroke }
@@ -31,8 +32,7 @@ fn look_into(tab: BrowserTab, click: Vec2) -> Sight {
   world.load(Sheet.ready_made(:bare))
   world.advance(6.0)
   dug = place_clicked(tab, click)
-  world.draw(Stroke { brush: :dig, from: dug, to: dug })
-  world.end_drawing()
+  finish_stroke(edit world, Stroke { brush: :dig, from: dug, to: dug })
   while world.colony.household(:clover).stage() != :second_walk {
     world.advance(0.25)
     time += 250ms

@@ -2,21 +2,13 @@
 // What a room seems to be depends on where its scouts come in, so a survey has to keep to one.
 import shading { vec2 }
 import ./board
-import ./household { Household, Stage }
+import ./helpers/worlds { finish_stroke, run_alone_to }
+import ./household { Household }
 import ./plan { Stroke }
 import ./readout
 import ./rooms { Room }
 import ./scenes { Scene }
 import ./world { World }
-
-fn run_until(edit world: World, stage: Stage) {
-  for _ in 0..1000 {
-    if world.colony.household(:poppy).stage() == stage { return }
-    world.step(:poppy)
-  }
-
-  panic("the stage never came")
-}
 
 // Room G is 1,066 mm², and has a round pen in its middle. Left alone, it seems to be about 770.
 test "digging across a room's tunnel between the walks doesn't make the room seem larger" {
@@ -24,11 +16,10 @@ test "digging across a room's tunnel between the walks doesn't make the room see
   var world = World(Scene.partitions.plan())
   door = world.rooms[6].door()
   world.send(:poppy, 6)
-  run_until(edit world, :lifting)
-  world.draw(Stroke { brush: :dig, from: vec2(68, 88), to: vec2(68, 88) })
-  world.end_drawing()
+  run_alone_to(edit world, :poppy, :lifting)
+  finish_stroke(edit world, Stroke { brush: :dig, from: vec2(68, 88), to: vec2(68, 88) })
   expect world.rooms[6].area() == 1066 and (world.rooms[6].door() - door).length() > 20
-  run_until(edit world, :deciding)
+  run_alone_to(edit world, :poppy, :deciding)
   [line] = world.new_lines else panic("there should be one line")
   expect line.room == "G" and line.seems < 1066
 }
@@ -83,7 +74,7 @@ test "both walks begin at the room's door, wherever and whenever its tunnel is d
   expect_survey_follows_door(before, world, name)
 
   world.step(:poppy)
-  run_until(edit world, :deciding)
+  run_alone_to(edit world, :poppy, :deciding)
   poppy = world.colony.household(:poppy)
   room = rooms.named(world.rooms, poppy.holds() else panic("it's voting")) else panic("it's drawn")
   expect do_walks_begin_at_door(poppy, room)

@@ -1,21 +1,13 @@
 import shading
+import ./helpers/worlds { run_until }
 import ./plan { Stroke, one_box }
 
 // Sends a household on a visit to the plan's first room, and runs it until a stage begins.
 fn visit_until(family: Family, plan: Plan, stage: Stage) -> Household {
   var household = Household(family, 1)
   household.begin_visit(rooms.find(plan)[0], 100)
-  run_until(edit household, plan, stage)
+  run_until(edit household, it => it.stage() == stage, it => it.step(plan))
   household
-}
-
-fn run_until(edit household: Household, plan: Plan, stage: Stage?) {
-  for _ in 0..1000 {
-    if household.stage() == stage { return }
-    household.step(plan)
-  }
-
-  panic("the stage never came")
 }
 
 // The box of 600 mm², with half of it under mats.
@@ -35,7 +27,7 @@ test "the mats are lifted between the walks, and the room seems twice as large" 
   plan = carpeted_box()
   var household = visit_until(:mint, plan, :lifting)
   expect 14_000 < household.wisps.size < 18_000 and household.report().estimates.is_empty()
-  run_until(edit household, plan, :deciding)
+  run_until(edit household, it => it.stage() == :deciding, it => it.step(plan))
   expect 1080 < (household.report().median() else 0) < 1320 and household.wisps.is_empty()
 }
 
@@ -76,7 +68,7 @@ test "a household that's called away gives up the room, and all come back to cam
   expect household.holds() == 0
   household.leave()
   expect household.holds() is none
-  run_until(edit household, plan, none)
+  run_until(edit household, it => it.visit is none, it => it.step(plan))
   expect household.scouts.all(scout => (scout.ant.at - Family.marigold.camp()).length() < 6)
   expect household.members.all(member => (member.at - Family.marigold.camp()).length() < 6)
 }

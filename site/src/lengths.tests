@@ -1,5 +1,6 @@
 // What the slider does to a survey that's under way. Each is Clover's, of the same room.
 import ./family { Family }
+import ./helpers/worlds { run_alone_to, run_until }
 import ./household { Household, Stage }
 import ./lesson { WalkLength }
 import ./notebook { Line }
@@ -27,25 +28,12 @@ fn furthest(world: World) -> Int {
   2 * (clover(world).scouts.map(scout => scout.survey.trail.size).max() else panic("it has scouts"))
 }
 
-fn run_until(edit world: World, is_there: fn(World) -> Bool) {
-  for _ in 0..2000 {
-    if is_there(world) { return }
-    world.step(:clover)
-  }
-
-  panic("it never got there")
-}
-
-fn run_to(edit world: World, stage: Stage) {
-  run_until(edit world, it => clover(it).stage() == stage)
-}
-
 // Lets the survey finish. Every stride, scent and count has to be that of a survey that had this
 // length all along, so nobody has started over, and the mat has been lifted from all of each trail.
 fn expect_walks_of(walk: Int, edit world: World) {
   var steady = begun_with(walk)
-  run_to(edit steady, :deciding)
-  run_to(edit world, :deciding)
+  run_alone_to(edit steady, :clover, :deciding)
+  run_alone_to(edit world, :clover, :deciding)
   expect world.new_lines.map(line => (line.walk, line.note)) == [(walk, "")]
   expect surveys(world).all(hers => 2 * hers.trail.size == walk == 2 * hers.second_walk.size)
   expect surveys(world) == surveys(steady) and world.new_lines == steady.new_lines
@@ -53,7 +41,7 @@ fn expect_walks_of(walk: Int, edit world: World) {
 
 test "the scouts stop at a longer or a shorter length, even one that the first has just reached" {
   var world = begun_with(100)
-  run_until(edit world, it => furthest(it) == 60)
+  run_until(edit world, it => furthest(it) == 60, it => it.step(:clover))
   walk: WalkLength = each(60, 80, 300)
   world.set_walk(walk)
   expect_walks_of(walk, edit world)
@@ -62,10 +50,10 @@ test "the scouts stop at a longer or a shorter length, even one that the first h
 test "scouts who have finished their first walk go back to the ends of their trails" {
   var world = begun_with(60)
   if each(true, false) {
-    run_until(edit world, it => clover(it).scouts[0].is_idle())
+    run_until(edit world, it => clover(it).scouts[0].is_idle(), it => it.step(:clover))
     expect clover(world).scouts[320].survey.trail.size < 30
   } else {
-    run_to(edit world, :lifting)
+    run_alone_to(edit world, :clover, :lifting)
     for _ in 0..each(0, 19) { world.step(:clover) }
   }
 
@@ -75,7 +63,7 @@ test "scouts who have finished their first walk go back to the ends of their tra
 
 test "walks that are cut to less than a scout has walked all stop where the furthest is" {
   var world = begun_with(200)
-  run_until(edit world, it => furthest(it) == 146)
+  run_until(edit world, it => furthest(it) == 146, it => it.step(:clover))
   world.set_walk(60)
   expect_walks_of(146, edit world)
 }
@@ -83,16 +71,16 @@ test "walks that are cut to less than a scout has walked all stop where the furt
 test "a survey keeps its length if it's too late to change both walks, and the next doesn't" {
   var world = begun_with(60)
   (stage, walk) = each((Stage.lifting, 40), (Stage.second_walk, 40), (Stage.second_walk, 80))
-  run_to(edit world, stage)
+  run_alone_to(edit world, :clover, stage)
   world.set_walk(walk)
   expect_walks_of(60, edit world)
-  run_until(edit world, it => it.new_lines.size == 2)
+  run_until(edit world, it => it.new_lines.size == 2, it => it.step(:clover))
   expect world.new_lines.map(line => line.walk) == [walk, 60]
 }
 
 test "settings that the slider only passes through between two beats leave no trace" {
   var world = begun_with(60)
-  run_to(edit world, each(Stage.first_walk, Stage.lifting))
+  run_alone_to(edit world, :clover, each(Stage.first_walk, Stage.lifting))
   var untouched = copy world
   for walk in [300, 40, 60] { world.set_walk(walk) }
   world.step(:clover)

@@ -1,5 +1,6 @@
 import bytes
 import shading { vec2 }
+import ./helpers/worlds { finish_stroke }
 import ./layout { layout_of, speckled }
 import ./plan { Brush, Plan, Stroke }
 import ./rooms
@@ -70,13 +71,9 @@ test "a plan that no hand would draw comes through a link, and its scouts finish
   expect world.new_lines.all(line => line.plan == "Untitled (from a link)")
 }
 
-fn drawn(strokes: [Stroke]) -> World {
+fn world_after(strokes: [Stroke]) -> World {
   var world = World(Plan())
-  for stroke in strokes {
-    world.draw(stroke)
-    world.end_drawing()
-  }
-
+  for stroke in strokes { finish_stroke(edit world, stroke) }
   world
 }
 
@@ -93,7 +90,7 @@ test "whatever is drawn, its link opens with the same cells, letters, doors and 
   moves: [(Brush, Spot, Spot, Spot, Spot); 6],
 ) {
   set_time_limit(3m)
-  world = drawn(moves.map(((brush, x, y, to_x, to_y)) => {
+  world = world_after(moves.map(((brush, x, y, to_x, to_y)) => {
     Stroke { brush, from: vec2(F32(x), F32(y)), to: vec2(F32(to_x), F32(to_y)) }
   }))
 
@@ -102,7 +99,7 @@ test "whatever is drawn, its link opens with the same cells, letters, doors and 
 }
 
 fn three_rooms() -> World {
-  drawn([
+  world_after([
     Stroke { brush: :dig, from: vec2(140.5, 120.5), to: vec2(170.5, 120.5) },
     Stroke { brush: :dig, from: vec2(20.5, 20.5), to: vec2(60.5, 20.5) },
     Stroke { brush: :dig, from: vec2(160.5, 30.5), to: vec2(160.5, 30.5) },

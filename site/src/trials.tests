@@ -2,6 +2,7 @@
 // notebook says it was. These tests watch from outside, and go by the plan alone.
 import shading { Vec2, vec2 }
 import ./family { Family }
+import ./helpers/worlds { run_until }
 import ./household { Household, Stage }
 import ./plan { Brush, Plan, Stroke }
 import ./readout
@@ -62,13 +63,8 @@ fn is_scent_gone_from_just_the_mats(household: Household, plan: Plan) -> Bool {
 // `late` has each household whose room has gained a mat since its second walk began.
 type Watch { world: World, late: Set<Family> = Set() }
 
-fn Watch.run_until(edit self, stop: Stop) {
-  for _ in 0..1000 {
-    if @world.colony.households.any(household => household.stage()?.name == stop.name) { return }
-    @beat()
-  }
-
-  panic("the stage never came")
+fn Watch.has_reached(self, stop: Stop) -> Bool {
+  @world.colony.households.any(household => household.stage()?.name == stop.name)
 }
 
 fn Watch.beat(edit self) {
@@ -159,10 +155,10 @@ test "each survey is the trial that its line reports" (steps: [Step; 6]) {
   set_time_limit(3m)
   var watch = Watch { world: one_room() }
   for step in steps {
-    watch.run_until(step.stop)
+    run_until(edit watch, it => it.has_reached(step.stop), it => it.beat())
     for _ in 0..step.beats { watch.beat() }
     watch.change(step.change)
   }
 
-  watch.run_until(:deciding)
+  run_until(edit watch, it => it.has_reached(:deciding), it => it.beat())
 }

@@ -1,4 +1,5 @@
 import shading { vec2 }
+import ./helpers/worlds { finish_stroke, stage_of }
 import ./layout
 import ./opening
 import ./packing
@@ -61,18 +62,9 @@ fn stroke_of(brush: Brush, from: (u8, u8), to: (u8, u8)) -> Stroke {
   Stroke { brush, from: vec2(F32(from.0), F32(from.1)), to: vec2(F32(to.0), F32(to.1)) }
 }
 
-fn draw_line(edit world: World, brush: Brush, from: (u8, u8), to: (u8, u8)) {
-  world.draw(stroke_of(brush, from, to))
-  world.end_drawing()
-}
-
-fn stage_of(world: World, family: Family) -> household.Stage? {
-  world.colony.household(family).stage()
-}
-
 test "changing a room starts its survey over, and leaves the others alone" {
   var world = opening.first_world()
-  draw_line(edit world, :partition, (20, 27), (45, 27))
+  finish_stroke(edit world, stroke_of(:partition, (20, 27), (45, 27)))
   expect (stage_of(world, :foxglove), stage_of(world, :mint)) == (:leaving, :second_walk)
   world.advance(6.0)
   expect world.colony.holder_of(0) == :foxglove and stage_of(world, :foxglove) == :first_walk
@@ -80,14 +72,14 @@ test "changing a room starts its survey over, and leaves the others alone" {
 
 test "a new room has scouts within seconds, though every household was busy" {
   var world = opening.first_world()
-  draw_line(edit world, :dig, (66, 134), (66, 134))
+  finish_stroke(edit world, stroke_of(:dig, (66, 134), (66, 134)))
   world.advance(7.0)
   expect world.rooms.size == 9 and world.colony.holder_of(8) is not none
 }
 
 test "lifting a patch takes its scent at once, and the survey goes on" {
   var world = opening.first_world()
-  draw_line(edit world, :lift, (20, 27), (45, 27))
+  finish_stroke(edit world, stroke_of(:lift, (20, 27), (45, 27)))
   foxglove = world.colony.household(:foxglove)
   expect foxglove.stage() == :first_walk and 5000 < foxglove.wisps.size < 9000
   expect world.colony.household(:mint).wisps.is_empty() and world.rooms[0].area() == 1300
@@ -96,9 +88,9 @@ test "lifting a patch takes its scent at once, and the survey goes on" {
 test "what was found of a room is forgotten when it changes, and undo brings back its floor" {
   var world = World(one_box())
   world.advance(45.0)
-  draw_line(edit world, :dig, (150, 30), (150, 30))
+  finish_stroke(edit world, stroke_of(:dig, (150, 30), (150, 30)))
   expect world.findings.has(0)
-  draw_line(edit world, each(Brush.lift, Brush.fill), (25, 20), (25, 20))
+  finish_stroke(edit world, stroke_of(each(Brush.lift, Brush.fill), (25, 20), (25, 20)))
   expect not world.findings.has(0) and world.colony.invited_to(0) == :clover
   world.undo()
   world.undo()
@@ -124,7 +116,7 @@ type Meddling =
 
 fn meddle(edit world: World, meddling: Meddling) {
   match meddling {
-    :draw(brush, from, to) => draw_line(edit world, brush, from, to)
+    :draw(brush, from, to) => finish_stroke(edit world, stroke_of(brush, from, to))
     :send(family, name) => world.send(family, name)
     :load(scene) => world.load(Sheet.ready_made(scene))
     :undo => world.undo()
@@ -174,7 +166,7 @@ test "a mat in an empty room calls nobody from a survey, and the next who's free
   var world = busy_world()
   before = visits(world)
   expect before.all(((_, stage)) => stage == :first_walk) and world.colony.holder_of(9) is none
-  draw_line(edit world, :lift, (150, 120), (170, 120))
+  finish_stroke(edit world, stroke_of(:lift, (150, 120), (170, 120)))
   expect visits(world) == before
 
   // Rooms H and I have stood empty for just as long.
@@ -191,8 +183,7 @@ fn change_mats(edit world: World, change: MatChange) {
     :lay(name) | :clear(name) => {
       middle = (world.rooms[name].bounds.low + world.rooms[name].bounds.high) / 2
       brush: Brush = if change is :lay(_) { :lift } else { :dig }
-      world.draw(Stroke { brush, from: middle, to: middle })
-      world.end_drawing()
+      finish_stroke(edit world, Stroke { brush, from: middle, to: middle })
     }
     :undo => world.undo()
     :redo => world.redo()
@@ -257,9 +248,12 @@ test "whatever takes a plan off the board, one step brings it back" (edits: [Edi
 
 test "Undo gives back the letters of rooms that were joined, and leaves another's survey alone" {
   var world = World(Plan())
-  for x in [150, 60, 20] { draw_line(edit world, :dig, (u8(x), 20), (u8(x), 20)) }
+  for x in [150, 60, 20] {
+    finish_stroke(edit world, stroke_of(:dig, (u8(x), 20), (u8(x), 20)))
+  }
+
   apart = copy world.rooms
-  draw_line(edit world, :dig, (20, 20), (60, 20))
+  finish_stroke(edit world, stroke_of(:dig, (20, 20), (60, 20)))
   world.advance(3.0)
   survey = copy world.colony.household(:clover).visit
   expect world.rooms.size == 2 and world.colony.holder_of(0) == :clover
@@ -271,7 +265,7 @@ test "a resumed world has every step that Undo and Redo had, when there are more
   set_time_limit(3m)
   var world = World(Plan())
   for k in 0..110 {
-    draw_line(edit world, :dig, (u8(10 + k), 20), (u8(10 + k), 20))
+    finish_stroke(edit world, stroke_of(:dig, (u8(10 + k), 20), (u8(10 + k), 20)))
   }
 
   for _ in 0..each(0, 3, 100) { world.undo() }
