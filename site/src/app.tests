@@ -2,12 +2,14 @@ import shading { Vec2, vec2 }
 import test_tabs { BrowserTab, TestColor, becomes_true, css, open_tab, wait }
 import ./board
 import ./drawing/sparks
-import ./opening
-import ./looking {
-  color_at, colors_near, drag, is_blue, is_chalk, is_dark, is_felt, is_glint, is_gold, is_orange,
-  is_ring, is_white, is_green, is_pink, is_alarm, is_larva, is_sandstone, look_after, open_with_gpu,
-  wait_until_doing,
+import ./helpers/browsers { open_with_gpu }
+import ./helpers/canvas { drag, on_canvas }
+import ./helpers/controls { wait_until_doing }
+import ./helpers/looking {
+  color_at, colors_near, is_alarm, is_blue, is_chalk, is_dark, is_felt, is_glint, is_gold, is_green,
+  is_larva, is_orange, is_pink, is_ring, is_sandstone, is_white, look_after,
 }
+import ./opening
 
 with test_tabs
 
@@ -25,7 +27,7 @@ test "the first screen has rock, rooms, mats, partitions, trails, ants and glint
 
   // Room B's tag is just above the middle of its top wall.
   (tag, wall) =
-    (tab.bounding_box(css(".tag", text: "B 600 mm²")), looking.on_canvas(tab, 96.0, 15.0))
+    (tab.bounding_box(css(".tag", text: "B 600 mm²")), on_canvas(tab, 96.0, 15.0))
   canvas = tab.bounding_box(css("canvas"))
   expect (tag.x + tag.width / 2.0 - canvas.x - wall.0).abs() < 2.0
   expect 0.0 < canvas.y + wall.1 - tag.y - tag.height < 12.0

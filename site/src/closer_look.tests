@@ -4,8 +4,10 @@ import test_tabs { BrowserTab, TestColor, css }
 import ./board
 import ./drawing/sparks
 import ./geometry { Segment }
+import ./helpers/browsers { open_on_bare_rock }
+import ./helpers/canvas { click_at }
+import ./helpers/looking { is_gold, is_ring, is_white, look_after }
 import ./helpers/worlds { finish_stroke }
-import ./looking { click_at, is_gold, is_ring, is_white, look_after, open_on_bare_rock }
 import ./opening
 import ./plan { Stroke }
 import ./sheet { Sheet }

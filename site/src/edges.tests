@@ -1,6 +1,8 @@
 // How the picture shows the edges of the slab.
 import test_tabs
-import ./looking { color_at, dig_rows, drag, is_dark, look_after, open_on_bare_rock }
+import ./helpers/browsers { open_on_bare_rock }
+import ./helpers/canvas { dig_rows, drag }
+import ./helpers/looking { color_at, is_dark, look_after }
 
 with test_tabs
 

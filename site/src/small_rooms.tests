@@ -3,10 +3,10 @@ import shading { vec2 }
 import test_tabs { BrowserTab, TestColor, wait }
 import ./board
 import ./family { Family }
-import ./looking {
-  click_at, color_at, colors_near, drag, is_color_of, is_white, look_after, open_on_bare_rock,
-  wait_until_doing,
-}
+import ./helpers/browsers { open_on_bare_rock }
+import ./helpers/canvas { click_at, drag }
+import ./helpers/controls { wait_until_doing }
+import ./helpers/looking { color_at, colors_near, is_color_of, is_white, look_after }
 import ./plan { Plan, Stroke }
 
 with test_tabs

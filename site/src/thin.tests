@@ -3,10 +3,10 @@ import shading { Vec2, vec2 }
 import test_tabs { BrowserTab, TestColor, css, open_blank_tab, wait }
 import ./board { Rectangle }
 import ./dice { Dice }
-import ./looking {
-  areas_in, drag, is_chalk, is_dark, is_felt, look_after, open_on_one_room, open_paused, pause,
-  wait_until_doing,
-}
+import ./helpers/browsers { open_on_one_room, open_paused }
+import ./helpers/canvas { drag }
+import ./helpers/controls { areas_in, pause, wait_until_doing }
+import ./helpers/looking { is_chalk, is_dark, is_felt, look_after }
 import ./packing
 import ./plan { Ground, Plan }
 import ./sheet { Sheet, Steps }

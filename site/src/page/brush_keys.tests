@@ -1,7 +1,8 @@
 // Drawing with the keyboard alone. The brush starts at (66, 72), in the rock beside the plaza.
 import shading { vec2 }
 import test_tabs { BrowserTab, css, wait }
-import ../looking { click_at, open_on_bare_rock }
+import ../helpers/browsers { open_on_bare_rock }
+import ../helpers/canvas { click_at }
 import ../plan { Brush, Plan, Stroke }
 
 with test_tabs

@@ -1,10 +1,10 @@
 // The histogram, read as a viewer would read it: by the figures along its axis.
 import test_tabs { BoundingBox, BrowserTab, css }
 import ../board
+import ../helpers/browsers { open_on_bare_rock, open_on_carpets }
+import ../helpers/canvas { click_at, drag, lift_all_of_a }
+import ../helpers/controls { wait_until_doing }
 import ../rooms
-import ../looking {
-  click_at, drag, lift_all_of_a, open_on_bare_rock, open_on_carpets, wait_until_doing,
-}
 
 fn middle_of(box: BoundingBox) -> F64 { box.x + box.width / 2.0 }
 

@@ -1,6 +1,6 @@
 // The notebook's Plan column, and its buttons. None of this needs a GPU.
 import test_tabs { css, wait }
-import ../looking { open_without_gpu }
+import ../helpers/browsers { open_without_gpu }
 
 with test_tabs
 

@@ -1,9 +1,9 @@
 // What a reload brings back, and what happens when the browser's storage is full or damaged.
 import shading { vec2 }
 import test_tabs { BrowserTab, css, open_blank_tab, wait }
-import ../looking {
-  areas_in, dig_with_keys, listed, on_canvas, open_paused, open_without_gpu, pause,
-}
+import ../helpers/browsers { open_paused, open_without_gpu }
+import ../helpers/canvas { dig_with_keys, on_canvas }
+import ../helpers/controls { areas_in, listed, pause, wait_until_doing }
 import ../plan { Brush, Stroke }
 import ../scenes { Scene }
 
@@ -28,7 +28,7 @@ test "a reload keeps the notebook and its numbers, and surveys start afresh" {
   expect not tab.has_text(css(".slab"), "seems") and tab.has_text(css(".doing"), "first walk")
   expect tab.is_visible("Walks: 40 mm") and tab.is_disabled("Undo")
   expect notebook_cells(tab) == line
-  looking.wait_until_doing(tab, "voting")
+  wait_until_doing(tab, "voting")
   cells = notebook_cells(tab)
   expect cells[cells.size - 20] == "2" and cells[cells.size - 10..] == line
 

@@ -1,11 +1,12 @@
 // The lessons in the Floor plan list, at 1280 by 720.
 import test_tabs { BrowserTab, css, wait }
+import ../helpers/browsers { open_paused, open_without_gpu }
+import ../helpers/canvas { click_at, dig_with_keys, draw_three_rooms, three_rooms }
+import ../helpers/controls {
+  areas_in, listed, pause, question_in, save_as, saved_names, wait_until_doing,
+}
 import ../layout { Layout }
 import ../lesson { Heading, Lesson }
-import ../looking {
-  areas_in, click_at, dig_with_keys, draw_three_rooms, listed, open_paused, open_without_gpu, pause,
-  question_in, save_as, saved_names, three_rooms, wait_until_doing,
-}
 import ../packing
 
 with test_tabs

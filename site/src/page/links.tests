@@ -1,10 +1,11 @@
 // Handing a lesson on by a link, at 1280 by 720.
 import test_tabs { BrowserTab, css, wait }
-import ../layout { Layout }
-import ../looking {
-  areas_in, click_at, copied_link, draw_three_rooms, listed, open_paused, open_without_gpu, pause,
-  question_in, save_as, saved_names, three_rooms,
+import ../helpers/browsers { open_paused, open_without_gpu }
+import ../helpers/canvas { click_at, draw_three_rooms, three_rooms }
+import ../helpers/controls {
+  areas_in, copied_link, listed, pause, question_in, save_as, saved_names,
 }
+import ../layout { Layout }
 
 with test_tabs
 

@@ -1,6 +1,6 @@
 // What the page says. None of this needs a GPU.
 import test_tabs { BrowserTab, css, wait }
-import ../looking { open_without_gpu }
+import ../helpers/browsers { open_without_gpu }
 
 with test_tabs
 

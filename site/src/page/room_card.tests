@@ -1,9 +1,8 @@
 // What the selected room's card and its line in the notebook say, at 1280 by 720.
 import test_tabs { BrowserTab, becomes_true, css, wait }
-import ../looking {
-  click_at, drag, draw_three_rooms, listed, open_paused, question_in, lift_all_of_a,
-  open_on_bare_rock, open_on_carpets, open_on_one_room, save_as, wait_until_doing,
-}
+import ../helpers/browsers { open_on_bare_rock, open_on_carpets, open_on_one_room, open_paused }
+import ../helpers/canvas { click_at, drag, draw_three_rooms, lift_all_of_a }
+import ../helpers/controls { listed, question_in, save_as, wait_until_doing }
 import ../scenes { Scene }
 
 with test_tabs

@@ -1,7 +1,8 @@
 // The rooms' tags, and what the pointer does on them.
 import shading { Vec2, vec2 }
 import test_tabs { BrowserTab, css, wait }
-import ../looking { click_at, dig_rows, drag, on_canvas, open_on_bare_rock, open_with_gpu }
+import ../helpers/browsers { open_on_bare_rock, open_with_gpu }
+import ../helpers/canvas { click_at, dig_rows, drag, on_canvas }
 import ../plan { Brush, Stroke }
 import ../scenes { Scene }
 

@@ -1,9 +1,8 @@
 // Moving the slider while the scouts are out.
 import test_tabs { BrowserTab, TestColor, css, wait }
-import ../looking {
-  colors_near, copied_link, drag, is_dark, listed, look_after, open_on_one_room, open_paused,
-  open_without_gpu, save_as, wait_until_doing,
-}
+import ../helpers/browsers { open_on_one_room, open_paused, open_without_gpu }
+import ../helpers/controls { copied_link, listed, save_as, wait_until_doing }
+import ../helpers/looking { colors_near, is_dark, look_after }
 
 with test_tabs
 

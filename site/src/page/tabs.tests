@@ -2,9 +2,9 @@
 import test_tabs { BrowserTab, becomes_true, css, wait }
 import ../dice { Dice }
 import ../family { Family }
-import ../looking {
-  dig_with_keys, open_on_one_room, open_paused, open_without_gpu, pause, wait_until_doing,
-}
+import ../helpers/browsers { open_on_one_room, open_paused, open_without_gpu }
+import ../helpers/canvas { dig_with_keys }
+import ../helpers/controls { pause, wait_until_doing }
 
 with test_tabs
 
