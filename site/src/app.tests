@@ -1,13 +1,13 @@
-import shading { Vec2, vec2 }
-import test_tabs { BrowserTab, TestColor, becomes_true, css, open_tab, wait }
-import ./board
+import shading { vec2 }
+import test_tabs { becomes_true, css, open_tab, wait }
+import ./board { Rectangle }
 import ./drawing/sparks
 import ./helpers/browsers { open_with_gpu }
-import ./helpers/canvas { drag, on_canvas }
+import ./helpers/canvas { close_lens_on, drag, lens_on }
 import ./helpers/controls { wait_until_doing }
 import ./helpers/looking {
-  color_at, colors_near, is_alarm, is_blue, is_chalk, is_dark, is_felt, is_glint, is_gold, is_green,
-  is_larva, is_orange, is_pink, is_ring, is_sandstone, is_white, look_after,
+  color_at, colors_at, colors_near, is_alarm, is_blue, is_chalk, is_dark, is_felt, is_glint,
+  is_gold, is_green, is_larva, is_orange, is_pink, is_ring, is_sandstone, is_white, look_after,
 }
 import ./opening
 
@@ -27,7 +27,7 @@ test "the first screen has rock, rooms, mats, partitions, trails, ants and glint
 
   // Room B's tag is just above the middle of its top wall.
   (tag, wall) =
-    (tab.bounding_box(css(".tag", text: "B 600 mm²")), on_canvas(tab, 96.0, 15.0))
+    (tab.bounding_box(css(".tag", text: "B 600 mm²")), lens_on(tab).pixel_at(96.0, 15.0))
   canvas = tab.bounding_box(css("canvas"))
   expect (tag.x + tag.width / 2.0 - canvas.x - wall.0).abs() < 2.0
   expect 0.0 < canvas.y + wall.1 - tag.y - tag.height < 12.0
@@ -127,23 +127,19 @@ test "from close by, the followed scout's trail, second walk and crossings are w
   world.advance(5.0)
   hers = world.colony.household(:mint).scouts[299].survey
   expect tab.has_text(css(".sum"), "π × {hers.crossings.size} crossings")
-  colors_along = hers.trail.map(mark => color_in_room_b(tab, board.place_of(mark.line.middle())))
+
+  // Room B is 30 mm by 20, with its middle at (96, 25).
+  lens = close_lens_on(tab, Rectangle { low: vec2(81, 15), high: vec2(111, 35) })
+  colors_along = colors_at(tab, lens, hers.trail.map(mark => board.place_of(mark.line.middle())))
   white_marks = List.filled_by(100, k => k).filter(k => is_white(colors_along[k]))
   expect white_marks.size > 25 and white_marks.all(k => hers.trail[k].is_scented)
 
   dashes = hers.second_walk[..20].map(
     stride => board.place_of(stride.from).mix(board.place_of(stride.to), 0.2)
   )
-  expect dashes.count(place => is_gold(color_in_room_b(tab, place))) > 12
+  expect colors_at(tab, lens, dashes).count(is_gold) > 12
   rims = hers.crossings.map(crossing => sparks.place_of(crossing, hers) + vec2(0.42, 0))
-  expect rims.count(place => is_ring(color_in_room_b(tab, place))) * 2 > rims.size
-}
-
-// Room B is 30 mm by 20, with its middle at (96, 25). The close view has 4 mm around it.
-fn color_in_room_b(tab: BrowserTab, place: Vec2) -> TestColor {
-  box = tab.bounding_box(css("canvas"))
-  at = (place - vec2(96, 25)).to_f64() * min(box.width / 38.0, box.height / 28.0)
-  tab.color_at(css("canvas"), box.width / 2.0 + at.x, box.height / 2.0 + at.y)
+  expect colors_at(tab, lens, rims).count(is_ring) * 2 > rims.size
 }
 
 test "a click in a room selects it and digs nothing, and a drag enlarges it" {

@@ -5,8 +5,8 @@ import ./board
 import ./drawing/sparks
 import ./geometry { Segment }
 import ./helpers/browsers { open_on_bare_rock }
-import ./helpers/canvas { click_at }
-import ./helpers/looking { is_gold, is_ring, is_white, look_after }
+import ./helpers/canvas { Lens, click_at, close_lens_on }
+import ./helpers/looking { color_of_pixel, is_gold, is_ring, is_white, look_after }
 import ./helpers/worlds { finish_stroke }
 import ./opening
 import ./plan { Stroke }
@@ -45,20 +45,17 @@ fn look_into(tab: BrowserTab, click: Vec2) -> Sight {
   tab.click("Look closer")
   look_after(tab, time)
 
-  box = tab.bounding_box(css("canvas"))
-  (canvas, view) = (vec2(F32(box.width), F32(box.height)), world.rooms[0].bounds.widened(4))
-  scale = min(canvas.x / (view.high.x - view.low.x), canvas.y / (view.high.y - view.low.y))
-  origin = canvas / 2 - view.middle() * scale
+  lens = close_lens_on(tab, world.rooms[0].bounds)
   scout = world.colony.household(:clover).scouts[299]
   hers = scout.survey
   expect tab.texts(css(".areas dd"))[0] == "{world.rooms[0].area()} mm²"
   expect tab.texts(css(".crossings")) == ["{hers.crossings.size} crossings"]
   Sight {
-    marks: hers.trail.map(mark => line_at(mark.line, origin, scale)),
-    strides: hers.second_walk.map(stride => line_at(stride, origin, scale)),
-    crossings: hers.crossings.map(crossing => origin + sparks.place_of(crossing, hers) * scale),
-    scout: origin + scout.ant.from.mix(scout.ant.at, world.progress_of(:clover)) * scale,
-    reach: 2 * scale,
+    marks: hers.trail.map(mark => line_at(mark.line, lens)),
+    strides: hers.second_walk.map(stride => line_at(stride, lens)),
+    crossings: hers.crossings.map(crossing => lens.pixel_of(sparks.place_of(crossing, hers))),
+    scout: lens.pixel_of(scout.ant.from.mix(scout.ant.at, world.progress_of(:clover))),
+    reach: 2 * F32(lens.scale),
   }
 }
 
@@ -68,10 +65,10 @@ fn place_clicked(tab: BrowserTab, click: Vec2) -> Vec2 {
   vec2(shading.mix(board.center.x, click.x, F32(height / height.round())), click.y)
 }
 
-fn line_at(line: Segment, origin: Vec2, scale: F32) -> Line {
+fn line_at(line: Segment, lens: Lens) -> Line {
   Line {
-    from: origin + board.place_of(line.from) * scale,
-    to: origin + board.place_of(line.to) * scale,
+    from: lens.pixel_of(board.place_of(line.from)),
+    to: lens.pixel_of(board.place_of(line.to)),
   }
 }
 
@@ -88,10 +85,6 @@ fn Sight.is_between_rings(self, pixel: Vec2) -> Bool {
   @crossings.all(crossing => (pixel - crossing).length() > 6)
 }
 
-fn color_of(tab: BrowserTab, pixel: Vec2) -> TestColor {
-  tab.color_at(css("canvas"), F64(pixel.x), F64(pixel.y))
-}
-
 fn around(middle: Vec2, radius: F32) -> List<Vec2> {
   List.filled_by(8, k => middle + direction(F32(k) * 0.785) * radius)
 }
@@ -101,12 +94,12 @@ fn expect_small_rings(tab: BrowserTab, sight: Sight) {
   expect clear.size > 20
   for crossing in clear {
     rim = sight.pixels_at(around(crossing, 3) + around(crossing, 4) + around(crossing, 5))
-    expect rim.any(pixel => is_ring(color_of(tab, pixel)))
+    expect rim.any(pixel => is_ring(color_of_pixel(tab, pixel)))
   }
 
   beyond = clear.flat_map(place => around(place, 7) + around(place, 10) + around(place, 14))
   for pixel in sight.pixels_at(beyond) {
-    if sight.is_between_rings(pixel) { expect not is_ring(color_of(tab, pixel)) }
+    if sight.is_between_rings(pixel) { expect not is_ring(color_of_pixel(tab, pixel)) }
   }
 }
 
@@ -122,11 +115,11 @@ fn expect_thin_walk(
   along = sight.pixels_at(walk.flat_map(line => parts.map(part => line.from.mix(line.to, part))))
   between = along.filter(pixel => sight.is_between_rings(pixel))
   expect between.size > 20
-  expect between.count(pixel => is_its_color(color_of(tab, pixel))) * 4 > between.size * 3
+  expect between.count(pixel => is_its_color(color_of_pixel(tab, pixel))) * 4 > between.size * 3
   for k in 0..along.size by 5 {
     for pixel in sight.pixels_at(around(along[k], 2.5)) {
       if walk.all(line => line.distance_to(pixel) > 1.5) {
-        expect not is_its_color(color_of(tab, pixel))
+        expect not is_its_color(color_of_pixel(tab, pixel))
       }
     }
   }

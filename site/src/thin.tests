@@ -4,32 +4,21 @@ import test_tabs { BrowserTab, TestColor, css, open_blank_tab, wait }
 import ./board { Rectangle }
 import ./dice { Dice }
 import ./helpers/browsers { open_on_one_room, open_paused }
-import ./helpers/canvas { drag }
+import ./helpers/canvas { Lens, close_lens_on, drag, lens_on }
 import ./helpers/controls { areas_in, pause, wait_until_doing }
-import ./helpers/looking { is_chalk, is_dark, is_felt, look_after }
+import ./helpers/looking { colors_at, is_chalk, is_dark, is_felt, look_after }
 import ./packing
 import ./plan { Ground, Plan }
 import ./sheet { Sheet, Steps }
 
 with test_tabs
 
-// The colors at these places, while the canvas is fitted to this part of the board.
-fn colors_at(tab: BrowserTab, subject: Rectangle, places: [Vec2]) -> List<TestColor> {
-  box = tab.bounding_box(css("canvas"))
-  (canvas, extent) = (vec2(F32(box.width), F32(box.height)), subject.high - subject.low)
-  scale = min(canvas.x / extent.x, canvas.y / extent.y)
-  places.map(place => {
-    pixel = canvas / 2 + (place - subject.middle()) * scale
-    tab.color_at(css("canvas"), F64(pixel.x), F64(pixel.y))
-  })
-}
-
-// Returns the part of the board that's then in view, given the corners of room A.
-fn look_closer(tab: BrowserTab, low: Vec2, high: Vec2) -> Rectangle {
+// These are the corners of room A.
+fn look_closer(tab: BrowserTab, low: Vec2, high: Vec2) -> Lens {
   tab.click(css(".tag", showing: "A "))
   tab.click("Look closer")
   look_after(tab, 3s)
-  Rectangle { low, high }.widened(4)
+  close_lens_on(tab, Rectangle { low, high })
 }
 
 test "a partition that's shaved to 1 mm is seen all along" {
@@ -48,7 +37,7 @@ test "a partition that's shaved to 1 mm is seen all along" {
 
   wall = List.filled_by(33, k => vec2(40.5, 17 + F32(k) / 2))
   look_after(tab, 500ms)
-  expect colors_at(tab, board.whole, wall).all(is_chalk)
+  expect colors_at(tab, lens_on(tab), wall).all(is_chalk)
   expect colors_at(tab, look_closer(tab, vec2(15, 15), vec2(40, 35)), wall).all(is_chalk)
 }
 
@@ -60,9 +49,9 @@ test "a gap of 1 mm in a partition looks open" {
   drag(tab, (40.0, 10.0), (40.0, 18.6))
   drag(tab, (40.0, 22.4), (40.0, 30.0))
   expect areas_in(tab) == ["A 517"]
-  view = look_closer(tab, vec2(15, 15), vec2(66, 26))
-  expect colors_at(tab, view, [vec2(39.5, 20.5), vec2(40, 20.5), vec2(40.5, 20.5)]).all(is_dark)
-  expect colors_at(tab, view, [vec2(40, 19.5), vec2(40, 21.5)]).all(is_chalk)
+  lens = look_closer(tab, vec2(15, 15), vec2(66, 26))
+  expect colors_at(tab, lens, [vec2(39.5, 20.5), vec2(40, 20.5), vec2(40.5, 20.5)]).all(is_dark)
+  expect colors_at(tab, lens, [vec2(40, 19.5), vec2(40, 21.5)]).all(is_chalk)
 }
 
 test "mats that are 1 mm wide are seen, with bare floor between them" {
@@ -74,7 +63,7 @@ test "mats that are 1 mm wide are seen, with bare floor between them" {
   for y in [11.3, 29.7] { drag(tab, (20.5, y), (60.5, y)) }
   places = [vec2(40.5, 15.5), vec2(40.5, 25.5), vec2(40.5, 20.5)]
   look_after(tab, 500ms)
-  whole = colors_at(tab, board.whole, places)
+  whole = colors_at(tab, lens_on(tab), places)
   expect is_felt(whole[0]) and is_felt(whole[1]) and is_dark(whole[2])
 
   // A closer look dims the floor, so that the followed scout stands out.
@@ -145,9 +134,9 @@ fn is_joint(plan: Plan, corner: Vec2) -> Bool {
   })
 }
 
-fn expect_each_cell_seen(tab: BrowserTab, subject: Rectangle, plan: Plan) {
+fn expect_each_cell_seen(tab: BrowserTab, lens: Lens, plan: Plan) {
   places = places_in(speckled).map(middle => place_to_look(plan, middle))
-  colors = colors_at(tab, subject, places)
+  colors = colors_at(tab, lens, places)
   wrong = List
     .filled_by(places.size, k => (places[k], plan.at(places[k]), colors[k]))
     .filter(((_, ground, color)) => not looks_like(ground, color))
@@ -155,7 +144,7 @@ fn expect_each_cell_seen(tab: BrowserTab, subject: Rectangle, plan: Plan) {
 
   // No scout can get between two cells of wall that meet at a corner.
   joints = places_in(speckled).map(middle => middle + 0.5).filter(corner => is_joint(plan, corner))
-  expect colors_at(tab, subject, joints).filter(is_dark) == []
+  expect colors_at(tab, lens, joints).filter(is_dark) == []
 }
 
 test "in any plan, each cell looks like what it is" {
@@ -177,7 +166,7 @@ test "in any plan, each cell looks like what it is" {
   tab.visit("/")
   tab.click("Pause")
   look_after(tab, 500ms)
-  expect_each_cell_seen(tab, board.whole, plan)
+  expect_each_cell_seen(tab, lens_on(tab), plan)
   room = speckled.widened(2)
   expect_each_cell_seen(tab, look_closer(tab, room.low, room.high), plan)
 }

@@ -1,19 +1,47 @@
 // Where a place on the board is on the canvas, and drawing there.
+import shading { Vec2, vec2 }
 import test_tabs { BrowserTab, css }
+import ../board { Rectangle }
 
-// Where a place on the board is on the canvas, while the whole board is in view.
-pub fn on_canvas(tab: BrowserTab, x: F64, y: F64) -> (F64, F64) {
-  box = tab.bounding_box(css("canvas"))
-  scale = min(box.width / 192.0, box.height / 144.0)
-  (box.width / 2.0 + (x - 96.0) * scale, box.height / 2.0 + (y - 72.0) * scale)
+// How the canvas shows the board. The place `subject` is at the pixel `middle`, and `scale` is in
+// pixels to a millimeter. It's worked out apart from framing.stet, which it checks.
+pub data Lens { subject: Vec2, middle: (F64, F64), scale: F64 }
+
+// The canvas is fitted to this part of the board.
+pub fn lens_on(tab: BrowserTab, part: Rectangle = board.whole) -> Lens {
+  (box, extent) = (tab.bounding_box(css("canvas")), (part.high - part.low).to_f64())
+  Lens {
+    subject: part.middle(),
+    middle: (box.width / 2.0, box.height / 2.0),
+    scale: min(box.width / extent.x, box.height / extent.y),
+  }
+}
+
+// A closer look has 4 mm around the room.
+pub fn close_lens_on(tab: BrowserTab, room: Rectangle) -> Lens {
+  lens_on(tab, part: room.widened(4))
+}
+
+// Pixels are counted from the canvas's top left.
+pub fn Lens.pixel_at(self, x: F64, y: F64) -> (F64, F64) {
+  (@middle.0 + (x - F64(@subject.x)) * @scale, @middle.1 + (y - F64(@subject.y)) * @scale)
+}
+
+pub fn Lens.pixel_of(self, place: Vec2) -> Vec2 {
+  (left, top) = @pixel_at(F64(place.x), F64(place.y))
+  vec2(F32(left), F32(top))
+}
+
+pub fn point_at(tab: BrowserTab, place: (F64, F64)) {
+  (left, top) = lens_on(tab).pixel_at(place.0, place.1)
+  tab.point_at(css(".slab"), left, top)
 }
 
 // Drags the pointer across the board, and over any tags.
 pub fn drag(tab: BrowserTab, from: (F64, F64), to: (F64, F64)) {
-  (start, end) = (on_canvas(tab, from.0, from.1), on_canvas(tab, to.0, to.1))
-  tab.point_at(css(".slab"), start.0, start.1)
+  point_at(tab, from)
   tab.pointer_down()
-  tab.point_at(css(".slab"), end.0, end.1)
+  point_at(tab, to)
   tab.pointer_up()
 }
 

@@ -1,8 +1,8 @@
 // Looking at the picture, and telling its colors apart.
-import shading
+import shading { Vec2, vec2 }
 import test_tabs { BrowserTab, TestColor, css, wait }
 import ../family { Family }
-import ./canvas { on_canvas }
+import ./canvas { Lens, lens_on }
 
 // Lets this much time pass, and then draws a frame.
 pub fn look_after(tab: BrowserTab, time: Duration) {
@@ -12,19 +12,23 @@ pub fn look_after(tab: BrowserTab, time: Duration) {
   wait(250ms)
 }
 
+pub fn color_of_pixel(tab: BrowserTab, pixel: Vec2) -> TestColor {
+  tab.color_at(css("canvas"), F64(pixel.x), F64(pixel.y))
+}
+
+pub fn colors_at(tab: BrowserTab, lens: Lens, places: [Vec2]) -> List<TestColor> {
+  places.map(place => color_of_pixel(tab, lens.pixel_of(place)))
+}
+
+// This and the next are for when the whole board is in view.
 pub fn color_at(tab: BrowserTab, x: F64, y: F64) -> TestColor {
-  (left, top) = on_canvas(tab, x, y)
-  tab.color_at(css("canvas"), left, top)
+  colors_at(tab, lens_on(tab), [vec2(F32(x), F32(y))])[0]
 }
 
 // The colors of 25 places in a square of 4 mm.
 pub fn colors_near(tab: BrowserTab, x: F64, y: F64) -> List<TestColor> {
-  (left, top) = on_canvas(tab, x - 2.0, y - 2.0)
-  step = on_canvas(tab, x - 1.0, y).0 - left
-  List.filled_by(
-    25,
-    k => tab.color_at(css("canvas"), left + F64(k % 5) * step, top + F64(k / 5) * step),
-  )
+  corner = vec2(F32(x), F32(y)) - 2
+  colors_at(tab, lens_on(tab), List.filled_by(25, k => corner + vec2(F32(k % 5), F32(k / 5))))
 }
 
 // The color is far from any gray, and on the same side of the grays as the household's.
@@ -34,9 +38,7 @@ pub fn is_color_of(family: Family, color: TestColor) -> Bool {
   seen.length() > 30 and seen.dot(own) > 0.85 * seen.length() * own.length()
 }
 
-fn hue(r: Int, g: Int, b: Int) -> shading.Vec2 {
-  shading.vec2(F32(r) - F32(g + b) / 2, F32(g - b) * 0.866)
-}
+fn hue(r: Int, g: Int, b: Int) -> Vec2 { vec2(F32(r) - F32(g + b) / 2, F32(g - b) * 0.866) }
 
 pub fn is_dark(color: TestColor) -> Bool { max(color.r, max(color.g, color.b)) < 45 }
 pub fn is_sandstone(color: TestColor) -> Bool { 190 > color.r > color.g > color.b > 45 }

@@ -2,7 +2,7 @@
 import shading { vec2 }
 import test_tabs { BrowserTab, css, open_blank_tab, wait }
 import ../helpers/browsers { open_paused, open_without_gpu }
-import ../helpers/canvas { dig_with_keys, on_canvas }
+import ../helpers/canvas { dig_with_keys, point_at }
 import ../helpers/controls { areas_in, listed, pause, wait_until_doing }
 import ../plan { Brush, Stroke }
 import ../scenes { Scene }
@@ -190,10 +190,9 @@ test "whatever a brush is doing, a reload asks just if it would lose something" 
         ups: List<Text> = if y == 52.0 { ["shift+up", "shift+up"] } else { [] }
         for step in ups + ["shift+left", "shift+left", "space", "shift+left"] { tab.press(step) }
       } else {
-        (from, to) = (on_canvas(tab, 46.0, y), on_canvas(tab, 36.0, y))
-        tab.point_at(css(".slab"), from.0, from.1)
+        point_at(tab, (46.0, y))
         tab.pointer_down()
-        tab.point_at(css(".slab"), to.0, to.1)
+        point_at(tab, (36.0, y))
       }
 
       tab.reload()

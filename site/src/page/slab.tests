@@ -2,7 +2,7 @@
 import shading { Vec2, vec2 }
 import test_tabs { BrowserTab, css, wait }
 import ../helpers/browsers { open_on_bare_rock, open_with_gpu }
-import ../helpers/canvas { click_at, dig_rows, drag, on_canvas }
+import ../helpers/canvas { click_at, dig_rows, drag, lens_on, point_at }
 import ../plan { Brush, Stroke }
 import ../scenes { Scene }
 
@@ -19,7 +19,7 @@ fn open_carpets(has_touch_screen: Bool = false) -> BrowserTab {
 
 fn is_on_tag(tab: BrowserTab, text: Str, x: F64, y: F64) -> Bool {
   (tag, canvas) = (tab.bounding_box(css(".tag", text: text)), tab.bounding_box(css("canvas")))
-  (left, top) = on_canvas(tab, x, y)
+  (left, top) = lens_on(tab).pixel_at(x, y)
   0.0 < canvas.x + left - tag.x < tag.width and 0.0 < canvas.y + top - tag.y < tag.height
 }
 
@@ -35,7 +35,7 @@ test "a partition can begin on a room's tag" {
 
 // Puts a finger or the pointer down at the first of these places, and lifts it at the last.
 fn touch(tab: BrowserTab, is_finger: Bool, way: [(F64, F64)]) {
-  for k, (x, y) in way.map(((x, y)) => on_canvas(tab, x, y)) {
+  for k, (x, y) in way.map(((x, y)) => lens_on(tab).pixel_at(x, y)) {
     if not is_finger {
       tab.point_at(css(".slab"), x, y)
       if k == 0 { tab.pointer_down() }
@@ -68,7 +68,7 @@ test "with any tool, a click that slips four pixels does just what a steady one 
   tab.resize(width, height)
   tab.click("Pause")
   wait(500ms)
-  slip = 4.0 / (on_canvas(tab, 1.0, 0.0).0 - on_canvas(tab, 0.0, 0.0).0)
+  slip = 4.0 / lens_on(tab).scale
   (x, y) = snapped(tab, 99.0, 25.0)
   for tool in ["Dig", "Partition", "Lift floor", "Fill"] {
     tab.click(tool)
@@ -82,10 +82,10 @@ test "with any tool, a click that slips four pixels does just what a steady one 
 
 // The place on the board of the nearest whole pixel, which is all that a test's pointer can reach.
 fn snapped(tab: BrowserTab, x: F64, y: F64) -> (F64, F64) {
-  (canvas, (left, top)) = (tab.bounding_box(css("canvas")), on_canvas(tab, x, y))
-  scale = on_canvas(tab, x + 1.0, y).0 - left
+  (canvas, lens) = (tab.bounding_box(css("canvas")), lens_on(tab))
+  (left, top) = lens.pixel_at(x, y)
   (in_x, in_y) = (canvas.x + left, canvas.y + top)
-  (x + (in_x.round() - in_x) / scale, y + (in_y.round() - in_y) / scale)
+  (x + (in_x.round() - in_x) / lens.scale, y + (in_y.round() - in_y) / lens.scale)
 }
 
 fn to_place(pair: (F64, F64)) -> Vec2 { vec2(F32(pair.0), F32(pair.1)) }
@@ -183,8 +183,7 @@ test "with as many rooms as there can be, the tags still keep apart" {
 
 // It digs a ninth room, and doesn't let go.
 fn press_in_rock(tab: BrowserTab) {
-  (x, y) = on_canvas(tab, 66.0, 134.0)
-  tab.point_at(css(".slab"), x, y)
+  point_at(tab, (66.0, 134.0))
   tab.pointer_down()
 }
 
