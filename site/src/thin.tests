@@ -5,7 +5,7 @@ import ./board { Rectangle }
 import ./dice { Dice }
 import ./helpers/browsers { open_on_one_room, open_paused }
 import ./helpers/canvas { Lens, close_lens_on, drag, lens_on }
-import ./helpers/controls { areas_in, pause, wait_until_doing }
+import ./helpers/controls { areas_in, pause, pick_and_reload, wait_until_doing }
 import ./helpers/looking { colors_at, is_chalk, is_dark, is_felt, look_after }
 import ./packing
 import ./plan { Ground, Plan }
@@ -24,8 +24,7 @@ fn look_closer(tab: BrowserTab, low: Vec2, high: Vec2) -> Lens {
 test "a partition that's shaved to 1 mm is seen all along" {
   set_time_limit(6m)
   tab = open_paused()
-  tab.type("Floor plan", "Bare rock")
-  tab.reload()
+  pick_and_reload(tab, "Bare rock")
   pause(tab)
   corners = [(20.5, 20.5), (60.5, 20.5), (60.5, 29.5), (20.5, 29.5)]
   for k in 1..4 { drag(tab, corners[k - 1], corners[k]) }

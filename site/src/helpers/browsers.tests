@@ -36,22 +36,25 @@ pub fn open_paused(address: Str = "/", browser: Str = "tab") -> BrowserTab {
   tab
 }
 
-// It waits until the last plan's ants are out of the way.
-pub fn open_on_bare_rock(width: Int = 1280, height: Int = 720) -> BrowserTab {
-  tab = open_with_gpu()
+// ## On another plan
+
+// The world is running, and the first screen's ants are still leaving.
+pub fn open_on(
+  plan: Str,
+  width: Int = 1280,
+  height: Int = 720,
+  has_touch_screen: Bool = false,
+) -> BrowserTab {
+  tab = open_with_gpu(has_touch_screen: has_touch_screen)
   tab.resize(width, height)
-  tab.type("Floor plan", "Bare rock")
-  wait(6s)
+  tab.type("Floor plan", plan)
   tab
 }
 
-// Room A of Magic carpets is 504 mm², and has no mats.
-pub fn open_on_carpets(family_in_a: Family) -> BrowserTab {
-  tab = open_with_gpu()
-  tab.resize(1280, 720)
-  tab.type("Floor plan", "Magic carpets")
-  tab.click("A 504 mm²")
-  tab.click("Send {family_in_a.title}")
+// It waits until those ants are out of the way.
+pub fn open_on_bare_rock(width: Int = 1280, height: Int = 720) -> BrowserTab {
+  tab = open_on("Bare rock", width: width, height: height)
+  wait(6s)
   tab
 }
 
@@ -62,5 +65,13 @@ pub fn open_on_one_room() -> BrowserTab {
   drag(tab, (20.5, 20.5), (60.5, 20.5))
   tab.reload()
   expect tab.is_visible("A 537 mm²")
+  tab
+}
+
+// Room A of Magic carpets is 504 mm², and has no mats.
+pub fn open_and_send_to_a(family: Family) -> BrowserTab {
+  tab = open_on("Magic carpets")
+  tab.click("A 504 mm²")
+  tab.click("Send {family.title}")
   tab
 }

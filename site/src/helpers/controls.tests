@@ -7,6 +7,12 @@ pub fn pause(tab: BrowserTab) {
   wait(500ms)
 }
 
+// After a reload, the households set out together from camp, for the rooms from A on.
+pub fn pick_and_reload(tab: BrowserTab, plan: Str) {
+  tab.type("Floor plan", plan)
+  tab.reload()
+}
+
 // Waits until the selected room's card says this of its household.
 pub fn wait_until_doing(tab: BrowserTab, words: Str) {
   expect becomes_true(60s, () => tab.has_text(css(".doing"), words))

@@ -1,7 +1,7 @@
 // The histogram, read as a viewer would read it: by the figures along its axis.
 import test_tabs { BoundingBox, BrowserTab, css }
 import ../board
-import ../helpers/browsers { open_on_bare_rock, open_on_carpets }
+import ../helpers/browsers { open_and_send_to_a, open_on_bare_rock }
 import ../helpers/canvas { click_at, drag, lift_all_of_a }
 import ../helpers/controls { wait_until_doing }
 import ../rooms
@@ -76,7 +76,7 @@ test "a room of 16,124 mm² and its scouts' estimates are drawn where they are" 
 
 test "with the whole floor lifted, every scout is in one bar at 50,929" with test_tabs {
   set_time_limit(6m)
-  tab = open_on_carpets(:poppy)
+  tab = open_and_send_to_a(:poppy)
   wait_until_doing(tab, "Poppy's scouts are on their first walk")
   lift_all_of_a(tab)
   wait_until_doing(tab, "voting")
@@ -101,7 +101,7 @@ test "a room of one click has a scale that begins at 37.5" with test_tabs {
 
 test "an ordinary room keeps the usual scale" with test_tabs {
   set_time_limit(6m)
-  tab = open_on_carpets(:poppy)
+  tab = open_and_send_to_a(:poppy)
   wait_until_doing(tab, "Poppy's scouts are in camp, voting")
   expect_scale(tab, 75.0, 9600, [])
   expect tab.texts(css(".tick")) == ["100", "200", "400", "800", "1,600", "3,200", "6,400"]

@@ -1,6 +1,6 @@
 // What the selected room's card and its line in the notebook say, at 1280 by 720.
 import test_tabs { BrowserTab, becomes_true, css, wait }
-import ../helpers/browsers { open_on_bare_rock, open_on_carpets, open_on_one_room, open_paused }
+import ../helpers/browsers { open_and_send_to_a, open_on_bare_rock, open_on_one_room, open_paused }
 import ../helpers/canvas { click_at, drag, draw_three_rooms, lift_all_of_a }
 import ../helpers/controls { listed, question_in, save_as, wait_until_doing }
 import ../scenes { Scene }
@@ -20,7 +20,7 @@ test "a vote with no believer doesn't speak of the rest" {
 
 test "a household that turns down too small a room has rightly refused it" {
   set_time_limit(6m)
-  tab = open_on_carpets(:poppy)
+  tab = open_and_send_to_a(:poppy)
   wait_until_doing(tab, "Poppy's scouts are in camp, voting")
   tab.click("Notebook")
   expect line_of(tab, "Poppy")[7] == "Rightly refused it"
@@ -28,7 +28,7 @@ test "a household that turns down too small a room has rightly refused it" {
 
 test "the line of a household that's called away during its vote doesn't say that it moved in" {
   set_time_limit(6m)
-  tab = open_on_carpets(:clover)
+  tab = open_and_send_to_a(:clover)
   wait_until_doing(tab, "Clover's scouts are in camp, voting")
   tab.click(css(".tag", showing: "B 504"))
   tab.click("Send Clover")
@@ -86,7 +86,7 @@ fn expect_card_in_view(tab: BrowserTab) {
 
 test "the households' buttons are in view under a long verdict" {
   set_time_limit(6m)
-  tab = open_on_carpets(:poppy)
+  tab = open_and_send_to_a(:poppy)
   wait_until_doing(tab, "Poppy's scouts are on their first walk")
   lift_all_of_a(tab)
   wait_until_doing(tab, "voting")
@@ -96,7 +96,7 @@ test "the households' buttons are in view under a long verdict" {
 
 test "the households' buttons are in view under the line about a late lift" {
   set_time_limit(6m)
-  tab = open_on_carpets(:poppy)
+  tab = open_and_send_to_a(:poppy)
   tab.click("Lift floor")
   wait_until_doing(tab, "Poppy's scouts are on their second walk")
   wait(12s)
@@ -108,7 +108,7 @@ test "the households' buttons are in view under the line about a late lift" {
 
 test "the households' buttons are in view under both a late lift and a long verdict" {
   set_time_limit(6m)
-  tab = open_on_carpets(:poppy)
+  tab = open_and_send_to_a(:poppy)
   wait_until_doing(tab, "Poppy's scouts are on their second walk")
   lift_all_of_a(tab)
   wait_until_doing(tab, "voting")

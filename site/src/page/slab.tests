@@ -1,21 +1,13 @@
 // The rooms' tags, and what the pointer does on them.
 import shading { Vec2, vec2 }
 import test_tabs { BrowserTab, css, wait }
-import ../helpers/browsers { open_on_bare_rock, open_with_gpu }
+import ../helpers/browsers { open_on, open_on_bare_rock, open_with_gpu }
 import ../helpers/canvas { click_at, dig_rows, drag, lens_on, point_at }
+import ../helpers/controls { pause }
 import ../plan { Brush, Stroke }
 import ../scenes { Scene }
 
 with test_tabs
-
-fn open_carpets(has_touch_screen: Bool = false) -> BrowserTab {
-  tab = open_with_gpu(has_touch_screen: has_touch_screen)
-  tab.resize(1280, 720)
-  tab.click("Pause")
-  tab.type("Floor plan", "Magic carpets")
-  wait(500ms)
-  tab
-}
 
 fn is_on_tag(tab: BrowserTab, text: Str, x: F64, y: F64) -> Bool {
   (tag, canvas) = (tab.bounding_box(css(".tag", text: text)), tab.bounding_box(css("canvas")))
@@ -25,7 +17,8 @@ fn is_on_tag(tab: BrowserTab, text: Str, x: F64, y: F64) -> Bool {
 
 test "a partition can begin on a room's tag" {
   set_time_limit(6m)
-  tab = open_carpets()
+  tab = open_on("Magic carpets")
+  pause(tab)
   tab.click("Partition")
   expect is_on_tag(tab, "A 504 mm²", 33.0, 15.0)
   drag(tab, (33.0, 15.0), (33.0, 39.0))
@@ -94,7 +87,8 @@ fn to_place(pair: (F64, F64)) -> Vec2 { vec2(F32(pair.0), F32(pair.1)) }
 test "with any tool, a click on a tag only selects, and a drag from it draws from its very start" {
   set_time_limit(10m)
   is_finger = each(false, true)
-  tab = open_carpets(has_touch_screen: is_finger)
+  tab = open_on("Magic carpets", has_touch_screen: is_finger)
+  pause(tab)
   for k, brush in Brush.all {
     tab.click(["Dig", "Partition", "Lift floor", "Fill"][k])
     for (letter, start, end) in [("B", 13.0, 22.0), ("G", 134.0, 125.0)] {
@@ -189,7 +183,8 @@ fn press_in_rock(tab: BrowserTab) {
 
 test "a plan that's been dug in is your own, though Redo was pressed with the brush down" {
   set_time_limit(6m)
-  tab = open_carpets()
+  tab = open_on("Magic carpets")
+  pause(tab)
   press_in_rock(tab)
   tab.press("ctrl+shift+z")
   tab.pointer_up()
@@ -198,7 +193,8 @@ test "a plan that's been dug in is your own, though Redo was pressed with the br
 
 test "the lesson that was picked is named just while its plan is on the board" {
   set_time_limit(10m)
-  tab = open_carpets()
+  tab = open_on("Magic carpets")
+  pause(tab)
   (undo, redo) = ("ctrl+z", "ctrl+shift+z")
   for keys in [[undo, redo], [redo, undo], [undo, undo], [redo, redo]] {
     for is_held in [true, false] {
@@ -224,7 +220,8 @@ test "the lesson that was picked is named just while its plan is on the board" {
 
 test "a reload keeps a drawing, even one that only Undo still has, so the browser doesn't ask" {
   set_time_limit(6m)
-  tab = open_carpets()
+  tab = open_on("Magic carpets")
+  pause(tab)
   click_at(tab, 66.0, 134.0)
   is_off_the_board = each(false, true)
   if is_off_the_board { tab.type("Floor plan", "Bare rock") }

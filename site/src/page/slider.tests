@@ -1,18 +1,12 @@
 // Moving the slider while the scouts are out.
 import test_tabs { BrowserTab, TestColor, css, wait }
 import ../helpers/browsers { open_on_one_room, open_paused, open_without_gpu }
-import ../helpers/controls { copied_link, listed, save_as, wait_until_doing }
+import ../helpers/controls { copied_link, listed, pick_and_reload, save_as, wait_until_doing }
 import ../helpers/looking { colors_near, is_dark, look_after }
 
 with test_tabs
 
 fn slide(tab: BrowserTab, walk: Int) { tab.type("Length of a walk", "{walk}") }
-
-// After the reload, the seven households set out together for rooms A to G.
-fn set_out_on_carpets(tab: BrowserTab) {
-  tab.type("Floor plan", "Magic carpets")
-  tab.reload()
-}
 
 data Row { plan: Text, room: Text, seems: Int, mats: Text, walk: Text, note: Text }
 
@@ -59,7 +53,7 @@ fn floor_of_a(tab: BrowserTab) -> List<TestColor> {
 test "walks that are made longer in a pause go on from where they were" {
   set_time_limit(10m)
   tab = open_paused()
-  set_out_on_carpets(tab)
+  pick_and_reload(tab, "Magic carpets")
   tab.click("A 504 mm²")
   wait(6s)
   tab.click("Pause")
@@ -86,7 +80,7 @@ test "walks that are made longer in a pause go on from where they were" {
 test "walks that are made shorter end sooner, and the download says so too" {
   set_time_limit(6m)
   tab = open_without_gpu()
-  set_out_on_carpets(tab)
+  pick_and_reload(tab, "Magic carpets")
   wait(3s)
   slide(tab, 120)
   wait(32s)
@@ -100,7 +94,7 @@ test "walks that are made shorter end sooner, and the download says so too" {
 test "the last setting counts, even by the arrow keys, and none is a step of Undo" {
   set_time_limit(6m)
   tab = open_without_gpu()
-  set_out_on_carpets(tab)
+  pick_and_reload(tab, "Magic carpets")
   wait(3s)
   tab.click("Pause")
   slide(tab, 300)

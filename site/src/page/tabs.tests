@@ -4,7 +4,7 @@ import ../dice { Dice }
 import ../family { Family }
 import ../helpers/browsers { open_on_one_room, open_paused, open_without_gpu }
 import ../helpers/canvas { dig_with_keys }
-import ../helpers/controls { pause, wait_until_doing }
+import ../helpers/controls { pause, pick_and_reload, wait_until_doing }
 
 with test_tabs
 
@@ -86,8 +86,7 @@ test "each tab shows the other's lines, and Clear in one empties both for good" 
 test "two tabs whose surveys finish together each add their own lines" {
   set_time_limit(15m)
   first = open_without_gpu()
-  first.type("Floor plan", "Magic carpets")
-  first.reload()
+  pick_and_reload(first, "Magic carpets")
   second = open_without_gpu()
   wait(45s)
   rows = rows_in(first)
