@@ -7,6 +7,7 @@ import ./helpers/browsers { open_on_one_room, open_paused }
 import ./helpers/canvas { Lens, close_lens_on, drag, lens_on }
 import ./helpers/controls { areas_in, pause, pick_and_reload, wait_until_doing }
 import ./helpers/looking { colors_at, is_chalk, is_dark, is_felt, look_after }
+import ./helpers/notebook_rows { notebook_in }
 import ./packing
 import ./plan { Ground, Plan }
 import ./sheet { Sheet, Steps }
@@ -72,9 +73,7 @@ test "mats that are 1 mm wide are seen, with bare floor between them" {
   tab.set_gpu_drawing(false)
   tab.click("Play")
   wait_until_doing(tab, "voting")
-  tab.click("Notebook")
-  cells = tab.texts(css("tbody td"))
-  expect cells[3] == "537" and cells[5] == "16"
+  expect notebook_in(tab).map(row => (row.area, row.mats)) == [(537, 16)]
 }
 
 // ## Any plan at all

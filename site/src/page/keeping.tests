@@ -4,39 +4,34 @@ import test_tabs { BrowserTab, css, open_blank_tab, wait }
 import ../helpers/browsers { open_paused, open_without_gpu }
 import ../helpers/canvas { dig_with_keys, point_at }
 import ../helpers/controls { areas_in, listed, pause, wait_until_doing }
+import ../helpers/notebook_rows { notebook_in }
 import ../plan { Brush, Stroke }
 import ../scenes { Scene }
 
 with test_tabs
-
-fn notebook_cells(tab: BrowserTab) -> List<Text> {
-  tab.click("Notebook")
-  cells = tab.texts(css("tbody td"))
-  tab.click("Close")
-  cells
-}
 
 test "a reload keeps the notebook and its numbers, and surveys start afresh" {
   set_time_limit(4m)
   tab = open_without_gpu()
   tab.type("Length of a walk", "40")
   wait(10s)
-  line = notebook_cells(tab)
-  expect line[..3] == ["1", "Honest and crooked", "B"] and tab.has_text(css(".slab"), "seems")
+  [line] = notebook_in(tab) else panic("there should be one line")
+  expect (line.number, line.plan, line.room) == (1, "Honest and crooked", "B")
+  expect tab.has_text(css(".slab"), "seems")
   tab.reload()
   wait(1s)
   expect not tab.has_text(css(".slab"), "seems") and tab.has_text(css(".doing"), "first walk")
   expect tab.is_visible("Walks: 40 mm") and tab.is_disabled("Undo")
-  expect notebook_cells(tab) == line
+  expect notebook_in(tab) == [line]
   wait_until_doing(tab, "voting")
-  cells = notebook_cells(tab)
-  expect cells[cells.size - 20] == "2" and cells[cells.size - 10..] == line
+  rows = notebook_in(tab)
+  expect rows[0] == line and rows[1].number == 2
 
   tab.click("Notebook")
   tab.click("Clear")
   tab.click("Clear it")
   tab.reload()
-  expect notebook_cells(tab).is_empty() and tab.browser_messages() == []
+  expect notebook_in(tab).is_empty() and tab.browser_messages() == []
 }
 
 test "a reload keeps the steps of Undo and Redo, but not a stroke that's under way" {
@@ -74,10 +69,10 @@ test "tabs leave each other's boards alone, and a reload gives the board that wa
   }
 
   expect listed(first) == "Honest and crooked" and second.is_visible("Walks: 200 mm")
-  line = notebook_cells(first)
-  expect line.size == 10 and notebook_cells(second) == line
+  rows = notebook_in(first)
+  expect rows.size == 1 and notebook_in(second) == rows
   first.reload()
-  expect listed(first) == "Magic carpets" and notebook_cells(first) == line
+  expect listed(first) == "Magic carpets" and notebook_in(first) == rows
 }
 
 const failure = "couldn't be stored"

@@ -3,6 +3,7 @@ import test_tabs { BrowserTab, becomes_true, css, wait }
 import ../helpers/browsers { open_and_send_to_a, open_on_bare_rock, open_on_one_room, open_paused }
 import ../helpers/canvas { click_at, drag, draw_three_rooms, lift_all_of_a }
 import ../helpers/controls { listed, question_in, save_as, wait_until_doing }
+import ../helpers/notebook_rows { row_for }
 import ../scenes { Scene }
 
 with test_tabs
@@ -14,16 +15,14 @@ test "a vote with no believer doesn't speak of the rest" {
   wait_until_doing(tab, "voting")
   expect tab.texts(css(".verdict"))
     == ["In the last vote, none of the 321 believed that Clover would fit. They were right."]
-  tab.click("Notebook")
-  expect line_of(tab, "Clover")[7] == "Rightly refused it"
+  expect row_for(tab, "Clover").outcome == "Rightly refused it"
 }
 
 test "a household that turns down too small a room has rightly refused it" {
   set_time_limit(6m)
   tab = open_and_send_to_a(:poppy)
   wait_until_doing(tab, "Poppy's scouts are in camp, voting")
-  tab.click("Notebook")
-  expect line_of(tab, "Poppy")[7] == "Rightly refused it"
+  expect row_for(tab, "Poppy").outcome == "Rightly refused it"
 }
 
 test "the line of a household that's called away during its vote doesn't say that it moved in" {
@@ -33,10 +32,9 @@ test "the line of a household that's called away during its vote doesn't say tha
   tab.click(css(".tag", showing: "B 504"))
   tab.click("Send Clover")
   wait_until_doing(tab, "Clover's scouts are on their first walk")
+  row = row_for(tab, "Clover")
+  expect row.room == "A" and row.outcome == "Rightly chose it" and 429 <= row.median <= 579
   tab.click("Notebook")
-  [_, room, _, median, _, _, _, outcome, _] = line_of(tab, "Clover") else panic("no line")
-  expect room == "A" and outcome == "Rightly chose it"
-  expect median.to_int() is some(seems) and 429 <= seems <= 579
   expect not tab.has_text(css("dialog"), "Moved in")
 }
 
@@ -57,8 +55,7 @@ test "the card speaks of a vote only once it begins, and never of one that's cal
     wait_until_doing(tab, "voting")
     expect tab.texts(css(".verdict"))
       == ["In the last vote, 315 of 321 believed that Clover would fit. They were right."]
-    tab.click("Notebook")
-    expect line_of(tab, "Clover")[3] == "519"
+    expect row_for(tab, "Clover").median == 519
   } else {
     tab.click("Send Iris")
     tab.click("Play")
@@ -66,13 +63,6 @@ test "the card speaks of a vote only once it begins, and never of one that's cal
     tab.click("Notebook")
     expect tab.is_visible("No survey has been finished yet.")
   }
-}
-
-// The cells of the household's only line in the notebook.
-fn line_of(tab: BrowserTab, household: Str) -> List<Text> {
-  cells = tab.texts(css("tbody td"))
-  at = cells.find_where(cell => cell.starts_with(household)) else panic("it has no line")
-  cells[at - 6..at + 3]
 }
 
 // The panel hasn't been scrolled, and the window has the whole card and its seven buttons.
@@ -194,15 +184,16 @@ test "Flax's line outlasts a reload, and is in the download with its lesson's na
   wait_until_doing(tab, "Flax's scouts are in camp, voting")
   median = tab.texts(css(".areas dd"))[1].cut(' ').0.replace(",", "")
   tab.reload()
-  tab.click("Notebook")
-  expect line_of(tab, "Flax")[..4] == ["Felt, and walls", "B", "537", median]
-  tab.click("Close")
+  flax = row_for(tab, "Flax")
+  expect (flax.plan, flax.room, flax.area) == ("Felt, and walls", "B", 537)
+  expect "{flax.median}" == median
 
   save_as(tab, "=1+1")
   tab.click("Send Foxglove")
   wait_until_doing(tab, "Foxglove's scouts are in camp, voting")
+  foxglove = row_for(tab, "Foxglove")
+  expect foxglove.plan == "=1+1" and foxglove.need == 1120
   tab.click("Notebook")
-  expect line_of(tab, "Foxglove (1,120)")[0] == "=1+1"
   expect not tab.overflows_horizontally(css("dialog, th, td"))
   expect tab.bounding_boxes(css("th")).all(box => box.x + box.width < 1260.0)
   tab.click("Download")

@@ -3,31 +3,16 @@ import test_tabs { BrowserTab, TestColor, css, wait }
 import ../helpers/browsers { open_on_one_room, open_paused, open_without_gpu }
 import ../helpers/controls { copied_link, listed, pick_and_reload, save_as, wait_until_doing }
 import ../helpers/looking { colors_near, is_dark, look_after }
+import ../helpers/notebook_rows { Row, downloaded_from, notebook_in }
 
 with test_tabs
 
 fn slide(tab: BrowserTab, walk: Int) { tab.type("Length of a walk", "{walk}") }
 
-data Row { plan: Text, room: Text, seems: Int, mats: Text, walk: Text, note: Text }
-
-// The notebook's lines, with the oldest first.
-fn rows(tab: BrowserTab) -> List<Row> {
-  tab.click("Notebook")
-  cells = tab.texts(css("tbody td"))
-  tab.click("Close")
-  List
-    .filled_by(cells.size / 10, k => {
-      row = cells[k * 10..]
-      seems = row[4].to_int() else panic("it should be a number")
-      Row { plan: row[1], room: row[2], seems, mats: row[5], walk: row[6], note: row[9] }
-    })
-    .reversed()
-}
-
 // Waits until the notebook has this many lines, and returns them.
 fn first_rows(tab: BrowserTab, count: Size) -> List<Row> {
   for _ in 0..30 {
-    found = rows(tab)
+    found = notebook_in(tab)
     if found.size >= count { return found[..count] }
     wait(4s)
   }
@@ -36,11 +21,11 @@ fn first_rows(tab: BrowserTab, count: Size) -> List<Row> {
 }
 
 // There's one line for each of A to G, with this length. Returns them in that order.
-fn expect_seven(lines: [Row], walk: Str) -> List<Row> {
+fn expect_seven(lines: [Row], walk: Int) -> List<Row> {
   by_room = lines.sorted_by(row => row.room[..])
   expect by_room.map(row => row.room[..]).join("") == "ABCDEFG"
   expect by_room.all(row => row.walk == walk and row.note == "")
-  expect 429 <= by_room[0].seems <= 579
+  expect 429 <= by_room[0].median <= 579
   by_room
 }
 
@@ -73,8 +58,8 @@ test "walks that are made longer in a pause go on from where they were" {
   tab.set_gpu_drawing(false)
   wait_until_doing(tab, "voting")
   expect sum_in(tab) == ["300 mm", "300 mm"]
-  f = expect_seven(first_rows(tab, 7), "300")[5]
-  expect f.mats == "57" and 1000 <= f.seems <= 1350
+  f = expect_seven(first_rows(tab, 7), 300)[5]
+  expect f.mats == 57 and 1000 <= f.median <= 1350
 }
 
 test "walks that are made shorter end sooner, and the download says so too" {
@@ -84,11 +69,8 @@ test "walks that are made shorter end sooner, and the download says so too" {
   wait(3s)
   slide(tab, 120)
   wait(32s)
-  _ = expect_seven(rows(tab), "120")
-  tab.click("Notebook")
-  tab.click("Download")
-  walks = tab.downloads()[0].text().lines().map(line => line.split(',').list()[6])
-  expect walks == ["Walk mm", "120", "120", "120", "120", "120", "120", "120"]
+  _ = expect_seven(notebook_in(tab), 120)
+  expect downloaded_from(tab).map(row => row.walk) == [120; 7]
 }
 
 test "the last setting counts, even by the arrow keys, and none is a step of Undo" {
@@ -101,7 +83,7 @@ test "the last setting counts, even by the arrow keys, and none is a step of Und
   slide(tab, 160)
   for _ in 0..4 { tab.press_in("Length of a walk", "right") }
   tab.click("Play")
-  _ = expect_seven(first_rows(tab, 7), "240")
+  _ = expect_seven(first_rows(tab, 7), 240)
   expect listed(tab) == "Magic carpets"
   tab.click("Undo")
   expect listed(tab) == "Honest and crooked" and tab.is_disabled("Undo")
@@ -112,12 +94,12 @@ test "a survey that has come to its vote is over" {
   set_time_limit(10m)
   tab = open_on_one_room()
   wait_until_doing(tab, "Clover's scouts are in camp, voting.")
-  (tag, lines) = (tab.texts(css(".tag")), rows(tab))
-  expect lines.map(row => row.walk[..]) == ["200"] and tag == ["A 537 mm² seems {lines[0].seems}"]
+  (tag, lines) = (tab.texts(css(".tag")), notebook_in(tab))
+  expect lines.map(row => row.walk) == [200] and tag == ["A 537 mm² seems {lines[0].median}"]
   slide(tab, 60)
   wait_until_doing(tab, "Clover has moved in.")
-  expect tab.texts(css(".tag")) == tag and rows(tab) == lines
-  expect first_rows(tab, 2)[1].walk == "60"
+  expect tab.texts(css(".tag")) == tag and notebook_in(tab) == lines
+  expect first_rows(tab, 2)[1].walk == 60
 }
 
 test "the slider changes a saved lesson's surveys and its link, but not the lesson" {
@@ -129,7 +111,7 @@ test "the slider changes a saved lesson's surveys and its link, but not the less
   wait(3s)
   slide(tab, 300)
   first = first_rows(tab, 1)[0]
-  expect listed(tab) == "Short" and (first.plan, first.walk) == ("Short", "300")
+  expect listed(tab) == "Short" and (first.plan, first.walk) == ("Short", 300)
 
   other = open_without_gpu(copied_link(tab), browser: "student")
   expect other.is_visible("Walks: 300 mm")
@@ -137,7 +119,7 @@ test "the slider changes a saved lesson's surveys and its link, but not the less
 
   tab.type("Floor plan", "Bare rock")
   tab.type("Floor plan", "Short")
-  expect tab.is_visible("Walks: 120 mm") and first_rows(tab, 2)[1].walk == "120"
+  expect tab.is_visible("Walks: 120 mm") and first_rows(tab, 2)[1].walk == 120
 }
 
 test "the slider in one tab doesn't touch the surveys in another" {
@@ -147,6 +129,6 @@ test "the slider in one tab doesn't touch the surveys in another" {
   wait(3s)
   slide(first, 300)
   wait(52s)
-  for tab in [first, second] { expect rows(tab).map(row => copy row.walk) == ["200", "300"] }
+  for tab in [first, second] { expect notebook_in(tab).map(row => row.walk) == [200, 300] }
   expect second.is_visible("Walks: 200 mm")
 }

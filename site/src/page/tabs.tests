@@ -5,25 +5,16 @@ import ../family { Family }
 import ../helpers/browsers { open_on_one_room, open_paused, open_without_gpu }
 import ../helpers/canvas { dig_with_keys }
 import ../helpers/controls { pause, pick_and_reload, wait_until_doing }
+import ../helpers/notebook_rows { downloaded_from }
 
 with test_tabs
 
 const failure = "couldn't be stored"
 
-// The download's rows, with the oldest first. The notebook's table has to show the same ones.
-fn rows_in(tab: BrowserTab) -> List<List<Text>> {
-  tab.click("Notebook")
-  tab.click("Download")
-  shown = tab.texts(css("tbody td")).chunks(10).map(cells => cells[..7].join(","))
-  tab.click("Close")
-  file = tab.downloads().last()?.text() else panic("nothing was downloaded")
-  rows: List<List<Text>> = file.lines()[1..].map(row => row.split(',').list().map(cell => "{cell}"))
-  expect rows.map(cells => cells[..7].join(",")) == shown.reversed()
-  rows
-}
-
 // Each line's number and the length of its walks.
-fn walks_in(tab: BrowserTab) -> List<Text> { rows_in(tab).map(cells => "{cells[0]}: {cells[6]}") }
+fn walks_in(tab: BrowserTab) -> List<Text> {
+  downloaded_from(tab).map(row => "{row.number}: {row.walk}")
+}
 
 // Lets a paused tab go on until its next vote begins.
 fn write_line(tab: BrowserTab) {
@@ -68,13 +59,13 @@ test "each tab shows the other's lines, and Clear in one empties both for good" 
 
   second.type("Length of a walk", "60")
   write_line(second)
-  six = rows_in(first)
-  expect walks_in(first) == five + ["6: 60"] and rows_in(second) == six
+  six = downloaded_from(first)
+  expect walks_in(first) == five + ["6: 60"] and downloaded_from(second) == six
   reload_paused(first)
-  expect rows_in(first) == six
+  expect downloaded_from(first) == six
 
   clear(first)
-  expect rows_in(second).is_empty()
+  expect downloaded_from(second).is_empty()
   write_line(second)
   for tab in [first, second] {
     expect walks_in(tab) == ["1: 60"]
@@ -89,13 +80,13 @@ test "two tabs whose surveys finish together each add their own lines" {
   pick_and_reload(first, "Magic carpets")
   second = open_without_gpu()
   wait(45s)
-  rows = rows_in(first)
-  expect rows.map(cells => cells[0][..]) == List.filled_by(14, k => "{k + 1}").map(it => it[..])
-  expect rows.map(cells => cells[2][..]).sorted().join("") == "AABBCCDDEEFFGG"
+  rows = downloaded_from(first)
+  expect rows.map(row => row.number) == List.filled_by(14, k => k + 1)
+  expect rows.map(row => row.room[..]).sorted().join("") == "AABBCCDDEEFFGG"
   for tab in [second, first] {
-    expect rows_in(tab) == rows
+    expect downloaded_from(tab) == rows
     tab.reload()
-    expect rows_in(tab) == rows
+    expect downloaded_from(tab) == rows
   }
 }
 
@@ -126,7 +117,7 @@ test "Clear takes another tab's unstored line too, though the storage is still f
   clear(second)
   second.close()
   expect becomes_true(5s, () => not first.has_text(css("body"), failure))
-  expect rows_in(first).is_empty()
+  expect downloaded_from(first).is_empty()
 
   first.set_storage_full(false)
   write_line(first)
@@ -177,10 +168,10 @@ fn Class.do(edit self, k: Int, deed: Deed) {
 
   expect tab.browser_messages() == []
   if @is_full { return }
-  rows = rows_in(tab)
-  expect rows.map(cells => copy cells[7]).sorted() == @expected.sorted()
-  expect every at, cells in rows { cells[0] == "{at + 1}" }
-  expect rows_in(@tabs[1 - k]) == rows
+  rows = downloaded_from(tab)
+  expect rows.map(row => copy row.household).sorted() == @expected.sorted()
+  expect every at, row in rows { row.number == at + 1 }
+  expect downloaded_from(@tabs[1 - k]) == rows
 }
 
 // A survey takes seconds here, so there are only three draws.
