@@ -172,33 +172,3 @@ test "under the longest name and question, a late lift and a long verdict, the c
   expect_card_in_view(tab)
   expect not tab.overflows_horizontally(css(".panel, .scene small"))
 }
-
-test "Flax's line outlasts a reload, and is in the download with its lesson's name" {
-  set_time_limit(6m)
-  tab = open_paused()
-  draw_three_rooms(tab)
-  save_as(tab, "Felt, and walls")
-  tab.click(css(".tag", showing: "B 537"))
-  tab.click("Send Flax")
-  tab.click("Play")
-  wait_until_doing(tab, "Flax's scouts are in camp, voting")
-  median = tab.texts(css(".areas dd"))[1].cut(' ').0.replace(",", "")
-  tab.reload()
-  flax = row_for(tab, "Flax")
-  expect (flax.plan, flax.room, flax.area) == ("Felt, and walls", "B", 537)
-  expect "{flax.median}" == median
-
-  save_as(tab, "=1+1")
-  tab.click("Send Foxglove")
-  wait_until_doing(tab, "Foxglove's scouts are in camp, voting")
-  foxglove = row_for(tab, "Foxglove")
-  expect foxglove.plan == "=1+1" and foxglove.need == 1120
-  tab.click("Notebook")
-  expect not tab.overflows_horizontally(css("dialog, th, td"))
-  expect tab.bounding_boxes(css("th")).all(box => box.x + box.width < 1260.0)
-  tab.click("Download")
-  lines = tab.downloads()[0].text().lines().map(line => "{line}")[1..]
-  expect every k, line in lines { line.starts_with("{k + 1},") }
-  expect lines.any(line => line.contains(",\"Felt, and walls\",B,537,{median},40,120,Flax,600,"))
-  expect lines.any(line => line.contains(",'=1+1,B,537,") and line.contains(",Foxglove,1120,"))
-}

@@ -1,8 +1,9 @@
-// What the notebook says of surveys whose mats were changed. Each begins with Poppy in room A of
-// Magic carpets, which is 504 mm² and has no mats.
+// What becomes of a survey whose mats are changed. Each test begins with Poppy in room A of Magic
+// carpets, which is 504 mm² and has no mats.
 import shading { vec2 }
 import ./helpers/worlds { finish_stroke, run_all_to, stage_of }
 import ./household { Stage }
+import ./notebook { Line }
 import ./plan { Stroke }
 import ./readout
 import ./scenes { Scene }
