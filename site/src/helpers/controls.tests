@@ -23,6 +23,10 @@ pub fn areas_in(tab: BrowserTab) -> List<Text> {
   tab.texts(css(".tag")).map(text => text.cut_text(" mm²").0)
 }
 
+pub fn clear_notebook_in(tab: BrowserTab) {
+  for button in ["Notebook", "Clear", "Clear it", "Close"] { tab.click(button) }
+}
+
 // ## Lessons
 
 // What the Floor plan list shows while it's shut.

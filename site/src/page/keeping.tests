@@ -3,12 +3,29 @@ import shading { vec2 }
 import test_tabs { BrowserTab, css, open_blank_tab, wait }
 import ../helpers/browsers { open_paused, open_without_gpu }
 import ../helpers/canvas { dig_with_keys, point_at }
-import ../helpers/controls { areas_in, listed, pause, wait_until_doing }
-import ../helpers/notebook_rows { notebook_in }
+import ../helpers/controls {
+  areas_in, clear_notebook_in, listed, pause, save_as, saved_names, wait_until_doing,
+}
+import ../helpers/notebook_rows { notebook_in, row_for }
 import ../plan { Brush, Stroke }
 import ../scenes { Scene }
 
 with test_tabs
+
+test "the households have their head start until something has been stored" {
+  set_time_limit(4m)
+  tab = open_without_gpu()
+  wait(1s)
+  tab.reload()
+  expect tab.texts(css(".doing")) == ["Mint's scouts are on their second walk, counting crossings."]
+  wait_until_doing(tab, "voting")
+  tab.reload()
+  expect row_for(tab, "Mint").median == 1157
+  wait(1s)
+  expect tab.is_visible("Room B") and tab.is_disabled("Undo")
+  expect tab.texts(css(".doing"))
+    == ["Iris's scouts are on their first walk, each laying her own scent."]
+}
 
 test "a reload keeps the notebook and its numbers, and surveys start afresh" {
   set_time_limit(4m)
@@ -100,6 +117,44 @@ test "while a change can't be stored, the page says so, and the browser asks bef
   expect listed(tab) == (if is_freed { "Your own" } else { "Bare rock" })
 }
 
+test "after a lesson is refused, the browser asks before leaving until a later change is stored" {
+  set_time_limit(3m)
+  tab = open_without_gpu()
+  tab.set_storage_full(true)
+  save_as(tab, "Trap")
+  expect tab.has_text(css("dialog .danger"), failure)
+  tab.click("Cancel")
+  tab.set_storage_full(false)
+  has_slid = each(false, true)
+  if has_slid { tab.type("Length of a walk", "60") }
+  tab.reload()
+  expect tab.browser_messages() == (if has_slid { [] } else { ["Leave site?"] })
+  expect tab.is_visible(if has_slid { "Walks: 60 mm" } else { "Walks: 200 mm" })
+  expect saved_names(tab).is_empty()
+}
+
+type Sequel = saved_lesson | new_line | deleted_lesson | cleared_notebook
+
+test "a saved lesson or a new line is such a change, and a deletion or a Clear isn't" {
+  set_time_limit(4m)
+  tab = open_without_gpu()
+  save_as(tab, "One")
+  tab.set_storage_full(true)
+  save_as(tab, "Trap")
+  tab.click("Cancel")
+  tab.set_storage_full(false)
+  sequel = each(Sequel.all)
+  match sequel {
+    :saved_lesson => save_as(tab, "Two")
+    :new_line => wait_until_doing(tab, "voting")
+    :deleted_lesson => for button in ["Delete lesson", "Delete"] { tab.click(button) }
+    :cleared_notebook => clear_notebook_in(tab)
+  }
+
+  tab.reload()
+  expect tab.browser_messages().is_empty() == (sequel is :saved_lesson | :new_line)
+}
+
 test "a change that's stored late doesn't replace another tab's later one" {
   set_time_limit(3m)
   (first, second) = (open_without_gpu(), open_without_gpu())
@@ -124,6 +179,35 @@ test "a stored part that's damaged is left out with a message, and the others ar
   expect tab.is_visible("The stored board is damaged, and was left out.")
   expect tab.is_visible("The stored notebook is damaged, and was left out.")
   expect listed(tab) == "Honest and crooked" and tab.is_visible("Walks: 60 mm")
+}
+
+test "a damaged length of a walk is left out, and the next move of the slider replaces it" {
+  set_time_limit(3m)
+  message = "The stored length of a walk is damaged, and was left out."
+  tab = open_without_gpu()
+  tab.type("Floor plan", "Same area")
+  tab.type("Length of a walk", "60")
+  walk = tab.stored(:local, "walk") else panic("it should be stored")
+  tab.store(:local, "walk", walk.first_bytes(walk.size - 1))
+  tab.reload()
+  expect tab.is_visible(message) and listed(tab) == "Same area" and tab.is_visible("Walks: 200 mm")
+  tab.type("Length of a walk", "80")
+  tab.reload()
+  expect not tab.is_visible(message) and tab.is_visible("Walks: 80 mm")
+}
+
+test "when everything is damaged, each has its message" {
+  set_time_limit(3m)
+  tab = open_without_gpu()
+  for key in ["lesson/holed", "notebook", "walk", "board"] { tab.store(:local, key, "?") }
+  other = open_without_gpu("/#?")
+  expect other.texts(css(".toast")).map(text => text.cut_text(" is damaged").0) == [
+    "This link",
+    "A saved lesson",
+    "The stored notebook",
+    "The stored length of a walk",
+    "The stored board",
+  ]
 }
 
 // ## A brush that's down

@@ -3,8 +3,9 @@ import test_tabs { BrowserTab, css, wait }
 import ../helpers/browsers { open_paused, open_without_gpu }
 import ../helpers/canvas { click_at, dig_with_keys, draw_three_rooms, three_rooms }
 import ../helpers/controls {
-  areas_in, listed, pause, question_in, save_as, saved_names, wait_until_doing,
+  areas_in, listed, pause, pick_and_reload, question_in, save_as, saved_names, wait_until_doing,
 }
+import ../helpers/notebook_rows { notebook_in }
 import ../layout { Layout }
 import ../lesson { Heading, Lesson }
 import ../packing
@@ -29,6 +30,29 @@ test "Undo and Redo bring back each plan's letters, name and question, even afte
   expect areas_in(tab) == ["A", "B", "C", "D", "E", "F", "G", "H"].map(letter => "{letter} 504")
   expect listed(tab) == "Magic carpets" and question_in(tab).starts_with("Every room is 504 mm².")
   expect tab.is_visible("Walks: 300 mm")
+}
+
+test "the first seven surveys of a ready-made lesson give these figures" {
+  set_time_limit(6m)
+  (plan, figures, fooled_out) = each(
+    (
+      "Same area",
+      "A 600 578, B 600 606, C 600 553, D 600 578, E 600 578, F 600 578, G 600 299",
+      "D",
+    ),
+    (
+      "Partitions",
+      "A 1176 1157, B 1124 1061, C 1128 707, D 1080 979, E 1084 519, F 900 174, G 1066 727",
+      "E",
+    ),
+  )
+  tab = open_without_gpu()
+  pick_and_reload(tab, plan)
+  wait(45s)
+  rows = notebook_in(tab).sorted_by(row => row.room[..])
+  expect rows.map(row => "{row.room} {row.area} {row.median}").join(", ") == figures
+  expect rows.filter(row => row.outcome == "Fooled out of it").map(row => row.room[..])
+    == [fooled_out]
 }
 
 fn pressed(tab: BrowserTab) -> List<Text> {

@@ -1,8 +1,10 @@
 // What the selected room's card and its line in the notebook say, at 1280 by 720.
 import test_tabs { BrowserTab, becomes_true, css, wait }
 import ../helpers/browsers { open_and_send_to_a, open_on_bare_rock, open_on_one_room, open_paused }
-import ../helpers/canvas { click_at, drag, draw_three_rooms, lift_all_of_a }
-import ../helpers/controls { listed, question_in, save_as, wait_until_doing }
+import ../helpers/canvas { click_at, dig_with_keys, drag, draw_three_rooms, lift_all_of_a }
+import ../helpers/controls {
+  listed, pause, pick_and_reload, question_in, save_as, wait_until_doing,
+}
 import ../helpers/notebook_rows { row_for }
 import ../scenes { Scene }
 
@@ -63,6 +65,32 @@ test "the card speaks of a vote only once it begins, and never of one that's cal
     tab.click("Notebook")
     expect tab.is_visible("No survey has been finished yet.")
   }
+}
+
+test "another plan has the whole board in view again, and the same room selected if it has one" {
+  set_time_limit(6m)
+  tab = open_paused()
+  pick_and_reload(tab, "Magic carpets")
+  pause(tab)
+  tab.click("H 504 mm²")
+  expect tab.texts(css(".doing")) == ["Nobody is here just now."]
+  expect tab.texts(css(".areas dd")) == ["504 mm²", "not yet"] and tab.is_disabled("Follow another")
+  tab.click("Look closer")
+  wait(3s)
+  expect not are_all_tags_in_view(tab)
+
+  tab.type("Floor plan", "Same area")
+  wait(3s)
+  expect are_all_tags_in_view(tab) and tab.is_visible("Look closer")
+  expect tab.is_visible("Room H") and tab.texts(css(".areas dd"))[0] == "600 mm²"
+  tab.type("Floor plan", "Bare rock")
+  dig_with_keys(tab)
+  expect tab.is_visible("Room A")
+}
+
+fn are_all_tags_in_view(tab: BrowserTab) -> Bool {
+  slab = tab.bounding_box(css(".slab"))
+  tab.bounding_boxes(css(".tag")).count(box => box.overlaps(slab)) == 8
 }
 
 // The panel hasn't been scrolled, and the window has the whole card and its seven buttons.

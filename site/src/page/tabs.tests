@@ -4,7 +4,7 @@ import ../dice { Dice }
 import ../family { Family }
 import ../helpers/browsers { open_on_one_room, open_paused, open_without_gpu }
 import ../helpers/canvas { dig_with_keys }
-import ../helpers/controls { pause, pick_and_reload, wait_until_doing }
+import ../helpers/controls { clear_notebook_in, pause, pick_and_reload, wait_until_doing }
 import ../helpers/notebook_rows { downloaded_from }
 
 with test_tabs
@@ -21,10 +21,6 @@ fn write_line(tab: BrowserTab) {
   tab.click("Play")
   for stage in ["first walk", "second walk", "voting"] { wait_until_doing(tab, stage) }
   tab.click("Pause")
-}
-
-fn clear(tab: BrowserTab) {
-  for button in ["Notebook", "Clear", "Clear it", "Close"] { tab.click(button) }
 }
 
 fn reload_paused(tab: BrowserTab) {
@@ -64,7 +60,7 @@ test "each tab shows the other's lines, and Clear in one empties both for good" 
   reload_paused(first)
   expect downloaded_from(first) == six
 
-  clear(first)
+  clear_notebook_in(first)
   expect downloaded_from(second).is_empty()
   write_line(second)
   for tab in [first, second] {
@@ -114,7 +110,7 @@ test "Clear takes another tab's unstored line too, though the storage is still f
   first.set_storage_full(true)
   write_line(first)
   expect first.has_text(css("body"), failure)
-  clear(second)
+  clear_notebook_in(second)
   second.close()
   expect becomes_true(5s, () => not first.has_text(css("body"), failure))
   expect downloaded_from(first).is_empty()
@@ -153,7 +149,7 @@ fn Class.do(edit self, k: Int, deed: Deed) {
       @votes += 1
     }
     :clear => {
-      clear(tab)
+      clear_notebook_in(tab)
       @expected.clear()
     }
     :reload => if not tab.has_text(css("body"), failure) { reload_paused(tab) }
