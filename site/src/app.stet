@@ -5,28 +5,30 @@ import widgets/toasts
 import widgets/tooltips
 import ./page/brush_keys
 import ./page/dialogs { Dialogs }
-import ./page/keeping
 import ./page/links { BrowserCopier, Copier }
 import ./page/panel { Panel }
 import ./page/play
 import ./page/slab { Slab }
+import ./page/stored_board
+import ./page/stored_lessons
+import ./page/stored_notebook
 import ./page/toolbar { Toolbar }
 
 with Copier = BrowserCopier {}
 
 // Nothing that's kept is lost without asking.
-claim before keeping.clear_notebook() { dialog.confirm returned true }
-claim before keeping.remove_lesson(_) { dialog.confirm returned true }
+claim before stored_notebook.clear() { dialog.confirm returned true }
+claim before stored_lessons.remove(_) { dialog.confirm returned true }
 
-claim before keeping.keep_lesson(_) {
-  keeping.saved_as returned none or dialog.confirm returned true
+claim before stored_lessons.store(_) {
+  stored_lessons.named returned none or dialog.confirm returned true
 }
 
 claim never uses Storage.set except [
-  keeping.keep_lesson,
-  keeping.remove_lesson,
-  keeping.store_notebook,
-  keeping.store_waiting,
+  stored_lessons.store,
+  stored_lessons.remove,
+  stored_notebook.catch_up,
+  stored_board.store_waiting,
 ]
 
 var listener = shortcuts.Listener()

@@ -94,7 +94,7 @@ test "whatever is drawn, its link opens with the same cells, letters, doors and 
     Stroke { brush, from: vec2(F32(x), F32(y)), to: vec2(F32(to_x), F32(to_y)) }
   }))
 
-  other = opened(fragment_for(lesson_of(world.source(), world.sheet.layout, 200)))
+  other = opened(fragment_for(lesson_of(world.source([]), world.sheet.layout, 200)))
   expect other.plan == world.plan and other.rooms == world.rooms
 }
 
@@ -117,7 +117,7 @@ const handed_out =
 // A worksheet outlasts a release, so neither the format nor the way of choosing doors may drift.
 test "a link that was handed out in January 2027 still opens with the same rooms and doors" {
   world = opened(handed_out)
-  expect world.source() == :linked(Heading { name: "Trap", question: "Why?", walk: 120 })
+  expect world.source([]) == :linked(Heading { name: "Trap", question: "Why?", walk: 120 })
   expect world.plan == three_rooms().plan
   expect world.rooms.map(room => (rooms.letter(room.name), room.area(), room.door()))
     == [("A", 408, vec2(138.5, 115.5)), ("B", 537, vec2(62.5, 25.5)), ("C", 97, vec2(155.5, 28.5))]

@@ -1,7 +1,7 @@
 // The world as it is when the page opens.
 import ./ant { beats_per_second }
 import ./family { Family }
-import ./lesson { Lesson, WalkLength }
+import ./lesson { WalkLength }
 import ./rooms { Name }
 import ./scenes { Scene }
 import ./sheet { Sheet, Steps }
@@ -31,16 +31,15 @@ pub fn first_world() -> World {
 }
 
 // What earlier visits have left.
-pub data Leftovers { steps: Steps?, walk: WalkLength?, has_notebook: Bool, lessons: List<Lesson> }
+pub data Leftovers { steps: Steps?, walk: WalkLength?, has_notebook: Bool, has_lessons: Bool }
 
 pub fn world_from(leftovers: Leftovers) -> World {
-  if leftovers is Leftovers { steps: none, walk: none, has_notebook: false, lessons: [] } {
+  if leftovers is Leftovers { steps: none, walk: none, has_notebook: false, has_lessons: false } {
     return first_world()
   }
 
   steps = leftovers.steps else Steps { sheets: [Sheet.ready_made(:gallery)], at: 0 }
   var world = World.resumed(steps)
   if leftovers.walk is some(walk) { world.set_walk(walk) }
-  world.saved_lessons = leftovers.lessons
   world
 }

@@ -62,7 +62,6 @@ pub type World {
   pub readonly edits: Int = 0,
   pub readonly revision: Int = 0,
   pub strides: Strides = usual_strides,
-  pub saved_lessons: List<Lesson> = [],
   settled_plan: Plan,
   turn: Int = 0,
   part_turn: F64 = 0.0,
@@ -103,10 +102,10 @@ fn plan_of(step: Sheet) -> Plan {
 }
 
 // A plan is the viewer's own from the moment that her brush changes it, or that its lesson is
-// replaced or deleted.
-pub fn World.source(self) -> Source {
+// no longer among the saved ones.
+pub fn World.source(self, saved: [Lesson]) -> Source {
   is_gone = @sheet.source is :saved(heading)
-    and not @saved_lessons.any(saved => saved.heading == heading and saved.layout == @sheet.layout)
+    and not saved.any(it => it.heading == heading and it.layout == @sheet.layout)
   if is_gone or @is_drawing() { :own } else { @sheet.source }
 }
 
@@ -115,17 +114,18 @@ pub fn World.is_drawing(self) -> Bool { @plan != @settled_plan }
 
 // ## Time
 
-pub fn World.advance(edit self, seconds: F64) {
+// Here and in `step`, the saved lessons tell what a new line should call the plan.
+pub fn World.advance(edit self, seconds: F64, saved: [Lesson] = []) {
   @part_turn += seconds * F64(beats_per_second * Family.all.size)
   while @part_turn >= 1.0 {
-    @step(Family.all[@turn % Family.all.size])
+    @step(Family.all[@turn % Family.all.size], saved: saved)
     @turn += 1
     @part_turn -= 1.0
   }
 }
 
 // Moves one household on by a beat.
-pub fn World.step(edit self, family: Family) {
+pub fn World.step(edit self, family: Family, saved: [Lesson] = []) {
   // One line is written as each vote begins, and none at any other time.
   claim if old @colony.household(family).stage() != :deciding
       and @colony.household(family).stage() == :deciding {
@@ -146,7 +146,7 @@ pub fn World.step(edit self, family: Family) {
   household = @colony.household(family)
   if household.visit is some(visit) and visit.stage == :deciding and not was_voting {
     finding = Finding.of(household) else panic("every scout has reported")
-    @new_lines.insert(0, Line.of(visit, finding, @plan, @source().title()))
+    @new_lines.insert(0, Line.of(visit, finding, @plan, @source(saved).title()))
     @findings[visit.room.name] = finding
   }
 }

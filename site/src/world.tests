@@ -223,7 +223,7 @@ test "a stroke that was under way when a lesson was picked can be brought back" 
 type Edit = stroke(Brush, (u8, u8), (u8, u8)) | release | load(Scene) | undo | redo
 
 // All that a step of Undo has to bring back.
-fn shown(world: World) -> (Plan, List<Room>, Source) { (world.plan, world.rooms, world.source()) }
+fn shown(world: World) -> (Plan, List<Room>, Source) { (world.plan, world.rooms, world.source([])) }
 
 test "whatever takes a plan off the board, one step brings it back" (edits: [Edit; 4]) {
   set_time_limit(3m)

@@ -6,6 +6,7 @@ import widgets/dialog { Dialog }
 import widgets/shortcuts
 import ../spreadsheet
 import ./keeping
+import ./stored_notebook
 import ./toolbar
 
 type Topic = notebook | explanation
@@ -56,7 +57,8 @@ const columns: List<data_table.Column> = [
 ]
 
 view Surveys() {
-  live table = data_table.table(keeping.notebook, line => "{line.number}", columns, is_paged: false)
+  live table =
+    data_table.table(stored_notebook.lines, line => "{line.number}", columns, is_paged: false)
 
   <data_table.Table
     table={@table}
@@ -93,7 +95,7 @@ action ask_to_clear() {
 }
 
 fn download() {
-  text = spreadsheet.text_of(keeping.notebook)
+  text = spreadsheet.text_of(stored_notebook.lines)
   Files.download(File([text], "ant-surveys.csv", type: "text/csv"))
 }
 

@@ -3,9 +3,9 @@ import icons { Drawing, Icon }
 import widgets/dialog { Dialog }
 import widgets/toasts
 import ../lesson { Heading }
-import ./keeping
 import ./links { LinkDialog }
 import ./play
+import ./stored_lessons
 
 pub view LessonButtons() {
   var is_saving = false
@@ -45,7 +45,7 @@ view SaveDialog(on.close) {
       return
     }
 
-    if keeping.saved_as(heading.name) is some(saved) {
+    if stored_lessons.named(heading.name) is some(saved) {
       title = "Replace “{saved.heading.name}”?"
       detail = "A lesson with that name is already saved."
       if not await dialog.confirm(title, detail: detail, accept: "Replace", is_destructive: true) {
@@ -80,7 +80,7 @@ action ask_to_delete() {
   :saved(heading) = copy play.source else return
   (title, detail) = ("Delete “{heading.name}”?", "Its rooms will stay on the board, as your own.")
   if await dialog.confirm(title, detail: detail, accept: "Delete", is_destructive: true)
-      and not play.delete_lesson(heading.name) {
+      and not stored_lessons.remove(heading.name) {
     toasts.show("This browser wouldn't delete the lesson.", kind: :error, duration: 0s)
   }
 }

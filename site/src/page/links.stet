@@ -5,6 +5,7 @@ import widgets/dialog { Dialog }
 import widgets/toasts
 import ../link
 import ./play
+import ./warnings
 
 // The clipboard, behind a port so that a test can have it refuse.
 pub port Copier {
@@ -56,17 +57,10 @@ task open_link {
   fragment = router.fragment()
   if fragment.is_empty() { return }
   if link.lesson_in(fragment) is some(sent) and play.pick(sent, :linked(sent.heading)) {
-    complain.stop()
+    warnings.forget_damaged_link()
   } else {
-    complain()
+    warnings.tell_of_damaged_link()
   }
 
   router.replace(router.with_current_query("/"))
-}
-
-action complain() {
-  restart if running
-
-  words = "This link is damaged. Ask for it again."
-  _ = await toasts.show_with_button(words, "OK", kind: :error, duration: 0s)
 }

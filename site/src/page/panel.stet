@@ -4,9 +4,9 @@ import ../rooms
 import ../scenes { Scene }
 import ../sheet { Sheet, Source }
 import ../survey { most_strides, stride_mm }
-import ./keeping
 import ./play
 import ./room_card { RoomCard }
+import ./stored_lessons
 
 pub view Panel() {
   live area = if play.selected is some(name) and rooms.named(play.world.rooms, name) is some(room) {
@@ -49,13 +49,14 @@ fn value_of(source: Source) -> Text {
 fn pick(value: Str) {
   if Scene.from_name(value) is some(scene) { return play.load(Sheet.ready_made(scene)) }
   name = value.strip_prefix(saved_prefix) else return
-  if keeping.saved_as(name) is some(saved) and play.pick(saved, :saved(saved.heading)) { return }
+  if stored_lessons.named(name) is some(saved) and play.pick(saved, :saved(saved.heading)) {
+    return
+  }
+
   toasts.show("That lesson is damaged, and can't be opened.", kind: :error, duration: 10s)
 }
 
 view ScenePicker() {
-  live saved = play.world.saved_lessons
-
   <label class="scene">
     "Floor plan"
     <select aria-label="Floor plan" value={value_of(play.source)} on.change={pick(value)}>
@@ -63,7 +64,7 @@ view ScenePicker() {
         <option value={value_of(play.source)}>{play.source.title()}</option>
       }
       for scene in Scene.all { <option value={scene.name}>{scene.title}</option> }
-      for it in @saved key it.heading.name {
+      for it in stored_lessons.all key it.heading.name {
         <option value={value_of(:saved(it.heading))}>{it.heading.name}</option>
       }
     </select>

@@ -1,7 +1,5 @@
 // The world that the page shows, the clock that drives it, and the viewer's changes to it.
-import router
 import shading { Vec2 }
-import storage
 import ../board
 import ../family { Family }
 import ../household
@@ -14,6 +12,7 @@ import ../sheet { Sheet, Source }
 import ../survey { stride_mm }
 import ../world { World }
 import ./keeping
+import ./stored_lessons
 
 pub table Speed | title: Str | rate: F64 {
   paused        | "Pause"    | 0.0
@@ -21,9 +20,9 @@ pub table Speed | title: Str | rate: F64 {
   fast          | "Fast"     | 4.0
 }
 
-pub var world = opening.world_from(keeping.leftovers)
+pub var world = opening.world_from(keeping.leftovers())
 
-pub live source = @world.source()
+pub live source = @world.source(stored_lessons.all)
 pub live walk: WalkLength = @world.strides * stride_mm
 
 pub var speed = Speed.normal
@@ -66,7 +65,7 @@ task keep_time {
   var last_frame: F64? = none
   loop {
     seconds = await next_frame(edit last_frame)
-    @world.advance(seconds * @speed.rate)
+    @world.advance(seconds * @speed.rate, saved: stored_lessons.all)
     if not @world.new_lines.is_empty() { keeping.keep_lines(@world.take_lines()) }
   }
 }
@@ -102,23 +101,12 @@ pub fn pick(picked: Lesson, source: Source) -> Bool {
   true
 }
 
-// Both of these return false if the browser refuses.
+// Returns false if the browser refuses.
 pub fn save_lesson(heading: Heading) -> Bool {
   if not keeping.keep_lesson(Lesson { heading, layout: @world.sheet.layout }) { return false }
-  read_lessons()
   change_board(it => it.name_as(heading))
   true
 }
-
-pub fn delete_lesson(name: Str) -> Bool {
-  is_gone = keeping.remove_lesson(name)
-  read_lessons()
-  is_gone
-}
-
-fn read_lessons() { @world.saved_lessons = keeping.saved_lessons() }
-
-live other_tabs = storage.watch(keeping.lesson_prefix, on.outside_change: read_lessons())
 
 pub fn undo() { change_board(it => it.undo()) }
 
@@ -139,15 +127,6 @@ pub fn drag(place: Vec2) {
 }
 
 fn draw(from: Vec2, to: Vec2) { @world.draw(Stroke { brush: @brush, from, to }) }
-
-// A drawing is stored when the brush is lifted.
-live is_drawing = @world.is_drawing()
-
-task guard_drawing {
-  run while @is_drawing
-
-  await router.ask_before_leaving("Leave, and lose what you're drawing?")
-}
 
 pub fn release() {
   place = @brush_at.take() else return
