@@ -4,7 +4,7 @@
 // is stored once, under a key of its own, and is never rewritten. Two lines may then ask for the
 // same number, and every tab settles that in the same way.
 import bytes { Bytes }
-import ./notebook { Line }
+import ./notebook { Draft, Line }
 import ./packing
 
 // Older lines are torn out.
@@ -24,19 +24,22 @@ Entry is Bytes
 
 data Filed { key: Text, entry: Entry }
 
+// A line that has yet to be stored under its key.
+data Waiting { key: Text, draft: Draft, written_at: Int }
+
 // `tab` is different in every tab, and `added` counts that tab's lines. `stored` is in the
 // notebook's order, and `unstored` follows it.
 pub type Ledger {
   tab: Text,
   added: Int = 0,
   stored: List<Filed> = [],
-  unstored: List<Filed> = [],
+  unstored: List<Waiting> = [],
   cleared_at: Int = 0,
   pub readonly is_damaged: Bool = false,
 }
   // It never holds a line from before the last Clear that it has heard of.
   claim every filed in @stored { filed.entry.written_at > @cleared_at }
-  claim every filed in @unstored { filed.entry.written_at > @cleared_at }
+  claim every waiting in @unstored { waiting.written_at > @cleared_at }
 
 // Here and below, `texts` is all that the storage has under the notebook's keys.
 pub fn Ledger.new(tab: Str, texts: Map<Text, Text>) -> Ledger {
@@ -112,16 +115,15 @@ fn Ledger.numbers(self) -> List<Int> {
   numbers
 }
 
-// What the notebook shows, with the newest line first.
+// What the notebook shows, with the oldest line first.
 pub fn Ledger.lines(self) -> List<Line> {
-  var numbers = @numbers(), lines = List<Line>()
-  for _ in @unstored { numbers.push((numbers.last() else 0) + 1) }
-  for k, filed in @stored + @unstored {
-    lines.push(Line { ..filed.entry.line, number: numbers[k] })
+  var lines = List<Line>()
+  for k, number in @numbers() { lines.push(Line { ..@stored[k].entry.line, number }) }
+  for waiting in @unstored {
+    lines.push(waiting.draft.numbered((lines.last()?.number else 0) + 1))
   }
 
-  lines.reverse()
-  lines.truncate(most_lines)
+  lines.remove_range(0, max(lines.size - most_lines, 0))
   lines
 }
 
@@ -130,13 +132,12 @@ pub fn Ledger.lines(self) -> List<Line> {
 pub fn Ledger.has_unstored(self) -> Bool { not @unstored.is_empty() }
 
 // They're shown at once, and are unstored until `store` succeeds.
-pub fn Ledger.add(edit self, lines: [Line], now: Int) {
+pub fn Ledger.add(edit self, drafts: [Draft], now: Int) {
   // The clock may have been put back since the last Clear.
   written_at = max(now, @cleared_at + 1)
-  for line in lines {
+  for draft in drafts {
     @added += 1
-    entry = Entry { line, written_at, cleared_at: @cleared_at }
-    @unstored.push(Filed { key: "{prefix}/{@tab}/{@added}", entry })
+    @unstored.push(Waiting { key: "{prefix}/{@tab}/{@added}", draft, written_at })
   }
 }
 
@@ -147,7 +148,7 @@ pub fn Ledger.clear(edit self, texts: Map<Text, Text>, now: Int) -> Text {
   @read(texts)
   var time = max(now, @cleared_at + 1)
   for filed in @stored { time = max(time, filed.entry.written_at) }
-  for filed in @unstored { time = max(time, filed.entry.written_at) }
+  for waiting in @unstored { time = max(time, waiting.written_at) }
   @drop_until(time)
   packing.pack(time)
 }
@@ -159,7 +160,7 @@ pub fn Ledger.heed_clear(edit self, notice: Str) {
 fn Ledger.drop_until(edit self, time: Int) {
   cleared_at = max(@cleared_at, time)
   @stored.retain(filed => filed.entry.written_at > cleared_at)
-  @unstored.retain(filed => filed.entry.written_at > cleared_at)
+  @unstored.retain(waiting => waiting.written_at > cleared_at)
   @cleared_at = cleared_at
 }
 
@@ -186,8 +187,8 @@ pub fn Ledger.store(edit self, texts: Map<Text, Text>, set: fn(Str, Str?) -> Boo
   while @unstored.first() is some(first) {
     number += 1
     entry = Entry {
-      ..first.entry,
-      line: Line { ..first.entry.line, number },
+      line: first.draft.numbered(number),
+      written_at: first.written_at,
       cleared_at: @cleared_at,
     }
 

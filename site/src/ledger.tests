@@ -1,9 +1,8 @@
 // Tabs that write at the same moment, and see each other's writes late.
 
 // Its median tells it from any other line.
-fn line_of(seems: Int, number: Int = 0) -> Line {
-  Line {
-    number,
+fn draft_of(seems: Int) -> Draft {
+  Draft {
     plan: "Your own",
     room: "A",
     area: 537,
@@ -19,7 +18,7 @@ fn line_of(seems: Int, number: Int = 0) -> Line {
 
 // What an earlier release stored, for lines with these numbers.
 fn old_text(numbers: [Int]) -> Text {
-  packing.pack(numbers.map(number => line_of(number, number: number)))
+  packing.pack(numbers.map(number => draft_of(number).numbered(number)))
 }
 
 data Write { key: Text, text: Text? }
@@ -102,7 +101,7 @@ fn Browser.do(edit self, k: Which, deed: Deed) {
     :write | :write_two => for _ in 0..(if deed == :write { 1 } else { 2 }) {
       @written += 1
       @expected.push(@written)
-      @tabs[k].ledger.add([line_of(@written)], @now)
+      @tabs[k].ledger.add([draft_of(@written)], @now)
     }
     :clear => {
       texts = @seen_by(k)
@@ -136,10 +135,10 @@ fn Browser.settle(edit self) -> List<Line> {
   lines = @open_tab().ledger.lines()
   expect @tabs.all(tab => tab.ledger.lines() == lines and not tab.ledger.has_unstored())
   expect lines.map(line => line.number)
-    == List.filled_by(min(@expected.size, 500), k => @expected.size - k)
+    == List.filled_by(min(@expected.size, 500), k => @expected.size - k).reversed()
   medians = Set.of(lines.map(line => line.seems))
   expect medians.size == lines.size and lines.all(line => @expected.has(line.seems))
-  lines.reversed()
+  lines
 }
 
 type Past = nothing | a_few | nearly_full | overfull
@@ -203,17 +202,17 @@ test "a line that's written after Clear is kept, even if the clock has stopped o
 test "a damaged line is left out, and the others keep their numbers" {
   var browser = Browser(0)
   for _ in 0..3 { browser.do(0, :write) }
-  entry = Entry { line: line_of(2, number: 2), written_at: 1002, cleared_at: 0 }
+  entry = Entry { line: draft_of(2).numbered(2), written_at: 1002, cleared_at: 0 }
   text = each(
     "[]",
     packing.pack(Entry { ..entry, written_at: Int.max_value() }),
     packing.pack(Entry { ..entry, cleared_at: Int.max_value() }),
-    packing.pack(Entry { ..entry, line: line_of(2, number: Int.max_value()) }),
+    packing.pack(Entry { ..entry, line: draft_of(2).numbered(Int.max_value()) }),
   )
   browser.writes.push(Write { key: "notebook/1/2", text })
   browser.do(0, :hear_writes)
   ledger = browser.open_tab().ledger
-  expect ledger.is_damaged and ledger.lines().map(line => line.number) == [3, 1]
+  expect ledger.is_damaged and ledger.lines().map(line => line.number) == [1, 3]
   browser.do(0, each(Deed.write, Deed.clear))
   expect not browser.open_tab().ledger.is_damaged
 }
@@ -226,7 +225,8 @@ test "an earlier release's lines are read only if they're numbered as it would h
   right: List<List<Int>> = [[], [2, 1], List.filled_by(500, k => 700 - k)]
   for numbers in right {
     ledger = read_back(numbers)
-    expect not ledger.is_damaged and ledger.lines() == numbers.map(n => line_of(n, number: n))
+    expect not ledger.is_damaged
+      and ledger.lines() == numbers.reversed().map(n => draft_of(n).numbered(n))
   }
 
   wrong: List<List<Int>> = [

@@ -3,7 +3,6 @@ import ./family { Family }
 import ./helpers/worlds { run_alone_to, run_until }
 import ./household { Household, Stage }
 import ./lesson { WalkLength }
-import ./notebook { Line }
 import ./plan { Plan }
 import ./survey { Survey }
 import ./world { World }
@@ -75,7 +74,7 @@ test "a survey keeps its length if it's too late to change both walks, and the n
   world.set_walk(walk)
   expect_walks_of(60, edit world)
   run_until(edit world, it => it.new_lines.size == 2, it => it.step(:clover))
-  expect world.new_lines.map(line => line.walk) == [walk, 60]
+  expect world.new_lines.map(line => line.walk) == [60, walk]
 }
 
 test "settings that the slider only passes through between two beats leave no trace" {

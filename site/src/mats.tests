@@ -3,7 +3,7 @@
 import shading { vec2 }
 import ./helpers/worlds { finish_stroke, run_all_to, stage_of }
 import ./household { Stage }
-import ./notebook { Line }
+import ./notebook { Draft }
 import ./plan { Stroke }
 import ./readout
 import ./scenes { Scene }
@@ -20,17 +20,17 @@ fn poppy_at(stage: Stage) -> World {
   world
 }
 
-fn lines_for_a(world: World) -> List<Line> { world.new_lines.filter(line => line.room == "A") }
+fn lines_for_a(world: World) -> List<Draft> { world.new_lines.filter(line => line.room == "A") }
 
 // Lets Poppy's survey finish, and returns its line.
-fn only_line(edit world: World) -> Line {
+fn only_line(edit world: World) -> Draft {
   run_all_to(edit world, :poppy, :deciding)
   [line] = lines_for_a(world) else panic("room A should have one line")
   expect (line.household, line.need) == ("Poppy", 760)
   line
 }
 
-fn expect_fooled_by_half(line: Line) {
+fn expect_fooled_by_half(line: Draft) {
   expect line.mats == 50 and 880 <= line.seems <= 1150 and line.outcome == "Fooled into it"
   expect line.note == ""
 }
@@ -99,7 +99,7 @@ test "a lift during the second walk is marked late, and the next survey isn't" {
   expect does_card_say_late(world) == true
   world.send(:poppy, 0)
   run_all_to(edit world, :poppy, :deciding)
-  expect_fooled_by_half(lines_for_a(world)[0])
+  expect_fooled_by_half(lines_for_a(world)[1])
   expect does_card_say_late(world) == false
 }
 
@@ -129,5 +129,5 @@ test "a lift after the vote leaves its line alone, and has the room surveyed afr
   finish_stroke(edit world, the_lift)
   expect lines_for_a(world) == [line] and does_card_say_late(world) is none
   run_all_to(edit world, :poppy, :deciding)
-  expect_fooled_by_half(lines_for_a(world)[0])
+  expect_fooled_by_half(lines_for_a(world)[1])
 }

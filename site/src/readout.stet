@@ -1,11 +1,12 @@
 // What the page says about each room, in figures and in words.
 import ./estimate { SquareMillimeters }
 import ./family { Family }
+import ./finding { Finding }
 import ./household { Stage }
 import ./moving
 import ./rooms { Name }
 import ./survey { stride_mm }
-import ./world { Finding, World }
+import ./world { World }
 
 // How the scouts' estimate compares with the truth. They're allowed to be off by a fifth or so.
 pub type Error = too_small | fair | too_large

@@ -7,12 +7,11 @@ const headings: List<Text> = [
   "Outcome", "Note",
 ]
 
-// The notebook has its newest line first, and the file has its oldest.
 pub fn text_of(lines: [Line]) -> Text {
   // The writer that's meant for spreadsheets would let "-5" by, and would change "a,-b".
   var writer = csv.Writer.for_programs(',')
   writer.write_row(headings)
-  for line in reverse lines { writer.write_row(cells_of(line)) }
+  for line in lines { writer.write_row(cells_of(line)) }
   writer.take_text()
 }
 

@@ -88,7 +88,7 @@ fn Watch.check_card(self) {
   for room in @world.rooms {
     finding = readout.latest_finding(@world, room.name) else continue
     if readout.verdict(finding, room.area()).starts_with("In the last vote") {
-      line = @world.new_lines.first_where(line => line.room == rooms.letter(room.name))
+      line = @world.new_lines.last_where(line => line.room == rooms.letter(room.name))
       expect line is some(it) and (it.household, it.seems) == (finding.family.title, finding.seems)
     } else {
       expect @world.colony.households.any(household => {
@@ -100,7 +100,7 @@ fn Watch.check_card(self) {
 
 fn Watch.check_line(self, household: Household) {
   visit = household.visit else panic("only a visit writes a line")
-  line = @world.new_lines[0]
+  line = @world.new_lines.last() else panic("it has just written one")
   mats = visit.room.cells_from_door.count(cell => @world.plan.cells[cell] == :mat)
   expect (F64(line.mats) - F64(mats * 100) / F64(line.area)).abs() <= 0.5
   expect line.note == (if @late.has(household.family) { "Lifted late" } else { "" })

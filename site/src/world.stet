@@ -4,13 +4,11 @@ import extra/undo { History }
 import ./ant { beats_per_second }
 import ./board
 import ./colony { Colony }
-import ./estimate { SquareMillimeters }
 import ./family { Family }
-import ./household { Household }
+import ./finding { Finding }
 import ./lesson { Heading, Lesson, WalkLength }
-import ./notebook { Line }
+import ./notebook { Draft }
 import ./plan { Plan, Stroke }
-import ./report { Report }
 import ./rooms { Name, Room }
 import ./scout { Strides }
 import ./sheet { Sheet, Source, Steps, most_steps }
@@ -18,37 +16,10 @@ import ./survey { stride_mm }
 
 pub const usual_strides = 100
 
-// A household's report on a room. `seems` is the median of its estimates. They're all in a while
-// before it has voted, since its scouts have to run back to camp.
-pub data Finding {
-  family: Family,
-  report: Report,
-  seems: SquareMillimeters,
-  is_lifted_late: Bool,
-  has_voted: Bool,
-}
-
-// There's none until a scout has finished both of her walks.
-pub fn Finding.of(household: Household) -> Finding? {
-  claim if result is some(finding) {
-    finding.report == household.report() and finding.report.median() == finding.seems
-  }
-
-  (report, is_lifted_late) = (household.report(), try household.visit?.is_lifted_late)
-  has_voted = household.stage() is :deciding | :moving_in | :at_home
-  Finding {
-    family: household.family,
-    seems: try report.median(),
-    report,
-    is_lifted_late,
-    has_voted,
-  }
-}
-
 // `plan` changes as the viewer draws, and `settled_plan` is the one that the rooms were found in.
 // `sheet` has that same plan, with its letters and its source, and `edits` counts the changes to
 // it. `revision` goes up whenever the plan or the tunnels change, so that they can be drawn afresh.
-// `new_lines` have yet to be taken for the notebook, and the newest comes first.
+// `new_lines` have yet to be taken for the notebook, and the oldest comes first.
 // The households step in turn, which spreads their work over the frames. `turn` counts those steps,
 // and `part_turn` is how much of the time until the next has gone by.
 pub type World {
@@ -56,7 +27,7 @@ pub type World {
   pub readonly rooms: List<Room>,
   pub readonly colony: Colony,
   pub readonly findings: Map<Name, Finding> = Map(),
-  pub readonly new_lines: List<Line> = [],
+  pub readonly new_lines: List<Draft> = [],
   pub readonly sheet: Sheet,
   pub readonly history: History<Sheet>,
   pub readonly edits: Int = 0,
@@ -137,7 +108,9 @@ pub fn World.step(edit self, family: Family, saved: [Lesson] = []) {
   // A new line gives the length that each of the scouts really walked, both times.
   claim if @new_lines != old @new_lines {
     every scout in @colony.household(family).scouts {
-      @new_lines[0].walk == 2 * scout.survey.trail.size == 2 * scout.survey.second_walk.size
+      @new_lines[@new_lines.size - 1].walk
+        == 2 * scout.survey.trail.size
+        == 2 * scout.survey.second_walk.size
     }
   }
 
@@ -146,13 +119,12 @@ pub fn World.step(edit self, family: Family, saved: [Lesson] = []) {
   household = @colony.household(family)
   if household.visit is some(visit) and visit.stage == :deciding and not was_voting {
     finding = Finding.of(household) else panic("every scout has reported")
-    @new_lines.insert(0, Line.of(visit, finding, @plan, @source(saved).title()))
+    @new_lines.push(Draft.of(visit, finding, @plan, @source(saved).title()))
     @findings[visit.room.name] = finding
   }
 }
 
-// The oldest comes first.
-pub fn World.take_lines(edit self) -> List<Line> { replace(edit @new_lines, []).reversed() }
+pub fn World.take_lines(edit self) -> List<Draft> { replace(edit @new_lines, []) }
 
 // How far a household is through its latest beat, from 0 to 1.
 pub fn World.progress_of(self, family: Family) -> F32 {

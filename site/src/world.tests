@@ -1,5 +1,6 @@
 import shading { vec2 }
 import ./helpers/worlds { finish_stroke, stage_of }
+import ./household { Stage }
 import ./layout
 import ./opening
 import ./packing
@@ -148,7 +149,7 @@ test "whatever the viewer does, each room has at most one household" (steps: [Me
   }
 }
 
-fn visits(world: World) -> List<(Name?, household.Stage?)> {
+fn visits(world: World) -> List<(Name?, Stage?)> {
   world.colony.households.map(household => (household.holds(), household.stage()))
 }
 

@@ -1,7 +1,7 @@
 // The scouts' estimates of one room, beside its true area and their household's need.
 import ../family { Family }
+import ../finding { Finding }
 import ../histogram { Bar, Scale }
-import ../world { Finding }
 
 // The axis is `width` long. The margins are always kept for the bars that are beyond its ends, so
 // that it stays put when one appears. They also leave the markers' labels so much room that if both

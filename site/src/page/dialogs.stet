@@ -57,8 +57,8 @@ const columns: List<data_table.Column> = [
 ]
 
 view Surveys() {
-  live table =
-    data_table.table(stored_notebook.lines, line => "{line.number}", columns, is_paged: false)
+  live newest_first = stored_notebook.lines.reversed()
+  live table = data_table.table(@newest_first, line => "{line.number}", columns, is_paged: false)
 
   <data_table.Table
     table={@table}

@@ -2,7 +2,7 @@
 // have a file of their own, and this has the rule that joins them: a change that couldn't be stored
 // is tried again at each later one.
 import ../lesson { Lesson, WalkLength }
-import ../notebook { Line }
+import ../notebook { Draft }
 import ../opening { Leftovers }
 import ../sheet { Steps }
 import ./stored_board
@@ -30,8 +30,8 @@ pub fn keep_walk(walk: WalkLength) {
   store_waiting()
 }
 
-pub fn keep_lines(lines: [Line]) {
-  stored_notebook.add(lines)
+pub fn keep_lines(drafts: [Draft]) {
+  stored_notebook.add(drafts)
   store_waiting()
 }
 

@@ -4,11 +4,11 @@ import browser
 import page
 import storage
 import ../ledger { Ledger }
-import ../notebook { Line }
+import ../notebook { Draft }
 
 var book = Ledger(page.uuid(), texts())
 
-// The newest line comes first.
+// The oldest line comes first.
 pub live lines = @book.lines()
 
 pub live is_damaged = @book.is_damaged
@@ -36,7 +36,7 @@ live other_tabs = storage.watch(ledger.prefix, on.outside_change: catch_up())
 // ## Lines
 
 // They're unstored until `catch_up` succeeds.
-pub fn add(lines: [Line]) { @book.add(lines, Clock.now().ms()) }
+pub fn add(drafts: [Draft]) { @book.add(drafts, Clock.now().ms()) }
 
 // Returns true if there were lines waiting, and now there are none.
 pub fn store_waiting() -> Bool {
