@@ -5,16 +5,19 @@
 // same number, and every tab settles that in the same way.
 import bytes { Bytes }
 import ./notebook { Draft, Line }
+import ./old_notebook
 import ./packing
 
 // Older lines are torn out.
 const most_lines = 500
 
-// All of the notebook's keys begin with this. Earlier releases kept a list of its lines under it.
+// All of the notebook's keys begin with this, even the one that earlier releases used.
 pub const prefix = "notebook"
+expect old_notebook.key.starts_with(prefix)
 
-// It has the time of the last Clear. Times are in milliseconds since 1970, and 0 means never.
+// It has the time of the last Clear. Times are in milliseconds since 1970.
 const clear_key = "notebook/cleared"
+const never_cleared = 0
 
 // The line's number is the one that was next after all that its tab knew of, and `cleared_at` is
 // the last Clear that it knew of.
@@ -34,7 +37,7 @@ pub type Ledger {
   added: Int = 0,
   stored: List<Filed> = [],
   unstored: List<Waiting> = [],
-  cleared_at: Int = 0,
+  cleared_at: Int = never_cleared,
   pub readonly is_damaged: Bool = false,
 }
   // It never holds a line from before the last Clear that it has heard of.
@@ -79,25 +82,27 @@ fn time_in(text: Str) -> Int? {
   if is_time(time) { time } else { none }
 }
 
-// There's none if the text is damaged.
+// There are none if the text is damaged.
 fn entries_in(key: Str, text: Str) -> List<Entry>? {
-  if key == prefix {
-    return (try old_lines_in(text)).map(line => Entry { line, written_at: 1, cleared_at: 0 })
+  if key == old_notebook.key {
+    (try old_notebook.lines_in(text)).map(undated)
+  } else {
+    [try entry_in(text)]
   }
+}
 
+fn entry_in(text: Str) -> Entry? {
   entry = try packing.unpack<Entry>(text)
   is_sound = 1 <= entry.line.number <= u32.max_value()
     and is_time(entry.written_at)
     and is_time(entry.cleared_at)
-  if is_sound { [entry] } else { none }
+  if is_sound { entry } else { none }
 }
 
-// There's none unless they're numbered as an earlier release would have numbered them.
-fn old_lines_in(text: Str) -> List<Line>? {
-  lines = try packing.unpack<List<Line>>(text)
-  written = Int(try u32.of(lines.first()?.number else 0))
-  is_in_order = every k, line in lines { line.number == written - k }
-  if is_in_order and lines.size == min(written, most_lines) { lines } else { none }
+// An earlier release's line has no time, so it's given the first one after `never_cleared`. It's
+// then shown until there's a Clear, and any Clear takes it.
+fn undated(line: Line) -> Entry {
+  Entry { line, written_at: never_cleared + 1, cleared_at: never_cleared }
 }
 
 // The number that it asks for. It asks for none if its tab had yet to hear of the last Clear.
@@ -170,7 +175,8 @@ fn Ledger.drop_until(edit self, time: Int) {
 // or removes one, and returns false if it can't.
 pub fn Ledger.store(edit self, texts: Map<Text, Text>, set: fn(Str, Str?) -> Bool) {
   @read(texts)
-  lacks_clear = @cleared_at > (texts.get(clear_key).map(text => time_in(text) else 0) else 0)
+  stored_clear = texts.get(clear_key).map(text => time_in(text)) else none
+  lacks_clear = @cleared_at > (stored_clear else never_cleared)
   if not lacks_clear and not @has_unstored() { return }
 
   // What's cleared, torn out or damaged goes first, to make room.
