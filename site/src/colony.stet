@@ -84,7 +84,7 @@ pub fn Colony.send_anyone(edit self, name: Name) {
 // The same, except that nobody is called from a survey of another room, or from acting on one. If
 // they're all busy, the room counts as having stood empty for longest.
 pub fn Colony.send_anyone_free(edit self, name: Name) {
-  free = Family.all.filter(family => @household(family).stage() is none | :leaving | :at_home)
+  free = Family.all.filter(family => @household(family).is_free())
   match @surveyor_for(name, free) {
     some(family) => @send(family, name)
     none => @last_held[name] = -1

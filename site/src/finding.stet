@@ -21,12 +21,11 @@ pub fn Finding.of(household: Household) -> Finding? {
   }
 
   (report, is_lifted_late) = (household.report(), try household.visit?.is_lifted_late)
-  has_voted = household.stage() is :deciding | :moving_in | :at_home
   Finding {
     family: household.family,
     seems: try report.median(),
     report,
     is_lifted_late,
-    has_voted,
+    has_voted: household.has_voted(),
   }
 }

@@ -105,6 +105,26 @@ pub fn Household.stage(self) -> Stage? {
   if @visit is some(visit) { visit.stage } else { none }
 }
 
+// ## Groups of stages
+// The claims spell these out for themselves, so that a slip here can't change them too.
+
+// Its scouts have yet to begin their second walk.
+fn Household.is_laying_trails(self) -> Bool { @stage() is :first_walk | :lifting }
+
+// Its scouts have yet to come back from their second walk.
+pub fn Household.is_surveying(self) -> Bool { @stage() is :first_walk | :lifting | :second_walk }
+
+// Its vote has begun, and it hasn't left.
+pub fn Household.has_voted(self) -> Bool { @stage() is :deciding | :moving_in | :at_home }
+
+// It has chosen the room, and is in it or on its way there.
+pub fn Household.has_taken_room(self) -> Bool { @stage() is :moving_in | :at_home }
+
+// It can be called away without spoiling a survey, or a move.
+pub fn Household.is_free(self) -> Bool { @stage() is none | :leaving | :at_home }
+
+// ## A visit
+
 // The room that it has to itself. It gives that up as soon as it begins to leave.
 pub fn Household.holds(self) -> rooms.Name? {
   if @visit is some(visit) and visit.stage != :leaving { visit.room.name } else { none }
@@ -120,7 +140,7 @@ pub fn Household.report(self) -> Report {
 
   var report = Report(@family.need)
   visit = @visit else return report
-  if visit.stage is :first_walk | :lifting { return report }
+  if @is_laying_trails() { return report }
   for scout in @scouts {
     if scout.survey.second_walk.size == visit.strides { report.add(scout.survey) }
   }
@@ -130,7 +150,7 @@ pub fn Household.report(self) -> Report {
 
 // How many of the members, counting from the last, have been led to a room with no berth for them.
 pub fn Household.left_outside(self) -> Size {
-  if @visit is some(visit) and visit.stage is :moving_in | :at_home {
+  if @has_taken_room() and @visit is some(visit) {
     moving.left_outside(@family.need, visit.room.area())
   } else {
     0
@@ -169,8 +189,8 @@ pub fn Household.heed_length(edit self, wanted: Strides) {
       and now.stage == if now.strides == was.strides { was.stage } else { Stage.first_walk }
   }
 
+  if not @is_laying_trails() { return }
   edit visit = @visit else return
-  if visit.stage is not :first_walk | :lifting { return }
   var strides = wanted
   for scout in @scouts { strides = max(strides, scout.survey.trail.size) }
   if strides == visit.strides { return }

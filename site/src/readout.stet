@@ -72,7 +72,7 @@ pub data Followed { family: Family, number: Size }
 // She's followed for as long as her household is surveying the room.
 pub fn followed_in(world: World, name: Name, number: Size) -> Followed? {
   family = try world.colony.holder_of(name)
-  if world.colony.household(family).stage() is :moving_in | :at_home { return none }
+  if world.colony.household(family).has_taken_room() { return none }
   Followed { family, number }
 }
 

@@ -246,7 +246,7 @@ fn World.heed_mats(edit self, room: Room, before: Plan) {
 
   if has_gained { @colony.lift_new_mats(room.name, @plan, before) }
   _ = @findings.swap_remove(room.name)
-  is_being_walked = @colony.holder_of(room.name) is some(family)
-    and @colony.household(family).stage() is :first_walk | :lifting | :second_walk
+  is_being_walked =
+    @colony.holder_of(room.name) is some(family) and @colony.household(family).is_surveying()
   if has_lost or not is_being_walked { @colony.send_anyone_free(room.name) }
 }

@@ -24,7 +24,7 @@ pub fn Figures.new(household: Household) -> Figures {
   var all = List<Figure>(), settled = List<Vec2>(), stranded = List<Vec2>()
   for k, member in household.members {
     all.push(figure_of(member, k, has_larva: true))
-    if household.stage() is not :moving_in | :at_home or not member.has_arrived() { continue }
+    if not household.has_taken_room() or not member.has_arrived() { continue }
     has_berth = k < household.members.size - household.left_outside()
     if has_berth { settled.push(member.spot) } else { stranded.push(member.spot) }
   }
