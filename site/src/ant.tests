@@ -1,6 +1,6 @@
 // Where ants put their feet when they aren't striding: on the way to a room, to a berth or to camp.
 import shading { vec2 }
-import ./helpers/worlds { finish_stroke, run_alone_to }
+import ./helpers/worlds { count_jammed, finish_stroke, run_alone_to }
 import ./household { Household, Stage }
 import ./family { Family }
 import ./plan { Plan, Stroke, scribbled }
@@ -172,7 +172,7 @@ test "ants who are jammed in a tunnel that's moved go home by that tunnel" {
 
   world.send(:foxglove, 0)
   run_alone_to(edit world, :foxglove, :at_home)
-  expect world.colony.household(:foxglove).left_outside() == 256
+  expect count_jammed(world.colony.household(:foxglove)) == 256
 
   was = copy world.rooms[0]
   finish_stroke(edit world, Stroke { brush: :dig, from: vec2(70.5, 35.5), to: vec2(70.5, 35.5) })

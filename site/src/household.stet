@@ -4,7 +4,7 @@ import ./board { Cell }
 import ./dice { Dice }
 import ./family { Family }
 import ./geometry { Segment }
-import ./moving
+import ./moving { Jam }
 import ./plan { Plan }
 import ./report { Report }
 import ./rooms { Room }
@@ -18,15 +18,15 @@ pub type Stage = first_walk | lifting | second_walk | deciding | moving_in | at_
 
 // `beats` is how long the stage has lasted. The visit has its own copy of the room, so that the
 // ants can still find their way out once the viewer has changed it. The floor is lifted late if a
-// mat is laid once the second walk has begun. `as_entered` is the room with the tunnel that the
-// household moved in by, where any who didn't fit are jammed.
+// mat is laid once the second walk has begun. `jam` is there from when the household moves in
+// until it leaves.
 pub data Visit {
   room: Room,
   strides: Strides,
   stage: Stage = :first_walk,
   beats: Int = 0,
   is_lifted_late: Bool = false,
-  as_entered: Room? = none,
+  jam: Jam? = none,
 }
 
 // A mark that has just been lifted, and is floating away.
@@ -148,13 +148,9 @@ pub fn Household.report(self) -> Report {
   report
 }
 
-// How many of the members, counting from the last, have been led to a room with no berth for them.
-pub fn Household.left_outside(self) -> Size {
-  if @has_taken_room() and @visit is some(visit) {
-    moving.left_outside(@family.need, visit.room.area())
-  } else {
-    0
-  }
+// She has been led to a room with no berth for her.
+pub fn Household.is_jammed(self, member: Size) -> Bool {
+  @visit is some(visit) and visit.jam is some(jam) and jam.has(member)
 }
 
 pub fn Household.begin_visit(edit self, room: Room, strides: Strides) {
@@ -259,16 +255,10 @@ pub fn Household.leave(edit self) {
   claim @family == old @family and @holds() is none and @has_same_walks(old self)
 
   if @holds() is none { return }
-  inside = @members.size - @left_outside()
   edit visit = @visit else return
   for edit scout in @scouts { scout.call_back(visit.room) }
 
-  // The last to have come in are nearest to the door, so they go first.
-  for k in 0..@members.size {
-    room = if k >= inside and visit.as_entered is some(entered) { entered } else { visit.room }
-    @members[k].go_to_camp(room, F32(@members.size - k) / 10)
-  }
-
+  moving.go_home(visit.room, visit.jam.take(), edit @members)
   visit.begin(:leaving)
 }
 
@@ -349,8 +339,7 @@ fn Household.finish(edit self, plan: Plan) {
     :second_walk => visit.begin(:deciding)
     :deciding if is_moving_in => {
       visit.begin(:moving_in)
-      visit.as_entered = visit.room
-      moving.move_in(visit.room, @family.need, edit @scouts, edit @members)
+      visit.jam = moving.move_in(visit.room, @family.need, edit @scouts, edit @members)
     }
     :moving_in => visit.begin(:at_home)
     :deciding | :at_home => @leave()

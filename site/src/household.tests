@@ -1,5 +1,5 @@
 import shading
-import ./helpers/worlds { run_until }
+import ./helpers/worlds { count_jammed, run_until }
 import ./plan { Stroke, one_box }
 
 // Sends a household on a visit to the plan's first room, and runs it until a stage begins.
@@ -77,14 +77,14 @@ fn count_in_box(ants: [Ant]) -> Int { ants.count(ant => 10 < ant.at.x < 40 and 1
 
 test "a household that fits moves in, with a berth for each member" {
   household = visit_until(:marigold, one_box(), :at_home)
-  expect household.members.size == 120 and household.left_outside() == 0
+  expect household.members.size == 120 and count_jammed(household) == 0
   expect household.members.all(member => 9 < member.at.x < 41 and 9 < member.at.y < 31)
   expect household.members.all(a => household.members.count(b => (a.at - b.at).length() < 0.3) == 1)
 }
 
 test "a household that's fooled moves into a room that's too small, and some are left outside" {
   household = visit_until(:mint, carpeted_box(), :at_home)
-  expect household.members.size == 230 and household.left_outside() == 80
+  expect household.members.size == 230 and count_jammed(household) == 80
   expect count_in_box(household.members[..150]) > 140 and count_in_box(household.members[150..]) < 5
 }
 

@@ -20,15 +20,32 @@ pub fn left_outside(need: SquareMillimeters, area: SquareMillimeters) -> Size {
   max(member_count(need) - area / berth_area, 0)
 }
 
+// The members who found no berth, who are the last in the file. They wait in the tunnel that they
+// came by, even if the room is later given another.
+pub type Jam { first_member: Size, tunnel: List<Vec2> }
+
+pub fn Jam.has(self, member: Size) -> Bool { member >= @first_member }
+
 // The file takes this many beats to leave the camp.
 const file_beats: F32 = 50
 
-pub fn move_in(room: Room, need: SquareMillimeters, edit scouts: [Scout], edit members: [Ant]) {
+// Sends each member to her berth, or to her place in the jam, which may have nobody in it.
+pub fn move_in(
+  room: Room,
+  need: SquareMillimeters,
+  edit scouts: [Scout],
+  edit members: [Ant],
+) -> Jam {
   believers = List.filled_by(scouts.size, k => k).filter(k => scouts[k].survey.approves(need))
   (berths, outside) = (berths_in(room), left_outside(need, room.area()))
-  inside = members.size - outside
+  jam = Jam { first_member: members.size - outside, tunnel: room.tunnel }
   for k in 0..members.size {
-    way = if k < inside { way_to(room, berths[k]) } else { way_to_queue(room, k - inside, outside) }
+    way = if jam.has(k) {
+      way_to_queue(room, k - jam.first_member, outside)
+    } else {
+      way_to(room, berths[k])
+    }
+
     delay = F32(k) / F32(members.size) * file_beats
     members[k].travel(way, room, delay + 0.5)
 
@@ -38,6 +55,19 @@ pub fn move_in(room: Room, need: SquareMillimeters, edit scouts: [Scout], edit m
       shown = way[..way.size - 1]
       ant.travel(shown + shown.reversed() + [ant.camp], room, delay)
     }
+  }
+
+  jam
+}
+
+// Sends the members back to camp. There's no jam unless they've moved in.
+pub fn go_home(room: Room, jam: Jam?, edit members: [Ant]) {
+  by_old_tunnel = room.with_tunnel(jam?.tunnel else room.tunnel)
+  for k in 0..members.size {
+    is_jammed = jam is some(it) and it.has(k)
+
+    // The last to have come in are nearest to the door, so they go first.
+    members[k].go_to_camp(if is_jammed { by_old_tunnel } else { room }, F32(members.size - k) / 10)
   }
 }
 

@@ -122,6 +122,9 @@ pub fn Room.has_same_door(self, other: Room) -> Bool {
   @cells_from_door[0] == other.cells_from_door[0]
 }
 
+// The same room, as it would be with another way to its door.
+pub fn Room.with_tunnel(self, tunnel: [Vec2]) -> Room { Room { ..self, tunnel } }
+
 fn bounds_of(cells: [Cell]) -> Rectangle {
   first = board.middle_of(cells[0])
   var bounds = Rectangle { low: first, high: first }

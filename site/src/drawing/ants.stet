@@ -25,8 +25,7 @@ pub fn Figures.new(household: Household) -> Figures {
   for k, member in household.members {
     all.push(figure_of(member, k, has_larva: true))
     if not household.has_taken_room() or not member.has_arrived() { continue }
-    has_berth = k < household.members.size - household.left_outside()
-    if has_berth { settled.push(member.spot) } else { stranded.push(member.spot) }
+    if household.is_jammed(k) { stranded.push(member.spot) } else { settled.push(member.spot) }
   }
 
   for k, scout in household.scouts { all.push(figure_of(scout.ant, k)) }

@@ -1,6 +1,6 @@
 // Running a world and drawing on it, with no page.
 import ../family { Family }
-import ../household { Stage }
+import ../household { Household, Stage }
 import ../plan { Stroke }
 import ../world { World }
 
@@ -11,6 +11,10 @@ pub fn finish_stroke(edit world: World, stroke: Stroke) {
 }
 
 pub fn stage_of(world: World, family: Family) -> Stage? { world.colony.household(family).stage() }
+
+pub fn count_jammed(household: Household) -> Int {
+  List.filled_by(household.members.size, k => household.is_jammed(k)).count(is_jammed => is_jammed)
+}
 
 // Moves anything on, a beat at a time, until it's there.
 pub fn run_until<T>(edit subject: T, is_there: fn(T) -> Bool, beat: fn(edit T)) {
