@@ -1,5 +1,10 @@
-// Places on the floor, and what it means for one line to cross another. It's all in whole numbers,
-// so no crossing is ever gained or lost by rounding.
+// Places on the floor, and the rule by which a scout counts. It's all in whole numbers, so no
+// crossing is ever gained or lost by rounding.
+//
+// A stride crosses a mark when each goes from one side of the other to the opposite side. A scout's
+// two walks never merely touch, so for her that's the whole rule. What's done with other lines,
+// which may touch, is in touching.stet.
+part touching
 
 pub const units_per_mm = 64
 
@@ -18,26 +23,14 @@ pub fn Segment.length_squared(self) -> Int {
   (@to.x - @from.x) * (@to.x - @from.x) + (@to.y - @from.y) * (@to.y - @from.y)
 }
 
-// This is positive on one side of the segment's line, negative on the other, and zero on the line.
-fn Segment.side(self, point: Point) -> Int {
-  (@to.x - @from.x) * (point.y - @from.y) - (@to.y - @from.y) * (point.x - @from.x)
-}
+// ## The rule of counting
 
-// Whether the point is on the positive side, after a nudge that's too small to matter unless it's
-// exactly on the line. A nudge of 1 is east and very slightly south, and -1 is the opposite.
-fn Segment.is_beside(self, point: Point, nudge: Int) -> Bool {
-  side = @side(point)
-  if side != 0 { return side > 0 }
-  if @from.y != @to.y { return (@from.y > @to.y) == (nudge > 0) }
-  @from.x != @to.x and (@to.x > @from.x) == (nudge > 0)
+// Each goes from one side of the other to the opposite side.
+pub spec fn go_through(a: Segment, b: Segment) -> Bool {
+  are_astride(a, b.from, b.to) and are_astride(b, a.from, a.to)
 }
 
 // Whether a stride of the second walk crosses a mark that was left by the first.
-//
-// A stride may end exactly on a mark, or pass exactly through the joint between two. Counting every
-// touch would count those crossings twice, and ignoring touches would miss them. So the whole
-// second walk is nudged by a hair, after which nothing merely touches. That can still turn a touch
-// into two crossings, so a scout's own walks keep from touching at all. See Walk.
 pub fn crosses(stride: Segment, mark: Segment) -> Bool {
   claim if are_astride(stride, mark.from, mark.to) and are_astride(mark, stride.from, stride.to) {
     result
@@ -46,8 +39,18 @@ pub fn crosses(stride: Segment, mark: Segment) -> Bool {
   claim if are_together(stride, mark.from, mark.to) { not result }
   claim if are_together(mark, stride.from, stride.to) { not result }
 
-  mark.is_beside(stride.from, 1) != mark.is_beside(stride.to, 1)
-    and stride.is_beside(mark.from, -1) != stride.is_beside(mark.to, -1)
+  mark.parts_the_ends(stride, :second) and stride.parts_the_ends(mark, :first)
+}
+
+// Whether the other segment, which is of this walk, has an end on each side of this one's line.
+fn Segment.parts_the_ends(self, other: Segment, walk: Walk) -> Bool {
+  (from, to) = (@side(other.from), @side(other.to))
+  if from == 0 or to == 0 { @parts_nudged_ends(other, walk) } else { (from > 0) != (to > 0) }
+}
+
+// This is positive on one side of the segment's line, negative on the other, and zero on the line.
+fn Segment.side(self, point: Point) -> Int {
+  (@to.x - @from.x) * (point.y - @from.y) - (@to.y - @from.y) * (point.x - @from.x)
 }
 
 // The points are on opposite sides of the line, and neither is on it.
@@ -60,140 +63,30 @@ spec fn are_together(line: Segment, a: Point, b: Point) -> Bool {
   max(line.side(a), line.side(b)) < 0 or min(line.side(a), line.side(b)) > 0
 }
 
+// ## Why her walks never touch
+
+// Where two walks merely touch, there's no good way to count. So the ends of the first walk's
+// strides all have an even x, those of the second have an odd one, and every stride changes y by an
+// odd number. The sum that says which side of one walk's stride a joint of the other is on is then
+// odd, and so it's never zero.
+pub table Walk | parity: Int {
+  first        | 0
+  second       | 1
+}
+
+pub spec fn Walk.can_have(self, stride: Segment) -> Bool {
+  stride.from.x % 2 == @parity
+    and stride.to.x % 2 == @parity
+    and stride.from.y % 2 != stride.to.y % 2
+}
+
 // Neither has an end on the other's line.
 pub spec fn are_clear_of_ends(a: Segment, b: Segment) -> Bool {
   a.side(b.from) != 0 and a.side(b.to) != 0 and b.side(a.from) != 0 and b.side(a.to) != 0
 }
 
-// Each goes from one side of the other to the opposite side.
-pub spec fn go_through(a: Segment, b: Segment) -> Bool {
-  are_astride(a, b.from, b.to) and are_astride(b, a.from, a.to)
-}
-
-// Where her trail goes from one side of a stride to the other by way of a joint, she crosses
-// exactly one of the joint's two marks, even if the joint is right under her feet.
-pub proof fn joint_counts_once(stride: Segment, before: Segment, after: Segment) {
-  require before.to == after.from and are_astride(stride, before.from, after.to)
-  require are_astride(before, stride.from, stride.to)
-  require are_astride(after, stride.from, stride.to)
-  claim crosses(stride, before) != crosses(stride, after)
-}
-
-// Where she gets over a mark in two strides, exactly one of them crosses it, even if she stops
-// right on top of it.
-pub proof fn pause_counts_once(before: Segment, after: Segment, mark: Segment) {
-  require before.to == after.from and are_astride(mark, before.from, after.to)
-  require are_astride(before, mark.from, mark.to)
-  require are_astride(after, mark.from, mark.to)
-  claim crosses(before, mark) != crosses(after, mark)
-}
-
-// A place under a magnifying glass, which is strong enough to show the nudge.
-spec data Fine { x: Int, y: Int }
-const hair = 1 << 16
-
-spec fn magnified(point: Point, nudge: Int) -> Fine {
-  Fine { x: (point.x * hair + nudge) * hair, y: point.y * hair * hair + nudge }
-}
-
-spec fn turn(a: Fine, b: Fine, c: Fine) -> Int {
-  (b.x - a.x) * (c.y - a.y) - (b.y - a.y) * (c.x - a.x)
-}
-
-spec fn separates(a: Fine, b: Fine, c: Fine, d: Fine) -> Bool {
-  turn(a, b, c) < 0 < turn(a, b, d) or turn(a, b, d) < 0 < turn(a, b, c)
-}
-
-// However the two walks touch, she counts just what a textbook would if the second were moved by a
-// 65,536th of a unit. No end of a stride or a mark is then on the other's line.
-pub proof fn counts_as_if_nudged(stride: Segment, mark: Segment) {
-  spec a = magnified(stride.from, 1)
-  spec b = magnified(stride.to, 1)
-  spec c = magnified(mark.from, 0)
-  spec d = magnified(mark.to, 0)
-  claim crosses(stride, mark) == (separates(a, b, c, d) and separates(c, d, a, b))
-  claim if stride.from != stride.to { turn(a, b, c) != 0 and turn(a, b, d) != 0 }
-  claim if mark.from != mark.to { turn(c, d, a) != 0 and turn(c, d, b) != 0 }
-}
-
-// The whole segment lies on the line, which goes on for ever both ways.
-spec fn runs_along(segment: Segment, line: Segment) -> Bool {
-  line.from != line.to and line.side(segment.from) == 0 and line.side(segment.to) == 0
-}
-
-// While her two walks run along each other, she counts nothing.
-pub proof fn running_along_counts_nothing(line: Segment, stride: Segment, mark: Segment) {
-  require runs_along(stride, line) and runs_along(mark, line)
-  claim not crosses(stride, mark)
-
-  has_the_same_sides(mark, line, stride.from)
-  has_the_same_sides(mark, line, stride.to)
-}
-
-// One end of the branch is partway along the trunk, and the other is off its line.
-spec fn branches_from(branch: Segment, trunk: Segment) -> Bool {
-  are_astride(branch, trunk.from, trunk.to)
-    and (trunk.side(branch.from) == 0 or trunk.side(branch.to) == 0)
-}
-
-// Where walks that ran along a line come apart, either may be the one that turns off it. This is
-// positive or negative by the side of her trail that her second walk is then on, and it's zero if
-// the stride and the mark aren't such a fork.
-spec fn side_at_fork(line: Segment, stride: Segment, mark: Segment) -> Int {
-  if runs_along(mark, line) and branches_from(stride, mark) {
-    line.side(stride.from) + line.side(stride.to)
-  } else if runs_along(stride, line) and branches_from(mark, stride) {
-    -line.side(mark.from) - line.side(mark.to)
-  } else {
-    0
-  }
-}
-
-// Where she joins her trail from one side, runs along it for any distance and leaves by the other,
-// she counts a crossing at exactly one of the two forks.
-pub proof fn running_along_counts_once(
-  line: Segment,
-  stride: Segment,
-  mark: Segment,
-  other_stride: Segment,
-  other_mark: Segment,
-) {
-  require side_at_fork(line, stride, mark) < 0 < side_at_fork(line, other_stride, other_mark)
-  claim crosses(stride, mark) != crosses(other_stride, other_mark)
-
-  fork_counts_on_one_side(line, stride, mark)
-  fork_counts_on_one_side(line, other_stride, other_mark)
-}
-
-// A fork is counted just if she's on the side that the nudge takes her away from.
-proof fn fork_counts_on_one_side(line: Segment, stride: Segment, mark: Segment) {
-  require side_at_fork(line, stride, mark) != 0
-  claim crosses(stride, mark)
-    == ((side_at_fork(line, stride, mark) > 0) != line.is_beside(line.from, 1))
-
-  if runs_along(mark, line) and branches_from(stride, mark) {
-    has_the_same_sides(mark, line, stride.from)
-    has_the_same_sides(mark, line, stride.to)
-  } else {
-    has_the_same_sides(stride, line, mark.from)
-    has_the_same_sides(stride, line, mark.to)
-  }
-}
-
-// A segment on a line has the line's sides, which are swapped if it runs the other way.
-proof fn has_the_same_sides(segment: Segment, line: Segment, point: Point) {
-  require runs_along(segment, line)
-
-  spec is_swapped = segment.is_beside(segment.from, 1) != line.is_beside(line.from, 1)
-  claim if segment.from != segment.to {
-    (segment.side(point) == 0) == (line.side(point) == 0)
-      and (segment.side(point) > 0)
-        == (if is_swapped { line.side(point) < 0 } else { line.side(point) > 0 })
-  }
-
-  (across, down) = (segment.to.x - segment.from.x, segment.to.y - segment.from.y)
-  (line_across, line_down) = (line.to.x - line.from.x, line.to.y - line.from.y)
-  prove across * line_down == down * line_across
-  prove segment.side(point) * line_across == line.side(point) * across
-  prove segment.side(point) * line_down == line.side(point) * down
+// Scout's `walks_never_touch` says the same of all that a scout has walked.
+pub proof fn counts_just_what_goes_through(stride: Segment, mark: Segment) {
+  require Walk.second.can_have(stride) and Walk.first.can_have(mark)
+  claim are_clear_of_ends(stride, mark) and crosses(stride, mark) == go_through(stride, mark)
 }

@@ -3,13 +3,12 @@ import ./ant { Ant, beats_per_second }
 import ./board { Cell }
 import ./dice { Dice }
 import ./family { Family }
-import ./geometry { Segment }
+import ./geometry { Segment, Walk }
 import ./moving { Jam }
 import ./plan { Plan }
 import ./report { Report }
 import ./rooms { Room }
 import ./scout { Scout, Strides }
-import ./wander { Walk }
 
 // The number is odd, so that no vote is tied.
 pub const scout_count = 321

@@ -3,10 +3,10 @@ import shading { Vec2 }
 import ./ant { Ant }
 import ./board
 import ./footing { is_sound }
-import ./geometry { Segment }
+import ./geometry { Segment, Walk }
 import ./rooms { Room }
 import ./survey { Mark, Survey }
-import ./wander { Walk, Wanderer }
+import ./wander { Wanderer }
 
 pub type Strides = Int where 1 <= it <= survey.most_strides
 
@@ -41,9 +41,8 @@ spec fn Errand.goes_on_from(self, survey: Survey) -> Bool {
   }
 }
 
-// Her walks never merely touch, where a crossing might count more than once, or one be counted that
-// wasn't made. Wherever they meet, a stride goes right over a mark, and that's just what she
-// counts.
+// The rule of counting in geometry.stet holds of all of her strides. Her walks never merely touch,
+// and wherever they meet, a stride goes right over a mark, which is just what she counts.
 pub proof fn walks_never_touch(scout: Scout) {
   claim every mark in scout.survey.trail {
     every stride in scout.survey.second_walk {

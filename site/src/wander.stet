@@ -4,24 +4,9 @@ import shading { Vec2, direction, vec2 }
 import ./board
 import ./dice { Dice }
 import ./footing { can_take, is_sound }
-import ./geometry { Coordinate, Point, Segment, units_per_mm }
+import ./geometry { Coordinate, Point, Segment, Walk, units_per_mm }
 import ./rooms { Room }
 import ./survey { stride_mm }
-
-// Where two walks merely touch, there's no good way to count. So the ends of the first walk's
-// strides all have an even x, those of the second have an odd one, and every stride changes y by an
-// odd number. The sum that says which side of one walk's stride a joint of the other is on is then
-// odd, and so it's never zero.
-pub table Walk | parity: Int {
-  first        | 0
-  second       | 1
-}
-
-pub spec fn Walk.can_have(self, stride: Segment) -> Bool {
-  stride.from.x % 2 == @parity
-    and stride.to.x % 2 == @parity
-    and stride.from.y % 2 != stride.to.y % 2
-}
 
 // She stands at the start of `way_back`, which is a stride that she knows she can take. `curl` is
 // how much she turns at each stride. It changes slowly, which makes her loop.
@@ -44,7 +29,7 @@ pub fn Wanderer.new(room: Room, walk: Walk, seed: u32) -> Wanderer {
     place = room.door() + vec2(dice.between(-0.4, 0.4), dice.between(-0.4, 0.4))
     at = Point { x: nearest(place.x, walk.parity), y: nearest(place.y, 0) }
     heading = dice.between(-pi, pi)
-    way_back = walk.stride_toward(at, heading)
+    way_back = stride_toward(walk, at, heading)
     if can_take(way_back, room) { return Wanderer { walk, way_back, heading, dice } }
   }
 
@@ -77,7 +62,7 @@ fn Wanderer.find_way(edit self, room: Room) -> Segment {
   claim result == @way_back or is_sound(result, room) and is_sound(result.reversed(), room)
 
   for _ in 0..64 {
-    ahead = @walk.stride_toward(@at(), @heading)
+    ahead = stride_toward(@walk, @at(), @heading)
     if can_take(ahead, room) { return ahead }
 
     // If she slid along the wall instead, her walks would crowd together there, and every room
@@ -88,9 +73,13 @@ fn Wanderer.find_way(edit self, room: Room) -> Segment {
   @way_back
 }
 
-fn Walk.stride_toward(self, from: Point, heading: F32) -> Segment {
+// Its end is rounded to a place that this walk can have, which keeps her two walks from touching.
+fn stride_toward(walk: Walk, from: Point, heading: F32) -> Segment {
   place = board.place_of(from) + direction(heading) * stride_mm
-  Segment { from, to: Point { x: nearest(place.x, @parity), y: nearest(place.y, 1 - from.y % 2) } }
+  Segment {
+    from,
+    to: Point { x: nearest(place.x, walk.parity), y: nearest(place.y, 1 - from.y % 2) },
+  }
 }
 
 // The nearest coordinate that's even for a parity of 0, or odd for 1.
