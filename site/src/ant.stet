@@ -4,6 +4,7 @@ import shading { Vec2, direction }
 import ./board
 import ./dice { Dice }
 import ./rooms { Room }
+import ./tunnels
 
 pub const beats_per_second = 10
 const run_mm: F32 = 3.6
@@ -50,12 +51,9 @@ fn Ant.turn(edit self, room: Room, delay: F32, way_from: fn(Vec2) -> List<Vec2>)
   @ahead.extend(unfinished)
 }
 
-// A tunnel is drawn this far to each side of its middle.
-const tunnel_radius: F32 = 1.3
-
 fn is_on_the_way(place: Vec2, room: Room) -> Bool {
   is_in_plaza(place) or room.has(board.cell_at(place)) or any k in 1..room.tunnel.size {
-    board.distance_to_line(place, room.tunnel[k - 1], room.tunnel[k]) <= tunnel_radius
+    board.distance_to_line(place, room.tunnel[k - 1], room.tunnel[k]) <= tunnels.radius
   }
 }
 

@@ -4,6 +4,9 @@ import shading { Vec2, noise }
 import ./board { Cell }
 import ./plan { Plan }
 
+// A tunnel reaches this far to each side of its middle, both in the picture and for the ants.
+pub const radius: F32 = 1.3
+
 // For each cell, the effort of reaching it from the plaza, and the cell before it on the way.
 pub type Network { effort: List<F32>, previous: List<Cell> }
 

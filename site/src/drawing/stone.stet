@@ -3,6 +3,7 @@ import graphics { RenderPass }
 import shading { Rgb, Rgba, Vec2, abs, noise, saturate, sin, smoothstep, srgb, vec2 }
 import ../board
 import ./relief { Relief }
+import ./shares { mat_edge, partition_edge, rock_edge }
 
 const pale_stone = srgb(0xab8b68)
 const red_stone = srgb(0x875c48)
@@ -13,10 +14,6 @@ const chalk = srgb(0xf0e6d0)
 
 // The light comes from the top left.
 const toward_light = vec2(-0.55, -0.8)
-
-// Walls are drawn a little outside the cells of the floor, so that no trail seems to enter the
-// rock.
-const wall_level: F32 = 0.33
 
 // How much of a pixel is on the high side of an edge in the relief. `pixel` is its width in mm.
 fn coverage(value: F32, level: F32, pixel: F32) -> F32 {
@@ -32,7 +29,7 @@ pub fn draw_hems(edit pass: RenderPass, relief: Relief, pixel: F32) {
   pass.fill_with_alpha(:alpha, fragment => {
     mat = relief.at(fragment.position_2d()).mat
     stitching.with_alpha(
-      coverage(-abs(mat - 0.5), -0.022, pixel) * 0.7 + coverage(mat, 0.5, pixel) * 0.025
+      coverage(-abs(mat - mat_edge), -0.022, pixel) * 0.7 + coverage(mat, mat_edge, pixel) * 0.025
     )
   })
 }
@@ -46,7 +43,7 @@ fn floor_at(relief: Relief, place: Vec2, pixel: F32) -> Rgb {
   lit = smoothstep(0.3, 0.9, relief.at(place + toward_light * 1.2).depth)
   bare = dark_floor * (0.8 + noise(place * 0.9) * 0.4)
   weave = sin(place.x * 5 + place.y * 5) * sin(place.x * 5 - place.y * 5)
-  bare.mix(felt * (0.9 + weave * 0.25), coverage(here.mat, 0.5, pixel)) * (0.45 + lit * 0.55)
+  bare.mix(felt * (0.9 + weave * 0.25), coverage(here.mat, mat_edge, pixel)) * (0.45 + lit * 0.55)
 }
 
 // What stands over the ants: the partitions, and the rock itself. The color is premultiplied.
@@ -54,8 +51,11 @@ fn walls_at(relief: Relief, place: Vec2, pixel: F32) -> Rgba {
   here = relief.at(place)
   shaded = relief.at(place + toward_light * 0.7).partition
   var color = shading.black.opaque() * (shaded * 0.7)
-  color = color.mix((chalk * (0.6 + shaded * 0.35)).opaque(), coverage(here.partition, 0.52, pixel))
-  color.mix(rock_at(relief, place, pixel).opaque(), 1 - coverage(here.hollow, wall_level, pixel))
+  color = color.mix(
+    (chalk * (0.6 + shaded * 0.35)).opaque(),
+    coverage(here.partition, partition_edge, pixel),
+  )
+  color.mix(rock_at(relief, place, pixel).opaque(), 1 - coverage(here.hollow, rock_edge, pixel))
 }
 
 fn rock_at(relief: Relief, place: Vec2, pixel: F32) -> Rgb {
