@@ -174,6 +174,23 @@ fn Ledger.drop_until(edit self, time: Int) {
 // Catches up with the storage, and then stores any Clear or line that it lacks. `set` stores a text
 // or removes one, and returns false if it can't.
 pub fn Ledger.store(edit self, texts: Map<Text, Text>, set: fn(Str, Str?) -> Bool) {
+  // It makes no Clear of its own, and heeds one only if the storage tells of it.
+  claim @cleared_at == old @cleared_at
+    or any key, text in texts { tells_of_clear(key, text, @cleared_at) }
+
+  // It holds every stored line that no Clear has taken.
+  claim @holds_all_of(texts)
+
+  // It adds no line to those that are waiting.
+  claim every waiting in @unstored { (old @unstored).has(waiting) }
+
+  // A waiting line goes on waiting or is stored as it was, unless such a Clear has taken it.
+  claim every waiting in old @unstored {
+    waiting.written_at <= @cleared_at
+      or @unstored.has(waiting)
+      or any filed in @stored { filed.holds(waiting) }
+  }
+
   @read(texts)
   stored_clear = texts.get(clear_key).map(text => time_in(text)) else none
   lacks_clear = @cleared_at > (stored_clear else never_cleared)
@@ -201,6 +218,25 @@ pub fn Ledger.store(edit self, texts: Map<Text, Text>, set: fn(Str, Str?) -> Boo
     if not set(first.key, packing.pack(entry)) { return }
     @stored.push(Filed { key: @unstored.remove(0).key, entry })
   }
+}
+
+spec fn tells_of_clear(key: Str, text: Str, time: Int) -> Bool {
+  time_in(text) == time
+    or entries_in(key, text) is some(entries) and entries.any(entry => entry.cleared_at == time)
+}
+
+spec fn Ledger.holds_all_of(self, texts: Map<Text, Text>) -> Bool {
+  every key, text in texts {
+    if key != clear_key and entries_in(key, text) is some(entries) {
+      every entry in entries {
+        entry.written_at <= @cleared_at or @stored.has(Filed { key, entry })
+      }
+    }
+  }
+}
+
+spec fn Filed.holds(self, waiting: Waiting) -> Bool {
+  @key == waiting.key and @entry.line == waiting.draft.numbered(@entry.line.number)
 }
 
 // The stored lines before this one are too old to be shown. It has the number that it asked for, so

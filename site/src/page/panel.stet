@@ -1,9 +1,12 @@
 // The column beside the board.
 import widgets/toasts
+import ../ledger { Ledger }
+import ../opening
 import ../rooms
 import ../scenes { Scene }
 import ../sheet { Sheet, Source }
 import ../survey { most_strides, stride_mm }
+import ../world { World }
 import ./play
 import ./room_card { RoomCard }
 import ./stored_lessons
@@ -73,6 +76,17 @@ view ScenePicker() {
 }
 
 view WalkLength() {
+  // Moving the slider neither writes a notebook line nor clears one. All that it does to the world
+  // is `set_walk`, which leaves the lines there alone. All that it does to the ledger is `store`,
+  // which tries again any line that couldn't be stored.
+  claim never uses Ledger.add
+  claim never uses Ledger.clear
+  claim never uses Ledger.heed_clear
+  claim never uses World.take_lines
+
+  // The exception is the head start, which the world has had before there's a slider to move.
+  claim never uses World.step except [opening.first_world]
+
   <label class="walk">
     <span>"Walks: {play.walk} mm"</span>
     <input
